@@ -1,0 +1,21 @@
+# Notes
+
+## Open questions
+- **Can a move make a tracked rectangle grow?** SPEC.md says that one grows "only for insertions
+  strictly inside it", and also that it stretches to follow moves. Lines that are moved to a place
+  strictly inside it count as inserted there, so it grows. Otherwise it would have to drop lines of
+  its own that nobody touched.
+- **What if a move takes away only some of a rectangle's lines?** They leave it, and it stays with
+  the rest. It doesn't stretch to reach them, since that would be growth without an insertion.
+
+## Rules that always hold
+A *line* is a row or a column.
+
+1. A cell's value stays with its row and column through every insertion, deletion and move.
+2. New lines are empty, and setting or clearing one cell changes no other.
+3. A tracked rectangle follows its lines, and grows only when lines land strictly inside it.
+4. A rectangle is reported lost exactly when all its rows or all its columns are deleted.
+5. An edit reports every rectangle that moved, changed size or vanished, and no other.
+6. A call that's refused changes nothing.
+7. Rearranging rewrites no cell, so it's as quick on a full sheet as on an empty one, apart from
+   freeing the cells of deleted lines.
