@@ -90,8 +90,23 @@ pub fn split(take tree: Tree, at: Int) -> (Tree, Tree) {
   }
 }
 
+// Puts one tree after another. If the runs at the seam are consecutive they become one, so that
+// undoing an edit also undoes its cuts.
+pub fn splice(take left: Tree, take right: Tree) -> Tree {
+  claim result.ids() == (old left).ids() + (old right).ids()
+
+  if left is :empty or right is :empty { return join(left, right) }
+  last = left.find(left.count() - 1)
+  next = right.find(0)
+  if last.run.end != next.run.first { return join(left, right) }
+
+  (before, _) = split(left, last.start)
+  (_, after) = split(right, next.run.count())
+  join(join(before, :leaf(Run { first: last.run.first, end: next.run.end })), after)
+}
+
 // Puts one tree after another, in time that's proportional to the difference in their heights.
-pub fn join(take left: Tree, take right: Tree) -> Tree {
+fn join(take left: Tree, take right: Tree) -> Tree {
   claim result.ids() == (old left).ids() + (old right).ids()
   claim 0 <= result.height() - max((old left).height(), (old right).height()) <= 1
 

@@ -17,6 +17,12 @@ test "a run of any length is one leaf" {
   expect after == run(5, Int.max_value())
 }
 
+test "splicing mends a cut" {
+  whole = join(run(10, 13), run(0, 2))
+  (before, after) = split(whole, each(0..=5))
+  expect splice(before, after) == whole
+}
+
 test "cutting and joining agree with a list" (cuts: List<(u8, u8)>) {
   var tree = run(0, 60), model = List.filled_by(60, id => id)
   for (a, b) in cuts {
@@ -24,7 +30,7 @@ test "cutting and joining agree with a list" (cuts: List<(u8, u8)>) {
     high = max(Int(a) % 61, Int(b) % 61)
     (front, last) = split(tree, high)
     (first, middle) = split(front, low)
-    tree = join(join(middle, first), last)
+    tree = splice(splice(middle, first), last)
     model = model[low..high] + model[..low] + model[high..]
     expect listed(tree) == model
   }
