@@ -1,0 +1,64 @@
+// The three ways to rearrange an axis, and what each does to the positions of its lines.
+
+// Some lines that are side by side.
+pub data Span { start: Int, count: Int }
+
+// A move takes its lines out, and puts them back so that the first of them has the given position.
+pub type Action = insert(Span) | delete(Span) | move(Span, Int)
+
+pub fn Span.is_within(self, size: Int) -> Bool {
+  claim result == (@start >= 0 and @count >= 0 and @start + @count <= size)
+
+  0 <= @start <= size and 0 <= @count <= size - @start
+}
+
+pub spec fn Span.has(self, position: Int) -> Bool { @start <= position < @start + @count }
+
+// Whether every position that the action names exists, on an axis with this many lines.
+pub fn Action.is_within(self, size: Int) -> Bool {
+  match self {
+    :insert(span) => 0 <= span.start <= size and span.count >= 0
+    :delete(span) => span.is_within(size)
+    :move(span, to) => span.is_within(size) and 0 <= to <= size - span.count
+  }
+}
+
+// How many lines the axis gains.
+pub spec fn Action.growth(self) -> Int {
+  match self {
+    :insert(span) => span.count
+    :delete(span) => -span.count
+    :move(_, _) => 0
+  }
+}
+
+pub spec fn Action.deletes(self, position: Int) -> Bool {
+  self is :delete(span) and span.has(position)
+}
+
+// Whether the line that has this position afterward is a new one.
+pub spec fn Action.creates(self, position: Int) -> Bool {
+  self is :insert(span) and span.has(position)
+}
+
+// Where a line ends up, unless it's deleted. The claims about cells and about rectangles both use
+// this, which is what keeps the two in step.
+pub spec fn Action.destination(self, position: Int) -> Int {
+  match self {
+    :insert(span) => after_inserting(span.start, span.count, position)
+    :delete(span) => after_deleting(span, position)
+    :move(span, to) => if span.has(position) {
+      to + position - span.start
+    } else {
+      after_inserting(to, span.count, after_deleting(span, position))
+    }
+  }
+}
+
+spec fn after_inserting(at: Int, count: Int, position: Int) -> Int {
+  if position < at { position } else { position + count }
+}
+
+spec fn after_deleting(span: Span, position: Int) -> Int {
+  if position < span.start { position } else { position - span.count }
+}

@@ -1,0 +1,31 @@
+fn listed(order: Order) -> List<Int> {
+  List.filled_by(order.count(), position => order.id(position) else panic("it has that line"))
+}
+
+test "lines keep their identities, and a deleted one's isn't used again" {
+  var order = Order(4)
+  order.apply(:insert(Span { start: 1, count: 2 }))
+  expect listed(order) == [0, 4, 5, 1, 2, 3]
+  order.apply(:move(Span { start: 0, count: 2 }, 3))
+  expect listed(order) == [5, 1, 2, 0, 4, 3]
+  order.apply(:delete(Span { start: 0, count: 3 }))
+  order.apply(:insert(Span { start: 3, count: 1 }))
+  expect listed(order) == [0, 4, 3, 6]
+  expect order.id(-1) is none and order.id(4) is none
+}
+
+test "appending lines, or undoing an edit, leaves a single run" {
+  var order = Order(0)
+  for start in 0..100 { order.apply(:insert(Span { start, count: 1 })) }
+  order.apply(:move(Span { start: 10, count: 5 }, 70))
+  order.apply(:move(Span { start: 70, count: 5 }, 10))
+  order.apply(:insert(Span { start: 3, count: 9 }))
+  order.apply(:delete(Span { start: 3, count: 9 }))
+  expect order.tree == :leaf(Run { first: 0, end: 100 })
+}
+
+test "identities run out instead of wrapping around" {
+  order = Order(Int.max_value() - 1)
+  expect order.has_room_for(:insert(Span { start: 0, count: 1 }))
+  expect not order.has_room_for(:insert(Span { start: 0, count: 2 }))
+}
