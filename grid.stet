@@ -1,0 +1,3 @@
+// The terms for places on a sheet. Rows and columns are counted from 0.
+
+pub type Axis = rows | columns
