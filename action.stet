@@ -12,7 +12,15 @@ pub fn Span.is_within(self, size: Int) -> Bool {
   0 <= @start <= size and 0 <= @count <= size - @start
 }
 
+pub fn Span.end(self) -> Int { @start + @count }
+
 pub spec fn Span.has(self, position: Int) -> Bool { @start <= position < @start + @count }
+
+pub fn Action.span(self) -> Span {
+  match self {
+    :insert(span) | :delete(span) | :move(span, _) => span
+  }
+}
 
 // Whether every position that the action names exists, on an axis with this many lines.
 pub fn Action.is_within(self, size: Int) -> Bool {

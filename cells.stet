@@ -1,9 +1,26 @@
 // The filled cells, stored under the identities of their rows and columns. Nothing here knows about
 // positions, which is why a rearrangement has nothing to rewrite.
 
+import ./grid { Axis }
 import ./index { Index }
+import ./tree { Run }
 
 pub data Address { row: Int, column: Int }
+
+// The address of the cell where a line of the axis meets a line of the other one.
+pub fn Address.on(axis: Axis, line: Int, cross: Int) -> Address {
+  match axis {
+    :rows => Address { row: line, column: cross }
+    :columns => Address { row: cross, column: line }
+  }
+}
+
+pub fn Address.line(self, axis: Axis) -> Int {
+  match axis {
+    :rows => @row
+    :columns => @column
+  }
+}
 
 pub type Cells<T: Owned> { values: Map<Address, T>, by_row: Index, by_column: Index }
   claim every at: Address { @by_row.has(at.row, at.column) == @values.has(at) }
@@ -37,4 +54,33 @@ pub fn Cells.remove(edit self, at: Address) -> T? {
   @by_row.remove(at.row, at.column)
   @by_column.remove(at.column, at.row)
   value
+}
+
+// Frees the cells of some lines, without visiting the lines that are empty.
+pub fn Cells.remove_lines(edit self, axis: Axis, lines: Run) {
+  claim every at: Address {
+    if lines.has(at.line(axis)) {
+      @get(at) is none
+    } else {
+      identical(@get(at), (old self).get(at))
+    }
+  }
+
+  while @index(axis).first_from(lines.first, Int.min_value()) is some((line, cross))
+      and line < lines.end {
+    invariant every at: Address {
+      identical(@get(at), (old self).get(at)) or (lines.has(at.line(axis)) and @get(at) is none)
+    }
+
+    decreases @count()
+
+    _ = @remove(Address.on(axis, line, cross))
+  }
+}
+
+pub fn Cells.index(self, axis: Axis) -> read Index {
+  match axis {
+    :rows => @by_row
+    :columns => @by_column
+  }
 }

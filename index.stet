@@ -30,3 +30,13 @@ pub fn Index.remove(edit self, line: Int, cross: Int) {
 
   _ = @keys.remove((line, cross))
 }
+
+// Returns the first filled cell at or after the given one, in the order of the index.
+pub fn Index.first_from(self, line: Int, cross: Int) -> (Int, Int)? {
+  claim if result is some(found) { @has(found.0, found.1) and found >= (line, cross) }
+  claim every a: Int, b: Int {
+    if @has(a, b) and (a, b) >= (line, cross) { result is some(found) and found <= (a, b) }
+  }
+
+  (try @keys.iter().at_least((line, cross)).first()).key
+}

@@ -36,6 +36,18 @@ pub fn Order.id(self, position: Int) -> Int? {
   found.run.first + (position - found.start)
 }
 
+// Returns the identities of the lines from `start` on, for as long as they're consecutive, and
+// stopping before `end`.
+pub fn Order.run_from(self, start: Int, end: Int) -> Run {
+  require 0 <= start < end <= @count()
+  claim start + result.count() <= end
+  claim every id in result.first..result.end { @ids()[start + id - result.first] == id }
+
+  found = @tree.find(start)
+  first = found.run.first + (start - found.start)
+  Run { first, end: first + min(found.run.end - first, end - start) }
+}
+
 // Whether there are enough identities left for the action's new lines.
 pub fn Order.has_room_for(self, action: Action) -> Bool {
   if action is :insert(span) { span.count <= Int.max_value() - @issued } else { true }

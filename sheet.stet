@@ -5,6 +5,7 @@
 
 pub module
 
+import ./action { Action, Span }
 import ./cells { Address, Cells }
 import ./grid
 import ./order { Order }
@@ -12,18 +13,23 @@ import ./order { Order }
 pub type Axis = grid.Axis
 
 // Why a call was refused. A call that's refused changes nothing.
-pub type Refusal = outside_sheet | negative_count
+pub type Refusal = outside_sheet | negative_count | too_many_lines
 
 Refusal is Shown {
   fn text(self) -> Text {
     match self {
       :outside_sheet => "that reaches outside the sheet"
       :negative_count => "a number of rows or columns can't be negative"
+      :too_many_lines => "a sheet can only be given 2^63 - 1 rows, and as many columns, in its life"
     }
   }
 }
 
 pub type Sheet<T: Owned> { rows: Order, columns: Order, cells: Cells<T> }
+  // No cell is waiting under an identity that a new line could get.
+  claim every at: Address {
+    if @cells.get(at) is not none { at.row < @rows.issued and at.column < @columns.issued }
+  }
 
 // Makes an empty sheet. Empty lines take no memory, however many there are.
 pub fn Sheet.new(rows: Int, columns: Int) -> Sheet<T> fails Refusal {
@@ -70,6 +76,68 @@ pub fn Sheet.clear(edit self, row: Int, column: Int) -> ignorable T? {
   @cells.remove(try @address(row, column))
 }
 
+// Inserts empty lines, the first of which gets the position `at`. To append lines, pass
+// `count(axis)` for it.
+pub fn Sheet.insert(edit self, axis: Axis, at: Int, count: Int = 1) fails Refusal {
+  @rearrange(axis, :insert(Span { start: at, count }))
+}
+
+// Deletes the lines from `at` on, along with their cells.
+pub fn Sheet.delete(edit self, axis: Axis, at: Int, count: Int = 1) fails Refusal {
+  @rearrange(axis, :delete(Span { start: at, count }))
+}
+
+// Moves the lines from `at` on, so that the first of them ends up at the position `to`.
+pub fn Sheet.move(edit self, axis: Axis, at: Int, to: Int, count: Int = 1) fails Refusal {
+  @rearrange(axis, :move(Span { start: at, count }, to))
+}
+
+fn Sheet.rearrange(edit self, axis: Axis, action: Action) fails Refusal {
+  claim succeeds == (old self).allows(axis, action)
+  claim if fails { identical(self, old self) } else { @cells_followed(old self, axis, action) }
+
+  if action.span().count < 0 { fail :negative_count }
+  if not action.is_within(@count(axis)) { fail :outside_sheet }
+  if not @order(axis).has_room_for(action) { fail :too_many_lines }
+
+  if action is :delete(span) { free_cells(edit @cells, axis, @order(axis), span) }
+  match axis {
+    :rows => @rows.apply(action)
+    :columns => @columns.apply(action)
+  }
+}
+
+fn free_cells<T: Owned>(edit cells: Cells<T>, axis: Axis, order: Order, lines: Span) {
+  proved require lines.is_within(order.count())
+  claim were_freed(old cells, cells, axis, order.ids()[lines.start..lines.end()])
+
+  var position = lines.start
+  while position < lines.end() {
+    invariant lines.start <= position <= lines.end()
+    invariant were_freed(old cells, cells, axis, order.ids()[lines.start..position])
+
+    run = order.run_from(position, lines.end())
+    prove order.ids()[position..position + run.count()] == range_list(run.first, run.end)
+    prove every id: Int {
+      order.ids()[lines.start..position + run.count()].has(id)
+        == (order.ids()[lines.start..position].has(id) or run.has(id))
+    }
+
+    cells.remove_lines(axis, run)
+    position += run.count()
+  }
+}
+
+spec fn were_freed<T: Owned>(before: Cells<T>, after: Cells<T>, axis: Axis, ids: [Int]) -> Bool {
+  every at: Address {
+    if ids.has(at.line(axis)) {
+      after.get(at) is none
+    } else {
+      identical(after.get(at), before.get(at))
+    }
+  }
+}
+
 fn Sheet.order(self, axis: Axis) -> read Order {
   match axis {
     :rows => @rows
@@ -84,5 +152,32 @@ fn Sheet.address(self, row: Int, column: Int) -> Address? {
 spec fn Sheet.differs_only_at(self, before: Sheet<T>, row: Int, column: Int) -> Bool {
   identical(self, Sheet { ..before, cells: @cells }) and every r: Int, c: Int {
     (r, c) == (row, column) or identical(@get(r, c), before.get(r, c))
+  }
+}
+
+spec fn Sheet.allows(self, axis: Axis, action: Action) -> Bool {
+  action.is_within(@count(axis)) and @order(axis).has_room_for(action)
+}
+
+// Every cell that wasn't deleted is where its line went, and the new lines are empty.
+spec fn Sheet.cells_followed(self, before: Sheet<T>, axis: Axis, action: Action) -> Bool {
+  @count(axis) == before.count(axis) + action.growth()
+    and @count(axis.other()) == before.count(axis.other())
+    and (every line in 0..before.count(axis) {
+      every cross: Int {
+        action.deletes(line)
+          or identical(@cell(axis, action.destination(line), cross), before.cell(axis, line, cross))
+      }
+    })
+    and every line: Int, cross: Int {
+      if action.creates(line) { @cell(axis, line, cross) is none }
+    }
+}
+
+// The value where a line of the axis meets a line of the other one.
+fn Sheet.cell(self, axis: Axis, line: Int, cross: Int) -> read T? {
+  match axis {
+    :rows => @get(line, cross)
+    :columns => @get(cross, line)
   }
 }

@@ -21,3 +21,83 @@ test "a sheet can be as large as an Int allows, but not negative" {
   expect sheet.get(most - 1, most - 1) == 7
   expect Sheet<Int>.new(1, -1) fails :negative_count
 }
+
+// Makes a sheet from rows of letters, in which a dot is an empty cell.
+fn sheet_of(rows: [Str]) -> Sheet<u8> {
+  var sheet = Sheet<u8>.new(rows.size, rows[0].size)
+  for row, letters in rows {
+    for column, letter in letters.bytes {
+      if letter != '.' { sheet.set(row, column, letter) }
+    }
+  }
+
+  sheet
+}
+
+// The same letters, with a space between rows.
+fn picture(sheet: Sheet<u8>) -> Text {
+  var text = ""
+  for row in 0..sheet.count(:rows) {
+    if row > 0 { text.add(" ") }
+    for column in 0..sheet.count(:columns) { text.push_char(Char(sheet.get(row, column) else '.')) }
+  }
+
+  text
+}
+
+test "inserted lines are empty" {
+  var sheet = sheet_of(["ab", "cd"])
+  sheet.insert(:rows, 1, count: 2)
+  sheet.insert(:columns, 0)
+  sheet.insert(:columns, 3)
+  expect picture(sheet) == ".ab. .... .... .cd."
+}
+
+test "deleting lines frees their cells, which never come back" {
+  var sheet = sheet_of(["abc", "def", "ghi"])
+  sheet.delete(:rows, 0, count: 2)
+  sheet.delete(:columns, 1)
+  expect picture(sheet) == "gi" and sheet.filled_count() == 2
+  sheet.insert(:rows, 0)
+  sheet.insert(:columns, 1)
+  expect picture(sheet) == "... g.i"
+}
+
+test "a move's first line ends up at the position that was asked for" {
+  var sheet = sheet_of(["abcde", "fghij"])
+  sheet.move(:columns, 0, to: 3, count: 2)
+  expect picture(sheet) == "cdeab hijfg"
+  sheet.move(:rows, 1, to: 0)
+  expect picture(sheet) == "hijfg cdeab"
+}
+
+test "inserting and moving don't touch the stored cells" {
+  var sheet = sheet_of(["ab", "cd"])
+  stored = copy sheet.cells
+  sheet.insert(:rows, 0)
+  sheet.move(:columns, 0, to: 1)
+  expect sheet.cells == stored
+}
+
+test "an edit that doesn't fit is refused" {
+  var sheet = sheet_of(["ab", "cd"])
+  axis = each(Axis.all)
+  most = Int.max_value()
+  expect sheet.insert(axis, 3) fails :outside_sheet
+  expect sheet.insert(axis, 0, count: -1) fails :negative_count
+  expect sheet.insert(axis, 0, count: most - 1) fails :too_many_lines
+  expect sheet.delete(axis, 1, count: 2) fails :outside_sheet
+  expect sheet.delete(axis, most, count: most) fails :outside_sheet
+  expect sheet.move(axis, 0, to: 1, count: 2) fails :outside_sheet
+  expect sheet.move(axis, 0, to: -1) fails :outside_sheet
+  expect picture(sheet) == "ab cd"
+}
+
+test "deleting a trillion rows only visits the filled ones" {
+  trillion = 1_000_000_000_000
+  var sheet = Sheet<Int>.new(trillion + 1, 1)
+  sheet.set(5, 0, 1)
+  sheet.set(trillion, 0, 2)
+  sheet.delete(:rows, 0, count: trillion)
+  expect sheet.get(0, 0) == 2 and sheet.filled_count() == 1
+}

@@ -8,6 +8,8 @@ pub data Run { first: Int, end: Int } where 0 <= first < end
 
 pub fn Run.count(self) -> Int { @end - @first }
 
+pub spec fn Run.has(self, id: Int) -> Bool { @first <= id < @end }
+
 pub type Tree = empty | leaf(Run) | branch(Branch)
 
 type Branch { left: Tree, right: Tree, count: Int, height: Int }
