@@ -14,6 +14,11 @@ pub fn Span.is_within(self, size: Int) -> Bool {
 
 pub fn Span.end(self) -> Int { @start + @count }
 
+pub fn Span.includes(self, other: Span) -> Bool { @start <= other.start and other.end() <= @end() }
+
+// How many of the lines come before a position.
+pub fn Span.count_before(self, position: Int) -> Int { min(max(position - @start, 0), @count) }
+
 pub spec fn Span.has(self, position: Int) -> Bool { @start <= position < @start + @count }
 
 pub fn Action.span(self) -> Span {

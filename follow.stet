@@ -1,0 +1,106 @@
+// How a tracked rectangle's rows, or its columns, follow a rearrangement of that axis.
+
+import ./action { Action, Span }
+
+// Returns the lines that a span covers after an action, or none if they were all deleted.
+pub fn follow(span: Span, action: Action) -> Span? {
+  proved require span.count > 0 and span.is_within(Int.max_value())
+  proved require action.is_within(Int.max_value()) and action.span().is_within(Int.max_value())
+  claim (result is none) == every line in span.start..span.end() { action.deletes(line) }
+  claim if result is some(after) {
+    after.count > 0 and covers_the_right_lines(span, action, after)
+  }
+
+  // It never grows at an edge, or because of a deletion.
+  claim if result is some(after) and after.count > span.count {
+    match action {
+      :insert(added) => span.start < added.start < span.end()
+      :delete(_) => false
+      :move(_, to) => lands_inside(span, action, to)
+    }
+  }
+
+  match action {
+    :insert(added) => stretch(span, added)
+    :delete(removed) => shrink(span, removed)
+    :move(moved, to) => carry(span, moved, to)
+  }
+}
+
+fn stretch(span: Span, added: Span) -> Span {
+  if added.start <= span.start {
+    Span { ..span, start: span.start + added.count }
+  } else if added.start < span.end() {
+    Span { ..span, count: span.count + added.count }
+  } else {
+    span
+  }
+}
+
+fn shrink(span: Span, removed: Span) -> Span? {
+  start = span.start - removed.count_before(span.start)
+  end = span.end() - removed.count_before(span.end())
+  if start == end { none } else { Span { start, count: end - start } }
+}
+
+// A move is a deletion and then an insertion, unless it leaves the span's lines side by side.
+fn carry(span: Span, moved: Span, to: Int) -> Span {
+  proved require span.count > 0 and span.is_within(Int.max_value())
+  proved require Action.move(moved, to).is_within(Int.max_value())
+  claim result.count > 0 and covers_the_right_lines(span, :move(moved, to), result)
+
+  // The outermost lines that move and that stay decide whether the span holds together.
+  spec action = Action.move(moved, to)
+  spec first_moved = max(span.start, moved.start)
+  spec last_moved = min(span.end(), moved.end()) - 1
+  spec first_kept = if moved.has(span.start) { moved.end() } else { span.start }
+  spec last_kept = if moved.has(span.end() - 1) { moved.start - 1 } else { span.end() - 1 }
+  prove if stays_together(span, action) and first_moved <= last_moved and first_kept <= last_kept {
+    action.destination(last_moved) - action.destination(first_kept) < span.count
+      and action.destination(last_kept) - action.destination(first_moved) < span.count
+  }
+
+  landed = Span { ..moved, start: to }
+  if landed == moved or (span.includes(moved) and span.includes(landed)) { return span }
+  match shrink(span, moved) {
+    some(rest) => stretch(rest, landed)
+    none => Span { ..span, start: to + (span.start - moved.start) }  // All of its lines moved.
+  }
+}
+
+// Says of each line whether it's in the span afterward.
+spec fn covers_the_right_lines(span: Span, action: Action, after: Span) -> Bool {
+  // A line that the action didn't name neither joins nor leaves.
+  others_stay = every line: Int {
+    (action is not :insert(_) and action.span().has(line))
+      or after.has(action.destination(line)) == span.has(line)
+  }
+
+  others_stay and match action {
+    :insert(added) => every line in added.start..added.end() {
+      after.has(line) == (span.start < added.start < span.end())
+    }
+    :delete(_) => true
+    :move(moved, to) => every line in moved.start..moved.end() {
+      after.has(action.destination(line))
+        == (lands_inside(span, action, to) or (span.has(line) and stays_together(span, action)))
+    }
+  }
+}
+
+// Whether a move leaves lines of the span that didn't move on both sides of the position `to`.
+spec fn lands_inside(span: Span, action: Action, to: Int) -> Bool {
+  (any line in span.start..span.end() {
+    not action.span().has(line) and action.destination(line) < to
+  })
+    and any line in span.start..span.end() {
+      not action.span().has(line) and action.destination(line) >= to
+    }
+}
+
+// Whether the span's lines are still side by side after a move, in any order.
+spec fn stays_together(span: Span, action: Action) -> Bool {
+  every a in span.start..span.end() {
+    every b in span.start..span.end() { action.destination(b) - action.destination(a) < span.count }
+  }
+}
