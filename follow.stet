@@ -6,9 +6,9 @@ import ./action { Action, Span }
 pub fn follow(span: Span, action: Action) -> Span? {
   proved require span.count > 0 and span.is_within(Int.max_value())
   proved require action.is_within(Int.max_value()) and action.span().is_within(Int.max_value())
-  claim (result is none) == every line in span.start..span.end() { action.deletes(line) }
-  claim if result is some(after) {
-    after.count > 0 and covers_the_right_lines(span, action, after)
+  claim match result {
+    none => is_wiped_out(span, action)
+    some(after) => has_followed(span, action, after)
   }
 
   // It never grows at an edge, or because of a deletion.
@@ -47,7 +47,7 @@ fn shrink(span: Span, removed: Span) -> Span? {
 fn carry(span: Span, moved: Span, to: Int) -> Span {
   proved require span.count > 0 and span.is_within(Int.max_value())
   proved require Action.move(moved, to).is_within(Int.max_value())
-  claim result.count > 0 and covers_the_right_lines(span, :move(moved, to), result)
+  claim has_followed(span, :move(moved, to), result)
 
   // The outermost lines that move and that stay decide whether the span holds together.
   spec action = Action.move(moved, to)
@@ -65,6 +65,24 @@ fn carry(span: Span, moved: Span, to: Int) -> Span {
   match shrink(span, moved) {
     some(rest) => stretch(rest, landed)
     none => Span { ..span, start: to + (span.start - moved.start) }  // All of its lines moved.
+  }
+}
+
+pub spec fn is_wiped_out(span: Span, action: Action) -> Bool {
+  every line in span.start..span.end() { action.deletes(line) }
+}
+
+pub spec fn has_followed(span: Span, action: Action, after: Span) -> Bool {
+  not is_wiped_out(span, action)
+    and covers_the_right_lines(span, action, after)
+    and stays_on_the_axis(span, action, after)
+}
+
+spec fn stays_on_the_axis(span: Span, action: Action, after: Span) -> Bool {
+  0 <= after.start and after.count > 0 and every size: Int {
+    if span.is_within(size) and action.is_within(size) {
+      after.start + after.count <= size + action.growth()
+    }
   }
 }
 

@@ -1,8 +1,31 @@
 // The terms for places on a sheet. Rows and columns are counted from 0.
 
+import ./action { Span }
+
 pub type Axis = rows | columns
 
 pub table Axis.other(self) -> Axis {
   :rows    => :columns
   :columns => :rows
+}
+
+// The cells in `height` rows from `top`, and in `width` columns from `left`.
+pub data Rect { top: Int, left: Int, height: Int, width: Int }
+
+// A rectangle's rows or its columns.
+pub fn span_of(rect: Rect, axis: Axis) -> Span {
+  match axis {
+    :rows => Span { start: rect.top, count: rect.height }
+    :columns => Span { start: rect.left, count: rect.width }
+  }
+}
+
+pub fn with_span(rect: Rect, axis: Axis, span: Span) -> Rect {
+  claim span_of(result, axis) == span
+    and span_of(result, axis.other()) == span_of(rect, axis.other())
+
+  match axis {
+    :rows => Rect { ..rect, top: span.start, height: span.count }
+    :columns => Rect { ..rect, left: span.start, width: span.count }
+  }
 }

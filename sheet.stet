@@ -7,13 +7,18 @@ pub module
 
 import ./action { Action, Span }
 import ./cells { Address, Cells }
-import ./grid
+import ./grid { span_of }
 import ./order { Order }
+import ./tracker { Tracker }
 
 pub type Axis = grid.Axis
+pub type Rect = grid.Rect
+pub type RectId = tracker.RectId
+pub type Change = tracker.Change
+pub type Report = tracker.Report
 
 // Why a call was refused. A call that's refused changes nothing.
-pub type Refusal = outside_sheet | negative_count | too_many_lines
+pub type Refusal = outside_sheet | negative_count | too_many_lines | empty_rectangle
 
 Refusal is Shown {
   fn text(self) -> Text {
@@ -21,11 +26,13 @@ Refusal is Shown {
       :outside_sheet => "that reaches outside the sheet"
       :negative_count => "a number of rows or columns can't be negative"
       :too_many_lines => "a sheet can only be given 2^63 - 1 rows, and as many columns, in its life"
+      :empty_rectangle => "a tracked rectangle needs at least one row and one column"
     }
   }
 }
 
-pub type Sheet<T: Owned> { rows: Order, columns: Order, cells: Cells<T> }
+pub type Sheet<T: Owned> { rows: Order, columns: Order, cells: Cells<T>, tracker: Tracker }
+  claim @tracker.fits(@rows.count(), @columns.count())
   // No cell is waiting under an identity that a new line could get.
   claim every at: Address {
     if @cells.get(at) is not none { at.row < @rows.issued and at.column < @columns.issued }
@@ -43,7 +50,7 @@ pub fn Sheet.new(rows: Int, columns: Int) -> Sheet<T> fails Refusal {
   }
 
   if rows < 0 or columns < 0 { fail :negative_count }
-  Sheet { rows: Order(rows), columns: Order(columns), cells: Cells.new() }
+  Sheet { rows: Order(rows), columns: Order(columns), cells: Cells.new(), tracker: Tracker() }
 }
 
 // Returns the number of rows or columns.
@@ -78,23 +85,62 @@ pub fn Sheet.clear(edit self, row: Int, column: Int) -> ignorable T? {
 
 // Inserts empty lines, the first of which gets the position `at`. To append lines, pass
 // `count(axis)` for it.
-pub fn Sheet.insert(edit self, axis: Axis, at: Int, count: Int = 1) fails Refusal {
+pub fn Sheet.insert(edit self, axis: Axis, at: Int, count: Int = 1) -> Report fails Refusal {
   @rearrange(axis, :insert(Span { start: at, count }))
 }
 
 // Deletes the lines from `at` on, along with their cells.
-pub fn Sheet.delete(edit self, axis: Axis, at: Int, count: Int = 1) fails Refusal {
+pub fn Sheet.delete(edit self, axis: Axis, at: Int, count: Int = 1) -> Report fails Refusal {
   @rearrange(axis, :delete(Span { start: at, count }))
 }
 
 // Moves the lines from `at` on, so that the first of them ends up at the position `to`.
-pub fn Sheet.move(edit self, axis: Axis, at: Int, to: Int, count: Int = 1) fails Refusal {
+pub fn Sheet.move(edit self, axis: Axis, at: Int, to: Int, count: Int = 1) -> Report fails Refusal {
   @rearrange(axis, :move(Span { start: at, count }, to))
 }
 
-fn Sheet.rearrange(edit self, axis: Axis, action: Action) fails Refusal {
+// Starts tracking a rectangle, until it's lost or untracked. Rectangles may overlap or be equal.
+pub fn Sheet.track(edit self, rect: Rect) -> RectId fails Refusal {
+  claim succeeds == (rect.height > 0 and rect.width > 0 and (old self).encloses(rect))
+  claim if fails { identical(self, old self) }
+  claim if succeeds {
+    (old self).tracked(result) is none and @tracked(result) == rect
+  }
+
+  claim if succeeds { @differs_only_in(old self, result) }
+
+  @check_rect(rect)
+  if rect.height == 0 or rect.width == 0 { fail :empty_rectangle }
+  @tracker.add(rect)
+}
+
+// Returns where a rectangle is now, or none if it has been lost or untracked.
+pub fn Sheet.tracked(self, id: RectId) -> Rect? { @tracker.get(id) }
+
+// Stops tracking a rectangle, and returns where it was, if it was still tracked.
+pub fn Sheet.untrack(edit self, id: RectId) -> ignorable Rect? {
+  claim result == (old self).tracked(id) and @tracked(id) is none
+  claim @differs_only_in(old self, id)
+
+  @tracker.remove(id)
+}
+
+fn Sheet.check_rect(self, rect: Rect) fails Refusal {
+  if rect.height < 0 or rect.width < 0 { fail :negative_count }
+  if not @encloses(rect) { fail :outside_sheet }
+}
+
+fn Sheet.encloses(self, rect: Rect) -> Bool {
+  span_of(rect, :rows).is_within(@count(:rows))
+    and span_of(rect, :columns).is_within(@count(:columns))
+}
+
+fn Sheet.rearrange(edit self, axis: Axis, action: Action) -> Report fails Refusal {
   claim succeeds == (old self).allows(axis, action)
   claim if fails { identical(self, old self) } else { @cells_followed(old self, axis, action) }
+  claim if succeeds {
+    @tracker.followed(old @tracker, axis, action) and @tracker.is_described_by(old @tracker, result)
+  }
 
   if action.span().count < 0 { fail :negative_count }
   if not action.is_within(@count(axis)) { fail :outside_sheet }
@@ -105,6 +151,8 @@ fn Sheet.rearrange(edit self, axis: Axis, action: Action) fails Refusal {
     :rows => @rows.apply(action)
     :columns => @columns.apply(action)
   }
+
+  @tracker.apply(axis, action)
 }
 
 fn free_cells<T: Owned>(edit cells: Cells<T>, axis: Axis, order: Order, lines: Span) {
@@ -153,6 +201,11 @@ spec fn Sheet.differs_only_at(self, before: Sheet<T>, row: Int, column: Int) -> 
   identical(self, Sheet { ..before, cells: @cells }) and every r: Int, c: Int {
     (r, c) == (row, column) or identical(@get(r, c), before.get(r, c))
   }
+}
+
+spec fn Sheet.differs_only_in(self, before: Sheet<T>, id: RectId) -> Bool {
+  identical(self, Sheet { ..before, tracker: @tracker })
+    and every other: RectId { other == id or @tracked(other) == before.tracked(other) }
 }
 
 spec fn Sheet.allows(self, axis: Axis, action: Action) -> Bool {

@@ -47,35 +47,35 @@ fn picture(sheet: Sheet<u8>) -> Text {
 
 test "inserted lines are empty" {
   var sheet = sheet_of(["ab", "cd"])
-  sheet.insert(:rows, 1, count: 2)
-  sheet.insert(:columns, 0)
-  sheet.insert(:columns, 3)
+  _ = sheet.insert(:rows, 1, count: 2)
+  _ = sheet.insert(:columns, 0)
+  _ = sheet.insert(:columns, 3)
   expect picture(sheet) == ".ab. .... .... .cd."
 }
 
 test "deleting lines frees their cells, which never come back" {
   var sheet = sheet_of(["abc", "def", "ghi"])
-  sheet.delete(:rows, 0, count: 2)
-  sheet.delete(:columns, 1)
+  _ = sheet.delete(:rows, 0, count: 2)
+  _ = sheet.delete(:columns, 1)
   expect picture(sheet) == "gi" and sheet.filled_count() == 2
-  sheet.insert(:rows, 0)
-  sheet.insert(:columns, 1)
+  _ = sheet.insert(:rows, 0)
+  _ = sheet.insert(:columns, 1)
   expect picture(sheet) == "... g.i"
 }
 
 test "a move's first line ends up at the position that was asked for" {
   var sheet = sheet_of(["abcde", "fghij"])
-  sheet.move(:columns, 0, to: 3, count: 2)
+  _ = sheet.move(:columns, 0, to: 3, count: 2)
   expect picture(sheet) == "cdeab hijfg"
-  sheet.move(:rows, 1, to: 0)
+  _ = sheet.move(:rows, 1, to: 0)
   expect picture(sheet) == "hijfg cdeab"
 }
 
 test "inserting and moving don't touch the stored cells" {
   var sheet = sheet_of(["ab", "cd"])
   stored = copy sheet.cells
-  sheet.insert(:rows, 0)
-  sheet.move(:columns, 0, to: 1)
+  _ = sheet.insert(:rows, 0)
+  _ = sheet.move(:columns, 0, to: 1)
   expect sheet.cells == stored
 }
 
@@ -98,6 +98,51 @@ test "deleting a trillion rows only visits the filled ones" {
   var sheet = Sheet<Int>.new(trillion + 1, 1)
   sheet.set(5, 0, 1)
   sheet.set(trillion, 0, 2)
-  sheet.delete(:rows, 0, count: trillion)
+  _ = sheet.delete(:rows, 0, count: trillion)
   expect sheet.get(0, 0) == 2 and sheet.filled_count() == 1
+}
+
+fn rect(top: Int, left: Int, height: Int, width: Int) -> Rect { Rect { top, left, height, width } }
+
+test "an edit reports what moved, changed size or vanished, and nothing else" {
+  var sheet = Sheet<Int>.new(10, 10)
+  above = sheet.track(rect(0, 0, 2, 2))
+  across = sheet.track(rect(3, 1, 4, 2))
+  inside = sheet.track(rect(2, 5, 2, 5))
+  below = sheet.track(rect(8, 0, 2, 10))
+  expect sheet.delete(:rows, 2, count: 2) == Map.of_pairs([
+    (across, Change.resized(rect(3, 1, 4, 2), rect(2, 1, 3, 2))),
+    (inside, :lost(rect(2, 5, 2, 5))),
+    (below, :moved(rect(8, 0, 2, 10), rect(6, 0, 2, 10))),
+  ])
+
+  expect sheet.tracked(above) == rect(0, 0, 2, 2) and sheet.tracked(below) == rect(6, 0, 2, 10)
+  expect sheet.tracked(inside) is none
+}
+
+test "a rectangle is lost once, when its last line goes, and its id isn't reused" {
+  var sheet = Sheet<Int>.new(4, 4)
+  axis = each(Axis.all)
+  id = sheet.track(rect(1, 1, 2, 2))
+  expect sheet.delete(axis, 1).get(id) is some(:resized(_, _))
+  expect sheet.delete(axis, 1).get(id) is some(:lost(_))
+  expect sheet.insert(axis, 1, count: 2).is_empty()
+  expect sheet.track(rect(1, 1, 2, 2)) != id and sheet.tracked(id) is none
+}
+
+test "an untracked rectangle isn't reported, and its twin still is" {
+  var sheet = Sheet<Int>.new(4, 4)
+  first = sheet.track(rect(1, 1, 2, 2))
+  twin = sheet.track(rect(1, 1, 2, 2))
+  expect sheet.untrack(first) == rect(1, 1, 2, 2) and sheet.untrack(first) is none
+  expect sheet.move(:columns, 0, to: 3).keys() == [twin]
+}
+
+test "a rectangle has to have cells, and be inside the sheet" {
+  var sheet = Sheet<Int>.new(4, 4)
+  expect sheet.track(rect(0, 0, 0, 1)) fails :empty_rectangle
+  expect sheet.track(rect(0, 0, 1, -1)) fails :negative_count
+  expect sheet.track(rect(0, 3, 1, 2)) fails :outside_sheet
+  expect sheet.track(rect(-1, 0, 2, 1)) fails :outside_sheet
+  expect sheet.track(rect(3, 0, Int.max_value(), 1)) fails :outside_sheet
 }
