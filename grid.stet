@@ -9,6 +9,25 @@ pub table Axis.other(self) -> Axis {
   :columns => :rows
 }
 
+pub data Position { row: Int, column: Int }
+
+// Toward the higher numbers, or the lower.
+pub type Heading = forward | backward
+
+pub fn Heading.step(self, start: Int, distance: Int) -> Int {
+  match self {
+    :forward => start + distance
+    :backward => start - distance
+  }
+}
+
+pub type Direction = up | down | left | right
+
+pub table heading_of(direction: Direction) -> Heading {
+  :down or :right => :forward
+  :up or :left    => :backward
+}
+
 // The cells in `height` rows from `top`, and in `width` columns from `left`.
 pub data Rect { top: Int, left: Int, height: Int, width: Int }
 

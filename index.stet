@@ -2,7 +2,8 @@
 //
 // `line` is the identity of a row or a column, and `cross` is that of a line that crosses it.
 
-import sorted { SortedMap }
+import sorted { Iter, SortedMap }
+import ./grid { Heading }
 
 pub type Index { keys: SortedMap<(Int, Int), ()> }
   claim @keys.is_valid()
@@ -39,4 +40,28 @@ pub fn Index.first_from(self, line: Int, cross: Int) -> (Int, Int)? {
   }
 
   (try @keys.iter().at_least((line, cross)).first()).key
+}
+
+// Counts a line's cells from `cross` on, by identity, until one is empty or it reaches the limit.
+pub fn Index.filled_streak(self, line: Int, cross: Int, heading: Heading, limit: Int) -> Int {
+  var length = 0
+  for entry in @walk(line, cross, heading) {
+    if length == limit or entry.key != (line, heading.step(cross, length)) { break }
+    length += 1
+  }
+
+  length
+}
+
+// Counts a line's cells from `cross` on, by identity, until one is filled or it reaches the limit.
+pub fn Index.empty_streak(self, line: Int, cross: Int, heading: Heading, limit: Int) -> Int {
+  nearest = @walk(line, cross, heading).first() else return limit
+  if nearest.key.0 == line { min((nearest.key.1 - cross).abs(), limit) } else { limit }
+}
+
+fn Index.walk(self, line: Int, cross: Int, heading: Heading) -> Iter<(Int, Int), ()> {
+  match heading {
+    :forward => @keys.iter().at_least((line, cross))
+    :backward => @keys.iter().at_most((line, cross)).descending()
+  }
 }

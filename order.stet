@@ -2,6 +2,7 @@
 // line ever gets.
 
 import ./action { Action, Span }
+import ./grid { Heading }
 import ./tree { Run, Tree, splice, split }
 
 // `issued` counts the identities that have been given out, and so is also the next one.
@@ -46,6 +47,20 @@ pub fn Order.run_from(self, start: Int, end: Int) -> Run {
   found = @tree.find(start)
   first = found.run.first + (start - found.start)
   Run { first, end: first + min(found.run.end - first, end - start) }
+}
+
+// Returns the identity of a line, and how many lines from it on have consecutive identities.
+pub fn Order.run_toward(self, position: Int, heading: Heading) -> (Int, Int) {
+  require 0 <= position < @count()
+
+  found = @tree.find(position)
+  offset = position - found.start
+  length = match heading {
+    :forward => found.run.count() - offset
+    :backward => offset + 1
+  }
+
+  (found.run.first + offset, length)
 }
 
 // Whether there are enough identities left for the action's new lines.

@@ -7,11 +7,14 @@ pub module
 
 import ./action { Action, Span }
 import ./cells { Address, Cells }
-import ./grid { span_of }
+import ./grid { heading_of, span_of }
+import ./jump { Lane }
 import ./order { Order }
 import ./tracker { Tracker }
 
 pub type Axis = grid.Axis
+pub type Direction = grid.Direction
+pub type Position = grid.Position
 pub type Rect = grid.Rect
 pub type RectId = tracker.RectId
 pub type Change = tracker.Change
@@ -81,6 +84,24 @@ pub fn Sheet.clear(edit self, row: Int, column: Int) -> ignorable T? {
   claim @differs_only_at(old self, row, column)
 
   @cells.remove(try @address(row, column))
+}
+
+// Returns where Ctrl and an arrow key would go in a spreadsheet. If this cell and the next are both
+// filled, that's the last filled cell before a gap. Otherwise it's the next filled cell, or the
+// edge of the sheet if there's none.
+pub fn Sheet.jump(self, row: Int, column: Int, direction: Direction) -> Position fails Refusal {
+  at = @address(row, column) else fail :outside_sheet
+  heading = heading_of(direction)
+  match direction {
+    :up | :down => {
+      lane = Lane { line: at.column, index: @cells.index(:columns), crossing: @rows }
+      Position { row: heading.step(row, lane.jump_length(row, heading)), column }
+    }
+    :left | :right => {
+      lane = Lane { line: at.row, index: @cells.index(:rows), crossing: @columns }
+      Position { row, column: heading.step(column, lane.jump_length(column, heading)) }
+    }
+  }
 }
 
 // Inserts empty lines, the first of which gets the position `at`. To append lines, pass

@@ -146,3 +146,31 @@ test "a rectangle has to have cells, and be inside the sheet" {
   expect sheet.track(rect(-1, 0, 2, 1)) fails :outside_sheet
   expect sheet.track(rect(3, 0, Int.max_value(), 1)) fails :outside_sheet
 }
+
+// Where a jump ends from each cell of the first row.
+fn landings(sheet: Sheet<u8>, direction: Direction) -> List<Int> {
+  List.filled_by(sheet.count(:columns), column => sheet.jump(0, column, direction).column)
+}
+
+test "a jump stops at the end of a block, the start of the next, or the edge" {
+  sheet = sheet_of([".abc..d.ef.", "xxxxxxxxxxx"])
+  expect landings(sheet, :right) == [1, 3, 3, 6, 6, 6, 8, 8, 9, 10, 10]
+  expect landings(sheet, :left) == [0, 0, 1, 1, 3, 3, 3, 6, 6, 8, 9]
+  expect sheet.jump(0, 11, :left) fails :outside_sheet
+}
+
+test "a jump goes by the order that lines have now" {
+  var sheet = sheet_of(["a", "b", ".", "c", "d", "."])
+  _ = sheet.move(:rows, 2, to: 5)
+  expect sheet.jump(0, 0, :down) == Position { row: 3, column: 0 }
+  _ = sheet.insert(:rows, 1)
+  expect sheet.jump(4, 0, :up) == Position { row: 2, column: 0 }
+}
+
+test "a jump crosses the largest gap at once" {
+  last = Int.max_value() - 1
+  var sheet = Sheet<Int>.new(last + 1, 2)
+  sheet.set(last, 1, 7)
+  expect sheet.jump(0, each(0, 1), :down).row == last
+  expect sheet.jump(last, each(0, 1), :up).row == 0
+}
