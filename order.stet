@@ -3,7 +3,7 @@
 
 import ./action { Action, Span }
 import ./grid { Heading }
-import ./tree { Run, Tree, splice, split }
+import ./tree { Placed, Run, Tree, splice, split }
 
 // `issued` counts the identities that have been given out, and so is also the next one.
 pub type Order { tree: Tree, pub readonly issued: Int }
@@ -61,6 +61,18 @@ pub fn Order.run_toward(self, position: Int, heading: Heading) -> (Int, Int) {
   }
 
   (found.run.first + offset, length)
+}
+
+// Returns the runs of identities that make up some lines, in order.
+pub fn Order.runs(self, lines: Span) -> List<Placed> {
+  var runs = List<Placed>(), start = lines.start
+  while start < lines.end() {
+    run = @run_from(start, lines.end())
+    runs.push(Placed { run, start })
+    start += run.count()
+  }
+
+  runs
 }
 
 // Whether there are enough identities left for the action's new lines.

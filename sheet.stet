@@ -9,6 +9,7 @@ import ./action { Action, Span }
 import ./cells { Address, Cells }
 import ./grid { heading_of, span_of }
 import ./jump { Lane }
+import ./listing { filled_positions }
 import ./order { Order }
 import ./tracker { Tracker }
 
@@ -84,6 +85,14 @@ pub fn Sheet.clear(edit self, row: Int, column: Int) -> ignorable T? {
   claim @differs_only_at(old self, row, column)
 
   @cells.remove(try @address(row, column))
+}
+
+// Returns the positions of the filled cells in a rectangle, row by row and from left to right.
+pub fn Sheet.filled_in(self, rect: Rect) -> List<Position> fails Refusal {
+  @check_rect(rect)
+  rows = @rows.runs(span_of(rect, :rows))
+  columns = @columns.runs(span_of(rect, :columns))
+  filled_positions(@cells.index(:rows), rows, columns)
 }
 
 // Returns where Ctrl and an arrow key would go in a spreadsheet. If this cell and the next are both

@@ -174,3 +174,26 @@ test "a jump crosses the largest gap at once" {
   expect sheet.jump(0, each(0, 1), :down).row == last
   expect sheet.jump(last, each(0, 1), :up).row == 0
 }
+
+fn letters_in(sheet: Sheet<u8>, area: Rect) -> List<u8> {
+  sheet.filled_in(area).map(at => sheet.get(at.row, at.column) else panic("it's filled"))
+}
+
+test "the filled cells of a rectangle are listed in reading order" {
+  var sheet = sheet_of(["ab.c", "....", "d.ef"])
+  _ = sheet.move(:columns, 3, to: 0)
+  _ = sheet.move(:rows, 2, to: 0)
+  expect picture(sheet) == "fd.e cab. ...."
+  expect letters_in(sheet, rect(0, 0, 3, 4)) == "fdecab".bytes
+  expect letters_in(sheet, rect(0, 0, 2, 2)) == "fdca".bytes
+  expect letters_in(sheet, rect(1, 1, 2, 3)) == "ab".bytes
+  expect sheet.filled_in(rect(3, 0, 0, 4)).is_empty()
+  expect sheet.filled_in(rect(0, 0, 4, 4)) fails :outside_sheet
+}
+
+test "listing the largest sheet only visits its filled cells" {
+  most = Int.max_value()
+  var sheet = Sheet<Int>.new(most, most)
+  sheet.set(most - 1, most - 1, 7)
+  expect sheet.filled_in(rect(0, 0, most, most)) == [Position { row: most - 1, column: most - 1 }]
+}

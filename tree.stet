@@ -21,6 +21,8 @@ type Branch { left: Tree, right: Tree, count: Int, height: Int }
 // A run, and the position of its first line.
 pub data Placed { run: Run, start: Int }
 
+pub fn Placed.position_of(self, id: Int) -> Int { @start + (id - @run.first) }
+
 // The identities in order. Every claim about a tree is in terms of this list.
 pub spec fn Tree.ids(self) -> [Int] {
   claim result.size == @count()
