@@ -1,0 +1,207 @@
+// Compares a sheet with a slow, plain model, through the calls that a user has.
+//
+// The model names every line and keeps the names in lists. A rectangle is the names of its rows and
+// of its columns, so the model does none of the package's arithmetic on positions.
+
+import random
+import sheet { Axis, Change, Direction, Position, Rect, RectId, Report, Sheet }
+
+// Names of rows and of columns, in order.
+data Lines { rows: List<Int>, columns: List<Int> }
+
+fn Lines.on(self, axis: Axis) -> edit List<Int> {
+  if axis is :rows { @rows } else { @columns }
+}
+
+type Model {
+  lines: Lines,
+  names_used: Int,
+  values: Map<(Int, Int), Int> = Map(),
+  tracked: Map<RectId, Lines> = Map(),
+}
+
+fn Model.new(size: Int) -> Model {
+  names = List.filled_by(size, name => name)
+  Model { lines: Lines { rows: names, columns: names }, names_used: size }
+}
+
+fn Model.key(self, row: Int, column: Int) -> (Int, Int)? {
+  (try @lines.rows.get(row), try @lines.columns.get(column))
+}
+
+fn Model.get(self, row: Int, column: Int) -> Int? { @values.get(try @key(row, column)) }
+
+fn Model.insert(edit self, axis: Axis, at: Int, count: Int) {
+  for n in 0..count { @lines.on(axis).insert(at + n, @names_used + n) }
+  @names_used += count
+  for _, edit area in @tracked {
+    area.on(axis) = first_to_last(@lines.on(axis), area.on(axis))
+  }
+}
+
+fn Model.delete(edit self, axis: Axis, at: Int, count: Int) {
+  @lines.on(axis).remove_range(at, at + count)
+  @values.retain(((row, column), _) => @lines.rows.has(row) and @lines.columns.has(column))
+  for _, edit area in @tracked { area.on(axis).retain(name => @lines.on(axis).has(name)) }
+  @tracked.retain((_, area) => not area.rows.is_empty() and not area.columns.is_empty())
+}
+
+fn Model.move(edit self, axis: Axis, at: Int, to: Int, count: Int) {
+  edit order = @lines.on(axis)
+  moved = copy order[at..at + count]
+  order.remove_range(at, at + count)
+  order.replace_range(to, to, moved)
+  for _, edit area in @tracked {
+    edit own = area.on(axis)
+    if first_to_last(order, own).size > own.size { own.retain(name => not moved.has(name)) }
+    own = first_to_last(order, own)
+  }
+}
+
+// All the lines from the first of these to the last.
+fn first_to_last(order: [Int], names: [Int]) -> List<Int> {
+  first = order.find_where(name => names.has(name)) else panic("a rectangle has lines")
+  last = order.find_last_where(name => names.has(name)) else panic("a rectangle has lines")
+  copy order[first..last + 1]
+}
+
+fn Model.rect(self, id: RectId) -> Rect? {
+  area = try @tracked.get(id)
+  top = try @lines.rows.find(area.rows[0])
+  left = try @lines.columns.find(area.columns[0])
+  Rect { top, left, height: area.rows.size, width: area.columns.size }
+}
+
+fn Model.report_since(self, earlier: Model) -> Report {
+  var report = Report()
+  for id, _ in earlier.tracked {
+    before = earlier.rect(id) else panic("it was tracked")
+    match @rect(id) {
+      none => report[id] = :lost(before)
+      some(after) if after == before => {}
+      some(after) if (after.height, after.width) == (before.height, before.width) => {
+        report[id] = :moved(before, after)
+      }
+      some(after) => report[id] = :resized(before, after)
+    }
+  }
+
+  report
+}
+
+// Takes one step at a time.
+fn Model.jump(self, start: Position, direction: Direction) -> Position {
+  is_in_block = @is_filled(start) and @is_filled(beside(start, direction))
+  var at = start
+  loop {
+    next = beside(at, direction)
+    if @key(next.row, next.column) is none or (is_in_block and not @is_filled(next)) { return at }
+    if not is_in_block and @is_filled(next) { return next }
+    at = next
+  }
+}
+
+fn Model.is_filled(self, at: Position) -> Bool { @get(at.row, at.column) is not none }
+
+table beside(at: Position, direction: Direction) -> Position {
+  _ | :up    => Position { ..at, row: at.row - 1 }
+  _ | :down  => Position { ..at, row: at.row + 1 }
+  _ | :left  => Position { ..at, column: at.column - 1 }
+  _ | :right => Position { ..at, column: at.column + 1 }
+}
+
+fn positions_in(rect: Rect) -> List<Position> {
+  List.filled_by(rect.height * rect.width, n => {
+    Position { row: rect.top + n / rect.width, column: rect.left + n % rect.width }
+  })
+}
+
+// Returns a start and a count of at most `most`, which may be 0, that fit on an axis.
+fn pick_lines(edit rng: random.Rng, size: Int, most: Int) -> (Int, Int) {
+  count = rng.below(min(size, most) + 1)
+  (rng.below(size - count + 1), count)
+}
+
+fn pick_rect(edit rng: random.Rng, model: Model) -> Rect {
+  (top, height) = pick_lines(edit rng, model.lines.rows.size, 6)
+  (left, width) = pick_lines(edit rng, model.lines.columns.size, 6)
+  Rect { top, left, height, width }
+}
+
+type Step = fill | clear | track | untrack | insert | delete | move
+
+fn take_step(edit real: Sheet<Int>, edit model: Model, edit rng: random.Rng, step: Step) {
+  axis = if rng.below(2) == 0 { Axis.rows } else { :columns }
+  size = model.lines.on(axis).size
+  rect = pick_rect(edit rng, model)
+  earlier = copy model
+  match step {
+    :fill => for at in positions_in(rect) {
+      value = rng.below(1000)
+      real.set(at.row, at.column, value)
+      model.values[model.key(at.row, at.column) else panic("it's inside")] = value
+    }
+    :clear => for at in positions_in(rect).first_items(3) {
+      key = model.key(at.row, at.column) else panic("it's inside")
+      expect real.clear(at.row, at.column) == model.values.swap_remove(key)
+    }
+    :track => if rect.height > 0 and rect.width > 0 {
+      model.tracked[real.track(rect)] = Lines {
+        rows: model.lines.rows[rect.top..rect.top + rect.height],
+        columns: model.lines.columns[rect.left..rect.left + rect.width],
+      }
+    }
+    :untrack => if model.tracked.size > 3 {
+      id = model.tracked.key_at(rng.below(model.tracked.size))
+      expect real.untrack(id) == model.rect(id)
+      model.tracked.swap_remove(copy id)
+    }
+    :insert => {
+      at = rng.below(size + 1)
+      count = rng.below(4)
+      model.insert(axis, at, count)
+      expect real.insert(axis, at, count) == model.report_since(earlier)
+    }
+    :delete => {
+      (at, count) = pick_lines(edit rng, size, 3)
+      model.delete(axis, at, count)
+      expect real.delete(axis, at, count) == model.report_since(earlier)
+    }
+    :move => {
+      (at, count) = pick_lines(edit rng, size, 5)
+      to = rng.below(size - count + 1)
+      model.move(axis, at, to, count)
+      expect real.move(axis, at, to, count) == model.report_since(earlier)
+    }
+  }
+
+  for id in earlier.tracked.keys() + model.tracked.keys() {
+    expect real.tracked(id) == model.rect(id)
+  }
+}
+
+fn expect_same_cells(real: Sheet<Int>, model: Model, window: Rect) {
+  whole = Rect { top: 0, left: 0, height: model.lines.rows.size, width: model.lines.columns.size }
+  expect real.count(:rows) == whole.height and real.count(:columns) == whole.width
+  expect real.filled_count() == model.values.size
+  for at in positions_in(whole) {
+    expect real.get(at.row, at.column) == model.get(at.row, at.column)
+  }
+
+  expect real.filled_in(window) == positions_in(window).filter(at => model.is_filled(at))
+  for at in positions_in(window) {
+    for direction in Direction.all {
+      expect real.jump(at.row, at.column, direction) == model.jump(at, direction)
+    }
+  }
+}
+
+// The steps come from a seed, since a generated list is seldom long enough to cut up the axes.
+test "a sheet agrees with a plain model" (seed: u64) {
+  var real = Sheet<Int>.new(8, 8), model = Model(8), rng = random.new(seed)
+  for _ in 0..80 {
+    step = Step.all[rng.below(Step.all.size)]
+    take_step(edit real, edit model, edit rng, step)
+    expect_same_cells(real, model, pick_rect(edit rng, model))
+  }
+}
