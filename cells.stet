@@ -3,7 +3,7 @@
 
 import ./grid { Axis }
 import ./index { Index }
-import ./tree { Run }
+import ./tree { Placed, Run, any_has }
 
 pub data Address { row: Int, column: Int }
 
@@ -57,7 +57,29 @@ pub fn Cells.remove(edit self, at: Address) -> T? {
 }
 
 // Frees the cells of some lines, without visiting the lines that are empty.
-pub fn Cells.remove_lines(edit self, axis: Axis, lines: Run) {
+pub fn Cells.remove_lines(edit self, axis: Axis, lines: [Placed]) {
+  claim every at: Address {
+    if any_has(lines, at.line(axis)) {
+      @get(at) is none
+    } else {
+      identical(@get(at), (old self).get(at))
+    }
+  }
+
+  for done, placed in lines {
+    invariant every at: Address {
+      if any_has(lines[..done], at.line(axis)) {
+        @get(at) is none
+      } else {
+        identical(@get(at), (old self).get(at))
+      }
+    }
+
+    @remove_run(axis, placed.run)
+  }
+}
+
+fn Cells.remove_run(edit self, axis: Axis, lines: Run) {
   claim every at: Address {
     if lines.has(at.line(axis)) {
       @get(at) is none

@@ -3,7 +3,7 @@
 
 import ./action { Action, Span }
 import ./grid { Heading }
-import ./tree { Placed, Run, Tree, splice, split }
+import ./tree { Placed, Run, Tree, any_has, splice, split }
 
 // `issued` counts the identities that have been given out, and so is also the next one.
 pub type Order { tree: Tree, pub readonly issued: Int }
@@ -37,21 +37,13 @@ pub fn Order.id(self, position: Int) -> Int? {
   found.run.first + (position - found.start)
 }
 
-// Returns the identities of the lines from `start` on, for as long as they're consecutive, and
-// stopping before `end`.
-pub fn Order.run_from(self, start: Int, end: Int) -> Run {
-  require 0 <= start < end <= @count()
-  claim start + result.count() <= end
-  claim every id in result.first..result.end { @ids()[start + id - result.first] == id }
-
-  found = @tree.find(start)
-  first = found.run.first + (start - found.start)
-  Run { first, end: first + min(found.run.end - first, end - start) }
-}
-
 // Returns the identity of a line, and how many lines from it on have consecutive identities.
 pub fn Order.run_toward(self, position: Int, heading: Heading) -> (Int, Int) {
   require 0 <= position < @count()
+  claim result.1 > 0 and -1 <= heading.step(position, result.1) <= @count()
+  claim every i in 0..result.1 {
+    @ids()[heading.step(position, i)] == heading.step(result.0, i)
+  }
 
   found = @tree.find(position)
   offset = position - found.start
@@ -65,14 +57,33 @@ pub fn Order.run_toward(self, position: Int, heading: Heading) -> (Int, Int) {
 
 // Returns the runs of identities that make up some lines, in order.
 pub fn Order.runs(self, lines: Span) -> List<Placed> {
+  require lines.is_within(@count())
+  claim hold_exactly(result, @ids()[lines.start..lines.end()])
+
   var runs = List<Placed>(), start = lines.start
   while start < lines.end() {
-    run = @run_from(start, lines.end())
+    invariant lines.start <= start <= lines.end()
+    invariant hold_exactly(runs, @ids()[lines.start..start])
+
+    (first, length) = @run_toward(start, :forward)
+    run = Run { first, end: first + min(length, lines.end() - start) }
+    prove @ids()[start..start + run.count()] == range_list(run.first, run.end)
+    prove every id in run.first..run.end { @ids()[start + id - run.first] == id }
+    prove every id in run.first..run.end { @ids()[lines.start..start + run.count()].has(id) }
+    prove every id: Int {
+      @ids()[lines.start..start + run.count()].has(id)
+        == (@ids()[lines.start..start].has(id) or run.has(id))
+    }
+
     runs.push(Placed { run, start })
     start += run.count()
   }
 
   runs
+}
+
+spec fn hold_exactly(runs: [Placed], ids: [Int]) -> Bool {
+  every id: Int { any_has(runs, id) == ids.has(id) }
 }
 
 // Whether there are enough identities left for the action's new lines.

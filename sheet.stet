@@ -176,44 +176,13 @@ fn Sheet.rearrange(edit self, axis: Axis, action: Action) -> Report fails Refusa
   if not action.is_within(@count(axis)) { fail :outside_sheet }
   if not @order(axis).has_room_for(action) { fail :too_many_lines }
 
-  if action is :delete(span) { free_cells(edit @cells, axis, @order(axis), span) }
+  if action is :delete(span) { @cells.remove_lines(axis, @order(axis).runs(span)) }
   match axis {
     :rows => @rows.apply(action)
     :columns => @columns.apply(action)
   }
 
   @tracker.apply(axis, action)
-}
-
-fn free_cells<T: Owned>(edit cells: Cells<T>, axis: Axis, order: Order, lines: Span) {
-  proved require lines.is_within(order.count())
-  claim were_freed(old cells, cells, axis, order.ids()[lines.start..lines.end()])
-
-  var position = lines.start
-  while position < lines.end() {
-    invariant lines.start <= position <= lines.end()
-    invariant were_freed(old cells, cells, axis, order.ids()[lines.start..position])
-
-    run = order.run_from(position, lines.end())
-    prove order.ids()[position..position + run.count()] == range_list(run.first, run.end)
-    prove every id: Int {
-      order.ids()[lines.start..position + run.count()].has(id)
-        == (order.ids()[lines.start..position].has(id) or run.has(id))
-    }
-
-    cells.remove_lines(axis, run)
-    position += run.count()
-  }
-}
-
-spec fn were_freed<T: Owned>(before: Cells<T>, after: Cells<T>, axis: Axis, ids: [Int]) -> Bool {
-  every at: Address {
-    if ids.has(at.line(axis)) {
-      after.get(at) is none
-    } else {
-      identical(after.get(at), before.get(at))
-    }
-  }
 }
 
 fn Sheet.order(self, axis: Axis) -> read Order {

@@ -23,6 +23,10 @@ pub data Placed { run: Run, start: Int }
 
 pub fn Placed.position_of(self, id: Int) -> Int { @start + (id - @run.first) }
 
+pub spec fn any_has(runs: [Placed], id: Int) -> Bool {
+  any placed in runs { placed.run.has(id) }
+}
+
 // The identities in order. Every claim about a tree is in terms of this list.
 pub spec fn Tree.ids(self) -> [Int] {
   claim result.size == @count()
