@@ -21,6 +21,11 @@ pub fn Heading.step(self, start: Int, distance: Int) -> Int {
   }
 }
 
+// The same as `step`, for claims, in which it can't overflow.
+pub spec fn Heading.reach(self, start: Int, distance: Int) -> Int {
+  if self is :forward { start + distance } else { start - distance }
+}
+
 pub type Direction = up | down | left | right
 
 pub table heading_of(direction: Direction) -> Heading {

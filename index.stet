@@ -44,24 +44,91 @@ pub fn Index.first_from(self, line: Int, cross: Int) -> (Int, Int)? {
 
 // Counts a line's cells from `cross` on, by identity, until one is empty or it reaches the limit.
 pub fn Index.filled_streak(self, line: Int, cross: Int, heading: Heading, limit: Int) -> Int {
+  proved require limit >= 0
+  claim @is_streak(line, cross, heading, limit, true, result)
+
+  walk = @walk(line, cross, heading)
+  spec all = walk.remaining()
+
   var length = 0
-  for entry in @walk(line, cross, heading) {
+  for entry in walk {
+    invariant 0 <= length <= limit
+      and length <= all.size
+      and _rest.is_valid()
+      and _rest.remaining() == all[length..]
+    invariant every i in 0..length { all[i].key == (line, heading.reach(cross, i)) }
+
     if length == limit or entry.key != (line, heading.step(cross, length)) { break }
     length += 1
   }
 
+  // If the next cell were filled, it would be the next entry.
+  spec next = heading.reach(cross, length)
+  prove every i in 0..length { all[i].key != (line, next) }
+  prove length == limit or length == all.size or all[length].key != (line, next)
+  prove if length > 0 {
+    all[length - 1].key == (line, heading.reach(cross, length - 1))
+  }
+
+  prove length == all.size or not is_before(all[length].key, (line, next), heading)
+  prove length == limit or every entry in all { entry.key != (line, next) }
   length
 }
 
 // Counts a line's cells from `cross` on, by identity, until one is filled or it reaches the limit.
 pub fn Index.empty_streak(self, line: Int, cross: Int, heading: Heading, limit: Int) -> Int {
+  proved require limit >= 0
+  claim @is_streak(line, cross, heading, limit, false, result)
+
   nearest = @walk(line, cross, heading).first() else return limit
   if nearest.key.0 == line { min((nearest.key.1 - cross).abs(), limit) } else { limit }
 }
 
+// The filled cells from the given one on, nearest first.
 fn Index.walk(self, line: Int, cross: Int, heading: Heading) -> Iter<(Int, Int), ()> {
+  spec all = result.remaining()
+
+  claim result.is_valid()
+  claim every entry in all {
+    @has(entry.key.0, entry.key.1) and not is_before(entry.key, (line, cross), heading)
+  }
+
+  claim every a: Int, b: Int {
+    if @has(a, b) and not is_before((a, b), (line, cross), heading) {
+      any entry in all { entry.key == (a, b) }
+    }
+  }
+
+  claim every j in 0..all.size {
+    every i in 0..j { is_before(all[i].key, all[j].key, heading) }
+  }
+
   match heading {
     :forward => @keys.iter().at_least((line, cross))
     :backward => @keys.iter().at_most((line, cross)).descending()
   }
+}
+
+spec fn is_before(a: (Int, Int), b: (Int, Int), heading: Heading) -> Bool {
+  if heading is :forward { a < b } else { a > b }
+}
+
+pub spec fn Index.is_streak(
+  self,
+  line: Int,
+  cross: Int,
+  heading: Heading,
+  limit: Int,
+  is_filled: Bool,
+  length: Int,
+) -> Bool {
+  0 <= length <= limit
+    and (every i in 0..length { @holds(line, heading.reach(cross, i)) == is_filled })
+    and (length == limit or @holds(line, heading.reach(cross, length)) != is_filled)
+}
+
+pub spec fn Index.holds(self, line: Int, cross: Int) -> Bool {
+  Int.min_value() <= line <= Int.max_value()
+    and Int.min_value() <= cross <= Int.max_value()
+    and @has(line, cross)
 }

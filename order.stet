@@ -40,9 +40,9 @@ pub fn Order.id(self, position: Int) -> Int? {
 // Returns the identity of a line, and how many lines from it on have consecutive identities.
 pub fn Order.run_toward(self, position: Int, heading: Heading) -> (Int, Int) {
   require 0 <= position < @count()
-  claim result.1 > 0 and -1 <= heading.step(position, result.1) <= @count()
+  claim result.1 > 0 and -1 <= heading.reach(position, result.1) <= @count()
   claim every i in 0..result.1 {
-    @ids()[heading.step(position, i)] == heading.step(result.0, i)
+    @ids()[heading.reach(position, i)] == heading.reach(result.0, i)
   }
 
   found = @tree.find(position)

@@ -99,6 +99,9 @@ pub fn Sheet.filled_in(self, rect: Rect) -> List<Position> fails Refusal {
 // filled, that's the last filled cell before a gap. Otherwise it's the next filled cell, or the
 // edge of the sheet if there's none.
 pub fn Sheet.jump(self, row: Int, column: Int, direction: Direction) -> Position fails Refusal {
+  claim fails == not @contains(row, column)
+  claim if succeeds { @is_jump(Position { row, column }, direction, result) }
+
   at = @address(row, column) else fail :outside_sheet
   heading = heading_of(direction)
   match direction {
@@ -205,6 +208,40 @@ spec fn Sheet.differs_only_at(self, before: Sheet<T>, row: Int, column: Int) -> 
 spec fn Sheet.differs_only_in(self, before: Sheet<T>, id: RectId) -> Bool {
   identical(self, Sheet { ..before, tracker: @tracker })
     and every other: RectId { other == id or @tracked(other) == before.tracked(other) }
+}
+
+// The rule that `jump` describes, in terms of `get`.
+spec fn Sheet.is_jump(self, start: Position, direction: Direction, end: Position) -> Bool {
+  length = (end.row - start.row).abs() + (end.column - start.column).abs()
+  is_at_edge = not @is_inside(start, direction, length + 1)
+  (end.row, end.column) == ahead(start, direction, length)
+    and @is_inside(start, direction, length)
+    and if @is_filled(start, direction, 0) and @is_filled(start, direction, 1) {
+      (every i in 0..=length { @is_filled(start, direction, i) })
+        and not @is_filled(start, direction, length + 1)
+    } else {
+      (every i in 1..length { not @is_filled(start, direction, i) })
+        and (is_at_edge or (length > 0 and @is_filled(start, direction, length)))
+    }
+}
+
+spec fn ahead(start: Position, direction: Direction, distance: Int) -> (Int, Int) {
+  match direction {
+    :up => (start.row - distance, start.column)
+    :down => (start.row + distance, start.column)
+    :left => (start.row, start.column - distance)
+    :right => (start.row, start.column + distance)
+  }
+}
+
+spec fn Sheet.is_inside(self, start: Position, direction: Direction, distance: Int) -> Bool {
+  (row, column) = ahead(start, direction, distance)
+  0 <= row < @count(:rows) and 0 <= column < @count(:columns)
+}
+
+spec fn Sheet.is_filled(self, start: Position, direction: Direction, distance: Int) -> Bool {
+  (row, column) = ahead(start, direction, distance)
+  @is_inside(start, direction, distance) and @get(row, column) is not none
 }
 
 spec fn Sheet.allows(self, axis: Axis, action: Action) -> Bool {
