@@ -119,16 +119,33 @@ pub fn Sheet.jump(self, row: Int, column: Int, direction: Direction) -> Position
 // Inserts empty lines, the first of which gets the position `at`. To append lines, pass
 // `count(axis)` for it.
 pub fn Sheet.insert(edit self, axis: Axis, at: Int, count: Int = 1) -> Report fails Refusal {
+  spec action = Action.insert(Span { start: at, count })
+
+  claim succeeds == (old self).allows(axis, action)
+  claim if fails { identical(self, old self) } else { @followed(old self, axis, action, result) }
+  claim identical(@cells, old @cells)
+
   @rearrange(axis, :insert(Span { start: at, count }))
 }
 
 // Deletes the lines from `at` on, along with their cells.
 pub fn Sheet.delete(edit self, axis: Axis, at: Int, count: Int = 1) -> Report fails Refusal {
+  spec action = Action.delete(Span { start: at, count })
+
+  claim succeeds == (old self).allows(axis, action)
+  claim if fails { identical(self, old self) } else { @followed(old self, axis, action, result) }
+
   @rearrange(axis, :delete(Span { start: at, count }))
 }
 
 // Moves the lines from `at` on, so that the first of them ends up at the position `to`.
 pub fn Sheet.move(edit self, axis: Axis, at: Int, to: Int, count: Int = 1) -> Report fails Refusal {
+  spec action = Action.move(Span { start: at, count }, to)
+
+  claim succeeds == (old self).allows(axis, action)
+  claim if fails { identical(self, old self) } else { @followed(old self, axis, action, result) }
+  claim identical(@cells, old @cells)
+
   @rearrange(axis, :move(Span { start: at, count }, to))
 }
 
@@ -170,10 +187,8 @@ fn Sheet.encloses(self, rect: Rect) -> Bool {
 
 fn Sheet.rearrange(edit self, axis: Axis, action: Action) -> Report fails Refusal {
   claim succeeds == (old self).allows(axis, action)
-  claim if fails { identical(self, old self) } else { @cells_followed(old self, axis, action) }
-  claim if succeeds {
-    @tracker.followed(old @tracker, axis, action) and @tracker.is_described_by(old @tracker, result)
-  }
+  claim if fails { identical(self, old self) } else { @followed(old self, axis, action, result) }
+  claim action is :delete(_) or identical(@cells, old @cells)
 
   if action.span().count < 0 { fail :negative_count }
   if not action.is_within(@count(axis)) { fail :outside_sheet }
@@ -246,6 +261,12 @@ spec fn Sheet.is_filled(self, start: Position, direction: Direction, distance: I
 
 spec fn Sheet.allows(self, axis: Axis, action: Action) -> Bool {
   action.is_within(@count(axis)) and @order(axis).has_room_for(action)
+}
+
+spec fn Sheet.followed(self, before: Sheet<T>, axis: Axis, action: Action, report: Report) -> Bool {
+  @cells_followed(before, axis, action)
+    and @tracker.followed(before.tracker, axis, action)
+    and @tracker.is_described_by(before.tracker, report)
 }
 
 // Every cell that wasn't deleted is where its line went, and the new lines are empty.

@@ -1,0 +1,44 @@
+// Laws about the harm that an edit must never do. This file is only here for its proofs, and the
+// package's users can't import it.
+//
+// The other claims all rely on `Action.destination` to say where a line goes, so these check it
+// without repeating its arithmetic.
+
+import ./action { Action, Span }
+
+pub proof fn no_line_falls_off_the_sheet(action: Action, size: Int, line: Int) {
+  require action.is_within(size) and 0 <= line < size and not action.deletes(line)
+
+  claim 0 <= action.destination(line) < size + action.growth()
+  claim not action.creates(action.destination(line))
+}
+
+pub proof fn no_line_lands_on_another(action: Action, size: Int, a: Int, b: Int) {
+  require action.is_within(size)
+    and 0 <= a < b < size
+    and not action.deletes(a)
+    and not action.deletes(b)
+
+  claim action.destination(a) != action.destination(b)
+}
+
+// Two lines only change places if one of them was moved and the other wasn't.
+pub proof fn lines_keep_their_order(action: Action, size: Int, a: Int, b: Int) {
+  require action.is_within(size)
+    and 0 <= a < b < size
+    and not action.deletes(a)
+    and not action.deletes(b)
+
+  claim action.destination(a) < action.destination(b)
+    or (action is :move(moved, _) and moved.has(a) != moved.has(b))
+}
+
+pub proof fn moving_back_undoes_a_move(size: Int, at: Int, to: Int, count: Int, line: Int) {
+  spec there = Action.move(Span { start: at, count }, to)
+  spec back = Action.move(Span { start: to, count }, at)
+
+  require there.is_within(size) and 0 <= line < size
+
+  claim back.destination(there.destination(line)) == line
+  claim count == 0 or there.destination(at) == to
+}
