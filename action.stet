@@ -12,12 +12,29 @@ pub fn Span.is_within(self, size: Int) -> Bool {
   0 <= @start <= size and 0 <= @count <= size - @start
 }
 
-pub fn Span.end(self) -> Int { @start + @count }
+// Whether some axis could have these lines.
+pub spec fn Span.is_valid(self) -> Bool {
+  @start >= 0 and @count >= 0 and @start + @count <= Int.max_value()
+}
 
-pub fn Span.includes(self, other: Span) -> Bool { @start <= other.start and other.end() <= @end() }
+pub fn Span.end(self) -> Int {
+  proved require @is_valid()
+
+  @start + @count
+}
+
+pub fn Span.includes(self, other: Span) -> Bool {
+  proved require @is_valid() and other.is_valid()
+
+  @start <= other.start and other.end() <= @end()
+}
 
 // How many of the lines come before a position.
-pub fn Span.count_before(self, position: Int) -> Int { min(max(position - @start, 0), @count) }
+pub fn Span.count_before(self, position: Int) -> Int {
+  proved require @is_valid() and position >= 0
+
+  min(max(position - @start, 0), @count)
+}
 
 pub spec fn Span.has(self, position: Int) -> Bool { @start <= position < @start + @count }
 

@@ -4,8 +4,7 @@ import ./action { Action, Span }
 
 // Returns the lines that a span covers after an action, or none if they were all deleted.
 pub fn follow(span: Span, action: Action) -> Span? {
-  proved require span.count > 0 and span.is_within(Int.max_value())
-  proved require action.is_within(Int.max_value()) and action.span().is_within(Int.max_value())
+  proved require can_follow(span, action)
   claim match result {
     none => is_wiped_out(span, action)
     some(after) => has_followed(span, action, after)
@@ -28,6 +27,10 @@ pub fn follow(span: Span, action: Action) -> Span? {
 }
 
 fn stretch(span: Span, added: Span) -> Span {
+  proved require span.is_valid()
+    and added.count >= 0
+    and span.end() + added.count <= Int.max_value()
+
   if added.start <= span.start {
     Span { ..span, start: span.start + added.count }
   } else if added.start < span.end() {
@@ -38,6 +41,8 @@ fn stretch(span: Span, added: Span) -> Span {
 }
 
 fn shrink(span: Span, removed: Span) -> Span? {
+  proved require span.is_valid() and removed.is_valid()
+
   start = span.start - removed.count_before(span.start)
   end = span.end() - removed.count_before(span.end())
   if start == end { none } else { Span { start, count: end - start } }
@@ -45,8 +50,7 @@ fn shrink(span: Span, removed: Span) -> Span? {
 
 // A move is a deletion and then an insertion, unless it leaves the span's lines side by side.
 fn carry(span: Span, moved: Span, to: Int) -> Span {
-  proved require span.count > 0 and span.is_within(Int.max_value())
-  proved require Action.move(moved, to).is_within(Int.max_value())
+  proved require can_follow(span, :move(moved, to))
   claim has_followed(span, :move(moved, to), result)
 
   // The outermost lines that move and that stay decide whether the span holds together.
@@ -68,8 +72,16 @@ fn carry(span: Span, moved: Span, to: Int) -> Span {
   }
 }
 
+pub spec fn can_follow(span: Span, action: Action) -> Bool {
+  span.count > 0
+    and span.is_valid()
+    and action.span().is_valid()
+    and action.is_within(Int.max_value())
+    and span.start + span.count + action.growth() <= Int.max_value()
+}
+
 pub spec fn is_wiped_out(span: Span, action: Action) -> Bool {
-  every line in span.start..span.end() { action.deletes(line) }
+  every line in span.start..span.start + span.count { action.deletes(line) }
 }
 
 pub spec fn has_followed(span: Span, action: Action, after: Span) -> Bool {
@@ -95,11 +107,11 @@ spec fn covers_the_right_lines(span: Span, action: Action, after: Span) -> Bool 
   }
 
   others_stay and match action {
-    :insert(added) => every line in added.start..added.end() {
-      after.has(line) == (span.start < added.start < span.end())
+    :insert(added) => every line in added.start..added.start + added.count {
+      after.has(line) == (span.start < added.start < span.start + span.count)
     }
     :delete(_) => true
-    :move(moved, to) => every line in moved.start..moved.end() {
+    :move(moved, to) => every line in moved.start..moved.start + moved.count {
       after.has(action.destination(line))
         == (lands_inside(span, action, to) or (span.has(line) and stays_together(span, action)))
     }
@@ -108,17 +120,19 @@ spec fn covers_the_right_lines(span: Span, action: Action, after: Span) -> Bool 
 
 // Whether a move leaves lines of the span that didn't move on both sides of the position `to`.
 spec fn lands_inside(span: Span, action: Action, to: Int) -> Bool {
-  (any line in span.start..span.end() {
+  (any line in span.start..span.start + span.count {
     not action.span().has(line) and action.destination(line) < to
   })
-    and any line in span.start..span.end() {
+    and any line in span.start..span.start + span.count {
       not action.span().has(line) and action.destination(line) >= to
     }
 }
 
 // Whether the span's lines are still side by side after a move, in any order.
 spec fn stays_together(span: Span, action: Action) -> Bool {
-  every a in span.start..span.end() {
-    every b in span.start..span.end() { action.destination(b) - action.destination(a) < span.count }
+  every a in span.start..span.start + span.count {
+    every b in span.start..span.start + span.count {
+      action.destination(b) - action.destination(a) < span.count
+    }
   }
 }

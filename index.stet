@@ -44,7 +44,7 @@ pub fn Index.first_from(self, line: Int, cross: Int) -> (Int, Int)? {
 
 // Counts a line's cells from `cross` on, by identity, until one is empty or it reaches the limit.
 pub fn Index.filled_streak(self, line: Int, cross: Int, heading: Heading, limit: Int) -> Int {
-  proved require limit >= 0
+  proved require cross >= 0 and limit >= 0 and heading.reach(cross, limit) <= Int.max_value()
   claim @is_streak(line, cross, heading, limit, true, result)
 
   walk = @walk(line, cross, heading)
@@ -77,11 +77,14 @@ pub fn Index.filled_streak(self, line: Int, cross: Int, heading: Heading, limit:
 
 // Counts a line's cells from `cross` on, by identity, until one is filled or it reaches the limit.
 pub fn Index.empty_streak(self, line: Int, cross: Int, heading: Heading, limit: Int) -> Int {
-  proved require limit >= 0
+  proved require cross >= 0 and limit >= 0 and heading.reach(cross, limit) <= Int.max_value()
   claim @is_streak(line, cross, heading, limit, false, result)
 
   nearest = @walk(line, cross, heading).first() else return limit
-  if nearest.key.0 == line { min((nearest.key.1 - cross).abs(), limit) } else { limit }
+  (its_line, found) = nearest.key
+  end = heading.step(cross, limit)
+  is_in_reach = its_line == line and min(cross, end) <= found <= max(cross, end)
+  if is_in_reach { (found - cross).abs() } else { limit }
 }
 
 // The filled cells from the given one on, nearest first.

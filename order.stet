@@ -120,10 +120,14 @@ pub fn Order.apply(edit self, action: Action) {
 }
 
 fn fresh(first: Int, count: Int) -> Tree {
+  proved require first >= 0 and count >= 0 and first + count <= Int.max_value()
+
   if count == 0 { :empty } else { :leaf(Run { first, end: first + count }) }
 }
 
 fn cut(edit tree: Tree, span: Span) -> Tree {
+  proved require span.is_within(tree.count())
+
   (before, rest) = split(replace(edit tree, :empty), span.start)
   (lines, after) = split(rest, span.count)
   tree = splice(before, after)
@@ -131,6 +135,8 @@ fn cut(edit tree: Tree, span: Span) -> Tree {
 }
 
 fn paste(edit tree: Tree, at: Int, take lines: Tree) {
+  proved require 0 <= at <= tree.count() and tree.count() + lines.count() <= Int.max_value()
+
   (before, after) = split(replace(edit tree, :empty), at)
   tree = splice(splice(before, lines), after)
 }

@@ -5,6 +5,8 @@
 
 pub module
 
+must only panic explicitly
+
 import ./action { Action, Span }
 import ./cells { Address, Cells }
 import ./grid { heading_of, span_of }

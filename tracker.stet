@@ -4,7 +4,7 @@
 // anchoring them to identities would save nothing.
 
 import ./action { Action }
-import ./follow { follow, has_followed, is_wiped_out }
+import ./follow { can_follow, follow, has_followed, is_wiped_out }
 import ./grid { Axis, Rect, span_of, with_span }
 
 // Names a tracked rectangle, on the sheet that it came from. No id is given out twice.
@@ -55,8 +55,10 @@ pub fn Tracker.remove(edit self, id: RectId) -> Rect? {
 
 // Updates every rectangle for an action, and forgets those that are lost.
 pub fn Tracker.apply(edit self, axis: Axis, action: Action) -> Report {
-  proved require @fits(Int.max_value(), Int.max_value())
-  proved require action.is_within(Int.max_value()) and action.span().is_within(Int.max_value())
+  proved require every id: RectId {
+    if @get(id) is some(rect) { can_follow(span_of(rect, axis), action) }
+  }
+
   claim @followed(old self, axis, action) and @is_described_by(old self, result)
 
   var report = Report()
@@ -86,9 +88,7 @@ pub fn Tracker.apply(edit self, axis: Axis, action: Action) -> Report {
 }
 
 fn change_to(before: Rect, axis: Axis, action: Action) -> Change? {
-  proved require span_of(before, axis).count > 0
-    and span_of(before, axis).is_within(Int.max_value())
-  proved require action.is_within(Int.max_value()) and action.span().is_within(Int.max_value())
+  proved require can_follow(span_of(before, axis), action)
   claim is_right_entry(result, before, axis, action)
 
   lines = span_of(before, axis)

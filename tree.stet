@@ -15,13 +15,17 @@ pub type Tree = empty | leaf(Run) | branch(Branch)
 type Branch { left: Tree, right: Tree, count: Int, height: Int }
   claim @left is not :empty and @right is not :empty
   claim @count == @left.count() + @right.count() and @count >= 2
-  claim @height == max(@left.height(), @right.height()) + 1 and @height >= 2
+  claim @height == max(@left.height(), @right.height()) + 1 and 2 <= @height <= @count
   claim -1 <= @left.height() - @right.height() <= 1
 
 // A run, and the position of its first line.
-pub data Placed { run: Run, start: Int }
+pub data Placed { run: Run, start: Int } where 0 <= start <= Int.max_value() - (run.end - run.first)
 
-pub fn Placed.position_of(self, id: Int) -> Int { @start + (id - @run.first) }
+pub fn Placed.position_of(self, id: Int) -> Int {
+  require @run.first <= id < @run.end
+
+  @start + (id - @run.first)
+}
 
 pub spec fn any_has(runs: [Placed], id: Int) -> Bool {
   any placed in runs { placed.run.has(id) }
@@ -101,6 +105,7 @@ pub fn split(take tree: Tree, at: Int) -> (Tree, Tree) {
 // Puts one tree after another. If the runs at the seam are consecutive they become one, so that
 // undoing an edit also undoes its cuts.
 pub fn splice(take left: Tree, take right: Tree) -> Tree {
+  proved require left.count() + right.count() <= Int.max_value()
   claim result.ids() == (old left).ids() + (old right).ids()
 
   if left is :empty or right is :empty { return join(left, right) }
@@ -115,6 +120,7 @@ pub fn splice(take left: Tree, take right: Tree) -> Tree {
 
 // Puts one tree after another, in time that's proportional to the difference in their heights.
 fn join(take left: Tree, take right: Tree) -> Tree {
+  proved require left.count() + right.count() <= Int.max_value()
   claim result.ids() == (old left).ids() + (old right).ids()
   claim 0 <= result.height() - max((old left).height(), (old right).height()) <= 1
 
@@ -133,6 +139,7 @@ fn join(take left: Tree, take right: Tree) -> Tree {
 
 // Joins trees whose heights differ by at most two, with a rotation if they do differ by two.
 fn balanced(take left: Tree, take right: Tree) -> Tree {
+  proved require left.count() + right.count() <= Int.max_value()
   proved require left is not :empty and right is not :empty
   proved require -2 <= left.height() - right.height() <= 2
   spec tallest = max((old left).height(), (old right).height())
@@ -157,6 +164,7 @@ fn balanced(take left: Tree, take right: Tree) -> Tree {
 }
 
 fn pair(take left: Tree, take right: Tree) -> Tree {
+  proved require left.count() + right.count() <= Int.max_value()
   proved require left is not :empty and right is not :empty
   proved require -1 <= left.height() - right.height() <= 1
 
