@@ -19,3 +19,11 @@ A *line* is a row or a column.
 6. A call that's refused changes nothing.
 7. Rearranging rewrites no cell, so it's as quick on a full sheet as on an empty one, apart from
    freeing the cells of deleted lines.
+
+## Other rules
+- An edit with a count of 0, or a move to where the lines already are, is allowed and reports nothing.
+- All of a sheet's rows or columns may be deleted, and new ones inserted afterward.
+- Setting a cell never makes the sheet larger. Only `insert` does.
+- Tracked rectangles may overlap or be equal, and each has its own id. No id is used twice.
+- A report's entries are in no particular order.
+- A jump from the sheet's edge, heading outward, stays where it is.
