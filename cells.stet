@@ -66,17 +66,7 @@ pub fn Cells.remove_lines(edit self, axis: Axis, lines: [Placed]) {
     }
   }
 
-  for done, placed in lines {
-    invariant every at: Address {
-      if any_has(lines[..done], at.line(axis)) {
-        @get(at) is none
-      } else {
-        identical(@get(at), (old self).get(at))
-      }
-    }
-
-    @remove_run(axis, placed.run)
-  }
+  for placed in lines { @remove_run(axis, placed.run) }
 }
 
 fn Cells.remove_run(edit self, axis: Axis, lines: Run) {

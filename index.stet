@@ -65,13 +65,8 @@ pub fn Index.filled_streak(self, line: Int, cross: Int, heading: Heading, limit:
   // If the next cell were filled, it would be the next entry.
   spec next = heading.reach(cross, length)
   prove every i in 0..length { all[i].key != (line, next) }
-  prove length == limit or length == all.size or all[length].key != (line, next)
-  prove if length > 0 {
-    all[length - 1].key == (line, heading.reach(cross, length - 1))
-  }
 
   prove length == all.size or not is_before(all[length].key, (line, next), heading)
-  prove length == limit or every entry in all { entry.key != (line, next) }
   length
 }
 

@@ -26,7 +26,6 @@ pub fn Lane.jump_length(self, start: Int, heading: Heading) -> Int {
   next = heading.step(start, 1)
   is_in_block = @is_filled(start) and @is_filled(next)
   length = @streak(next, heading, room, is_in_block)
-  prove is_in_block == (@holds(start) and @holds(next))
   prove every i in 1..=length { @holds(heading.reach(start, i)) == is_in_block } by {
     prove @holds(heading.reach(next, i - 1)) == is_in_block
   }
@@ -54,6 +53,12 @@ fn Lane.streak(self, start: Int, heading: Heading, limit: Int, is_filled: Bool) 
       @index.filled_streak(@line, id, heading, run_length)
     } else {
       @index.empty_streak(@line, id, heading, run_length)
+    }
+
+    // The run's identities are those of the next positions.
+    prove every i in length..length + found { @holds(heading.reach(start, i)) == is_filled } by {
+      prove @crossing.ids()[heading.reach(heading.reach(start, length), i - length)]
+        == heading.reach(id, i - length)
     }
 
     length += found

@@ -67,13 +67,7 @@ pub fn Order.runs(self, lines: Span) -> List<Placed> {
 
     (first, length) = @run_toward(start, :forward)
     run = Run { first, end: first + min(length, lines.end() - start) }
-    prove @ids()[start..start + run.count()] == range_list(run.first, run.end)
     prove every id in run.first..run.end { @ids()[start + id - run.first] == id }
-    prove every id in run.first..run.end { @ids()[lines.start..start + run.count()].has(id) }
-    prove every id: Int {
-      @ids()[lines.start..start + run.count()].has(id)
-        == (@ids()[lines.start..start].has(id) or run.has(id))
-    }
 
     runs.push(Placed { run, start })
     start += run.count()
