@@ -59,7 +59,7 @@ count fails with a `Refusal`. So does tracking a rectangle that has no cells, an
 ## Speed
 Each axis is a balanced, counted tree of *runs*, which are stretches of lines that no edit has cut.
 An edit adds at most three runs. These times are from bench/main.stet, on 200,000 rows with two
-million cells, which take about 200 MB.
+million cells. Its memory peaks at about 200 MB.
 
 | Call | Its time depends on | Never rearranged | Every row shuffled |
 |-|-|-|-|
@@ -81,8 +81,8 @@ million cells, which take about 200 MB.
   change nothing.
 - The trees stay balanced, and no position overflows at any size.
 
-The proofs are checked for sheets of Int, and of the demo's values. They cover the calls that return.
+The proofs are checked for sheets of Int, and cover the calls that return.
 
-What `filled_in` and `filled_count` return, that deleted cells are freed, which `Refusal` a call
-gets, and that every call ends are only tested. The tests also compare every call with a plain model
-on random edits (tests/model.tests). Times are only measured.
+What `filled_in`, `filled_count` and `contains` return, that deleted cells are freed, which `Refusal`
+a call gets, and that every call ends are only tested. The tests also compare the sheet with a plain
+model on random edits (tests/model.tests). Times are only measured.

@@ -21,7 +21,7 @@ pub spec fn Order.ids(self) -> [Int] { @tree.ids() }
 
 pub fn Order.new(count: Int) -> Order {
   require count >= 0
-  claim result.count() == count
+  claim result.count() == count and result.issued == count
 
   Order { tree: fresh(0, count), issued: count }
 }
@@ -98,7 +98,7 @@ pub fn Order.apply(edit self, action: Action) {
     if action.creates(position) { @ids()[position] >= old @issued }
   }
 
-  claim @issued >= old @issued
+  claim @issued == old @issued + max(action.growth(), 0)
 
   match action {
     :insert(span) => {

@@ -72,7 +72,8 @@ pub fn Sheet.contains(self, row: Int, column: Int) -> Bool {
 pub fn Sheet.get(self, row: Int, column: Int) -> read T? { @cells.get(try @address(row, column)) }
 
 pub fn Sheet.set(edit self, row: Int, column: Int, take value: T) fails Refusal {
-  claim fails == not (old self).contains(row, column)
+  claim succeeds
+    == (0 <= row < (old self).count(:rows) and 0 <= column < (old self).count(:columns))
   claim if fails { identical(self, old self) }
   claim if succeeds { identical(@get(row, column), some(old value)) }
   claim @differs_only_at(old self, row, column)
@@ -101,7 +102,7 @@ pub fn Sheet.filled_in(self, rect: Rect) -> List<Position> fails Refusal {
 // filled, that's the last filled cell before a gap. Otherwise it's the next filled cell, or the
 // edge of the sheet if there's none.
 pub fn Sheet.jump(self, row: Int, column: Int, direction: Direction) -> Position fails Refusal {
-  claim fails == not @contains(row, column)
+  claim succeeds == (0 <= row < @count(:rows) and 0 <= column < @count(:columns))
   claim if succeeds { @is_jump(Position { row, column }, direction, result) }
 
   at = @address(row, column) else fail :outside_sheet
@@ -153,7 +154,9 @@ pub fn Sheet.move(edit self, axis: Axis, at: Int, to: Int, count: Int = 1) -> Re
 
 // Starts tracking a rectangle, until it's lost or untracked. Rectangles may overlap or be equal.
 pub fn Sheet.track(edit self, rect: Rect) -> RectId fails Refusal {
-  claim succeeds == (rect.height > 0 and rect.width > 0 and (old self).encloses(rect))
+  claim succeeds
+    == (0 <= rect.top < rect.top + rect.height <= (old self).count(:rows)
+      and 0 <= rect.left < rect.left + rect.width <= (old self).count(:columns))
   claim if fails { identical(self, old self) }
   claim if succeeds {
     (old self).tracked(result) is none and @tracked(result) == rect
@@ -261,8 +264,16 @@ spec fn Sheet.is_filled(self, start: Position, direction: Direction, distance: I
   @is_inside(start, direction, distance) and @get(row, column) is not none
 }
 
+// This calls none of the code's own checks, so that a slip in one of them can't hide.
 spec fn Sheet.allows(self, axis: Axis, action: Action) -> Bool {
-  action.is_within(@count(axis)) and @order(axis).has_room_for(action)
+  size = @count(axis)
+  match action {
+    :insert(Span { start, count }) =>
+      0 <= start <= size and count >= 0 and @order(axis).issued + count <= Int.max_value()
+    :delete(Span { start, count }) => 0 <= start <= start + count <= size
+    :move(Span { start, count }, to) =>
+      0 <= start <= start + count <= size and 0 <= to <= size - count
+  }
 }
 
 spec fn Sheet.followed(self, before: Sheet<T>, axis: Axis, action: Action, report: Report) -> Bool {

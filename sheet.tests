@@ -10,6 +10,7 @@ test "a cell holds what was last set, until it's cleared" {
 test "there are no cells outside the sheet" {
   var sheet = Sheet<Int>.new(3, 2)
   (row, column) = each((3, 0), (0, 2), (-1, 0), (0, -1), (Int.max_value(), Int.min_value()))
+  expect sheet.contains(0, 0) and sheet.contains(2, 1) and not sheet.contains(row, column)
   expect sheet.set(row, column, 1) fails :outside_sheet
   expect sheet.get(row, column) is none and sheet.clear(row, column) is none
 }
