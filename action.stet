@@ -53,6 +53,45 @@ pub fn Action.is_within(self, size: Int) -> Bool {
   }
 }
 
+// Returns how far some lines go, if the action neither deletes any of them nor comes between them.
+// It may also return none for an action that changes nothing.
+pub fn Action.shift_of(self, lines: Span) -> Int? {
+  start = lines.start
+  end = lines.start + lines.count
+  match self {
+    :insert(span) => if end <= span.start {
+      0
+    } else if start >= span.start {
+      span.count
+    } else {
+      none
+    }
+    :delete(span) => if end <= span.start {
+      0
+    } else if start >= span.start + span.count {
+      -span.count
+    } else {
+      none
+    }
+    :move(span, to) => {
+      (low, middle, high) = swapped_by_move(span, to)
+      if end <= low or start >= high { return 0 }
+      if start >= low and end <= middle { return high - middle }
+      if start >= middle and end <= high { low - middle } else { none }
+    }
+  }
+}
+
+// A move makes two stretches of lines change places. Returns where the first starts, where they
+// meet, and where the second ends.
+pub fn swapped_by_move(span: Span, to: Int) -> (Int, Int, Int) {
+  if to < span.start {
+    (to, span.start, span.start + span.count)
+  } else {
+    (span.start, span.start + span.count, to + span.count)
+  }
+}
+
 // How many lines the axis gains.
 pub spec fn Action.growth(self) -> Int {
   match self {

@@ -5,8 +5,6 @@
 
 pub module
 
-must only panic explicitly
-
 import ./action { Action, Span }
 import ./cells { Address, Cells }
 import ./grid { heading_of, span_of }
@@ -38,20 +36,20 @@ Refusal is Shown {
 }
 
 pub type Sheet<T: Owned> { rows: Order, columns: Order, cells: Cells<T>, tracker: Tracker }
-  claim @tracker.fits(@rows.count(), @columns.count())
+  tested claim @tracker.fits(@rows.count(), @columns.count())
   // No cell is waiting under an identity that a new line could get.
-  claim every at: Address {
+  tested claim every at: Address {
     if @cells.get(at) is not none { at.row < @rows.issued and at.column < @columns.issued }
   }
 
 // Makes an empty sheet. Empty lines take no memory, however many there are.
 pub fn Sheet.new(rows: Int, columns: Int) -> Sheet<T> fails Refusal {
-  claim fails == (rows < 0 or columns < 0)
-  claim if succeeds {
+  tested claim fails == (rows < 0 or columns < 0)
+  tested claim if succeeds {
     result.count(:rows) == rows and result.count(:columns) == columns
   }
 
-  claim if succeeds {
+  tested claim if succeeds {
     every row: Int, column: Int { result.get(row, column) is none }
   }
 
@@ -72,11 +70,11 @@ pub fn Sheet.contains(self, row: Int, column: Int) -> Bool {
 pub fn Sheet.get(self, row: Int, column: Int) -> read T? { @cells.get(try @address(row, column)) }
 
 pub fn Sheet.set(edit self, row: Int, column: Int, take value: T) fails Refusal {
-  claim succeeds
+  tested claim succeeds
     == (0 <= row < (old self).count(:rows) and 0 <= column < (old self).count(:columns))
-  claim if fails { identical(self, old self) }
-  claim if succeeds { identical(@get(row, column), some(old value)) }
-  claim @differs_only_at(old self, row, column)
+  tested claim if fails { identical(self, old self) }
+  tested claim if succeeds { identical(@get(row, column), some(old value)) }
+  tested claim @differs_only_at(old self, row, column)
 
   at = @address(row, column) else fail :outside_sheet
   @cells.put(at, value)
@@ -84,8 +82,8 @@ pub fn Sheet.set(edit self, row: Int, column: Int, take value: T) fails Refusal 
 
 // Empties a cell, and returns the value that it had, if any.
 pub fn Sheet.clear(edit self, row: Int, column: Int) -> ignorable T? {
-  claim identical(result, (old self).get(row, column)) and @get(row, column) is none
-  claim @differs_only_at(old self, row, column)
+  tested claim identical(result, (old self).get(row, column)) and @get(row, column) is none
+  tested claim @differs_only_at(old self, row, column)
 
   @cells.remove(try @address(row, column))
 }
@@ -102,8 +100,8 @@ pub fn Sheet.filled_in(self, rect: Rect) -> List<Position> fails Refusal {
 // filled, that's the last filled cell before a gap. Otherwise it's the next filled cell, or the
 // edge of the sheet if there's none.
 pub fn Sheet.jump(self, row: Int, column: Int, direction: Direction) -> Position fails Refusal {
-  claim succeeds == (0 <= row < @count(:rows) and 0 <= column < @count(:columns))
-  claim if succeeds { @is_jump(Position { row, column }, direction, result) }
+  tested claim succeeds == (0 <= row < @count(:rows) and 0 <= column < @count(:columns))
+  tested claim if succeeds { @is_jump(Position { row, column }, direction, result) }
 
   at = @address(row, column) else fail :outside_sheet
   heading = heading_of(direction)
@@ -124,9 +122,14 @@ pub fn Sheet.jump(self, row: Int, column: Int, direction: Direction) -> Position
 pub fn Sheet.insert(edit self, axis: Axis, at: Int, count: Int = 1) -> Report fails Refusal {
   spec action = Action.insert(Span { start: at, count })
 
-  claim succeeds == (old self).allows(axis, action)
-  claim if fails { identical(self, old self) } else { @followed(old self, axis, action, result) }
-  claim identical(@cells, old @cells)
+  tested claim succeeds == (old self).allows(axis, action)
+  tested claim if fails {
+    identical(self, old self)
+  } else {
+    @followed(old self, axis, action, result)
+  }
+
+  tested claim identical(@cells, old @cells)
 
   @rearrange(axis, :insert(Span { start: at, count }))
 }
@@ -135,8 +138,12 @@ pub fn Sheet.insert(edit self, axis: Axis, at: Int, count: Int = 1) -> Report fa
 pub fn Sheet.delete(edit self, axis: Axis, at: Int, count: Int = 1) -> Report fails Refusal {
   spec action = Action.delete(Span { start: at, count })
 
-  claim succeeds == (old self).allows(axis, action)
-  claim if fails { identical(self, old self) } else { @followed(old self, axis, action, result) }
+  tested claim succeeds == (old self).allows(axis, action)
+  tested claim if fails {
+    identical(self, old self)
+  } else {
+    @followed(old self, axis, action, result)
+  }
 
   @rearrange(axis, :delete(Span { start: at, count }))
 }
@@ -145,24 +152,29 @@ pub fn Sheet.delete(edit self, axis: Axis, at: Int, count: Int = 1) -> Report fa
 pub fn Sheet.move(edit self, axis: Axis, at: Int, to: Int, count: Int = 1) -> Report fails Refusal {
   spec action = Action.move(Span { start: at, count }, to)
 
-  claim succeeds == (old self).allows(axis, action)
-  claim if fails { identical(self, old self) } else { @followed(old self, axis, action, result) }
-  claim identical(@cells, old @cells)
+  tested claim succeeds == (old self).allows(axis, action)
+  tested claim if fails {
+    identical(self, old self)
+  } else {
+    @followed(old self, axis, action, result)
+  }
+
+  tested claim identical(@cells, old @cells)
 
   @rearrange(axis, :move(Span { start: at, count }, to))
 }
 
 // Starts tracking a rectangle, until it's lost or untracked. Rectangles may overlap or be equal.
 pub fn Sheet.track(edit self, rect: Rect) -> RectId fails Refusal {
-  claim succeeds
+  tested claim succeeds
     == (0 <= rect.top < rect.top + rect.height <= (old self).count(:rows)
       and 0 <= rect.left < rect.left + rect.width <= (old self).count(:columns))
-  claim if fails { identical(self, old self) }
-  claim if succeeds {
+  tested claim if fails { identical(self, old self) }
+  tested claim if succeeds {
     (old self).tracked(result) is none and @tracked(result) == rect
   }
 
-  claim if succeeds { @differs_only_in(old self, result) }
+  tested claim if succeeds { @differs_only_in(old self, result) }
 
   @check_rect(rect)
   if rect.height == 0 or rect.width == 0 { fail :empty_rectangle }
@@ -174,8 +186,8 @@ pub fn Sheet.tracked(self, id: RectId) -> Rect? { @tracker.get(id) }
 
 // Stops tracking a rectangle, and returns where it was, if it was still tracked.
 pub fn Sheet.untrack(edit self, id: RectId) -> ignorable Rect? {
-  claim result == (old self).tracked(id) and @tracked(id) is none
-  claim @differs_only_in(old self, id)
+  tested claim result == (old self).tracked(id) and @tracked(id) is none
+  tested claim @differs_only_in(old self, id)
 
   @tracker.remove(id)
 }
@@ -191,9 +203,14 @@ fn Sheet.encloses(self, rect: Rect) -> Bool {
 }
 
 fn Sheet.rearrange(edit self, axis: Axis, action: Action) -> Report fails Refusal {
-  claim succeeds == (old self).allows(axis, action)
-  claim if fails { identical(self, old self) } else { @followed(old self, axis, action, result) }
-  claim action is :delete(_) or identical(@cells, old @cells)
+  tested claim succeeds == (old self).allows(axis, action)
+  tested claim if fails {
+    identical(self, old self)
+  } else {
+    @followed(old self, axis, action, result)
+  }
+
+  tested claim action is :delete(_) or identical(@cells, old @cells)
 
   if action.span().count < 0 { fail :negative_count }
   if not action.is_within(@count(axis)) { fail :outside_sheet }

@@ -2,8 +2,14 @@
 //
 // They're kept as positions. An insertion near the top has to report nearly all of them anyway, so
 // anchoring them to identities would save nothing.
+//
+// Most of a large report's cost would be in hashing its ids. So the rectangles are kept in *slots*,
+// roughly from the lowest on the sheet to the highest, and a row edit mostly changes the first few.
+// A *template* is a ready-made report on the first slots, and an edit copies the nearest one and
+// corrects it. The slots' order only affects the speed.
 
-import ./action { Action }
+import masks { clear_first_set_bit, first_set_bit }
+import ./action { Action, Span }
 import ./follow { can_follow, follow, has_followed, is_wiped_out }
 import ./grid { Axis, Rect, span_of, with_span }
 
@@ -29,62 +35,290 @@ pub fn Change.after(self) -> Rect? {
 // Has an entry for each rectangle that an edit changed, in no particular order.
 pub type Report = Map<RectId, Change>
 
-pub type Tracker { rects: Map<RectId, Rect> = Map(), issued: Int = 0 }
-  claim every id, _ in @rects { id.serial < @issued }
+// The slots are in groups, so that most of them can be passed over or shifted together.
+const group_size = 64
+
+// With fewer slots than this, a template isn't worth having.
+const smallest_template = 128
+
+// Roughly what it costs to copy a report's entry, and to add or remove one by its id.
+const copy_cost = 1
+const hash_cost = 4
+
+// A rectangle but for its top, which is kept apart because it's usually all that an edit changes.
+data Extent { left: Int, height: Int, width: Int }
+
+// The masks have a bit for each of the group's slots.
+data Group {
+  rows: Span,  // This includes the rows of all its rectangles.
+  live: u64,
+  changed: u64 = 0,  // This only has a meaning during an edit.
+}
+
+pub type Tracker {
+  // An entry's position is its slot. A forgotten rectangle keeps its slot until the next `tidy`.
+  extents: Map<RectId, Extent> = Map(),
+  tops: List<Int> = [],
+  groups: List<Group> = [],
+  // Smallest first. Each entry is `:moved`, and has its slot's extent before and after.
+  templates: List<Report> = [],
+  forgotten: Int = 0,
+  // The work that edits could have saved since the last `tidy`, counted in entries hashed.
+  waste: Int = 0,
+  issued: Int = 0,
+}
 
 pub fn Tracker.new() -> Tracker { Tracker {} }
 
-pub fn Tracker.get(self, id: RectId) -> Rect? { @rects.get(id) }
+pub fn Tracker.get(self, id: RectId) -> Rect? { @rect(try @slot(id)) }
 
 pub fn Tracker.add(edit self, rect: Rect) -> RectId {
-  claim (old self).get(result) is none and @get(result) == rect
-  claim every other: RectId { other == result or @get(other) == (old self).get(other) }
-
   id = RectId { serial: @issued }
   @issued += 1
-  @rects[id] = rect
+  @push(id, rect)
   id
 }
 
 pub fn Tracker.remove(edit self, id: RectId) -> Rect? {
-  claim result == (old self).get(id) and @get(id) is none
-  claim every other: RectId { other == id or @get(other) == (old self).get(other) }
-
-  @rects.swap_remove(id)
+  slot = try @slot(id)
+  rect = @rect(slot)
+  @forget(slot)
+  if @is_mostly_forgotten() { @tidy() }
+  rect
 }
 
 // Updates every rectangle for an action, and forgets those that are lost.
 pub fn Tracker.apply(edit self, axis: Axis, action: Action) -> Report {
-  proved require every id: RectId {
-    if @get(id) is some(rect) { can_follow(span_of(rect, axis), action) }
-  }
-
-  claim @followed(old self, axis, action) and @is_described_by(old self, result)
-
-  var report = Report()
-  for id, before in @rects {
-    invariant every other: RectId {
-      if @rects.has(other) and not _rest.has(other) {
-        is_right_entry(report.get(other), @rects[other], axis, action)
-      } else {
-        not report.has(other)
-      }
+  (count, reach) = @mark_changes(axis, action)
+  var report = if @best_template(count) is some(index) { copy @templates[index] } else { Report() }
+  copied = report.size
+  report.reserve(count - @marked_before(copied))
+  for index in 0..@groups.size {
+    if axis is :rows and action.shift_of(@groups[index].rows) is some(distance) {
+      @shift_group(index, distance, edit report, copied)
+    } else {
+      @follow_group(index, axis, action, edit report, copied)
+      if axis is :rows { @measure(index) }
     }
-
-    if change_to(before, axis, action) is some(change) { report[id] = change }
   }
 
-  for id, change in report {
-    invariant @issued == old @issued
-    invariant every other: RectId {
-      is_done = report.has(other) and not _rest.has(other)
-      @get(other) == if is_done { report[other].after() } else { (old self).get(other) }
-    }
+  @drop_unchanged(edit report, copied)
 
-    if change.after() is some(after) { @rects[id] = after } else { @rects.swap_remove(id) }
-  }
-
+  // No order of the slots would help a move or a column edit.
+  if axis is :rows and action is not :move(_, _) { @count_waste(count, reach) }
+  if @is_mostly_forgotten() { @tidy() }
   report
+}
+
+fn bit(slot: Int) -> u64 { u64(1) << (slot % group_size) }
+
+fn Tracker.is_live(self, slot: Int) -> Bool { @groups[slot / group_size].live & bit(slot) != 0 }
+
+fn Tracker.slot(self, id: RectId) -> Int? {
+  slot = try @extents.position(id)
+  if @is_live(slot) { slot } else { none }
+}
+
+fn Tracker.rect(self, slot: Int) -> Rect {
+  Extent { left, height, width } = @extents.value_at(slot)
+  Rect { top: @tops[slot], left, height, width }
+}
+
+fn extent_of(rect: Rect) -> Extent {
+  Extent { left: rect.left, height: rect.height, width: rect.width }
+}
+
+fn Tracker.push(edit self, id: RectId, rect: Rect) {
+  slot = @tops.size
+  rows = span_of(rect, :rows)
+  @extents.put(id, extent_of(rect))
+  @tops.push(rect.top)
+  if slot % group_size == 0 { @groups.push(Group { rows, live: 0 }) }
+  edit group = @groups[slot / group_size]
+  group.rows = if group.live == 0 { rows } else { hull(group.rows, rows) }
+  group.live |= bit(slot)
+}
+
+fn hull(a: Span, b: Span) -> Span {
+  start = min(a.start, b.start)
+  Span { start, count: max(a.start + a.count, b.start + b.count) - start }
+}
+
+fn Tracker.forget(edit self, slot: Int) {
+  @groups[slot / group_size].live &= ~bit(slot)
+  @forgotten += 1
+}
+
+// Calls `visit` with each slot of a group whose bit is in the mask.
+inline fn for_each_slot(group: Int, mask: u64, visit: fn(Int)) {
+  var rest = mask
+  while rest != 0 {
+    visit(group * group_size + first_set_bit(rest))
+    rest = clear_first_set_bit(rest)
+  }
+}
+
+// Marks the slots that an action may change. Returns their number, and the slot after the last.
+fn Tracker.mark_changes(edit self, axis: Axis, action: Action) -> (Int, Int) {
+  var count = 0, reach = 0
+  for index in 0..@groups.size {
+    group = @groups[index]
+    var changed: u64 = 0
+    if axis is :rows and action.shift_of(group.rows) is some(distance) {
+      if distance != 0 { changed = group.live }
+    } else {
+      for_each_slot(index, group.live, slot => {
+        if action.shift_of(span_of(@rect(slot), axis)) != 0 { changed |= bit(slot) }
+      })
+    }
+
+    @groups[index].changed = changed
+    if changed != 0 {
+      count += changed.count_ones()
+      reach = index * group_size + changed.bit_width()
+    }
+  }
+
+  (count, reach)
+}
+
+fn Tracker.marked_before(self, end: Int) -> Int {
+  whole = @groups[..end / group_size].sum(group => group.changed.count_ones())
+  if end % group_size == 0 { return whole }
+  whole + (@groups[end / group_size].changed & (bit(end) - 1)).count_ones()
+}
+
+// Returns the template that's cheapest to correct, or none if it's cheaper to start from nothing.
+fn Tracker.best_template(self, count: Int) -> Int? {
+  var best: Int? = none, least = count * hash_cost
+  for index, template in @templates {
+    if template.size * copy_cost >= least { break }
+    right = @marked_before(template.size)
+
+    // A copy has no spare room, so adding to it copies it again.
+    copies = if right < count { 2 } else { 1 }
+    cost = copies * template.size * copy_cost + (template.size + count - 2 * right) * hash_cost
+    if cost < least { (best, least) = (index, cost) }
+  }
+
+  best
+}
+
+// Moves all of a group's rectangles down by the same distance. Here and below, the report's first
+// `copied` entries came from a template, so their positions are their slots.
+fn Tracker.shift_group(edit self, index: Int, distance: Int, edit report: Report, copied: Int) {
+  @groups[index].rows.start += distance
+  for_each_slot(index, @groups[index].changed, slot => {
+    top = @tops[slot]
+    if slot >= copied {
+      before = @rect(slot)
+      report.put(@extents.key_at(slot), :moved(before, Rect { ..before, top: top + distance }))
+    } else if edit report.value_at(slot) is :moved(before, after) {
+      before.top = top
+      after.top = top + distance
+    }
+
+    @tops[slot] = top + distance
+  })
+}
+
+// Takes a group's marked rectangles one at a time.
+fn Tracker.follow_group(
+  edit self,
+  index: Int,
+  axis: Axis,
+  action: Action,
+  edit report: Report,
+  copied: Int,
+) {
+  for_each_slot(index, @groups[index].changed, slot => {
+    change = change_to(@rect(slot), axis, action) else {
+      @groups[index].changed &= ~bit(slot)
+      return
+    }
+
+    if slot < copied {
+      report.value_at(slot) = change
+    } else {
+      report.put(@extents.key_at(slot), change)
+    }
+
+    if change.after() is some(after) { @store(slot, after) } else { @forget(slot) }
+  })
+}
+
+fn Tracker.store(edit self, slot: Int, rect: Rect) {
+  @tops[slot] = rect.top
+  if @extents.value_at(slot) == extent_of(rect) { return }
+  @extents.value_at(slot) = extent_of(rect)
+  for edit template in @templates {
+    if slot < template.size { template.value_at(slot) = :moved(rect, rect) }
+  }
+}
+
+// Works out a group's rows again, after an edit that didn't shift them as one.
+fn Tracker.measure(edit self, index: Int) {
+  var top = Int.max_value(), end = 0
+  for_each_slot(index, @groups[index].live, slot => {
+    top = min(top, @tops[slot])
+    end = max(end, @tops[slot] + @extents.value_at(slot).height)
+  })
+
+  @groups[index].rows = Span { start: min(top, end), count: max(end - top, 0) }
+}
+
+// Removes a template's entries for the rectangles that didn't change. It starts from the end, since
+// removing the last entry moves no other.
+fn Tracker.drop_unchanged(self, edit report: Report, copied: Int) {
+  for index in reverse 0..(copied + group_size - 1) / group_size {
+    first = index * group_size
+    changed = @groups[index].changed
+    if changed == u64.max_value() { continue }
+    for slot in reverse first..min(first + group_size, copied) {
+      if changed & bit(slot) == 0 { report.swap_remove(@extents.key_at(slot)) }
+    }
+  }
+}
+
+// Makes new templates once the old ones, or the lack of them, have cost about as much as that does.
+fn Tracker.count_waste(edit self, count: Int, reach: Int) {
+  if @tops.size < smallest_template { return }
+  is_covered = @templates.last() is some(largest) and reach <= largest.size
+  @waste += if is_covered { min(count, reach - count) } else { count / hash_cost }
+  if @waste > 4 * @tops.size {
+    @tidy()
+    @make_templates()
+  }
+}
+
+fn Tracker.is_mostly_forgotten(self) -> Bool { @forgotten > @tops.size / 2 }
+
+// Frees the forgotten slots, and puts the rest in order. That leaves no templates.
+fn Tracker.tidy(edit self) {
+  var rects = List<(RectId, Rect)>()
+  rects.reserve(@tops.size - @forgotten)
+  for slot in 0..@tops.size {
+    if @is_live(slot) { rects.push((@extents.key_at(slot), @rect(slot))) }
+  }
+
+  self = Tracker { issued: @issued }
+  rects.sort_by_int(((_, rect)) => -(rect.top + rect.height))
+  @extents.reserve(rects.size)
+  for (id, rect) in rects { @push(id, rect) }
+}
+
+fn Tracker.make_templates(edit self) {
+  var size = @tops.size
+  while size >= smallest_template {
+    var template = Report()
+    template.reserve(size)
+    for slot in 0..size {
+      template.put(@extents.key_at(slot), :moved(@rect(slot), @rect(slot)))
+    }
+
+    @templates.insert(0, template)
+    size = size * 3 / 4
+  }
 }
 
 fn change_to(before: Rect, axis: Axis, action: Action) -> Change? {
