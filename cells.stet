@@ -1,98 +1,104 @@
 // The filled cells, stored under the identities of their rows and columns. Nothing here knows about
 // positions, which is why a rearrangement has nothing to rewrite.
+//
+// A cell is in the block if the block covers its address, and is loose otherwise. The block grows
+// whenever that leaves it with no more strips than there are cells, so its memory is in proportion
+// to what has been filled, and it soon takes in all of a sheet that's not very sparse.
 
-import ./grid { Axis }
-import ./index { Index }
-import ./tree { Placed, Run, any_has }
+import ./block { Block, band_of }
+import ./grid { Address, Axis, Heading }
+import ./loose { Loose }
+import ./tree { Run }
 
-pub data Address { row: Int, column: Int }
+// A few strips are allowed from the start, so that a small sheet has no loose cells.
+const free_strips = 16
 
-// The address of the cell where a line of the axis meets a line of the other one.
-pub fn Address.on(axis: Axis, line: Int, cross: Int) -> Address {
-  match axis {
-    :rows => Address { row: line, column: cross }
-    :columns => Address { row: cross, column: line }
-  }
+pub type Cells<T: Owned> { pub readonly block: Block<T>, pub readonly loose: Loose<T> }
+
+pub fn Cells.new() -> Cells<T> { Cells { block: Block.new(), loose: Loose.new() } }
+
+pub fn Cells.count(self) -> Int { @block.count + @loose.count() }
+
+pub inline fn Cells.get(self, at: Address) -> read T? {
+  if @block.covers(at) { @block.get(at) } else { @loose.get(at) }
 }
 
-pub fn Address.line(self, axis: Axis) -> Int {
-  match axis {
-    :rows => @row
-    :columns => @column
-  }
-}
-
-pub type Cells<T: Owned> { values: Map<Address, T>, by_row: Index, by_column: Index }
-  claim every at: Address { @by_row.has(at.row, at.column) == @values.has(at) }
-  claim every at: Address { @by_column.has(at.column, at.row) == @values.has(at) }
-
-pub fn Cells.new() -> Cells<T> {
-  claim every at: Address { result.get(at) is none }
-
-  Cells { values: Map(), by_row: Index(), by_column: Index() }
-}
-
-pub fn Cells.count(self) -> Int { @values.size }
-
-pub fn Cells.get(self, at: Address) -> read T? { @values.get(at) }
-
-pub fn Cells.put(edit self, at: Address, take value: T) {
-  claim identical(@get(at), some(old value))
-  claim every other: Address { other == at or identical(@get(other), (old self).get(other)) }
-
-  if @values.put(at, value) is none {
-    @by_row.add(at.row, at.column)
-    @by_column.add(at.column, at.row)
-  }
+pub inline fn Cells.put(edit self, at: Address, take value: T) {
+  if @block.covers(at) or @try_to_cover(at) { @block.put(at, value) } else { @loose.put(at, value) }
 }
 
 pub fn Cells.remove(edit self, at: Address) -> T? {
-  claim identical(result, (old self).get(at)) and @get(at) is none
-  claim every other: Address { other == at or identical(@get(other), (old self).get(other)) }
-
-  value = try @values.swap_remove(at)
-  @by_row.remove(at.row, at.column)
-  @by_column.remove(at.column, at.row)
-  value
+  if @block.covers(at) { @block.remove(at) } else { @loose.remove(at) }
 }
 
-// Frees the cells of some lines, without visiting the lines that are empty.
-pub fn Cells.remove_lines(edit self, axis: Axis, lines: [Placed]) {
-  claim every at: Address {
-    if any_has(lines, at.line(axis)) {
-      @get(at) is none
+// Frees the cells of some lines.
+pub fn Cells.remove_lines(edit self, axis: Axis, lines: Run) {
+  @block.remove_lines(axis, lines)
+  if @loose.count() > 0 { @loose.remove_run(axis, lines) }
+}
+
+// Grows the block to cover an address, unless it would then be too sparse.
+fn Cells.try_to_cover(edit self, at: Address) -> Bool {
+  (height, width) = (@block.size(:rows), @block.size(:columns))
+  bands = max(band_of(height), band_of(at.row) + 1)
+  new_width = max(width, at.column + 1)
+  if i128(bands) * new_width > @count() + free_strips { return false }
+
+  @block.grow(bands, new_width)
+  @gather(:rows, height)
+  @gather(:columns, width)
+  true
+}
+
+// Moves the loose cells that the block now covers into it, from the lines that it has just gained.
+fn Cells.gather(edit self, axis: Axis, first_line: Int) {
+  var next = (first_line, 0)
+  while next.0 < @block.size(axis)
+      and @loose.index(axis).first_from(next.0, next.1) is some((line, cross)) {
+    at = Address.on(axis, line, cross)
+    if @block.covers(at) {
+      @block.put(at, @loose.remove(at) else panic("the index only has cells that are there"))
+      next = (line, cross + 1)
     } else {
-      identical(@get(at), (old self).get(at))
+      next = (line + 1, 0)
     }
   }
-
-  for placed in lines { @remove_run(axis, placed.run) }
 }
 
-fn Cells.remove_run(edit self, axis: Axis, lines: Run) {
-  claim every at: Address {
-    if lines.has(at.line(axis)) {
-      @get(at) is none
+// Counts a line's cells from `cross` on, by identity, that are all filled or all empty, up to a
+// limit.
+pub fn Cells.streak(
+  self,
+  axis: Axis,
+  line: Int,
+  cross: Int,
+  heading: Heading,
+  limit: Int,
+  is_filled: Bool,
+) -> Int {
+  covered = if line < @block.size(axis) { @block.size(axis.other()) } else { 0 }
+  var length = 0
+
+  // There's a pass for each side of the block's edge.
+  while length < limit {
+    at = heading.step(cross, length)
+    to_edge = match heading {
+      :forward => if at < covered { covered - at } else { limit }
+      :backward => if at < covered { limit } else { at - covered + 1 }
+    }
+
+    most = min(to_edge, limit - length)
+    found = if at < covered {
+      @block.streak(axis, line, at, heading, most, is_filled)
+    } else if is_filled {
+      @loose.index(axis).filled_streak(line, at, heading, most)
     } else {
-      identical(@get(at), (old self).get(at))
-    }
-  }
-
-  while @index(axis).first_from(lines.first, Int.min_value()) is some((line, cross))
-      and line < lines.end {
-    invariant every at: Address {
-      identical(@get(at), (old self).get(at)) or (lines.has(at.line(axis)) and @get(at) is none)
+      @loose.index(axis).empty_streak(line, at, heading, most)
     }
 
-    decreases @count()
-
-    _ = @remove(Address.on(axis, line, cross))
+    length += found
+    if found < most { break }
   }
-}
 
-pub fn Cells.index(self, axis: Axis) -> read Index {
-  match axis {
-    :rows => @by_row
-    :columns => @by_column
-  }
+  length
 }

@@ -11,6 +11,24 @@ pub table Axis.other(self) -> Axis {
 
 pub data Position { row: Int, column: Int }
 
+// The identities of a cell's row and column.
+pub data Address { row: Int, column: Int }
+
+// The address of the cell where a line of the axis meets a line of the other one.
+pub fn Address.on(axis: Axis, line: Int, cross: Int) -> Address {
+  match axis {
+    :rows => Address { row: line, column: cross }
+    :columns => Address { row: cross, column: line }
+  }
+}
+
+pub fn Address.line(self, axis: Axis) -> Int {
+  match axis {
+    :rows => @row
+    :columns => @column
+  }
+}
+
 // Toward the higher numbers, or the lower.
 pub type Heading = forward | backward
 

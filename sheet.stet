@@ -6,8 +6,8 @@
 pub module
 
 import ./action { Action, Span }
-import ./cells { Address, Cells }
-import ./grid { heading_of, span_of }
+import ./cells { Cells }
+import ./grid { Address, heading_of, span_of }
 import ./jump { Lane }
 import ./listing { filled_positions }
 import ./order { Order }
@@ -91,9 +91,7 @@ pub fn Sheet.clear(edit self, row: Int, column: Int) -> ignorable T? {
 // Returns the positions of the filled cells in a rectangle, row by row and from left to right.
 pub fn Sheet.filled_in(self, rect: Rect) -> List<Position> fails Refusal {
   @check_rect(rect)
-  rows = @rows.runs(span_of(rect, :rows))
-  columns = @columns.runs(span_of(rect, :columns))
-  filled_positions(@cells.index(:rows), rows, columns)
+  filled_positions(@cells, @rows, @columns, rect)
 }
 
 // Returns where Ctrl and an arrow key would go in a spreadsheet. If this cell and the next are both
@@ -107,11 +105,11 @@ pub fn Sheet.jump(self, row: Int, column: Int, direction: Direction) -> Position
   heading = heading_of(direction)
   match direction {
     :up | :down => {
-      lane = Lane { line: at.column, index: @cells.index(:columns), crossing: @rows }
+      lane = Lane { axis: :columns, line: at.column, cells: @cells, crossing: @rows }
       Position { row: heading.step(row, lane.jump_length(row, heading)), column }
     }
     :left | :right => {
-      lane = Lane { line: at.row, index: @cells.index(:rows), crossing: @columns }
+      lane = Lane { axis: :rows, line: at.row, cells: @cells, crossing: @columns }
       Position { row, column: heading.step(column, lane.jump_length(column, heading)) }
     }
   }
@@ -216,7 +214,10 @@ fn Sheet.rearrange(edit self, axis: Axis, action: Action) -> Report fails Refusa
   if not action.is_within(@count(axis)) { fail :outside_sheet }
   if not @order(axis).has_room_for(action) { fail :too_many_lines }
 
-  if action is :delete(span) { @cells.remove_lines(axis, @order(axis).runs(span)) }
+  if action is :delete(span) {
+    for placed in @order(axis).runs(span) { @cells.remove_lines(axis, placed.run) }
+  }
+
   match axis {
     :rows => @rows.apply(action)
     :columns => @columns.apply(action)

@@ -1,0 +1,150 @@
+// The cells whose row and column both have a low identity, stored as a list of strips for each
+// column. It takes no search to find one, but empty places take some memory too.
+
+import ./grid { Address, Axis, Heading }
+import ./strip { Offset, Strip, strip_height }
+import ./tree { Run }
+
+// The list only reaches as far as the lowest cell that the column has ever had.
+pub type Column<T: Owned> { strips: List<Strip<T>> = [], pub readonly count: Int = 0 }
+
+// The block covers the rows whose identities are below `height`, in each of its columns.
+pub type Block<T: Owned> {
+  pub readonly columns: List<Column<T>> = [],
+  pub readonly height: Int = 0,
+  pub readonly count: Int = 0,
+}
+
+// A band is the rows that share a strip.
+pub inline fn band_of(row: Int) -> Int { row >> 8 }
+
+inline fn offset_of(row: Int) -> Offset { row & (strip_height - 1) }
+
+pub inline fn Column.has(self, row: Int) -> Bool {
+  @strips.get(band_of(row)) is some(strip) and strip.has(offset_of(row))
+}
+
+// Returns a bit for this row, and for each later one up to the next multiple of 64.
+pub inline fn Column.filled_from(self, row: Int) -> u64 { @word(row) >> (row & 63) }
+
+inline fn Column.word(self, row: Int) -> u64 {
+  if @strips.get(band_of(row)) is some(strip) { strip.word(offset_of(row)) } else { 0 }
+}
+
+fn Column.streak(self, row: Int, heading: Heading, limit: Int, is_filled: Bool) -> Int {
+  var length = 0
+  while length < limit {
+    at = heading.step(row, length)
+    others = if is_filled { ~@word(at) } else { @word(at) }
+    (alike, in_word) = match heading {
+      :forward => ((others >> (at & 63)).trailing_zeros(), 64 - (at & 63))
+      :backward => ((others <<% (63 - (at & 63))).leading_zeros(), (at & 63) + 1)
+    }
+
+    length += min(alike, in_word)
+    if alike < in_word { break }
+  }
+
+  min(length, limit)
+}
+
+pub fn Block.new() -> Block<T> { Block {} }
+
+// How many identities it covers on an axis.
+pub fn Block.size(self, axis: Axis) -> Int {
+  if axis is :rows { @height } else { @columns.size }
+}
+
+pub inline fn Block.covers(self, at: Address) -> Bool {
+  at.row < @height and at.column < @columns.size
+}
+
+pub fn Block.grow(edit self, bands: Int, width: Int) {
+  require bands * strip_height >= @height
+
+  @height = bands * strip_height
+  while @columns.size < width { @columns.push(Column {}) }
+}
+
+// Returns none for a cell that it doesn't cover, as well as for an empty one.
+pub inline fn Block.get(self, at: Address) -> read T? {
+  column = try @columns.get(at.column)
+  (try column.strips.get(band_of(at.row))).get(offset_of(at.row))
+}
+
+pub inline fn Block.put(edit self, at: Address, take value: T) {
+  edit column = @columns[at.column]
+  band = band_of(at.row)
+  if band >= column.strips.size { column.extend(band + 1) }
+
+  // A column tends to be as full in one band as in the one before.
+  expected = if band > 0 { column.strips[band - 1].count() } else { 0 }
+  if column.strips[band].put(offset_of(at.row), value, () => expected) {
+    column.count += 1
+    @count += 1
+  }
+}
+
+fn Column.extend(edit self, bands: Int) {
+  if @strips.is_empty() { @strips.reserve_exact(bands) }
+  while @strips.size < bands { @strips.push(Strip.new()) }
+}
+
+pub fn Block.remove(edit self, at: Address) -> T? {
+  edit column = @columns[at.column]
+  edit strip = column.strips.get(band_of(at.row)) else return none
+  value = try strip.remove(offset_of(at.row))
+  column.count -= 1
+  @count -= 1
+  value
+}
+
+// Frees the cells that it has in some lines.
+pub fn Block.remove_lines(edit self, axis: Axis, lines: Run) {
+  end = min(lines.end, @size(axis))
+  match axis {
+    :columns => for id in lines.first..end {
+      @count -= @columns[id].count
+      @columns[id] = Column {}
+    }
+    :rows => {
+      var first = lines.first
+      while first < end {
+        last = min(first | (strip_height - 1), end - 1)
+        @remove_rows_in_band(band_of(first), offset_of(first), offset_of(last))
+        first = last + 1
+      }
+    }
+  }
+}
+
+fn Block.remove_rows_in_band(edit self, band: Int, first: Offset, last: Offset) {
+  for edit column in @columns {
+    edit strip = column.strips.get(band) else continue
+    removed = strip.remove_all(first, last)
+    column.count -= removed
+    @count -= removed
+  }
+}
+
+// Counts a line's cells from `cross` on, by identity, that are all filled or all empty, up to a
+// limit. The block has to cover them.
+pub fn Block.streak(
+  self,
+  axis: Axis,
+  line: Int,
+  cross: Int,
+  heading: Heading,
+  limit: Int,
+  is_filled: Bool,
+) -> Int {
+  if axis is :columns {
+    return @columns[line].streak(cross, heading, limit, is_filled)
+  }
+
+  for length in 0..limit {
+    if @columns[heading.step(cross, length)].has(line) != is_filled { return length }
+  }
+
+  limit
+}

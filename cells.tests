@@ -1,0 +1,82 @@
+import random
+
+// Most identities are close to 0 or to a seam between words or strips, and a few are far out.
+fn any_id(edit rng: random.Rng, most: Int) -> Int {
+  match rng.below(20) {
+    0 => Int.max_value() - 1 - rng.below(3)
+    1..=9 => max(64 * rng.below(most / 64 + 1) - 2 + rng.below(4), 0)
+    else => rng.below(most)
+  }
+}
+
+fn any_address(edit rng: random.Rng) -> Address {
+  Address { row: any_id(edit rng, 1100), column: any_id(edit rng, 24) }
+}
+
+fn expect_streaks(cells: Cells<Text>, plain: Map<Address, Text>, at: Address, axis: Axis) {
+  (line, cross) = (at.line(axis), at.line(axis.other()))
+  for heading in Heading.all {
+    limit = min(if heading is :forward { Int.max_value() - cross } else { cross + 1 }, 300)
+    is_filled = plain.has(at)
+    var length = 0
+    while length < limit
+        and plain.has(Address.on(axis, line, heading.step(cross, length))) == is_filled {
+      length += 1
+    }
+
+    expect cells.streak(axis, line, cross, heading, limit, is_filled) == length
+  }
+}
+
+test "cells agree with a plain Map, as the block grows and takes in the loose ones" (seed: u64) {
+  var rng = random.new(seed), cells = Cells<Text>.new(), plain = Map<Address, Text>()
+  for step in 0..150 {
+    at = any_address(edit rng)
+    axis = if rng.below(4) == 0 { Axis.columns } else { :rows }
+    expect_streaks(cells, plain, at, axis.other())
+    match rng.below(20) {
+      0 => {
+        first = at.line(axis)
+        lines = Run { first, end: first + 1 + rng.below(min(Int.max_value() - first, 300)) }
+        cells.remove_lines(axis, lines)
+        plain.retain((other, _) => not lines.first <= other.line(axis) < lines.end)
+      }
+      1..=4 => {
+        filled = if plain.is_empty() { at } else { plain.key_at(rng.below(plain.size)) }
+        expect cells.remove(at) == plain.swap_remove(at)
+        expect cells.remove(filled) == plain.swap_remove(filled)
+      }
+      // Now and then a stretch of a column is filled, from the bottom up.
+      else => {
+        count = if step > 60 and rng.below(10) == 0 { rng.below(300) } else { 0 }
+        for row in reverse max(at.row - count, 0)..=at.row {
+          cells.put(Address { ..at, row }, "{step} {row}")
+          plain[Address { ..at, row }] = "{step} {row}"
+        }
+      }
+    }
+
+    expect cells.count() == plain.size and cells.get(at) == plain.get(at)
+  }
+
+  for at, value in plain { expect cells.get(at) == value }
+}
+
+test "a full sheet ends up in the block, whichever way it's filled" {
+  is_upward = each(true, false)
+  var cells = Cells<Int>.new()
+  for n in 0..600 {
+    for column in 0..20 {
+      cells.put(Address { row: if is_upward { 599 - n } else { n }, column }, n)
+    }
+  }
+
+  expect cells.block.count == 12_000 and cells.loose.count() == 0
+}
+
+test "a cell that's far from the others stays loose" {
+  var cells = Cells<Int>.new()
+  cells.put(Address { row: 0, column: 0 }, 1)
+  cells.put(each(Address { row: 1_000_000, column: 0 }, Address { row: 0, column: 1000 }), 2)
+  expect cells.block.count == 1 and cells.loose.count() == 1
+}

@@ -1,0 +1,68 @@
+// Filled cells that are stored one by one, which suits those that have few neighbors.
+
+import ./grid { Address, Axis }
+import ./index { Index }
+import ./tree { Run }
+
+pub type Loose<T: Owned> { values: Map<Address, T>, by_row: Index, by_column: Index }
+  claim every at: Address { @by_row.has(at.row, at.column) == @values.has(at) }
+  claim every at: Address { @by_column.has(at.column, at.row) == @values.has(at) }
+
+pub fn Loose.new() -> Loose<T> {
+  claim every at: Address { result.get(at) is none }
+
+  Loose { values: Map(), by_row: Index(), by_column: Index() }
+}
+
+pub fn Loose.count(self) -> Int { @values.size }
+
+pub fn Loose.get(self, at: Address) -> read T? { @values.get(at) }
+
+pub fn Loose.put(edit self, at: Address, take value: T) {
+  claim identical(@get(at), some(old value))
+  claim every other: Address { other == at or identical(@get(other), (old self).get(other)) }
+
+  if @values.put(at, value) is none {
+    @by_row.add(at.row, at.column)
+    @by_column.add(at.column, at.row)
+  }
+}
+
+pub fn Loose.remove(edit self, at: Address) -> T? {
+  claim identical(result, (old self).get(at)) and @get(at) is none
+  claim every other: Address { other == at or identical(@get(other), (old self).get(other)) }
+
+  value = try @values.swap_remove(at)
+  @by_row.remove(at.row, at.column)
+  @by_column.remove(at.column, at.row)
+  value
+}
+
+// Frees the cells of some lines, without visiting the lines that are empty.
+pub fn Loose.remove_run(edit self, axis: Axis, lines: Run) {
+  claim every at: Address {
+    if lines.has(at.line(axis)) {
+      @get(at) is none
+    } else {
+      identical(@get(at), (old self).get(at))
+    }
+  }
+
+  while @index(axis).first_from(lines.first, Int.min_value()) is some((line, cross))
+      and line < lines.end {
+    invariant every at: Address {
+      identical(@get(at), (old self).get(at)) or (lines.has(at.line(axis)) and @get(at) is none)
+    }
+
+    decreases @count()
+
+    _ = @remove(Address.on(axis, line, cross))
+  }
+}
+
+pub fn Loose.index(self, axis: Axis) -> read Index {
+  match axis {
+    :rows => @by_row
+    :columns => @by_column
+  }
+}
