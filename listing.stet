@@ -61,7 +61,7 @@ fn list_block<T: Owned>(
   if most == 0 { return }
   positions.reserve_exact(most)
   var hits = List.filled(sources.size, Hit { column: 0, rows: 0 })
-  for placed in rows.runs(span_of(rect, :rows)) {
+  rows.for_each_run(span_of(rect, :rows), placed => {
     var id = placed.run.first
     end = min(placed.run.end, block.height)
     while id < end {
@@ -76,7 +76,7 @@ fn list_block<T: Owned>(
       list_hits(hits[..found], placed.position_of(id), edit positions)
       id += count
     }
-  }
+  })
 }
 
 inline fn list_hits(hits: [Hit], top: Int, edit positions: List<Position>) {

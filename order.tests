@@ -14,14 +14,15 @@ test "lines keep their identities, and a deleted one's isn't used again" {
   expect order.id(-1) is none and order.id(4) is none
 }
 
-test "appending lines, or undoing an edit, leaves a single run" {
+test "appending lines, or undoing an edit to long runs, leaves a single run" {
   var order = Order(0)
+  limits = Limits { short_run: 2 }
   for start in 0..100 { order.apply(:insert(Span { start, count: 1 })) }
-  order.apply(:move(Span { start: 10, count: 5 }, 70))
-  order.apply(:move(Span { start: 70, count: 5 }, 10))
-  order.apply(:insert(Span { start: 3, count: 9 }))
-  order.apply(:delete(Span { start: 3, count: 9 }))
-  expect order.tree == :leaf(Run { first: 0, end: 100 })
+  order.apply(:move(Span { start: 10, count: 5 }, 70), limits)
+  order.apply(:move(Span { start: 70, count: 5 }, 10), limits)
+  order.apply(:insert(Span { start: 3, count: 9 }), limits)
+  order.apply(:delete(Span { start: 3, count: 9 }), limits)
+  expect order.tree == :run(Run { first: 0, end: 100 })
 }
 
 test "identities run out instead of wrapping around" {
