@@ -208,18 +208,32 @@ fn Tracker.best_template(self, count: Int) -> Int? {
 // `copied` entries came from a template, so their positions are their slots.
 fn Tracker.shift_group(edit self, index: Int, distance: Int, edit report: Report, copied: Int) {
   @groups[index].rows.start += distance
-  for_each_slot(index, @groups[index].changed, slot => {
-    top = @tops[slot]
-    if slot >= copied {
-      before = @rect(slot)
-      report.put(@extents.key_at(slot), :moved(before, Rect { ..before, top: top + distance }))
-    } else if edit report.value_at(slot) is :moved(before, after) {
-      before.top = top
-      after.top = top + distance
-    }
+  first = index * group_size
+  if @groups[index].changed == u64.max_value() and first + group_size <= copied {
+    return shift_entries(edit @tops[first..first + group_size], distance, edit report, first)
+  }
 
-    @tops[slot] = top + distance
+  for_each_slot(index, @groups[index].changed, slot => {
+    if slot < copied {
+      shift_entries(edit @tops[slot..slot + 1], distance, edit report, slot)
+    } else {
+      before = @rect(slot)
+      @tops[slot] += distance
+      report.put(@extents.key_at(slot), :moved(before, Rect { ..before, top: @tops[slot] }))
+    }
   })
+}
+
+// Shifts some tops, and writes them to the entries of a template's copy from `first` on.
+inline fn shift_entries(edit tops: [Int], distance: Int, edit report: Report, first: Int) {
+  require 0 <= first and first + tops.size <= report.size
+
+  for i, edit top in tops {
+    :moved(before, after) = edit report.value_at(first + i) else panic("it's from a template")
+    before.top = top
+    top += distance
+    after.top = top
+  }
 }
 
 // Takes a group's marked rectangles one at a time.
@@ -317,7 +331,7 @@ fn Tracker.make_templates(edit self) {
     }
 
     @templates.insert(0, template)
-    size = size * 3 / 4
+    size /= 2
   }
 }
 
