@@ -20,14 +20,15 @@ pub inline fn band_of(row: Int) -> Int { row >> 8 }
 
 inline fn offset_of(row: Int) -> Offset { row & (strip_height - 1) }
 
-pub inline fn Column.has(self, row: Int) -> Bool {
-  @strips.get(band_of(row)) is some(strip) and strip.has(offset_of(row))
+pub inline fn Column.has(self, row: Int) -> Bool { (@word(row) >> (row & 63)) & 1 != 0 }
+
+// Starts loading the values from a row on into the cache.
+pub inline fn Column.prefetch(self, row: Int) {
+  if @strips.get(band_of(row)) is some(strip) { strip.prefetch(offset_of(row)) }
 }
 
-// Returns a bit for this row, and for each later one up to the next multiple of 64.
-pub inline fn Column.filled_from(self, row: Int) -> u64 { @word(row) >> (row & 63) }
-
-inline fn Column.word(self, row: Int) -> u64 {
+// Returns a bit for each of the 64 rows that include this one.
+pub inline fn Column.word(self, row: Int) -> u64 {
   if @strips.get(band_of(row)) is some(strip) { strip.word(offset_of(row)) } else { 0 }
 }
 
@@ -75,19 +76,19 @@ pub inline fn Block.get(self, at: Address) -> read T? {
 pub inline fn Block.put(edit self, at: Address, take value: T) {
   edit column = @columns[at.column]
   band = band_of(at.row)
-  if band >= column.strips.size { column.extend(band + 1) }
-
-  // A column tends to be as full in one band as in the one before.
-  expected = if band > 0 { column.strips[band - 1].count() } else { 0 }
-  if column.strips[band].put(offset_of(at.row), value, () => expected) {
+  if band >= column.strips.size or column.strips[band].is_full() { column.make_room(band) }
+  if column.strips[band].put(offset_of(at.row), value) {
     column.count += 1
     @count += 1
   }
 }
 
-fn Column.extend(edit self, bands: Int) {
-  if @strips.is_empty() { @strips.reserve_exact(bands) }
-  while @strips.size < bands { @strips.push(Strip.new()) }
+fn Column.make_room(edit self, band: Int) {
+  if @strips.is_empty() { @strips.reserve_exact(band + 1) }
+  while @strips.size <= band { @strips.push(Strip.new()) }
+
+  // A column tends to be as full in one band as in the one before.
+  @strips[band].make_room(expected: @strips.get(band - 1)?.count() else 0)
 }
 
 pub fn Block.remove(edit self, at: Address) -> T? {
@@ -119,6 +120,7 @@ pub fn Block.remove_lines(edit self, axis: Axis, lines: Run) {
 }
 
 fn Block.remove_rows_in_band(edit self, band: Int, first: Offset, last: Offset) {
+  for column in @columns { column.prefetch(band * strip_height + first) }
   for edit column in @columns {
     edit strip = column.strips.get(band) else continue
     removed = strip.remove_all(first, last)

@@ -1,6 +1,7 @@
 // Lists the filled cells of a rectangle, without visiting its empty ones.
 
 import masks { clear_first_set_bit, first_set_bit }
+import ./action { Span }
 import ./block { Block, Column }
 import ./cells { Cells }
 import ./grid { Position, Rect, span_of }
@@ -16,8 +17,7 @@ pub fn filled_positions<T: Owned>(
   rect: Rect,
 ) -> List<Position> {
   column_runs = columns.runs(span_of(rect, :columns))
-  var positions = List<Position>()
-  list_block(cells.block, rows, rect, column_runs, edit positions)
+  var positions = list_block(cells.block, rows, span_of(rect, :rows), column_runs)
   if cells.loose.count() > 0 {
     in_order = positions.size
     list_loose(
@@ -32,65 +32,129 @@ pub fn filled_positions<T: Owned>(
   positions
 }
 
-data Source<T: Owned> { position: Int, column: read Column<T> }
+// A listing of up to this many cells is likely to be read at once, and fits in the cache.
+const most_prefetched = 4096
 
-// Which of some consecutive rows are filled in a column, as a bit for each.
-data Hit { column: Int, rows: u64 }
+data Source<T: Owned> { column: read Column<T>, position: Int }
 
-// Lists cells in reading order. It takes up to 64 rows at a time, and reads each column once for
-// them.
+// Lists the cells that are in the block, in reading order.
 fn list_block<T: Owned>(
   block: Block<T>,
   rows: Order,
-  rect: Rect,
+  lines: Span,
   column_runs: [Placed],
-  edit positions: List<Position>,
-) {
+) -> List<Position> {
   var sources = List<Source<T>>(), most = 0
   for placed in column_runs {
     for id in placed.run.first..min(placed.run.end, block.columns.size) {
       column = block.columns[id]
       if column.count > 0 {
-        sources.push(Source { position: placed.position_of(id), column })
+        sources.push(Source { column, position: placed.position_of(id) })
       }
 
-      most += min(column.count, rect.height)
+      most += min(column.count, lines.count)
     }
   }
 
-  if most == 0 { return }
-  positions.reserve_exact(most)
-  var hits = List.filled(sources.size, Hit { column: 0, rows: 0 })
-  rows.for_each_run(span_of(rect, :rows), placed => {
-    var id = placed.run.first
-    end = min(placed.run.end, block.height)
-    while id < end {
-      count = min(64 - id % 64, end - id)
-      var found = 0
-      for source in sources {
-        filled = source.column.filled_from(id) & (u64.max_value() >> (64 - count))
-        hits[found] = Hit { column: source.position, rows: filled }
-        found += Int(filled != 0)
+  if most == 0 { return [] }
+  var found = Found.new(most, sources.size), top = lines.start
+  end = lines.start + lines.count
+  while top < end {
+    match rows.leaf(top) {
+      (:listed(all), offset) => {
+        ids = all[offset..offset + min(all.size - offset, end - top)]
+        if most <= most_prefetched { prefetch(sources, ids) }
+        found.add_listed(sources, ids, top)
+        top += ids.size
       }
-
-      list_hits(hits[..found], placed.position_of(id), edit positions)
-      id += count
+      (:run(run), offset) => {
+        first = run.first + offset
+        count = min(run.count() - offset, end - top)
+        found.add_run(sources, first, min(first + count, block.height), top)
+        top += count
+      }
     }
-  })
+  }
+
+  found.finish()
 }
 
-inline fn list_hits(hits: [Hit], top: Int, edit positions: List<Position>) {
-  var rows: u64 = 0
-  for hit in hits { rows |= hit.rows }
-  while rows != 0 {
-    offset = first_set_bit(rows)
-    for hit in hits {
-      if (hit.rows >> offset) & 1 != 0 {
-        positions.push(Position { row: top + offset, column: hit.column })
-      }
+fn prefetch<T: Owned>(sources: [Source<T>], rows: [u32]) {
+  for i, row in rows {
+    if i == 0 or row / 8 != rows[i - 1] / 8 {
+      for source in sources { source.column.prefetch(row) }
+    }
+  }
+}
+
+// The first `count` positions are of filled cells, and the rest are room for more. An empty cell's
+// position is written too, but isn't counted, which is quicker than a branch that goes both ways.
+type Found { positions: List<Position> = [], count: Int = 0, step: Int }
+
+fn Found.new(most: Int, width: Int) -> Found {
+  var found = Found { step: min(most, 256) }
+  found.positions.reserve_exact(most + found.step + width)
+  found
+}
+
+inline fn Found.make_room(edit self, room: Int) {
+  if @positions.size - @count < room {
+    @positions.grow_to(@count + room + @step, Position { row: 0, column: 0 })
+  }
+}
+
+fn Found.finish(take self) -> List<Position> {
+  var positions = take @positions
+  positions.truncate(@count)
+  positions
+}
+
+inline fn Found.add_row<T: Owned>(edit self, sources: [Source<T>], id: Int, row: Int) {
+  @make_room(sources.size)
+  edit room = @positions[@count..]
+  var count = 0
+  for source in sources {
+    room[count] = Position { row, column: source.position }
+    count += Int(source.column.has(id))
+  }
+
+  @count += count
+}
+
+// Adds rows with any identities, the first of which has the position `top`.
+simd fn Found.add_listed<T: Owned>(edit self, sources: [Source<T>], ids: [u32], top: Int) {
+  [only] = sources else {
+    for i, id in ids { @add_row(sources, id, top + i) }
+    return
+  }
+
+  // One column, as for a total, is worth a loop of its own.
+  @make_room(min(ids.size, only.column.count - @count + 1))
+  edit room = @positions[@count..]
+  var count = 0
+  for i, id in ids {
+    room[count] = Position { row: top + i, column: only.position }
+    count += Int(only.column.has(id))
+  }
+
+  @count += count
+}
+
+// Adds the rows whose identities are from `first` up to `end`, skipping empty ones 64 at a time.
+fn Found.add_run<T: Owned>(edit self, sources: [Source<T>], first: Int, end: Int, top: Int) {
+  var id = first
+  while id < end {
+    count = min(64 - id % 64, end - id)
+    var filled: u64 = 0
+    for source in sources { filled |= source.column.word(id) }
+    filled = (filled >> (id % 64)) & (u64.max_value() >> (64 - count))
+    while filled != 0 {
+      row = id + first_set_bit(filled)
+      @add_row(sources, row, top + (row - first))
+      filled = clear_first_set_bit(filled)
     }
 
-    rows = clear_first_set_bit(rows)
+    id += count
   }
 }
 

@@ -233,7 +233,7 @@ fn Sheet.order(self, axis: Axis) -> read Order {
   }
 }
 
-fn Sheet.address(self, row: Int, column: Int) -> Address? {
+inline fn Sheet.address(self, row: Int, column: Int) -> Address? {
   Address { row: try @rows.id(row), column: try @columns.id(column) }
 }
 

@@ -27,16 +27,25 @@ pub inline fn Strip.get(self, offset: Offset) -> read T? {
   if @has(offset) { @values[@rank(offset)] } else { none }
 }
 
-// Returns true if the cell was empty. If the whole strip was, it makes room for `expected` values.
-pub inline fn Strip.put(edit self, offset: Offset, take value: T, expected: fn() -> Int) -> Bool {
+// Starts loading the values from an offset on into the cache.
+pub inline fn Strip.prefetch(self, offset: Offset) { @values.prefetch(@rank(offset)) }
+
+// Whether a new value would need more room.
+pub inline fn Strip.is_full(self) -> Bool { @values.size == @room and @room < strip_height }
+
+// Makes room for at least one new value, or for as many as expected if it has none yet.
+pub fn Strip.make_room(edit self, expected: Int) {
+  more = if @room == 0 { expected } else { @room / 4 }
+  @room = u16(min(@room + max(more, 4), strip_height))
+  @values.reserve_exact(@room - @values.size)
+}
+
+// Returns true if the cell was empty.
+pub inline fn Strip.put(edit self, offset: Offset, take value: T) -> Bool {
   rank = @rank(offset)
   if @has(offset) {
     @values[rank] = value
     return false
-  }
-
-  if @values.size == @room {
-    @grow(if @room == 0 { expected() } else { @room / 4 })
   }
 
   if rank == @values.size { @values.push(value) } else { @values.insert(rank, value) }
@@ -75,11 +84,6 @@ inline fn bit(offset: Offset) -> u64 { u64(1) << (offset % 64) }
 // Counts the filled cells before an offset.
 inline fn Strip.rank(self, offset: Offset) -> Int {
   Int(@before[offset / 64]) + (@word(offset) & (bit(offset) - 1)).count_ones()
-}
-
-fn Strip.grow(edit self, more: Int) {
-  @room = u16(min(@room + max(more, 4), strip_height))
-  @values.reserve_exact(@room - @values.size)
 }
 
 // Brings the counts up to date after a removal, and gives back room that's mostly unused.
