@@ -6,7 +6,11 @@ import ./strip { Offset, Strip, strip_height }
 import ./tree { Run }
 
 // The list only reaches as far as the lowest cell that the column has ever had.
-pub type Column<T: Owned> { strips: List<Strip<T>> = [], pub readonly count: Int = 0 }
+pub type Column<T: Owned> {
+  strips: List<Strip<T>> = [],
+  room: Int = 0,  // The list's capacity, which grows in smaller steps than it would by itself.
+  pub readonly count: Int = 0,
+}
 
 // The block covers the rows whose identities are below `height`, in each of its columns.
 pub type Block<T: Owned> {
@@ -18,7 +22,7 @@ pub type Block<T: Owned> {
 // A band is the rows that share a strip.
 pub inline fn band_of(row: Int) -> Int { row >> 8 }
 
-inline fn offset_of(row: Int) -> Offset { row & (strip_height - 1) }
+pub inline fn offset_of(row: Int) -> Offset { row & (strip_height - 1) }
 
 pub inline fn Column.has(self, row: Int) -> Bool { (@word(row) >> (row & 63)) & 1 != 0 }
 
@@ -30,6 +34,14 @@ pub inline fn Column.prefetch(self, row: Int) {
 // Returns a bit for each of the 64 rows that include this one.
 pub inline fn Column.word(self, row: Int) -> u64 {
   if @strips.get(band_of(row)) is some(strip) { strip.word(offset_of(row)) } else { 0 }
+}
+
+// Counts the cells in some rows, from the first or from the last, that are all filled or all empty.
+pub fn Column.streak_in(self, rows: [u32], heading: Heading, is_filled: Bool) -> Int {
+  match heading {
+    :forward => rows.find_where(row => @has(row) != is_filled) else rows.size
+    :backward => rows.size - 1 - (rows.find_last_where(row => @has(row) != is_filled) else -1)
+  }
 }
 
 fn Column.streak(self, row: Int, heading: Heading, limit: Int, is_filled: Bool) -> Int {
@@ -67,10 +79,9 @@ pub fn Block.grow(edit self, bands: Int, width: Int) {
   while @columns.size < width { @columns.push(Column {}) }
 }
 
-// Returns none for a cell that it doesn't cover, as well as for an empty one.
-pub inline fn Block.get(self, at: Address) -> read T? {
-  column = try @columns.get(at.column)
-  (try column.strips.get(band_of(at.row))).get(offset_of(at.row))
+// Returns the strip for an address. There may be none even if the block covers it.
+pub inline fn Block.strip(self, at: Address) -> read Strip<T>? {
+  (try @columns.get(at.column)).strips.get(band_of(at.row))
 }
 
 pub inline fn Block.put(edit self, at: Address, take value: T) {
@@ -84,7 +95,11 @@ pub inline fn Block.put(edit self, at: Address, take value: T) {
 }
 
 fn Column.make_room(edit self, band: Int) {
-  if @strips.is_empty() { @strips.reserve_exact(band + 1) }
+  if band >= @room {
+    @room = band + 1 + band / 8
+    @strips.reserve_exact(@room - @strips.size)
+  }
+
   while @strips.size <= band { @strips.push(Strip.new()) }
 
   // A column tends to be as full in one band as in the one before.

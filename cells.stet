@@ -5,7 +5,7 @@
 // whenever that leaves it with no more strips than there are cells, so its memory is in proportion
 // to what has been filled, and it soon takes in all of a sheet that's not very sparse.
 
-import ./block { Block, band_of }
+import ./block { Block, Column, band_of, offset_of }
 import ./grid { Address, Axis, Heading }
 import ./loose { Loose }
 import ./tree { Run }
@@ -20,7 +20,7 @@ pub fn Cells.new() -> Cells<T> { Cells { block: Block.new(), loose: Loose.new() 
 pub fn Cells.count(self) -> Int { @block.count + @loose.count() }
 
 pub inline fn Cells.get(self, at: Address) -> read T? {
-  if @block.covers(at) { @block.get(at) } else { @loose.get(at) }
+  if @block.strip(at) is some(strip) { strip.get(offset_of(at.row)) } else { @loose.get(at) }
 }
 
 pub inline fn Cells.put(edit self, at: Address, take value: T) {
@@ -63,6 +63,11 @@ fn Cells.gather(edit self, axis: Axis, first_line: Int) {
       next = (line + 1, 0)
     }
   }
+}
+
+// Returns one of the block's columns, unless some of its cells are loose.
+pub fn Cells.whole_column(self, id: Int) -> read Column<T>? {
+  if @loose.index(:columns).first_from(id, 0)?.0 == id { none } else { @block.columns.get(id) }
 }
 
 // Counts a line's cells from `cross` on, by identity, that are all filled or all empty, up to a

@@ -1,5 +1,6 @@
 // Finds where a jump along one line ends.
 
+import ./block { Column }
 import ./cells { Cells }
 import ./grid { Address, Axis, Heading }
 import ./order { Order }
@@ -31,12 +32,24 @@ pub fn Lane.jump_length(self, start: Int, heading: Heading) -> Int {
 // Counts the cells from `start` to the edge, which is `limit` away, for as long as they're all
 // filled or all empty.
 fn Lane.streak(self, start: Int, heading: Heading, limit: Int, is_filled: Bool) -> Int {
+  column: read Column<T>? = if @axis is :columns { @cells.whole_column(@line) } else { none }
+  if column?.count == 0 { return limit }
+
   var length = 0
   while length < limit {
-    (id, run_length) = @crossing.run_toward(heading.step(start, length), heading)
-    found = @cells.streak(@axis, @line, id, heading, run_length, is_filled)
+    position = heading.step(start, length)
+    (found, most) = if column is some(whole)
+        and @crossing.leaf(position) is (:listed(ids), offset) {
+      // A list's runs are short, so it's quicker to test each of its rows than to find them.
+      rows = if heading is :forward { ids[offset..] } else { ids[..=offset] }
+      (whole.streak_in(rows, heading, is_filled), rows.size)
+    } else {
+      (id, run_length) = @crossing.run_toward(position, heading)
+      (@cells.streak(@axis, @line, id, heading, run_length, is_filled), run_length)
+    }
+
     length += found
-    if found < run_length { break }
+    if found < most { break }
   }
 
   length
