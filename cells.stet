@@ -2,10 +2,10 @@
 // positions, which is why a rearrangement has nothing to rewrite.
 //
 // A cell is in the block if the block covers its address, and is loose otherwise. The block grows
-// whenever that leaves it with no more strips than there are cells, so its memory is in proportion
+// whenever the sheet would have four cells for each of its strips, so its memory is in proportion
 // to what has been filled, and it soon takes in all of a sheet that's not very sparse.
 
-import ./block { Block, Column, band_of, offset_of }
+import ./block { Block, band_of, offset_of }
 import ./grid { Address, Axis, Heading }
 import ./loose { Loose }
 import ./tree { Run }
@@ -42,7 +42,7 @@ fn Cells.try_to_cover(edit self, at: Address) -> Bool {
   (height, width) = (@block.size(:rows), @block.size(:columns))
   bands = max(band_of(height), band_of(at.row) + 1)
   new_width = max(width, at.column + 1)
-  if i128(bands) * new_width > @count() + free_strips { return false }
+  if i128(bands) * new_width > @count() / 4 + free_strips { return false }
 
   @block.grow(bands, new_width)
   @gather(:rows, height)
@@ -65,9 +65,8 @@ fn Cells.gather(edit self, axis: Axis, first_line: Int) {
   }
 }
 
-// Returns one of the block's columns, unless some of its cells are loose.
-pub fn Cells.whole_column(self, id: Int) -> read Column<T>? {
-  if @loose.index(:columns).first_from(id, 0)?.0 == id { none } else { @block.columns.get(id) }
+pub fn Cells.has_loose_in(self, axis: Axis, line: Int) -> Bool {
+  @loose.count() > 0 and @loose.index(axis).first_from(line, 0)?.0 == line
 }
 
 // Counts a line's cells from `cross` on, by identity, that are all filled or all empty, up to a

@@ -30,10 +30,17 @@ pub fn Lane.jump_length(self, start: Int, heading: Heading) -> Int {
 }
 
 // Counts the cells from `start` to the edge, which is `limit` away, for as long as they're all
-// filled or all empty.
+// filled or all empty. The first of them is filled if `is_filled` is true.
 fn Lane.streak(self, start: Int, heading: Heading, limit: Int, is_filled: Bool) -> Int {
-  column: read Column<T>? = if @axis is :columns { @cells.whole_column(@line) } else { none }
-  if column?.count == 0 { return limit }
+  block = @cells.block
+  is_all_in_block = not @cells.has_loose_in(@axis, @line)
+  column: read Column<T>? = if is_all_in_block and @axis is :columns {
+    block.columns.get(@line)
+  } else {
+    none
+  }
+
+  if is_all_in_block and (@line >= block.size(@axis) or column?.count == 0) { return limit }
 
   var length = 0
   while length < limit {

@@ -44,7 +44,7 @@ fn list_block<T: Owned>(
   lines: Span,
   column_runs: [Placed],
 ) -> List<Position> {
-  var sources = List<Source<T>>(), most = 0
+  var sources = List<Source<T>>(), most = 0, in_columns = 0
   for placed in column_runs {
     for id in placed.run.first..min(placed.run.end, block.columns.size) {
       column = block.columns[id]
@@ -53,26 +53,27 @@ fn list_block<T: Owned>(
       }
 
       most += min(column.count, lines.count)
+      in_columns += column.count
     }
   }
 
   if most == 0 { return [] }
-  var found = Found.new(most, sources.size), top = lines.start
+
+  // Testing every cell of a row is quickest, unless there are several columns and they're sparse.
+  is_sparse = sources.size > 1 and in_columns / sources.size < block.height / 16
+  var found = Found.new(most, sources.size), hits = List<Source<T>>(), top = lines.start
   end = lines.start + lines.count
   while top < end {
-    match rows.leaf(top) {
-      (:listed(all), offset) => {
-        ids = all[offset..offset + min(all.size - offset, end - top)]
-        if most <= most_prefetched { prefetch(sources, ids) }
-        found.add_listed(sources, ids, top)
-        top += ids.size
-      }
-      (:run(run), offset) => {
-        first = run.first + offset
-        count = min(run.count() - offset, end - top)
-        found.add_run(sources, first, min(first + count, block.height), top)
-        top += count
-      }
+    if not is_sparse and rows.leaf(top) is (:listed(all), offset) {
+      ids = all[offset..offset + min(all.size - offset, end - top)]
+      if most <= most_prefetched { prefetch(sources, ids) }
+      found.add_listed(sources, ids, top)
+      top += ids.size
+    } else {
+      (first, length) = rows.run_toward(top, :forward)
+      count = min(length, end - top)
+      found.add_run(sources, first, min(first + count, block.height), top, edit hits)
+      top += count
     }
   }
 
@@ -140,17 +141,32 @@ simd fn Found.add_listed<T: Owned>(edit self, sources: [Source<T>], ids: [u32], 
   @count += count
 }
 
-// Adds the rows whose identities are from `first` up to `end`, skipping empty ones 64 at a time.
-fn Found.add_run<T: Owned>(edit self, sources: [Source<T>], first: Int, end: Int, top: Int) {
+// Adds the rows whose identities are from `first` up to `end`. It takes 64 at a time, and skips the
+// rows and the columns that are empty there. `hits` is scratch space for the other columns.
+fn Found.add_run<T: Owned>(
+  edit self,
+  sources: [Source<T>],
+  first: Int,
+  end: Int,
+  top: Int,
+  edit hits: List<Source<T>>,
+) {
+  from sources
+
   var id = first
   while id < end {
     count = min(64 - id % 64, end - id)
     var filled: u64 = 0
-    for source in sources { filled |= source.column.word(id) }
-    filled = (filled >> (id % 64)) & (u64.max_value() >> (64 - count))
+    hits.clear()
+    for source in sources {
+      rows = (source.column.word(id) >> (id % 64)) & (u64.max_value() >> (64 - count))
+      if rows != 0 { hits.push(source) }
+      filled |= rows
+    }
+
     while filled != 0 {
       row = id + first_set_bit(filled)
-      @add_row(sources, row, top + (row - first))
+      @add_row(hits, row, top + (row - first))
       filled = clear_first_set_bit(filled)
     }
 

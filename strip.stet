@@ -35,7 +35,7 @@ pub inline fn Strip.is_full(self) -> Bool { @values.size == @room and @room < st
 
 // Makes room for at least one new value, or for as many as expected if it has none yet.
 pub fn Strip.make_room(edit self, expected: Int) {
-  more = if @room == 0 { expected } else { @room / 4 }
+  more = if @room == 0 { expected } else { @room / 8 }
   @room = u16(min(@room + max(more, 4), strip_height))
   @values.reserve_exact(@room - @values.size)
 }

@@ -1,7 +1,7 @@
-// The model's sheets are too small to have a deep tree, or an index of more than one block.
+// The model's sheets are too small to have a branch in a tree, or more than one strip in a column.
 
 import random
-import sheet { Position, Rect, Sheet }
+import sheet { Axis, Direction, Position, Rect, Sheet }
 
 test "listing and freeing cells still work after thousands of moves" {
   size = 2000
@@ -26,4 +26,114 @@ test "listing and freeing cells still work after thousands of moves" {
   _ = grid.delete(:rows, 0, count: 700)
   _ = grid.delete(:columns, 1500, count: 500)
   expect grid.filled_count() == 800
+}
+
+// The plain version of a sheet's cells. Each line has a name, and `lines` has a list for each axis.
+type Model { lines: [List<Int>; 2], names_used: Int, values: Map<(Int, Int), Int> = Map() }
+
+fn Model.key(self, row: Int, column: Int) -> (Int, Int)? {
+  (try @lines[0].get(row), try @lines[1].get(column))
+}
+
+fn Model.get(self, row: Int, column: Int) -> Int? { @values.get(try @key(row, column)) }
+
+fn Model.jump(self, start: Position, direction: Direction) -> Position {
+  (down, right) = match direction {
+    :up => (-1, 0)
+    :down => (1, 0)
+    :left => (0, -1)
+    :right => (0, 1)
+  }
+
+  var row = start.row, column = start.column
+  is_in_block = @get(row, column) is not none and @get(row + down, column + right) is not none
+  while @key(row + down, column + right) is not none {
+    is_filled = @get(row + down, column + right) is not none
+    if is_in_block and not is_filled { break }
+    (row, column) = (row + down, column + right)
+    if is_filled and not is_in_block { break }
+  }
+
+  Position { row, column }
+}
+
+fn pick_lines(edit rng: random.Rng, size: Int, most: Int) -> (Int, Int) {
+  count = 1 + rng.below(min(size / 4, most))
+  (rng.below(size - count + 1), count)
+}
+
+fn pick_rect(edit rng: random.Rng, grid: Sheet<Int>, most_rows: Int, most_columns: Int) -> Rect {
+  (top, height) = pick_lines(edit rng, grid.count(:rows), most_rows)
+  (left, width) = pick_lines(edit rng, grid.count(:columns), most_columns)
+  Rect { top, left, height, width }
+}
+
+fn rearrange(edit grid: Sheet<Int>, edit plain: Model, edit rng: random.Rng) {
+  axis = if rng.below(4) == 0 { Axis.columns } else { :rows }
+  size = grid.count(axis)
+  (at, count) = pick_lines(edit rng, size, if rng.below(4) == 0 { 300 } else { 5 })
+  edit names = plain.lines[Int(axis)]
+  match if size < 12 { 0 } else { rng.below(3) } {
+    0 => {
+      _ = grid.insert(axis, at, count)
+      names.replace_range(at, at, List.filled_by(count, n => plain.names_used + n))
+      plain.names_used += count
+    }
+    1 => {
+      _ = grid.delete(axis, at, count)
+      gone = Set.of(names[at..at + count])
+      names.remove_range(at, at + count)
+      plain.values.retain((key, _) => not gone.has(if axis is :rows { key.0 } else { key.1 }))
+    }
+    else => {
+      to = rng.below(size - count + 1)
+      _ = grid.move(axis, at, to, count)
+      moved = copy names[at..at + count]
+      names.remove_range(at, at + count)
+      names.replace_range(to, to, moved)
+    }
+  }
+}
+
+// A sheet that's filled slowly has both loose cells and a block. Using up identities first gives
+// the new rows ones that are too far out for the block, or too large for a list.
+test "listing and jumping agree with a plain version on a tall sheet" (seed: u64, spent: u8) {
+  var grid = Sheet<Int>.new(600, 16), rng = random.new(seed)
+  var plain = Model {
+    lines: [List.filled_by(600, n => n), List.filled_by(16, n => n)],
+    names_used: 600,
+  }
+
+  count = [0, 0, 5000, 1 << 32][spent % 4]
+  _ = grid.insert(:rows, 600, count)
+  _ = grid.delete(:rows, 600, count)
+
+  most_filled = [3, 40, 150][seed % 3]
+  for step in 0..30 {
+    area = pick_rect(edit rng, grid, most_filled, 3)
+    for row in area.top..area.top + area.height {
+      for column in area.left..area.left + area.width {
+        grid.set(row, column, step)
+        plain.values[plain.key(row, column) else panic("it's inside")] = step
+      }
+    }
+
+    rearrange(edit grid, edit plain, edit rng)
+    expect grid.filled_count() == plain.values.size
+
+    window = pick_rect(edit rng, grid, 200, 4)
+    var filled = List<Position>()
+    for row in window.top..window.top + window.height {
+      for column in window.left..window.left + window.width {
+        expect grid.get(row, column) == plain.get(row, column)
+        if plain.get(row, column) is not none { filled.push(Position { row, column }) }
+      }
+    }
+
+    expect grid.filled_in(window) == filled
+    start = rng.choice(filled) else Position { row: window.top, column: window.left }
+    for direction in Direction.all {
+      expect grid.jump(start.row, start.column, direction) == plain.jump(start, direction)
+    }
+  }
 }
