@@ -56,6 +56,12 @@ pub fn Action.is_within(self, size: Int) -> Bool {
 // Returns how far some lines go, if the action neither deletes any of them nor comes between them.
 // It may also return none for an action that changes nothing.
 pub fn Action.shift_of(self, lines: Span) -> Int? {
+  claim if result is some(distance) and @is_within(Int.max_value()) {
+    every line: Int {
+      if lines.has(line) { not @deletes(line) and @destination(line) == line + distance }
+    }
+  }
+
   start = lines.start
   end = lines.start + lines.count
   match self {

@@ -80,6 +80,8 @@ pub fn Cells.streak(
   limit: Int,
   is_filled: Bool,
 ) -> Int {
+  require cross >= 0 and limit >= 0 and (heading is :backward or cross + limit <= Int.max_value())
+
   covered = if line < @block.size(axis) { @block.size(axis.other()) } else { 0 }
   var length = 0
 

@@ -72,12 +72,12 @@ fn carry(span: Span, moved: Span, to: Int) -> Span {
   }
 }
 
-pub spec fn can_follow(span: Span, action: Action) -> Bool {
+pub fn can_follow(span: Span, action: Action) -> Bool {
+  most = Int.max_value()
   span.count > 0
-    and span.is_valid()
-    and action.span().is_valid()
-    and action.is_within(Int.max_value())
-    and span.start + span.count + action.growth() <= Int.max_value()
+    and action.span().is_within(most)
+    and action.is_within(most)
+    and span.is_within(if action is :insert(added) { most - added.count } else { most })
 }
 
 pub spec fn is_wiped_out(span: Span, action: Action) -> Bool {

@@ -33,8 +33,6 @@ pub fn Address.line(self, axis: Axis) -> Int {
 pub type Heading = forward | backward
 
 pub fn Heading.step(self, start: Int, distance: Int) -> Int {
-  proved require Int.min_value() <= @reach(start, distance) <= Int.max_value()
-
   match self {
     :forward => start + distance
     :backward => start - distance

@@ -7,9 +7,11 @@ import ./tree { Leaf, Limits, Placed, Run, Tree }
 
 // `issued` counts the identities that have been given out, and so is also the next one.
 pub type Order { tree: Tree, count: Int, pub readonly issued: Int }
+  claim 0 <= @count <= @issued
 
 pub fn Order.new(count: Int) -> Order {
   require count >= 0
+  claim result.count() == count and result.issued == count
 
   Order { tree: Tree.new(count), count, issued: count }
 }
@@ -78,19 +80,23 @@ pub fn Order.has_room_for(self, action: Action) -> Bool {
 
 pub fn Order.apply(edit self, action: Action, limits: Limits = Limits {}) {
   require action.is_within(@count) and @has_room_for(action)
+  claim @count() == (old self).count() + action.growth()
+  claim @issued == old @issued + max(action.growth(), 0)
 
   if action.span().count == 0 { return }
   match action {
     :insert(span) => {
       @tree.apply(:insert(span.start, Run { first: @issued, end: @issued + span.count }), limits)
+      @count += span.count
       @issued += span.count
     }
-    :delete(span) => @tree.apply(:delete(span.start, span.start + span.count), limits)
+    :delete(span) => {
+      @tree.apply(:delete(span.start, span.start + span.count), limits)
+      @count -= span.count
+    }
     :move(span, to) => if to != span.start {
       (low, middle, high) = swapped_by_move(span, to)
       @tree.apply(:swap(low, middle, high), limits)
     }
   }
-
-  @count = @tree.count()
 }

@@ -5,6 +5,7 @@
 // without repeating its arithmetic.
 
 import ./action { Action, Span }
+import ./follow { can_follow, follow }
 
 pub proof fn no_line_falls_off_the_sheet(action: Action, size: Int, line: Int) {
   require action.is_within(size) and 0 <= line < size and not action.deletes(line)
@@ -41,4 +42,13 @@ pub proof fn moving_back_undoes_a_move(size: Int, at: Int, to: Int, count: Int, 
 
   claim back.destination(there.destination(line)) == line
   claim count == 0 or there.destination(at) == to
+}
+
+// The tracker shifts a whole group of rectangles at once, without asking `follow` about each.
+pub proof fn shifting_a_group_follows_the_rules(action: Action, group: Span, span: Span) {
+  require can_follow(group, action) and can_follow(span, action) and group.includes(span)
+
+  claim if action.shift_of(group) is some(distance) {
+    follow(span, action) == Span { ..span, start: span.start + distance }
+  }
 }

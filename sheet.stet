@@ -44,12 +44,12 @@ pub type Sheet<T: Owned> { rows: Order, columns: Order, cells: Cells<T>, tracker
 
 // Makes an empty sheet. Empty lines take no memory, however many there are.
 pub fn Sheet.new(rows: Int, columns: Int) -> Sheet<T> fails Refusal {
-  tested claim fails == (rows < 0 or columns < 0)
-  tested claim if succeeds {
+  claim fails == (rows < 0 or columns < 0)
+  claim if succeeds {
     result.count(:rows) == rows and result.count(:columns) == columns
   }
 
-  tested claim if succeeds {
+  claim if succeeds {
     every row: Int, column: Int { result.get(row, column) is none }
   }
 
@@ -70,9 +70,9 @@ pub fn Sheet.contains(self, row: Int, column: Int) -> Bool {
 pub fn Sheet.get(self, row: Int, column: Int) -> read T? { @cells.get(try @address(row, column)) }
 
 pub fn Sheet.set(edit self, row: Int, column: Int, take value: T) fails Refusal {
-  tested claim succeeds
+  claim succeeds
     == (0 <= row < (old self).count(:rows) and 0 <= column < (old self).count(:columns))
-  tested claim if fails { identical(self, old self) }
+  claim if fails { identical(self, old self) }
   tested claim if succeeds { identical(@get(row, column), some(old value)) }
   tested claim @differs_only_at(old self, row, column)
 
@@ -98,7 +98,7 @@ pub fn Sheet.filled_in(self, rect: Rect) -> List<Position> fails Refusal {
 // filled, that's the last filled cell before a gap. Otherwise it's the next filled cell, or the
 // edge of the sheet if there's none.
 pub fn Sheet.jump(self, row: Int, column: Int, direction: Direction) -> Position fails Refusal {
-  tested claim succeeds == (0 <= row < @count(:rows) and 0 <= column < @count(:columns))
+  claim succeeds == (0 <= row < @count(:rows) and 0 <= column < @count(:columns))
   tested claim if succeeds { @is_jump(Position { row, column }, direction, result) }
 
   at = @address(row, column) else fail :outside_sheet
@@ -120,14 +120,10 @@ pub fn Sheet.jump(self, row: Int, column: Int, direction: Direction) -> Position
 pub fn Sheet.insert(edit self, axis: Axis, at: Int, count: Int = 1) -> Report fails Refusal {
   spec action = Action.insert(Span { start: at, count })
 
-  tested claim succeeds == (old self).allows(axis, action)
-  tested claim if fails {
-    identical(self, old self)
-  } else {
-    @followed(old self, axis, action, result)
-  }
-
-  tested claim identical(@cells, old @cells)
+  claim succeeds == (old self).allows(axis, action)
+  claim if fails { identical(self, old self) }
+  tested claim if succeeds { @followed(old self, axis, action, result) }
+  claim identical(@cells, old @cells)
 
   @rearrange(axis, :insert(Span { start: at, count }))
 }
@@ -136,12 +132,9 @@ pub fn Sheet.insert(edit self, axis: Axis, at: Int, count: Int = 1) -> Report fa
 pub fn Sheet.delete(edit self, axis: Axis, at: Int, count: Int = 1) -> Report fails Refusal {
   spec action = Action.delete(Span { start: at, count })
 
-  tested claim succeeds == (old self).allows(axis, action)
-  tested claim if fails {
-    identical(self, old self)
-  } else {
-    @followed(old self, axis, action, result)
-  }
+  claim succeeds == (old self).allows(axis, action)
+  claim if fails { identical(self, old self) }
+  tested claim if succeeds { @followed(old self, axis, action, result) }
 
   @rearrange(axis, :delete(Span { start: at, count }))
 }
@@ -150,24 +143,20 @@ pub fn Sheet.delete(edit self, axis: Axis, at: Int, count: Int = 1) -> Report fa
 pub fn Sheet.move(edit self, axis: Axis, at: Int, to: Int, count: Int = 1) -> Report fails Refusal {
   spec action = Action.move(Span { start: at, count }, to)
 
-  tested claim succeeds == (old self).allows(axis, action)
-  tested claim if fails {
-    identical(self, old self)
-  } else {
-    @followed(old self, axis, action, result)
-  }
-
-  tested claim identical(@cells, old @cells)
+  claim succeeds == (old self).allows(axis, action)
+  claim if fails { identical(self, old self) }
+  tested claim if succeeds { @followed(old self, axis, action, result) }
+  claim identical(@cells, old @cells)
 
   @rearrange(axis, :move(Span { start: at, count }, to))
 }
 
 // Starts tracking a rectangle, until it's lost or untracked. Rectangles may overlap or be equal.
 pub fn Sheet.track(edit self, rect: Rect) -> RectId fails Refusal {
-  tested claim succeeds
+  claim succeeds
     == (0 <= rect.top < rect.top + rect.height <= (old self).count(:rows)
       and 0 <= rect.left < rect.left + rect.width <= (old self).count(:columns))
-  tested claim if fails { identical(self, old self) }
+  claim if fails { identical(self, old self) }
   tested claim if succeeds {
     (old self).tracked(result) is none and @tracked(result) == rect
   }
@@ -201,14 +190,10 @@ fn Sheet.encloses(self, rect: Rect) -> Bool {
 }
 
 fn Sheet.rearrange(edit self, axis: Axis, action: Action) -> Report fails Refusal {
-  tested claim succeeds == (old self).allows(axis, action)
-  tested claim if fails {
-    identical(self, old self)
-  } else {
-    @followed(old self, axis, action, result)
-  }
-
-  tested claim action is :delete(_) or identical(@cells, old @cells)
+  claim succeeds == (old self).allows(axis, action)
+  claim if fails { identical(self, old self) }
+  tested claim if succeeds { @followed(old self, axis, action, result) }
+  claim action is :delete(_) or identical(@cells, old @cells)
 
   if action.span().count < 0 { fail :negative_count }
   if not action.is_within(@count(axis)) { fail :outside_sheet }

@@ -336,7 +336,7 @@ fn Tracker.make_templates(edit self) {
 }
 
 fn change_to(before: Rect, axis: Axis, action: Action) -> Change? {
-  proved require can_follow(span_of(before, axis), action)
+  require can_follow(span_of(before, axis), action)
   claim is_right_entry(result, before, axis, action)
 
   lines = span_of(before, axis)

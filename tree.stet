@@ -247,6 +247,7 @@ fn Tree.split_in_half(edit self) -> Tree {
 }
 
 // Drops empty children, merges the neighbors that can be merged, and counts them all again.
+// allow(may-not-terminate): merging two branches only mends their children, which are a level lower
 fn Branch.mend(edit self, limits: Limits) {
   var index = 0
   while index < @children.size {
