@@ -1,4 +1,4 @@
-// Lists the filled cells of a rectangle, without visiting its empty ones.
+// Lists the filled cells of a rectangle, passing quickly over its empty parts.
 
 import masks { clear_first_set_bit, first_set_bit }
 import ./action { Span }
@@ -77,7 +77,12 @@ fn list_block<T: Owned>(
     }
   }
 
-  found.finish()
+  var positions = take found.positions
+  positions.truncate(found.count)
+
+  // A caller may keep the list, so a short one shouldn't hold the room for a long one.
+  if positions.size < most / 8 { positions.shrink_to_fit() }
+  positions
 }
 
 fn prefetch<T: Owned>(sources: [Source<T>], rows: [u32]) {
@@ -102,12 +107,6 @@ inline fn Found.make_room(edit self, room: Int) {
   if @positions.size - @count < room {
     @positions.grow_to(@count + room + @step, Position { row: 0, column: 0 })
   }
-}
-
-fn Found.finish(take self) -> List<Position> {
-  var positions = take @positions
-  positions.truncate(@count)
-  positions
 }
 
 inline fn Found.add_row<T: Owned>(edit self, sources: [Source<T>], id: Int, row: Int) {

@@ -42,7 +42,7 @@ pub type Sheet<T: Owned> { rows: Order, columns: Order, cells: Cells<T>, tracker
     if @cells.get(at) is not none { at.row < @rows.issued and at.column < @columns.issued }
   }
 
-// Makes an empty sheet. Empty lines take no memory, however many there are.
+// Makes an empty sheet. It takes the same memory, however many lines it has.
 pub fn Sheet.new(rows: Int, columns: Int) -> Sheet<T> fails Refusal {
   claim fails == (rows < 0 or columns < 0)
   claim if succeeds {
