@@ -28,7 +28,7 @@ A *line* is a row or a column, and an `axis` is `:rows` or `:columns`. Positions
 
 | Call | What it does |
 |-|-|
-| `Sheet<T>.new(rows, columns)` | Makes an empty sheet. Empty lines take no memory. |
+| `Sheet<T>.new(rows, columns)` | Makes an empty sheet, in the same time and memory at any size. |
 | `count(axis)`, `filled_count()`, `contains(row, column)` | Say how large and how full it is. |
 | `get(row, column)` | Returns a cell's value, or none if it's empty or outside the sheet. |
 | `set(row, column, value)` | Fills a cell. |
@@ -57,32 +57,52 @@ count fails with a `Refusal`. So does tracking a rectangle that has no cells, an
   in which case they all join it.
 
 ## Speed
-Each axis is a balanced, counted tree of *runs*, which are stretches of lines that no edit has cut.
-An edit adds at most three runs. These times are from bench/main.stet, on 200,000 rows with two
-million cells. Its memory peaks at about 200 MB.
+bench/session.stet fills 200,000 rows with four million numbers, tracks 5,000 rectangles and makes
+200,000 user actions. That takes about 1.2 s and peaks at 48 MB, of which the numbers are 32 MB.
+Over half of the time goes on making and reading reports, which have about 100 million entries.
+
+- **Each axis** is a wide, counted tree. Its leaves are *runs*, which are stretches of lines that no
+  edit has cut, or lists that take 4 bytes a line where the cuts are close together.
+- **Cells** are packed in strips of 256 rows, for as much of the sheet as averages four cells to a
+  strip. The cells of a sparser sheet are kept one by one, which is several times slower, and takes
+  about 100 bytes for each.
+- **A large report** is copied from a ready-made one and corrected. Those take up to about 230 bytes
+  for each rectangle, and are only made once edits keep changing a hundred or more.
+
+These times are from bench/main.stet, on 200,000 rows with two million cells, at random places.
+bench/shapes.stet times sheets that are tiny, wide, sparse or vast.
 
 | Call | Its time depends on | Never rearranged | Every row shuffled |
 |-|-|-|-|
-| `get` | The logarithm of the runs | 0.1 µs | 1.3 µs |
-| `insert`, `move` | The same, plus the tracked rectangles, at 2 to 20 ns each | | 0.6 to 6 µs |
-| `delete` | The same, plus the runs and cells that it frees | | 20 µs for 10 cells |
-| `jump` | The runs and filled cells that it passes | 0.8 ms for a full column | 100 ms |
-| `filled_in` | The rectangle's runs, and the filled cells in its rows | 40 µs for 500 cells | 110 µs |
+| `get` | The logarithm of the cuts | 0.04 µs | 0.07 µs |
+| `insert`, `move` | The same, plus about 7 ns for each rectangle that changes, and a little for the others | | 0.1 to 2 µs |
+| `delete` | The same, plus the strips and cells of its lines | | 1 µs for 10 cells |
+| `jump` | The lines that it passes. It takes a long run of rows 64 at a time, and a gap between sparse cells at once | 20 µs for a full column | 0.2 ms |
+| `filled_in` | The rectangle's area where the sheet is well filled, and elsewhere its runs and filled cells | 0.7 µs for 500 cells | 4 µs |
 
 ## What's proved
-- A cell's value stays with its row and column through every insertion, deletion and move. New lines
-  are empty, and inserting or moving leaves the stored cells exactly as they were.
-- `get` returns what was set, and setting or clearing one cell changes no other.
-- A tracked rectangle follows the three rules above, and stays inside the sheet. It's lost exactly
-  when all its rows or all its columns are deleted.
-- A report has each rectangle whose bounds changed, with the right kind and bounds, and no other.
-- `jump` ends where its rule says.
 - `new`, `set`, `jump`, `track` and the three edits are refused only for the reasons above, and then
   change nothing.
-- The trees stay balanced, and no position overflows at any size.
+- A new sheet is empty, and has the size that was asked for.
+- Inserting or moving lines leaves the stored cells exactly as they were.
+- The functions that work out what an edit does to one rectangle follow the three rules above, and
+  give the right kind of change and bounds. They call it lost exactly when all its rows or all its
+  columns are deleted. Applying them to every tracked rectangle, and building the report, is only
+  tested.
 
 The proofs are checked for sheets of Int, and cover the calls that return.
 
-What `filled_in`, `filled_count` and `contains` return, that deleted cells are freed, which `Refusal`
-a call gets, and that every call ends are only tested. The tests also compare the sheet with a plain
-model on random edits (tests/model.tests). Times are only measured.
+## What's only tested
+- A cell's value stays with its row and column through every insertion, deletion and move, and new
+  lines are empty.
+- `get` returns what was set, and setting or clearing one cell changes no other.
+- Every tracked rectangle follows the rules and stays inside the sheet, and a report has each one
+  whose bounds changed, and no other.
+- `jump` ends where its rule says.
+- The trees stay balanced, no index or position goes out of range, and every call ends.
+- What `filled_in`, `filled_count` and `contains` return, that deleted cells are freed, and which
+  `Refusal` a call gets.
+
+The first four are `tested claim`s in sheet.stet. The tests also compare the sheet, its trees, its
+cells and its reports with plain versions on random edits, and test/answers.sh checks the benchmarks'
+answers at full size. Times are only measured.
