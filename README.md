@@ -76,7 +76,7 @@ bench/shapes.stet times sheets that are tiny, wide, sparse or vast.
 |-|-|-|-|
 | `get` | The logarithm of the cuts | 0.04 µs | 0.07 µs |
 | `insert`, `move` | The same, plus about 7 ns for each rectangle that changes, and a little for the others | | 0.1 to 2 µs |
-| `delete` | The same, plus the strips and cells of its lines | | 1 µs for 10 cells |
+| `delete` | The same, plus the strips and cells that its lines have had | | 1 µs for 10 cells |
 | `jump` | The lines that it passes. It takes a long run of rows 64 at a time, and a gap between sparse cells at once | 20 µs for a full column | 0.2 ms |
 | `filled_in` | The rectangle's area where the sheet is well filled, and elsewhere its runs and filled cells | 0.7 µs for 500 cells | 4 µs |
 

@@ -1,7 +1,9 @@
 // The cells whose row and column both have a low identity, stored as a list of strips for each
 // column. It takes no search to find one, but empty places take some memory too.
 
+import masks { clear_first_set_bit, first_set_bit }
 import ./grid { Address, Axis, Heading }
+import ./marks { Marks, page_width, panel_width }
 import ./strip { Offset, Strip, strip_height }
 import ./tree { Run }
 
@@ -17,6 +19,7 @@ pub type Block<T: Owned> {
   pub readonly columns: List<Column<T>> = [],
   pub readonly height: Int = 0,
   pub readonly count: Int = 0,
+  marks: Marks = Marks.new(),
 }
 
 // A band is the rows that share a strip.
@@ -91,6 +94,7 @@ pub inline fn Block.put(edit self, at: Address, take value: T) {
   if column.strips[band].put(offset_of(at.row), value) {
     column.count += 1
     @count += 1
+    @marks.add(at)
   }
 }
 
@@ -127,18 +131,31 @@ pub fn Block.remove_lines(edit self, axis: Axis, lines: Run) {
       var first = lines.first
       while first < end {
         last = min(first | (strip_height - 1), end - 1)
-        @remove_rows_in_band(band_of(first), offset_of(first), offset_of(last))
+        @remove_rows_in_band(first, last)
         first = last + 1
       }
     }
   }
 }
 
-fn Block.remove_rows_in_band(edit self, band: Int, first: Offset, last: Offset) {
-  for column in @columns { column.prefetch(band * strip_height + first) }
-  for edit column in @columns {
-    edit strip = column.strips.get(band) else continue
-    removed = strip.remove_all(first, last)
+// Visits only the panels in which these rows have had cells.
+fn Block.remove_rows_in_band(edit self, first: Int, last: Int) {
+  for page in 0..@columns.size.ceil_div(page_width) {
+    var panels = @marks.panels(page, first, last)
+    while panels != 0 {
+      @remove_rows_in_panel(page * page_width + first_set_bit(panels) * panel_width, first, last)
+      panels = clear_first_set_bit(panels)
+    }
+  }
+}
+
+fn Block.remove_rows_in_panel(edit self, left: Int, first: Int, last: Int) {
+  end = min(left + panel_width, @columns.size)
+  for id in left..end { @columns[id].prefetch(first) }
+  for id in left..end {
+    edit column = @columns[id]
+    edit strip = column.strips.get(band_of(first)) else continue
+    removed = strip.remove_all(offset_of(first), offset_of(last))
     column.count -= removed
     @count -= removed
   }

@@ -80,3 +80,15 @@ test "a cell that's far from the others stays loose" {
   cells.put(each(Address { row: 1_000_000, column: 0 }, Address { row: 0, column: 1000 }), 2)
   expect cells.block.count == 1 and cells.loose.count() == 1
 }
+
+test "deleting a row of a wide block frees its cells in every panel and page" {
+  var cells = Cells<Int>.new()
+  for column in 0..8200 {
+    for row in 0..4 { cells.put(Address { row, column }, row) }
+  }
+
+  for column in [0, 63, 64, 4095, 4096, 8199] { cells.put(Address { row: 9, column }, 9) }
+  expect cells.loose.count() == 0
+  cells.remove_lines(:rows, Run { first: 3, end: 10 })
+  expect cells.count() == 3 * 8200
+}

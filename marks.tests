@@ -1,0 +1,10 @@
+test "only the first panel, and those where the rows have had cells, are marked" {
+  var marks = Marks.new()
+  marks.add(Address { row: 3, column: 2 * panel_width })
+  marks.add(Address { row: 5, column: 2 * page_width - 1 })
+  expect marks.panels(0, 0, 2) == 1
+    and marks.panels(0, 3, 3) == 0b101
+    and marks.panels(0, 4, 9) == 1
+  expect marks.panels(1, 0, 4) == 0 and marks.panels(1, 0, 9) == 1 << 63
+  expect marks.panels(2, 0, 9) == 0
+}

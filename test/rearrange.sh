@@ -1,0 +1,5 @@
+#!/bin/sh
+# Checks that rearranging is as quick on a full sheet as on an empty one (rule 7 in NOTES.md).
+set -e
+stet build bench/rearrange.stet -o tmp/rearrange
+tmp/rearrange
