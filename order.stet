@@ -1,13 +1,26 @@
 // The lines of one axis. Each has an identity that it keeps wherever it goes, and that no other
 // line ever gets.
 
+must only panic explicitly
+
 import ./action { Action, Span, swapped_by_move }
 import ./grid { Heading }
 import ./tree { Leaf, Limits, Placed, Run, Tree }
 
 // `issued` counts the identities that have been given out, and so is also the next one.
 pub type Order { tree: Tree, count: Int, pub readonly issued: Int }
-  claim 0 <= @count <= @issued
+  claim @tree.is_valid() and @count == @tree.ids().size and @count <= @issued
+  claim every id in @tree.ids() { 0 <= id < @issued }
+  claim are_distinct(@tree.ids())
+
+spec fn are_distinct(ids: [Int]) -> Bool {
+  every j in 0..ids.size {
+    every i in 0..j { ids[i] != ids[j] }
+  }
+}
+
+// The identities in order.
+pub spec fn Order.ids(self) -> [Int] { @tree.ids() }
 
 pub fn Order.new(count: Int) -> Order {
   require count >= 0
@@ -20,6 +33,8 @@ pub fn Order.count(self) -> Int { @count }
 
 // Returns the identity of the line at a position, or none if there's no such line.
 pub inline fn Order.id(self, position: Int) -> Int? {
+  claim if 0 <= position < @count { result == @ids()[position] } else { result is none }
+
   if not 0 <= position < @count { return none }
   match @tree.find(position) {
     (:listed(ids), offset) => Int(ids[offset])
@@ -30,6 +45,7 @@ pub inline fn Order.id(self, position: Int) -> Int? {
 // Returns the leaf that holds a line, and how far into the leaf it is.
 pub fn Order.leaf(self, position: Int) -> (Leaf, Int) {
   require 0 <= position < @count
+  claim 0 <= result.1 < result.0.ids().size and result.0.is_at(@ids(), position - result.1)
 
   @tree.find(position)
 }
@@ -37,6 +53,13 @@ pub fn Order.leaf(self, position: Int) -> (Leaf, Int) {
 // Returns the identity of a line, and a number of lines from it on that have consecutive
 // identities.
 pub fn Order.run_toward(self, position: Int, heading: Heading) -> (Int, Int) {
+  require 0 <= position < @count
+  claim result.1 > 0 and -1 <= heading.reach(position, result.1) <= @count
+  claim result.0 >= 0 and -1 <= heading.reach(result.0, result.1) <= @issued
+  claim every i in 0..result.1 {
+    @ids()[heading.reach(position, i)] == heading.reach(result.0, i)
+  }
+
   match @leaf(position) {
     (:run(run), offset) =>
       (run.first + offset, if heading is :forward { run.count() - offset } else { offset + 1 })
@@ -45,6 +68,11 @@ pub fn Order.run_toward(self, position: Int, heading: Heading) -> (Int, Int) {
       var length = 1
       while ids.get(heading.step(offset, length)) is some(next)
           and next == heading.step(id, length) {
+        invariant length > 0 and -1 <= heading.reach(offset, length) <= ids.size
+        invariant -1 <= heading.reach(id, length) <= @issued
+        invariant every i in 0..length { ids[heading.reach(offset, i)] == heading.reach(id, i) }
+        decreases ids.size - length
+
         length += 1
       }
 
@@ -53,24 +81,45 @@ pub fn Order.run_toward(self, position: Int, heading: Heading) -> (Int, Int) {
   }
 }
 
-// Calls `visit` with the runs of identities that make up some lines, in order.
-pub inline fn Order.for_each_run(self, lines: Span, visit: fn(Placed)) {
+// Returns the runs of identities that make up some lines, in order.
+pub fn Order.runs(self, lines: Span) -> List<Placed> {
   require lines.is_within(@count)
+  claim @is_made_of(lines, result)
 
   end = lines.start + lines.count
-  var start = lines.start
+  var runs = List<Placed>(), start = lines.start
   while start < end {
+    invariant lines.start <= start <= end
+    invariant @is_made_of(Span { start: lines.start, count: start - lines.start }, runs)
+    decreases end - start
+
     (first, length) = @run_toward(start, :forward)
     run = Run { first, end: first + min(length, end - start) }
-    visit(Placed { run, start })
+    runs.push(Placed { run, start })
+    prove runs[runs.size - 1].has_position(start)
     start += run.count()
   }
+
+  runs
 }
 
-pub fn Order.runs(self, lines: Span) -> List<Placed> {
-  var runs = List<Placed>()
-  @for_each_run(lines, placed => runs.push(placed))
-  runs
+// The runs are in order, and have the positions and identities of these lines and of no others.
+pub spec fn Order.is_made_of(self, lines: Span, runs: [Placed]) -> Bool {
+  (every placed in runs {
+    lines.start <= placed.start and placed.end() <= lines.start + lines.count and @has_run(placed)
+  })
+    and (every j in 0..runs.size {
+      every i in 0..j { runs[i].end() <= runs[j].start }
+    })
+    and every position in lines.start..lines.start + lines.count {
+      any placed in runs { placed.has_position(position) }
+    }
+}
+
+pub spec fn Order.has_run(self, placed: Placed) -> Bool {
+  placed.end() <= @ids().size and every position in placed.start..placed.end() {
+    @ids()[position] == placed.run.first + (position - placed.start)
+  }
 }
 
 // Whether there are enough identities left for the action's new lines.
@@ -82,6 +131,15 @@ pub fn Order.apply(edit self, action: Action, limits: Limits = Limits {}) {
   require action.is_within(@count) and @has_room_for(action)
   claim @count() == (old self).count() + action.growth()
   claim @issued == old @issued + max(action.growth(), 0)
+
+  // Each line that's left has the identity that it had, and each new line has a new one.
+  claim every position in 0..old @count {
+    action.deletes(position) or @ids()[action.destination(position)] == (old self).ids()[position]
+  }
+
+  claim every position in 0..@count {
+    if action.creates(position) { @ids()[position] >= old @issued }
+  }
 
   if action.span().count == 0 { return }
   match action {

@@ -22,7 +22,7 @@ test "appending lines, or undoing an edit to long runs, leaves a single run" {
   order.apply(:move(Span { start: 70, count: 5 }, 10), limits)
   order.apply(:insert(Span { start: 3, count: 9 }), limits)
   order.apply(:delete(Span { start: 3, count: 9 }), limits)
-  expect order.tree == :run(Run { first: 0, end: 100 })
+  expect order.tree is :run(run) and run == Run { first: 0, end: 100 }
 }
 
 test "identities run out instead of wrapping around" {

@@ -24,7 +24,7 @@ fn checked_height(tree: Tree, limits: Limits) -> Int {
 
 test "a cut can fall inside a run, which is one leaf at any length" {
   var tree = Tree.new(Int.max_value())
-  expect tree.split_off(5) == :run(Run { first: 5, end: Int.max_value() })
+  expect tree.split_off(5) is :run(rest) and rest == Run { first: 5, end: Int.max_value() }
   expect all_ids(tree) == [0, 1, 2, 3, 4]
 }
 
@@ -74,5 +74,5 @@ test "a tree stays shallow when it only grows at one end, and is one leaf once i
 
   expect tree.count() == 4096 and checked_height(tree, limits) <= 7
   tree.apply(:delete(0, 4096), limits)
-  expect tree == Tree.new(0)
+  expect tree is :listed([])
 }

@@ -1,0 +1,165 @@
+// Lemmas about the lines of a branch's children.
+
+part of tree
+
+proof fn starts_span_the_lines(trees: [Tree]) {
+  claim start_of(trees, 0) == 0 and start_of(trees, trees.size) == joined(trees).size
+
+  unfold start_of(trees, 0)
+  unfold start_of(trees, trees.size)
+}
+
+proof fn joined_parts(a: [Tree], b: [Tree]) { claim joined(a + b) == joined(a) + joined(b) }
+
+proof fn cut_at(trees: [Tree], index: Int) {
+  require 0 <= index <= trees.size
+  claim 0 <= start_of(trees, index) <= joined(trees).size
+  claim joined(trees[..index]) == joined(trees)[..start_of(trees, index)]
+  claim joined(trees[index..]) == joined(trees)[start_of(trees, index)..]
+
+  joined_parts(trees[..index], trees[index..])
+  prove trees[..index] + trees[index..] == trees
+  unfold start_of(trees, index)
+}
+
+proof fn child_is_at_its_start(trees: [Tree], index: Int) {
+  spec start = start_of(trees, index)
+  spec own = trees[index].ids()
+
+  require 0 <= index < trees.size
+
+  claim joined(trees) == joined(trees[..index]) + own + joined(trees[index + 1..])
+  claim start == joined(trees[..index]).size
+  claim start_of(trees, index + 1) == start + own.size <= joined(trees).size
+  claim every i in 0..own.size { joined(trees)[start + i] == own[i] }
+
+  unfold start_of(trees, index)
+  unfold start_of(trees, index + 1)
+  joined_parts(trees[..index], [trees[index]])
+  prove trees[..index + 1] == trees[..index] + [trees[index]]
+  joined_parts(trees[..index + 1], trees[index + 1..])
+  prove trees[..index + 1] + trees[index + 1..] == trees
+}
+
+proof fn starts_are_in_order(trees: [Tree]) {
+  claim every j in 0..=trees.size {
+    every i in 0..=j {
+      start_of(trees, i) <= start_of(trees, j) <= joined(trees).size
+    }
+  } by {
+    cut_at(trees, j)
+    cut_at(trees[..j], i)
+    unfold start_of(trees, i)
+    unfold start_of(trees[..j], i)
+    prove trees[..j][..i] == trees[..i]
+  }
+}
+
+// One child has changed.
+proof fn replace_child(before: [Tree], index: Int, after: [Tree]) {
+  spec growth = after[index].ids().size - before[index].ids().size
+
+  require 0 <= index < before.size and after.size == before.size
+  require after[..index] == before[..index] and after[index + 1..] == before[index + 1..]
+
+  claim joined(after) == joined(before[..index]) + after[index].ids() + joined(before[index + 1..])
+  claim every i in 0..=index { start_of(after, i) == start_of(before, i) } by {
+    unfold start_of(after, i)
+    unfold start_of(before, i)
+    prove after[..i] == before[..i]
+  }
+
+  claim every i in index + 1..=before.size {
+    start_of(after, i) == start_of(before, i) + growth
+  } by {
+    unfold start_of(after, i)
+    unfold start_of(before, i)
+    child_is_at_its_start(after[..i], index)
+    child_is_at_its_start(before[..i], index)
+    prove after[..i][..index] == before[..i][..index]
+    prove after[..i][index + 1..] == before[..i][index + 1..]
+  }
+
+  child_is_at_its_start(after, index)
+}
+
+// One child has become two.
+proof fn split_child(before: [Tree], index: Int, after: [Tree]) {
+  require 0 <= index < before.size and after.size == before.size + 1
+  require after[..index] == before[..index] and after[index + 2..] == before[index + 1..]
+  require after[index].ids() + after[index + 1].ids() == before[index].ids()
+  claim joined(after) == joined(before)
+  claim every i in 0..=index { start_of(after, i) == start_of(before, i) } by {
+    unfold start_of(after, i)
+    unfold start_of(before, i)
+    prove after[..i] == before[..i]
+  }
+
+  claim start_of(after, index + 1) == start_of(before, index) + after[index].ids().size
+  claim every i in index + 2..=after.size { start_of(after, i) == start_of(before, i - 1) } by {
+    unfold start_of(after, i)
+    unfold start_of(before, i - 1)
+    prove after[..i][..index] == before[..i - 1][..index]
+    prove after[..i][index + 2..] == before[..i - 1][index + 1..]
+    split_keeps_the_lines(before[..i - 1], index, after[..i])
+  }
+
+  split_keeps_the_lines(before, index, after)
+  child_is_at_its_start(before, index)
+  child_is_at_its_start(after, index)
+}
+
+proof fn split_keeps_the_lines(before: [Tree], index: Int, after: [Tree]) {
+  require 0 <= index < before.size and after.size == before.size + 1
+  require after[..index] == before[..index] and after[index + 2..] == before[index + 1..]
+  require after[index].ids() + after[index + 1].ids() == before[index].ids()
+  claim joined(after) == joined(before)
+
+  child_is_at_its_start(before, index)
+  child_is_at_its_start(after, index + 1)
+  child_is_at_its_start(after[..index + 1], index)
+  prove after[..index + 1][..index] == before[..index]
+}
+
+proof fn swap_children(before: [Tree], first: Int, second: Int, end: Int, after: [Tree]) {
+  spec all = joined(before)
+  spec low = start_of(before, first)
+  spec middle = start_of(before, second)
+  spec high = start_of(before, end)
+
+  require 0 <= first <= second <= end <= before.size
+  require after == before[..first] + before[second..end] + before[first..second] + before[end..]
+
+  claim low <= middle <= high <= all.size
+  claim joined(after) == all[..low] + all[middle..high] + all[low..middle] + all[high..]
+
+  cut_at(before, first)
+  cut_at(before, end)
+  children_between(before, first, second)
+  children_between(before, second, end)
+}
+
+proof fn children_between(trees: [Tree], first: Int, end: Int) {
+  require 0 <= first <= end <= trees.size
+  claim start_of(trees, first) <= start_of(trees, end) <= joined(trees).size
+  claim joined(trees[first..end]) == joined(trees)[start_of(trees, first)..start_of(trees, end)]
+
+  cut_at(trees, first)
+  cut_at(trees, end)
+  joined_parts(trees[..first], trees[first..end])
+  prove trees[..first] + trees[first..end] == trees[..end]
+}
+
+// An edit that falls within some of the lines leaves those around them alone.
+proof fn edit_the_middle(change: Edit, left: [Int], middle: [Int], right: [Int], inner: Edit) {
+  require change.fits(left.size + middle.size + right.size) and inner.fits(middle.size)
+  require match (change, inner) {
+    (:insert(at, lines), :insert(a, same)) => at == left.size + a and lines == same
+    (:delete(low, high), :delete(a, b)) => low == left.size + a and high == left.size + b
+    (:swap(low, mid, high), :swap(a, b, c)) =>
+      low == left.size + a and mid == left.size + b and high == left.size + c
+    else => false
+  }
+
+  claim change.applied_to(left + middle + right) == left + inner.applied_to(middle) + right
+}
