@@ -1,6 +1,10 @@
 // The cells of one column in 256 rows whose identities are consecutive. The values are packed
 // together, and a cell's is found by counting the filled cells before it.
 
+part proofs/strip
+
+must only panic explicitly
+
 const words = 4
 pub const strip_height = 64 * words
 
@@ -10,20 +14,63 @@ pub type Offset = Int where 0 <= it < strip_height
 pub type Strip<T: Owned> {
   filled: [u64; words] = [0; words],
   before: [u8; words] = [0; words],  // How many bits are set in the earlier words.
-  room: u16 = 0,  // The list's capacity, which grows in smaller steps than it would by itself.
+  // The list's capacity, which grows in smaller steps than it would by itself.
+  room: u16 where it <= strip_height = 0,
   values: List<T> = [],
 }
+  claim @values.size == set_before(@filled, strip_height)
+  claim every word in 0..words { @before[word] == set_before(@filled, 64 * word) }
 
-pub fn Strip.new() -> Strip<T> { Strip {} }
+spec fn is_set(filled: [u64; words], offset: Int) -> Bool {
+  0 <= offset < strip_height and has_bit(filled[offset / 64], offset % 64)
+}
+
+// Counts the bits that are set before an offset, one at a time.
+spec fn set_before(filled: [u64; words], offset: Int) -> Int {
+  claim 0 <= result <= max(offset, 0)
+
+  if offset <= 0 {
+    0
+  } else {
+    set_before(filled, offset - 1) + Int(is_set(filled, offset - 1))
+  }
+}
+
+// A cell's value. Every claim about a strip is in terms of this.
+pub spec fn Strip.at(self, offset: Int) -> T? {
+  if is_set(@filled, offset) { @values.get(set_before(@filled, offset)) } else { none }
+}
+
+pub fn Strip.new() -> Strip<T> {
+  claim result.count() == 0 and every offset: Offset { result.at(offset) is none }
+
+  proof none_between([0; words], 0, strip_height)
+  Strip {}
+}
 
 pub fn Strip.count(self) -> Int { @values.size }
 
 // Returns the 64 bits that include this offset's.
-pub inline fn Strip.word(self, offset: Offset) -> u64 { @filled[offset / 64] }
+pub inline fn Strip.word(self, offset: Offset) -> u64 {
+  claim every k in 0..64 {
+    has_bit(result, k) == (@at(offset / 64 * 64 + k) is not none)
+  }
 
-pub inline fn Strip.has(self, offset: Offset) -> Bool { @word(offset) & bit(offset) != 0 }
+  proof ranks_are_in_order(@filled)
+  @filled[offset / 64]
+}
+
+inline fn Strip.has(self, offset: Offset) -> Bool {
+  claim result == is_set(@filled, offset)
+
+  proof one_bit(@filled[offset / 64], offset % 64)
+  @filled[offset / 64] & bit(offset) != 0
+}
 
 pub inline fn Strip.get(self, offset: Offset) -> read T? {
+  claim identical(result, @at(offset))
+
+  proof ranks_are_in_order(@filled)
   if @has(offset) { @values[@rank(offset)] } else { none }
 }
 
@@ -35,6 +82,10 @@ pub inline fn Strip.is_full(self) -> Bool { @values.size == @room and @room < st
 
 // Makes room for at least one new value, or for as many as expected if it has none yet.
 pub fn Strip.make_room(edit self, expected: Int) {
+  require 0 <= expected <= strip_height
+  claim @count() == (old self).count()
+  claim every offset: Offset { identical(@at(offset), (old self).at(offset)) }
+
   more = if @room == 0 { expected } else { @room / 8 }
   @room = u16(min(@room + max(more, 4), strip_height))
   @values.reserve_exact(@room - @values.size)
@@ -42,6 +93,12 @@ pub fn Strip.make_room(edit self, expected: Int) {
 
 // Returns true if the cell was empty.
 pub inline fn Strip.put(edit self, offset: Offset, take value: T) -> Bool {
+  claim result == ((old self).at(offset) is none) and @count() == (old self).count() + Int(result)
+  claim every other: Offset {
+    identical(@at(other), if other == offset { some(old value) } else { (old self).at(other) })
+  }
+
+  proof ranks_are_in_order(@filled)
   rank = @rank(offset)
   if @has(offset) {
     @values[rank] = value
@@ -49,48 +106,109 @@ pub inline fn Strip.put(edit self, offset: Offset, take value: T) -> Bool {
   }
 
   if rank == @values.size { @values.push(value) } else { @values.insert(rank, value) }
+  proof one_bit(@filled[offset / 64], offset % 64)
   @filled[offset / 64] |= bit(offset)
+  proof same_outside(old @filled, @filled, offset, offset + 1)
   for word in 1..words { @before[word] += u8(Int(word > offset / 64)) }
   true
 }
 
 pub fn Strip.remove(edit self, offset: Offset) -> T? {
+  claim identical(result, (old self).at(offset))
+  claim @count() == (old self).count() - Int(result is not none)
+  claim every other: Offset {
+    identical(@at(other), if other == offset { none } else { (old self).at(other) })
+  }
+
   if not @has(offset) { return none }
+  proof ranks_are_in_order(@filled)
   value = @values.remove(@rank(offset))
+  proof one_bit(@filled[offset / 64], offset % 64)
   @filled[offset / 64] &= ~bit(offset)
-  @settle()
+  proof same_outside(old @filled, @filled, offset, offset + 1)
+  @before = counts_before(@filled)
+  @trim()
   value
 }
 
 // Empties the cells from `first` to `last`, and returns how many of them were filled.
 pub inline fn Strip.remove_all(edit self, first: Offset, last: Offset) -> Int {
+  require first <= last
+  claim result >= 0 and @count() == (old self).count() - result
+  claim every other: Offset {
+    identical(@at(other), if first <= other <= last { none } else { (old self).at(other) })
+  }
+
+  proof ranks_are_in_order(@filled)
   start = @rank(first)
   end = @rank(last) + Int(@has(last))
+  prove end == set_before(@filled, last + 1)
   if start == end { return 0 }
 
   @values.remove_range(start, end)
-  for word in first / 64..=last / 64 {
-    from_first = u64.max_value() <<% max(first - 64 * word, 0)
-    to_last = u64.max_value() >> max(64 * word + 63 - last, 0)
-    @filled[word] &= ~(from_first & to_last)
+  clear_bits(edit @filled, first, last)
+  proof {
+    same_outside(old @filled, @filled, first, last + 1)
+    none_between(@filled, first, last + 1)
   }
 
-  @settle()
+  @before = counts_before(@filled)
+  @trim()
   end - start
+}
+
+inline fn clear_bits(edit filled: [u64; words], first: Offset, last: Offset) {
+  proved require first <= last
+  claim every k in 0..strip_height {
+    is_set(filled, k) == (is_set(old filled, k) and not first <= k <= last)
+  }
+
+  for word in first / 64..last / 64 + 1 {
+    invariant every k in 0..strip_height {
+      is_set(filled, k) == (is_set(old filled, k) and not (first <= k <= last and k / 64 < word))
+    }
+
+    filled[word] = without_bits(filled[word], max(first - 64 * word, 0), min(last - 64 * word, 63))
+  }
+}
+
+inline fn without_bits(word: u64, first: Int, last: Int) -> u64 {
+  require 0 <= first < 64 and 0 <= last < 64
+  claim every k in 0..64 {
+    has_bit(result, k) == (has_bit(word, k) and not first <= k <= last)
+  }
+
+  word & ~((u64.max_value() <<% first) & (u64.max_value() >> (63 - last)))
 }
 
 inline fn bit(offset: Offset) -> u64 { u64(1) << (offset % 64) }
 
 // Counts the filled cells before an offset.
 inline fn Strip.rank(self, offset: Offset) -> Int {
-  Int(@before[offset / 64]) + (@word(offset) & (bit(offset) - 1)).count_ones()
+  claim result == set_before(@filled, offset)
+
+  proof counts_within_a_word(@filled, offset / 64, offset % 64)
+  Int(@before[offset / 64]) + (@filled[offset / 64] & (bit(offset) - 1)).count_ones()
 }
 
-// Brings the counts up to date after a removal, and gives back room that's mostly unused.
-fn Strip.settle(edit self) {
+// Counts the bits that are set before each word.
+inline fn counts_before(filled: [u64; words]) -> [u8; words] {
+  claim every word in 0..words { result[word] == set_before(filled, 64 * word) }
+
+  var before: [u8; words] = [0; words]
   for word in 1..words {
-    @before[word] = @before[word - 1] + u8(@filled[word - 1].count_ones())
+    invariant every earlier in 0..word { before[earlier] == set_before(filled, 64 * earlier) }
+
+    proof counts_a_word(filled, word - 1)
+    before[word] = before[word - 1] + u8(filled[word - 1].count_ones())
   }
+
+  before
+}
+
+// Gives back room that's mostly unused.
+fn Strip.trim(edit self) {
+  claim @filled == old @filled and identical(@values, old @values)
 
   if 2 * @values.size < @room {
     @values.shrink_to_fit()
