@@ -1,7 +1,8 @@
 // The cells whose row and column both have a low identity, stored as a list of strips for each
 // column. It takes no search to find one, but empty places take some memory too.
 
-import masks { clear_first_set_bit, first_set_bit }
+import masks { first_set_bit }
+import ./bits { without_first_bit }
 import ./grid { Address, Axis, Heading }
 import ./marks { Marks, page_width, panel_width }
 import ./strip { Offset, Strip, strip_height }
@@ -10,24 +11,71 @@ import ./tree { Run }
 // The list only reaches as far as the lowest cell that the column has ever had.
 pub type Column<T: Owned> {
   strips: List<Strip<T>> = [],
-  room: Int = 0,  // The list's capacity, which grows in smaller steps than it would by itself.
-  pub readonly count: Int = 0,
+  room: Size = 0,  // The list's capacity, which grows in smaller steps than it would by itself.
+  pub readonly count: Size = 0,
 }
+  claim @count == @strips.sum(strip => strip.count())
+
+pub spec fn Column.at(self, row: Int) -> T? {
+  if 0 <= row < @strips.size * strip_height {
+    @strips[row / strip_height].at(row % strip_height)
+  } else {
+    none
+  }
+}
+
+pub spec fn Column.holds(self, row: Int) -> Bool { @at(row) is not none }
 
 // The block covers the rows whose identities are below `height`, in each of its columns.
 pub type Block<T: Owned> {
   pub readonly columns: List<Column<T>> = [],
-  pub readonly height: Int = 0,
-  pub readonly count: Int = 0,
+  pub readonly height: Int where 0 <= it <= most_bands * strip_height and it % strip_height == 0 =
+    0,
+  pub readonly count: Size = 0,
   marks: Marks = Marks.new(),
+}
+  claim @count == @columns.sum(column => column.count)
+  claim every column in @columns { column.strips.size * strip_height <= @height }
+  claim every at: Address { @at(at) is none or @marks.has(at) }
+
+// No list could be long enough for this many strips.
+pub const most_bands = 1 << 48
+
+// A cell's value. Every claim about a block is in terms of this.
+pub spec fn Block.at(self, at: Address) -> T? {
+  if 0 <= at.column < @columns.size { @columns[at.column].at(at.row) } else { none }
+}
+
+// It has the same cells as an earlier block, apart from one.
+spec fn Block.is_changed(self, earlier: Block<T>, at: Address, value: T?) -> Bool {
+  @has_size_of(earlier) and every other: Address {
+    identical(@at(other), if other == at { value } else { earlier.at(other) })
+  }
+}
+
+pub spec fn Block.has_size_of(self, other: Block<T>) -> Bool {
+  @height == other.height and @columns.size == other.columns.size
 }
 
 // A band is the rows that share a strip.
-pub inline fn band_of(row: Int) -> Int { row >> 8 }
+pub inline fn band_of(row: Int) -> Int {
+  claim if row >= 0 { result == row / strip_height } else { result < 0 }
 
-pub inline fn offset_of(row: Int) -> Offset { row & (strip_height - 1) }
+  row >> 8
+}
 
-pub inline fn Column.has(self, row: Int) -> Bool { (@word(row) >> (row & 63)) & 1 != 0 }
+pub inline fn offset_of(row: Int) -> Offset {
+  claim row < 0 or result == row % strip_height
+
+  row & (strip_height - 1)
+}
+
+pub inline fn Column.has(self, row: Int) -> Bool {
+  claim row < 0 or result == @holds(row)
+
+  prove row < 0 or row & 63 == row % 64
+  (@word(row) >> (row & 63)) & 1 != 0
+}
 
 // Starts loading the values from a row on into the cache.
 pub inline fn Column.prefetch(self, row: Int) {
@@ -36,6 +84,10 @@ pub inline fn Column.prefetch(self, row: Int) {
 
 // Returns a bit for each of the 64 rows that include this one.
 pub inline fn Column.word(self, row: Int) -> u64 {
+  claim if row >= 0 {
+    every k in 0..64 { has_bit(result, k) == @holds(row / 64 * 64 + k) }
+  }
+
   if @strips.get(band_of(row)) is some(strip) { strip.word(offset_of(row)) } else { 0 }
 }
 
@@ -64,7 +116,11 @@ fn Column.streak(self, row: Int, heading: Heading, limit: Int, is_filled: Bool) 
   min(length, limit)
 }
 
-pub fn Block.new() -> Block<T> { Block {} }
+pub fn Block.new() -> Block<T> {
+  claim result.count == 0 and result.height == 0 and result.columns.size == 0
+
+  Block {}
+}
 
 // How many identities it covers on an axis.
 pub fn Block.size(self, axis: Axis) -> Int {
@@ -76,61 +132,127 @@ pub inline fn Block.covers(self, at: Address) -> Bool {
 }
 
 pub fn Block.grow(edit self, bands: Int, width: Int) {
-  require bands * strip_height >= @height
+  require 0 <= bands <= most_bands and bands * strip_height >= @height
+  claim @height == bands * strip_height and @columns.size == max(width, old @columns.size)
+  claim @count == old @count and every at: Address { identical(@at(at), (old self).at(at)) }
 
   @height = bands * strip_height
-  while @columns.size < width { @columns.push(Column {}) }
+  while @columns.size < width {
+    invariant old @columns.size <= @columns.size <= max(width, old @columns.size)
+    invariant identical(@columns[..old @columns.size], old @columns)
+    invariant every id in old @columns.size..@columns.size {
+      @columns[id].strips.size == 0 and @columns[id].count == 0
+    }
+
+    invariant @count == @columns.sum(column => column.count)
+
+    @columns.push(Column {})
+  }
 }
 
 // Returns the strip for an address. There may be none even if the block covers it.
 pub inline fn Block.strip(self, at: Address) -> read Strip<T>? {
+  claim match result {
+    none => @at(at) is none
+    some(strip) => @covers(at) and identical(strip.at(offset_of(at.row)), @at(at))
+  }
+
   (try @columns.get(at.column)).strips.get(band_of(at.row))
 }
 
 pub inline fn Block.put(edit self, at: Address, take value: T) {
-  edit column = @columns[at.column]
-  band = band_of(at.row)
-  if band >= column.strips.size or column.strips[band].is_full() { column.make_room(band) }
-  if column.strips[band].put(offset_of(at.row), value) {
-    column.count += 1
+  proved require at.row >= 0 and at.column >= 0 and @covers(at)
+  claim @is_changed(old self, at, some(old value))
+  claim @count == old @count + Int((old self).at(at) is none)
+
+  if @columns[at.column].put(at.row, value) {
     @count += 1
     @marks.add(at)
   }
 }
 
+// Returns true if the cell was empty.
+inline fn Column.put(edit self, row: Int, take value: T) -> Bool {
+  proved require 0 <= row < most_bands * strip_height
+  claim result == not (old self).holds(row) and @count == old @count + Int(result)
+  claim @strips.size == max(old @strips.size, row / strip_height + 1)
+  claim every other: Int {
+    identical(@at(other), if other == row { some(old value) } else { (old self).at(other) })
+  }
+
+  band = band_of(row)
+  if band >= @strips.size or @strips[band].is_full() { @make_room(band) }
+  is_new = @strips[band].put(offset_of(row), value)
+  if is_new { @count += 1 }
+  is_new
+}
+
 fn Column.make_room(edit self, band: Int) {
+  proved require 0 <= band < most_bands
+  claim @count == old @count and @strips.size == max(old @strips.size, band + 1)
+  claim every row: Int { identical(@at(row), (old self).at(row)) }
+
   if band >= @room {
     @room = band + 1 + band / 8
     @strips.reserve_exact(@room - @strips.size)
   }
 
-  while @strips.size <= band { @strips.push(Strip.new()) }
+  while @strips.size <= band {
+    invariant old @strips.size <= @strips.size <= max(old @strips.size, band + 1)
+    invariant @count == @strips.sum(strip => strip.count())
+    invariant every row: Int { identical(@at(row), (old self).at(row)) }
+
+    @strips.push(Strip.new())
+  }
 
   // A column tends to be as full in one band as in the one before.
   @strips[band].make_room(expected: @strips.get(band - 1)?.count() else 0)
 }
 
 pub fn Block.remove(edit self, at: Address) -> T? {
-  edit column = @columns[at.column]
-  edit strip = column.strips.get(band_of(at.row)) else return none
-  value = try strip.remove(offset_of(at.row))
-  column.count -= 1
+  proved require at.row >= 0 and at.column >= 0 and @covers(at)
+  claim identical(result, (old self).at(at)) and @is_changed(old self, at, none)
+  claim @count == old @count - Int(result is not none)
+
+  value = try @columns[at.column].remove(at.row)
+  @count -= 1
+  value
+}
+
+inline fn Column.remove(edit self, row: Int) -> T? {
+  proved require row >= 0
+  claim identical(result, (old self).at(row))
+  claim @count == old @count - Int(result is not none) and @strips.size == old @strips.size
+  claim every other: Int {
+    identical(@at(other), if other == row { none } else { (old self).at(other) })
+  }
+
+  band = band_of(row)
+  if band >= @strips.size { return none }
+  value = try @strips[band].remove(offset_of(row))
   @count -= 1
   value
 }
 
 // Frees the cells that it has in some lines.
 pub fn Block.remove_lines(edit self, axis: Axis, lines: Run) {
+  claim @has_lost(old self, axis, lines.first, lines.end)
+
   end = min(lines.end, @size(axis))
+  if lines.first >= end { return }
   match axis {
     :columns => for id in lines.first..end {
-      @count -= @columns[id].count
-      @columns[id] = Column {}
+      invariant @has_lost(old self, :columns, lines.first, id)
+
+      @remove_column(id)
     }
     :rows => {
       var first = lines.first
       while first < end {
-        last = min(first | (strip_height - 1), end - 1)
+        invariant lines.first <= first <= end and @has_lost(old self, :rows, lines.first, first)
+        decreases end - first
+
+        last = min(first / strip_height * strip_height + strip_height, end) - 1
         @remove_rows_in_band(first, last)
         first = last + 1
       }
@@ -138,27 +260,101 @@ pub fn Block.remove_lines(edit self, axis: Axis, lines: Run) {
   }
 }
 
-// Visits only the panels in which these rows have had cells.
-fn Block.remove_rows_in_band(edit self, first: Int, last: Int) {
-  for page in 0..@columns.size.ceil_div(page_width) {
-    var panels = @marks.panels(page, first, last)
-    while panels != 0 {
-      @remove_rows_in_panel(page * page_width + first_set_bit(panels) * panel_width, first, last)
-      panels = clear_first_set_bit(panels)
-    }
+// It has the same cells as an earlier block, apart from those in the lines from first up to end.
+spec fn Block.has_lost(self, earlier: Block<T>, axis: Axis, first: Int, end: Int) -> Bool {
+  @has_size_of(earlier) and every at: Address {
+    identical(@at(at), if first <= at.line(axis) < end { none } else { earlier.at(at) })
   }
 }
 
-fn Block.remove_rows_in_panel(edit self, left: Int, first: Int, last: Int) {
+// The same for some rows, but only in the columns before `right`.
+spec fn Block.is_cleared_to(self, earlier: Block<T>, first: Int, last: Int, right: Int) -> Bool {
+  @has_size_of(earlier) and identical(@marks, earlier.marks) and every at: Address {
+    identical(
+      @at(at),
+      if first <= at.row <= last and at.column < right { none } else { earlier.at(at) },
+    )
+  }
+}
+
+spec fn is_in_one_band(first: Int, last: Int) -> Bool {
+  0 <= first <= last < Int.max_value() and first / strip_height == last / strip_height
+}
+
+inline fn Block.remove_column(edit self, id: Int) {
+  proved require 0 <= id < @columns.size
+  claim @has_lost(old self, :columns, id, id + 1)
+
+  removed = replace(edit @columns[id], Column {})
+  @count -= removed.count
+}
+
+// Visits only the panels in which these rows have had cells.
+fn Block.remove_rows_in_band(edit self, first: Int, last: Int) {
+  proved require is_in_one_band(first, last)
+  claim @has_lost(old self, :rows, first, last + 1)
+
+  for page in 0..(@columns.size + page_width - 1) / page_width {
+    invariant @is_cleared_to(old self, first, last, page * page_width)
+
+    marked = @marks.panels(page, first, last)
+    var panels = marked
+    spec var done = 0
+    while panels != 0 {
+      invariant 0 <= done <= 64
+      invariant every k in 0..64 { has_bit(panels, k) == (k >= done and has_bit(marked, k)) }
+      invariant @is_cleared_to(old self, first, last, page * page_width + done * panel_width)
+      decreases panels
+
+      panel = first_set_bit(panels)
+      left = page * page_width + panel * panel_width
+      prove @is_cleared_to(old self, first, last, left)
+      @remove_rows_in_panel(left, first, last)
+      panels = without_first_bit(panels)
+      spec done = panel + 1
+    }
+
+    proof zero_has_no_bits()
+  }
+}
+
+fn Block.remove_rows_in_panel(edit self, left: Size, first: Int, last: Int) {
+  proved require is_in_one_band(first, last)
+  claim @has_size_of(old self) and identical(@marks, old @marks)
+  claim every at: Address {
+    is_removed = first <= at.row <= last and left <= at.column < left + panel_width
+    identical(@at(at), if is_removed { none } else { (old self).at(at) })
+  }
+
   end = min(left + panel_width, @columns.size)
   for id in left..end { @columns[id].prefetch(first) }
   for id in left..end {
-    edit column = @columns[id]
-    edit strip = column.strips.get(band_of(first)) else continue
-    removed = strip.remove_all(offset_of(first), offset_of(last))
-    column.count -= removed
+    invariant @has_size_of(old self) and identical(@marks, old @marks)
+    invariant @count == @columns.sum(column => column.count)
+    invariant every column in @columns { column.strips.size * strip_height <= @height }
+    invariant every at: Address {
+      is_removed = first <= at.row <= last and left <= at.column < id
+      identical(@at(at), if is_removed { none } else { (old self).at(at) })
+    }
+
+    removed = @columns[id].remove_rows(first, last)
     @count -= removed
   }
+}
+
+// Returns how many cells it freed.
+inline fn Column.remove_rows(edit self, first: Int, last: Int) -> Int {
+  proved require is_in_one_band(first, last)
+  claim result >= 0 and @count == old @count - result and @strips.size == old @strips.size
+  claim every row: Int {
+    identical(@at(row), if first <= row <= last { none } else { (old self).at(row) })
+  }
+
+  band = band_of(first)
+  if band >= @strips.size { return 0 }
+  removed = @strips[band].remove_all(offset_of(first), offset_of(last))
+  @count -= removed
+  removed
 }
 
 // Counts a line's cells from `cross` on, by identity, that are all filled or all empty, up to a

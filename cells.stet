@@ -5,7 +5,7 @@
 // whenever the sheet would have four cells for each of its strips, so its memory is in proportion
 // to what has been filled, and it soon takes in all of a sheet that's not very sparse.
 
-import ./block { Block, band_of, offset_of }
+import ./block { Block, band_of, most_bands, offset_of }
 import ./grid { Address, Axis, Heading }
 import ./loose { Loose }
 import ./tree { Run }
@@ -14,55 +14,134 @@ import ./tree { Run }
 const free_strips = 16
 
 pub type Cells<T: Owned> { pub readonly block: Block<T>, pub readonly loose: Loose<T> }
+  claim every at: Address {
+    @loose.get(at) is none or (is_address(at) and not @block.covers(at))
+  }
 
-pub fn Cells.new() -> Cells<T> { Cells { block: Block.new(), loose: Loose.new() } }
+spec fn is_address(at: Address) -> Bool {
+  0 <= at.row < Int.max_value() and 0 <= at.column < Int.max_value()
+}
+
+// A cell's value, wherever it's kept.
+pub spec fn Cells.at(self, at: Address) -> T? { value_in(@block, @loose, at) }
+
+spec fn value_in<T: Owned>(block: Block<T>, loose: Loose<T>, at: Address) -> T? {
+  if block.at(at) is none { loose.get(at) } else { block.at(at) }
+}
+
+pub fn Cells.new() -> Cells<T> {
+  claim result.count() == 0 and every at: Address { result.at(at) is none }
+
+  Cells { block: Block.new(), loose: Loose.new() }
+}
 
 pub fn Cells.count(self) -> Int { @block.count + @loose.count() }
 
 pub inline fn Cells.get(self, at: Address) -> read T? {
+  claim identical(result, @at(at))
+
   if @block.strip(at) is some(strip) { strip.get(offset_of(at.row)) } else { @loose.get(at) }
 }
 
 pub inline fn Cells.put(edit self, at: Address, take value: T) {
+  proved require is_address(at)
+  claim @count() == (old self).count() + Int((old self).at(at) is none)
+  claim every other: Address {
+    identical(@at(other), if other == at { some(old value) } else { (old self).at(other) })
+  }
+
   if @block.covers(at) or @try_to_cover(at) { @block.put(at, value) } else { @loose.put(at, value) }
 }
 
 pub fn Cells.remove(edit self, at: Address) -> T? {
+  proved require is_address(at)
+  claim identical(result, (old self).at(at))
+  claim @count() == (old self).count() - Int(result is not none)
+  claim every other: Address {
+    identical(@at(other), if other == at { none } else { (old self).at(other) })
+  }
+
   if @block.covers(at) { @block.remove(at) } else { @loose.remove(at) }
 }
 
 // Frees the cells of some lines.
 pub fn Cells.remove_lines(edit self, axis: Axis, lines: Run) {
+  claim every at: Address {
+    identical(@at(at), if lines.has(at.line(axis)) { none } else { (old self).at(at) })
+  }
+
   @block.remove_lines(axis, lines)
   if @loose.count() > 0 { @loose.remove_run(axis, lines) }
 }
 
 // Grows the block to cover an address, unless it would then be too sparse.
 fn Cells.try_to_cover(edit self, at: Address) -> Bool {
+  proved require is_address(at)
+  claim if result { @block.covers(at) } else { identical(self, old self) }
+  claim @count() == (old self).count()
+  claim every other: Address { identical(@at(other), (old self).at(other)) }
+
   (height, width) = (@block.size(:rows), @block.size(:columns))
   bands = max(band_of(height), band_of(at.row) + 1)
   new_width = max(width, at.column + 1)
-  if i128(bands) * new_width > @count() / 4 + free_strips { return false }
+  if bands > most_bands or i128(bands) * new_width > @count() / 4 + free_strips { return false }
 
   @block.grow(bands, new_width)
-  @gather(:rows, height)
-  @gather(:columns, width)
+  gather(edit @block, edit @loose, :rows, height)
+  gather(edit @block, edit @loose, :columns, width)
   true
 }
 
 // Moves the loose cells that the block now covers into it, from the lines that it has just gained.
-fn Cells.gather(edit self, axis: Axis, first_line: Int) {
+fn gather<T: Owned>(edit block: Block<T>, edit loose: Loose<T>, axis: Axis, first_line: Int) {
+  proved require are_apart(block, loose)
+  claim is_regrouped(block, loose, old block, old loose)
+  claim every at: Address {
+    if loose.get(at) is not none and block.covers(at) { at.line(axis) < first_line }
+  }
+
   var next = (first_line, 0)
-  while next.0 < @block.size(axis)
-      and @loose.index(axis).first_from(next.0, next.1) is some((line, cross)) {
+  while next.0 < block.size(axis)
+      and loose.index(axis).first_from(next.0, next.1) is some((line, cross)) {
+    invariant is_regrouped(block, loose, old block, old loose)
+    invariant next.1 >= 0 and every at: Address {
+      if loose.get(at) is not none and block.covers(at) {
+        at.line(axis) < first_line or (at.line(axis), at.line(axis.other())) >= next
+      }
+    }
+
+    decreases (loose.count(), block.size(axis) - min(next.0, block.size(axis)))
+
     at = Address.on(axis, line, cross)
-    if @block.covers(at) {
-      @block.put(at, @loose.remove(at) else panic("the index only has cells that are there"))
+    if block.covers(at) {
+      block.put(at, loose.remove(at) else never)
       next = (line, cross + 1)
     } else {
       next = (line + 1, 0)
     }
   }
+}
+
+spec fn are_apart<T: Owned>(block: Block<T>, loose: Loose<T>) -> Bool {
+  every at: Address {
+    loose.get(at) is none or (is_address(at) and block.at(at) is none)
+  }
+}
+
+// Some loose cells have gone into the block, and nothing else has changed.
+spec fn is_regrouped<T: Owned>(
+  block: Block<T>,
+  loose: Loose<T>,
+  was_block: Block<T>,
+  was_loose: Loose<T>,
+) -> Bool {
+  are_apart(block, loose)
+    and block.has_size_of(was_block)
+    and block.count + loose.count() == was_block.count + was_loose.count()
+    and every at: Address {
+      identical(value_in(block, loose, at), value_in(was_block, was_loose, at))
+        and (loose.get(at) is none or was_loose.get(at) is not none)
+    }
 }
 
 pub fn Cells.has_loose_in(self, axis: Axis, line: Int) -> Bool {

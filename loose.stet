@@ -9,7 +9,7 @@ pub type Loose<T: Owned> { values: Map<Address, T>, by_row: Index, by_column: In
   claim every at: Address { @by_column.has(at.column, at.row) == @values.has(at) }
 
 pub fn Loose.new() -> Loose<T> {
-  claim every at: Address { result.get(at) is none }
+  claim result.count() == 0 and every at: Address { result.get(at) is none }
 
   Loose { values: Map(), by_row: Index(), by_column: Index() }
 }
@@ -20,6 +20,7 @@ pub fn Loose.get(self, at: Address) -> read T? { @values.get(at) }
 
 pub fn Loose.put(edit self, at: Address, take value: T) {
   claim identical(@get(at), some(old value))
+  claim @count() == (old self).count() + Int((old self).get(at) is none)
   claim every other: Address { other == at or identical(@get(other), (old self).get(other)) }
 
   if @values.put(at, value) is none {
@@ -30,6 +31,7 @@ pub fn Loose.put(edit self, at: Address, take value: T) {
 
 pub fn Loose.remove(edit self, at: Address) -> T? {
   claim identical(result, (old self).get(at)) and @get(at) is none
+  claim @count() == (old self).count() - Int(result is not none)
   claim every other: Address { other == at or identical(@get(other), (old self).get(other)) }
 
   value = try @values.swap_remove(at)

@@ -5,6 +5,9 @@
 // taken off, since a row is only deleted once. The first panel always counts as marked, so a narrow
 // sheet spends no time or memory here.
 
+must only panic explicitly
+
+import ./bits { union, with_bit }
 import ./grid { Address }
 
 pub const panel_width = 64
@@ -13,23 +16,61 @@ pub const page_width = 64 * panel_width
 // Each page has a word for each row, with a bit for each panel.
 pub type Marks { pages: List<List<u64>> = [] }
 
+pub spec fn Marks.has(self, at: Address) -> Bool {
+  at.column < panel_width
+    or has_bit(@word(at.column / page_width, at.row), at.column / panel_width % 64)
+}
+
+spec fn Marks.word(self, page: Int, row: Int) -> u64 {
+  if 0 <= page < @pages.size and 0 <= row < @pages[page].size { @pages[page][row] } else { 0 }
+}
+
 pub fn Marks.new() -> Marks { Marks {} }
 
 pub inline fn Marks.add(edit self, at: Address) {
+  proved require 0 <= at.row < Int.max_value() and at.column >= 0
+  claim @has(at) and every other: Address {
+    if (old self).has(other) { @has(other) }
+  }
+
   if at.column >= panel_width { @set_bit(at) }
 }
 
 fn Marks.set_bit(edit self, at: Address) {
+  proved require 0 <= at.row < Int.max_value() and at.column >= 0
+  claim @has(at) and every other: Address {
+    if (old self).has(other) { @has(other) }
+  }
+
   page = at.column / page_width
-  while @pages.size <= page { @pages.push([]) }
+  @pages.grow_to(page + 1, [])
   @pages[page].grow_to(at.row + 1, 0)
-  @pages[page][at.row] |= u64(1) << (at.column / panel_width % 64)
+  prove every p: Int, row: Int { @word(p, row) == (old self).word(p, row) }
+
+  @pages[page][at.row] = with_bit(@pages[page][at.row], at.column / panel_width % 64)
 }
 
 // Returns a bit for each of a page's panels that's marked in some row from `first` to `last`.
 pub fn Marks.panels(self, page: Int, first: Int, last: Int) -> u64 {
+  proved require 0 <= first <= last < Int.max_value()
+  claim every at: Address {
+    if @has(at) and first <= at.row <= last and at.column >= 0 and at.column / page_width == page {
+      has_bit(result, at.column / panel_width % 64)
+    }
+  }
+
   var panels: u64 = if page == 0 { 1 } else { 0 }
   rows = @pages.get(page) else return panels
-  for row in first..min(last + 1, rows.size) { panels |= rows[row] }
+  for row in first..min(last + 1, rows.size) {
+    invariant page != 0 or has_bit(panels, 0)
+    invariant every earlier in first..row {
+      every k in 0..64 {
+        if has_bit(@word(page, earlier), k) { has_bit(panels, k) }
+      }
+    }
+
+    panels = union(panels, rows[row])
+  }
+
   panels
 }

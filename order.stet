@@ -116,6 +116,22 @@ pub spec fn Order.is_made_of(self, lines: Span, runs: [Placed]) -> Bool {
     }
 }
 
+// Whether one of the lines has this identity.
+pub spec fn Order.has_in(self, lines: Span, id: Int) -> Bool {
+  any line in 0..@ids().size { lines.has(line) and @ids()[line] == id }
+}
+
+pub proof fn runs_hold_the_lines(order: Order, lines: Span, runs: [Placed], id: Int) {
+  require order.is_made_of(lines, runs)
+  claim order.has_in(lines, id) == any i in 0..runs.size { runs[i].run.has(id) }
+
+  if runs.first_where(placed => placed.run.has(id)) is some(placed) {
+    prove order.ids()[placed.start + id - placed.run.first] == id
+  } else {
+    prove every line in 0..order.ids().size { not lines.has(line) or order.ids()[line] != id }
+  }
+}
+
 pub spec fn Order.has_run(self, placed: Placed) -> Bool {
   placed.end() <= @ids().size and every position in placed.start..placed.end() {
     @ids()[position] == placed.run.first + (position - placed.start)

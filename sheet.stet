@@ -10,7 +10,7 @@ import ./cells { Cells }
 import ./grid { Address, heading_of, span_of }
 import ./jump { Lane }
 import ./listing { filled_positions }
-import ./order { Order }
+import ./order { Order, runs_hold_the_lines }
 import ./tracker { Tracker }
 
 pub type Axis = grid.Axis
@@ -37,9 +37,10 @@ Refusal is Shown {
 
 pub type Sheet<T: Owned> { rows: Order, columns: Order, cells: Cells<T>, tracker: Tracker }
   tested claim @tracker.fits(@rows.count(), @columns.count())
-  // No cell is waiting under an identity that a new line could get.
-  tested claim every at: Address {
-    if @cells.get(at) is not none { at.row < @rows.issued and at.column < @columns.issued }
+  // Every stored cell is in a row and a column that the sheet has. So deleted cells are freed, and
+  // none is waiting under an identity that a new line could get.
+  claim every at: Address {
+    if @cells.at(at) is not none { @rows.ids().has(at.row) and @columns.ids().has(at.column) }
   }
 
 // Makes an empty sheet. It takes the same memory, however many lines it has.
@@ -73,8 +74,8 @@ pub fn Sheet.set(edit self, row: Int, column: Int, take value: T) fails Refusal 
   claim succeeds
     == (0 <= row < (old self).count(:rows) and 0 <= column < (old self).count(:columns))
   claim if fails { identical(self, old self) }
-  tested claim if succeeds { identical(@get(row, column), some(old value)) }
-  tested claim @differs_only_at(old self, row, column)
+  claim if succeeds { identical(@get(row, column), some(old value)) }
+  claim @differs_only_at(old self, row, column)
 
   at = @address(row, column) else fail :outside_sheet
   @cells.put(at, value)
@@ -82,8 +83,8 @@ pub fn Sheet.set(edit self, row: Int, column: Int, take value: T) fails Refusal 
 
 // Empties a cell, and returns the value that it had, if any.
 pub fn Sheet.clear(edit self, row: Int, column: Int) -> ignorable T? {
-  tested claim identical(result, (old self).get(row, column)) and @get(row, column) is none
-  tested claim @differs_only_at(old self, row, column)
+  claim identical(result, (old self).get(row, column)) and @get(row, column) is none
+  claim @differs_only_at(old self, row, column)
 
   @cells.remove(try @address(row, column))
 }
@@ -122,7 +123,8 @@ pub fn Sheet.insert(edit self, axis: Axis, at: Int, count: Int = 1) -> Report fa
 
   claim succeeds == (old self).allows(axis, action)
   claim if fails { identical(self, old self) }
-  tested claim if succeeds { @followed(old self, axis, action, result) }
+  claim if succeeds { @cells_followed(old self, axis, action) }
+  tested claim if succeeds { @rects_followed(old self, axis, action, result) }
   claim identical(@cells, old @cells)
 
   @rearrange(axis, :insert(Span { start: at, count }))
@@ -134,7 +136,8 @@ pub fn Sheet.delete(edit self, axis: Axis, at: Int, count: Int = 1) -> Report fa
 
   claim succeeds == (old self).allows(axis, action)
   claim if fails { identical(self, old self) }
-  tested claim if succeeds { @followed(old self, axis, action, result) }
+  claim if succeeds { @cells_followed(old self, axis, action) }
+  tested claim if succeeds { @rects_followed(old self, axis, action, result) }
 
   @rearrange(axis, :delete(Span { start: at, count }))
 }
@@ -145,7 +148,8 @@ pub fn Sheet.move(edit self, axis: Axis, at: Int, to: Int, count: Int = 1) -> Re
 
   claim succeeds == (old self).allows(axis, action)
   claim if fails { identical(self, old self) }
-  tested claim if succeeds { @followed(old self, axis, action, result) }
+  claim if succeeds { @cells_followed(old self, axis, action) }
+  tested claim if succeeds { @rects_followed(old self, axis, action, result) }
   claim identical(@cells, old @cells)
 
   @rearrange(axis, :move(Span { start: at, count }, to))
@@ -192,23 +196,77 @@ fn Sheet.encloses(self, rect: Rect) -> Bool {
 fn Sheet.rearrange(edit self, axis: Axis, action: Action) -> Report fails Refusal {
   claim succeeds == (old self).allows(axis, action)
   claim if fails { identical(self, old self) }
-  tested claim if succeeds { @followed(old self, axis, action, result) }
+  claim if succeeds { @cells_followed(old self, axis, action) }
+  tested claim if succeeds { @rects_followed(old self, axis, action, result) }
   claim action is :delete(_) or identical(@cells, old @cells)
 
   if action.span().count < 0 { fail :negative_count }
   if not action.is_within(@count(axis)) { fail :outside_sheet }
   if not @order(axis).has_room_for(action) { fail :too_many_lines }
 
-  if action is :delete(span) {
-    for placed in @order(axis).runs(span) { @cells.remove_lines(axis, placed.run) }
-  }
-
   match axis {
-    :rows => @rows.apply(action)
-    :columns => @columns.apply(action)
+    :rows => rearrange_lines(edit @rows, edit @cells, axis, action)
+    :columns => rearrange_lines(edit @columns, edit @cells, axis, action)
   }
 
   @tracker.apply(axis, action)
+}
+
+inline fn rearrange_lines<T: Owned>(
+  edit order: Order,
+  edit cells: Cells<T>,
+  axis: Axis,
+  action: Action,
+) {
+  proved require action.is_within(order.count()) and order.has_room_for(action)
+  proved require every at: Address { cells.at(at) is none or order.ids().has(at.line(axis)) }
+  claim order.count() == (old order).count() + action.growth()
+  claim action is :delete(_) or identical(cells, old cells)
+  claim every at: Address {
+    cells.at(at) is none or (order.ids().has(at.line(axis)) and (old cells).at(at) is not none)
+  }
+
+  claim every line in 0..(old order).count() {
+    action.deletes(line)
+      or (order.ids()[action.destination(line)] == (old order).ids()[line] and every at: Address {
+        at.line(axis) != (old order).ids()[line] or identical(cells.at(at), (old cells).at(at))
+      })
+  }
+
+  claim every line in 0..order.count() {
+    if action.creates(line) {
+      every at: Address { at.line(axis) != order.ids()[line] or cells.at(at) is none }
+    }
+  }
+
+  if action is :delete(span) { free_lines(edit cells, order, axis, span) }
+  order.apply(action)
+}
+
+fn free_lines<T: Owned>(edit cells: Cells<T>, order: Order, axis: Axis, lines: Span) {
+  proved require lines.is_within(order.count())
+  claim every at: Address {
+    identical(
+      cells.at(at),
+      if order.has_in(lines, at.line(axis)) { none } else { (old cells).at(at) },
+    )
+  }
+
+  runs = order.runs(lines)
+  for done, placed in runs {
+    invariant every at: Address {
+      is_freed = any i in 0..done { runs[i].run.has(at.line(axis)) }
+      identical(cells.at(at), if is_freed { none } else { (old cells).at(at) })
+    }
+
+    cells.remove_lines(axis, placed.run)
+  }
+
+  prove every id: Int {
+    order.has_in(lines, id) == any i in 0..runs.size { runs[i].run.has(id) }
+  } by {
+    runs_hold_the_lines(order, lines, runs, id)
+  }
 }
 
 fn Sheet.order(self, axis: Axis) -> read Order {
@@ -279,9 +337,14 @@ spec fn Sheet.allows(self, axis: Axis, action: Action) -> Bool {
   }
 }
 
-spec fn Sheet.followed(self, before: Sheet<T>, axis: Axis, action: Action, report: Report) -> Bool {
-  @cells_followed(before, axis, action)
-    and @tracker.followed(before.tracker, axis, action)
+spec fn Sheet.rects_followed(
+  self,
+  before: Sheet<T>,
+  axis: Axis,
+  action: Action,
+  report: Report,
+) -> Bool {
+  @tracker.followed(before.tracker, axis, action)
     and @tracker.is_described_by(before.tracker, report)
 }
 

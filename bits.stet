@@ -1,0 +1,27 @@
+// Operations on masks, each of which says what it does to every bit.
+
+must only panic explicitly
+
+import masks { clear_first_set_bit, first_set_bit }
+
+pub inline fn with_bit(mask: u64, k: Int) -> u64 {
+  require 0 <= k < 64
+  claim every j in 0..64 { has_bit(result, j) == (has_bit(mask, j) or j == k) }
+
+  mask | (u64(1) << k)
+}
+
+pub inline fn union(a: u64, b: u64) -> u64 {
+  claim every k in 0..64 { has_bit(result, k) == (has_bit(a, k) or has_bit(b, k)) }
+
+  a | b
+}
+
+pub inline fn without_first_bit(mask: u64) -> u64 {
+  claim mask == 0 or result < mask
+  claim every k in 0..64 {
+    has_bit(result, k) == (has_bit(mask, k) and k != first_set_bit(mask))
+  }
+
+  clear_first_set_bit(mask)
+}
