@@ -56,7 +56,8 @@ pub fn Action.is_within(self, size: Int) -> Bool {
 // Returns how far some lines go, if the action neither deletes any of them nor comes between them.
 // It may also return none for an action that changes nothing.
 pub fn Action.shift_of(self, lines: Span) -> Int? {
-  claim if result is some(distance) and @is_within(Int.max_value()) {
+  proved require lines.is_valid() and @is_within(Int.max_value())
+  claim if result is some(distance) {
     every line: Int {
       if lines.has(line) { not @deletes(line) and @destination(line) == line + distance }
     }
@@ -91,6 +92,8 @@ pub fn Action.shift_of(self, lines: Span) -> Int? {
 // A move makes two stretches of lines change places. Returns where the first starts, where they
 // meet, and where the second ends.
 pub fn swapped_by_move(span: Span, to: Int) -> (Int, Int, Int) {
+  proved require Action.move(span, to).is_within(Int.max_value())
+
   if to < span.start {
     (to, span.start, span.start + span.count)
   } else {

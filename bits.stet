@@ -4,11 +4,25 @@ must only panic explicitly
 
 import masks { clear_first_set_bit, first_set_bit }
 
+pub inline fn is_bit_set(mask: u64, k: Int) -> Bool {
+  require 0 <= k < 64
+  claim result == has_bit(mask, k)
+
+  mask & (u64(1) << k) != 0
+}
+
 pub inline fn with_bit(mask: u64, k: Int) -> u64 {
   require 0 <= k < 64
   claim every j in 0..64 { has_bit(result, j) == (has_bit(mask, j) or j == k) }
 
   mask | (u64(1) << k)
+}
+
+pub inline fn without_bit(mask: u64, k: Int) -> u64 {
+  require 0 <= k < 64
+  claim every j in 0..64 { has_bit(result, j) == (has_bit(mask, j) and j != k) }
+
+  mask & ~(u64(1) << k)
 }
 
 pub inline fn union(a: u64, b: u64) -> u64 {
@@ -24,4 +38,13 @@ pub inline fn without_first_bit(mask: u64) -> u64 {
   }
 
   clear_first_set_bit(mask)
+}
+
+// Whether `rest` is what a loop over a mask's bits has left, once it has passed the first `done`.
+pub spec fn is_rest_of(rest: u64, mask: u64, done: Int) -> Bool {
+  0 <= done <= 64 and every k in 0..64 { has_bit(rest, k) == (k >= done and has_bit(mask, k)) }
+}
+
+pub proof fn full_mask_has_every_bit() {
+  claim every k in 0..64 { has_bit(u64.max_value(), k) }
 }

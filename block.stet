@@ -2,7 +2,7 @@
 // column. It takes no search to find one, but empty places take some memory too.
 
 import masks { first_set_bit }
-import ./bits { without_first_bit }
+import ./bits { is_rest_of, without_first_bit }
 import ./grid { Address, Axis, Heading }
 import ./marks { Marks, page_width, panel_width }
 import ./strip { Offset, Strip, strip_height }
@@ -301,8 +301,7 @@ fn Block.remove_rows_in_band(edit self, first: Int, last: Int) {
     var panels = marked
     spec var done = 0
     while panels != 0 {
-      invariant 0 <= done <= 64
-      invariant every k in 0..64 { has_bit(panels, k) == (k >= done and has_bit(marked, k)) }
+      invariant is_rest_of(panels, marked, done)
       invariant @is_cleared_to(old self, first, last, page * page_width + done * panel_width)
       decreases panels
 

@@ -36,11 +36,20 @@ Refusal is Shown {
 }
 
 pub type Sheet<T: Owned> { rows: Order, columns: Order, cells: Cells<T>, tracker: Tracker }
-  tested claim @tracker.fits(@rows.count(), @columns.count())
+  claim @tracker.fits(@rows.count(), @columns.count())
+  claim @tracker.is_measured() and @tracker.ends_by(@rows.count())
   // Every stored cell is in a row and a column that the sheet has. So deleted cells are freed, and
   // none is waiting under an identity that a new line could get.
   claim every at: Address {
     if @cells.at(at) is not none { @rows.ids().has(at.row) and @columns.ids().has(at.column) }
+  }
+  // An id stays given out for good, and once its rectangle is gone it never names another.
+  claim every method {
+    every id: RectId {
+      if (old self).has_issued(id) {
+        @has_issued(id) and ((old self).tracked(id) is not none or @tracked(id) is none)
+      }
+    }
   }
 
 // Makes an empty sheet. It takes the same memory, however many lines it has.
@@ -124,7 +133,7 @@ pub fn Sheet.insert(edit self, axis: Axis, at: Int, count: Int = 1) -> Report fa
   claim succeeds == (old self).allows(axis, action)
   claim if fails { identical(self, old self) }
   claim if succeeds { @cells_followed(old self, axis, action) }
-  tested claim if succeeds { @rects_followed(old self, axis, action, result) }
+  claim if succeeds { @rects_followed(old self, axis, action, result) }
   claim identical(@cells, old @cells)
 
   @rearrange(axis, :insert(Span { start: at, count }))
@@ -137,7 +146,7 @@ pub fn Sheet.delete(edit self, axis: Axis, at: Int, count: Int = 1) -> Report fa
   claim succeeds == (old self).allows(axis, action)
   claim if fails { identical(self, old self) }
   claim if succeeds { @cells_followed(old self, axis, action) }
-  tested claim if succeeds { @rects_followed(old self, axis, action, result) }
+  claim if succeeds { @rects_followed(old self, axis, action, result) }
 
   @rearrange(axis, :delete(Span { start: at, count }))
 }
@@ -149,7 +158,7 @@ pub fn Sheet.move(edit self, axis: Axis, at: Int, to: Int, count: Int = 1) -> Re
   claim succeeds == (old self).allows(axis, action)
   claim if fails { identical(self, old self) }
   claim if succeeds { @cells_followed(old self, axis, action) }
-  tested claim if succeeds { @rects_followed(old self, axis, action, result) }
+  claim if succeeds { @rects_followed(old self, axis, action, result) }
   claim identical(@cells, old @cells)
 
   @rearrange(axis, :move(Span { start: at, count }, to))
@@ -161,11 +170,12 @@ pub fn Sheet.track(edit self, rect: Rect) -> RectId fails Refusal {
     == (0 <= rect.top < rect.top + rect.height <= (old self).count(:rows)
       and 0 <= rect.left < rect.left + rect.width <= (old self).count(:columns))
   claim if fails { identical(self, old self) }
-  tested claim if succeeds {
+  claim if succeeds {
     (old self).tracked(result) is none and @tracked(result) == rect
   }
 
-  tested claim if succeeds { @differs_only_in(old self, result) }
+  claim if succeeds { @differs_only_in(old self, result) }
+  claim if succeeds { not (old self).has_issued(result) and @has_issued(result) }
 
   @check_rect(rect)
   if rect.height == 0 or rect.width == 0 { fail :empty_rectangle }
@@ -177,8 +187,8 @@ pub fn Sheet.tracked(self, id: RectId) -> Rect? { @tracker.get(id) }
 
 // Stops tracking a rectangle, and returns where it was, if it was still tracked.
 pub fn Sheet.untrack(edit self, id: RectId) -> ignorable Rect? {
-  tested claim result == (old self).tracked(id) and @tracked(id) is none
-  tested claim @differs_only_in(old self, id)
+  claim result == (old self).tracked(id) and @tracked(id) is none
+  claim @differs_only_in(old self, id)
 
   @tracker.remove(id)
 }
@@ -197,19 +207,20 @@ fn Sheet.rearrange(edit self, axis: Axis, action: Action) -> Report fails Refusa
   claim succeeds == (old self).allows(axis, action)
   claim if fails { identical(self, old self) }
   claim if succeeds { @cells_followed(old self, axis, action) }
-  tested claim if succeeds { @rects_followed(old self, axis, action, result) }
+  claim if succeeds { @rects_followed(old self, axis, action, result) }
   claim action is :delete(_) or identical(@cells, old @cells)
 
   if action.span().count < 0 { fail :negative_count }
   if not action.is_within(@count(axis)) { fail :outside_sheet }
   if not @order(axis).has_room_for(action) { fail :too_many_lines }
 
+  spec rows = @rows.count()
   match axis {
     :rows => rearrange_lines(edit @rows, edit @cells, axis, action)
     :columns => rearrange_lines(edit @columns, edit @cells, axis, action)
   }
 
-  @tracker.apply(axis, action)
+  @tracker.apply(axis, action, proof_only(rows))
 }
 
 inline fn rearrange_lines<T: Owned>(
@@ -279,6 +290,8 @@ fn Sheet.order(self, axis: Axis) -> read Order {
 inline fn Sheet.address(self, row: Int, column: Int) -> Address? {
   Address { row: try @rows.id(row), column: try @columns.id(column) }
 }
+
+spec fn Sheet.has_issued(self, id: RectId) -> Bool { @tracker.has_issued(id) }
 
 spec fn Sheet.differs_only_at(self, before: Sheet<T>, row: Int, column: Int) -> Bool {
   identical(self, Sheet { ..before, cells: @cells }) and every r: Int, c: Int {

@@ -56,8 +56,9 @@ test "reports are the plain version's, with enough rectangles to have templates"
     if rng.below(4) == 0 { expect tracker.remove(id) == plain.swap_remove(id) }
 
     axis = if rng.below(8) == 0 { Axis.columns } else { :rows }
+    rows = sizes[0]
     action = any_action(edit rng, edit sizes[Int(axis)])
-    expect tracker.apply(axis, action) == plain_apply(edit plain, axis, action)
+    expect tracker.apply(axis, action, proof_only(rows)) == plain_apply(edit plain, axis, action)
   }
 
   for serial in 0..tracker.issued {
@@ -74,7 +75,7 @@ fn stacked(count: Int) -> Tracker {
 test "repeated large reports come to be copied from a template" {
   var tracker = stacked(200)
   for _ in 0..20 {
-    expect tracker.apply(:rows, :insert(Span { start: 0, count: 1 })).size == 200
+    expect tracker.apply(:rows, :insert(Span { start: 0, count: 1 }), proof_only(300)).size == 200
   }
 
   expect tracker.best_template(200) is some(index) and tracker.templates[index].size == 200
@@ -82,7 +83,7 @@ test "repeated large reports come to be copied from a template" {
 
 test "the slots of forgotten rectangles are freed" {
   var tracker = stacked(200)
-  expect tracker.apply(:rows, :delete(Span { start: 0, count: 150 })).size == 200
+  expect tracker.apply(:rows, :delete(Span { start: 0, count: 150 }), proof_only(200)).size == 200
   expect tracker.tops.size == 50
   for serial in 150..200 {
     expect tracker.remove(RectId { serial })?.top == serial - 150
