@@ -40,6 +40,30 @@ pub inline fn without_first_bit(mask: u64) -> u64 {
   clear_first_set_bit(mask)
 }
 
+// Counts the bits from `k` upward that are all set, or all clear.
+pub inline fn streak_up(mask: u64, k: Int, is_set: Bool) -> Int {
+  require 0 <= k < 64
+  claim 0 <= result <= 64 - k and (result == 64 - k or has_bit(mask, k + result) != is_set)
+  claim every j in 0..64 {
+    if k <= j < k + result { has_bit(mask, j) == is_set }
+  }
+
+  others = if is_set { ~mask } else { mask }
+  min((others >> k).trailing_zeros(), 64 - k)
+}
+
+// The same, from `k` downward.
+pub inline fn streak_down(mask: u64, k: Int, is_set: Bool) -> Int {
+  require 0 <= k < 64
+  claim 0 <= result <= k + 1 and (result == k + 1 or has_bit(mask, k - result) != is_set)
+  claim every j in 0..64 {
+    if k - result < j <= k { has_bit(mask, j) == is_set }
+  }
+
+  others = if is_set { ~mask } else { mask }
+  min((others <<% (63 - k)).leading_zeros(), k + 1)
+}
+
 // Whether `rest` is what a loop over a mask's bits has left, once it has passed the first `done`.
 pub spec fn is_rest_of(rest: u64, mask: u64, done: Int) -> Bool {
   0 <= done <= 64 and every k in 0..64 { has_bit(rest, k) == (k >= done and has_bit(mask, k)) }

@@ -1,8 +1,10 @@
 // The cells whose row and column both have a low identity, stored as a list of strips for each
 // column. It takes no search to find one, but empty places take some memory too.
 
+must only panic explicitly
+
 import masks { first_set_bit }
-import ./bits { is_rest_of, without_first_bit }
+import ./bits { is_rest_of, streak_down, streak_up, without_first_bit }
 import ./grid { Address, Axis, Heading }
 import ./marks { Marks, page_width, panel_width }
 import ./strip { Offset, Strip, strip_height }
@@ -44,6 +46,12 @@ pub const most_bands = 1 << 48
 // A cell's value. Every claim about a block is in terms of this.
 pub spec fn Block.at(self, at: Address) -> T? {
   if 0 <= at.column < @columns.size { @columns[at.column].at(at.row) } else { none }
+}
+
+// Whether there's a cell where a line of the axis meets a line of the other one.
+pub spec fn Block.holds(self, axis: Axis, line: Int, cross: Int) -> Bool {
+  (row, column) = if axis is :rows { (line, cross) } else { (cross, line) }
+  0 <= column < @columns.size and @columns[column].holds(row)
 }
 
 // It has the same cells as an earlier block, apart from one.
@@ -93,6 +101,15 @@ pub inline fn Column.word(self, row: Int) -> u64 {
 
 // Counts the cells in some rows, from the first or from the last, that are all filled or all empty.
 pub fn Column.streak_in(self, rows: [u32], heading: Heading, is_filled: Bool) -> Int {
+  spec first = if heading is :forward { 0 } else { rows.size - 1 }
+
+  claim 0 <= result <= rows.size
+  claim every i in 0..rows.size {
+    if heading.passes(first, result, i) { @holds(rows[i]) == is_filled }
+  }
+
+  claim result == rows.size or @holds(rows[heading.reach(first, result)]) != is_filled
+
   match heading {
     :forward => rows.find_where(row => @has(row) != is_filled) else rows.size
     :backward => rows.size - 1 - (rows.find_last_where(row => @has(row) != is_filled) else -1)
@@ -100,20 +117,60 @@ pub fn Column.streak_in(self, rows: [u32], heading: Heading, is_filled: Bool) ->
 }
 
 fn Column.streak(self, row: Int, heading: Heading, limit: Int, is_filled: Bool) -> Int {
+  proved require 0 <= row < most_bands * strip_height and limit >= 0
+  proved require -1 <= heading.reach(row, limit) <= most_bands * strip_height
+  claim 0 <= result <= limit
+    and (result == limit or @holds(heading.reach(row, result)) != is_filled)
+  claim every other: Int {
+    if heading.passes(row, result, other) { @holds(other) == is_filled }
+  }
+
   var length = 0
   while length < limit {
-    at = heading.step(row, length)
-    others = if is_filled { ~@word(at) } else { @word(at) }
-    (alike, in_word) = match heading {
-      :forward => ((others >> (at & 63)).trailing_zeros(), 64 - (at & 63))
-      :backward => ((others <<% (63 - (at & 63))).leading_zeros(), (at & 63) + 1)
+    invariant 0 <= length <= limit + 64
+    invariant every other: Int {
+      if heading.passes(row, length, other) { @holds(other) == is_filled }
     }
 
-    length += min(alike, in_word)
-    if alike < in_word { break }
+    decreases limit + 64 - length
+
+    (alike, is_whole) = @streak_in_word(heading.step(row, length), heading, is_filled)
+    length += alike
+    if not is_whole { break }
   }
 
   min(length, limit)
+}
+
+// Also says whether the streak reached the word's edge.
+inline fn Column.streak_in_word(self, row: Int, heading: Heading, is_filled: Bool) -> (Int, Bool) {
+  proved require row >= 0
+  claim 0 <= result.0 <= 64
+  claim if result.1 { result.0 > 0 } else { @holds(heading.reach(row, result.0)) != is_filled }
+  claim every other: Int {
+    if heading.passes(row, result.0, other) { @holds(other) == is_filled }
+  }
+
+  word = @word(row)
+  bit = row % 64
+  prove every other in row - bit..row - bit + 64 {
+    @holds(other) == has_bit(word, other - (row - bit))
+  }
+
+  (alike, in_word) = match heading {
+    :forward => (streak_up(word, bit, is_filled), 64 - bit)
+    :backward => (streak_down(word, bit, is_filled), bit + 1)
+  }
+
+  (alike, alike == in_word)
+}
+
+pub proof fn empty_column_has_no_cells<T: Owned>(column: Column<T>) {
+  claim if column.count == 0 {
+    every row: Int { not column.holds(row) }
+  }
+
+  prove column.count > 0 or every strip in column.strips { strip.count() == 0 }
 }
 
 pub fn Block.new() -> Block<T> {
@@ -367,11 +424,23 @@ pub fn Block.streak(
   limit: Int,
   is_filled: Bool,
 ) -> Int {
+  proved require 0 <= line < @size(axis) and 0 <= cross < @size(axis.other()) and limit >= 0
+  proved require -1 <= heading.reach(cross, limit) <= @size(axis.other())
+  claim 0 <= result <= limit
+  claim result == limit or @holds(axis, line, heading.reach(cross, result)) != is_filled
+  claim every other: Int {
+    if heading.passes(cross, result, other) { @holds(axis, line, other) == is_filled }
+  }
+
   if axis is :columns {
     return @columns[line].streak(cross, heading, limit, is_filled)
   }
 
   for length in 0..limit {
+    invariant every other: Int {
+      if heading.passes(cross, length, other) { @holds(axis, line, other) == is_filled }
+    }
+
     if @columns[heading.step(cross, length)].has(line) != is_filled { return length }
   }
 

@@ -5,6 +5,8 @@
 // whenever the sheet would have four cells for each of its strips, so its memory is in proportion
 // to what has been filled, and it soon takes in all of a sheet that's not very sparse.
 
+must only panic explicitly
+
 import ./block { Block, band_of, most_bands, offset_of }
 import ./grid { Address, Axis, Heading }
 import ./loose { Loose }
@@ -24,6 +26,17 @@ spec fn is_address(at: Address) -> Bool {
 
 // A cell's value, wherever it's kept.
 pub spec fn Cells.at(self, at: Address) -> T? { value_in(@block, @loose, at) }
+
+// Whether there's a cell where a line of the axis meets a line of the other one.
+pub spec fn Cells.holds(self, axis: Axis, line: Int, cross: Int) -> Bool {
+  @block.holds(axis, line, cross) or @loose.index(axis).holds(line, cross)
+}
+
+pub proof fn holds_the_filled_cells<T: Owned>(cells: Cells<T>, axis: Axis, line: Int, cross: Int) {
+  spec at = Address.on(axis, line, cross)
+
+  claim cells.holds(axis, line, cross) == (cells.at(at) is not none)
+}
 
 spec fn value_in<T: Owned>(block: Block<T>, loose: Loose<T>, at: Address) -> T? {
   if block.at(at) is none { loose.get(at) } else { block.at(at) }
@@ -145,6 +158,12 @@ spec fn is_regrouped<T: Owned>(
 }
 
 pub fn Cells.has_loose_in(self, axis: Axis, line: Int) -> Bool {
+  claim result or every cross: Int { not @loose.index(axis).has(line, cross) }
+
+  prove every cross: Int {
+    @loose.index(axis).has(line, cross) == (@loose.get(Address.on(axis, line, cross)) is not none)
+  }
+
   @loose.count() > 0 and @loose.index(axis).first_from(line, 0)?.0 == line
 }
 
@@ -159,13 +178,33 @@ pub fn Cells.streak(
   limit: Int,
   is_filled: Bool,
 ) -> Int {
-  require cross >= 0 and limit >= 0 and (heading is :backward or cross + limit <= Int.max_value())
+  proved require line >= 0 and 0 <= cross < Int.max_value() and limit >= 0
+  proved require -1 <= heading.reach(cross, limit) <= Int.max_value()
+  claim 0 <= result <= limit
+  claim result == limit or @holds(axis, line, heading.reach(cross, result)) != is_filled
+  claim every other: Int {
+    if heading.passes(cross, result, other) { @holds(axis, line, other) == is_filled }
+  }
 
   covered = if line < @block.size(axis) { @block.size(axis.other()) } else { 0 }
   var length = 0
+  prove every other: Int { not (other >= covered and @block.holds(axis, line, other)) }
+  prove every other: Int {
+    not (other < covered and @loose.index(axis).has(line, other))
+  } by {
+    prove @loose.index(axis).has(line, other)
+      == (@loose.get(Address.on(axis, line, other)) is not none)
+  }
 
   // There's a pass for each side of the block's edge.
   while length < limit {
+    invariant 0 <= length <= limit
+    invariant every other: Int {
+      if heading.passes(cross, length, other) { @holds(axis, line, other) == is_filled }
+    }
+
+    decreases limit - length
+
     at = heading.step(cross, length)
     to_edge = match heading {
       :forward => if at < covered { covered - at } else { limit }
@@ -179,6 +218,12 @@ pub fn Cells.streak(
       @loose.index(axis).filled_streak(line, at, heading, most)
     } else {
       @loose.index(axis).empty_streak(line, at, heading, most)
+    }
+
+    prove every other: Int {
+      if heading.passes(at, found, other) { @holds(axis, line, other) == is_filled }
+    } by {
+      prove heading.reach(at, heading.distance(at, other)) == other
     }
 
     length += found

@@ -33,6 +33,8 @@ pub fn Address.line(self, axis: Axis) -> Int {
 pub type Heading = forward | backward
 
 pub fn Heading.step(self, start: Int, distance: Int) -> Int {
+  proved require Int.min_value() <= @reach(start, distance) <= Int.max_value()
+
   match self {
     :forward => start + distance
     :backward => start - distance
@@ -42,6 +44,16 @@ pub fn Heading.step(self, start: Int, distance: Int) -> Int {
 // The same as `step`, for claims, in which it can't overflow.
 pub spec fn Heading.reach(self, start: Int, distance: Int) -> Int {
   if self is :forward { start + distance } else { start - distance }
+}
+
+// The number of steps from `start` to `other`, which is negative if that's behind it.
+pub spec fn Heading.distance(self, start: Int, other: Int) -> Int {
+  if self is :forward { other - start } else { start - other }
+}
+
+// Whether `other` is one of the `count` numbers from `start` on.
+pub spec fn Heading.passes(self, start: Int, count: Int, other: Int) -> Bool {
+  0 <= @distance(start, other) < count
 }
 
 pub type Direction = up | down | left | right

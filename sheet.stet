@@ -109,7 +109,7 @@ pub fn Sheet.filled_in(self, rect: Rect) -> List<Position> fails Refusal {
 // edge of the sheet if there's none.
 pub fn Sheet.jump(self, row: Int, column: Int, direction: Direction) -> Position fails Refusal {
   claim succeeds == (0 <= row < @count(:rows) and 0 <= column < @count(:columns))
-  tested claim if succeeds { @is_jump(Position { row, column }, direction, result) }
+  claim if succeeds { @is_jump(Position { row, column }, direction, result) }
 
   at = @address(row, column) else fail :outside_sheet
   heading = heading_of(direction)
