@@ -40,6 +40,14 @@ pub inline fn without_first_bit(mask: u64) -> u64 {
   clear_first_set_bit(mask)
 }
 
+// Returns `count` bits from `k` on, shifted down to the bottom.
+pub inline fn bits_from(mask: u64, k: Int, count: Int) -> u64 {
+  require 0 <= k < 64 and 0 < count <= 64
+  claim every j in 0..64 { has_bit(result, j) == (j < count and has_bit(mask, k + j)) }
+
+  (mask >> k) & (u64.max_value() >> (64 - count))
+}
+
 // Counts the bits from `k` upward that are all set, or all clear.
 pub inline fn streak_up(mask: u64, k: Int, is_set: Bool) -> Int {
   require 0 <= k < 64

@@ -38,6 +38,16 @@ pub proof fn holds_the_filled_cells<T: Owned>(cells: Cells<T>, axis: Axis, line:
   claim cells.holds(axis, line, cross) == (cells.at(at) is not none)
 }
 
+pub proof fn keeps_a_cell_in_one_place<T: Owned>(cells: Cells<T>) {
+  claim every row: Int, column: Int {
+    not cells.loose.index(:rows).has(row, column)
+      or (cells.loose.count() > 0 and not cells.block.holds(:rows, row, column))
+  } by {
+    prove cells.loose.index(:rows).has(row, column)
+      == (cells.loose.get(Address { row, column }) is not none)
+  }
+}
+
 spec fn value_in<T: Owned>(block: Block<T>, loose: Loose<T>, at: Address) -> T? {
   if block.at(at) is none { loose.get(at) } else { block.at(at) }
 }

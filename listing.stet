@@ -1,10 +1,15 @@
 // Lists the filled cells of a rectangle, passing quickly over its empty parts.
 
-import masks { clear_first_set_bit, first_set_bit }
+part proofs/listing
+
+must only panic explicitly
+
+import masks { first_set_bit }
 import ./action { Span }
-import ./block { Block, Column }
-import ./cells { Cells }
-import ./grid { Position, Rect, span_of }
+import ./bits { bits_from, is_rest_of, union, without_first_bit }
+import ./block { Block, Column, empty_column_has_no_cells }
+import ./cells { Cells, keeps_a_cell_in_one_place }
+import ./grid { Heading, Position, Rect, span_of }
 import ./index { Index }
 import ./order { Order }
 import ./tree { Placed }
@@ -16,20 +21,45 @@ pub fn filled_positions<T: Owned>(
   columns: Order,
   rect: Rect,
 ) -> List<Position> {
-  column_runs = columns.runs(span_of(rect, :columns))
-  var positions = list_block(cells.block, rows, span_of(rect, :rows), column_runs)
-  if cells.loose.count() > 0 {
-    in_order = positions.size
-    list_loose(
-      cells.loose.index(:rows),
-      rows.runs(span_of(rect, :rows)),
-      column_runs,
-      edit positions,
-    )
-    if positions.size > in_order { positions.sort_by(at => (at.row, at.column)) }
+  proved require is_on(rect, rows, columns)
+  claim is_in_reading_order(result)
+  claim every at: Position {
+    result.has(at)
+      == (is_in(rect, at) and cells.holds(:rows, rows.ids()[at.row], columns.ids()[at.column]))
   }
 
+  column_runs = columns.runs(span_of(rect, :columns))
+  var positions = list_block(cells.block, rows, columns, rect, column_runs)
+  if cells.loose.count() > 0 {
+    in_order = positions.size
+    proof keeps_a_cell_in_one_place(cells)
+    list_loose(cells.loose.index(:rows), rows, columns, rect, column_runs, edit positions)
+    if positions.size > in_order { sort(edit positions) }
+  }
+
+  proof keeps_a_cell_in_one_place(cells)
   positions
+}
+
+// From the top down and then from left to right, with no position twice.
+pub spec fn is_in_reading_order(positions: [Position]) -> Bool {
+  every j in 0..positions.size {
+    every i in 0..j {
+      (positions[i].row, positions[i].column) < (positions[j].row, positions[j].column)
+    }
+  }
+}
+
+pub spec fn is_in(rect: Rect, at: Position) -> Bool {
+  rect.top <= at.row < rect.top + rect.height and rect.left <= at.column < rect.left + rect.width
+}
+
+inline fn sort(edit positions: List<Position>) {
+  proved require are_distinct(positions)
+  claim is_in_reading_order(positions)
+    and every at: Position { positions.has(at) == (old positions).has(at) }
+
+  positions.sort_by(at => (at.row, at.column))
 }
 
 // A listing of up to this many cells is likely to be read at once, and fits in the cache.
@@ -41,48 +71,138 @@ data Source<T: Owned> { column: read Column<T>, position: Int }
 fn list_block<T: Owned>(
   block: Block<T>,
   rows: Order,
-  lines: Span,
+  columns: Order,
+  rect: Rect,
   column_runs: [Placed],
 ) -> List<Position> {
-  var sources = List<Source<T>>(), most = 0, in_columns = 0
-  for placed in column_runs {
-    for id in placed.run.first..min(placed.run.end, block.columns.size) {
-      column = block.columns[id]
-      if column.count > 0 {
-        sources.push(Source { column, position: placed.position_of(id) })
-      }
-
-      most += min(column.count, lines.count)
-      in_columns += column.count
-    }
+  proved require is_on(rect, rows, columns)
+    and columns.is_made_of(span_of(rect, :columns), column_runs)
+  claim is_in_reading_order(result)
+  claim every at: Position {
+    result.has(at)
+      == (is_in(rect, at) and block.holds(:rows, rows.ids()[at.row], columns.ids()[at.column]))
   }
 
-  if most == 0 { return [] }
+  sources = sources_in(block, columns, span_of(rect, :columns), column_runs)
+  if sources.is_empty() or rect.height == 0 { return [] }
+  (most, in_columns) = estimates(sources, rect.height, block.count)
 
   // Testing every cell of a row is quickest, unless there are several columns and they're sparse.
   is_sparse = sources.size > 1 and in_columns / sources.size < block.height / 16
-  var found = Found.new(most, sources.size), hits = List<Source<T>>(), top = lines.start
-  end = lines.start + lines.count
+  var found = Found.new(most, sources.size), hits = List<Source<T>>(), top = rect.top
+  end = rect.top + rect.height
   while top < end {
+    invariant rect.top <= top <= end and found.lists(sources, rows.ids(), rect.top, top)
+    decreases end - top
+
     if not is_sparse and rows.leaf(top) is (:listed(all), offset) {
       ids = all[offset..offset + min(all.size - offset, end - top)]
       if most <= most_prefetched { prefetch(sources, ids) }
-      found.add_listed(sources, ids, top)
+      prove every i in 0..ids.size { rows.ids()[top + i] == ids[i] } by {
+        prove rows.ids()[top - offset + (offset + i)] == all[offset + i]
+      }
+
+      found.add_listed(sources, ids, top, proof_only(Rows { ids: rows.ids(), top: rect.top }))
       top += ids.size
     } else {
       (first, length) = rows.run_toward(top, :forward)
       count = min(length, end - top)
-      found.add_run(sources, first, min(first + count, block.height), top, edit hits)
+      covered = max(min(count, block.height - first), 0)
+      prove every row in top..top + count { rows.ids()[row] == first + (row - top) } by {
+        prove rows.ids()[Heading.forward.reach(top, row - top)] == first + (row - top)
+      }
+
+      found.add_run(
+        sources,
+        first,
+        first + covered,
+        top,
+        edit hits,
+        proof_only(Rows { ids: rows.ids(), top: rect.top }),
+      )
+      prove every row in top + covered..top + count {
+        every column: Int { not is_hit(sources, rows.ids()[row], column) }
+      }
+
       top += count
     }
   }
 
+  prove every at: Position {
+    found.list().has(at)
+      == (is_in(rect, at) and block.holds(:rows, rows.ids()[at.row], columns.ids()[at.column]))
+  }
+
+  spec listed = found.list()
   var positions = take found.positions
   positions.truncate(found.count)
 
   // A caller may keep the list, so a short one shouldn't hold the room for a long one.
   if positions.size < most / 8 { positions.shrink_to_fit() }
+  prove positions == listed
   positions
+}
+
+// Returns those of some columns that have any cells in the block, from left to right.
+inline fn sources_in<T: Owned>(
+  block: Block<T>,
+  _columns: Order,
+  _lines: Span,
+  runs: [Placed],
+) -> List<Source<T>> {
+  from block
+  proved require _lines.is_within(_columns.count()) and _columns.is_made_of(_lines, runs)
+  claim are_sources(result, block, _columns.ids(), _lines.start, _lines.start + _lines.count)
+
+  var sources = List<Source<T>>()
+  for done, placed in runs {
+    invariant are_sources(
+      sources,
+      block,
+      _columns.ids(),
+      _lines.start,
+      if done == 0 { _lines.start } else { runs[done - 1].end() },
+    )
+
+    proof runs_leave_no_gap(_columns, _lines, runs, done)
+    end = max(min(placed.run.end, block.columns.size), placed.run.first)
+    for id in placed.run.first..end {
+      invariant are_sources(
+        sources,
+        block,
+        _columns.ids(),
+        _lines.start,
+        placed.start + (id - placed.run.first),
+      )
+
+      column = block.columns[id]
+      spec position = placed.start + (id - placed.run.first)
+      spec earlier = sources
+      prove _columns.ids()[position] == id
+      proof empty_column_has_no_cells(column)
+      if column.count > 0 {
+        sources.push(Source { column, position: placed.position_of(id) })
+        proof one_more_source(earlier, sources)
+      }
+    }
+  }
+
+  proof runs_leave_no_gap(_columns, _lines, runs, runs.size)
+  sources
+}
+
+// Returns the most cells that some columns could have in this many rows, and how many they have in
+// all. These only affect the speed, and neither can be more than the block's `total`.
+inline fn estimates<T: Owned>(sources: [Source<T>], height: Int, total: Size) -> (Size, Size) {
+  require height >= 0
+
+  var most: Size = 0, in_columns: Size = 0
+  for source in sources {
+    most = min(most + min(source.column.count, height), total)
+    in_columns = min(in_columns + source.column.count, total)
+  }
+
+  (most, in_columns)
 }
 
 fn prefetch<T: Owned>(sources: [Source<T>], rows: [u32]) {
@@ -95,49 +215,90 @@ fn prefetch<T: Owned>(sources: [Source<T>], rows: [u32]) {
 
 // The first `count` positions are of filled cells, and the rest are room for more. An empty cell's
 // position is written too, but isn't counted, which is quicker than a branch that goes both ways.
-type Found { positions: List<Position> = [], count: Int = 0, step: Int }
+type Found { positions: List<Position> = [], count: Size = 0, step: Size }
+  claim @count <= @positions.size
 
-fn Found.new(most: Int, width: Int) -> Found {
+fn Found.new(most: Size, width: Size) -> Found {
+  claim result.count == 0
+
   var found = Found { step: min(most, 256) }
   found.positions.reserve_exact(most + found.step + width)
   found
 }
 
-inline fn Found.make_room(edit self, room: Int) {
+inline fn Found.make_room(edit self, room: Size) {
+  claim @count == old @count and @list() == (old self).list() and @positions.size >= @count + room
+
   if @positions.size - @count < room {
     @positions.grow_to(@count + room + @step, Position { row: 0, column: 0 })
   }
 }
 
 inline fn Found.add_row<T: Owned>(edit self, sources: [Source<T>], id: Int, row: Int) {
+  proved require id >= 0 and are_in_order(sources)
+  claim @list() == (old self).list() + hits_in_row(sources, id, row)
+
   @make_room(sources.size)
   edit room = @positions[@count..]
   var count = 0
-  for source in sources {
+  for done, source in sources {
+    invariant 0 <= count <= done and room[..count] == hits_in_row(sources[..done], id, row)
+
+    prove identical(sources[..done + 1][..done], sources[..done])
     room[count] = Position { row, column: source.position }
     count += Int(source.column.has(id))
   }
 
+  prove identical(sources[..sources.size], sources)
   @count += count
 }
 
 // Adds rows with any identities, the first of which has the position `top`.
-simd fn Found.add_listed<T: Owned>(edit self, sources: [Source<T>], ids: [u32], top: Int) {
+simd fn Found.add_listed<T: Owned>(
+  edit self,
+  sources: [Source<T>],
+  ids: [u32],
+  top: Int,
+  rows: ProofOnly<Rows>,
+) {
+  proved require are_in_order(sources) and @lists(sources, rows.ids, rows.top, top)
+  proved require top + ids.size <= min(rows.ids.size, Int.max_value())
+    and every i in 0..ids.size { rows.ids[top + i] == ids[i] }
+  claim @lists(sources, rows.ids, rows.top, top + ids.size)
+
   [only] = sources else {
-    for i, id in ids { @add_row(sources, id, top + i) }
+    for i, id in ids {
+      invariant @lists(sources, rows.ids, rows.top, top + i)
+
+      proof one_more_row(@list(), sources, sources, rows, top + i)
+      @add_row(sources, id, top + i)
+    }
+
     return
   }
 
   // One column, as for a total, is worth a loop of its own.
-  @make_room(min(ids.size, only.column.count - @count + 1))
+  @make_room(min(ids.size, max(only.column.count - @count, 0) + 1))
+  spec earlier = @list()
   edit room = @positions[@count..]
   var count = 0
   for i, id in ids {
+    invariant 0 <= count <= room.size
+      and is_listing(earlier + room[..count], sources, rows.ids, rows.top, top + i)
+
+    spec listed = earlier + room[..count]
+    proof one_more_row(listed, sources, sources, rows, top + i)
+    if count >= room.size { panic("no column lists more cells than it has") }
     room[count] = Position { row: top + i, column: only.position }
     count += Int(only.column.has(id))
+    prove earlier + room[..count] == listed + hits_in_row(sources, id, top + i) by {
+      unfold hits_in_row(sources, id, top + i) 2
+    }
   }
 
+  spec listed = earlier + room[..count]
   @count += count
+  prove @list() == listed
 }
 
 // Adds the rows whose identities are from `first` up to `end`. It takes 64 at a time, and skips the
@@ -149,55 +310,225 @@ fn Found.add_run<T: Owned>(
   end: Int,
   top: Int,
   edit hits: List<Source<T>>,
+  rows: ProofOnly<Rows>,
 ) {
   from sources
+  proved require are_in_order(sources)
+    and @lists(sources, rows.ids, rows.top, top)
+    and 0 <= first <= end
+  proved require top + (end - first) <= min(rows.ids.size, Int.max_value())
+  proved require every row in top..top + (end - first) { rows.ids[row] == first + (row - top) }
+  claim @lists(sources, rows.ids, rows.top, top + (end - first))
 
   var id = first
   while id < end {
+    invariant first <= id <= end and @lists(sources, rows.ids, rows.top, top + (id - first))
+    decreases end - id
+
     count = min(64 - id % 64, end - id)
-    var filled: u64 = 0
-    hits.clear()
-    for source in sources {
-      rows = (source.column.word(id) >> (id % 64)) & (u64.max_value() >> (64 - count))
-      if rows != 0 { hits.push(source) }
-      filled |= rows
-    }
-
-    while filled != 0 {
-      row = id + first_set_bit(filled)
-      @add_row(hits, row, top + (row - first))
-      filled = clear_first_set_bit(filled)
-    }
-
+    filled = find_hits(sources, id, count, edit hits)
+    @add_rows(hits, filled, id, top + (id - first), proof_only(count), sources, rows)
     id += count
   }
 }
 
-// Lists the loose cells where some rows meet some columns, in no particular order.
+// Finds the columns that have cells in `count` rows from `id` on, which share a word. Returns a bit
+// for each of those rows that has any.
+inline fn find_hits<T: Owned>(
+  sources: [Source<T>],
+  id: Int,
+  count: Int,
+  edit hits: List<Source<T>>,
+) -> u64 {
+  from sources
+  proved require are_in_order(sources) and id >= 0 and 0 < count <= 64 - id % 64
+  claim are_hits(hits, result, sources, id, count)
+
+  proof zero_has_no_bits()
+  var filled: u64 = 0
+  hits.clear()
+  for done, source in sources {
+    invariant are_hits(hits, filled, sources[..done], id, count)
+    invariant every hit in hits {
+      every later in done..sources.size { hit.position < sources[later].position }
+    }
+
+    word = source.column.word(id)
+    rows = bits_from(word, id % 64, count)
+    prove every row in id..id + count { has_bit(rows, row - id) == source.column.holds(row) } by {
+      prove has_bit(word, id % 64 + (row - id))
+        == source.column.holds(id / 64 * 64 + (id % 64 + (row - id)))
+    }
+
+    proof one_more_source(sources[..done], sources[..done + 1])
+    spec earlier = hits
+    if rows != 0 {
+      hits.push(source)
+      proof one_more_source(earlier, hits)
+    }
+
+    filled = union(filled, rows)
+  }
+
+  prove identical(sources[..sources.size], sources)
+  filled
+}
+
+// Adds the rows that have a bit in `filled`. The first bit's identity is `id`, and its position
+// `top`.
+inline fn Found.add_rows<T: Owned>(
+  edit self,
+  hits: [Source<T>],
+  filled: u64,
+  id: Int,
+  top: Int,
+  count: ProofOnly<Int>,
+  _sources: [Source<T>],
+  rows: ProofOnly<Rows>,
+) {
+  proved require are_hits(hits, filled, _sources, id, count)
+    and @lists(_sources, rows.ids, rows.top, top)
+  proved require id >= 0
+    and 0 < count <= 64
+    and id + count <= Int.max_value()
+    and top + count <= min(rows.ids.size, Int.max_value())
+  proved require every row in top..top + count { rows.ids[row] == id + (row - top) }
+  claim @lists(_sources, rows.ids, rows.top, top + count)
+
+  proof zero_has_no_bits()
+  var rest = filled
+  spec var done = 0
+  while rest != 0 {
+    invariant is_rest_of(rest, filled, done)
+      and done <= count
+      and @lists(_sources, rows.ids, rows.top, top + done)
+    decreases rest
+
+    bit = first_set_bit(rest)
+    prove bit < count and @lists(_sources, rows.ids, rows.top, top + bit)
+    proof one_more_row(@list(), hits, _sources, rows, top + bit)
+    @add_row(hits, id + bit, top + bit)
+    rest = without_first_bit(rest)
+    spec done = bit + 1
+  }
+}
+
+// Adds the loose cells in a rectangle, in no particular order.
 fn list_loose(
   by_row: Index,
-  rows: [Placed],
-  take columns: List<Placed>,
+  rows: Order,
+  columns: Order,
+  rect: Rect,
+  take column_runs: List<Placed>,
   edit positions: List<Position>,
 ) {
-  columns.sort_by_int(placed => placed.run.first)
+  proved require is_on(rect, rows, columns)
+    and columns.is_made_of(span_of(rect, :columns), column_runs)
+  proved require are_distinct(positions)
+    and every at in positions { not is_loose(by_row, rows, columns, rect, at) }
+  claim has_added(positions, old positions, by_row, rows, columns, rect, rect.top + rect.height)
 
-  for placed_rows in rows {
-    // Each pass either lists a cell, or skips to the next identity that's in the rectangle.
-    var next = (placed_rows.run.first, 0)
-    while by_row.first_from(next.0, next.1) is some((row, column)) and row < placed_rows.run.end {
-      next = match columns.get(columns.partition_point(placed => placed.run.end <= column)) {
-        none => (row + 1, 0)
-        some(placed) if column < placed.run.first => (row, placed.run.first)
-        some(placed) => {
-          positions.push(Position {
-            row: placed_rows.position_of(row),
-            column: placed.position_of(column),
-          })
+  sort_by_identity(edit column_runs, columns, span_of(rect, :columns))
+  row_runs = rows.runs(span_of(rect, :rows))
+  for done, placed in row_runs {
+    invariant has_added(
+      positions,
+      old positions,
+      by_row,
+      rows,
+      columns,
+      rect,
+      if done == 0 { rect.top } else { row_runs[done - 1].end() },
+    )
 
-          (row, column + 1)
-        }
+    proof runs_leave_no_gap(rows, span_of(rect, :rows), row_runs, done)
+    list_loose_run(by_row, placed, column_runs, edit positions, rows, columns, rect)
+  }
+
+  proof runs_leave_no_gap(rows, span_of(rect, :rows), row_runs, row_runs.size)
+}
+
+inline fn sort_by_identity(edit runs: List<Placed>, _order: Order, _lines: Span) {
+  proved require _lines.is_within(_order.count()) and _order.is_made_of(_lines, runs)
+  claim are_by_identity(runs, _order, _lines)
+
+  proof runs_are_apart(_order, _lines, runs)
+  runs.sort_by_int(placed => placed.run.first)
+  prove every j in 0..runs.size {
+    every i in 0..j { are_apart(runs[i], runs[j]) }
+  }
+
+  prove every position in _lines.start.._lines.start + _lines.count {
+    any placed in runs { placed.has_position(position) }
+  } by {
+    if (old runs).first_where(placed => placed.has_position(position)) is some(placed) {
+      prove runs.has(placed)
+    }
+  }
+}
+
+inline fn list_loose_run(
+  by_row: Index,
+  row_run: Placed,
+  column_runs: [Placed],
+  edit positions: List<Position>,
+  _rows: Order,
+  columns: Order,
+  rect: Rect,
+) {
+  proved require is_on(rect, _rows, columns)
+    and are_by_identity(column_runs, columns, span_of(rect, :columns))
+  proved require _rows.has_run(row_run)
+    and rect.top <= row_run.start
+    and row_run.end() <= rect.top + rect.height
+  proved require are_distinct(positions) and every at in positions {
+    not (row_run.has_position(at.row) and is_loose(by_row, _rows, columns, rect, at))
+  }
+
+  claim are_distinct(positions) and (old positions).is_prefix_of(positions)
+  claim every at: Position {
+    positions.has(at)
+      == ((old positions).has(at)
+        or (row_run.has_position(at.row) and is_loose(by_row, _rows, columns, rect, at)))
+  }
+
+  // Each pass either lists a cell, or skips to the next identity that's in the rectangle.
+  var next = (row_run.run.first, 0)
+  while by_row.first_from(next.0, next.1) is some((row, column)) and row < row_run.run.end {
+    invariant row_run.run.first <= next.0 <= row_run.run.end and next.1 >= 0
+    invariant are_distinct(positions) and (old positions).is_prefix_of(positions)
+    invariant every at: Position {
+      positions.has(at)
+        == ((old positions).has(at)
+          or (row_run.has_position(at.row)
+            and is_loose(by_row, _rows, columns, rect, at)
+            and (_rows.ids()[at.row], columns.ids()[at.column]) < next))
+    }
+
+    decreases (row_run.run.end - next.0, Int.max_value() - next.1)
+
+    next = match first_run_from(column_runs, column, columns, span_of(rect, :columns)) {
+      none => (row + 1, 0)
+      some(placed) if column < placed.run.first => (row, placed.run.first)
+      some(placed) => {
+        cell = Position { row: row_run.position_of(row), column: placed.position_of(column) }
+        prove _rows.ids()[cell.row] == row and columns.ids()[cell.column] == column
+        prove is_loose(by_row, _rows, columns, rect, cell) and not positions.has(cell)
+        positions.push(cell)
+        (row, column + 1)
       }
     }
   }
+}
+
+// Returns the run that has an identity, or else the first after it.
+inline fn first_run_from(runs: [Placed], id: Int, _order: Order, _lines: Span) -> Placed? {
+  proved require _lines.is_within(_order.count()) and are_by_identity(runs, _order, _lines)
+  claim if result is some(placed) { id < placed.run.end and is_run_in(placed, _order, _lines) }
+  claim every position in _lines.start.._lines.start + _lines.count {
+    _order.ids()[position] < id
+      or (result is some(placed) and placed.run.first <= _order.ids()[position])
+  }
+
+  runs.get(runs.partition_point(placed => placed.run.end <= id))
 }

@@ -9,7 +9,7 @@ import ./action { Action, Span }
 import ./cells { Cells }
 import ./grid { Address, heading_of, span_of }
 import ./jump { Lane }
-import ./listing { filled_positions }
+import ./listing { filled_positions, is_in, is_in_reading_order }
 import ./order { Order, runs_hold_the_lines }
 import ./tracker { Tracker }
 
@@ -100,6 +100,11 @@ pub fn Sheet.clear(edit self, row: Int, column: Int) -> ignorable T? {
 
 // Returns the positions of the filled cells in a rectangle, row by row and from left to right.
 pub fn Sheet.filled_in(self, rect: Rect) -> List<Position> fails Refusal {
+  claim succeeds
+    == (0 <= rect.top <= rect.top + rect.height <= @count(:rows)
+      and 0 <= rect.left <= rect.left + rect.width <= @count(:columns))
+  claim if succeeds { @is_listing(rect, result) }
+
   @check_rect(rect)
   filled_positions(@cells, @rows, @columns, rect)
 }
@@ -302,6 +307,13 @@ spec fn Sheet.differs_only_at(self, before: Sheet<T>, row: Int, column: Int) -> 
 spec fn Sheet.differs_only_in(self, before: Sheet<T>, id: RectId) -> Bool {
   identical(self, Sheet { ..before, tracker: @tracker })
     and every other: RectId { other == id or @tracked(other) == before.tracked(other) }
+}
+
+// Whether these are the positions of a rectangle's filled cells, each once and in reading order.
+spec fn Sheet.is_listing(self, rect: Rect, positions: [Position]) -> Bool {
+  is_in_reading_order(positions) and every at: Position {
+    positions.has(at) == (is_in(rect, at) and @get(at.row, at.column) is not none)
+  }
 }
 
 // The rule that `jump` describes, in terms of `get`.

@@ -1,0 +1,212 @@
+// What's true of a listing that's partly made, and some lemmas.
+
+part of listing
+
+// The identities of all the sheet's rows, and the position of the rectangle's first.
+spec data Rows { ids: List<Int>, top: Int }
+
+spec fn is_on(rect: Rect, rows: Order, columns: Order) -> Bool {
+  0 <= rect.top <= rect.top + rect.height <= rows.count()
+    and 0 <= rect.left <= rect.left + rect.width <= columns.count()
+}
+
+spec fn are_distinct(positions: [Position]) -> Bool {
+  every j in 0..positions.size {
+    every i in 0..j { positions[i] != positions[j] }
+  }
+}
+
+spec fn are_in_order<T: Owned>(sources: [Source<T>]) -> Bool {
+  every j in 0..sources.size {
+    every i in 0..j { sources[i].position < sources[j].position }
+  }
+}
+
+// Whether the source at a position has a cell in the row with this identity.
+spec fn is_hit<T: Owned>(sources: [Source<T>], id: Int, position: Int) -> Bool {
+  any i in 0..sources.size {
+    sources[i].position == position and sources[i].column.holds(id)
+  }
+}
+
+// The sources have just the block's cells in the columns from `left` up to `end`.
+spec fn are_sources<T: Owned>(
+  sources: [Source<T>],
+  block: Block<T>,
+  ids: [Int],
+  left: Int,
+  end: Int,
+) -> Bool {
+  0 <= left <= end <= ids.size
+    and are_in_order(sources)
+    and (every source in sources { source.position < end })
+    and every id: Int, position: Int {
+      is_hit(sources, id, position)
+        == (left <= position < end and block.holds(:rows, id, ids[position]))
+    }
+}
+
+// In `count` rows from `first` on, the hits have all the sources' cells, and only in the rows that
+// have a bit in `filled`.
+spec fn are_hits<T: Owned>(
+  hits: [Source<T>],
+  filled: u64,
+  sources: [Source<T>],
+  first: Int,
+  count: Int,
+) -> Bool {
+  are_in_order(hits)
+    and (every k in count..64 { not has_bit(filled, k) })
+    and every id: Int, position: Int {
+      if first <= id < first + count {
+        is_hit(hits, id, position) == is_hit(sources, id, position)
+          and (has_bit(filled, id - first) or not is_hit(sources, id, position))
+      }
+    }
+}
+
+spec fn hits_in_row<T: Owned>(sources: [Source<T>], id: Int, row: Int) -> [Position] {
+  require Int.min_value() <= row <= Int.max_value()
+
+  if sources.size == 0 { return [] }
+  last = sources[sources.size - 1]
+  earlier = hits_in_row(sources[..sources.size - 1], id, row)
+  if last.column.holds(id) { earlier + [Position { row, column: last.position }] } else { earlier }
+}
+
+spec fn Found.list(self) -> [Position] { @positions[..min(@count, @positions.size)] }
+
+spec fn Found.lists<T: Owned>(self, sources: [Source<T>], ids: [Int], top: Int, end: Int) -> Bool {
+  is_listing(@list(), sources, ids, top, end)
+}
+
+// These are the sources' cells in the rows from `top` up to `end`.
+spec fn is_listing<T: Owned>(
+  positions: [Position],
+  sources: [Source<T>],
+  ids: [Int],
+  top: Int,
+  end: Int,
+) -> Bool {
+  0 <= top <= end <= ids.size and is_in_reading_order(positions) and every at: Position {
+    positions.has(at) == (top <= at.row < end and is_hit(sources, ids[at.row], at.column))
+  }
+}
+
+spec fn is_loose(by_row: Index, rows: Order, columns: Order, rect: Rect, at: Position) -> Bool {
+  is_on(rect, rows, columns)
+    and is_in(rect, at)
+    and by_row.holds(rows.ids()[at.row], columns.ids()[at.column])
+}
+
+// The rectangle's loose cells in the rows before `end` have been added to the earlier positions.
+spec fn has_added(
+  positions: [Position],
+  earlier: [Position],
+  by_row: Index,
+  rows: Order,
+  columns: Order,
+  rect: Rect,
+  end: Int,
+) -> Bool {
+  are_distinct(positions) and earlier.is_prefix_of(positions) and every at: Position {
+    positions.has(at)
+      == (earlier.has(at) or (at.row < end and is_loose(by_row, rows, columns, rect, at)))
+  }
+}
+
+spec fn is_run_in(placed: Placed, order: Order, lines: Span) -> Bool {
+  lines.start <= placed.start
+    and placed.end() <= lines.start + lines.count
+    and order.has_run(placed)
+}
+
+spec fn are_apart(a: Placed, b: Placed) -> Bool {
+  a.run.end <= b.run.first or b.run.end <= a.run.first
+}
+
+// The runs make up the lines, and are in the order of their identities.
+spec fn are_by_identity(runs: [Placed], order: Order, lines: Span) -> Bool {
+  (every placed in runs { is_run_in(placed, order, lines) })
+    and (every j in 0..runs.size {
+      every i in 0..j { runs[i].run.end <= runs[j].run.first }
+    })
+    and every position in lines.start..lines.start + lines.count {
+      any placed in runs { placed.has_position(position) }
+    }
+}
+
+proof fn runs_are_apart(order: Order, lines: Span, runs: [Placed]) {
+  require order.is_made_of(lines, runs)
+  claim every j in 0..runs.size {
+    every i in 0..j { are_apart(runs[i], runs[j]) }
+  } by {
+    spec id = max(runs[i].run.first, runs[j].run.first)
+    if not are_apart(runs[i], runs[j]) {
+      prove order.ids()[runs[i].start + id - runs[i].run.first] == id
+      prove order.ids()[runs[j].start + id - runs[j].run.first] == id
+    }
+  }
+}
+
+proof fn runs_leave_no_gap(order: Order, lines: Span, runs: [Placed], index: Int) {
+  spec end = if index == 0 { lines.start } else { runs[index - 1].end() }
+  spec next = if index == runs.size { lines.start + lines.count } else { runs[index].start }
+
+  require order.is_made_of(lines, runs) and lines.count >= 0 and 0 <= index <= runs.size
+
+  claim end == next
+
+  prove every i in 0..runs.size { not (end < next and runs[i].has_position(end)) }
+}
+
+proof fn one_more_source<T: Owned>(earlier: [Source<T>], sources: [Source<T>]) {
+  spec last = sources[earlier.size]
+
+  require sources.size == earlier.size + 1 and identical(sources[..earlier.size], earlier)
+
+  claim every id: Int, position: Int {
+    is_hit(sources, id, position)
+      == (is_hit(earlier, id, position) or (last.position == position and last.column.holds(id)))
+  }
+}
+
+proof fn hits_are_in_order<T: Owned>(sources: [Source<T>], id: Int, row: Int) {
+  spec hits = hits_in_row(sources, id, row)
+
+  require are_in_order(sources) and 0 <= row <= Int.max_value() and 0 <= id <= Int.max_value()
+  decreases sources.size
+
+  claim is_in_reading_order(hits)
+  claim every at: Position {
+    hits.has(at) == (at.row == row and is_hit(sources, id, at.column))
+  }
+
+  if sources.size > 0 {
+    hits_are_in_order(sources[..sources.size - 1], id, row)
+    one_more_source(sources[..sources.size - 1], sources)
+    prove every at in hits_in_row(sources[..sources.size - 1], id, row) {
+      at.row == row and at.column < sources[sources.size - 1].position
+    }
+  }
+}
+
+proof fn one_more_row<T: Owned>(
+  listed: [Position],
+  hits: [Source<T>],
+  sources: [Source<T>],
+  rows: Rows,
+  row: Int,
+) {
+  spec id = rows.ids[row]
+
+  require is_listing(listed, sources, rows.ids, rows.top, row) and are_in_order(hits)
+  require row < min(rows.ids.size, Int.max_value()) and 0 <= id <= Int.max_value()
+  require every position: Int { is_hit(hits, id, position) == is_hit(sources, id, position) }
+
+  claim is_listing(listed + hits_in_row(hits, id, row), sources, rows.ids, rows.top, row + 1)
+
+  hits_are_in_order(hits, id, row)
+  prove every at in listed { at.row < row }
+  prove every at in hits_in_row(hits, id, row) { at.row == row }
+}
