@@ -81,28 +81,39 @@ bench/shapes.stet times sheets that are tiny, wide, sparse or vast.
 | `filled_in` | The rectangle's area where the sheet is well filled, and elsewhere its runs and filled cells | 0.7 µs for 500 cells | 4 µs |
 
 ## What's proved
-- `new`, `set`, `jump`, `track` and the three edits are refused only for the reasons above, and then
-  change nothing.
 - A new sheet is empty, and has the size that was asked for.
-- Inserting or moving lines leaves the stored cells exactly as they were.
-- The functions that work out what an edit does to one rectangle follow the three rules above, and
-  give the right kind of change and bounds. They call it lost exactly when all its rows or all its
-  columns are deleted. Applying them to every tracked rectangle, and building the report, is only
-  tested.
+- A cell's value stays with its row and column through every insertion, deletion and move, and new
+  lines are empty. Inserting or moving leaves the stored cells exactly as they were, and deleting
+  leaves none of its lines' cells stored.
+- `get` returns what was set, and setting or clearing one cell changes no other.
+- Every tracked rectangle follows the three rules above, and stays inside the sheet. It's lost
+  exactly when all its rows or all its columns are deleted.
+- A report has each rectangle whose bounds changed, with the right kind and bounds, and no other.
+- `track` and `untrack` change no other rectangle. No id is given twice, and one that was lost or
+  untracked never names a rectangle again.
+- `jump` ends where its rule says.
+- `filled_in` lists each filled cell of the rectangle once, in reading order, and no other.
+- A call is refused only for the reasons above, and then changes nothing.
+- All the leaves of an axis's tree are equally deep, and no branch has an empty child.
+- No index or position goes out of range, and no arithmetic overflows, apart from the counts below.
 
-The proofs are checked for sheets of Int, and cover the calls that return.
+The proofs are checked for sheets of Int, and assume the claims of Stet's own library. They cover
+the calls that return, and say nothing of time or memory.
+
+## What's checked as it runs
+These would panic. None should be within a program's reach.
+- A few counts don't overflow, such as those of the filled cells and of the ids given out.
+- Recursion in a tree doesn't use up the stack.
+- `filled_in` has made enough room for the cells of a single column.
 
 ## What's only tested
-- A cell's value stays with its row and column through every insertion, deletion and move, and new
-  lines are empty.
-- `get` returns what was set, and setting or clearing one cell changes no other.
-- Every tracked rectangle follows the rules and stays inside the sheet, and a report has each one
-  whose bounds changed, and no other.
-- `jump` ends where its rule says.
-- The trees stay balanced, no index or position goes out of range, and every call ends.
-- What `filled_in`, `filled_count` and `contains` return, that deleted cells are freed, and which
-  `Refusal` a call gets.
+- An edit is as quick on a full sheet as on an empty one, apart from freeing cells.
+  test/rearrange.sh times each edit on five shapes of sheet, and fails if one takes ten times as
+  long plus a few microseconds. Other times, and memory, are only measured.
+- A tree stays shallow, and its branches and lists stay within their sizes.
+- A well-filled sheet ends up in strips, large reports come to use templates, and the slots of
+  forgotten rectangles are freed. These only affect time and memory.
+- What `filled_count` and `contains` return, and which `Refusal` a call gets.
 
-The first four are `tested claim`s in sheet.stet. The tests also compare the sheet, its trees, its
-cells and its reports with plain versions on random edits, and test/answers.sh checks the benchmarks'
-answers at full size. Times are only measured.
+The tests also compare the sheet, its trees, its cells and its reports with plain versions on random
+edits, and test/answers.sh checks the benchmarks' answers at full size.
