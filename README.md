@@ -96,6 +96,7 @@ bench/shapes.stet times sheets that are tiny, wide, sparse or vast.
 - A call is refused only for the reasons above, and then changes nothing.
 - All the leaves of an axis's tree are equally deep, and no branch has an empty child.
 - No index or position goes out of range, and no arithmetic overflows, apart from the counts below.
+- Every call ends.
 
 The proofs are checked for sheets of Int, and assume the claims of Stet's own library. They cover
 the calls that return, and say nothing of time or memory.
@@ -105,6 +106,7 @@ These would panic. None should be within a program's reach.
 - A few counts don't overflow, such as those of the filled cells and of the ids given out.
 - Recursion in a tree doesn't use up the stack.
 - `filled_in` has made enough room for the cells of a single column.
+- Only a leaf of a tree is turned into a list.
 
 ## What's only tested
 - An edit is as quick on a full sheet as on an empty one, apart from freeing cells.

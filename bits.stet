@@ -1,7 +1,5 @@
 // Operations on masks, each of which says what it does to every bit.
 
-must only panic explicitly
-
 import masks { clear_first_set_bit, first_set_bit }
 
 pub inline fn is_bit_set(mask: u64, k: Int) -> Bool {

@@ -1,8 +1,6 @@
 // The cells whose row and column both have a low identity, stored as a list of strips for each
 // column. It takes no search to find one, but empty places take some memory too.
 
-must only panic explicitly
-
 import masks { first_set_bit }
 import ./bits { is_rest_of, streak_down, streak_up, without_first_bit }
 import ./grid { Address, Axis, Heading }

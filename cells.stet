@@ -5,8 +5,6 @@
 // whenever the sheet would have four cells for each of its strips, so its memory is in proportion
 // to what has been filled, and it soon takes in all of a sheet that's not very sparse.
 
-must only panic explicitly
-
 import ./block { Block, band_of, most_bands, offset_of }
 import ./grid { Address, Axis, Heading }
 import ./loose { Loose }

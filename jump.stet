@@ -1,7 +1,5 @@
 // Finds where a jump along one line ends.
 
-must only panic explicitly
-
 import ./block { Column, empty_column_has_no_cells }
 import ./cells { Cells, holds_the_filled_cells }
 import ./grid { Address, Axis, Heading }

@@ -2,8 +2,6 @@
 
 part proofs/listing
 
-must only panic explicitly
-
 import masks { first_set_bit }
 import ./action { Span }
 import ./bits { bits_from, is_rest_of, union, without_first_bit }

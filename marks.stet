@@ -5,8 +5,6 @@
 // taken off, since a row is only deleted once. The first panel always counts as marked, so a narrow
 // sheet spends no time or memory here.
 
-must only panic explicitly
-
 import ./bits { union, with_bit }
 import ./grid { Address }
 

@@ -1,8 +1,6 @@
 // The lines of one axis. Each has an identity that it keeps wherever it goes, and that no other
 // line ever gets.
 
-must only panic explicitly
-
 import ./action { Action, Span, swapped_by_move }
 import ./grid { Heading }
 import ./tree { Leaf, Limits, Placed, Run, Tree }

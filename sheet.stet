@@ -5,6 +5,8 @@
 
 pub module
 
+must only panic explicitly
+
 import ./action { Action, Span }
 import ./cells { Cells }
 import ./grid { Address, heading_of, span_of }
@@ -77,9 +79,14 @@ pub fn Sheet.contains(self, row: Int, column: Int) -> Bool {
 }
 
 // Returns a cell's value, or none if the cell is empty or outside the sheet.
-pub fn Sheet.get(self, row: Int, column: Int) -> read T? { @cells.get(try @address(row, column)) }
+pub fn Sheet.get(self, row: Int, column: Int) -> read T? {
+  claim terminates
+
+  @cells.get(try @address(row, column))
+}
 
 pub fn Sheet.set(edit self, row: Int, column: Int, take value: T) fails Refusal {
+  claim terminates
   claim succeeds
     == (0 <= row < (old self).count(:rows) and 0 <= column < (old self).count(:columns))
   claim if fails { identical(self, old self) }
@@ -92,6 +99,7 @@ pub fn Sheet.set(edit self, row: Int, column: Int, take value: T) fails Refusal 
 
 // Empties a cell, and returns the value that it had, if any.
 pub fn Sheet.clear(edit self, row: Int, column: Int) -> ignorable T? {
+  claim terminates
   claim identical(result, (old self).get(row, column)) and @get(row, column) is none
   claim @differs_only_at(old self, row, column)
 
@@ -100,6 +108,7 @@ pub fn Sheet.clear(edit self, row: Int, column: Int) -> ignorable T? {
 
 // Returns the positions of the filled cells in a rectangle, row by row and from left to right.
 pub fn Sheet.filled_in(self, rect: Rect) -> List<Position> fails Refusal {
+  claim terminates
   claim succeeds
     == (0 <= rect.top <= rect.top + rect.height <= @count(:rows)
       and 0 <= rect.left <= rect.left + rect.width <= @count(:columns))
@@ -113,6 +122,7 @@ pub fn Sheet.filled_in(self, rect: Rect) -> List<Position> fails Refusal {
 // filled, that's the last filled cell before a gap. Otherwise it's the next filled cell, or the
 // edge of the sheet if there's none.
 pub fn Sheet.jump(self, row: Int, column: Int, direction: Direction) -> Position fails Refusal {
+  claim terminates
   claim succeeds == (0 <= row < @count(:rows) and 0 <= column < @count(:columns))
   claim if succeeds { @is_jump(Position { row, column }, direction, result) }
 
@@ -135,6 +145,7 @@ pub fn Sheet.jump(self, row: Int, column: Int, direction: Direction) -> Position
 pub fn Sheet.insert(edit self, axis: Axis, at: Int, count: Int = 1) -> Report fails Refusal {
   spec action = Action.insert(Span { start: at, count })
 
+  claim terminates
   claim succeeds == (old self).allows(axis, action)
   claim if fails { identical(self, old self) }
   claim if succeeds { @cells_followed(old self, axis, action) }
@@ -148,6 +159,7 @@ pub fn Sheet.insert(edit self, axis: Axis, at: Int, count: Int = 1) -> Report fa
 pub fn Sheet.delete(edit self, axis: Axis, at: Int, count: Int = 1) -> Report fails Refusal {
   spec action = Action.delete(Span { start: at, count })
 
+  claim terminates
   claim succeeds == (old self).allows(axis, action)
   claim if fails { identical(self, old self) }
   claim if succeeds { @cells_followed(old self, axis, action) }
@@ -160,6 +172,7 @@ pub fn Sheet.delete(edit self, axis: Axis, at: Int, count: Int = 1) -> Report fa
 pub fn Sheet.move(edit self, axis: Axis, at: Int, to: Int, count: Int = 1) -> Report fails Refusal {
   spec action = Action.move(Span { start: at, count }, to)
 
+  claim terminates
   claim succeeds == (old self).allows(axis, action)
   claim if fails { identical(self, old self) }
   claim if succeeds { @cells_followed(old self, axis, action) }
@@ -171,6 +184,7 @@ pub fn Sheet.move(edit self, axis: Axis, at: Int, to: Int, count: Int = 1) -> Re
 
 // Starts tracking a rectangle, until it's lost or untracked. Rectangles may overlap or be equal.
 pub fn Sheet.track(edit self, rect: Rect) -> RectId fails Refusal {
+  claim terminates
   claim succeeds
     == (0 <= rect.top < rect.top + rect.height <= (old self).count(:rows)
       and 0 <= rect.left < rect.left + rect.width <= (old self).count(:columns))
@@ -192,6 +206,7 @@ pub fn Sheet.tracked(self, id: RectId) -> Rect? { @tracker.get(id) }
 
 // Stops tracking a rectangle, and returns where it was, if it was still tracked.
 pub fn Sheet.untrack(edit self, id: RectId) -> ignorable Rect? {
+  claim terminates
   claim result == (old self).tracked(id) and @tracked(id) is none
   claim @differs_only_in(old self, id)
 

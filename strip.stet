@@ -3,8 +3,6 @@
 
 part proofs/strip
 
-must only panic explicitly
-
 const words = 4
 pub const strip_height = 64 * words
 

@@ -10,8 +10,6 @@
 
 part proofs/tracker
 
-must only panic explicitly
-
 import masks { first_set_bit }
 import ./action { Action, Span }
 import ./bits {

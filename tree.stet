@@ -7,8 +7,6 @@
 
 part proofs/tree
 
-must only panic explicitly
-
 // The identities first, first + 1 and so on, up to but not including end.
 pub data Run { first: Int, end: Int } where 0 <= first < end
 
@@ -65,6 +63,8 @@ pub spec fn Tree.ids(self) -> [Int] {
 spec fn widened(ids: [u32]) -> [Int] { ids.map(id => Int(id)) }
 
 spec fn joined(trees: [Tree]) -> [Int] { trees.flat_map(tree => tree.ids()) }
+
+spec fn Branch.levels(self) -> Int { @height.levels }
 
 spec fn Tree.height(self) -> Int {
   if self is :branch(branch) { branch.height.levels } else { 0 }
@@ -486,6 +486,7 @@ fn Tree.split_in_half(edit self) -> Tree {
 // allow(may-not-terminate): merging two branches only mends their children, which are a level lower
 fn Branch.mend(edit self, limits: Limits) {
   proved require @is_level() and joined(@children).size <= Int.max_value()
+  decreases (@levels(), 0)
   claim @is_sound() and @height == old @height and joined(@children) == joined(old @children)
 
   var index = 0
@@ -563,6 +564,7 @@ fn Tree.absorb(edit self, take next: Tree, limits: Limits) {
     and @height() == next.height()
     and @can_absorb(next)
   proved require @ids().size + next.ids().size <= Int.max_value()
+  decreases (@height(), 1)
   claim @is_sound() and @height() == (old self).height()
   claim @ids() == (old self).ids() + (old next).ids()
 
@@ -574,7 +576,7 @@ fn Tree.absorb(edit self, take next: Tree, limits: Limits) {
     }
     :listed(ids) => @as_list().append(ids)
     :branch(more) => {
-      :branch(branch) = edit self else panic("a branch's neighbors are branches")
+      :branch(branch) = edit self else never
       branch.children.append(take more.children)
       branch.mend(limits)
     }
