@@ -1,11 +1,13 @@
 // The cells whose row and column both have a low identity, stored as a list of strips for each
 // column. It takes no search to find one, but empty places take some memory too.
 
+part proofs/block
+
 import masks { first_set_bit }
 import ./bits { is_rest_of, streak_down, streak_up, without_first_bit }
-import ./grid { Address, Axis, Heading }
+import ./grid { Address, Axis, Heading, are_distinct }
 import ./marks { Marks, page_width, panel_width }
-import ./strip { Offset, Strip, strip_height }
+import ./strip { Offset, Strip, counts_its_cells, strip_height }
 import ./tree { Run }
 
 // The list only reaches as far as the lowest cell that the column has ever had.

@@ -5,8 +5,8 @@
 // whenever the sheet would have four cells for each of its strips, so its memory is in proportion
 // to what has been filled, and it soon takes in all of a sheet that's not very sparse.
 
-import ./block { Block, band_of, most_bands, offset_of }
-import ./grid { Address, Axis, Heading }
+import ./block { Block, band_of, most_bands, offset_of, lists_its_cells }
+import ./grid { Address, Axis, Heading, are_distinct }
 import ./loose { Loose }
 import ./tree { Run }
 
@@ -28,6 +28,22 @@ pub spec fn Cells.at(self, at: Address) -> T? { value_in(@block, @loose, at) }
 // Whether there's a cell where a line of the axis meets a line of the other one.
 pub spec fn Cells.holds(self, axis: Axis, line: Int, cross: Int) -> Bool {
   @block.holds(axis, line, cross) or @loose.index(axis).holds(line, cross)
+}
+
+// A list of all the filled cells' addresses, with none twice, is as long as `count` says.
+pub proof fn count_is_right<T: Owned>(cells: Cells<T>, filled: [Address]) {
+  require are_distinct(filled)
+    and every at: Address { filled.has(at) == (cells.at(at) is not none) }
+  claim filled.size == cells.count()
+
+  spec in_block = cells.block.addresses(cells.block.columns.size)
+  spec stored = in_block + cells.loose.addresses()
+  lists_its_cells(cells.block, cells.block.columns.size)
+  prove every at in in_block { not cells.loose.addresses().has(at) }
+  prove are_distinct(stored) and stored.size == cells.count()
+  prove every at: Address { stored.has(at) == filled.has(at) }
+  pigeonhole(stored, at => at, filled)
+  pigeonhole(filled, at => at, stored)
 }
 
 pub proof fn holds_the_filled_cells<T: Owned>(cells: Cells<T>, axis: Axis, line: Int, cross: Int) {

@@ -29,6 +29,12 @@ pub fn Address.line(self, axis: Axis) -> Int {
   }
 }
 
+pub spec fn are_distinct<T: Exact>(items: [T]) -> Bool {
+  every j in 0..items.size {
+    every i in 0..j { items[i] != items[j] }
+  }
+}
+
 // Toward the higher numbers, or the lower.
 pub type Heading = forward | backward
 

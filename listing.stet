@@ -7,7 +7,7 @@ import ./action { Span }
 import ./bits { bits_from, is_rest_of, union, without_first_bit }
 import ./block { Block, Column, empty_column_has_no_cells }
 import ./cells { Cells, keeps_a_cell_in_one_place }
-import ./grid { Heading, Position, Rect, span_of }
+import ./grid { Heading, Position, Rect, are_distinct, span_of }
 import ./index { Index }
 import ./order { Order }
 import ./tree { Placed }

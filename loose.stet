@@ -1,6 +1,6 @@
 // Filled cells that are stored one by one, which suits those that have few neighbors.
 
-import ./grid { Address, Axis }
+import ./grid { Address, Axis, are_distinct }
 import ./index { Index }
 import ./tree { Run }
 
@@ -15,6 +15,14 @@ pub fn Loose.new() -> Loose<T> {
 }
 
 pub fn Loose.count(self) -> Int { @values.size }
+
+// Each filled cell's address, once.
+pub spec fn Loose.addresses(self) -> [Address] {
+  claim result.size == @count() and are_distinct(result)
+  claim every at: Address { result.has(at) == (@get(at) is not none) }
+
+  @values.entry_list().map(entry => entry.key)
+}
 
 pub fn Loose.get(self, at: Address) -> read T? { @values.get(at) }
 

@@ -2,7 +2,7 @@
 // line ever gets.
 
 import ./action { Action, Span, swapped_by_move }
-import ./grid { Heading }
+import ./grid { Heading, are_distinct }
 import ./tree { Leaf, Limits, Placed, Run, Tree }
 
 // `issued` counts the identities that have been given out, and so is also the next one.
@@ -10,12 +10,6 @@ pub type Order { tree: Tree, count: Int, pub readonly issued: Int }
   claim @tree.is_valid() and @count == @tree.ids().size and @count <= @issued
   claim every id in @tree.ids() { 0 <= id < @issued }
   claim are_distinct(@tree.ids())
-
-spec fn are_distinct(ids: [Int]) -> Bool {
-  every j in 0..ids.size {
-    every i in 0..j { ids[i] != ids[j] }
-  }
-}
 
 // The identities in order.
 pub spec fn Order.ids(self) -> [Int] { @tree.ids() }

@@ -8,7 +8,7 @@ pub module
 must only panic explicitly
 
 import ./action { Action, Span }
-import ./cells { Cells }
+import ./cells { Cells, count_is_right }
 import ./grid { Address, heading_of, span_of }
 import ./jump { Lane }
 import ./listing { filled_positions, is_in, is_in_reading_order }
@@ -72,7 +72,18 @@ pub fn Sheet.new(rows: Int, columns: Int) -> Sheet<T> fails Refusal {
 // Returns the number of rows or columns.
 pub fn Sheet.count(self, axis: Axis) -> Int { @order(axis).count() }
 
-pub fn Sheet.filled_count(self) -> Int { @cells.count() }
+pub fn Sheet.filled_count(self) -> Int {
+  spec whole = Rect { top: 0, left: 0, height: @count(:rows), width: @count(:columns) }
+
+  // It's the length of what `filled_in` lists for the whole sheet.
+  claim every positions: List<Position> {
+    if @is_listing(whole, positions) { result == positions.size }
+  } by {
+    if @is_listing(whole, positions) { listing_has_every_cell(self, positions) }
+  }
+
+  @cells.count()
+}
 
 pub fn Sheet.contains(self, row: Int, column: Int) -> Bool {
   0 <= row < @count(:rows) and 0 <= column < @count(:columns)
@@ -329,6 +340,33 @@ spec fn Sheet.is_listing(self, rect: Rect, positions: [Position]) -> Bool {
   is_in_reading_order(positions) and every at: Position {
     positions.has(at) == (is_in(rect, at) and @get(at.row, at.column) is not none)
   }
+}
+
+proof fn listing_has_every_cell<T: Owned>(sheet: Sheet<T>, positions: [Position]) {
+  require sheet.is_listing(
+    Rect { top: 0, left: 0, height: sheet.count(:rows), width: sheet.count(:columns) },
+    positions,
+  )
+  claim positions.size == sheet.cells.count()
+
+  prove every at in positions {
+    sheet.address(at.row, at.column) is some(found) and sheet.cells.at(found) is not none
+  }
+
+  spec addresses =
+    positions.map(at => sheet.address(at.row, at.column) else Address { row: 0, column: 0 })
+  prove every j in 0..positions.size {
+    every i in 0..j { addresses[i] != addresses[j] }
+  }
+
+  prove every at: Address { sheet.cells.at(at) is none or addresses.has(at) } by {
+    if sheet.rows.ids().find(at.row) is some(row)
+        and sheet.columns.ids().find(at.column) is some(column) {
+      prove sheet.address(row, column) == at and positions.has(Position { row, column })
+    }
+  }
+
+  count_is_right(sheet.cells, addresses)
 }
 
 // The rule that `jump` describes, in terms of `get`.

@@ -39,6 +39,21 @@ pub spec fn Strip.at(self, offset: Int) -> T? {
   if is_set(@filled, offset) { @values.get(set_before(@filled, offset)) } else { none }
 }
 
+pub proof fn counts_its_cells<T: Owned>(strip: Strip<T>, end: Int) {
+  require 0 <= end <= strip_height
+  decreases end
+  claim strip.filled_before(end) == set_before(strip.filled, end)
+  claim strip.filled_before(strip_height) == strip.count() or end < strip_height
+
+  ranks_are_in_order(strip.filled)
+  if end > 0 { counts_its_cells(strip, end - 1) }
+}
+
+// Counts the filled cells before an offset, one at a time.
+pub spec fn Strip.filled_before(self, end: Int) -> Int {
+  if end <= 0 { 0 } else { @filled_before(end - 1) + Int(@at(end - 1) is not none) }
+}
+
 pub fn Strip.new() -> Strip<T> {
   claim result.count() == 0 and every offset: Offset { result.at(offset) is none }
 

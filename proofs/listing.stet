@@ -10,12 +10,6 @@ spec fn is_on(rect: Rect, rows: Order, columns: Order) -> Bool {
     and 0 <= rect.left <= rect.left + rect.width <= columns.count()
 }
 
-spec fn are_distinct(positions: [Position]) -> Bool {
-  every j in 0..positions.size {
-    every i in 0..j { positions[i] != positions[j] }
-  }
-}
-
 spec fn are_in_order<T: Owned>(sources: [Source<T>]) -> Bool {
   every j in 0..sources.size {
     every i in 0..j { sources[i].position < sources[j].position }
