@@ -7,6 +7,9 @@
   its own that nobody touched.
 - **What if a move takes away only some of a rectangle's lines?** They leave it, and it stays with
   the rest. It doesn't stretch to reach them, since that would be growth without an insertion.
+- **Does rule 7 allow for cells that were cleared earlier?** Deleting a line also pays, once, for
+  where it used to have cells. A row's delete always looks at the first 64 columns, and at one word
+  for each 4,096 others, and deleting many lines at once takes a little time for each.
 
 ## Rules that always hold
 A *line* is a row or a column.

@@ -66,6 +66,8 @@ Over half of the time goes on making and reading reports, which have about 100 m
 - **Cells** are packed in strips of 256 rows, for as much of the sheet as averages four cells to a
   strip. The cells of a sparser sheet are kept one by one, which is several times slower, and takes
   about 100 bytes for each.
+- **Each row** has a mark for every 64 columns in which it has had cells, so deleting it skips the
+  others. Those take 8 bytes a row for each 4,096 columns, and nothing for the first 64.
 - **A large report** is copied from a ready-made one and corrected. Those take up to about 230 bytes
   for each rectangle, and are only made once edits keep changing a hundred or more.
 
