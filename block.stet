@@ -81,7 +81,6 @@ pub inline fn offset_of(row: Int) -> Offset {
 pub inline fn Column.has(self, row: Int) -> Bool {
   claim row < 0 or result == @holds(row)
 
-  prove row < 0 or row & 63 == row % 64
   (@word(row) >> (row & 63)) & 1 != 0
 }
 
@@ -127,11 +126,6 @@ fn Column.streak(self, row: Int, heading: Heading, limit: Int, is_filled: Bool) 
 
   var length = 0
   while length < limit {
-    invariant 0 <= length <= limit + 64
-    invariant every other: Int {
-      if heading.passes(row, length, other) { @holds(other) == is_filled }
-    }
-
     decreases limit + 64 - length
 
     (alike, is_whole) = @streak_in_word(heading.step(row, length), heading, is_filled)
@@ -153,9 +147,6 @@ inline fn Column.streak_in_word(self, row: Int, heading: Heading, is_filled: Boo
 
   word = @word(row)
   bit = row % 64
-  prove every other in row - bit..row - bit + 64 {
-    @holds(other) == has_bit(word, other - (row - bit))
-  }
 
   (alike, in_word) = match heading {
     :forward => (streak_up(word, bit, is_filled), 64 - bit)
@@ -169,8 +160,6 @@ pub proof fn empty_column_has_no_cells<T: Owned>(column: Column<T>) {
   claim if column.count == 0 {
     every row: Int { not column.holds(row) }
   }
-
-  prove column.count > 0 or every strip in column.strips { strip.count() == 0 }
 }
 
 pub fn Block.new() -> Block<T> {
@@ -194,17 +183,7 @@ pub fn Block.grow(edit self, bands: Int, width: Int) {
   claim @count == old @count and every at: Address { identical(@at(at), (old self).at(at)) }
 
   @height = bands * strip_height
-  while @columns.size < width {
-    invariant old @columns.size <= @columns.size <= max(width, old @columns.size)
-    invariant identical(@columns[..old @columns.size], old @columns)
-    invariant every id in old @columns.size..@columns.size {
-      @columns[id].strips.size == 0 and @columns[id].count == 0
-    }
-
-    invariant @count == @columns.sum(column => column.count)
-
-    @columns.push(Column {})
-  }
+  while @columns.size < width { @columns.push(Column {}) }
 }
 
 // Returns the strip for an address. There may be none even if the block covers it.
@@ -254,13 +233,7 @@ fn Column.make_room(edit self, band: Int) {
     @strips.reserve_exact(@room - @strips.size)
   }
 
-  while @strips.size <= band {
-    invariant old @strips.size <= @strips.size <= max(old @strips.size, band + 1)
-    invariant @count == @strips.sum(strip => strip.count())
-    invariant every row: Int { identical(@at(row), (old self).at(row)) }
-
-    @strips.push(Strip.new())
-  }
+  while @strips.size <= band { @strips.push(Strip.new()) }
 
   // A column tends to be as full in one band as in the one before.
   @strips[band].make_room(expected: @strips.get(band - 1)?.count() else 0)
@@ -298,15 +271,10 @@ pub fn Block.remove_lines(edit self, axis: Axis, lines: Run) {
   end = min(lines.end, @size(axis))
   if lines.first >= end { return }
   match axis {
-    :columns => for id in lines.first..end {
-      invariant @has_lost(old self, :columns, lines.first, id)
-
-      @remove_column(id)
-    }
+    :columns => for id in lines.first..end { @remove_column(id) }
     :rows => {
       var first = lines.first
       while first < end {
-        invariant lines.first <= first <= end and @has_lost(old self, :rows, lines.first, first)
         decreases end - first
 
         last = min(first / strip_height * strip_height + strip_height, end) - 1
@@ -369,8 +337,6 @@ fn Block.remove_rows_in_band(edit self, first: Int, last: Int) {
       panels = without_first_bit(panels)
       spec done = panel + 1
     }
-
-    proof zero_has_no_bits()
   }
 }
 
@@ -385,14 +351,6 @@ fn Block.remove_rows_in_panel(edit self, left: Size, first: Int, last: Int) {
   end = min(left + panel_width, @columns.size)
   for id in left..end { @columns[id].prefetch(first) }
   for id in left..end {
-    invariant @has_size_of(old self) and identical(@marks, old @marks)
-    invariant @count == @columns.sum(column => column.count)
-    invariant every column in @columns { column.strips.size * strip_height <= @height }
-    invariant every at: Address {
-      is_removed = first <= at.row <= last and left <= at.column < id
-      identical(@at(at), if is_removed { none } else { (old self).at(at) })
-    }
-
     removed = @columns[id].remove_rows(first, last)
     @count -= removed
   }
@@ -437,10 +395,6 @@ pub fn Block.streak(
   }
 
   for length in 0..limit {
-    invariant every other: Int {
-      if heading.passes(cross, length, other) { @holds(axis, line, other) == is_filled }
-    }
-
     if @columns[heading.step(cross, length)].has(line) != is_filled { return length }
   }
 

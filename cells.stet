@@ -39,8 +39,8 @@ pub proof fn count_is_right<T: Owned>(cells: Cells<T>, filled: [Address]) {
   spec in_block = cells.block.addresses(cells.block.columns.size)
   spec stored = in_block + cells.loose.addresses()
   lists_its_cells(cells.block, cells.block.columns.size)
-  prove every at in in_block { not cells.loose.addresses().has(at) }
-  prove are_distinct(stored) and stored.size == cells.count()
+
+  // Both lists have the same addresses, and neither has one twice.
   prove every at: Address { stored.has(at) == filled.has(at) }
   pigeonhole(stored, at => at, filled)
   pigeonhole(filled, at => at, stored)
@@ -56,9 +56,6 @@ pub proof fn keeps_a_cell_in_one_place<T: Owned>(cells: Cells<T>) {
   claim every row: Int, column: Int {
     not cells.loose.index(:rows).has(row, column)
       or (cells.loose.count() > 0 and not cells.block.holds(:rows, row, column))
-  } by {
-    prove cells.loose.index(:rows).has(row, column)
-      == (cells.loose.get(Address { row, column }) is not none)
   }
 }
 
@@ -212,12 +209,8 @@ pub fn Cells.streak(
 
   covered = if line < @block.size(axis) { @block.size(axis.other()) } else { 0 }
   var length = 0
-  prove every other: Int { not (other >= covered and @block.holds(axis, line, other)) }
   prove every other: Int {
     not (other < covered and @loose.index(axis).has(line, other))
-  } by {
-    prove @loose.index(axis).has(line, other)
-      == (@loose.get(Address.on(axis, line, other)) is not none)
   }
 
   // There's a pass for each side of the block's edge.

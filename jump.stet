@@ -13,7 +13,6 @@ fn Lane.is_filled(self, position: Int) -> Bool {
   claim result == @holds(position)
 
   cross = @crossing.id(position) else return false
-  proof holds_the_filled_cells(@cells, @axis, @line, cross)
   @cells.get(Address.on(@axis, @line, cross)) is not none
 }
 
@@ -31,9 +30,6 @@ pub fn Lane.jump_length(self, start: Int, heading: Heading) -> Int {
   next = heading.step(start, 1)
   is_in_block = @is_filled(start) and @is_filled(next)
   length = @streak(next, heading, room, is_in_block)
-  prove every i in 1..=length { @holds(heading.reach(start, i)) == is_in_block } by {
-    prove heading.passes(next, length, heading.reach(start, i))
-  }
 
   if is_in_block { length } else { min(length + 1, room) }
 }
@@ -116,11 +112,8 @@ inline fn Lane.streak_in_run(self, position: Int, heading: Heading, is_filled: B
     and @has_room(position, heading, result.1)
 
   (id, length) = @crossing.run_toward(position, heading)
-  prove @crossing.ids()[heading.reach(position, 0)] == id
   prove every other: Int {
     if heading.passes(position, length, other) { @crossing.ids()[other] == id + other - position }
-  } by {
-    prove heading.reach(position, heading.distance(position, other)) == other
   }
 
   (@cells.streak(@axis, @line, id, heading, length, is_filled), length)

@@ -30,12 +30,10 @@ pub fn filled_positions<T: Owned>(
   var positions = list_block(cells.block, rows, columns, rect, column_runs)
   if cells.loose.count() > 0 {
     in_order = positions.size
-    proof keeps_a_cell_in_one_place(cells)
     list_loose(cells.loose.index(:rows), rows, columns, rect, column_runs, edit positions)
     if positions.size > in_order { sort(edit positions) }
   }
 
-  proof keeps_a_cell_in_one_place(cells)
   positions
 }
 
@@ -90,15 +88,11 @@ fn list_block<T: Owned>(
   var found = Found.new(most, sources.size), hits = List<Source<T>>(), top = rect.top
   end = rect.top + rect.height
   while top < end {
-    invariant rect.top <= top <= end and found.lists(sources, rows.ids(), rect.top, top)
     decreases end - top
 
     if not is_sparse and rows.leaf(top) is (:listed(all), offset) {
       ids = all[offset..offset + min(all.size - offset, end - top)]
       if most <= most_prefetched { prefetch(sources, ids) }
-      prove every i in 0..ids.size { rows.ids()[top + i] == ids[i] } by {
-        prove rows.ids()[top - offset + (offset + i)] == all[offset + i]
-      }
 
       found.add_listed(sources, ids, top, proof_only(Rows { ids: rows.ids(), top: rect.top }))
       top += ids.size
@@ -126,18 +120,11 @@ fn list_block<T: Owned>(
     }
   }
 
-  prove every at: Position {
-    found.list().has(at)
-      == (is_in(rect, at) and block.holds(:rows, rows.ids()[at.row], columns.ids()[at.column]))
-  }
-
-  spec listed = found.list()
   var positions = take found.positions
   positions.truncate(found.count)
 
   // A caller may keep the list, so a short one shouldn't hold the room for a long one.
   if positions.size < most / 8 { positions.shrink_to_fit() }
-  prove positions == listed
   positions
 }
 
@@ -174,13 +161,9 @@ inline fn sources_in<T: Owned>(
       )
 
       column = block.columns[id]
-      spec position = placed.start + (id - placed.run.first)
-      spec earlier = sources
-      prove _columns.ids()[position] == id
       proof empty_column_has_no_cells(column)
       if column.count > 0 {
         sources.push(Source { column, position: placed.position_of(id) })
-        proof one_more_source(earlier, sources)
       }
     }
   }
@@ -239,15 +222,11 @@ inline fn Found.add_row<T: Owned>(edit self, sources: [Source<T>], id: Int, row:
   @make_room(sources.size)
   edit room = @positions[@count..]
   var count = 0
-  for done, source in sources {
-    invariant 0 <= count <= done and room[..count] == hits_in_row(sources[..done], id, row)
-
-    prove identical(sources[..done + 1][..done], sources[..done])
+  for source in sources {
     room[count] = Position { row, column: source.position }
     count += Int(source.column.has(id))
   }
 
-  prove identical(sources[..sources.size], sources)
   @count += count
 }
 
@@ -266,8 +245,6 @@ simd fn Found.add_listed<T: Owned>(
 
   [only] = sources else {
     for i, id in ids {
-      invariant @lists(sources, rows.ids, rows.top, top + i)
-
       proof one_more_row(@list(), sources, sources, rows, top + i)
       @add_row(sources, id, top + i)
     }
@@ -289,9 +266,6 @@ simd fn Found.add_listed<T: Owned>(
     if count >= room.size { panic("no column lists more cells than it has") }
     room[count] = Position { row: top + i, column: only.position }
     count += Int(only.column.has(id))
-    prove earlier + room[..count] == listed + hits_in_row(sources, id, top + i) by {
-      unfold hits_in_row(sources, id, top + i) 2
-    }
   }
 
   spec listed = earlier + room[..count]
@@ -320,7 +294,6 @@ fn Found.add_run<T: Owned>(
 
   var id = first
   while id < end {
-    invariant first <= id <= end and @lists(sources, rows.ids, rows.top, top + (id - first))
     decreases end - id
 
     count = min(64 - id % 64, end - id)
@@ -342,7 +315,6 @@ inline fn find_hits<T: Owned>(
   proved require are_in_order(sources) and id >= 0 and 0 < count <= 64 - id % 64
   claim are_hits(hits, result, sources, id, count)
 
-  proof zero_has_no_bits()
   var filled: u64 = 0
   hits.clear()
   for done, source in sources {
@@ -353,22 +325,12 @@ inline fn find_hits<T: Owned>(
 
     word = source.column.word(id)
     rows = bits_from(word, id % 64, count)
-    prove every row in id..id + count { has_bit(rows, row - id) == source.column.holds(row) } by {
-      prove has_bit(word, id % 64 + (row - id))
-        == source.column.holds(id / 64 * 64 + (id % 64 + (row - id)))
-    }
 
-    proof one_more_source(sources[..done], sources[..done + 1])
-    spec earlier = hits
-    if rows != 0 {
-      hits.push(source)
-      proof one_more_source(earlier, hits)
-    }
+    if rows != 0 { hits.push(source) }
 
     filled = union(filled, rows)
   }
 
-  prove identical(sources[..sources.size], sources)
   filled
 }
 
@@ -393,7 +355,6 @@ inline fn Found.add_rows<T: Owned>(
   proved require every row in top..top + count { rows.ids[row] == id + (row - top) }
   claim @lists(_sources, rows.ids, rows.top, top + count)
 
-  proof zero_has_no_bits()
   var rest = filled
   spec var done = 0
   while rest != 0 {
@@ -403,7 +364,6 @@ inline fn Found.add_rows<T: Owned>(
     decreases rest
 
     bit = first_set_bit(rest)
-    prove bit < count and @lists(_sources, rows.ids, rows.top, top + bit)
     proof one_more_row(@list(), hits, _sources, rows, top + bit)
     @add_row(hits, id + bit, top + bit)
     rest = without_first_bit(rest)
@@ -442,8 +402,6 @@ fn list_loose(
     proof runs_leave_no_gap(rows, span_of(rect, :rows), row_runs, done)
     list_loose_run(by_row, placed, column_runs, edit positions, rows, columns, rect)
   }
-
-  proof runs_leave_no_gap(rows, span_of(rect, :rows), row_runs, row_runs.size)
 }
 
 inline fn sort_by_identity(edit runs: List<Placed>, _order: Order, _lines: Span) {
@@ -452,17 +410,6 @@ inline fn sort_by_identity(edit runs: List<Placed>, _order: Order, _lines: Span)
 
   proof runs_are_apart(_order, _lines, runs)
   runs.sort_by_int(placed => placed.run.first)
-  prove every j in 0..runs.size {
-    every i in 0..j { are_apart(runs[i], runs[j]) }
-  }
-
-  prove every position in _lines.start.._lines.start + _lines.count {
-    any placed in runs { placed.has_position(position) }
-  } by {
-    if (old runs).first_where(placed => placed.has_position(position)) is some(placed) {
-      prove runs.has(placed)
-    }
-  }
 }
 
 inline fn list_loose_run(
@@ -493,7 +440,6 @@ inline fn list_loose_run(
   // Each pass either lists a cell, or skips to the next identity that's in the rectangle.
   var next = (row_run.run.first, 0)
   while by_row.first_from(next.0, next.1) is some((row, column)) and row < row_run.run.end {
-    invariant row_run.run.first <= next.0 <= row_run.run.end and next.1 >= 0
     invariant are_distinct(positions) and (old positions).is_prefix_of(positions)
     invariant every at: Position {
       positions.has(at)
@@ -511,7 +457,6 @@ inline fn list_loose_run(
       some(placed) => {
         cell = Position { row: row_run.position_of(row), column: placed.position_of(column) }
         prove _rows.ids()[cell.row] == row and columns.ids()[cell.column] == column
-        prove is_loose(by_row, _rows, columns, rect, cell) and not positions.has(cell)
         positions.push(cell)
         (row, column + 1)
       }

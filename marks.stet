@@ -43,7 +43,6 @@ fn Marks.set_bit(edit self, at: Address) {
   page = at.column / page_width
   @pages.grow_to(page + 1, [])
   @pages[page].grow_to(at.row + 1, 0)
-  prove every p: Int, row: Int { @word(p, row) == (old self).word(p, row) }
 
   @pages[page][at.row] = with_bit(@pages[page][at.row], at.column / panel_width % 64)
 }
@@ -61,11 +60,6 @@ pub fn Marks.panels(self, page: Int, first: Int, last: Int) -> u64 {
   rows = @pages.get(page) else return panels
   for row in first..min(last + 1, rows.size) {
     invariant page != 0 or has_bit(panels, 0)
-    invariant every earlier in first..row {
-      every k in 0..64 {
-        if has_bit(@word(page, earlier), k) { has_bit(panels, k) }
-      }
-    }
 
     panels = union(panels, rows[row])
   }

@@ -60,9 +60,6 @@ pub fn Order.run_toward(self, position: Int, heading: Heading) -> (Int, Int) {
       var length = 1
       while ids.get(heading.step(offset, length)) is some(next)
           and next == heading.step(id, length) {
-        invariant length > 0 and -1 <= heading.reach(offset, length) <= ids.size
-        invariant -1 <= heading.reach(id, length) <= @issued
-        invariant every i in 0..length { ids[heading.reach(offset, i)] == heading.reach(id, i) }
         decreases ids.size - length
 
         length += 1
@@ -81,14 +78,11 @@ pub fn Order.runs(self, lines: Span) -> List<Placed> {
   end = lines.start + lines.count
   var runs = List<Placed>(), start = lines.start
   while start < end {
-    invariant lines.start <= start <= end
-    invariant @is_made_of(Span { start: lines.start, count: start - lines.start }, runs)
     decreases end - start
 
     (first, length) = @run_toward(start, :forward)
     run = Run { first, end: first + min(length, end - start) }
     runs.push(Placed { run, start })
-    prove runs[runs.size - 1].has_position(start)
     start += run.count()
   }
 
@@ -119,8 +113,6 @@ pub proof fn runs_hold_the_lines(order: Order, lines: Span, runs: [Placed], id: 
 
   if runs.first_where(placed => placed.run.has(id)) is some(placed) {
     prove order.ids()[placed.start + id - placed.run.first] == id
-  } else {
-    prove every line in 0..order.ids().size { not lines.has(line) or order.ids()[line] != id }
   }
 }
 

@@ -355,9 +355,6 @@ proof fn listing_has_every_cell<T: Owned>(sheet: Sheet<T>, positions: [Position]
 
   spec addresses =
     positions.map(at => sheet.address(at.row, at.column) else Address { row: 0, column: 0 })
-  prove every j in 0..positions.size {
-    every i in 0..j { addresses[i] != addresses[j] }
-  }
 
   prove every at: Address { sheet.cells.at(at) is none or addresses.has(at) } by {
     if sheet.rows.ids().find(at.row) is some(row)

@@ -57,7 +57,6 @@ pub spec fn Strip.filled_before(self, end: Int) -> Int {
 pub fn Strip.new() -> Strip<T> {
   claim result.count() == 0 and every offset: Offset { result.at(offset) is none }
 
-  proof none_between([0; words], 0, strip_height)
   Strip {}
 }
 
@@ -76,7 +75,6 @@ pub inline fn Strip.word(self, offset: Offset) -> u64 {
 inline fn Strip.has(self, offset: Offset) -> Bool {
   claim result == is_set(@filled, offset)
 
-  proof one_bit(@filled[offset / 64], offset % 64)
   @filled[offset / 64] & bit(offset) != 0
 }
 
@@ -136,7 +134,6 @@ pub fn Strip.remove(edit self, offset: Offset) -> T? {
   if not @has(offset) { return none }
   proof ranks_are_in_order(@filled)
   value = @values.remove(@rank(offset))
-  proof one_bit(@filled[offset / 64], offset % 64)
   @filled[offset / 64] &= ~bit(offset)
   proof same_outside(old @filled, @filled, offset, offset + 1)
   @before = counts_before(@filled)
@@ -155,7 +152,6 @@ pub inline fn Strip.remove_all(edit self, first: Offset, last: Offset) -> Int {
   proof ranks_are_in_order(@filled)
   start = @rank(first)
   end = @rank(last) + Int(@has(last))
-  prove end == set_before(@filled, last + 1)
   if start == end { return 0 }
 
   @values.remove_range(start, end)
@@ -177,10 +173,6 @@ inline fn clear_bits(edit filled: [u64; words], first: Offset, last: Offset) {
   }
 
   for word in first / 64..last / 64 + 1 {
-    invariant every k in 0..strip_height {
-      is_set(filled, k) == (is_set(old filled, k) and not (first <= k <= last and k / 64 < word))
-    }
-
     filled[word] = without_bits(filled[word], max(first - 64 * word, 0), min(last - 64 * word, 63))
   }
 }
@@ -210,8 +202,6 @@ inline fn counts_before(filled: [u64; words]) -> [u8; words] {
 
   var before: [u8; words] = [0; words]
   for word in 1..words {
-    invariant every earlier in 0..word { before[earlier] == set_before(filled, 64 * earlier) }
-
     proof counts_a_word(filled, word - 1)
     before[word] = before[word - 1] + u8(filled[word - 1].count_ones())
   }

@@ -139,7 +139,6 @@ pub fn Tracker.apply(edit self, axis: Axis, action: Action, rows: ProofOnly<Int>
   claim @is_measured() and @ends_by(rows_after(rows, axis, action))
   claim every id: RectId { @has_issued(id) == (old self).has_issued(id) }
 
-  prove every slot in 0..@tops.size { @get(@extents.key_at(slot)) == @rect_in(slot) }
   (count, reach) = @mark_changes(axis, action)
   var report = if @best_template(count) is some(index) { copy @templates[index] } else { Report() }
   copied = report.size
@@ -154,9 +153,6 @@ pub fn Tracker.apply(edit self, axis: Axis, action: Action, rows: ProofOnly<Int>
     }
   } by {
     same_keys_have_same_slots(@extents, old @extents, id)
-    if @extents.position(id) is some(slot) {
-      prove @extents.key_at(slot) == id and (old self).rect_of(id) == (old self).rect_in(slot)
-    }
   }
 
   // No order of the slots would help a move or a column edit.
@@ -165,10 +161,6 @@ pub fn Tracker.apply(edit self, axis: Axis, action: Action, rows: ProofOnly<Int>
   prove every id: RectId {
     if (old self).get(id) is some(before) {
       rect_followed(before, axis, action, @get(id)) and describes(report.get(id), before, @get(id))
-    }
-  } by {
-    if (old self).get(id) is some(before) {
-      unfold is_outcome(before, axis, action, @rect_of(id), report.get(id))
     }
   }
 
@@ -201,8 +193,6 @@ inline fn Tracker.update_groups(
   for index in 0..@groups.size {
     invariant @has_keys_of(old self) and @is_report(report, copied)
     invariant every later in index..@groups.size { @groups[later] == (old @groups)[later] }
-    invariant every earlier in 0..index { @groups[earlier].ends_by(rows_after(rows, axis, action)) }
-    invariant @is_measured()
     invariant every slot in 0..@tops.size {
       if slot / group_size < index {
         @view(report, slot).is_done((old self).rect_in(slot), slot < copied, axis, action)
@@ -240,7 +230,6 @@ inline fn Tracker.update_group(
   claim @is_measured() and @groups[index].ends_by(rows_after(rows, axis, action))
 
   if axis is :rows and action.shift_of(@groups[index].rows) is some(distance) {
-    proof zero_has_no_bits()
     prove every slot in 0..@tops.size {
       if slot / group_size == index and @rect_in(slot) is some(rect) {
         is_shifted(rect, action, distance)
@@ -270,16 +259,6 @@ inline fn Tracker.update_group(
       }
     } by {
       prove @view(report, slot).is_done((old self).rect_in(slot), slot < copied, axis, action)
-      if (old self).rect_in(slot) is some(before) and @rect_in(slot) is some(after) {
-        outcome_stays_on_the_sheet(
-          before,
-          axis,
-          action,
-          after,
-          @view(report, slot).reported(),
-          rows,
-        )
-      }
     }
 
     if axis is :rows {
@@ -332,9 +311,6 @@ fn Tracker.push(edit self, id: RectId, rect: Rect) {
   edit group = @groups[slot / group_size]
   group.rows = if group.live == 0 { rows } else { hull(group.rows, rows) }
   group.live = with_bit(group.live, slot % group_size)
-  proof zero_has_no_bits()
-  prove every earlier in 0..slot { @rect_in(earlier) == (old self).rect_in(earlier) }
-  prove @rect_in(slot) == rect and @extents.position(id) == slot
   prove every other: RectId {
     other == id or @extents.position(other) == (old @extents).position(other)
   }
@@ -368,9 +344,6 @@ fn Tracker.mark_changes(edit self, axis: Axis, action: Action) -> (Size, Size) {
 
   var count = 0, reach = 0
   for index in 0..@groups.size {
-    invariant 0 <= count <= reach <= index * group_size
-    invariant @differs_only_in_marks(old self)
-    invariant every earlier in 0..index { is_marked_as_one(@groups[earlier], axis, action) }
     invariant every slot in 0..@tops.size {
       slot / group_size >= index or is_mark_right(@rect_in(slot), @is_marked(slot), axis, action)
     }
@@ -395,10 +368,7 @@ inline fn Tracker.changes_in(self, index: Int, axis: Axis, action: Action) -> u6
     is_mark_right(@rect_in(index * group_size + k), has_bit(result, k), axis, action)
   }
 
-  proof {
-    zero_has_no_bits()
-    masks_describe_the_slots(self, index)
-  }
+  proof { masks_describe_the_slots(self, index) }
 
   group = @groups[index]
   if axis is :rows and action.shift_of(group.rows) is some(distance) {
@@ -431,7 +401,6 @@ inline fn Tracker.changes_in(self, index: Int, axis: Axis, action: Action) -> u6
 
     bit = first_set_bit(rest)
     rect = @rect(index * group_size + bit)
-    prove @rect_in(index * group_size + bit) == rect
     if action.shift_of(span_of(rect, axis)) != 0 {
       changed = with_bit(changed, bit)
     } else {
@@ -466,8 +435,6 @@ fn Tracker.best_template(self, count: Size) -> Int? {
 
   var best: Int? = none, least = count * hash_cost
   for index, template in @templates {
-    invariant if best is some(chosen) { 0 <= chosen < @templates.size }
-
     if template.size * copy_cost >= least { break }
     right = @marked_before(template.size)
 
@@ -512,11 +479,6 @@ fn Tracker.shift_group(
     slot / group_size != index or @rect_in(slot) == shifted((old self).rect_in(slot), distance)
   }
 
-  proof {
-    zero_has_no_bits()
-    full_mask_has_every_bit()
-  }
-
   proof masks_describe_the_slots(self, index)
   first = index * group_size
   changed = @groups[index].changed
@@ -551,10 +513,7 @@ inline fn Tracker.shift_marked(
     copied,
   )
 
-  proof {
-    zero_has_no_bits()
-    masks_describe_the_slots(self, index)
-  }
+  proof { masks_describe_the_slots(self, index) }
 
   first = index * group_size
   changed = @groups[index].changed
@@ -566,8 +525,6 @@ inline fn Tracker.shift_marked(
     decreases rest
 
     bit = first_set_bit(rest)
-    prove (old self).is_marked(first + bit) and (first + bit) / group_size == index
-    prove @view(report, first + bit) == (old self).view(old report, first + bit)
     if first + bit < copied {
       @shift_copied(first + bit, 1, distance, edit report, proof_only(copied))
     } else {
@@ -594,19 +551,7 @@ inline fn Tracker.shift_copied(
 
   claim @has_shifted(old self, first, first + count, distance, report, old report, copied)
 
-  prove every slot in first..first + count { @view(report, slot).entry == report.value_at(slot) }
   shift_entries(edit @tops[first..first + count], distance, edit report, first)
-  prove every id: RectId { report.position(id) == (old report).position(id) } by {
-    same_keys_have_same_slots(report, old report, id)
-  }
-
-  prove every slot in 0..@tops.size {
-    if slot < copied {
-      report.position(@extents.key_at(slot)) == slot
-    } else {
-      report.get(@extents.key_at(slot)) == (old report).get(@extents.key_at(slot))
-    }
-  }
 }
 
 inline fn Tracker.shift_uncopied(
@@ -635,8 +580,6 @@ inline fn shift_entries(edit tops: [Int], distance: Int, edit report: Report, fi
   claim are_shifted(tops, old tops, distance, report, old report, first, tops.size)
 
   for i in 0..tops.size {
-    invariant are_shifted(tops, old tops, distance, report, old report, first, i)
-
     :moved(before, after) = edit report.value_at(first + i) else never
     before.top = tops[i]
     tops[i] += distance
@@ -766,10 +709,7 @@ fn Tracker.measure(self, index: Int, rows: ProofOnly<Int>) -> Span {
     slot / group_size != index or is_in_rows(@rect_in(slot), result)
   }
 
-  proof {
-    zero_has_no_bits()
-    masks_describe_the_slots(self, index)
-  }
+  proof { masks_describe_the_slots(self, index) }
 
   live = @groups[index].live
   var top = Int.max_value(), end = 0, rest = live
@@ -802,8 +742,6 @@ fn Tracker.drop_unchanged(self, edit report: Report, copied: Int) {
 
   proof full_mask_has_every_bit()
   for index in reverse 0..(copied + group_size - 1) / group_size {
-    invariant @has_dropped(report, old report, index * group_size, copied)
-
     first = index * group_size
     changed = @groups[index].changed
     if changed == u64.max_value() { continue }
@@ -877,7 +815,6 @@ inline fn Tracker.live_rects(self) -> List<Kept> {
 
     if @is_live(slot) {
       kept.push(Kept { id: @extents.key_at(slot), rect: @rect(slot) })
-      prove kept[kept.size - 1].id == @extents.key_at(slot)
     }
   }
 
@@ -889,7 +826,6 @@ fn Tracker.make_templates(edit self) {
 
   var size = @tops.size
   while size >= smallest_template {
-    invariant size <= @tops.size and identical(self, Tracker { ..old self, templates: @templates })
     decreases size
 
     @templates.insert(0, @template(size))

@@ -245,7 +245,6 @@ pub fn Tree.apply(edit self, change: Edit, limits: Limits) {
     self = :branch(Box.of(root))
   }
 
-  prove @is_sound() and @ids() == wanted
   if @is_overfull(limits) {
     rest = @split_in_half()
     height: ProofOnly<Height> = proof_only(Height { levels: @height() + 1 })
@@ -414,17 +413,13 @@ fn Branch.cut(edit self, position: Int) -> Int {
     if start < position { @starts[i] == start }
   }
 
-  proof {
-    starts_span_the_lines(@children)
-    starts_are_in_order(@children)
-  }
+  proof { starts_are_in_order(@children) }
 
   if position == @starts[@children.size] { return @children.size }
   index = @search(position)
   if position == @starts[index] { return index }
 
   spec before = @children
-  proof child_is_at_its_start(before, index)
   rest = @children[index].split_off(position - @starts[index])
   @children.insert(index + 1, rest)
   @starts.insert(index + 1, position)
@@ -501,10 +496,7 @@ fn Branch.mend(edit self, limits: Limits) {
     if @children[index].count() == 0 {
       @children.remove(index)
     } else if @can_merge_at(index, limits) {
-      proof {
-        child_is_at_its_start(before, index - 1)
-        starts_are_in_order(before)
-      }
+      proof { child_is_at_its_start(before, index - 1) }
 
       next = @children.remove(index)
       @children[index - 1].absorb(next, limits)
@@ -605,12 +597,9 @@ fn Branch.recount(edit self) {
   @starts.clear()
   @starts.reserve(@children.size + 1)
   var start = 0
-  proof starts_span_the_lines(@children)
   for index, child in @children {
     invariant start == start_of(@children, index) and @starts.size == index
-    invariant every i in 0..index { @starts[i] == start_of(@children, i) }
 
-    proof child_is_at_its_start(@children, index)
     @starts.push(start)
     start += child.count()
   }

@@ -30,11 +30,7 @@ proof fn lists_a_band<T: Owned>(column: Column<T>, id: Int, band: Int, end: Int)
   claim column.addresses(id, band * strip_height + end).size
     == column.addresses(id, band * strip_height).size + column.strips[band].filled_before(end)
 
-  if end > 0 {
-    lists_a_band(column, id, band, end - 1)
-    prove column.holds(band * strip_height + end - 1)
-      == (column.strips[band].at(end - 1) is not none)
-  }
+  if end > 0 { lists_a_band(column, id, band, end - 1) }
 }
 
 proof fn lists_a_column<T: Owned>(column: Column<T>, id: Int, bands: Int) {

@@ -154,17 +154,6 @@ proof fn runs_leave_no_gap(order: Order, lines: Span, runs: [Placed], index: Int
   prove every i in 0..runs.size { not (end < next and runs[i].has_position(end)) }
 }
 
-proof fn one_more_source<T: Owned>(earlier: [Source<T>], sources: [Source<T>]) {
-  spec last = sources[earlier.size]
-
-  require sources.size == earlier.size + 1 and identical(sources[..earlier.size], earlier)
-
-  claim every id: Int, position: Int {
-    is_hit(sources, id, position)
-      == (is_hit(earlier, id, position) or (last.position == position and last.column.holds(id)))
-  }
-}
-
 proof fn hits_are_in_order<T: Owned>(sources: [Source<T>], id: Int, row: Int) {
   spec hits = hits_in_row(sources, id, row)
 
@@ -178,7 +167,6 @@ proof fn hits_are_in_order<T: Owned>(sources: [Source<T>], id: Int, row: Int) {
 
   if sources.size > 0 {
     hits_are_in_order(sources[..sources.size - 1], id, row)
-    one_more_source(sources[..sources.size - 1], sources)
     prove every at in hits_in_row(sources[..sources.size - 1], id, row) {
       at.row == row and at.column < sources[sources.size - 1].position
     }
@@ -201,6 +189,5 @@ proof fn one_more_row<T: Owned>(
   claim is_listing(listed + hits_in_row(hits, id, row), sources, rows.ids, rows.top, row + 1)
 
   hits_are_in_order(hits, id, row)
-  prove every at in listed { at.row < row }
   prove every at in hits_in_row(hits, id, row) { at.row == row }
 }

@@ -43,21 +43,11 @@ proof fn counts_a_word(filled: [u64; words], word: Int) {
   the_top_bit(filled[word])
 }
 
-proof fn ranks_grow(filled: [u64; words], i: Int, j: Int) {
-  require 0 <= i < j
-  decreases j
-  claim set_before(filled, i) + Int(is_set(filled, i)) <= set_before(filled, j)
-
-  if i < j - 1 { ranks_grow(filled, i, j - 1) }
-}
-
 proof fn ranks_are_in_order(filled: [u64; words]) {
   claim every j in 0..=strip_height {
     every i in 0..j {
       set_before(filled, i) + Int(is_set(filled, i)) <= set_before(filled, j)
     }
-  } by {
-    ranks_grow(filled, i, j)
   }
 }
 
@@ -69,16 +59,6 @@ proof fn none_between(filled: [u64; words], first: Int, end: Int) {
   if first < end { none_between(filled, first, end - 1) }
 }
 
-proof fn same_between(a: [u64; words], b: [u64; words], first: Int, end: Int) {
-  require 0 <= first <= end and every k in first..end { is_set(a, k) == is_set(b, k) }
-  decreases end
-  claim every k in first..=end {
-    set_before(a, k) - set_before(a, first) == set_before(b, k) - set_before(b, first)
-  }
-
-  if first < end { same_between(a, b, first, end - 1) }
-}
-
 // Changing some bits leaves the earlier ranks alone, and changes all the later ones equally.
 proof fn same_outside(a: [u64; words], b: [u64; words], first: Int, end: Int) {
   require 0 <= first <= end <= strip_height
@@ -87,7 +67,4 @@ proof fn same_outside(a: [u64; words], b: [u64; words], first: Int, end: Int) {
   claim every k in end..=strip_height {
     set_before(a, k) - set_before(a, end) == set_before(b, k) - set_before(b, end)
   }
-
-  same_between(a, b, 0, first)
-  same_between(a, b, end, strip_height)
 }

@@ -324,9 +324,6 @@ spec fn Tracker.has_dropped(self, report: Report, earlier: Report, first: Int, e
 proof fn same_keys_have_same_slots<V>(a: Map<RectId, V>, b: Map<RectId, V>, id: RectId) {
   require have_same_keys(a, b)
   claim a.position(id) == b.position(id)
-
-  if a.position(id) is some(slot) { prove b.key_at(slot) == id }
-  if b.position(id) is some(slot) { prove a.key_at(slot) == id }
 }
 
 proof fn template_is_a_start(tracker: Tracker, report: Report) {
@@ -352,31 +349,6 @@ proof fn shifting_follows_the_rules(
 
   claim if distance == 0 { is_outcome(rect, axis, action, rect, none) }
   claim if axis is :rows { is_shifted(rect, action, distance) }
-
-  prove follow(span, action) is some(after)
-    and after.start == span.start + distance
-    and after.count == span.count
-  prove follow(span, action) is some(after) and has_followed(span, action, after)
-}
-
-proof fn outcome_stays_on_the_sheet(
-  before: Rect,
-  axis: Axis,
-  action: Action,
-  after: Rect,
-  entry: Change?,
-  rows: Int,
-) {
-  require is_outcome(before, axis, action, after, entry) and can_edit(rows, axis, action)
-  require has_rows(before) and before.top + before.height <= rows <= Int.max_value()
-  claim has_rows(after)
-    and if axis is :rows {
-      after.top + after.height <= rows + action.growth()
-    } else {
-      after.top == before.top and after.height == before.height
-    }
-
-  unfold is_outcome(before, axis, action, after, entry)
 }
 
 proof fn masks_describe_the_slots(tracker: Tracker, index: Int) {
@@ -385,13 +357,6 @@ proof fn masks_describe_the_slots(tracker: Tracker, index: Int) {
     slot = index * group_size + k
     has_bit(tracker.groups[index].live, k) == (tracker.rect_in(slot) is not none)
       and has_bit(tracker.groups[index].changed, k) == tracker.is_marked(slot)
-  } by {
-    spec slot = index * group_size + k
-    prove slot / group_size == index and slot % group_size == k
-    if slot >= tracker.tops.size {
-      prove not has_bit(tracker.groups[slot / group_size].live, slot % group_size)
-      prove not has_bit(tracker.groups[slot / group_size].changed, slot % group_size)
-    }
   }
 }
 

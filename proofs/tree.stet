@@ -4,9 +4,6 @@ part of tree
 
 proof fn starts_span_the_lines(trees: [Tree]) {
   claim start_of(trees, 0) == 0 and start_of(trees, trees.size) == joined(trees).size
-
-  unfold start_of(trees, 0)
-  unfold start_of(trees, trees.size)
 }
 
 proof fn joined_parts(a: [Tree], b: [Tree]) { claim joined(a + b) == joined(a) + joined(b) }
@@ -16,10 +13,6 @@ proof fn cut_at(trees: [Tree], index: Int) {
   claim 0 <= start_of(trees, index) <= joined(trees).size
   claim joined(trees[..index]) == joined(trees)[..start_of(trees, index)]
   claim joined(trees[index..]) == joined(trees)[start_of(trees, index)..]
-
-  joined_parts(trees[..index], trees[index..])
-  prove trees[..index] + trees[index..] == trees
-  unfold start_of(trees, index)
 }
 
 proof fn child_is_at_its_start(trees: [Tree], index: Int) {
@@ -33,12 +26,7 @@ proof fn child_is_at_its_start(trees: [Tree], index: Int) {
   claim start_of(trees, index + 1) == start + own.size <= joined(trees).size
   claim every i in 0..own.size { joined(trees)[start + i] == own[i] }
 
-  unfold start_of(trees, index)
-  unfold start_of(trees, index + 1)
-  joined_parts(trees[..index], [trees[index]])
-  prove trees[..index + 1] == trees[..index] + [trees[index]]
   joined_parts(trees[..index + 1], trees[index + 1..])
-  prove trees[..index + 1] + trees[index + 1..] == trees
 }
 
 proof fn starts_are_in_order(trees: [Tree]) {
@@ -46,12 +34,6 @@ proof fn starts_are_in_order(trees: [Tree]) {
     every i in 0..=j {
       start_of(trees, i) <= start_of(trees, j) <= joined(trees).size
     }
-  } by {
-    cut_at(trees, j)
-    cut_at(trees[..j], i)
-    unfold start_of(trees, i)
-    unfold start_of(trees[..j], i)
-    prove trees[..j][..i] == trees[..i]
   }
 }
 
@@ -63,22 +45,9 @@ proof fn replace_child(before: [Tree], index: Int, after: [Tree]) {
   require after[..index] == before[..index] and after[index + 1..] == before[index + 1..]
 
   claim joined(after) == joined(before[..index]) + after[index].ids() + joined(before[index + 1..])
-  claim every i in 0..=index { start_of(after, i) == start_of(before, i) } by {
-    unfold start_of(after, i)
-    unfold start_of(before, i)
-    prove after[..i] == before[..i]
-  }
+  claim every i in 0..=index { start_of(after, i) == start_of(before, i) }
 
-  claim every i in index + 1..=before.size {
-    start_of(after, i) == start_of(before, i) + growth
-  } by {
-    unfold start_of(after, i)
-    unfold start_of(before, i)
-    child_is_at_its_start(after[..i], index)
-    child_is_at_its_start(before[..i], index)
-    prove after[..i][..index] == before[..i][..index]
-    prove after[..i][index + 1..] == before[..i][index + 1..]
-  }
+  claim every i in index + 1..=before.size { start_of(after, i) == start_of(before, i) + growth }
 
   child_is_at_its_start(after, index)
 }
@@ -89,24 +58,12 @@ proof fn split_child(before: [Tree], index: Int, after: [Tree]) {
   require after[..index] == before[..index] and after[index + 2..] == before[index + 1..]
   require after[index].ids() + after[index + 1].ids() == before[index].ids()
   claim joined(after) == joined(before)
-  claim every i in 0..=index { start_of(after, i) == start_of(before, i) } by {
-    unfold start_of(after, i)
-    unfold start_of(before, i)
-    prove after[..i] == before[..i]
-  }
+  claim every i in 0..=index { start_of(after, i) == start_of(before, i) }
 
   claim start_of(after, index + 1) == start_of(before, index) + after[index].ids().size
-  claim every i in index + 2..=after.size { start_of(after, i) == start_of(before, i - 1) } by {
-    unfold start_of(after, i)
-    unfold start_of(before, i - 1)
-    prove after[..i][..index] == before[..i - 1][..index]
-    prove after[..i][index + 2..] == before[..i - 1][index + 1..]
-    split_keeps_the_lines(before[..i - 1], index, after[..i])
-  }
+  claim every i in index + 2..=after.size { start_of(after, i) == start_of(before, i - 1) }
 
   split_keeps_the_lines(before, index, after)
-  child_is_at_its_start(before, index)
-  child_is_at_its_start(after, index)
 }
 
 proof fn split_keeps_the_lines(before: [Tree], index: Int, after: [Tree]) {
@@ -116,9 +73,7 @@ proof fn split_keeps_the_lines(before: [Tree], index: Int, after: [Tree]) {
   claim joined(after) == joined(before)
 
   child_is_at_its_start(before, index)
-  child_is_at_its_start(after, index + 1)
   child_is_at_its_start(after[..index + 1], index)
-  prove after[..index + 1][..index] == before[..index]
 }
 
 proof fn swap_children(before: [Tree], first: Int, second: Int, end: Int, after: [Tree]) {
@@ -135,19 +90,6 @@ proof fn swap_children(before: [Tree], first: Int, second: Int, end: Int, after:
 
   cut_at(before, first)
   cut_at(before, end)
-  children_between(before, first, second)
-  children_between(before, second, end)
-}
-
-proof fn children_between(trees: [Tree], first: Int, end: Int) {
-  require 0 <= first <= end <= trees.size
-  claim start_of(trees, first) <= start_of(trees, end) <= joined(trees).size
-  claim joined(trees[first..end]) == joined(trees)[start_of(trees, first)..start_of(trees, end)]
-
-  cut_at(trees, first)
-  cut_at(trees, end)
-  joined_parts(trees[..first], trees[first..end])
-  prove trees[..first] + trees[first..end] == trees[..end]
 }
 
 // An edit that falls within some of the lines leaves those around them alone.
