@@ -198,3 +198,13 @@ test "listing the largest sheet only visits its filled cells" {
   sheet.set(most - 1, most - 1, 7)
   expect sheet.filled_in(rect(0, 0, most, most)) == [Position { row: most - 1, column: most - 1 }]
 }
+
+test "listing a column of a sparse sheet doesn't visit the cells of the others" {
+  size = 50_000
+  var sheet = Sheet<Int>.new(size, size)
+  for column in 0..size { sheet.set(size - 1 - column, column, 1) }
+  for column in 0..size {
+    expect sheet.filled_in(rect(0, column, size, 1))
+      == [Position { row: size - 1 - column, column }]
+  }
+}
