@@ -80,7 +80,7 @@ bench/shapes.stet times sheets that are tiny, wide, sparse or vast.
 | `insert`, `move` | The same, plus about 7 ns for each rectangle that changes, and a little for the others | | 0.1 to 2 µs |
 | `delete` | The same, plus the strips and cells that its lines have had | | 1 µs for 10 cells |
 | `jump` | The lines that it passes. It takes a long run of rows 64 at a time, and a gap between sparse cells at once | 20 µs for a full column | 0.2 ms |
-| `filled_in` | The rectangle's area where the sheet is well filled, and elsewhere its runs and filled cells | 0.7 µs for 500 cells | 4 µs |
+| `filled_in` | The rectangle's area where it's in strips. Elsewhere its runs and filled cells, and those of its rows or of its columns that have a cell anywhere, whichever are fewer | 0.7 µs for 500 cells | 4 µs |
 
 ## What's proved
 - A new sheet is empty, and has the size that was asked for.
@@ -114,7 +114,9 @@ These would panic. None should be within a program's reach.
 ## What's only tested
 - An edit is as quick on a full sheet as on an empty one, apart from freeing cells.
   test/rearrange.sh times each edit on five shapes of sheet, and fails if one takes ten times as
-  long plus a few microseconds. Other times, and memory, are only measured.
+  long plus a few microseconds.
+- Cells in other rows and columns don't slow `filled_in`. test/listing.sh times it in the same way.
+  Other times, and memory, are only measured.
 - A tree stays shallow, and its branches and lists stay within their sizes.
 - A well-filled sheet ends up in strips, large reports come to use templates, and the slots of
   forgotten rectangles are freed. These only affect time and memory.

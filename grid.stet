@@ -89,3 +89,8 @@ pub fn with_span(rect: Rect, axis: Axis, span: Span) -> Rect {
     :columns => Rect { ..rect, left: span.start, width: span.count }
   }
 }
+
+// The same rectangle, once rows and columns have changed places.
+pub fn transposed(rect: Rect) -> Rect {
+  Rect { top: rect.left, left: rect.top, height: rect.width, width: rect.height }
+}

@@ -7,8 +7,9 @@ import ./action { Span }
 import ./bits { bits_from, is_rest_of, union, without_first_bit }
 import ./block { Block, Column, empty_column_has_no_cells }
 import ./cells { Cells, keeps_a_cell_in_one_place }
-import ./grid { Heading, Position, Rect, are_distinct, span_of }
+import ./grid { Heading, Position, Rect, are_distinct, span_of, transposed }
 import ./index { Index }
+import ./loose { Loose }
 import ./order { Order }
 import ./tree { Placed }
 
@@ -30,7 +31,7 @@ pub fn filled_positions<T: Owned>(
   var positions = list_block(cells.block, rows, columns, rect, column_runs)
   if cells.loose.count() > 0 {
     in_order = positions.size
-    list_loose(cells.loose.index(:rows), rows, columns, rect, column_runs, edit positions)
+    positions.append(list_loose(cells.loose, rows, columns, rect, column_runs))
     if positions.size > in_order { sort(edit positions) }
   }
 
@@ -371,27 +372,66 @@ inline fn Found.add_rows<T: Owned>(
   }
 }
 
-// Adds the loose cells in a rectangle, in no particular order.
-fn list_loose(
-  by_row: Index,
+// Lists the loose cells in a rectangle, in no particular order.
+fn list_loose<T: Owned>(
+  loose: Loose<T>,
   rows: Order,
   columns: Order,
   rect: Rect,
   take column_runs: List<Placed>,
-  edit positions: List<Position>,
-) {
+) -> List<Position> {
   proved require is_on(rect, rows, columns)
     and columns.is_made_of(span_of(rect, :columns), column_runs)
+  claim lists_loose(result, loose.index(:rows), rows, columns, rect, rect.top + rect.height)
+
+  row_runs = rows.runs(span_of(rect, :rows))
+
+  // A walk by rows wastes a lookup on each row whose cells are all beside the rectangle.
+  wastes_little = rect.height <= few_rows or rect.width == columns.count()
+  if wastes_little or loose.axis_to_walk(row_runs, column_runs) is :rows {
+    return walk_rows(loose.index(:rows), rows, columns, rect, row_runs, column_runs)
+  }
+
+  // The columns are the rows of the transposed sheet.
+  by_column = loose.index(:columns)
+  prove every row: Int, column: Int {
+    by_column.holds(column, row) == loose.index(:rows).holds(row, column)
+  }
+
+  transpose_all(walk_rows(by_column, columns, rows, transposed(rect), column_runs, row_runs))
+}
+
+inline fn transpose_all(positions: [Position]) -> List<Position> {
   proved require are_distinct(positions)
-    and every at in positions { not is_loose(by_row, rows, columns, rect, at) }
-  claim has_added(positions, old positions, by_row, rows, columns, rect, rect.top + rect.height)
+  claim are_distinct(result) and every at: Position {
+    result.has(at) == positions.has(Position { row: at.column, column: at.row })
+  }
+
+  positions.map(at => Position { row: at.column, column: at.row })
+}
+
+// It's quicker to visit this many rows than to find out whether the columns would be better.
+const few_rows = 64
+
+// Lists the index's cells in a rectangle, by visiting each of its rows that has a cell anywhere.
+fn walk_rows(
+  by_row: Index,
+  rows: Order,
+  columns: Order,
+  rect: Rect,
+  row_runs: [Placed],
+  take column_runs: List<Placed>,
+) -> List<Position> {
+  proved require is_on(rect, rows, columns)
+    and rows.is_made_of(span_of(rect, :rows), row_runs)
+    and columns.is_made_of(span_of(rect, :columns), column_runs)
+  claim lists_loose(result, by_row, rows, columns, rect, rect.top + rect.height)
 
   sort_by_identity(edit column_runs, columns, span_of(rect, :columns))
-  row_runs = rows.runs(span_of(rect, :rows))
+  var positions = List<Position>()
   for done, placed in row_runs {
-    invariant has_added(
+    invariant lists_loose(
       positions,
-      old positions,
       by_row,
       rows,
       columns,
@@ -402,6 +442,8 @@ fn list_loose(
     proof runs_leave_no_gap(rows, span_of(rect, :rows), row_runs, done)
     list_loose_run(by_row, placed, column_runs, edit positions, rows, columns, rect)
   }
+
+  positions
 }
 
 inline fn sort_by_identity(edit runs: List<Placed>, _order: Order, _lines: Span) {
@@ -430,7 +472,7 @@ inline fn list_loose_run(
     not (row_run.has_position(at.row) and is_loose(by_row, _rows, columns, rect, at))
   }
 
-  claim are_distinct(positions) and (old positions).is_prefix_of(positions)
+  claim are_distinct(positions)
   claim every at: Position {
     positions.has(at)
       == ((old positions).has(at)
@@ -440,7 +482,7 @@ inline fn list_loose_run(
   // Each pass either lists a cell, or skips to the next identity that's in the rectangle.
   var next = (row_run.run.first, 0)
   while by_row.first_from(next.0, next.1) is some((row, column)) and row < row_run.run.end {
-    invariant are_distinct(positions) and (old positions).is_prefix_of(positions)
+    invariant are_distinct(positions)
     invariant every at: Position {
       positions.has(at)
         == ((old positions).has(at)

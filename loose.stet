@@ -2,7 +2,7 @@
 
 import ./grid { Address, Axis, are_distinct }
 import ./index { Index }
-import ./tree { Run }
+import ./tree { Placed, Run }
 
 pub type Loose<T: Owned> { values: Map<Address, T>, by_row: Index, by_column: Index }
   claim every at: Address { @by_row.has(at.row, at.column) == @values.has(at) }
@@ -74,5 +74,34 @@ pub fn Loose.index(self, axis: Axis) -> read Index {
   match axis {
     :rows => @by_row
     :columns => @by_column
+  }
+}
+
+// Returns the axis on which it takes fewer lookups to visit those of some lines that have cells. It
+// tries both in step, so it stops as soon as the quicker one does. This only affects the speed.
+pub fn Loose.axis_to_walk(self, row_runs: [Placed], column_runs: [Placed]) -> Axis {
+  var rows = Walk {}, columns = Walk {}
+  loop {
+    decreases (row_runs.size - rows.runs_done, Int.max_value() - rows.next_line)
+
+    if rows.runs_done >= row_runs.size { return :rows }
+    if columns.runs_done >= column_runs.size { return :columns }
+    rows = rows.step(@by_row, row_runs)
+    columns = columns.step(@by_column, column_runs)
+  }
+}
+
+// How far a visit to the lines of some runs has come.
+data Walk { runs_done: Size = 0, next_line: Int = 0 }
+
+// Passes the next line that has cells, or the rest of the current run if it has none.
+fn Walk.step(self, index: Index, runs: [Placed]) -> Walk {
+  proved require @runs_done < runs.size
+
+  run = runs[@runs_done].run
+  if index.first_from(max(@next_line, run.first), 0) is some((line, _)) and line < run.end {
+    Walk { ..self, next_line: line + 1 }
+  } else {
+    Walk { runs_done: @runs_done + 1 }
   }
 }

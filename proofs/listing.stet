@@ -93,19 +93,17 @@ spec fn is_loose(by_row: Index, rows: Order, columns: Order, rect: Rect, at: Pos
     and by_row.holds(rows.ids()[at.row], columns.ids()[at.column])
 }
 
-// The rectangle's loose cells in the rows before `end` have been added to the earlier positions.
-spec fn has_added(
+// These are the rectangle's loose cells in the rows before `end`, each once.
+spec fn lists_loose(
   positions: [Position],
-  earlier: [Position],
   by_row: Index,
   rows: Order,
   columns: Order,
   rect: Rect,
   end: Int,
 ) -> Bool {
-  are_distinct(positions) and earlier.is_prefix_of(positions) and every at: Position {
-    positions.has(at)
-      == (earlier.has(at) or (at.row < end and is_loose(by_row, rows, columns, rect, at)))
+  are_distinct(positions) and every at: Position {
+    positions.has(at) == (at.row < end and is_loose(by_row, rows, columns, rect, at))
   }
 }
 
