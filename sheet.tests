@@ -208,3 +208,15 @@ test "listing a column of a sparse sheet doesn't visit the cells of the others" 
       == [Position { row: size - 1 - column, column }]
   }
 }
+
+test "listing empty rows doesn't test each column that has cells further up" {
+  (width, added) = (20_000, 200_000)
+  var sheet = Sheet<Int>.new(1_000_000, width)
+  for row in 0..20 {
+    for column in 0..width { sheet.set(row, column, 1) }
+  }
+
+  for _ in 0..added { _ = sheet.insert(:rows, 20) }
+  expect sheet.filled_in(rect(19, 0, added + 1, width)).size == width
+  for row in 20..20 + added { expect sheet.filled_in(rect(row, 0, 1, width)).is_empty() }
+}
