@@ -8,27 +8,38 @@ const size = 1_000_000
 // Other work on the machine only ever adds time, so the quickest round is the one that counts.
 const rounds = 8
 
-// The sheet's other cells are in a straight line, with this many rows and columns between them.
-table Shape | down: Int | across: Int {
-  diagonal  | 9         | 9
-  column    | 9         | 0
-  row       | 0         | 9
+// The sheet's other cells are `count` patches of `height` by `width`, each `down` and `across` from
+// the one before. The first three shapes are sparse, and the rest are packed in strips.
+table Shape | count: Int | down: Int | across: Int | height: Int | width: Int {
+  diagonal  | 100_000    | 9         | 9           | 1           | 1
+  column    | 100_000    | 9         | 0           | 1           | 1
+  row       | 100_000    | 0         | 9           | 1           | 1
+  wide      | 1          | 0         | 0           | 20          | 20_000
+  tall      | 1          | 0         | 0           | 100_000     | 8
+  square    | 1          | 0         | 0           | 1000        | 1000
 }
 
+// The first row and the first column are left empty.
 fn filled(shape: Shape) -> Sheet<Int> {
   var grid = Sheet<Int>.new(size, size)
-  for n in 0..100_000 {
-    grid.set(50_000 + n * shape.down, 50_000 + n * shape.across, 1)
+  corner = if shape.count > 1 { 50_000 } else { 1 }
+  for n in 0..shape.count {
+    (top, left) = (corner + n * shape.down, corner + n * shape.across)
+    for row in top..top + shape.height {
+      for column in left..left + shape.width { grid.set(row, column, 1) }
+    }
   }
 
   grid
 }
 
-// The rectangle is in some new lines, which are added by this many insertions of this many each.
-table Lines  | insertions: Int | count: Int {
-  one        | 1               | 1
-  together   | 1               | 500_000
-  one_by_one | 5000            | 1
+// New lines are added after the first, by this many insertions of this many each. The rectangle has
+// all of them, and also the sheet's first line if its `start` is 0.
+table Lines  | insertions: Int | count: Int | start: Int {
+  one        | 1               | 1          | 1
+  together   | 1               | 500_000    | 1
+  one_by_one | 5000            | 1          | 1
+  after_old  | 5000            | 1          | 0
 }
 
 // Returns the microseconds that it takes to list some new lines, which have a cell at their far
@@ -36,10 +47,10 @@ table Lines  | insertions: Int | count: Int {
 fn time(original: Sheet<Int>, axis: Axis, lines: Lines, left_out: Int) -> F64 {
   var grid = copy original, best = F64.infinity()
   for _ in 0..lines.insertions { _ = grid.insert(axis, 1, lines.count) }
-  (count, length) = (lines.insertions * lines.count, size - left_out)
+  (count, length) = (1 + lines.insertions * lines.count - lines.start, size - left_out)
   rect = match axis {
-    :rows => Rect { top: 1, left: left_out, height: count, width: length }
-    :columns => Rect { top: left_out, left: 1, height: length, width: count }
+    :rows => Rect { top: lines.start, left: left_out, height: count, width: length }
+    :columns => Rect { top: left_out, left: lines.start, height: length, width: count }
   }
 
   grid.set(rect.top + rect.height - 1, rect.left + rect.width - 1, 1)
