@@ -80,8 +80,9 @@ fn list_block<T: Owned>(
       == (is_in(rect, at) and block.holds(:rows, rows.ids()[at.row], columns.ids()[at.column]))
   }
 
+  if not rows.has_id_below(span_of(rect, :rows), block.height) { return [] }
   sources = sources_in(block, columns, span_of(rect, :columns), column_runs)
-  if sources.is_empty() or rect.height == 0 { return [] }
+  if sources.is_empty() { return [] }
   (most, in_columns) = estimates(sources, rect.height, block.count)
 
   // Testing every cell of a row is quickest, unless there are several columns and they're sparse.
@@ -93,9 +94,15 @@ fn list_block<T: Owned>(
 
     if not is_sparse and rows.leaf(top) is (:listed(all), offset) {
       ids = all[offset..offset + min(all.size - offset, end - top)]
-      if most <= most_prefetched { prefetch(sources, ids) }
+      if most <= most_prefetched { prefetch(sources, ids, block.height) }
 
-      found.add_listed(sources, ids, top, proof_only(Rows { ids: rows.ids(), top: rect.top }))
+      found.add_listed(
+        sources,
+        ids,
+        block.height,
+        top,
+        proof_only(Rows { ids: rows.ids(), top: rect.top }),
+      )
       top += ids.size
     } else {
       (first, length) = rows.run_toward(top, :forward)
@@ -187,9 +194,9 @@ inline fn estimates<T: Owned>(sources: [Source<T>], height: Int, total: Size) ->
   (most, in_columns)
 }
 
-fn prefetch<T: Owned>(sources: [Source<T>], rows: [u32]) {
+fn prefetch<T: Owned>(sources: [Source<T>], rows: [u32], height: Int) {
   for i, row in rows {
-    if i == 0 or row / 8 != rows[i - 1] / 8 {
+    if row < height and (i == 0 or row / 8 != rows[i - 1] / 8) {
       for source in sources { source.column.prefetch(row) }
     }
   }
@@ -231,23 +238,26 @@ inline fn Found.add_row<T: Owned>(edit self, sources: [Source<T>], id: Int, row:
   @count += count
 }
 
-// Adds rows with any identities, the first of which has the position `top`.
+// Adds rows with any identities, the first of which has the position `top`. Those whose identities
+// are `height` or more are outside the block.
 simd fn Found.add_listed<T: Owned>(
   edit self,
   sources: [Source<T>],
   ids: [u32],
+  height: Int,
   top: Int,
   rows: ProofOnly<Rows>,
 ) {
   proved require are_in_order(sources) and @lists(sources, rows.ids, rows.top, top)
   proved require top + ids.size <= min(rows.ids.size, Int.max_value())
     and every i in 0..ids.size { rows.ids[top + i] == ids[i] }
+  proved require every id: Int, position: Int { id < height or not is_hit(sources, id, position) }
   claim @lists(sources, rows.ids, rows.top, top + ids.size)
 
   [only] = sources else {
     for i, id in ids {
       proof one_more_row(@list(), sources, sources, rows, top + i)
-      @add_row(sources, id, top + i)
+      if id < height { @add_row(sources, id, top + i) }
     }
 
     return

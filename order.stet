@@ -70,6 +70,26 @@ pub fn Order.run_toward(self, position: Int, heading: Heading) -> (Int, Int) {
   }
 }
 
+// Whether one of some lines has an identity below a limit.
+pub fn Order.has_id_below(self, lines: Span, limit: Int) -> Bool {
+  require lines.is_within(@count)
+  claim result
+    == any position in lines.start..lines.start + lines.count { @ids()[position] < limit }
+
+  end = lines.start + lines.count
+  var start = lines.start
+  while start < end {
+    invariant every position in lines.start..start { @ids()[position] >= limit }
+    decreases end - start
+
+    if @id(start) is some(id) and id < limit { return true }
+    (_, length) = @run_toward(start, :forward)
+    start += min(length, end - start)
+  }
+
+  false
+}
+
 // Returns the runs of identities that make up some lines, in order.
 pub fn Order.runs(self, lines: Span) -> List<Placed> {
   require lines.is_within(@count)
