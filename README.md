@@ -96,7 +96,9 @@ bench/shapes.stet times sheets that are tiny, wide, sparse or vast.
 - `jump` ends where its rule says.
 - `filled_in` lists each filled cell of the rectangle once, in reading order, and no other.
   `filled_count` is the length of that list for the whole sheet.
-- A call is refused only for the reasons above, and then changes nothing.
+- A call is refused only for the reasons above, and then changes nothing. Its `Refusal` names a
+  reason that's true of it.
+- `contains` is true just for the positions inside the sheet, and `get` returns none for the others.
 - All the leaves of an axis's tree are equally deep, and no branch has an empty child.
 - No index or position goes out of range, and no arithmetic overflows, apart from the counts below.
 - Every call ends.
@@ -120,7 +122,6 @@ These would panic. None should be within a program's reach.
 - A tree stays shallow, and its branches and lists stay within their sizes.
 - A well-filled sheet ends up in strips, large reports come to use templates, and the slots of
   forgotten rectangles are freed. These only affect time and memory.
-- What `contains` returns, and which `Refusal` a call gets.
 
 The tests also compare the sheet, its trees, its cells and its reports with plain versions on random
 edits, and test/answers.sh checks the benchmarks' answers at full size.

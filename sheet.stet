@@ -56,7 +56,7 @@ pub type Sheet<T: Owned> { rows: Order, columns: Order, cells: Cells<T>, tracker
 
 // Makes an empty sheet. It takes the same memory, however many lines it has.
 pub fn Sheet.new(rows: Int, columns: Int) -> Sheet<T> fails Refusal {
-  claim fails == (rows < 0 or columns < 0)
+  claim if rows < 0 or columns < 0 { fails :negative_count } else { succeeds }
   claim if succeeds {
     result.count(:rows) == rows and result.count(:columns) == columns
   }
@@ -86,6 +86,9 @@ pub fn Sheet.filled_count(self) -> Int {
 }
 
 pub fn Sheet.contains(self, row: Int, column: Int) -> Bool {
+  claim result == (@address(row, column) is not none)
+  claim result or @get(row, column) is none
+
   0 <= row < @count(:rows) and 0 <= column < @count(:columns)
 }
 
@@ -100,7 +103,7 @@ pub fn Sheet.set(edit self, row: Int, column: Int, take value: T) fails Refusal 
   claim terminates
   claim succeeds
     == (0 <= row < (old self).count(:rows) and 0 <= column < (old self).count(:columns))
-  claim if fails { identical(self, old self) }
+  claim if fails { fails :outside_sheet and identical(self, old self) }
   claim if succeeds { identical(@get(row, column), some(old value)) }
   claim @differs_only_at(old self, row, column)
 
@@ -123,6 +126,10 @@ pub fn Sheet.filled_in(self, rect: Rect) -> List<Position> fails Refusal {
   claim succeeds
     == (0 <= rect.top <= rect.top + rect.height <= @count(:rows)
       and 0 <= rect.left <= rect.left + rect.width <= @count(:columns))
+  claim if fails {
+    if rect.height < 0 or rect.width < 0 { fails :negative_count } else { fails :outside_sheet }
+  }
+
   claim if succeeds { @is_listing(rect, result) }
 
   @check_rect(rect)
@@ -135,6 +142,7 @@ pub fn Sheet.filled_in(self, rect: Rect) -> List<Position> fails Refusal {
 pub fn Sheet.jump(self, row: Int, column: Int, direction: Direction) -> Position fails Refusal {
   claim terminates
   claim succeeds == (0 <= row < @count(:rows) and 0 <= column < @count(:columns))
+  claim succeeds or fails :outside_sheet
   claim if succeeds { @is_jump(Position { row, column }, direction, result) }
 
   at = @address(row, column) else fail :outside_sheet
@@ -159,6 +167,16 @@ pub fn Sheet.insert(edit self, axis: Axis, at: Int, count: Int = 1) -> Report fa
   claim terminates
   claim succeeds == (old self).allows(axis, action)
   claim if fails { identical(self, old self) }
+  claim if fails {
+    if count < 0 {
+      fails :negative_count
+    } else if 0 <= at <= @count(axis) {
+      fails :too_many_lines
+    } else {
+      fails :outside_sheet
+    }
+  }
+
   claim if succeeds { @cells_followed(old self, axis, action) }
   claim if succeeds { @rects_followed(old self, axis, action, result) }
   claim identical(@cells, old @cells)
@@ -173,6 +191,10 @@ pub fn Sheet.delete(edit self, axis: Axis, at: Int, count: Int = 1) -> Report fa
   claim terminates
   claim succeeds == (old self).allows(axis, action)
   claim if fails { identical(self, old self) }
+  claim if fails {
+    if count < 0 { fails :negative_count } else { fails :outside_sheet }
+  }
+
   claim if succeeds { @cells_followed(old self, axis, action) }
   claim if succeeds { @rects_followed(old self, axis, action, result) }
 
@@ -186,6 +208,10 @@ pub fn Sheet.move(edit self, axis: Axis, at: Int, to: Int, count: Int = 1) -> Re
   claim terminates
   claim succeeds == (old self).allows(axis, action)
   claim if fails { identical(self, old self) }
+  claim if fails {
+    if count < 0 { fails :negative_count } else { fails :outside_sheet }
+  }
+
   claim if succeeds { @cells_followed(old self, axis, action) }
   claim if succeeds { @rects_followed(old self, axis, action, result) }
   claim identical(@cells, old @cells)
@@ -200,6 +226,15 @@ pub fn Sheet.track(edit self, rect: Rect) -> RectId fails Refusal {
     == (0 <= rect.top < rect.top + rect.height <= (old self).count(:rows)
       and 0 <= rect.left < rect.left + rect.width <= (old self).count(:columns))
   claim if fails { identical(self, old self) }
+  claim (fails :negative_count) == (rect.height < 0 or rect.width < 0)
+  claim if fails :empty_rectangle { rect.height == 0 or rect.width == 0 }
+  claim if fails :outside_sheet {
+    min(rect.top, rect.left) < 0
+      or rect.top + rect.height > @count(:rows)
+      or rect.left + rect.width > @count(:columns)
+  }
+
+  claim never fails :too_many_lines
   claim if succeeds {
     (old self).tracked(result) is none and @tracked(result) == rect
   }
