@@ -7,9 +7,20 @@
   its own that nobody touched.
 - **What if a move takes away only some of a rectangle's lines?** They leave it, and it stays with
   the rest. It doesn't stretch to reach them, since that would be growth without an insertion.
+  So if three of its four rows are moved away and then back, it's left with one, and an undo has to
+  track it again.
+- **Should an id from another sheet be refused?** Each sheet counts its ids from 0, so `untrack`
+  with another sheet's id silently forgets an unrelated rectangle. Going back to a saved copy of a
+  sheet also gives out the later ids again. Telling sheets apart would need a tag from the caller.
+- **Does a sheet have to stay packed when its rows keep being replaced?** A log of 1,000 full rows
+  that drops its oldest is about 20 times slower to list after 70,000 rows, and stays so, since
+  identities are never used again. Using them again would keep it packed, but is a redesign.
+- **Should a sheet made with 2^63 - 1 rows allow insertions after a deletion?** It refuses them all,
+  for the same reason. A sheet that's meant to be endless can be made with 2^62.
 - **Does rule 7 allow for cells that were cleared earlier?** Deleting a line also pays, once, for
   where it used to have cells. A row's delete always looks at the first 64 columns, and at one word
-  for each 4,096 others, and deleting many lines at once takes a little time for each.
+  for each 4,096 others, and deleting many lines at once takes a little time for each. A column's
+  delete pays for every 256 rows down to its lowest cell, which is 0.1 ms at four million rows.
 
 ## Rules that always hold
 A *line* is a row or a column.

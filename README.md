@@ -38,7 +38,7 @@ A *line* is a row or a column, and an `axis` is `:rows` or `:columns`. Positions
 | `insert(axis, at, count = 1)` | Inserts empty lines, the first of which is at `at`. |
 | `delete(axis, at, count = 1)` | Deletes lines and their cells. |
 | `move(axis, at, to, count = 1)` | Moves lines, so that the first of them ends up at `to`. |
-| `track(rect)`, `tracked(id)`, `untrack(id)` | Register a rectangle, find where it is now, and forget it. An id is only for the sheet that gave it. |
+| `track(rect)`, `tracked(id)`, `untrack(id)` | Register a rectangle, find where it is now, and forget it. An id is only for the sheet that gave it, and on another it may name an unrelated rectangle. |
 
 Other than `get`, `clear` and `contains`, a call that reaches outside the sheet or has a negative
 count fails with a `Refusal`. So does tracking a rectangle that has no cells, and adding more than
@@ -54,7 +54,7 @@ count fails with a `Refusal`. So does tracking a rectangle that has no cells, an
   tracked.
 - **Moving** never loses it. If its lines are still side by side afterward, in any order, it covers
   just those. Otherwise the moved lines leave it, unless they land strictly inside the rest of it,
-  in which case they all join it.
+  in which case they all join it. So moving lines back doesn't always restore a rectangle.
 
 ## Speed
 bench/session.stet fills 200,000 rows with four million numbers, tracks 5,000 rectangles and makes
@@ -65,7 +65,9 @@ Over half of the time goes on making and reading reports, which have about 100 m
   edit has cut, or lists that take 4 bytes a line where the cuts are close together.
 - **Cells** are packed in strips of 256 rows, for as much of the sheet as averages four cells to a
   strip. The cells of a sparser sheet are kept one by one, which is several times slower, and takes
-  about 100 bytes for each.
+  about 100 bytes for each. Deleted lines count toward the sheet's size here, and new ones count as
+  being at its far end. So new cells are also kept one by one once a full sheet's rows have been
+  replaced about 64 times over, or if they're in rows inserted into a vast and mostly empty one.
 - **Each row** has a mark for every 64 columns in which it has had cells, so deleting it skips the
   others. Those take 8 bytes a row for each 4,096 columns, and nothing for the first 64.
 - **A large report** is copied from a ready-made one and corrected. Those take up to about 230 bytes
@@ -77,9 +79,9 @@ bench/shapes.stet times sheets that are tiny, wide, sparse or vast.
 | Call | Its time depends on | Never rearranged | Every row shuffled |
 |-|-|-|-|
 | `get` | The logarithm of the cuts | 0.04 µs | 0.07 µs |
-| `insert`, `move` | The same, plus about 7 ns for each rectangle that changes, and a little for the others | | 0.1 to 2 µs |
+| `insert`, `move` | The same, plus about 7 ns for each rectangle that changes, and up to about as much for each of the others | | 0.1 to 2 µs |
 | `delete` | The same, plus the strips and cells that its lines have had | | 1 µs for 10 cells |
-| `jump` | The lines that it passes. It takes a long run of rows 64 at a time, and a gap between sparse cells at once | 20 µs for a full column | 0.2 ms |
+| `jump` | The lines that it passes. It takes a long run of rows 64 at a time, and a gap between sparse cells a run at a time | 20 µs for a full column | 0.2 ms |
 | `filled_in` | The rectangle's area where it's in strips. Elsewhere its runs and filled cells, and those of its rows or of its columns that have a cell anywhere, whichever are fewer | 0.7 µs for 500 cells | 4 µs |
 
 ## What's proved
@@ -117,11 +119,12 @@ These would panic. None should be within a program's reach.
 - An edit is as quick on a full sheet as on an empty one, apart from freeing cells.
   test/rearrange.sh times each edit on five shapes of sheet, and fails if one takes ten times as
   long plus a few microseconds.
-- Cells in other rows and columns don't slow `filled_in`. test/listing.sh times it in the same way.
+- Listing new rows or columns is as quick on a full sheet as on one that has no other cells.
+  test/listing.sh times that on six shapes of sheet, and fails if it takes fifty times as long.
   Other times, and memory, are only measured.
 - A tree stays shallow, and its branches and lists stay within their sizes.
-- A well-filled sheet ends up in strips, large reports come to use templates, and the slots of
-  forgotten rectangles are freed. These only affect time and memory.
+- A new sheet that's well filled ends up in strips, large reports come to use templates, and the
+  slots of forgotten rectangles are freed. These only affect time and memory.
 
 The tests also compare the sheet, its trees, its cells and its reports with plain versions on random
 edits, and test/answers.sh checks the benchmarks' answers at full size.

@@ -3,7 +3,8 @@
 //
 // A cell is in the block if the block covers its address, and is loose otherwise. The block grows
 // whenever the sheet would have four cells for each of its strips, so its memory is in proportion
-// to what has been filled, and it soon takes in all of a sheet that's not very sparse.
+// to what has been filled, and it soon takes in all of a sheet that's not very sparse. It always
+// starts at identity 0, so the lines that have been deleted count as empty ones.
 
 import ./block { Block, band_of, most_bands, offset_of, lists_its_cells }
 import ./grid { Address, Axis, Heading, are_distinct }

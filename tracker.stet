@@ -155,7 +155,7 @@ pub fn Tracker.apply(edit self, axis: Axis, action: Action, rows: ProofOnly<Int>
     same_keys_have_same_slots(@extents, old @extents, id)
   }
 
-  // No order of the slots would help a move or a column edit.
+  // A move or a column edit doesn't change just the first slots, so a template would seldom fit.
   if axis is :rows and action is not :move(_, _) { @count_waste(count, reach) }
   if @is_mostly_forgotten() { @tidy() }
   prove every id: RectId {
