@@ -79,7 +79,7 @@ bench/shapes.stet times sheets that are tiny, wide, sparse or vast.
 | Call | Its time depends on | Never rearranged | Every row shuffled |
 |-|-|-|-|
 | `get` | The logarithm of the cuts | 0.04 µs | 0.07 µs |
-| `insert`, `move` | The same, plus about 7 ns for each rectangle that changes, and up to about as much for each of the others | | 0.1 to 2 µs |
+| `insert`, `move` | The same, plus about 7 ns for each rectangle that changes, and up to twice that for each of the others | | 0.1 to 2 µs |
 | `delete` | The same, plus the strips and cells that its lines have had | | 1 µs for 10 cells |
 | `jump` | The lines that it passes. It takes a long run of rows 64 at a time, and a gap between sparse cells a run at a time | 20 µs for a full column | 0.2 ms |
 | `filled_in` | The rectangle's area where it's in strips. Elsewhere its runs and filled cells, and those of its rows or of its columns that have a cell anywhere, whichever are fewer | 0.7 µs for 500 cells | 4 µs |
