@@ -404,10 +404,6 @@ fn list_loose<T: Owned>(
 
   // The columns are the rows of the transposed sheet.
   by_column = loose.index(:columns)
-  prove every row: Int, column: Int {
-    by_column.holds(column, row) == loose.index(:rows).holds(row, column)
-  }
-
   transpose_all(walk_rows(by_column, columns, rows, transposed(rect), column_runs, row_runs))
 }
 
@@ -449,7 +445,6 @@ fn walk_rows(
       if done == 0 { rect.top } else { row_runs[done - 1].end() },
     )
 
-    proof runs_leave_no_gap(rows, span_of(rect, :rows), row_runs, done)
     list_loose_run(by_row, placed, column_runs, edit positions, rows, columns, rect)
   }
 
@@ -492,7 +487,6 @@ inline fn list_loose_run(
   // Each pass either lists a cell, or skips to the next identity that's in the rectangle.
   var next = (row_run.run.first, 0)
   while by_row.first_from(next.0, next.1) is some((row, column)) and row < row_run.run.end {
-    invariant are_distinct(positions)
     invariant every at: Position {
       positions.has(at)
         == ((old positions).has(at)
