@@ -1,43 +1,61 @@
 # Notes
 
 ## Open questions
-- **Can a move make a tracked rectangle grow?** SPEC.md says that one grows "only for insertions
-  strictly inside it", and also that it stretches to follow moves. Lines that are moved to a place
-  strictly inside it count as inserted there, so it grows. Otherwise it would have to drop lines of
-  its own that nobody touched.
-- **What if a move takes away only some of a rectangle's lines?** They leave it, and it stays with
-  the rest. It doesn't stretch to reach them, since that would be growth without an insertion.
-  So if three of its four rows are moved away and then back, it's left with one, and an undo has to
-  track it again.
-- **Should an id from another sheet be refused?** Each sheet counts its ids from 0, so `untrack`
-  with another sheet's id silently forgets an unrelated rectangle. Going back to a saved copy of a
-  sheet also gives out the later ids again. Telling sheets apart would need a tag from the caller.
-- **Does a sheet have to stay packed when its rows keep being replaced?** A log of 1,000 full rows
-  that drops its oldest is about 20 times slower to list after 70,000 rows, and stays so, since
-  identities are never used again. Using them again would keep it packed, but is a redesign.
-- **Should a sheet made with 2^63 - 1 rows allow insertions after a deletion?** It refuses them all,
-  for the same reason. A sheet that's meant to be endless can be made with 2^62.
-- **Does rule 7 allow for cells that were cleared earlier?** Deleting a line also pays, once, for
-  where it used to have cells. A row's delete always looks at the first 64 columns, and at one word
-  for each 4,096 others, and deleting many lines at once takes a little time for each. A column's
-  delete pays for every 256 rows down to its lowest cell, which is 0.1 ms at four million rows.
+- **May a deletion's step grow with how shuffled its lines were?** The ticket says that a step's
+  memory depends on its edits, and not on the sheet's size. Undo mustn't use up the allowance of
+  lines, so deleted lines come back under their own identities, and the step keeps 24 bytes for each
+  stretch of them that earlier edits had cut apart. That's never more than one for each deleted line.
+- **Does a redo count as making the edit again?** It's taken to. So if a rectangle is tracked after
+  an undo, and the redo then shrinks or loses it, the next undo puts it back.
 
 ## Rules that always hold
 A *line* is a row or a column.
 
 1. A cell's value stays with its row and column through every insertion, deletion and move.
 2. New lines are empty, and setting or clearing one cell changes no other.
-3. A tracked rectangle follows its lines, and grows only when lines land strictly inside it.
-4. A rectangle is reported lost exactly when all its rows or all its columns are deleted.
-5. An edit reports every rectangle that moved, changed size or vanished, and no other.
-6. A call that's refused changes nothing.
+3. A tracked rectangle follows its lines, and grows only when lines land strictly inside it, by an
+   insertion or a move, or when an undo or a redo puts it back.
+4. A rectangle is reported lost exactly when all its rows or all its columns are deleted. Only an
+   undo or a redo brings it back, under its own id.
+5. An edit reports every rectangle that moved, changed size or vanished, and no other. So do undo and
+   redo, for their whole step, and they also report those that came back.
+6. A call that's refused changes nothing, including the history.
 7. Rearranging rewrites no cell, so it's as quick on a full sheet as on an empty one, apart from
-   freeing the cells of deleted lines.
+   freeing the cells of deleted lines. So are undo and redo, apart from the cells that they remove or
+   bring back.
+8. After an undo, the sheet's size, every cell, and every rectangle that was tracked before the step
+   and hasn't been untracked are exactly as they were before it. After a redo, the same holds of the
+   moment before the undo.
+9. Untracking is final, even for a rectangle that's lost at the time. A sheet never gives an id to a
+   second rectangle.
+10. Undo and redo neither use, return nor are refused by the lifetime allowance of lines.
+11. A step's memory depends on its edits, the values that it removed, and the rectangles that it
+    resized or lost. It doesn't depend on the sheet's size, or on rectangles that only shifted.
 
 ## Other rules
 - An edit with a count of 0, or a move to where the lines already are, is allowed and reports nothing.
 - All of a sheet's rows or columns may be deleted, and new ones inserted afterward.
 - Setting a cell never makes the sheet larger. Only `insert` does.
-- Tracked rectangles may overlap or be equal, and each has its own id. No id is used twice.
+- Tracked rectangles may overlap or be equal, and each has its own id.
 - A report's entries are in no particular order.
 - A jump from the sheet's edge, heading outward, stays where it is.
+- Lines that a move takes away from a rectangle leave it, and it stays with the rest. So if three of
+  its four rows are moved away and then back, it's left with one. An undo does restore it.
+- A history with a limit of 0 keeps nothing, so starting one turns history off.
+- A group can be opened on a sheet that has no history, and the same calls are then refused.
+- A negative limit is refused as that, even while a group is open.
+- A group's edits are taken back one at a time. So a rectangle that was tracked partway through the
+  group is put back for the later edits, and follows the opposites of the earlier ones.
+- A copy of a sheet has its own copy of the history, and of any open groups.
+
+## Limits
+- Each sheet counts its ids from 0, so `untrack` with another sheet's id silently forgets an
+  unrelated rectangle. Going back to a saved copy of a sheet gives out the later ids again.
+- New lines never get the identities of deleted ones. So a log of 1,000 full rows that drops its
+  oldest is about 20 times slower to list after 70,000 rows, and stays so.
+- For the same reason, a sheet made with 2^63 - 1 rows refuses every insertion, even after a
+  deletion. A sheet that's meant to be endless can be made with 2^62.
+- Under rule 7, deleting a line also pays, once, for where it used to have cells. A row's delete
+  always looks at the first 64 columns, and at one word for each 4,096 others, and deleting many
+  lines at once takes a little time for each. A column's delete pays for every 256 rows down to its
+  lowest cell, which is 0.1 ms at four million rows, and so does bringing that cell back.
