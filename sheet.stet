@@ -8,12 +8,12 @@ pub module
 must only panic explicitly
 
 import ./action { Action, Span }
-import ./cells { Cells, count_is_right }
+import ./cells { count_is_right }
+import ./contents { Contents }
 import ./grid { Address, heading_of, span_of }
 import ./jump { Lane }
 import ./listing { filled_positions, is_in, is_in_reading_order }
-import ./order { Order, runs_hold_the_lines }
-import ./tracker { Tracker }
+import ./tracker
 
 pub type Axis = grid.Axis
 pub type Direction = grid.Direction
@@ -37,14 +37,7 @@ Refusal is Shown {
   }
 }
 
-pub type Sheet<T: Owned> { rows: Order, columns: Order, cells: Cells<T>, tracker: Tracker }
-  claim @tracker.fits(@rows.count(), @columns.count())
-  claim @tracker.is_measured() and @tracker.ends_by(@rows.count())
-  // Every stored cell is in a row and a column that the sheet has. So deleted cells are freed, and
-  // none is waiting under an identity that a new line could get.
-  claim every at: Address {
-    if @cells.at(at) is not none { @rows.ids().has(at.row) and @columns.ids().has(at.column) }
-  }
+pub type Sheet<T: Owned> { contents: Contents<T> }
   // An id stays given out for good, and once its rectangle is gone it never names another.
   claim every method {
     every id: RectId {
@@ -66,11 +59,11 @@ pub fn Sheet.new(rows: Int, columns: Int) -> Sheet<T> fails Refusal {
   }
 
   if rows < 0 or columns < 0 { fail :negative_count }
-  Sheet { rows: Order(rows), columns: Order(columns), cells: Cells.new(), tracker: Tracker() }
+  Sheet { contents: Contents.new(rows, columns) }
 }
 
 // Returns the number of rows or columns.
-pub fn Sheet.count(self, axis: Axis) -> Int { @order(axis).count() }
+pub fn Sheet.count(self, axis: Axis) -> Int { @contents.order(axis).count() }
 
 pub fn Sheet.filled_count(self) -> Int {
   spec whole = Rect { top: 0, left: 0, height: @count(:rows), width: @count(:columns) }
@@ -82,11 +75,11 @@ pub fn Sheet.filled_count(self) -> Int {
     if @is_listing(whole, positions) { listing_has_every_cell(self, positions) }
   }
 
-  @cells.count()
+  @contents.cells.count()
 }
 
 pub fn Sheet.contains(self, row: Int, column: Int) -> Bool {
-  claim result == (@address(row, column) is not none)
+  claim result == (@contents.address(row, column) is not none)
   claim result or @get(row, column) is none
 
   0 <= row < @count(:rows) and 0 <= column < @count(:columns)
@@ -96,7 +89,7 @@ pub fn Sheet.contains(self, row: Int, column: Int) -> Bool {
 pub fn Sheet.get(self, row: Int, column: Int) -> read T? {
   claim terminates
 
-  @cells.get(try @address(row, column))
+  @contents.cells.get(try @contents.address(row, column))
 }
 
 pub fn Sheet.set(edit self, row: Int, column: Int, take value: T) fails Refusal {
@@ -107,8 +100,8 @@ pub fn Sheet.set(edit self, row: Int, column: Int, take value: T) fails Refusal 
   claim if succeeds { identical(@get(row, column), some(old value)) }
   claim @differs_only_at(old self, row, column)
 
-  at = @address(row, column) else fail :outside_sheet
-  @cells.put(at, value)
+  at = @contents.address(row, column) else fail :outside_sheet
+  @contents.put(at, value)
 }
 
 // Empties a cell, and returns the value that it had, if any.
@@ -117,7 +110,7 @@ pub fn Sheet.clear(edit self, row: Int, column: Int) -> ignorable T? {
   claim identical(result, (old self).get(row, column)) and @get(row, column) is none
   claim @differs_only_at(old self, row, column)
 
-  @cells.remove(try @address(row, column))
+  @contents.remove(try @contents.address(row, column))
 }
 
 // Returns the positions of the filled cells in a rectangle, row by row and from left to right.
@@ -133,7 +126,7 @@ pub fn Sheet.filled_in(self, rect: Rect) -> List<Position> fails Refusal {
   claim if succeeds { @is_listing(rect, result) }
 
   @check_rect(rect)
-  filled_positions(@cells, @rows, @columns, rect)
+  filled_positions(@contents.cells, @contents.rows, @contents.columns, rect)
 }
 
 // Returns where Ctrl and an arrow key would go in a spreadsheet. If this cell and the next are both
@@ -145,15 +138,21 @@ pub fn Sheet.jump(self, row: Int, column: Int, direction: Direction) -> Position
   claim succeeds or fails :outside_sheet
   claim if succeeds { @is_jump(Position { row, column }, direction, result) }
 
-  at = @address(row, column) else fail :outside_sheet
+  at = @contents.address(row, column) else fail :outside_sheet
   heading = heading_of(direction)
   match direction {
     :up | :down => {
-      lane = Lane { axis: :columns, line: at.column, cells: @cells, crossing: @rows }
+      lane = Lane {
+        axis: :columns,
+        line: at.column,
+        cells: @contents.cells,
+        crossing: @contents.rows,
+      }
+
       Position { row: heading.step(row, lane.jump_length(row, heading)), column }
     }
     :left | :right => {
-      lane = Lane { axis: :rows, line: at.row, cells: @cells, crossing: @columns }
+      lane = Lane { axis: :rows, line: at.row, cells: @contents.cells, crossing: @contents.columns }
       Position { row, column: heading.step(column, lane.jump_length(column, heading)) }
     }
   }
@@ -179,7 +178,7 @@ pub fn Sheet.insert(edit self, axis: Axis, at: Int, count: Int = 1) -> Report fa
 
   claim if succeeds { @cells_followed(old self, axis, action) }
   claim if succeeds { @rects_followed(old self, axis, action, result) }
-  claim identical(@cells, old @cells)
+  claim identical(@contents.cells, old @contents.cells)
 
   @rearrange(axis, :insert(Span { start: at, count }))
 }
@@ -214,7 +213,7 @@ pub fn Sheet.move(edit self, axis: Axis, at: Int, to: Int, count: Int = 1) -> Re
 
   claim if succeeds { @cells_followed(old self, axis, action) }
   claim if succeeds { @rects_followed(old self, axis, action, result) }
-  claim identical(@cells, old @cells)
+  claim identical(@contents.cells, old @contents.cells)
 
   @rearrange(axis, :move(Span { start: at, count }, to))
 }
@@ -244,11 +243,11 @@ pub fn Sheet.track(edit self, rect: Rect) -> RectId fails Refusal {
 
   @check_rect(rect)
   if rect.height == 0 or rect.width == 0 { fail :empty_rectangle }
-  @tracker.add(rect)
+  @contents.track(rect)
 }
 
 // Returns where a rectangle is now, or none if it has been lost or untracked.
-pub fn Sheet.tracked(self, id: RectId) -> Rect? { @tracker.get(id) }
+pub fn Sheet.tracked(self, id: RectId) -> Rect? { @contents.tracker.get(id) }
 
 // Stops tracking a rectangle, and returns where it was, if it was still tracked.
 pub fn Sheet.untrack(edit self, id: RectId) -> ignorable Rect? {
@@ -256,7 +255,7 @@ pub fn Sheet.untrack(edit self, id: RectId) -> ignorable Rect? {
   claim result == (old self).tracked(id) and @tracked(id) is none
   claim @differs_only_in(old self, id)
 
-  @tracker.remove(id)
+  @contents.untrack(id)
 }
 
 fn Sheet.check_rect(self, rect: Rect) fails Refusal {
@@ -274,99 +273,24 @@ fn Sheet.rearrange(edit self, axis: Axis, action: Action) -> Report fails Refusa
   claim if fails { identical(self, old self) }
   claim if succeeds { @cells_followed(old self, axis, action) }
   claim if succeeds { @rects_followed(old self, axis, action, result) }
-  claim action is :delete(_) or identical(@cells, old @cells)
+  claim action is :delete(_) or identical(@contents.cells, old @contents.cells)
 
   if action.span().count < 0 { fail :negative_count }
   if not action.is_within(@count(axis)) { fail :outside_sheet }
-  if not @order(axis).has_room_for(action) { fail :too_many_lines }
-
-  spec rows = @rows.count()
-  match axis {
-    :rows => rearrange_lines(edit @rows, edit @cells, axis, action)
-    :columns => rearrange_lines(edit @columns, edit @cells, axis, action)
-  }
-
-  @tracker.apply(axis, action, proof_only(rows))
+  if not @contents.order(axis).has_room_for(action) { fail :too_many_lines }
+  @contents.rearrange(axis, action)
 }
 
-inline fn rearrange_lines<T: Owned>(
-  edit order: Order,
-  edit cells: Cells<T>,
-  axis: Axis,
-  action: Action,
-) {
-  proved require action.is_within(order.count()) and order.has_room_for(action)
-  proved require every at: Address { cells.at(at) is none or order.ids().has(at.line(axis)) }
-  claim order.count() == (old order).count() + action.growth()
-  claim action is :delete(_) or identical(cells, old cells)
-  claim every at: Address {
-    cells.at(at) is none or (order.ids().has(at.line(axis)) and (old cells).at(at) is not none)
-  }
-
-  claim every line in 0..(old order).count() {
-    action.deletes(line)
-      or (order.ids()[action.destination(line)] == (old order).ids()[line] and every at: Address {
-        at.line(axis) != (old order).ids()[line] or identical(cells.at(at), (old cells).at(at))
-      })
-  }
-
-  claim every line in 0..order.count() {
-    if action.creates(line) {
-      every at: Address { at.line(axis) != order.ids()[line] or cells.at(at) is none }
-    }
-  }
-
-  if action is :delete(span) { free_lines(edit cells, order, axis, span) }
-  order.apply(action)
-}
-
-fn free_lines<T: Owned>(edit cells: Cells<T>, order: Order, axis: Axis, lines: Span) {
-  proved require lines.is_within(order.count())
-  claim every at: Address {
-    identical(
-      cells.at(at),
-      if order.has_in(lines, at.line(axis)) { none } else { (old cells).at(at) },
-    )
-  }
-
-  runs = order.runs(lines)
-  for done, placed in runs {
-    invariant every at: Address {
-      is_freed = any i in 0..done { runs[i].run.has(at.line(axis)) }
-      identical(cells.at(at), if is_freed { none } else { (old cells).at(at) })
-    }
-
-    cells.remove_lines(axis, placed.run)
-  }
-
-  prove every id: Int {
-    order.has_in(lines, id) == any i in 0..runs.size { runs[i].run.has(id) }
-  } by {
-    runs_hold_the_lines(order, lines, runs, id)
-  }
-}
-
-fn Sheet.order(self, axis: Axis) -> read Order {
-  match axis {
-    :rows => @rows
-    :columns => @columns
-  }
-}
-
-inline fn Sheet.address(self, row: Int, column: Int) -> Address? {
-  Address { row: try @rows.id(row), column: try @columns.id(column) }
-}
-
-spec fn Sheet.has_issued(self, id: RectId) -> Bool { @tracker.has_issued(id) }
+spec fn Sheet.has_issued(self, id: RectId) -> Bool { @contents.tracker.has_issued(id) }
 
 spec fn Sheet.differs_only_at(self, before: Sheet<T>, row: Int, column: Int) -> Bool {
-  identical(self, Sheet { ..before, cells: @cells }) and every r: Int, c: Int {
+  @contents.differs_only_in_cells(before.contents) and every r: Int, c: Int {
     (r, c) == (row, column) or identical(@get(r, c), before.get(r, c))
   }
 }
 
 spec fn Sheet.differs_only_in(self, before: Sheet<T>, id: RectId) -> Bool {
-  identical(self, Sheet { ..before, tracker: @tracker })
+  @contents.differs_only_in_rects(before.contents)
     and every other: RectId { other == id or @tracked(other) == before.tracked(other) }
 }
 
@@ -382,23 +306,24 @@ proof fn listing_has_every_cell<T: Owned>(sheet: Sheet<T>, positions: [Position]
     Rect { top: 0, left: 0, height: sheet.count(:rows), width: sheet.count(:columns) },
     positions,
   )
-  claim positions.size == sheet.cells.count()
+  claim positions.size == sheet.contents.cells.count()
 
   prove every at in positions {
-    sheet.address(at.row, at.column) is some(found) and sheet.cells.at(found) is not none
+    sheet.contents.address(at.row, at.column) is some(found)
+      and sheet.contents.cells.at(found) is not none
   }
 
-  spec addresses =
-    positions.map(at => sheet.address(at.row, at.column) else Address { row: 0, column: 0 })
+  spec addresses = positions.map(at => sheet.contents.address(at.row, at.column)
+    else Address { row: 0, column: 0 })
 
-  prove every at: Address { sheet.cells.at(at) is none or addresses.has(at) } by {
-    if sheet.rows.ids().find(at.row) is some(row)
-        and sheet.columns.ids().find(at.column) is some(column) {
-      prove sheet.address(row, column) == at and positions.has(Position { row, column })
+  prove every at: Address { sheet.contents.cells.at(at) is none or addresses.has(at) } by {
+    if sheet.contents.rows.ids().find(at.row) is some(row)
+        and sheet.contents.columns.ids().find(at.column) is some(column) {
+      prove sheet.contents.address(row, column) == at and positions.has(Position { row, column })
     }
   }
 
-  count_is_right(sheet.cells, addresses)
+  count_is_right(sheet.contents.cells, addresses)
 }
 
 // The rule that `jump` describes, in terms of `get`.
@@ -440,7 +365,7 @@ spec fn Sheet.allows(self, axis: Axis, action: Action) -> Bool {
   size = @count(axis)
   match action {
     :insert(Span { start, count }) =>
-      0 <= start <= size and count >= 0 and @order(axis).issued + count <= Int.max_value()
+      0 <= start <= size and count >= 0 and @contents.order(axis).issued + count <= Int.max_value()
     :delete(Span { start, count }) => 0 <= start <= start + count <= size
     :move(Span { start, count }, to) =>
       0 <= start <= start + count <= size and 0 <= to <= size - count
@@ -454,8 +379,8 @@ spec fn Sheet.rects_followed(
   action: Action,
   report: Report,
 ) -> Bool {
-  @tracker.followed(before.tracker, axis, action)
-    and @tracker.is_described_by(before.tracker, report)
+  @contents.tracker.followed(before.contents.tracker, axis, action)
+    and @contents.tracker.is_described_by(before.contents.tracker, report)
 }
 
 // Every cell that wasn't deleted is where its line went, and the new lines are empty.

@@ -74,10 +74,10 @@ test "a move's first line ends up at the position that was asked for" {
 
 test "inserting and moving don't touch the stored cells" {
   var sheet = sheet_of(["ab", "cd"])
-  stored = copy sheet.cells
+  stored = copy sheet.contents.cells
   _ = sheet.insert(:rows, 0)
   _ = sheet.move(:columns, 0, to: 1)
-  expect sheet.cells == stored
+  expect sheet.contents.cells == stored
 }
 
 test "an edit that doesn't fit is refused" {
