@@ -371,6 +371,64 @@ inline fn Column.remove_rows(edit self, first: Int, last: Int) -> Int {
   removed
 }
 
+// Lists the cells that it has in some lines. It visits just what `remove_lines` would.
+pub fn Block.filled_on(self, axis: Axis, lines: Run) -> List<Address> {
+  var found = List<Address>()
+  end = min(lines.end, @size(axis))
+  match axis {
+    :columns => for id in lines.first..end { @list_column(id, 0, @height, edit found) }
+    :rows => {
+      var first = lines.first
+      while first < end {
+        decreases end - first
+
+        last = min(first / strip_height * strip_height + strip_height, end) - 1
+        @list_rows(first, last, edit found)
+        first = last + 1
+      }
+    }
+  }
+
+  found
+}
+
+fn Block.list_rows(self, first: Int, last: Int, edit found: List<Address>) {
+  proved require 0 <= first <= last < @height
+
+  for page in 0..(@columns.size + page_width - 1) / page_width {
+    var panels = @marks.panels(page, first, last)
+    while panels != 0 {
+      decreases panels
+
+      left = page * page_width + first_set_bit(panels) * panel_width
+      for id in left..min(left + panel_width, @columns.size) {
+        @list_column(id, first, last + 1, edit found)
+      }
+
+      panels = without_first_bit(panels)
+    }
+  }
+}
+
+// Adds a column's cells in the rows from `first` up to `end`.
+inline fn Block.list_column(self, id: Int, first: Int, end: Int, edit found: List<Address>) {
+  proved require 0 <= id < @columns.size and 0 <= first <= end <= @height
+
+  column = @columns[id]
+  stop = min(end, column.strips.size * strip_height)
+  var row = first
+  while row < stop {
+    decreases stop - row
+
+    row += column.streak(row, :forward, stop - row, is_filled: false)
+    if row < stop { found.push(Address { row, column: id }) }
+    row += 1
+  }
+}
+
+// Forgets where some empty rows used to have cells.
+pub fn Block.unmark(edit self, rows: Run) { @marks.remove_rows(rows.first, rows.end) }
+
 // Counts a line's cells from `cross` on, by identity, that are all filled or all empty, up to a
 // limit. The block has to cover them.
 pub fn Block.streak(

@@ -19,6 +19,9 @@ pub type Cells<T: Owned> { pub readonly block: Block<T>, pub readonly loose: Loo
     @loose.get(at) is none or (is_address(at) and not @block.covers(at))
   }
 
+// A cell that has been taken out, so that it can be put back.
+pub data Taken<T: Owned> { at: Address, value: T }
+
 spec fn is_address(at: Address) -> Bool {
   0 <= at.row < Int.max_value() and 0 <= at.column < Int.max_value()
 }
@@ -107,6 +110,30 @@ pub fn Cells.remove_lines(edit self, axis: Axis, lines: Run) {
 
   @block.remove_lines(axis, lines)
   if @loose.count() > 0 { @loose.remove_run(axis, lines) }
+}
+
+// Empties some lines, and adds their cells to a list.
+pub fn Cells.take_lines(edit self, axis: Axis, lines: Run, edit taken: List<Taken<T>>) {
+  // The last value is the quickest to remove from a strip.
+  for at in reverse @block.filled_on(axis, lines) { @take_cell(at, edit taken) }
+  if axis is :rows { @block.unmark(lines) }
+
+  while @loose.index(axis).first_from(lines.first, Int.min_value()) is some((line, cross))
+      and line < lines.end {
+    decreases @count()
+
+    @take_cell(Address.on(axis, line, cross), edit taken)
+  }
+}
+
+inline fn Cells.take_cell(edit self, at: Address, edit taken: List<Taken<T>>) {
+  proved require is_address(at)
+
+  if @remove(at) is some(value) { taken.push(Taken { at, value }) }
+}
+
+pub fn Cells.put_back(edit self, take taken: List<Taken<T>>) {
+  while taken.pop() is some(Taken { at, value }) { @put(at, value) }
 }
 
 // Grows the block to cover an address, unless it would then be too sparse.

@@ -28,6 +28,21 @@ fn expect_streaks(cells: Cells<Text>, plain: Map<Address, Text>, at: Address, ax
   }
 }
 
+fn expect_taken_and_put_back(
+  cells: Cells<Text>,
+  plain: Map<Address, Text>,
+  axis: Axis,
+  lines: Run,
+) {
+  on_lines = plain.filter((at, _) => lines.first <= at.line(axis) < lines.end)
+  var rest = copy cells, taken = List<Taken<Text>>()
+  rest.take_lines(axis, lines, edit taken)
+  expect Map.of(taken, cell => (cell.at, cell.value)) == on_lines
+  expect rest.count() == plain.size - taken.size
+  rest.put_back(taken)
+  expect rest.count() == plain.size and on_lines.all((at, value) => rest.get(at) == value)
+}
+
 test "cells agree with a plain Map, as the block grows and takes in the loose ones" (seed: u64) {
   var rng = random.new(seed), cells = Cells<Text>.new(), plain = Map<Address, Text>()
   for step in 0..150 {
@@ -38,6 +53,7 @@ test "cells agree with a plain Map, as the block grows and takes in the loose on
       0 => {
         first = at.line(axis)
         lines = Run { first, end: first + 1 + rng.below(min(Int.max_value() - first, 300)) }
+        expect_taken_and_put_back(cells, plain, axis, lines)
         cells.remove_lines(axis, lines)
         plain.retain((other, _) => not lines.first <= other.line(axis) < lines.end)
       }
@@ -89,6 +105,24 @@ test "deleting a row of a wide block frees its cells in every panel and page" {
 
   for column in [0, 63, 64, 4095, 4096, 8199] { cells.put(Address { row: 9, column }, 9) }
   expect cells.loose.count() == 0
+  cells.remove_lines(:rows, Run { first: 3, end: 10 })
+  expect cells.count() == 3 * 8200
+}
+
+test "a row that's taken from a wide block and put back can be taken or deleted again" {
+  var cells = Cells<Int>.new()
+  for column in 0..8200 {
+    for row in 0..4 { cells.put(Address { row, column }, row) }
+  }
+
+  for column in [0, 63, 64, 4095, 4096, 8199] { cells.put(Address { row: 9, column }, 9) }
+  for _ in 0..2 {
+    var taken = List<Taken<Int>>()
+    cells.take_lines(:rows, Run { first: 4, end: 10 }, edit taken)
+    expect taken.map(cell => cell.at.column).sorted() == [0, 63, 64, 4095, 4096, 8199]
+    cells.put_back(taken)
+  }
+
   cells.remove_lines(:rows, Run { first: 3, end: 10 })
   expect cells.count() == 3 * 8200
 }

@@ -1,9 +1,9 @@
 // Records roughly where each row of the block has had cells, so that deleting a row needn't visit
 // every column.
 //
-// A *panel* is 64 columns with consecutive identities, and a *page* is 64 panels. A mark is never
-// taken off, since a row is only deleted once. The first panel always counts as marked, so a narrow
-// sheet spends no time or memory here.
+// A *panel* is 64 columns with consecutive identities, and a *page* is 64 panels. A row's marks are
+// only taken off if a history may delete it again. The first panel always counts as marked, so a
+// narrow sheet spends no time or memory here.
 
 import ./bits { union, with_bit }
 import ./grid { Address }
@@ -45,6 +45,15 @@ fn Marks.set_bit(edit self, at: Address) {
   @pages[page].grow_to(at.row + 1, 0)
 
   @pages[page][at.row] = with_bit(@pages[page][at.row], at.column / panel_width % 64)
+}
+
+// Takes the marks off the rows from `first` up to `end`.
+pub fn Marks.remove_rows(edit self, first: Int, end: Int) {
+  proved require first >= 0
+
+  for edit rows in @pages {
+    for row in first..min(end, rows.size) { rows[row] = 0 }
+  }
 }
 
 // Returns a bit for each of a page's panels that's marked in some row from `first` to `last`.

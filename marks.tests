@@ -8,3 +8,13 @@ test "only the first panel, and those where the rows have had cells, are marked"
   expect marks.panels(1, 0, 4) == 0 and marks.panels(1, 0, 9) == 1 << 63
   expect marks.panels(2, 0, 9) == 0
 }
+
+test "taking the marks off some rows leaves those of the others" {
+  var marks = Marks.new()
+  for row in 0..4 {
+    marks.add(Address { row, column: page_width + row * panel_width })
+  }
+
+  marks.remove_rows(1, 3)
+  expect marks.panels(1, 0, 3) == 0b1001
+}

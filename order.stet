@@ -1,5 +1,5 @@
 // The lines of one axis. Each has an identity that it keeps wherever it goes, and that no other
-// line ever gets.
+// line ever gets. A deleted line can be put back, under the identity that it had.
 
 import ./action { Action, Span, swapped_by_move }
 import ./grid { Heading, are_distinct }
@@ -176,5 +176,14 @@ pub fn Order.apply(edit self, action: Action, limits: Limits = Limits {}) {
       (low, middle, high) = swapped_by_move(span, to)
       @tree.apply(:swap(low, middle, high), limits)
     }
+  }
+}
+
+// Puts back some lines that were deleted, given what `runs` returned for them. This uses up no
+// identities.
+pub fn Order.put_back(edit self, runs: [Placed], limits: Limits = Limits {}) {
+  for placed in runs {
+    @tree.apply(:insert(placed.start, placed.run), limits)
+    @count += placed.run.count()
   }
 }

@@ -30,3 +30,14 @@ test "identities run out instead of wrapping around" {
   expect order.has_room_for(:insert(Span { start: 0, count: 1 }))
   expect not order.has_room_for(:insert(Span { start: 0, count: 2 }))
 }
+
+test "deleted lines are put back in their order, with the identities that they had" {
+  var order = Order(6)
+  order.apply(:move(Span { start: 0, count: 2 }, 3))
+  order.apply(:insert(Span { start: 2, count: 1 }))
+  lines = each(Span { start: 1, count: 4 }, Span { start: 0, count: 7 })
+  runs = order.runs(lines)
+  order.apply(:delete(lines))
+  order.put_back(runs)
+  expect listed(order) == [2, 3, 6, 4, 0, 1, 5] and order.issued == 7
+}
