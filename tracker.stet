@@ -127,6 +127,14 @@ pub fn Tracker.remove(edit self, id: RectId) -> Rect? {
   rect
 }
 
+// Gives a rectangle some bounds, even if it has been forgotten.
+pub fn Tracker.put_back(edit self, id: RectId, rect: Rect) {
+  slot = @extents.position(id) else return @push(id, rect)
+  if not @is_live(slot) { @forgotten -= 1 }
+  @groups[slot / group_size].include(slot % group_size, span_of(rect, :rows))
+  @store(slot, rect)
+}
+
 // Updates every rectangle for an action, and forgets those that are lost. The sheet had `rows`
 // rows.
 pub fn Tracker.apply(edit self, axis: Axis, action: Action, rows: ProofOnly<Int>) -> Report {
@@ -308,12 +316,18 @@ fn Tracker.push(edit self, id: RectId, rect: Rect) {
   @extents.put(id, extent_of(rect))
   @tops.push(rect.top)
   if slot % group_size == 0 { @groups.push(Group { rows, live: 0 }) }
-  edit group = @groups[slot / group_size]
-  group.rows = if group.live == 0 { rows } else { hull(group.rows, rows) }
-  group.live = with_bit(group.live, slot % group_size)
+  @groups[slot / group_size].include(slot % group_size, rows)
   prove every other: RectId {
     other == id or @extents.position(other) == (old @extents).position(other)
   }
+}
+
+// Makes one of the group's slots live, with a rectangle that has these rows.
+inline fn Group.include(edit self, bit: Int, rows: Span) {
+  proved require 0 <= bit < group_size and @rows.is_valid() and rows.is_valid()
+
+  @rows = if @live == 0 { rows } else { hull(@rows, rows) }
+  @live = with_bit(@live, bit)
 }
 
 fn hull(a: Span, b: Span) -> Span {

@@ -55,6 +55,14 @@ test "reports are the plain version's, with enough rectangles to have templates"
     id = RectId { serial: rng.below(tracker.issued) }
     if rng.below(4) == 0 { expect tracker.remove(id) == plain.swap_remove(id) }
 
+    // The rectangle may be tracked, forgotten in its slot, or left without one.
+    if rng.below(3) == 0 {
+      back = if rng.below(2) == 0 { id } else { RectId { serial: rng.below(tracker.issued) } }
+      plain[back] = any_rect(edit rng, sizes)
+      tracker.put_back(back, plain[back])
+      expect tracker.tops.size - tracker.forgotten == plain.size
+    }
+
     axis = if rng.below(8) == 0 { Axis.columns } else { :rows }
     rows = sizes[0]
     action = any_action(edit rng, edit sizes[Int(axis)])
@@ -90,4 +98,13 @@ test "the slots of forgotten rectangles are freed" {
   }
 
   expect tracker.tops.is_empty()
+}
+
+test "a rectangle is put back under its own id, even after its slot was freed" {
+  var tracker = stacked(10)
+  count = each(1, 9)
+  _ = tracker.apply(:rows, :delete(Span { start: 0, count }), proof_only(10))
+  rect = Rect { top: 0, left: 0, height: 1, width: 2 }
+  tracker.put_back(RectId { serial: 0 }, rect)
+  expect tracker.get(RectId { serial: 0 }) == rect and tracker.issued == 10
 }
