@@ -44,6 +44,15 @@ pub fn Action.span(self) -> Span {
   }
 }
 
+// The action that takes each line back to where it was before this one.
+pub fn Action.opposite(self) -> Action {
+  match self {
+    :insert(span) => :delete(span)
+    :delete(span) => :insert(span)
+    :move(span, to) => :move(Span { ..span, start: to }, span.start)
+  }
+}
+
 // Whether every position that the action names exists, on an axis with this many lines.
 pub fn Action.is_within(self, size: Int) -> Bool {
   match self {

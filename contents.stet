@@ -1,10 +1,11 @@
 // A sheet's lines, cells and rectangles, and the edits that keep them in step.
 
 import ./action { Action, Span }
-import ./cells { Cells }
-import ./grid { Address, Axis, Rect }
+import ./cells { Cells, Taken }
+import ./grid { Address, Axis, Position, Rect }
 import ./order { Order, runs_hold_the_lines }
 import ./tracker { RectId, Report, Tracker }
+import ./tree { Placed }
 
 pub type Contents<T: Owned> {
   pub readonly rows: Order,
@@ -17,6 +18,9 @@ pub type Contents<T: Owned> {
   // Every stored cell is in a row and a column that the sheet has. So deleted cells are freed, and
   // none is waiting under an identity that a new line could get.
   claim every at: Address { @cells.at(at) is none or @has_lines_of(at) }
+
+// Some deleted lines, with all that it takes to put them back.
+pub data Lines<T: Owned> { runs: List<Placed> = [], cells: List<Taken<T>> = [] }
 
 pub fn Contents.new(rows: Int, columns: Int) -> Contents<T> {
   proved require rows >= 0 and columns >= 0
@@ -51,6 +55,14 @@ pub inline fn Contents.remove(edit self, at: Address) -> T? {
   @cells.remove(at)
 }
 
+// Sets or clears a cell, and returns the value that it had.
+pub fn Contents.exchange(edit self, position: Position, take value: T?) -> T? {
+  at = @address(position.row, position.column) else never
+  previous = @cells.remove(at)
+  if take value is some(filling) { @cells.put(at, filling) }
+  previous
+}
+
 pub fn Contents.track(edit self, rect: Rect) -> RectId {
   proved require @can_track(rect)
 
@@ -64,6 +76,8 @@ pub spec fn Contents.can_track(self, rect: Rect) -> Bool {
 
 pub fn Contents.untrack(edit self, id: RectId) -> Rect? { @tracker.remove(id) }
 
+pub fn Contents.put_back_rect(edit self, id: RectId, rect: Rect) { @tracker.put_back(id, rect) }
+
 pub fn Contents.rearrange(edit self, axis: Axis, action: Action) -> Report {
   proved require action.is_within(@order(axis).count()) and @order(axis).has_room_for(action)
 
@@ -74,6 +88,35 @@ pub fn Contents.rearrange(edit self, axis: Axis, action: Action) -> Report {
   }
 
   @tracker.apply(axis, action, proof_only(rows))
+}
+
+// The same as `rearrange`, but a deletion's lines are kept.
+pub fn Contents.rearrange_keeping(
+  edit self,
+  axis: Axis,
+  action: Action,
+  edit kept: Lines<T>,
+) -> Report {
+  if action is :delete(span) {
+    kept = Lines { runs: @order(axis).runs(span) }
+    for placed in kept.runs { @cells.take_lines(axis, placed.run, edit kept.cells) }
+    kept.runs.shrink_to_fit()
+    kept.cells.shrink_to_fit()
+  }
+
+  @rearrange(axis, action)
+}
+
+// Inserts some lines that were deleted. The rectangles follow as they would for new ones.
+pub fn Contents.put_back_lines(edit self, axis: Axis, span: Span, take lines: Lines<T>) -> Report {
+  spec rows = @rows.count()
+  match axis {
+    :rows => @rows.put_back(lines.runs)
+    :columns => @columns.put_back(lines.runs)
+  }
+
+  @cells.put_back(take lines.cells)
+  @tracker.apply(axis, :insert(span), proof_only(rows))
 }
 
 inline fn rearrange_lines<T: Owned>(

@@ -29,6 +29,12 @@ pub type Change =
   | resized(before: Rect, after: Rect)
   | lost(before: Rect)
 
+pub fn Change.before(self) -> Rect {
+  match self {
+    :moved(before, _) | :resized(before, _) | :lost(before) => before
+  }
+}
+
 // Where the rectangle is after the edit, or none if it was lost.
 pub fn Change.after(self) -> Rect? {
   match self {

@@ -1,0 +1,33 @@
+import ./action { Span }
+import ./replay { StepChange, report_since }
+
+fn rows(top: Int, height: Int) -> Rect { Rect { top, left: 0, height, width: 1 } }
+
+test "a cell's patch swaps its value back and forth" {
+  var contents = Contents<Text>.new(2, 2), lost = Lost(), earlier = Earlier()
+  at = Position { row: 1, column: 0 }
+  var patch = change_cell(edit contents, at, "tea")
+  expect patch.carry_out(edit contents, edit lost, edit earlier) == :cell(at)
+  expect contents.cells.count() == 0 and patch is :cell(_, some("tea"))
+  _ = patch.carry_out(edit contents, edit lost, edit earlier)
+  expect contents.cells.count() == 1 and patch is :cell(_, none)
+}
+
+test "a patch keeps the rectangles that were resized or lost, and not those that shifted" {
+  var contents = Contents<Text>.new(10, 1)
+  resized = contents.track(rows(0, 3))
+  gone = contents.track(rows(2, 1))
+  shifted = contents.track(rows(5, 2))
+  var patch = change_lines(edit contents, :rows, :delete(Span { start: 2, count: 2 })).1
+  expect patch is :lines(kept)
+    and kept.rects == Map.of_pairs([(resized, rows(0, 3)), (gone, rows(2, 1))])
+
+  var lost = Map.of_pairs([(gone, 0)]), earlier = Earlier()
+  expect patch.carry_out(edit contents, edit lost, edit earlier) == :insert(:rows, 2, 2)
+  expect lost.is_empty()
+    and report_since(earlier, contents.tracker) == Map.of_pairs([
+      (resized, StepChange.resized(rows(0, 2), rows(0, 3))),
+      (gone, :back(rows(2, 1))),
+      (shifted, :moved(rows(3, 2), rows(5, 2))),
+    ])
+}
