@@ -53,6 +53,11 @@ pub fn Action.opposite(self) -> Action {
   }
 }
 
+// Whether it has no lines, or moves them to where they are.
+pub fn Action.does_nothing(self) -> Bool {
+  @span().count == 0 or (self is :move(span, to) and to == span.start)
+}
+
 // Whether every position that the action names exists, on an axis with this many lines.
 pub fn Action.is_within(self, size: Int) -> Bool {
   match self {

@@ -4,7 +4,7 @@
 import ./action { Action }
 import ./contents { Contents, Lines }
 import ./grid { Axis, Position, Rect }
-import ./replay { Earlier, Edit }
+import ./replay { Earlier, Edit, edit_of }
 import ./tracker { RectId, Report }
 
 // A cell's patch has the value to give it. The Box keeps those small, since a paste makes many.
@@ -61,7 +61,7 @@ pub fn Patch.carry_out(
       :cell(at)
     }
     :lines(rearrangement) => {
-      done = Edit.of(rearrangement.axis, rearrangement.action)
+      done = edit_of(rearrangement.axis, rearrangement.action)
       rearrangement.carry_out(edit contents, edit lost, edit earlier)
       done
     }

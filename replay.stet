@@ -12,7 +12,7 @@ pub type Edit =
   | delete(axis: Axis, at: Int, count: Int)
   | move(axis: Axis, at: Int, to: Int, count: Int)
 
-pub fn Edit.of(axis: Axis, action: Action) -> Edit {
+pub fn edit_of(axis: Axis, action: Action) -> Edit {
   match action {
     :insert(span) => :insert(axis, span.start, span.count)
     :delete(span) => :delete(axis, span.start, span.count)

@@ -11,8 +11,10 @@ import ./action { Action, Span }
 import ./cells { count_is_right }
 import ./contents { Contents }
 import ./grid { Address, heading_of, span_of }
+import ./history { History }
 import ./jump { Lane }
 import ./listing { filled_positions, is_in, is_in_reading_order }
+import ./replay
 import ./tracker
 
 pub type Axis = grid.Axis
@@ -22,6 +24,10 @@ pub type Rect = grid.Rect
 pub type RectId = tracker.RectId
 pub type Change = tracker.Change
 pub type Report = tracker.Report
+pub type Edit = replay.Edit
+pub type StepChange = replay.StepChange
+pub type StepReport = replay.StepReport
+pub type Replay = replay.Replay
 
 // Why a call was refused. A call that's refused changes nothing.
 pub type Refusal = outside_sheet | negative_count | too_many_lines | empty_rectangle
@@ -37,13 +43,31 @@ Refusal is Shown {
   }
 }
 
-pub type Sheet<T: Owned> { contents: Contents<T> }
-  // An id stays given out for good, and once its rectangle is gone it never names another.
+// Why a call about the history was refused. Adding these to Refusal would break the programs that
+// match on one.
+pub type HistoryRefusal = negative_limit | group_is_open | no_open_group
+
+HistoryRefusal is Shown {
+  fn text(self) -> Text {
+    match self {
+      :negative_limit => "the number of steps to keep can't be negative"
+      :group_is_open => "that can't be done while a group of edits is open"
+      :no_open_group => "there's no open group of edits to close"
+    }
+  }
+}
+
+pub type Sheet<T: Owned> { contents: Contents<T>, history: Box<History<T>>? = none }
+  // An id stays given out for good.
   claim every method {
     every id: RectId {
-      if (old self).has_issued(id) {
-        @has_issued(id) and ((old self).tracked(id) is not none or @tracked(id) is none)
-      }
+      if (old self).has_issued(id) { @has_issued(id) }
+    }
+  }
+  // Once its rectangle is gone, only an undo or a redo can make it name one again.
+  claim every method except [undo, redo] {
+    every id: RectId {
+      if (old self).has_issued(id) { (old self).tracked(id) is not none or @tracked(id) is none }
     }
   }
 
@@ -101,7 +125,11 @@ pub fn Sheet.set(edit self, row: Int, column: Int, take value: T) fails Refusal 
   claim @differs_only_at(old self, row, column)
 
   at = @contents.address(row, column) else fail :outside_sheet
-  @contents.put(at, value)
+  if edit @history is some(history) {
+    history.set(edit @contents, Position { row, column }, value)
+  } else {
+    @contents.put(at, value)
+  }
 }
 
 // Empties a cell, and returns the value that it had, if any.
@@ -109,6 +137,10 @@ pub fn Sheet.clear(edit self, row: Int, column: Int) -> ignorable T? {
   claim terminates
   claim identical(result, (old self).get(row, column)) and @get(row, column) is none
   claim @differs_only_at(old self, row, column)
+
+  if edit @history is some(history) {
+    return history.clear(edit @contents, Position { row, column })
+  }
 
   @contents.remove(try @contents.address(row, column))
 }
@@ -249,13 +281,39 @@ pub fn Sheet.track(edit self, rect: Rect) -> RectId fails Refusal {
 // Returns where a rectangle is now, or none if it has been lost or untracked.
 pub fn Sheet.tracked(self, id: RectId) -> Rect? { @contents.tracker.get(id) }
 
-// Stops tracking a rectangle, and returns where it was, if it was still tracked.
+// Stops tracking a rectangle, and returns where it was, if it was still tracked. No undo or redo
+// brings it back, even if it's lost at the time.
 pub fn Sheet.untrack(edit self, id: RectId) -> ignorable Rect? {
   claim terminates
   claim result == (old self).tracked(id) and @tracked(id) is none
   claim @differs_only_in(old self, id)
 
+  if edit @history is some(history) { history.untrack(id) }
   @contents.untrack(id)
+}
+
+// Starts an empty history that keeps up to `limit` steps, in place of any that the sheet had.
+pub fn Sheet.start_history<T: Owned + Copy>(edit self, limit: Int) fails HistoryRefusal {
+  if limit < 0 { fail :negative_limit }
+  @history = if limit > 0 { Box.of(History.new(limit)) } else { none }
+}
+
+// Returns the number of steps that can be undone.
+pub fn Sheet.undo_count(self) -> Int { @history?.undo_count else 0 }
+
+// Returns the number of steps that can be redone.
+pub fn Sheet.redo_count(self) -> Int { @history?.redo_count() else 0 }
+
+// Takes back the latest step, last edit first. Returns none if there's nothing to undo.
+pub fn Sheet.undo(edit self) -> Replay? {
+  edit history = @history else return none
+  history.undo(edit @contents)
+}
+
+// Takes back the latest undo. Returns none if there's nothing to redo.
+pub fn Sheet.redo(edit self) -> Replay? {
+  edit history = @history else return none
+  history.redo(edit @contents)
 }
 
 fn Sheet.check_rect(self, rect: Rect) fails Refusal {
@@ -278,6 +336,10 @@ fn Sheet.rearrange(edit self, axis: Axis, action: Action) -> Report fails Refusa
   if action.span().count < 0 { fail :negative_count }
   if not action.is_within(@count(axis)) { fail :outside_sheet }
   if not @contents.order(axis).has_room_for(action) { fail :too_many_lines }
+  if edit @history is some(history) and not action.does_nothing() {
+    return history.rearrange(edit @contents, axis, action)
+  }
+
   @contents.rearrange(axis, action)
 }
 
