@@ -14,9 +14,13 @@ pub type History<T: Owned> {
   // For each step, oldest first, the number that follows those of its patches.
   ends: Deque<Size> = Deque(),
   pub readonly undo_count: Size = 0,
+  pub readonly grouping: Grouping = :none_open,
   // `clear` both returns a value and keeps it, and has to build for values that can't be copied.
   duplicate: fn(T) -> Duplicate<T>,
 }
+
+// A group has no step until its first edit, and the others then join that one.
+pub type Grouping = none_open | empty | has_step
 
 // A proof has to allow for every stored function of a type, so this one's type is kept private.
 data Duplicate<T: Owned> { value: T }
@@ -54,8 +58,19 @@ pub fn History.rearrange(
 
 pub fn History.untrack(edit self, id: RectId) { @journal.untrack(id) }
 
+// These two are only for the outermost group.
+pub fn History.open_group(edit self) { @grouping = :empty }
+
+pub fn History.close_group(edit self) { @grouping = :none_open }
+
 fn History.record(edit self, take patch: Patch<T>, contents: Contents<T>) {
   @journal.push(patch, contents)
+  if @grouping is :has_step {
+    @ends[@undo_count - 1] = @journal.cursor
+    return
+  }
+
+  if @grouping is :empty { @grouping = :has_step }
   while @ends.size > @undo_count { @ends.pop_back() }
   @ends.push_back(@journal.cursor)
   if @undo_count < @limit {

@@ -57,7 +57,11 @@ HistoryRefusal is Shown {
   }
 }
 
-pub type Sheet<T: Owned> { contents: Contents<T>, history: Box<History<T>>? = none }
+pub type Sheet<T: Owned> {
+  contents: Contents<T>,
+  history: Box<History<T>>? = none,
+  open_groups: Size = 0,
+}
   // An id stays given out for good.
   claim every method {
     every id: RectId {
@@ -295,6 +299,7 @@ pub fn Sheet.untrack(edit self, id: RectId) -> ignorable Rect? {
 // Starts an empty history that keeps up to `limit` steps, in place of any that the sheet had.
 pub fn Sheet.start_history<T: Owned + Copy>(edit self, limit: Int) fails HistoryRefusal {
   if limit < 0 { fail :negative_limit }
+  if @open_groups > 0 { fail :group_is_open }
   @history = if limit > 0 { Box.of(History.new(limit)) } else { none }
 }
 
@@ -304,14 +309,28 @@ pub fn Sheet.undo_count(self) -> Int { @history?.undo_count else 0 }
 // Returns the number of steps that can be redone.
 pub fn Sheet.redo_count(self) -> Int { @history?.redo_count() else 0 }
 
+// Makes one step of all the edits until the group is closed. Only the outermost group counts.
+pub fn Sheet.open_group(edit self) {
+  if @open_groups == 0 and edit @history is some(history) { history.open_group() }
+  @open_groups += 1
+}
+
+pub fn Sheet.close_group(edit self) fails HistoryRefusal {
+  if @open_groups == 0 { fail :no_open_group }
+  @open_groups -= 1
+  if @open_groups == 0 and edit @history is some(history) { history.close_group() }
+}
+
 // Takes back the latest step, last edit first. Returns none if there's nothing to undo.
-pub fn Sheet.undo(edit self) -> Replay? {
+pub fn Sheet.undo(edit self) -> Replay? fails HistoryRefusal {
+  if @open_groups > 0 { fail :group_is_open }
   edit history = @history else return none
   history.undo(edit @contents)
 }
 
 // Takes back the latest undo. Returns none if there's nothing to redo.
-pub fn Sheet.redo(edit self) -> Replay? {
+pub fn Sheet.redo(edit self) -> Replay? fails HistoryRefusal {
+  if @open_groups > 0 { fail :group_is_open }
   edit history = @history else return none
   history.redo(edit @contents)
 }

@@ -133,6 +133,8 @@ test "the oldest step is dropped beyond the limit, and only an edit drops those 
   _ = grid.insert(:rows, 0, count: 0)
   _ = grid.move(:rows, 4, to: 4)
   expect grid.clear(9, 2) is none and grid.clear(10, 0) is none
+  grid.open_group()
+  grid.close_group()
   expect steps(grid) == (0, 2)
   grid.set(0, 0, "p")
   expect steps(grid) == (1, 0)
@@ -180,4 +182,78 @@ test "undo and redo neither use nor return any of the allowance" {
   expect grid.undo() is not none and grid.redo() is not none and grid.undo() is not none
   expect grid.insert(axis, 0, count: 2) fails :too_many_lines
   _ = grid.insert(axis, 0)
+}
+
+test "a group's edits make one step, with one report" {
+  var (grid, a, b, c) = sample()
+  grid.open_group()
+  _ = grid.insert(:columns, 0)
+  grid.set(0, 0, "x")
+  grid.open_group()
+  grid.set(2, 1, "y")
+  grid.close_group()
+  expect grid.undo() fails :group_is_open
+  _ = grid.delete(:rows, 3)
+  grid.close_group()
+  expect steps(grid) == (1, 0)
+  expect grid.close_group() fails :no_open_group
+
+  (x, y) = (Position { row: 0, column: 0 }, Position { row: 2, column: 1 })
+  undone = grid.undo() else panic("there's a step")
+  expect undone.edits == [:insert(:rows, 3, 1), :cell(y), :cell(x), :delete(:columns, 0, 1)]
+  expect undone.report == Map.of_pairs([
+    (a, StepChange.resized(rect(2, 1, 3, 1), rect(2, 0, 4, 1))),
+    (b, :back(rect(3, 0, 1, 1))),
+    (c, :moved(rect(6, 1, 2, 1), rect(7, 0, 2, 1))),
+  ])
+
+  expect has_first_cells(grid)
+  redone = grid.redo() else panic("there's a step")
+  expect redone.edits == [:insert(:columns, 0, 1), :cell(x), :cell(y), :delete(:rows, 3, 1)]
+  expect redone.report == Map.of_pairs([
+    (a, StepChange.resized(rect(2, 0, 4, 1), rect(2, 1, 3, 1))),
+    (b, :lost(rect(3, 0, 1, 1))),
+    (c, :moved(rect(7, 0, 2, 1), rect(6, 1, 2, 1))),
+  ])
+
+  expect grid.get(0, 0) == "x" and grid.get(2, 1) == "y"
+}
+
+test "a group's step counts from its first edit" {
+  var (grid, _, _, _) = sample()
+  grid.start_history(2)
+  for value in ["p", "q"] { grid.set(0, 0, value) }
+  _ = grid.undo()
+  grid.open_group()
+  expect steps(grid) == (1, 1)
+  for value in ["r", "s", "t"] {
+    grid.set(0, 0, value)
+    expect steps(grid) == (2, 0)
+  }
+
+  grid.close_group()
+  expect grid.undo()?.edits.size == 3 and grid.get(0, 0) == "p"
+}
+
+test "a rectangle that ends a step where it began isn't reported" {
+  var (grid, _, _, _) = sample()
+  grid.open_group()
+  _ = grid.insert(:rows, 0)
+  brief = grid.track(rect(0, 0, 1, 1))
+  _ = grid.delete(:rows, 0)
+  grid.close_group()
+  expect grid.undo()?.report.is_empty() == true and grid.tracked(brief) is none
+  expect grid.redo()?.report.is_empty() == true and grid.tracked(brief) is none
+}
+
+test "an open group refuses undo, redo and a new history, even on a sheet that has none" {
+  var grid = Sheet<Text>.new(1, 1)
+  if each(true, false) { grid.start_history(5) }
+  expect grid.close_group() fails :no_open_group
+  grid.open_group()
+  expect grid.undo() fails :group_is_open
+  expect grid.redo() fails :group_is_open
+  expect grid.start_history(5) fails :group_is_open
+  grid.close_group()
+  expect grid.undo() is none and grid.redo() is none
 }
