@@ -137,3 +137,45 @@ test "listing and jumping agree with a plain version on a tall sheet" (seed: u64
     }
   }
 }
+
+fn everything(grid: Sheet<Int>) -> (Rect, List<(Position, Int?)>) {
+  whole = Rect { top: 0, left: 0, height: grid.count(:rows), width: grid.count(:columns) }
+  (whole, grid.filled_in(whole).map(at => (at, grid.get(at.row, at.column))))
+}
+
+test "undo and redo go through the same states on a tall sheet that's cut up" (
+  seed: u64,
+  spent: u8,
+) {
+  var grid = Sheet<Int>.new(1000, 80), rng = random.new(seed)
+  var plain = Model {
+    lines: [List.filled_by(1000, n => n), List.filled_by(80, n => n)],
+    names_used: 1000,
+  }
+
+  count = [0, 0, 5000, 1 << 32][spent % 4]
+  _ = grid.insert(:rows, 1000, count)
+  _ = grid.delete(:rows, 1000, count)
+  grid.start_history(20)
+
+  var states = [everything(grid)].list()
+  for step in 0..20 {
+    grid.open_group()
+    area = pick_rect(edit rng, grid, [3, 40, 150][seed % 3], 3)
+    for row in area.top..area.top + area.height {
+      for column in area.left..area.left + area.width { grid.set(row, column, step + row) }
+    }
+
+    for _ in 0..3 { rearrange(edit grid, edit plain, edit rng) }
+    grid.close_group()
+    states.push(everything(grid))
+  }
+
+  for _ in 0..2 {
+    for state in reverse states[..20] {
+      expect grid.undo() is not none and everything(grid) == state
+    }
+
+    for state in states[1..] { expect grid.redo() is not none and everything(grid) == state }
+  }
+}

@@ -1,10 +1,13 @@
 // Compares a sheet with a slow, plain model, through the calls that a user has.
 //
 // The model names every line and keeps the names in lists. A rectangle is the names of its rows and
-// of its columns, so the model does none of the package's arithmetic on positions.
+// of its columns, so the model does none of the package's arithmetic on positions. Its history
+// saves a copy of everything before each edit.
 
 import random
-import sheet { Axis, Change, Direction, Position, Rect, RectId, Report, Sheet }
+import sheet {
+  Axis, Change, Direction, Edit, Position, Rect, RectId, Replay, Report, Sheet, StepReport,
+}
 
 // Names of rows and of columns, in order.
 data Lines { rows: List<Int>, columns: List<Int> }
@@ -72,6 +75,13 @@ fn Model.rect(self, id: RectId) -> Rect? {
   Rect { top, left, height: area.rows.size, width: area.columns.size }
 }
 
+fn Model.track(edit self, id: RectId, rect: Rect) {
+  @tracked[id] = Lines {
+    rows: @lines.rows[rect.top..rect.top + rect.height],
+    columns: @lines.columns[rect.left..rect.left + rect.width],
+  }
+}
+
 fn Model.report_since(self, earlier: Model) -> Report {
   var report = Report()
   for id, _ in earlier.tracked {
@@ -128,9 +138,98 @@ fn pick_rect(edit rng: random.Rng, model: Model) -> Rect {
   Rect { top, left, height, width }
 }
 
+// An edit, and all that there was just before it.
+data Saved { made: Edit, before: Model }
+
+type History {
+  limit: Int = 0,
+  open_groups: Int = 0,
+  is_step_open: Bool = false,
+  done: List<List<Saved>> = [],
+  undone: List<List<Saved>> = [],
+  ids: List<RectId> = [],  // All that were ever given out.
+}
+
+fn History.record(edit self, made: Edit, before: Model) {
+  if made is :insert(_, _, 0) | :delete(_, _, 0) | :move(_, _, _, 0) { return }
+  if made is :move(_, at, to, _) and at == to { return }
+  @undone.clear()
+  if not @is_step_open { @done.push([]) }
+  @is_step_open = @open_groups > 0
+  if edit @done.last() is some(step) { step.push(Saved { made, before }) }
+  if @done.size > @limit { @done.remove(0) }
+}
+
+fn untrack_in(edit steps: [List<Saved>], id: RectId) {
+  for edit step in steps {
+    for edit saved in step { saved.before.tracked.swap_remove(id) }
+  }
+}
+
+// Makes the opposite edit, for the sake of the newer rectangles, and then goes back to the copy.
+fn Model.take_back(edit self, saved: Saved) -> Saved {
+  before = copy self
+  opposite = match saved.made {
+    :cell(at) => Edit.cell(at)
+    :insert(axis, at, count) => {
+      @delete(axis, at, count)
+      :delete(axis, at, count)
+    }
+    :delete(axis, at, count) => {
+      @insert(axis, at, count)
+      :insert(axis, at, count)
+    }
+    :move(axis, at, to, count) => {
+      @move(axis, to, at, count)
+      :move(axis, to, at, count)
+    }
+  }
+
+  followed = replace(edit self, Model { ..saved.before, names_used: @names_used })
+  for id, _ in followed.tracked {
+    if not @tracked.has(id) { @track(id, followed.rect(id) else panic("it's tracked")) }
+  }
+
+  Saved { made: opposite, before }
+}
+
+// Takes back the last step of one list, and adds that to the other.
+fn Model.replay(
+  edit self,
+  edit steps: List<List<Saved>>,
+  edit others: List<List<Saved>>,
+) -> Replay? {
+  earlier = copy self
+  var opposites = List<Saved>()
+  for saved in reverse try steps.pop() { opposites.push(@take_back(saved)) }
+  edits = opposites.map(saved => saved.made)
+  others.push(opposites)
+
+  var report = StepReport()
+  for id, change in @report_since(earlier) {
+    report[id] = match change {
+      :moved(before, after) => :moved(before, after)
+      :resized(before, after) => :resized(before, after)
+      :lost(before) => :lost(before)
+    }
+  }
+
+  for id, _ in @tracked {
+    if not earlier.tracked.has(id) { report[id] = :back(@rect(id) else panic("it's tracked")) }
+  }
+
+  Replay { edits, report }
+}
+
 type Step = fill | clear | track | untrack | insert | delete | move
 
-fn take_step(edit real: Sheet<Int>, edit model: Model, edit rng: random.Rng, step: Step) {
+fn take_step(
+  edit real: Sheet<Int>,
+  edit model: Model,
+  edit history: History,
+  edit rng: random.Rng,
+  step: Step,
+) {
   axis = if rng.below(2) == 0 { Axis.rows } else { :columns }
   size = model.lines.on(axis).size
   rect = pick_rect(edit rng, model)
@@ -139,37 +238,41 @@ fn take_step(edit real: Sheet<Int>, edit model: Model, edit rng: random.Rng, ste
     :fill => for at in positions_in(rect) {
       value = rng.below(1000)
       real.set(at.row, at.column, value)
+      history.record(:cell(at), model)
       model.values[model.key(at.row, at.column) else panic("it's inside")] = value
     }
     :clear => for at in positions_in(rect).first_items(3) {
       key = model.key(at.row, at.column) else panic("it's inside")
+      if model.values.has(key) { history.record(:cell(at), model) }
       expect real.clear(at.row, at.column) == model.values.swap_remove(key)
     }
     :track => if rect.height > 0 and rect.width > 0 {
-      model.tracked[real.track(rect)] = Lines {
-        rows: model.lines.rows[rect.top..rect.top + rect.height],
-        columns: model.lines.columns[rect.left..rect.left + rect.width],
-      }
+      id = real.track(rect)
+      expect not history.ids.has(id)
+      history.ids.push(id)
+      model.track(id, rect)
     }
     :untrack => if model.tracked.size > 3 {
       id = model.tracked.key_at(rng.below(model.tracked.size))
-      expect real.untrack(id) == model.rect(id)
-      model.tracked.swap_remove(copy id)
+      untrack(edit real, edit model, edit history, id)
     }
     :insert => {
       at = rng.below(size + 1)
       count = rng.below(4)
+      history.record(:insert(axis, at, count), model)
       model.insert(axis, at, count)
       expect real.insert(axis, at, count) == model.report_since(earlier)
     }
     :delete => {
       (at, count) = pick_lines(edit rng, size, 3)
+      history.record(:delete(axis, at, count), model)
       model.delete(axis, at, count)
       expect real.delete(axis, at, count) == model.report_since(earlier)
     }
     :move => {
       (at, count) = pick_lines(edit rng, size, 5)
       to = rng.below(size - count + 1)
+      history.record(:move(axis, at, to, count), model)
       model.move(axis, at, to, count)
       expect real.move(axis, at, to, count) == model.report_since(earlier)
     }
@@ -177,6 +280,52 @@ fn take_step(edit real: Sheet<Int>, edit model: Model, edit rng: random.Rng, ste
 
   for id in earlier.tracked.keys() + model.tracked.keys() {
     expect real.tracked(id) == model.rect(id)
+  }
+}
+
+fn untrack(edit real: Sheet<Int>, edit model: Model, edit history: History, id: RectId) {
+  expect real.untrack(id) == model.rect(id)
+  model.tracked.swap_remove(id)
+  untrack_in(edit history.done, id)
+  untrack_in(edit history.undone, id)
+}
+
+fn use_history(
+  edit real: Sheet<Int>,
+  edit model: Model,
+  edit history: History,
+  edit rng: random.Rng,
+) {
+  is_open = history.open_groups > 0
+  match rng.below(40) {
+    0 if is_open => expect real.start_history(3) fails :group_is_open
+    0 => {
+      history = History { limit: [0, 1, 3, 100][rng.below(4)], ids: history.ids }
+      real.start_history(history.limit)
+    }
+    1..=3 => if rng.choice(history.ids) is some(id) {
+      untrack(edit real, edit model, edit history, id)
+    }
+    4..=7 => {
+      real.open_group()
+      history.open_groups += 1
+    }
+    8..=21 if is_open => {
+      real.close_group()
+      history.open_groups -= 1
+      if history.open_groups == 0 { history.is_step_open = false }
+    }
+    8 => expect real.close_group() fails :no_open_group
+    _ if is_open => {
+      expect real.undo() fails :group_is_open
+      expect real.redo() fails :group_is_open
+    }
+    9..=25 => for _ in 0..=rng.below(4) {
+      expect real.undo() == model.replay(edit history.done, edit history.undone)
+    }
+    else => for _ in 0..=rng.below(4) {
+      expect real.redo() == model.replay(edit history.undone, edit history.done)
+    }
   }
 }
 
@@ -198,10 +347,32 @@ fn expect_same_cells(real: Sheet<Int>, model: Model, window: Rect) {
 
 // The steps come from a seed, since a generated list is seldom long enough to cut up the axes.
 test "a sheet agrees with a plain model" (seed: u64) {
-  var real = Sheet<Int>.new(8, 8), model = Model(8), rng = random.new(seed)
+  var real = Sheet<Int>.new(8, 8), model = Model(8), history = History {}, rng = random.new(seed)
   for _ in 0..80 {
     step = Step.all[rng.below(Step.all.size)]
-    take_step(edit real, edit model, edit rng, step)
+    take_step(edit real, edit model, edit history, edit rng, step)
+    expect_same_cells(real, model, pick_rect(edit rng, model))
+  }
+}
+
+// Half of the sheets are inside a vast one whose other lines were deleted, so their cells are
+// loose.
+test "a sheet with a history agrees with a model that saves copies" (seed: u64) {
+  unused = if seed % 2 == 0 { 0 } else { 1 << 40 }
+  var real = Sheet<Int>.new(unused + 8, 8), model = Model(8), rng = random.new(seed)
+  _ = real.delete(:rows, 0, count: unused)
+  var history = History { limit: 2 + rng.below(12) }
+  real.start_history(history.limit)
+  for _ in 0..150 {
+    match rng.below(10) {
+      0..=3 => use_history(edit real, edit model, edit history, edit rng)
+      4 => take_step(edit real, edit model, edit history, edit rng, :track)
+      else =>
+        take_step(edit real, edit model, edit history, edit rng, Step.all[rng.below(Step.all.size)])
+    }
+
+    expect (real.undo_count(), real.redo_count()) == (history.done.size, history.undone.size)
+    for id in history.ids { expect real.tracked(id) == model.rect(id) }
     expect_same_cells(real, model, pick_rect(edit rng, model))
   }
 }
