@@ -376,7 +376,11 @@ pub fn Block.filled_on(self, axis: Axis, lines: Run) -> List<Address> {
   var found = List<Address>()
   end = min(lines.end, @size(axis))
   match axis {
-    :columns => for id in lines.first..end { @list_column(id, 0, @height, edit found) }
+    :columns => for id in lines.first..end {
+      for band in 0..@columns[id].strips.size {
+        @list_strip(id, band * strip_height, (band + 1) * strip_height - 1, edit found)
+      }
+    }
     :rows => {
       var first = lines.first
       while first < end {
@@ -393,7 +397,7 @@ pub fn Block.filled_on(self, axis: Axis, lines: Run) -> List<Address> {
 }
 
 fn Block.list_rows(self, first: Int, last: Int, edit found: List<Address>) {
-  proved require 0 <= first <= last < @height
+  proved require is_in_one_band(first, last)
 
   for page in 0..(@columns.size + page_width - 1) / page_width {
     var panels = @marks.panels(page, first, last)
@@ -402,7 +406,7 @@ fn Block.list_rows(self, first: Int, last: Int, edit found: List<Address>) {
 
       left = page * page_width + first_set_bit(panels) * panel_width
       for id in left..min(left + panel_width, @columns.size) {
-        @list_column(id, first, last + 1, edit found)
+        @list_strip(id, first, last, edit found)
       }
 
       panels = without_first_bit(panels)
@@ -410,19 +414,14 @@ fn Block.list_rows(self, first: Int, last: Int, edit found: List<Address>) {
   }
 }
 
-// Adds a column's cells in the rows from `first` up to `end`.
-inline fn Block.list_column(self, id: Int, first: Int, end: Int, edit found: List<Address>) {
-  proved require 0 <= id < @columns.size and 0 <= first <= end <= @height
+// Adds a column's cells in the rows from `first` to `last`.
+inline fn Block.list_strip(self, id: Int, first: Int, last: Int, edit found: List<Address>) {
+  proved require 0 <= id < @columns.size and is_in_one_band(first, last)
 
-  column = @columns[id]
-  stop = min(end, column.strips.size * strip_height)
-  var row = first
-  while row < stop {
-    decreases stop - row
-
-    row += column.streak(row, :forward, stop - row, is_filled: false)
-    if row < stop { found.push(Address { row, column: id }) }
-    row += 1
+  strip = @columns[id].strips.get(band_of(first)) else return
+  if strip.count() == 0 { return }
+  for row in first..last + 1 {
+    if strip.get(offset_of(row)) is not none { found.push(Address { row, column: id }) }
   }
 }
 

@@ -1,5 +1,5 @@
-// Checks that an edit is as quick on a full sheet as on an empty one, apart from freeing cells. It
-// exits with 1 if some edit is much slower.
+// Checks that an edit is as quick on a full sheet as on an empty one, apart from freeing cells, and
+// that undoing and redoing it is too. It exits with 1 if some edit is much slower.
 
 import sheet { Axis, Sheet }
 
@@ -35,9 +35,11 @@ fn fill_ends(edit grid: Sheet<Int>, axis: Axis, line: Int) {
   }
 }
 
-// Returns the microseconds that an edit takes, on the lines from `at` on.
-fn time(original: Sheet<Int>, axis: Axis, at: Int, change: Edit) -> F64 {
+// Returns the microseconds that an edit takes, on the lines from `at` on. With a history, that
+// includes an undo and a redo.
+fn time(original: Sheet<Int>, axis: Axis, at: Int, change: Edit, has_history: Bool) -> F64 {
   var grid = copy original, best = F64.infinity()
+  if has_history { grid.start_history(edits_in_a_round) }
   for _ in 0..rounds {
     if original.filled_count() > 0 and change is :delete_two_cells {
       for line in at..at + edits_in_a_round { fill_ends(edit grid, axis, line) }
@@ -50,6 +52,8 @@ fn time(original: Sheet<Int>, axis: Axis, at: Int, change: Edit) -> F64 {
         :move => grid.move(axis, 1, to: 200)
         :delete_empty | :delete_two_cells => grid.delete(axis, at)
       }
+
+      if has_history { _ = (grid.undo(), grid.redo()) }
     }
 
     best = min(best, (Clock.monotonic() - start).float_seconds() * 1e6 / F64(edits_in_a_round))
@@ -68,14 +72,19 @@ fn main() -> u8 {
       for change in Edit.all {
         is_delete = change is :delete_empty | :delete_two_cells
         if is_delete and first_empty == full.count(axis) { continue }
-        on_full = time(full, axis, first_empty, change)
-        on_empty = time(empty, axis, first_empty, change)
+        for has_history in [false, true] {
+          on_full = time(full, axis, first_empty, change, has_history)
+          on_empty = time(empty, axis, first_empty, change, has_history)
 
-        // The allowance is for freeing two cells, and for memory that isn't in the cache.
-        is_slow = on_full > 10.0 * on_empty + (if change is :delete_two_cells { 10.0 } else { 3.0 })
-        if is_slow { code = 1 }
-        times = "{on_full.to_fixed(2)} us full, {on_empty.to_fixed(2)} us empty"
-        Console.print("{shape}, {axis}, {change}: {times}{if is_slow { ", TOO SLOW" } else { "" }}")
+          // The allowance is for freeing two cells, and for memory that isn't in the cache.
+          calls = if has_history { 3.0 } else { 1.0 }
+          allowance = calls * (if change is :delete_two_cells { 10.0 } else { 3.0 })
+          is_slow = on_full > 10.0 * on_empty + allowance
+          if is_slow { code = 1 }
+          label = "{shape}, {axis}, {change}{if has_history { ", undo and redo" } else { "" }}"
+          times = "{on_full.to_fixed(2)} us full, {on_empty.to_fixed(2)} us empty"
+          Console.print("{label}: {times}{if is_slow { ", TOO SLOW" } else { "" }}")
+        }
       }
     }
   }
