@@ -147,6 +147,17 @@ pub spec fn Action.destination(self, position: Int) -> Int {
   }
 }
 
+// Whether the action takes each line of one list of identities to its place in another.
+pub spec fn Action.takes(self, before: [Int], after: [Int]) -> Bool {
+  0 <= before.size <= Int.max_value()
+    and @is_within(before.size)
+    and after.size == before.size + @growth()
+    and after.size <= Int.max_value()
+    and every position in 0..before.size {
+      @deletes(position) or after[@destination(position)] == before[position]
+    }
+}
+
 spec fn after_inserting(at: Int, count: Int, position: Int) -> Int {
   if position < at { position } else { position + count }
 }

@@ -373,17 +373,20 @@ inline fn Column.remove_rows(edit self, first: Int, last: Int) -> Int {
 
 // Lists the cells that it has in some lines. It visits just what `remove_lines` would.
 pub fn Block.filled_on(self, axis: Axis, lines: Run) -> List<Address> {
+  claim @is_listed(result, axis, lines.first, lines.end)
+
   var found = List<Address>()
   end = min(lines.end, @size(axis))
   match axis {
     :columns => for id in lines.first..end {
-      for band in 0..@columns[id].strips.size {
-        @list_strip(id, band * strip_height, (band + 1) * strip_height - 1, edit found)
-      }
+      invariant @is_listed(found, :columns, lines.first, id)
+
+      @list_column(id, edit found)
     }
     :rows => {
       var first = lines.first
       while first < end {
+        invariant lines.first <= first <= lines.end and @is_listed(found, :rows, lines.first, first)
         decreases end - first
 
         last = min(first / strip_height * strip_height + strip_height, end) - 1
@@ -396,37 +399,97 @@ pub fn Block.filled_on(self, axis: Axis, lines: Run) -> List<Address> {
   found
 }
 
+// Whether these are the addresses of its cells in the lines from first up to end.
+pub spec fn Block.is_listed(self, found: [Address], axis: Axis, first: Int, end: Int) -> Bool {
+  every at: Address {
+    found.has(at) == (first <= at.line(axis) < end and @at(at) is not none)
+  }
+}
+
+// The list has gained its cells in the rows from `first` to `last`, and the columns from `left` up
+// to `right`.
+spec fn Block.are_added(
+  self,
+  found: [Address],
+  earlier: [Address],
+  first: Int,
+  last: Int,
+  left: Int,
+  right: Int,
+) -> Bool {
+  every at: Address {
+    is_inside = first <= at.row <= last and left <= at.column < right
+    found.has(at) == (earlier.has(at) or (is_inside and @at(at) is not none))
+  }
+}
+
+fn Block.list_column(self, id: Int, edit found: List<Address>) {
+  proved require 0 <= id < @columns.size
+  claim @are_added(found, old found, 0, Int.max_value(), id, id + 1)
+
+  for band in 0..@columns[id].strips.size {
+    invariant @are_added(found, old found, 0, band * strip_height - 1, id, id + 1)
+
+    @list_strip(id, band * strip_height, (band + 1) * strip_height - 1, edit found)
+  }
+}
+
 fn Block.list_rows(self, first: Int, last: Int, edit found: List<Address>) {
   proved require is_in_one_band(first, last)
+  claim @are_added(found, old found, first, last, 0, @columns.size)
 
   for page in 0..(@columns.size + page_width - 1) / page_width {
-    var panels = @marks.panels(page, first, last)
+    invariant @are_added(found, old found, first, last, 0, page * page_width)
+
+    marked = @marks.panels(page, first, last)
+    var panels = marked
+    spec var done = 0
     while panels != 0 {
+      invariant is_rest_of(panels, marked, done)
+      invariant @are_added(found, old found, first, last, 0, page * page_width + done * panel_width)
       decreases panels
 
-      left = page * page_width + first_set_bit(panels) * panel_width
-      for id in left..min(left + panel_width, @columns.size) {
-        @list_strip(id, first, last, edit found)
-      }
-
+      panel = first_set_bit(panels)
+      left = page * page_width + panel * panel_width
+      prove @are_added(found, old found, first, last, 0, left)
+      @list_panel(left, first, last, edit found)
       panels = without_first_bit(panels)
+      spec done = panel + 1
     }
   }
 }
 
-// Adds a column's cells in the rows from `first` to `last`.
+fn Block.list_panel(self, left: Size, first: Int, last: Int, edit found: List<Address>) {
+  proved require is_in_one_band(first, last)
+  claim @are_added(found, old found, first, last, left, left + panel_width)
+
+  for id in left..min(left + panel_width, @columns.size) {
+    invariant @are_added(found, old found, first, last, left, id)
+
+    @list_strip(id, first, last, edit found)
+  }
+}
+
 inline fn Block.list_strip(self, id: Int, first: Int, last: Int, edit found: List<Address>) {
   proved require 0 <= id < @columns.size and is_in_one_band(first, last)
+  claim @are_added(found, old found, first, last, id, id + 1)
 
   strip = @columns[id].strips.get(band_of(first)) else return
   if strip.count() == 0 { return }
   for row in first..last + 1 {
+    invariant @are_added(found, old found, first, row - 1, id, id + 1)
+
     if strip.get(offset_of(row)) is not none { found.push(Address { row, column: id }) }
   }
 }
 
 // Forgets where some empty rows used to have cells.
-pub fn Block.unmark(edit self, rows: Run) { @marks.remove_rows(rows.first, rows.end) }
+pub fn Block.unmark(edit self, rows: Run) {
+  proved require every at: Address { @at(at) is none or not rows.has(at.row) }
+  claim identical(@columns, old @columns) and @height == old @height and @count == old @count
+
+  @marks.remove_rows(rows.first, rows.end)
+}
 
 // Counts a line's cells from `cross` on, by identity, that are all filled or all empty, up to a
 // limit. The block has to cover them.

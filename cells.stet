@@ -112,28 +112,88 @@ pub fn Cells.remove_lines(edit self, axis: Axis, lines: Run) {
   if @loose.count() > 0 { @loose.remove_run(axis, lines) }
 }
 
+// These cells and the taken ones are together just those of `whole`.
+pub spec fn Cells.is_rest_of(self, whole: Cells<T>, taken: [Taken<T>]) -> Bool {
+  (every cell in taken { identical(whole.at(cell.at), some(cell.value)) }) and every at: Address {
+    identical(@at(at), whole.at(at)) or (@at(at) is none and any cell in taken { cell.at == at })
+  }
+}
+
+pub spec fn Cells.is_same_as(self, other: Cells<T>) -> Bool {
+  every at: Address { identical(@at(at), other.at(at)) }
+}
+
 // Empties some lines, and adds their cells to a list.
-pub fn Cells.take_lines(edit self, axis: Axis, lines: Run, edit taken: List<Taken<T>>) {
+pub fn Cells.take_lines(
+  edit self,
+  axis: Axis,
+  lines: Run,
+  edit taken: List<Taken<T>>,
+  whole: ProofOnly<Cells<T>>,
+) {
+  proved require @is_rest_of(whole, taken)
+  claim @is_rest_of(whole, taken)
+  claim every at: Address {
+    identical(@at(at), if lines.has(at.line(axis)) { none } else { (old self).at(at) })
+  }
+
   // The last value is the quickest to remove from a strip.
-  for at in reverse @block.filled_on(axis, lines) { @take_cell(at, edit taken) }
+  filled = @block.filled_on(axis, lines)
+  for index, next in reverse filled {
+    invariant @is_rest_of(whole, taken) and @has_only_lost(old self, axis, lines)
+    invariant every done in index..filled.size { @at(filled[done]) is none }
+    invariant every at: Address { @block.at(at) is none or (old @block).at(at) is not none }
+
+    @take_cell(next, edit taken, whole)
+  }
+
+  prove every at: Address { @block.at(at) is none or not lines.has(at.line(axis)) }
   if axis is :rows { @block.unmark(lines) }
 
   while @loose.index(axis).first_from(lines.first, Int.min_value()) is some((line, cross))
       and line < lines.end {
+    invariant @is_rest_of(whole, taken) and @has_only_lost(old self, axis, lines)
+    invariant every at: Address { @block.at(at) is none or not lines.has(at.line(axis)) }
     decreases @count()
 
-    @take_cell(Address.on(axis, line, cross), edit taken)
+    @take_cell(Address.on(axis, line, cross), edit taken, whole)
   }
 }
 
-inline fn Cells.take_cell(edit self, at: Address, edit taken: List<Taken<T>>) {
-  proved require is_address(at)
+// Each cell is as it was, or is on one of the lines and has been emptied.
+spec fn Cells.has_only_lost(self, earlier: Cells<T>, axis: Axis, lines: Run) -> Bool {
+  every at: Address {
+    identical(@at(at), earlier.at(at)) or (lines.has(at.line(axis)) and @at(at) is none)
+  }
+}
+
+inline fn Cells.take_cell(
+  edit self,
+  at: Address,
+  edit taken: List<Taken<T>>,
+  whole: ProofOnly<Cells<T>>,
+) {
+  proved require is_address(at) and @is_rest_of(whole, taken)
+  claim @is_rest_of(whole, taken)
+  claim @count() == (old self).count() - Int((old self).at(at) is not none)
+  claim every other: Address {
+    identical(@at(other), if other == at { none } else { (old self).at(other) })
+      and (@block.at(other) is none or (old @block).at(other) is not none)
+  }
 
   if @remove(at) is some(value) { taken.push(Taken { at, value }) }
 }
 
-pub fn Cells.put_back(edit self, take taken: List<Taken<T>>) {
-  while taken.pop() is some(Taken { at, value }) { @put(at, value) }
+pub fn Cells.put_back(edit self, take taken: List<Taken<T>>, whole: ProofOnly<Cells<T>>) {
+  proved require @is_rest_of(whole, taken)
+  claim @is_same_as(whole)
+
+  while taken.pop() is some(Taken { at, value }) {
+    invariant @is_rest_of(whole, taken)
+    decreases taken.size
+
+    @put(at, value)
+  }
 }
 
 // Grows the block to cover an address, unless it would then be too sparse.

@@ -36,10 +36,10 @@ fn expect_taken_and_put_back(
 ) {
   on_lines = plain.filter((at, _) => lines.first <= at.line(axis) < lines.end)
   var rest = copy cells, taken = List<Taken<Text>>()
-  rest.take_lines(axis, lines, edit taken)
+  rest.take_lines(axis, lines, edit taken, proof_only(cells))
   expect Map.of(taken, cell => (cell.at, cell.value)) == on_lines
   expect rest.count() == plain.size - taken.size
-  rest.put_back(taken)
+  rest.put_back(taken, proof_only(cells))
   expect rest.count() == plain.size and on_lines.all((at, value) => rest.get(at) == value)
 }
 
@@ -118,9 +118,10 @@ test "a row that's taken from a wide block and put back can be taken or deleted 
   for column in [0, 63, 64, 4095, 4096, 8199] { cells.put(Address { row: 9, column }, 9) }
   for _ in 0..2 {
     var taken = List<Taken<Int>>()
-    cells.take_lines(:rows, Run { first: 4, end: 10 }, edit taken)
+    whole: ProofOnly<Cells<Int>> = proof_only(cells)
+    cells.take_lines(:rows, Run { first: 4, end: 10 }, edit taken, whole)
     expect taken.map(cell => cell.at.column).sorted() == [0, 63, 64, 4095, 4096, 8199]
-    cells.put_back(taken)
+    cells.put_back(taken, whole)
   }
 
   cells.remove_lines(:rows, Run { first: 3, end: 10 })

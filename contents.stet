@@ -98,8 +98,9 @@ pub fn Contents.rearrange_keeping(
   edit kept: Lines<T>,
 ) -> Report {
   if action is :delete(span) {
+    whole: ProofOnly<Cells<T>> = proof_only(@cells)
     kept = Lines { runs: @order(axis).runs(span) }
-    for placed in kept.runs { @cells.take_lines(axis, placed.run, edit kept.cells) }
+    for placed in kept.runs { @cells.take_lines(axis, placed.run, edit kept.cells, whole) }
     kept.runs.shrink_to_fit()
     kept.cells.shrink_to_fit()
   }
@@ -108,14 +109,20 @@ pub fn Contents.rearrange_keeping(
 }
 
 // Inserts some lines that were deleted. The rectangles follow as they would for new ones.
-pub fn Contents.put_back_lines(edit self, axis: Axis, span: Span, take lines: Lines<T>) -> Report {
+pub fn Contents.put_back_lines(
+  edit self,
+  axis: Axis,
+  span: Span,
+  take lines: Lines<T>,
+  whole: ProofOnly<Contents<T>>,
+) -> Report {
   spec rows = @rows.count()
   match axis {
-    :rows => @rows.put_back(lines.runs)
-    :columns => @columns.put_back(lines.runs)
+    :rows => @rows.put_back(lines.runs, span, proof_only(whole.rows))
+    :columns => @columns.put_back(lines.runs, span, proof_only(whole.columns))
   }
 
-  @cells.put_back(take lines.cells)
+  @cells.put_back(take lines.cells, proof_only(whole.cells))
   @tracker.apply(axis, :insert(span), proof_only(rows))
 }
 

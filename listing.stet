@@ -10,7 +10,7 @@ import ./cells { Cells, keeps_a_cell_in_one_place }
 import ./grid { Heading, Position, Rect, are_distinct, span_of, transposed }
 import ./index { Index }
 import ./loose { Loose }
-import ./order { Order }
+import ./order { Order, runs_leave_no_gap }
 import ./tree { Placed }
 
 // Returns the filled cells of a rectangle, in reading order.

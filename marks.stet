@@ -50,8 +50,16 @@ fn Marks.set_bit(edit self, at: Address) {
 // Takes the marks off the rows from `first` up to `end`.
 pub fn Marks.remove_rows(edit self, first: Int, end: Int) {
   proved require first >= 0
+  claim every at: Address {
+    if (old self).has(at) { @has(at) or first <= at.row < end }
+  }
 
-  for edit rows in @pages {
+  for page in 0..@pages.size {
+    invariant @pages.size == old @pages.size and every other: Int, row: Int {
+      first <= row < end or @word(other, row) == (old self).word(other, row)
+    }
+
+    edit rows = @pages[page]
     for row in first..min(end, rows.size) { rows[row] = 0 }
   }
 }

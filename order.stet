@@ -136,6 +136,17 @@ pub proof fn runs_hold_the_lines(order: Order, lines: Span, runs: [Placed], id: 
   }
 }
 
+pub proof fn runs_leave_no_gap(order: Order, lines: Span, runs: [Placed], index: Int) {
+  spec end = if index == 0 { lines.start } else { runs[index - 1].end() }
+  spec next = if index == runs.size { lines.start + lines.count } else { runs[index].start }
+
+  require order.is_made_of(lines, runs) and lines.count >= 0 and 0 <= index <= runs.size
+
+  claim end == next
+
+  prove every i in 0..runs.size { not (end < next and runs[i].has_position(end)) }
+}
+
 pub spec fn Order.has_run(self, placed: Placed) -> Bool {
   placed.end() <= @ids().size and every position in placed.start..placed.end() {
     @ids()[position] == placed.run.first + (position - placed.start)
@@ -181,9 +192,25 @@ pub fn Order.apply(edit self, action: Action, limits: Limits = Limits {}) {
 
 // Puts back some lines that were deleted, given what `runs` returned for them. This uses up no
 // identities.
-pub fn Order.put_back(edit self, runs: [Placed], limits: Limits = Limits {}) {
-  for placed in runs {
-    @tree.apply(:insert(placed.start, placed.run), limits)
-    @count += placed.run.count()
+pub fn Order.put_back(edit self, runs: [Placed], lines: Span, whole: ProofOnly<Order>) {
+  proved require lines.is_within(whole.count()) and whole.is_made_of(lines, runs)
+  proved require Action.insert(lines).takes(@ids(), whole.ids()) and whole.issued <= @issued
+  claim @ids() == whole.ids() and @issued == old @issued
+
+  spec later = whole.ids()[lines.start + lines.count..]
+  prove @ids() == whole.ids()[..lines.start] + later
+  for done, placed in runs {
+    invariant @tree.is_valid() and @issued == old @issued
+    invariant @tree.ids()
+      == whole.ids()[..if done == 0 { lines.start } else { runs[done - 1].end() }] + later
+
+    proof runs_leave_no_gap(whole, lines, runs, done)
+    prove whole.ids()[..placed.end()]
+      == whole.ids()[..placed.start] + range_list(placed.run.first, placed.run.end)
+    @tree.apply(:insert(placed.start, placed.run), Limits {})
   }
+
+  proof runs_leave_no_gap(whole, lines, runs, runs.size)
+  prove @tree.ids() == whole.ids()
+  @count += lines.count
 }

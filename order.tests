@@ -37,7 +37,8 @@ test "deleted lines are put back in their order, with the identities that they h
   order.apply(:insert(Span { start: 2, count: 1 }))
   lines = each(Span { start: 1, count: 4 }, Span { start: 0, count: 7 })
   runs = order.runs(lines)
+  whole: ProofOnly<Order> = proof_only(order)
   order.apply(:delete(lines))
-  order.put_back(runs)
+  order.put_back(runs, lines, whole)
   expect listed(order) == [2, 3, 6, 4, 0, 1, 5] and order.issued == 7
 }

@@ -75,7 +75,7 @@ fn Rearrangement.carry_out(
   edit earlier: Earlier,
 ) {
   report = if @action is :insert(span) {
-    contents.put_back_lines(@axis, span, replace(edit @lines, Lines {}))
+    contents.put_back_lines(@axis, span, replace(edit @lines, Lines {}), proof_only(contents))
   } else {
     contents.rearrange_keeping(@axis, @action, edit @lines)
   }

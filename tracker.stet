@@ -135,10 +135,20 @@ pub fn Tracker.remove(edit self, id: RectId) -> Rect? {
 
 // Gives a rectangle some bounds, even if it has been forgotten.
 pub fn Tracker.put_back(edit self, id: RectId, rect: Rect) {
+  proved require @is_measured() and has_rows(rect) and @has_issued(id)
+  claim @has_added(old self, id, rect)
+  claim every other: RectId { @has_issued(other) == (old self).has_issued(other) }
+
   slot = @extents.position(id) else return @push(id, rect)
-  if not @is_live(slot) { @forgotten -= 1 }
+  if not @is_live(slot) {
+    @forgotten = Size.of(@forgotten - 1) else panic("a forgotten slot is counted")
+  }
+
   @groups[slot / group_size].include(slot % group_size, span_of(rect, :rows))
   @store(slot, rect)
+  prove every other: RectId { @extents.position(other) == (old @extents).position(other) } by {
+    same_keys_have_same_slots(@extents, old @extents, other)
+  }
 }
 
 // Updates every rectangle for an action, and forgets those that are lost. The sheet had `rows`

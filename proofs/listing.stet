@@ -141,17 +141,6 @@ proof fn runs_are_apart(order: Order, lines: Span, runs: [Placed]) {
   }
 }
 
-proof fn runs_leave_no_gap(order: Order, lines: Span, runs: [Placed], index: Int) {
-  spec end = if index == 0 { lines.start } else { runs[index - 1].end() }
-  spec next = if index == runs.size { lines.start + lines.count } else { runs[index].start }
-
-  require order.is_made_of(lines, runs) and lines.count >= 0 and 0 <= index <= runs.size
-
-  claim end == next
-
-  prove every i in 0..runs.size { not (end < next and runs[i].has_position(end)) }
-}
-
 proof fn hits_are_in_order<T: Owned>(sources: [Source<T>], id: Int, row: Int) {
   spec hits = hits_in_row(sources, id, row)
 
