@@ -136,3 +136,38 @@ spec fn stays_together(span: Span, action: Action) -> Bool {
     }
   }
 }
+
+// The rules leave no choice, so they give just what `follow` does.
+pub proof fn follows_one_way(span: Span, action: Action, after: Span) {
+  require can_follow(span, action) and has_followed(span, action, after)
+  claim follow(span, action) == after
+
+  if follow(span, action) is some(other) {
+    covers_the_same_line(span, action, after, other, after.start)
+    covers_the_same_line(span, action, after, other, other.start)
+    covers_the_same_line(span, action, after, other, after.start + after.count - 1)
+    covers_the_same_line(span, action, after, other, other.start + other.count - 1)
+  }
+}
+
+proof fn covers_the_same_line(span: Span, action: Action, a: Span, b: Span, position: Int) {
+  require can_follow(span, action)
+  require has_followed(span, action, a) and has_followed(span, action, b)
+  claim a.has(position) == b.has(position)
+
+  if (a.has(position) or b.has(position)) and not action.creates(position) {
+    prove action is :insert(_) or position < Int.max_value() + action.growth() by {
+      prove span.is_within(Int.max_value())
+    }
+
+    spec line = action.opposite().destination(position)
+    prove action.destination(line) == position and not action.deletes(line)
+  }
+}
+
+// This is why a history needn't keep the rectangles that only shifted.
+pub proof fn opposite_shifts_it_back(span: Span, action: Action, after: Span) {
+  require can_follow(span, action) and can_follow(after, action.opposite())
+  require follow(span, action) == after and after.count == span.count
+  claim follow(after, action.opposite()) == span
+}

@@ -4,7 +4,7 @@
 // before the cursor would undo their edits, and the others would redo them.
 
 import ./contents { Contents }
-import ./patch { Lost, Patch }
+import ./patch { Lost, Patch, Setting }
 import ./replay { Earlier, Edit, Replay, report_since }
 import ./tracker { RectId }
 
@@ -60,12 +60,26 @@ pub fn Journal.go_to(edit self, number: Size, edit contents: Contents<T>) -> Rep
     is_undo = number < @cursor
     next = if is_undo { @cursor - 1 } else { @cursor }
     edit patch = @patches[next - @first]
-    edits.push(patch.carry_out(edit contents, edit @lost, edit earlier))
+    edits.push(
+      patch.carry_out(
+        edit contents,
+        edit @lost,
+        edit earlier,
+        proof_only(
+          Setting {
+            from: contents,
+            to: contents,
+            start: contents.tracker,
+            untracked: SpecSet<RectId>(),
+          }
+        ),
+      )
+    )
     hold(edit @lost, patch, next, contents)
     @cursor = if is_undo { next } else { next + 1 }
   }
 
-  Replay { edits, report: report_since(earlier, contents.tracker) }
+  Replay { edits, report: report_since(earlier, contents.tracker, proof_only(contents.tracker)) }
 }
 
 // Makes sure that a lost rectangle never comes back.

@@ -147,6 +147,25 @@ pub proof fn runs_leave_no_gap(order: Order, lines: Span, runs: [Placed], index:
   prove every i in 0..runs.size { not (end < next and runs[i].has_position(end)) }
 }
 
+pub proof fn deletion_leaves_the_others(before: Order, lines: Span, after: Order) {
+  spec action = Action.delete(lines)
+
+  require action.takes(before.ids(), after.ids())
+
+  claim every id: Int {
+    after.ids().has(id) == (before.ids().has(id) and not before.has_in(lines, id))
+  } by {
+    if after.ids().find(id) is some(position) {
+      prove action.destination(action.opposite().destination(position)) == position
+      prove before.ids()[action.opposite().destination(position)] == id
+    }
+
+    if before.ids().find(id) is some(position) and not lines.has(position) {
+      prove after.ids()[action.destination(position)] == id
+    }
+  }
+}
+
 pub spec fn Order.has_run(self, placed: Placed) -> Bool {
   placed.end() <= @ids().size and every position in placed.start..placed.end() {
     @ids()[position] == placed.run.first + (position - placed.start)

@@ -3,13 +3,21 @@ import ./replay { StepChange, report_since }
 
 fn rows(top: Int, height: Int) -> Rect { Rect { top, left: 0, height, width: 1 } }
 
+// Only proofs read a setting, and tests aren't proved.
+fn any_setting(contents: Contents<Text>) -> ProofOnly<Setting<Text>> {
+  proof_only(
+    Setting { from: contents, to: contents, start: contents.tracker, untracked: SpecSet<RectId>() }
+  )
+}
+
 test "a cell's patch swaps its value back and forth" {
   var contents = Contents<Text>.new(2, 2), lost = Lost(), earlier = Earlier()
   at = Position { row: 1, column: 0 }
   var patch = change_cell(edit contents, at, "tea")
-  expect patch.carry_out(edit contents, edit lost, edit earlier) == :cell(at)
+  setting = any_setting(contents)
+  expect patch.carry_out(edit contents, edit lost, edit earlier, setting) == :cell(at)
   expect contents.cells.count() == 0 and patch is :cell(_, some("tea"))
-  _ = patch.carry_out(edit contents, edit lost, edit earlier)
+  _ = patch.carry_out(edit contents, edit lost, edit earlier, setting)
   expect contents.cells.count() == 1 and patch is :cell(_, none)
 }
 
@@ -22,10 +30,11 @@ test "a patch keeps the rectangles that were resized or lost, and not those that
   expect patch is :lines(kept)
     and kept.rects == Map.of_pairs([(resized, rows(0, 3)), (gone, rows(2, 1))])
 
+  setting = any_setting(contents)
   var lost = Map.of_pairs([(gone, 0)]), earlier = Earlier()
-  expect patch.carry_out(edit contents, edit lost, edit earlier) == :insert(:rows, 2, 2)
+  expect patch.carry_out(edit contents, edit lost, edit earlier, setting) == :insert(:rows, 2, 2)
   expect lost.is_empty()
-    and report_since(earlier, contents.tracker) == Map.of_pairs([
+    and report_since(earlier, contents.tracker, proof_only(setting.start)) == Map.of_pairs([
       (resized, StepChange.resized(rows(0, 2), rows(0, 3))),
       (gone, :back(rows(2, 1))),
       (shifted, :moved(rows(3, 2), rows(5, 2))),

@@ -37,10 +37,48 @@ pub data Replay { edits: List<Edit>, report: StepReport }
 // theirs.
 pub type Earlier = Map<RectId, Rect?>
 
-pub fn report_since(earlier: Earlier, tracker: Tracker) -> StepReport {
+// The map and the tracker together give the rectangles of `start`.
+pub spec fn recalls(earlier: Earlier, tracker: Tracker, start: Tracker) -> Bool {
+  every id: RectId {
+    start.get(id) == if earlier.get(id) is some(before) { before } else { tracker.get(id) }
+  }
+}
+
+// The report has each rectangle that differs between two trackers, and no other.
+pub spec fn is_report_of(report: StepReport, start: Tracker, end: Tracker) -> Bool {
+  every id: RectId { describes(report.get(id), start.get(id), end.get(id)) }
+}
+
+spec fn describes(entry: StepChange?, earlier: Rect?, now: Rect?) -> Bool {
+  match entry {
+    none => earlier == now
+    some(:back(after)) => earlier is none and now == after
+    some(:lost(before)) => earlier == before and now is none
+    some(:moved(before, after)) => earlier == before
+      and now == after
+      and before != after
+      and (before.height, before.width) == (after.height, after.width)
+    some(:resized(before, after)) => earlier == before
+      and now == after
+      and (before.height, before.width) != (after.height, after.width)
+  }
+}
+
+pub fn report_since(earlier: Earlier, tracker: Tracker, start: ProofOnly<Tracker>) -> StepReport {
+  proved require recalls(earlier, tracker, start)
+  claim is_report_of(result, start, tracker)
+
   var report = StepReport()
   report.reserve(earlier.size)
   for id, before in earlier {
+    invariant every other: RectId {
+      if earlier.has(other) and not _rest.has(other) {
+        describes(report.get(other), start.get(other), tracker.get(other))
+      } else {
+        not report.has(other)
+      }
+    }
+
     if change_between(before, tracker.get(id)) is some(change) { report[id] = change }
   }
 
@@ -48,6 +86,8 @@ pub fn report_since(earlier: Earlier, tracker: Tracker) -> StepReport {
 }
 
 fn change_between(earlier: Rect?, now: Rect?) -> StepChange? {
+  claim describes(result, earlier, now)
+
   before = earlier else return :back(try now)
   after = now else return :lost(before)
   if after == before { return none }

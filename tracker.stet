@@ -909,7 +909,7 @@ pub spec fn Tracker.followed(self, earlier: Tracker, axis: Axis, action: Action)
   }
 }
 
-spec fn rect_followed(before: Rect, axis: Axis, action: Action, now: Rect?) -> Bool {
+pub spec fn rect_followed(before: Rect, axis: Axis, action: Action, now: Rect?) -> Bool {
   after = now else return is_wiped_out(span_of(before, axis), action)
   has_followed(span_of(before, axis), action, span_of(after, axis))
     and span_of(after, axis.other()) == span_of(before, axis.other())
