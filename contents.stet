@@ -39,6 +39,10 @@ pub inline fn Contents.address(self, row: Int, column: Int) -> Address? {
   Address { row: try @rows.id(row), column: try @columns.id(column) }
 }
 
+pub inline fn Contents.get(self, row: Int, column: Int) -> read T? {
+  @cells.get(try @address(row, column))
+}
+
 pub spec fn Contents.has_lines_of(self, at: Address) -> Bool {
   @rows.ids().has(at.row) and @columns.ids().has(at.column)
 }
@@ -78,7 +82,20 @@ pub spec fn Contents.can_track(self, rect: Rect) -> Bool {
     and 0 <= rect.left < rect.left + rect.width <= @columns.count()
 }
 
-pub fn Contents.untrack(edit self, id: RectId) -> Rect? { @tracker.remove(id) }
+pub fn Contents.untrack(edit self, id: RectId) -> Rect? {
+  claim @has_untracked(old self, id, result)
+
+  @tracker.remove(id)
+}
+
+pub spec fn Contents.has_untracked(self, earlier: Contents<T>, id: RectId, rect: Rect?) -> Bool {
+  rect == earlier.tracker.get(id)
+    and @differs_only_in_rects(earlier)
+    and @has_issued_just(earlier)
+    and every other: RectId {
+      @tracker.get(other) == if other == id { none } else { earlier.tracker.get(other) }
+    }
+}
 
 pub fn Contents.put_back_rect(edit self, id: RectId, rect: Rect) {
   proved require @can_track(rect) and @tracker.has_issued(id)

@@ -4,97 +4,277 @@
 // before the cursor would undo their edits, and the others would redo them.
 
 import ./contents { Contents }
-import ./patch { Lost, Patch, Setting }
-import ./replay { Earlier, Edit, Replay, report_since }
-import ./tracker { RectId }
+import ./grid { Rect }
+import ./patch { Lost, Patch, Setting, are_gone, revives }
+import ./replay { Earlier, Edit, Replay, is_report_of, recalls, report_since }
+import ./tracker { RectId, Tracker }
+
+// A patch, with the contents that it was made on and those that it restores. Only proofs have those
+// copies, so they take no memory.
+type Entry<T: Owned> { patch: Patch<T>, from: ProofOnly<Contents<T>>, to: ProofOnly<Contents<T>> }
+  claim @patch.leads(@from, @to)
 
 pub type Journal<T: Owned> {
-  patches: Deque<Patch<T>> = Deque(),
-  room: Size = 0,  // The most patches that it has had since it last gave memory back.
+  entries: Deque<Entry<T>> = Deque(),
+  room: Size = 0,  // The most entries that it has had since it last gave memory back.
   pub readonly first: Size = 0,
   pub readonly cursor: Size = 0,
   // A patch only brings back the lost rectangles that are here. So untracking needn't search the
   // patches, and leaves nothing behind.
   lost: Lost = Lost(),
+  pub readonly untracked: ProofOnly<SpecSet<RectId>> = proof_only(SpecSet<RectId>()),
+}
+  claim @first <= @cursor <= @first + @entries.size
+  // Going either way from the cursor, each patch restores what the next one was made on.
+  claim every i in 1..@entries.size {
+    if i < @cursor - @first { leads_on(@entries[i], @entries[i - 1], @untracked) }
+  }
+  claim every i in 1..@entries.size {
+    if i > @cursor - @first { leads_on(@entries[i - 1], @entries[i], @untracked) }
+  }
+  claim every i in 0..@entries.size { is_held(@entries[i], @first + i, @lost, @untracked) }
+
+spec fn leads_on<T: Owned>(entry: Entry<T>, next: Entry<T>, untracked: SpecSet<RectId>) -> Bool {
+  entry.to.continues(next.from, untracked)
 }
 
-pub fn Journal.new() -> Journal<T> { Journal {} }
+// Each rectangle that the patch would bring back is noted under its number, or has been untracked.
+spec fn is_held<T: Owned>(
+  entry: Entry<T>,
+  number: Int,
+  lost: Lost,
+  untracked: SpecSet<RectId>,
+) -> Bool {
+  every id: RectId {
+    if revives(entry.from, entry.to, id) { lost.get(id) == number or untracked.has(id) }
+  }
+}
+
+// The number after the last patch's.
+pub spec fn Journal.end(self) -> Int { @first + @entries.size }
+
+// What a patch restores.
+pub spec fn Journal.target(self, number: Int) -> Contents<T>? {
+  if @first <= number < @end() { @entries[number - @first].to } else { none }
+}
+
+// The patches on both sides of the cursor can be carried out on these contents.
+pub spec fn Journal.is_at(self, contents: Contents<T>) -> Bool {
+  are_gone(@lost, @untracked, contents.tracker)
+    and (@cursor == @first or contents.continues(@entries[@cursor - @first - 1].from, @untracked))
+    and (@cursor == @end() or contents.continues(@entries[@cursor - @first].from, @untracked))
+}
+
+pub fn Journal.new() -> Journal<T> {
+  claim result.first == 0 and result.cursor == 0 and result.end() == 0
+  claim every id: RectId { not result.untracked.has(id) }
+  claim every contents: Contents<T> { result.is_at(contents) }
+
+  Journal {}
+}
 
 // Adds the patch of the edit that has just been made, in place of those that could be redone.
-pub fn Journal.push(edit self, take patch: Patch<T>, contents: Contents<T>) {
-  while @patches.size > @cursor - @first and @patches.pop_back() is some(dropped) {
-    release(edit @lost, dropped, @first + @patches.size)
+pub fn Journal.push(
+  edit self,
+  take patch: Patch<T>,
+  contents: Contents<T>,
+  before: ProofOnly<Contents<T>>,
+) {
+  proved require @is_at(before) and patch.reverses_edit(before, contents)
+  claim @is_at(contents) and identical(@untracked, old @untracked)
+  claim @first == old @first and @cursor == old @cursor + 1 and @end() == @cursor
+  claim every number in @first..@cursor {
+    identical(
+      @target(number),
+      if number == old @cursor { some(before) } else { (old self).target(number) },
+    )
   }
 
-  hold(edit @lost, patch, @cursor, contents)
-  @patches.push_back(patch)
+  @drop_undone(before)
+  hold(edit @lost, patch, @cursor, contents, before)
+  @entries.push_back(Entry { patch, from: proof_only(contents), to: before })
   @cursor += 1
   @trim()
 }
 
+fn Journal.drop_undone(edit self, contents: ProofOnly<Contents<T>>) {
+  proved require @is_at(contents)
+  claim @is_at(contents) and @is_part_of(old self) and @first == old @first and @end() == @cursor
+
+  while @entries.size > @cursor - @first {
+    invariant @is_at(contents) and @is_part_of(old self) and @first == old @first
+    decreases @entries.size
+
+    dropped = @entries.pop_back() else never
+    release(edit @lost, dropped.patch, @first + @entries.size)
+  }
+}
+
 // Drops the oldest patches, up to a number.
-pub fn Journal.drop_before(edit self, number: Size) {
-  while @first < number and @patches.pop_front() is some(dropped) {
-    release(edit @lost, dropped, @first)
+pub fn Journal.drop_before(edit self, number: Size, contents: ProofOnly<Contents<T>>) {
+  proved require @is_at(contents) and @first <= number <= @cursor
+  claim @is_at(contents)
+    and @is_part_of(old self)
+    and @first == number
+    and @end() == (old self).end()
+
+  while @first < number {
+    invariant @is_at(contents)
+      and @is_part_of(old self)
+      and @first <= number
+      and @end() == (old self).end()
+    decreases number - @first
+
+    dropped = @entries.pop_front() else never
+    release(edit @lost, dropped.patch, @first)
     @first += 1
   }
 
   @trim()
 }
 
+// It differs from an earlier journal only in having dropped some patches.
+pub spec fn Journal.is_part_of(self, earlier: Journal<T>) -> Bool {
+  @cursor == earlier.cursor
+    and identical(@untracked, earlier.untracked)
+    and every number in @first..@end() { identical(@target(number), earlier.target(number)) }
+}
+
 // Gives back room that's mostly unused, as it is once a large paste has been dropped.
 fn Journal.trim(edit self) {
-  @room = max(@room, @patches.size)
-  if @patches.size < @room / 4 {
-    @patches.shrink_to_fit()
-    @room = @patches.size
+  @room = max(@room, @entries.size)
+  if @entries.size < @room / 4 {
+    @entries.shrink_to_fit()
+    @room = @entries.size
   }
 }
 
 // Undoes or redoes edits, until the cursor is at a number.
 pub fn Journal.go_to(edit self, number: Size, edit contents: Contents<T>) -> Replay {
+  proved require @is_at(contents) and @first <= number <= @end()
+  claim @cursor == number and @has_gone(old self, contents, old contents)
+  claim is_report_of(result.report, old contents.tracker, contents.tracker)
+
+  start: ProofOnly<Tracker> = proof_only(contents.tracker)
   var edits = List<Edit>(), earlier = Earlier()
   while @cursor != number {
+    invariant min(number, old @cursor) <= @cursor <= max(number, old @cursor)
+    invariant @has_gone(old self, contents, old contents)
+      and recalls(earlier, contents.tracker, start)
     decreases (@cursor - number).abs()
 
-    is_undo = number < @cursor
-    next = if is_undo { @cursor - 1 } else { @cursor }
-    edit patch = @patches[next - @first]
     edits.push(
-      patch.carry_out(
+      @pass(
+        if number < @cursor { @cursor - 1 } else { @cursor },
         edit contents,
-        edit @lost,
         edit earlier,
-        proof_only(
-          Setting {
-            from: contents,
-            to: contents,
-            start: contents.tracker,
-            untracked: SpecSet<RectId>(),
-          }
-        ),
+        start,
       )
     )
-    hold(edit @lost, patch, next, contents)
-    @cursor = if is_undo { next } else { next + 1 }
   }
 
-  Replay { edits, report: report_since(earlier, contents.tracker, proof_only(contents.tracker)) }
+  Replay { edits, report: report_since(earlier, contents.tracker, start) }
 }
 
-// Makes sure that a lost rectangle never comes back.
-pub fn Journal.untrack(edit self, id: RectId) { @lost.swap_remove(id) }
+// The cursor has passed some patches, and left the others alone. The contents are what the last of
+// them restored, and the first now restores the contents that there were at the start.
+pub spec fn Journal.has_gone(
+  self,
+  earlier: Journal<T>,
+  contents: Contents<T>,
+  start: Contents<T>,
+) -> Bool {
+  (low, high) = (min(@cursor, earlier.cursor), max(@cursor, earlier.cursor))
+  (nearest, farthest) = if @cursor < earlier.cursor { (high - 1, low) } else { (low, high - 1) }
+  @is_at(contents)
+    and contents.has_issued_just(start)
+    and identical(@untracked, earlier.untracked)
+    and @first == earlier.first
+    and @end() == earlier.end()
+    and (every number in @first..@end() {
+      low <= number < high or identical(@target(number), earlier.target(number))
+    })
+    and if low == high {
+      identical(contents, start)
+    } else {
+      identical(@target(nearest), some(start))
+        and earlier.target(farthest) is some(target)
+        and contents.continues(target, @untracked)
+    }
+}
+
+// Carries out one of the two patches that are beside the cursor, and moves the cursor past it.
+fn Journal.pass(
+  edit self,
+  number: Size,
+  edit contents: Contents<T>,
+  edit earlier: Earlier,
+  start: ProofOnly<Tracker>,
+) -> Edit {
+  proved require @is_at(contents) and recalls(earlier, contents.tracker, start)
+  proved require @first <= number < @end() and @cursor - 1 <= number <= @cursor
+  claim @cursor == if number < old @cursor { number } else { number + 1 }
+  claim @has_gone(old self, contents, old contents) and recalls(earlier, contents.tracker, start)
+
+  before: ProofOnly<Contents<T>> = proof_only(contents)
+  edit entry = @entries[number - @first]
+  setting: ProofOnly<Setting<T>> =
+    proof_only(Setting { from: entry.from, to: entry.to, start, untracked: @untracked })
+  made = entry.patch.carry_out(edit contents, edit @lost, edit earlier, setting)
+  entry.from = proof_only(contents)
+  entry.to = before
+  hold(edit @lost, entry.patch, number, contents, before)
+  if number < @cursor { @cursor -= 1 } else { @cursor += 1 }
+  made
+}
+
+// Untracks a rectangle, and makes sure that no patch brings it back.
+pub fn Journal.untrack(edit self, edit contents: Contents<T>, id: RectId) -> Rect? {
+  proved require @is_at(contents)
+  claim @is_at(contents) and contents.has_untracked(old contents, id, result)
+  claim @first == old @first and @cursor == old @cursor and @end() == (old self).end()
+  claim every number: Int { identical(@target(number), (old self).target(number)) }
+  claim every other: RectId {
+    @untracked.has(other)
+      == ((old @untracked).has(other) or (other == id and contents.tracker.has_issued(id)))
+  }
+
+  @untracked =
+    proof_only(if contents.tracker.has_issued(id) { @untracked.with_key(id) } else { @untracked })
+  @lost.swap_remove(id)
+  contents.untrack(id)
+}
 
 // Notes the lost rectangles that a new patch would bring back.
-fn hold<T: Owned>(edit lost: Lost, patch: Patch<T>, number: Int, contents: Contents<T>) {
+fn hold<T: Owned>(
+  edit lost: Lost,
+  patch: Patch<T>,
+  number: Int,
+  contents: Contents<T>,
+  to: ProofOnly<Contents<T>>,
+) {
+  proved require patch.leads(contents, to)
+  claim every id: RectId {
+    lost.get(id) == if revives(contents, to, id) { some(number) } else { (old lost).get(id) }
+  }
+
   :lines(rearrangement) = patch else return
   for id, _ in rearrangement.rects {
+    invariant every other: RectId {
+      is_done = revives(contents, to, other) and not _rest.has(other)
+      lost.get(other) == if is_done { some(number) } else { (old lost).get(other) }
+    }
+
     if contents.tracker.get(id) is none { lost[id] = number }
   }
 }
 
 // Forgets the lost rectangles that a dropped patch would have brought back.
 fn release<T: Owned>(edit lost: Lost, patch: Patch<T>, number: Int) {
+  claim every id: RectId {
+    lost.get(id) == (old lost).get(id) or (not lost.has(id) and (old lost).get(id) == number)
+  }
+
   :lines(rearrangement) = patch else return
   for id, _ in rearrangement.rects {
     if lost.get(id) == number { lost.swap_remove(id) }

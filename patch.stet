@@ -244,6 +244,11 @@ pub spec fn Patch.leads(self, from: Contents<T>, to: Contents<T>) -> Bool {
   }
 }
 
+// The patch is that of a caller's edit, which brings back no rectangle.
+pub spec fn Patch.reverses_edit(self, before: Contents<T>, after: Contents<T>) -> Bool {
+  @leads(after, before) and every id: RectId { not revives(before, after, id) }
+}
+
 // What a proof knows as a patch is carried out. The patch leads from `from` to `to`, and the undo
 // or redo began with the rectangles of `start`.
 pub spec data Setting<T: Owned> {

@@ -11,10 +11,10 @@ import ./action { Action, Span }
 import ./cells { count_is_right }
 import ./contents { Contents }
 import ./grid { Address, heading_of, span_of }
-import ./history { History }
+import ./history { History, Stack }
 import ./jump { Lane }
 import ./listing { filled_positions, is_in, is_in_reading_order }
-import ./replay
+import ./replay { is_report_of }
 import ./tracker
 
 pub type Axis = grid.Axis
@@ -62,11 +62,21 @@ pub type Sheet<T: Owned> {
   history: Box<History<T>>? = none,
   open_groups: Size = 0,
 }
+  claim if @history is some(history) {
+    history.is_at(@contents) and (history.grouping is :none_open) == (@open_groups == 0)
+  }
+  claim if @history is some(history) {
+    every value: T { identical(history.duplicate(value).value, value) }
+  }
   // An id stays given out for good.
   claim every method {
     every id: RectId {
       if (old self).has_issued(id) { @has_issued(id) }
     }
+  }
+  // Only `untrack` makes a rectangle count as untracked.
+  claim every method except [untrack, start_history] {
+    every id: RectId { @is_untracked(id) == (old self).is_untracked(id) }
   }
   // Once its rectangle is gone, only an undo or a redo can make it name one again.
   claim every method except [undo, redo] {
@@ -117,7 +127,7 @@ pub fn Sheet.contains(self, row: Int, column: Int) -> Bool {
 pub fn Sheet.get(self, row: Int, column: Int) -> read T? {
   claim terminates
 
-  @contents.cells.get(try @contents.address(row, column))
+  @contents.get(row, column)
 }
 
 pub fn Sheet.set(edit self, row: Int, column: Int, take value: T) fails Refusal {
@@ -127,10 +137,11 @@ pub fn Sheet.set(edit self, row: Int, column: Int, take value: T) fails Refusal 
   claim if fails { fails :outside_sheet and identical(self, old self) }
   claim if succeeds { identical(@get(row, column), some(old value)) }
   claim @differs_only_at(old self, row, column)
+  claim if succeeds { @has_recorded(old self) }
 
   at = @contents.address(row, column) else fail :outside_sheet
   if edit @history is some(history) {
-    history.set(edit @contents, Position { row, column }, value)
+    history.change_cell(edit @contents, Position { row, column }, value)
   } else {
     @contents.put(at, value)
   }
@@ -141,9 +152,12 @@ pub fn Sheet.clear(edit self, row: Int, column: Int) -> ignorable T? {
   claim terminates
   claim identical(result, (old self).get(row, column)) and @get(row, column) is none
   claim @differs_only_at(old self, row, column)
+  claim if result is none { @has_history_of(old self) } else { @has_recorded(old self) }
 
-  if edit @history is some(history) {
-    return history.clear(edit @contents, Position { row, column })
+  if edit @history is some(history) and @contents.get(row, column) is some(value) {
+    cleared = history.duplicate(value)
+    history.change_cell(edit @contents, Position { row, column }, none)
+    return take cleared.value
   }
 
   @contents.remove(try @contents.address(row, column))
@@ -214,6 +228,7 @@ pub fn Sheet.insert(edit self, axis: Axis, at: Int, count: Int = 1) -> Report fa
 
   claim if succeeds { @cells_followed(old self, axis, action) }
   claim if succeeds { @rects_followed(old self, axis, action, result) }
+  claim if succeeds { @history_followed(old self, action) }
   claim identical(@contents.cells, old @contents.cells)
 
   @rearrange(axis, :insert(Span { start: at, count }))
@@ -232,6 +247,7 @@ pub fn Sheet.delete(edit self, axis: Axis, at: Int, count: Int = 1) -> Report fa
 
   claim if succeeds { @cells_followed(old self, axis, action) }
   claim if succeeds { @rects_followed(old self, axis, action, result) }
+  claim if succeeds { @history_followed(old self, action) }
 
   @rearrange(axis, :delete(Span { start: at, count }))
 }
@@ -249,6 +265,7 @@ pub fn Sheet.move(edit self, axis: Axis, at: Int, to: Int, count: Int = 1) -> Re
 
   claim if succeeds { @cells_followed(old self, axis, action) }
   claim if succeeds { @rects_followed(old self, axis, action, result) }
+  claim if succeeds { @history_followed(old self, action) }
   claim identical(@contents.cells, old @contents.cells)
 
   @rearrange(axis, :move(Span { start: at, count }, to))
@@ -276,6 +293,7 @@ pub fn Sheet.track(edit self, rect: Rect) -> RectId fails Refusal {
 
   claim if succeeds { @differs_only_in(old self, result) }
   claim if succeeds { not (old self).has_issued(result) and @has_issued(result) }
+  claim @has_history_of(old self)
 
   @check_rect(rect)
   if rect.height == 0 or rect.width == 0 { fail :empty_rectangle }
@@ -291,13 +309,38 @@ pub fn Sheet.untrack(edit self, id: RectId) -> ignorable Rect? {
   claim terminates
   claim result == (old self).tracked(id) and @tracked(id) is none
   claim @differs_only_in(old self, id)
+    and @has_steps_of(old self)
+    and @open_groups == old @open_groups
+  claim every other: RectId {
+    @is_untracked(other)
+      == ((old self).is_untracked(other)
+        or (other == id and @has_issued(id) and @history is not none))
+  }
 
-  if edit @history is some(history) { history.untrack(id) }
+  if edit @history is some(history) { return history.untrack(edit @contents, id) }
   @contents.untrack(id)
 }
 
 // Starts an empty history that keeps up to `limit` steps, in place of any that the sheet had.
 pub fn Sheet.start_history<T: Owned + Copy>(edit self, limit: Int) fails HistoryRefusal {
+  claim terminates
+  claim if limit < 0 {
+    fails :negative_limit
+  } else if old @open_groups > 0 {
+    fails :group_is_open
+  } else {
+    succeeds
+  }
+
+  claim if fails { identical(self, old self) }
+  claim identical(@contents, old @contents) and @open_groups == old @open_groups
+  claim if succeeds {
+    @undo_count() == 0
+      and @redo_count() == 0
+      and (@history?.limit else 0) == limit
+      and every id: RectId { not @is_untracked(id) }
+  }
+
   if limit < 0 { fail :negative_limit }
   if @open_groups > 0 { fail :group_is_open }
   @history = if limit > 0 { Box.of(History.new(limit)) } else { none }
@@ -311,11 +354,24 @@ pub fn Sheet.redo_count(self) -> Int { @history?.redo_count() else 0 }
 
 // Makes one step of all the edits until the group is closed. Only the outermost group counts.
 pub fn Sheet.open_group(edit self) {
+  claim @open_groups == old @open_groups + 1
+  claim identical(@contents, old @contents) and @has_steps_of(old self)
+  claim @has_group_step() == (old self).has_group_step()
+
   if @open_groups == 0 and edit @history is some(history) { history.open_group() }
   @open_groups += 1
 }
 
 pub fn Sheet.close_group(edit self) fails HistoryRefusal {
+  claim if old @open_groups == 0 {
+    fails :no_open_group and identical(self, old self)
+  } else {
+    succeeds and @open_groups == old @open_groups - 1
+  }
+
+  claim identical(@contents, old @contents) and @has_steps_of(old self)
+  claim @has_group_step() == (@open_groups > 0 and (old self).has_group_step())
+
   if @open_groups == 0 { fail :no_open_group }
   @open_groups -= 1
   if @open_groups == 0 and edit @history is some(history) { history.close_group() }
@@ -323,6 +379,16 @@ pub fn Sheet.close_group(edit self) fails HistoryRefusal {
 
 // Takes back the latest step, last edit first. Returns none if there's nothing to undo.
 pub fn Sheet.undo(edit self) -> Replay? fails HistoryRefusal {
+  claim terminates
+  claim if old @open_groups > 0 {
+    fails :group_is_open and identical(self, old self)
+  } else {
+    succeeds
+  }
+
+  claim if succeeds { (result is none) == ((old self).undo_count() == 0) }
+  claim if succeeds { @has_replayed(old self, :undo, result) }
+
   if @open_groups > 0 { fail :group_is_open }
   edit history = @history else return none
   history.undo(edit @contents)
@@ -330,6 +396,16 @@ pub fn Sheet.undo(edit self) -> Replay? fails HistoryRefusal {
 
 // Takes back the latest undo. Returns none if there's nothing to redo.
 pub fn Sheet.redo(edit self) -> Replay? fails HistoryRefusal {
+  claim terminates
+  claim if old @open_groups > 0 {
+    fails :group_is_open and identical(self, old self)
+  } else {
+    succeeds
+  }
+
+  claim if succeeds { (result is none) == ((old self).redo_count() == 0) }
+  claim if succeeds { @has_replayed(old self, :redo, result) }
+
   if @open_groups > 0 { fail :group_is_open }
   edit history = @history else return none
   history.redo(edit @contents)
@@ -350,15 +426,14 @@ fn Sheet.rearrange(edit self, axis: Axis, action: Action) -> Report fails Refusa
   claim if fails { identical(self, old self) }
   claim if succeeds { @cells_followed(old self, axis, action) }
   claim if succeeds { @rects_followed(old self, axis, action, result) }
+  claim if succeeds { @history_followed(old self, action) }
   claim action is :delete(_) or identical(@contents.cells, old @contents.cells)
 
   if action.span().count < 0 { fail :negative_count }
   if not action.is_within(@count(axis)) { fail :outside_sheet }
   if not @contents.order(axis).has_room_for(action) { fail :too_many_lines }
-  if edit @history is some(history) and not action.does_nothing() {
-    return history.rearrange(edit @contents, axis, action)
-  }
-
+  if action.does_nothing() { return Report() }
+  if edit @history is some(history) { return history.rearrange(edit @contents, axis, action) }
   @contents.rearrange(axis, action)
 }
 
@@ -485,4 +560,67 @@ fn Sheet.cell(self, axis: Axis, line: Int, cross: Int) -> read T? {
     :rows => @get(line, cross)
     :columns => @get(cross, line)
   }
+}
+
+// Whether the rectangle has been untracked since the history was started.
+spec fn Sheet.is_untracked(self, id: RectId) -> Bool {
+  @history is some(history) and history.untracked().has(id)
+}
+
+spec fn Sheet.has_group_step(self) -> Bool {
+  @history is some(history) and history.grouping is :has_step
+}
+
+spec fn Sheet.has_history_of(self, before: Sheet<T>) -> Bool {
+  identical(@history, before.history) and @open_groups == before.open_groups
+}
+
+spec fn Sheet.has_steps_of(self, before: Sheet<T>) -> Bool {
+  earlier = before.history else return @history is none
+  @history is some(history) and history.has_steps_of(earlier)
+}
+
+// Any history has saved the earlier contents, as History.has_recorded describes.
+spec fn Sheet.has_recorded(self, before: Sheet<T>) -> Bool {
+  earlier = before.history else return @has_history_of(before)
+  @history is some(history)
+    and history.has_recorded(earlier, before.contents)
+    and @open_groups == before.open_groups
+}
+
+spec fn Sheet.history_followed(self, before: Sheet<T>, action: Action) -> Bool {
+  is_edit = match action {
+    :insert(span) | :delete(span) => span.count > 0
+    :move(span, to) => span.count > 0 and to != span.start
+  }
+
+  if is_edit { @has_recorded(before) } else { identical(self, before) }
+}
+
+// The sheet has gone back to the top copy of one of its history's stacks, if that had any.
+spec fn Sheet.has_replayed(self, before: Sheet<T>, stack: Stack, replay: Replay?) -> Bool {
+  done = replay else return identical(self, before)
+  before.history is some(earlier)
+    and @history is some(history)
+    and history.has_replayed(earlier, stack, @contents, before.contents, replay)
+    and earlier.saved(stack, 0) is some(saved)
+    and @has_gone_back_to(saved)
+    and is_report_of(done.report, before.contents.tracker, @contents.tracker)
+    and @contents.rows.issued == before.contents.rows.issued
+    and @contents.columns.issued == before.contents.columns.issued
+    and @open_groups == 0
+}
+
+// Its size, its cells and the rectangles that haven't been untracked are exactly as they were.
+spec fn Sheet.has_gone_back_to(self, saved: Contents<T>) -> Bool {
+  @count(:rows) == saved.rows.count()
+    and @count(:columns) == saved.columns.count()
+    and (every row: Int, column: Int { identical(@get(row, column), saved.get(row, column)) })
+    and every id: RectId {
+      if @is_untracked(id) {
+        @tracked(id) is none
+      } else {
+        saved.tracker.get(id) is none or @tracked(id) == saved.tracker.get(id)
+      }
+    }
 }
