@@ -54,7 +54,7 @@ pub fn Action.opposite(self) -> Action {
 }
 
 // Whether it has no lines, or moves them to where they are.
-pub fn Action.does_nothing(self) -> Bool {
+pub inline fn Action.does_nothing(self) -> Bool {
   @span().count == 0 or (self is :move(span, to) and to == span.start)
 }
 

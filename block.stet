@@ -239,7 +239,7 @@ fn Column.make_room(edit self, band: Int) {
   @strips[band].make_room(expected: @strips.get(band - 1)?.count() else 0)
 }
 
-pub fn Block.remove(edit self, at: Address) -> T? {
+pub inline fn Block.remove(edit self, at: Address) -> T? {
   proved require at.row >= 0 and at.column >= 0 and @covers(at)
   claim identical(result, (old self).at(at)) and @is_changed(old self, at, none)
   claim @count == old @count - Int(result is not none)

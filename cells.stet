@@ -91,7 +91,7 @@ pub inline fn Cells.put(edit self, at: Address, take value: T) {
   if @block.covers(at) or @try_to_cover(at) { @block.put(at, value) } else { @loose.put(at, value) }
 }
 
-pub fn Cells.remove(edit self, at: Address) -> T? {
+pub inline fn Cells.remove(edit self, at: Address) -> T? {
   proved require is_address(at)
   claim identical(result, (old self).at(at))
   claim @count() == (old self).count() - Int(result is not none)

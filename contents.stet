@@ -107,7 +107,7 @@ pub fn Contents.put_back_rect(edit self, id: RectId, rect: Rect) {
   @tracker.put_back(id, rect)
 }
 
-pub fn Contents.rearrange(edit self, axis: Axis, action: Action) -> Report {
+pub inline fn Contents.rearrange(edit self, axis: Axis, action: Action) -> Report {
   proved require @allows(axis, action)
   claim @has_made(old self, axis, action, result)
   claim every at: Address {

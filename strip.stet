@@ -124,7 +124,7 @@ pub inline fn Strip.put(edit self, offset: Offset, take value: T) -> Bool {
   true
 }
 
-pub fn Strip.remove(edit self, offset: Offset) -> T? {
+pub inline fn Strip.remove(edit self, offset: Offset) -> T? {
   claim identical(result, (old self).at(offset))
   claim @count() == (old self).count() - Int(result is not none)
   claim every other: Offset {
