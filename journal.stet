@@ -140,8 +140,9 @@ pub spec fn Journal.is_part_of(self, earlier: Journal<T>) -> Bool {
     and every number in @first..@end() { identical(@target(number), earlier.target(number)) }
 }
 
-// Gives back room that's mostly unused, as it is once a large paste has been dropped.
+// Gives back room that's mostly unused, as it is once a large step has been dropped.
 fn Journal.trim(edit self) {
+  if @lost.is_empty() { @lost.shrink_to_fit() }
   @room = max(@room, @entries.size)
   if @entries.size < @room / 4 {
     @entries.shrink_to_fit()
