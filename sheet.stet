@@ -433,8 +433,27 @@ fn Sheet.rearrange(edit self, axis: Axis, action: Action) -> Report fails Refusa
   if not action.is_within(@count(axis)) { fail :outside_sheet }
   if not @contents.order(axis).has_room_for(action) { fail :too_many_lines }
   if action.does_nothing() { return Report() }
-  if edit @history is some(history) { return history.rearrange(edit @contents, axis, action) }
-  @contents.rearrange(axis, action)
+  report = if edit @history is some(history) {
+    history.rearrange(edit @contents, axis, action)
+  } else {
+    @contents.rearrange(axis, action)
+  }
+
+  proof cells_follow_their_lines(old self, axis, action, report, self)
+  report
+}
+
+proof fn cells_follow_their_lines<T: Owned>(
+  before: Sheet<T>,
+  axis: Axis,
+  action: Action,
+  report: Report,
+  after: Sheet<T>,
+) {
+  require after.contents.has_made(before.contents, axis, action, report)
+  claim after.cells_followed(before, axis, action)
+
+  cases axis
 }
 
 spec fn Sheet.has_issued(self, id: RectId) -> Bool { @contents.tracker.has_issued(id) }
