@@ -4,7 +4,7 @@ import ./action { Action }
 import ./contents { Contents }
 import ./grid { Axis, Position, Rect }
 import ./journal { Journal }
-import ./patch { Patch, change_cell, change_lines }
+import ./patch { Patch, change_cell, change_lines, revives }
 import ./replay { Replay, is_report_of }
 import ./tracker { RectId, Report }
 
@@ -36,7 +36,8 @@ fn duplicate<T: Owned + Copy>(value: T) -> Duplicate<T> { Duplicate { value } }
 pub fn History.new<T: Owned + Copy>(limit: Int) -> History<T> {
   proved require limit > 0
   claim result.limit == limit and result.undo_count == 0 and result.redo_count() == 0
-  claim result.grouping is :none_open and every id: RectId { not result.untracked().has(id) }
+  claim result.grouping is :none_open
+  claim every id: RectId { not result.untracked().has(id) and not result.holds(id) }
   claim every contents: Contents<T> { result.is_at(contents) }
   claim every value: T { identical(result.duplicate(value).value, value) }
 
@@ -83,6 +84,7 @@ pub fn History.untrack(edit self, edit contents: Contents<T>, id: RectId) -> Rec
   proved require @is_at(contents)
   claim @is_at(contents) and contents.has_untracked(old contents, id, result)
   claim @has_steps_of(old self) and @grouping == old @grouping
+  claim every other: RectId { @holds(other) == (other != id and (old self).holds(other)) }
   claim every other: RectId {
     @untracked().has(other)
       == ((old self).untracked().has(other) or (other == id and contents.tracker.has_issued(id)))
@@ -122,6 +124,7 @@ fn History.extend_step(
   claim @is_at(contents)
     and @has_steps_of(old self)
     and identical(@untracked(), (old self).untracked())
+  claim @holds_only_from(old self, before)
 
   @journal.push(patch, contents, before)
   @ends[@undo_count - 1] = @journal.cursor
@@ -138,6 +141,7 @@ fn History.add_step(
 ) {
   proved require @is_at(before) and patch.reverses_edit(before, contents) and @undo_count < @limit
   claim @is_at(contents) and identical(@untracked(), (old self).untracked())
+  claim @holds_only_from(old self, before)
   claim @undo_count == old @undo_count + 1 and @redo_count() == 0
   claim identical(@saved(:undo, 0), some(before)) and @has_shifted(old self, :undo, 1)
 
@@ -153,6 +157,7 @@ fn History.add_step(
 fn History.drop_oldest(edit self, contents: ProofOnly<Contents<T>>) {
   proved require @is_at(contents) and @undo_count > 0 and @grouping is not :has_step
   claim @is_at(contents) and identical(@untracked(), (old self).untracked())
+  claim @holds_only_from(old self, contents)
   claim @undo_count == old @undo_count - 1 and @has_shifted(old self, :undo, 0)
 
   @journal.drop_before(@ends[0], contents)
@@ -201,6 +206,16 @@ spec fn History.start(self, step: Int) -> Int {
 
 pub spec fn History.is_at(self, contents: Contents<T>) -> Bool { @journal.is_at(contents) }
 
+// Whether an undo or a redo could bring back this lost rectangle.
+pub spec fn History.holds(self, id: RectId) -> Bool { @journal.holds(id) }
+
+// It holds no rectangle that was already gone for good.
+spec fn History.holds_only_from(self, earlier: History<T>, before: Contents<T>) -> Bool {
+  every id: RectId {
+    if @holds(id) { earlier.holds(id) or before.tracker.get(id) is not none }
+  }
+}
+
 // The rectangles that have been untracked since the history was started.
 pub spec fn History.untracked(self) -> SpecSet<RectId> { @journal.untracked }
 
@@ -241,6 +256,7 @@ pub spec fn History.has_recorded(self, earlier: History<T>, before: Contents<T>)
   identical(@untracked(), earlier.untracked())
     and @grouping == (if earlier.grouping is :none_open { Grouping.none_open } else { :has_step })
     and @redo_count() == 0
+    and @holds_only_from(earlier, before)
     and if earlier.grouping is :has_step {
       @has_steps_of(earlier)
     } else {
@@ -272,6 +288,8 @@ pub spec fn History.has_replayed(
     and contents.continues(saved, @untracked())
     and contents.has_issued_just(before)
     and @is_at(contents)
+    and @holds_only_from(earlier, before)
+    and (every id: RectId { earlier.holds(id) or not revives(before, contents, id) })
     and identical(@untracked(), earlier.untracked())
     and (@limit, @grouping) == (earlier.limit, earlier.grouping)
     and @count(stack) == earlier.count(stack) - 1

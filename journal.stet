@@ -58,6 +58,9 @@ pub spec fn Journal.target(self, number: Int) -> Contents<T>? {
   if @first <= number < @end() { @entries[number - @first].to } else { none }
 }
 
+// Whether a patch could bring back this lost rectangle.
+pub spec fn Journal.holds(self, id: RectId) -> Bool { @lost.has(id) }
+
 // The patches on both sides of the cursor can be carried out on these contents.
 pub spec fn Journal.is_at(self, contents: Contents<T>) -> Bool {
   are_gone(@lost, @untracked, contents.tracker)
@@ -67,7 +70,7 @@ pub spec fn Journal.is_at(self, contents: Contents<T>) -> Bool {
 
 pub fn Journal.new() -> Journal<T> {
   claim result.first == 0 and result.cursor == 0 and result.end() == 0
-  claim every id: RectId { not result.untracked.has(id) }
+  claim every id: RectId { not result.untracked.has(id) and not result.holds(id) }
   claim every contents: Contents<T> { result.is_at(contents) }
 
   Journal {}
@@ -83,6 +86,10 @@ pub fn Journal.push(
   proved require @is_at(before) and patch.reverses_edit(before, contents)
   claim @is_at(contents) and identical(@untracked, old @untracked)
   claim @first == old @first and @cursor == old @cursor + 1 and @end() == @cursor
+  claim every id: RectId {
+    if @holds(id) { (old self).holds(id) or before.tracker.get(id) is not none }
+  }
+
   claim every number in @first..@cursor {
     identical(
       @target(number),
@@ -136,6 +143,7 @@ pub fn Journal.drop_before(edit self, number: Size, contents: ProofOnly<Contents
 // It differs from an earlier journal only in having dropped some patches.
 pub spec fn Journal.is_part_of(self, earlier: Journal<T>) -> Bool {
   @cursor == earlier.cursor
+    and (every id: RectId { earlier.holds(id) or not @holds(id) })
     and identical(@untracked, earlier.untracked)
     and every number in @first..@end() { identical(@target(number), earlier.target(number)) }
 }
@@ -189,6 +197,11 @@ pub spec fn Journal.has_gone(
   (nearest, farthest) = if @cursor < earlier.cursor { (high - 1, low) } else { (low, high - 1) }
   @is_at(contents)
     and contents.has_issued_just(start)
+    and (every id: RectId {
+      if @holds(id) or contents.tracker.get(id) is not none {
+        earlier.holds(id) or start.tracker.get(id) is not none
+      }
+    })
     and identical(@untracked, earlier.untracked)
     and @first == earlier.first
     and @end() == earlier.end()
@@ -234,6 +247,7 @@ pub fn Journal.untrack(edit self, edit contents: Contents<T>, id: RectId) -> Rec
   proved require @is_at(contents)
   claim @is_at(contents) and contents.has_untracked(old contents, id, result)
   claim @first == old @first and @cursor == old @cursor and @end() == (old self).end()
+  claim every other: RectId { @holds(other) == (other != id and (old self).holds(other)) }
   claim every number: Int { identical(@target(number), (old self).target(number)) }
   claim every other: RectId {
     @untracked.has(other)

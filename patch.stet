@@ -82,6 +82,9 @@ pub fn Patch.carry_out(
   proved require @leads(setting.from, setting.to) and setting.is_before(contents, lost, earlier)
   claim @leads(contents, old contents) and contents.has_issued_just(old contents)
   claim setting.is_after(contents, lost, old lost, earlier)
+  claim every id: RectId {
+    not revives(old contents, contents, id) or (old lost).has(id)
+  }
 
   match edit self {
     :cell(at, value) => {
@@ -106,6 +109,9 @@ fn Rearrangement.carry_out(
   proved require @leads(setting.from, setting.to) and setting.is_before(contents, lost, earlier)
   claim @leads(contents, old contents) and contents.has_issued_just(old contents)
   claim setting.is_after(contents, lost, old lost, earlier)
+  claim every id: RectId {
+    not revives(old contents, contents, id) or (old lost).has(id)
+  }
 
   report = rearrange(edit contents, @axis, @action, edit @lines, setting)
   note_changes(edit earlier, report)

@@ -68,17 +68,19 @@ pub type Sheet<T: Owned> {
   claim if @history is some(history) {
     every value: T { identical(history.duplicate(value).value, value) }
   }
-  // An id stays given out for good.
+  // An id stays given out for good, and once its rectangle is gone for good it never names another.
   claim every method {
     every id: RectId {
-      if (old self).has_issued(id) { @has_issued(id) }
+      if (old self).has_issued(id) {
+        @has_issued(id) and (@is_gone(id) or not (old self).is_gone(id))
+      }
     }
   }
   // Only `untrack` makes a rectangle count as untracked.
   claim every method except [untrack, start_history] {
     every id: RectId { @is_untracked(id) == (old self).is_untracked(id) }
   }
-  // Once its rectangle is gone, only an undo or a redo can make it name one again.
+  // Only an undo or a redo brings back a rectangle that was lost.
   claim every method except [undo, redo] {
     every id: RectId {
       if (old self).has_issued(id) { (old self).tracked(id) is not none or @tracked(id) is none }
@@ -307,7 +309,7 @@ pub fn Sheet.tracked(self, id: RectId) -> Rect? { @contents.tracker.get(id) }
 // brings it back, even if it's lost at the time.
 pub fn Sheet.untrack(edit self, id: RectId) -> ignorable Rect? {
   claim terminates
-  claim result == (old self).tracked(id) and @tracked(id) is none
+  claim result == (old self).tracked(id) and @tracked(id) is none and @is_gone(id)
   claim @differs_only_in(old self, id)
     and @has_steps_of(old self)
     and @open_groups == old @open_groups
@@ -579,6 +581,11 @@ fn Sheet.cell(self, axis: Axis, line: Int, cross: Int) -> read T? {
     :rows => @get(line, cross)
     :columns => @get(cross, line)
   }
+}
+
+// Whether the rectangle is neither tracked nor one that the history could bring back.
+spec fn Sheet.is_gone(self, id: RectId) -> Bool {
+  @tracked(id) is none and not (@history is some(history) and history.holds(id))
 }
 
 // Whether the rectangle has been untracked since the history was started.
