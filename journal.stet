@@ -132,7 +132,9 @@ pub fn Journal.drop_before(edit self, number: Size, contents: ProofOnly<Contents
       and @end() == (old self).end()
     decreases number - @first
 
+    spec entries = @entries
     dropped = @entries.pop_front() else never
+    prove every i in 0..@entries.size { identical(@entries[i], entries[i + 1]) }
     release(edit @lost, dropped.patch, @first)
     @first += 1
   }

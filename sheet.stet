@@ -356,6 +356,7 @@ pub fn Sheet.redo_count(self) -> Int { @history?.redo_count() else 0 }
 
 // Makes one step of all the edits until the group is closed. Only the outermost group counts.
 pub fn Sheet.open_group(edit self) {
+  claim terminates
   claim @open_groups == old @open_groups + 1
   claim identical(@contents, old @contents) and @has_steps_of(old self)
   claim @has_group_step() == (old self).has_group_step()
@@ -365,6 +366,7 @@ pub fn Sheet.open_group(edit self) {
 }
 
 pub fn Sheet.close_group(edit self) fails HistoryRefusal {
+  claim terminates
   claim if old @open_groups == 0 {
     fails :no_open_group and identical(self, old self)
   } else {
