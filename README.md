@@ -2,6 +2,7 @@
 A sparse two-dimensional sheet for planning grids and spreadsheet-like tools. Rows and columns have
 hidden identities, and cells are stored under those, so inserting, deleting or moving lines rewrites
 no cell. Rectangles that you track follow along, and each edit reports what it did to them.
+A sheet can also keep a history, for undo and redo.
 
 Add the package with `stet add PATH/TO/THIS/FOLDER local/sheet`, and then:
 
@@ -39,10 +40,17 @@ A *line* is a row or a column, and an `axis` is `:rows` or `:columns`. Positions
 | `delete(axis, at, count = 1)` | Deletes lines and their cells. |
 | `move(axis, at, to, count = 1)` | Moves lines, so that the first of them ends up at `to`. |
 | `track(rect)`, `tracked(id)`, `untrack(id)` | Register a rectangle, find where it is now, and forget it. An id is only for the sheet that gave it, and on another it may name an unrelated rectangle. |
+| `start_history(limit)` | Starts an empty history that keeps up to `limit` steps. It needs values that can be copied. |
+| `undo()`, `redo()` | Take back the latest step, or the latest undo. They return a `Replay`, or none if there's no such step. |
+| `undo_count()`, `redo_count()` | Say how many steps can be undone and redone. |
+| `open_group()`, `close_group()` | Make one step of the edits between them. |
 
 Other than `get`, `clear` and `contains`, a call that reaches outside the sheet or has a negative
 count fails with a `Refusal`. So does tracking a rectangle that has no cells, and adding more than
 2^63 - 1 lines to an axis over the sheet's life, counting those that have been deleted.
+
+A negative limit fails with a `HistoryRefusal`. So do `undo`, `redo` and `start_history` while a
+group is open, and `close_group` when none is.
 
 ## Tracked rectangles
 `insert`, `delete` and `move` return a `Report`, which is a Map from a rectangle's id to
@@ -55,6 +63,31 @@ count fails with a `Refusal`. So does tracking a rectangle that has no cells, an
 - **Moving** never loses it. If its lines are still side by side afterward, in any order, it covers
   just those. Otherwise the moved lines leave it, unless they land strictly inside the rest of it,
   in which case they all join it. So moving lines back doesn't always restore a rectangle.
+
+## Undo and redo
+    plan.start_history(100)
+    _ = plan.delete(:rows, 0, count: 3)
+    if plan.undo() is some(replay) and replay.report.get(tasks) is some(:back(rect)) {
+      Console.print("{rect.height} tasks are back")
+    }
+
+Each set, clear, insertion, deletion or move is an *edit*, and makes one step. A new edit drops the
+steps that could be redone, and the oldest one if it's beyond the limit. These aren't edits: a refused
+call, clearing an empty cell, a count of 0, a move to the same place, tracking and untracking. A
+group's edits make one step, which counts from the first of them. Only the outermost of nested groups
+counts.
+
+A `Replay` has what a caller needs to redraw, and to keep row heights in line.
+- **`edits`** lists the edits that were just carried out, in order: `:cell(position)`,
+  `:insert(axis, at, count)`, `:delete(axis, at, count)` or `:move(axis, at, to, count)`. Each has the
+  positions of its own moment. Inserted lines may have cells, if they had been deleted.
+- **`report`** compares the rectangles before the call with those after it. It's like a `Report`,
+  with one more case, `:back(after)`, for a lost rectangle that came back.
+
+Taking back an edit gives each rectangle that was tracked just before it the bounds that it had then,
+under its own id. One that was tracked since follows the opposite edit by the rules above, and may be
+lost. Redo does the same for the undo. Untracking is final, even for a rectangle that's lost at the
+time. Undo and redo don't count toward the 2^63 - 1 lines, and give none back.
 
 ## Speed
 bench/session.stet fills 200,000 rows with four million numbers, tracks 5,000 rectangles and makes
@@ -84,6 +117,15 @@ bench/shapes.stet times sheets that are tiny, wide, sparse or vast.
 | `jump` | The lines that it passes. It takes a long run of rows 64 at a time, and a gap between sparse cells a run at a time | 20 µs for a full column | 0.2 ms |
 | `filled_in` | The rectangle's area where it's in strips. Elsewhere its runs and filled cells, and those of its rows or of its columns that have a cell anywhere, whichever are fewer | 0.7 µs for 500 cells | 4 µs |
 
+bench/undo.stet makes 20,000 edits to a sheet of four million cells and 5,000 rectangles. A history of
+1,000 steps adds under 1 MB, and an undo or a redo takes about 0.1 ms.
+- **An undo or a redo** takes what its edits would, plus about 50 ns for each rectangle that each of
+  them changes. A cell that it removes or brings back takes about 25 ns in a strip, 150 ns if its
+  rows are shuffled, and 0.6 µs if it's kept by itself.
+- **A step** keeps no copy of the sheet. With values of 8 bytes, it takes about 40 bytes for each set
+  or clear, and 200 for each other edit. To that add 24 for each deleted cell and each deleted run,
+  and about 50 for each rectangle that was resized or lost.
+
 ## What's proved
 - A new sheet is empty, and has the size that was asked for.
 - A cell's value stays with its row and column through every insertion, deletion and move, and new
@@ -93,13 +135,20 @@ bench/shapes.stet times sheets that are tiny, wide, sparse or vast.
 - Every tracked rectangle follows the three rules above, and stays inside the sheet. It's lost
   exactly when all its rows or all its columns are deleted.
 - A report has each rectangle whose bounds changed, with the right kind and bounds, and no other.
-- `track` and `untrack` change no other rectangle. No id is given twice, and one that was lost or
-  untracked never names a rectangle again.
+- `track` and `untrack` change no other rectangle. No id is given twice, and one that was untracked
+  never names a rectangle again. Only an undo or a redo brings back one that was lost.
+- After an undo, the sheet's size, every cell, and every rectangle that was tracked before the step
+  and hasn't been untracked are exactly as they were before it. After a redo, the same holds of the
+  moment before the undo. What happens to the newer rectangles is only tested.
+- Undo and redo report each rectangle that changed, vanished or came back, with the right kind and
+  bounds, and no other. They neither use nor return any of the 2^63 - 1 lines.
+- Edits, groups and the limit make and drop steps as described above, and a call that isn't an edit
+  makes none. Undo and redo return none just when there's no such step, and then change nothing.
 - `jump` ends where its rule says.
 - `filled_in` lists each filled cell of the rectangle once, in reading order, and no other.
   `filled_count` is the length of that list for the whole sheet.
-- A call is refused only for the reasons above, and then changes nothing. Its `Refusal` names a
-  reason that's true of it.
+- A call is refused only for the reasons above, and then changes nothing, including the history. Its
+  `Refusal` or `HistoryRefusal` names a reason that's true of it.
 - `contains` is true just for the positions inside the sheet, and `get` returns none for the others.
 - All the leaves of an axis's tree are equally deep, and no branch has an empty child.
 - No index or position goes out of range, and no arithmetic overflows, apart from the counts below.
@@ -114,11 +163,15 @@ These would panic. None should be within a program's reach.
 - Recursion in a tree doesn't use up the stack.
 - `filled_in` has made enough room for the cells of a single column.
 - Only a leaf of a tree is turned into a list.
+- The slot of a rectangle that comes back had been counted as forgotten.
 
 ## What's only tested
 - An edit is as quick on a full sheet as on an empty one, apart from freeing cells.
-  test/rearrange.sh times each edit on five shapes of sheet, and fails if one takes ten times as
-  long plus a few microseconds.
+  test/rearrange.sh times each edit on five shapes of sheet, alone and with an undo and a redo, and
+  fails if one takes ten times as long plus a few microseconds for each call.
+- A `Replay` lists the right edits, and rectangles that are newer than a step follow its edits.
+- A step keeps no rectangle that only shifted, and a dropped one leaves nothing behind.
+- A sheet of values that can't be copied still builds and works.
 - Listing new rows or columns is as quick on a full sheet as on one that has no other cells.
   test/listing.sh times that on six shapes of sheet, and fails if it takes fifty times as long.
   Other times, and memory, are only measured.
@@ -126,5 +179,5 @@ These would panic. None should be within a program's reach.
 - A new sheet that's well filled ends up in strips, large reports come to use templates, and the
   slots of forgotten rectangles are freed. These only affect time and memory.
 
-The tests also compare the sheet, its trees, its cells and its reports with plain versions on random
-edits, and test/answers.sh checks the benchmarks' answers at full size.
+The tests also compare the sheet, its trees, its cells, its reports and its history with plain
+versions on random edits. test/answers.sh and test/undo.sh check the benchmarks' answers at full size.
