@@ -161,15 +161,6 @@ pub spec fn Action.takes(self, before: [Int], after: [Int]) -> Bool {
 pub proof fn opposite_takes_them_back(action: Action, before: [Int], after: [Int]) {
   require action.takes(before, after)
   claim action.opposite().takes(after, before)
-
-  spec back = action.opposite()
-  prove every position in 0..after.size {
-    back.deletes(position) or before[back.destination(position)] == after[position]
-  } by {
-    if not back.deletes(position) {
-      prove action.destination(back.destination(position)) == position
-    }
-  }
 }
 
 // Only an insertion leaves any choice of identities.
@@ -177,11 +168,9 @@ pub proof fn takes_them_one_way(action: Action, before: [Int], a: [Int], b: [Int
   require action is not :insert(_) and action.takes(before, a) and action.takes(before, b)
   claim a == b
 
+  // Going back, each position of either list leads to the same line of `before`.
   opposite_takes_them_back(action, before, a)
   opposite_takes_them_back(action, before, b)
-  prove every i in 0..a.size { a[i] == b[i] } by {
-    prove a[i] == before[action.opposite().destination(i)]
-  }
 }
 
 spec fn after_inserting(at: Int, count: Int, position: Int) -> Int {

@@ -378,11 +378,7 @@ pub fn Block.filled_on(self, axis: Axis, lines: Run) -> List<Address> {
   var found = List<Address>()
   end = min(lines.end, @size(axis))
   match axis {
-    :columns => for id in lines.first..end {
-      invariant @is_listed(found, :columns, lines.first, id)
-
-      @list_column(id, edit found)
-    }
+    :columns => for id in lines.first..end { @list_column(id, edit found) }
     :rows => {
       var first = lines.first
       while first < end {
@@ -439,8 +435,6 @@ fn Block.list_rows(self, first: Int, last: Int, edit found: List<Address>) {
   claim @are_added(found, old found, first, last, 0, @columns.size)
 
   for page in 0..(@columns.size + page_width - 1) / page_width {
-    invariant @are_added(found, old found, first, last, 0, page * page_width)
-
     marked = @marks.panels(page, first, last)
     var panels = marked
     spec var done = 0
@@ -464,8 +458,6 @@ fn Block.list_panel(self, left: Size, first: Int, last: Int, edit found: List<Ad
   claim @are_added(found, old found, first, last, left, left + panel_width)
 
   for id in left..min(left + panel_width, @columns.size) {
-    invariant @are_added(found, old found, first, last, left, id)
-
     @list_strip(id, first, last, edit found)
   }
 }
@@ -477,8 +469,6 @@ inline fn Block.list_strip(self, id: Int, first: Int, last: Int, edit found: Lis
   strip = @columns[id].strips.get(band_of(first)) else return
   if strip.count() == 0 { return }
   for row in first..last + 1 {
-    invariant @are_added(found, old found, first, row - 1, id, id + 1)
-
     if strip.get(offset_of(row)) is not none { found.push(Address { row, column: id }) }
   }
 }

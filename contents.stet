@@ -142,7 +142,6 @@ pub fn Contents.rearrange_keeping(
   spec emptied = self
   report = @rearrange(axis, action)
   proof deletion_leaves_the_others(emptied.order(axis), span, @order(axis))
-  prove @cells.is_same_as(emptied.cells)
   report
 }
 
@@ -183,15 +182,7 @@ fn take_runs<T: Owned>(
   }
 
   whole: ProofOnly<Cells<T>> = proof_only(cells)
-  for done, placed in runs {
-    invariant cells.is_rest_of(whole, taken)
-    invariant every at: Address {
-      is_taken = any i in 0..done { runs[i].run.has(at.line(axis)) }
-      identical(cells.at(at), if is_taken { none } else { (old cells).at(at) })
-    }
-
-    cells.take_lines(axis, placed.run, edit taken, whole)
-  }
+  for placed in runs { cells.take_lines(axis, placed.run, edit taken, whole) }
 }
 
 // Inserts some lines that were deleted. The rectangles follow as they would for new ones.

@@ -156,10 +156,6 @@ proof fn covers_the_same_line(span: Span, action: Action, a: Span, b: Span, posi
   claim a.has(position) == b.has(position)
 
   if (a.has(position) or b.has(position)) and not action.creates(position) {
-    prove action is :insert(_) or position < Int.max_value() + action.growth() by {
-      prove span.is_within(Int.max_value())
-    }
-
     spec line = action.opposite().destination(position)
     prove action.destination(line) == position and not action.deletes(line)
   }

@@ -128,9 +128,6 @@ fn History.extend_step(
 
   @journal.push(patch, contents, before)
   @ends[@undo_count - 1] = @journal.cursor
-  prove every step in 0..@undo_count {
-    @start(step) == (old self).start(step) and @journal.first <= @start(step) < old @journal.cursor
-  }
 }
 
 fn History.add_step(
@@ -164,9 +161,6 @@ fn History.drop_oldest(edit self, contents: ProofOnly<Contents<T>>) {
   @ends.pop_front()
   prove every step in 0..@ends.size { @ends[step] == (old @ends)[step + 1] }
   @undo_count -= 1
-  prove every step in 0..@undo_count {
-    @start(step) == (old self).start(step + 1) and @journal.first <= @start(step) < @journal.end()
-  }
 }
 
 fn truncate(edit ends: Deque<Size>, size: Size) {

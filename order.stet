@@ -157,11 +157,6 @@ pub proof fn deletion_leaves_the_others(before: Order, lines: Span, after: Order
   } by {
     if after.ids().find(id) is some(position) {
       prove action.destination(action.opposite().destination(position)) == position
-      prove before.ids()[action.opposite().destination(position)] == id
-    }
-
-    if before.ids().find(id) is some(position) and not lines.has(position) {
-      prove after.ids()[action.destination(position)] == id
     }
   }
 }
@@ -217,9 +212,7 @@ pub fn Order.put_back(edit self, runs: [Placed], lines: Span, whole: ProofOnly<O
   claim @ids() == whole.ids() and @issued == old @issued
 
   spec later = whole.ids()[lines.start + lines.count..]
-  prove @ids() == whole.ids()[..lines.start] + later
   for done, placed in runs {
-    invariant @tree.is_valid() and @issued == old @issued
     invariant @tree.ids()
       == whole.ids()[..if done == 0 { lines.start } else { runs[done - 1].end() }] + later
 

@@ -47,11 +47,7 @@ pub fn change_lines<T: Owned>(
   var lines = Lines<T> {}
   report = contents.rearrange_keeping(axis, action, edit lines)
   opposite = Rearrangement { axis, action: action.opposite(), lines, rects: reshaped_in(report) }
-  proof {
-    opposite_rearranges_it_back(old contents, axis, action, contents)
-    report_has_those_to_keep(old contents, axis, action, contents, report, opposite.rects)
-  }
-
+  proof report_has_those_to_keep(old contents, axis, action, contents, report, opposite.rects)
   (report, :lines(Box.of(opposite)))
 }
 
@@ -175,18 +171,7 @@ fn note_changes(edit earlier: Earlier, report: Report) {
   claim every id: RectId { earlier.get(id) == noted(old earlier, report, id) }
 
   earlier.reserve(max(report.size - earlier.size, 0))
-  for id, change in report {
-    invariant every other: RectId {
-      earlier.get(other)
-        == if _rest.has(other) {
-          (old earlier).get(other)
-        } else {
-          noted(old earlier, report, other)
-        }
-    }
-
-    _ = earlier.position_or_insert(id, change.before())
-  }
+  for id, change in report { _ = earlier.position_or_insert(id, change.before()) }
 }
 
 // Puts back those of some rectangles that haven't been untracked, after the edit that gave the

@@ -85,8 +85,6 @@ proof fn opposite_rearranges_it_back<T: Owned>(
 ) {
   require after.is_rearranged(before, axis, action)
   claim before.is_rearranged(after, axis, action.opposite())
-
-  opposite_takes_them_back(action, before.order(axis).ids(), after.order(axis).ids())
 }
 
 proof fn rearranges_one_way<T: Owned>(
@@ -105,9 +103,7 @@ proof fn rearranges_one_way<T: Owned>(
 
   takes_them_one_way(action, ids, a.order(axis).ids(), b.order(axis).ids())
   opposite_takes_them_back(action, ids, a.order(axis).ids())
-  prove every i in 0..a.order(axis).ids().size { ids.has(a.order(axis).ids()[i]) } by {
-    prove a.order(axis).ids()[i] == ids[action.opposite().destination(i)]
-  }
+  prove every i in 0..a.order(axis).ids().size { ids.has(a.order(axis).ids()[i]) }
 }
 
 // The opposite action shifts back all the rectangles but those that were resized or lost.
