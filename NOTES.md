@@ -4,7 +4,8 @@
 - **May a deletion's step grow with how shuffled its lines were?** The ticket says that a step's
   memory depends on its edits, and not on the sheet's size. Undo mustn't use up the allowance of
   lines, so deleted lines come back under their own identities, and the step keeps 24 bytes for each
-  stretch of them that earlier edits had cut apart. That's never more than one for each deleted line.
+  stretch of them that earlier edits had cut apart. That's never more than one for each deleted
+  line.
 - **Does a redo count as making the edit again?** It's taken to. So if a rectangle is tracked after
   an undo, and the redo then shrinks or loses it, the next undo puts it back.
 
@@ -17,12 +18,12 @@ A *line* is a row or a column.
    insertion or a move, or when an undo or a redo puts it back.
 4. A rectangle is reported lost exactly when all its rows or all its columns are deleted. Only an
    undo or a redo brings it back, under its own id.
-5. An edit reports every rectangle that moved, changed size or vanished, and no other. So do undo and
-   redo, for their whole step, and they also report those that came back.
+5. An edit reports every rectangle that moved, changed size or vanished, and no other. So do undo
+   and redo, for their whole step, and they also report those that came back.
 6. A call that's refused changes nothing, including the history.
 7. Rearranging rewrites no cell, so it's as quick on a full sheet as on an empty one, apart from
-   freeing the cells of deleted lines. So are undo and redo, apart from the cells that they remove or
-   bring back.
+   freeing the cells of deleted lines. So are undo and redo, apart from the cells that they remove
+   or bring back.
 8. After an undo, the sheet's size, every cell, and every rectangle that was tracked before the step
    and hasn't been untracked are exactly as they were before it. After a redo, the same holds of the
    moment before the undo.
@@ -33,7 +34,8 @@ A *line* is a row or a column.
     resized or lost. It doesn't depend on the sheet's size, or on rectangles that only shifted.
 
 ## Other rules
-- An edit with a count of 0, or a move to where the lines already are, is allowed and reports nothing.
+- An edit with a count of 0, or a move to where the lines already are, is allowed and reports
+  nothing.
 - All of a sheet's rows or columns may be deleted, and new ones inserted afterward.
 - Setting a cell never makes the sheet larger. Only `insert` does.
 - Tracked rectangles may overlap or be equal, and each has its own id.

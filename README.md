@@ -58,8 +58,8 @@ group is open, and `close_group` when none is.
 `:resized` even if it also moved, and one whose bounds are the same isn't in the report.
 
 - **Inserting** strictly inside a rectangle stretches it. Inserting at its edge doesn't.
-- **Deleting** shrinks it. When all its rows or all its columns are gone, it's lost, and is no longer
-  tracked.
+- **Deleting** shrinks it. When all its rows or all its columns are gone, it's lost, and is no
+  longer tracked.
 - **Moving** never loses it. If its lines are still side by side afterward, in any order, it covers
   just those. Otherwise the moved lines leave it, unless they land strictly inside the rest of it,
   in which case they all join it. So moving lines back doesn't always restore a rectangle.
@@ -72,22 +72,22 @@ group is open, and `close_group` when none is.
     }
 
 Each set, clear, insertion, deletion or move is an *edit*, and makes one step. A new edit drops the
-steps that could be redone, and the oldest one if it's beyond the limit. These aren't edits: a refused
-call, clearing an empty cell, a count of 0, a move to the same place, tracking and untracking. A
-group's edits make one step, which counts from the first of them. Only the outermost of nested groups
-counts.
+steps that could be redone, and the oldest one if it's beyond the limit. These aren't edits: a
+refused call, clearing an empty cell, a count of 0, a move to the same place, tracking and
+untracking. A group's edits make one step, which counts from the first of them. Only the outermost
+of nested groups counts.
 
 A `Replay` has what a caller needs to redraw, and to keep row heights in line.
 - **`edits`** lists the edits that were just carried out, in order: `:cell(position)`,
-  `:insert(axis, at, count)`, `:delete(axis, at, count)` or `:move(axis, at, to, count)`. Each has the
-  positions of its own moment. Inserted lines may have cells, if they had been deleted.
+  `:insert(axis, at, count)`, `:delete(axis, at, count)` or `:move(axis, at, to, count)`. Each has
+  the positions of its own moment. Inserted lines may have cells, if they had been deleted.
 - **`report`** compares the rectangles before the call with those after it. It's like a `Report`,
   with one more case, `:back(after)`, for a lost rectangle that came back.
 
-Taking back an edit gives each rectangle that was tracked just before it the bounds that it had then,
-under its own id. One that was tracked since follows the opposite edit by the rules above, and may be
-lost. Redo does the same for the undo. Untracking is final, even for a rectangle that's lost at the
-time. Undo and redo don't count toward the 2^63 - 1 lines, and give none back.
+Taking back an edit gives each rectangle that was tracked just before it the bounds that it had
+then, under its own id. One that was tracked since follows the opposite edit by the rules above, and
+may be lost. Redo does the same for the undo. Untracking is final, even for a rectangle that's lost
+at the time. Undo and redo don't count toward the 2^63 - 1 lines, and give none back.
 
 ## Speed
 bench/session.stet fills 200,000 rows with four million numbers, tracks 5,000 rectangles and makes
@@ -117,14 +117,14 @@ bench/shapes.stet times sheets that are tiny, wide, sparse or vast.
 | `jump` | The lines that it passes. It takes a long run of rows 64 at a time, and a gap between sparse cells a run at a time | 20 µs for a full column | 0.2 ms |
 | `filled_in` | The rectangle's area where it's in strips. Elsewhere its runs and filled cells, and those of its rows or of its columns that have a cell anywhere, whichever are fewer | 0.7 µs for 500 cells | 4 µs |
 
-bench/undo.stet makes 20,000 edits to a sheet of four million cells and 5,000 rectangles. A history of
-1,000 steps adds under 1 MB, and an undo or a redo takes about 0.1 ms.
+bench/undo.stet makes 20,000 edits to a sheet of four million cells and 5,000 rectangles. A history
+of 1,000 steps adds under 1 MB, and an undo or a redo takes about 0.1 ms.
 - **An undo or a redo** takes what its edits would, plus about 50 ns for each rectangle that each of
   them changes. A cell that it removes or brings back takes about 25 ns in a strip, 150 ns if its
   rows are shuffled, and 0.6 µs if it's kept by itself.
-- **A step** keeps no copy of the sheet. With values of 8 bytes, it takes about 40 bytes for each set
-  or clear, and 200 for each other edit. To that add 24 for each deleted cell and each deleted run,
-  and about 50 for each rectangle that was resized or lost.
+- **A step** keeps no copy of the sheet. With values of 8 bytes, it takes about 40 bytes for each
+  set or clear, and 200 for each other edit. To that add 24 for each deleted cell and each deleted
+  run, and about 50 for each rectangle that was resized or lost.
 
 ## What's proved
 - A new sheet is empty, and has the size that was asked for.
@@ -180,4 +180,5 @@ These would panic. None should be within a program's reach.
   slots of forgotten rectangles are freed. These only affect time and memory.
 
 The tests also compare the sheet, its trees, its cells, its reports and its history with plain
-versions on random edits. test/answers.sh and test/undo.sh check the benchmarks' answers at full size.
+versions on random edits. test/answers.sh and test/undo.sh check the benchmarks' answers at full
+size.
