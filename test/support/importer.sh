@@ -1,0 +1,27 @@
+# Helpers for the scripts that use the package as its users do, from a project of their own.
+
+package=$PWD
+scratch=$(mktemp -d)
+trap 'rm -rf "$scratch"' EXIT
+
+# release NAME <PROGRAM
+# Makes a new tool that adds the package, and both builds and releases it.
+release() (
+  stet new "$scratch/$1" tool empty
+  cd "$scratch/$1"
+  cat > src/main.stet
+  stet add "$package" local/sheet
+  stet build
+  stet release
+)
+
+# prints NAME <ANSWERS
+# Checks what a tool prints, in its release and in its ordinary build.
+prints() (
+  cd "$scratch/$1"
+  cat > answers.txt
+  for program in out/main tmp/main; do
+    $program > printed.txt
+    diff answers.txt printed.txt
+  done
+)
