@@ -4,6 +4,11 @@ package=$PWD
 scratch=$(mktemp -d)
 trap 'rm -rf "$scratch"' EXIT
 
+fail() {
+  echo "$1" >&2
+  exit 1
+}
+
 # release NAME <PROGRAM
 # Makes a new tool that adds the package, and both builds and releases it.
 release() (
