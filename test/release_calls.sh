@@ -1,7 +1,7 @@
 #!/bin/sh
 # Releases a program that makes every public call, on several kinds of value.
 set -e
-. test/support/importer.sh
+. test/support/scratch.sh
 
 release calls <<'END'
 import local/sheet { Rect, Sheet }

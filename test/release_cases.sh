@@ -1,7 +1,7 @@
 #!/bin/sh
 # Releases some small programs that import the package, and checks their answers.
 set -e
-. test/support/importer.sh
+. test/support/scratch.sh
 
 release numbers <<'END'
 import local/sheet { Rect, Sheet }

@@ -1,7 +1,7 @@
 #!/bin/sh
 # Releases the README's examples, as they're written there.
 set -e
-. test/support/importer.sh
+. test/support/scratch.sh
 
 first_example() { sed -n '/^    import local/,/^    }/s/^    //p' README.md; }
 undo_example() { sed -n '/^    plan.start_history/,/^    }/s/^  //p' README.md; }

@@ -1,4 +1,4 @@
-# Helpers for the scripts that use the package as its users do, from a project of their own.
+# Helpers for the scripts that try the package in a folder outside the project.
 
 package=$PWD
 scratch=$(mktemp -d)
