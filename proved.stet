@@ -1,11 +1,20 @@
-// Laws about the harm that an edit must never do. This file is only here for its proofs, and the
-// package's users can't import it.
-//
-// The other claims all rely on `Action.destination` to say where a line goes, so these check it
-// without repeating its arithmetic.
+// What's proved here, and not again in each program that imports the package. This file is only
+// here for its proofs, and the package's users can't import it.
+
+// This covers sheet.stet and all that it imports. In one of those it would also bind an importer's
+// release, which doesn't prove the guards that rest on the package's claims, and so would fail.
+must only panic explicitly
 
 import ./action { Action, Span }
 import ./follow { can_follow, follow }
+import ./sheet { Sheet }
+
+// The guards of a call that takes or stores a function are only proved if this file makes the call.
+pub fn start_history(edit grid: Sheet<Int>, limit: Int) { grid.start_history(limit) }
+
+// The rest are laws about the harm that an edit must never do. The other claims all rely on
+// `Action.destination` to say where a line goes, so these check it without repeating its
+// arithmetic.
 
 pub proof fn no_line_falls_off_the_sheet(action: Action, size: Int, line: Int) {
   require action.is_within(size) and 0 <= line < size and not action.deletes(line)

@@ -5,8 +5,6 @@
 
 pub module
 
-must only panic explicitly
-
 import ./action { Action, Span }
 import ./cells { count_is_right }
 import ./contents { Contents }

@@ -75,6 +75,6 @@ END
   done
 } | prints calls
 
-for call in $(sed -nE 's/^pub (inline )?fn (Sheet\.)?([a-z_0-9]+).*/\3/p' sheet.stet); do
+for call in $(call_names < sheet.stet); do
   grep -q "\.$call[(<]" "$scratch/calls/src/main.stet" || fail "This script should call \`$call\`."
 done

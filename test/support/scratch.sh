@@ -9,6 +9,10 @@ fail() {
   exit 1
 }
 
+# call_names <SOURCE
+# Lists the names of the public functions and methods.
+call_names() { sed -nE 's/^pub (inline )?fn ([A-Za-z]+\.)?([a-z_0-9]+).*/\3/p'; }
+
 # release NAME <PROGRAM
 # Makes a new tool that adds the package, and both builds and releases it.
 release() (
