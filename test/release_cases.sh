@@ -75,3 +75,21 @@ prints redo <<END
 lost
 back at (3, 0, 1, 1)
 END
+
+release rules <<'END'
+import local/sheet { Sheet }
+
+data Rule { apply: fn(Int) -> Int }
+
+fn halve(n: Int) -> Int { n / 2 }
+
+fn main() {
+  var grid = Sheet<Rule>.new(rows: 2, columns: 2)
+  grid.set(0, 0, Rule { apply: halve })
+  _ = grid.insert(:rows, 0)
+  if grid.get(1, 0) is some(rule) { Console.print("half of 8 is {rule.apply(8)}") }
+}
+END
+prints rules <<END
+half of 8 is 4
+END
