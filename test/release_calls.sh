@@ -75,6 +75,12 @@ END
   done
 } | prints calls
 
+# No list of kinds is complete. But a release that needs no proof about the package can't fail to
+# find one, whatever the values are.
+grep 'not proved here, because they all belong to packages' "$scratch/calls/out/main.report" \
+  || fail "The release proved some of the package's claims. Is a \`proved require\` on a pub fn?
+$(head -1 "$scratch/calls/out/main.report")"
+
 for call in $(call_names < sheet.stet); do
   grep -q "\.$call[(<]" "$scratch/calls/src/main.stet" || fail "This script should call \`$call\`."
 done
