@@ -17,20 +17,20 @@ pub spec fn Span.is_valid(self) -> Bool {
   @start >= 0 and @count >= 0 and @start + @count <= Int.max_value()
 }
 
-pub fn Span.end(self) -> Int {
+internal fn Span.end(self) -> Int {
   proved require @is_valid()
 
   @start + @count
 }
 
-pub fn Span.includes(self, other: Span) -> Bool {
+internal fn Span.includes(self, other: Span) -> Bool {
   proved require @is_valid() and other.is_valid()
 
   @start <= other.start and other.end() <= @end()
 }
 
 // How many of the lines come before a position.
-pub fn Span.count_before(self, position: Int) -> Int {
+internal fn Span.count_before(self, position: Int) -> Int {
   proved require @is_valid() and position >= 0
 
   min(max(position - @start, 0), @count)
@@ -69,7 +69,7 @@ pub fn Action.is_within(self, size: Int) -> Bool {
 
 // Returns how far some lines go, if the action neither deletes any of them nor comes between them.
 // It may also return none for an action that changes nothing.
-pub fn Action.shift_of(self, lines: Span) -> Int? {
+internal fn Action.shift_of(self, lines: Span) -> Int? {
   proved require lines.is_valid() and @is_within(Int.max_value())
   claim if result is some(distance) {
     every line: Int {
@@ -105,7 +105,7 @@ pub fn Action.shift_of(self, lines: Span) -> Int? {
 
 // A move makes two stretches of lines change places. Returns where the first starts, where they
 // meet, and where the second ends.
-pub fn swapped_by_move(span: Span, to: Int) -> (Int, Int, Int) {
+internal fn swapped_by_move(span: Span, to: Int) -> (Int, Int, Int) {
   proved require Action.move(span, to).is_within(Int.max_value())
 
   if to < span.start {

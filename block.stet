@@ -196,7 +196,7 @@ pub inline fn Block.strip(self, at: Address) -> read Strip<T>? {
   (try @columns.get(at.column)).strips.get(band_of(at.row))
 }
 
-pub inline fn Block.put(edit self, at: Address, take value: T) {
+internal inline fn Block.put(edit self, at: Address, take value: T) {
   proved require at.row >= 0 and at.column >= 0 and @covers(at)
   claim @is_changed(old self, at, some(old value))
   claim @count == old @count + Int((old self).at(at) is none)
@@ -239,7 +239,7 @@ fn Column.make_room(edit self, band: Int) {
   @strips[band].make_room(expected: @strips.get(band - 1)?.count() else 0)
 }
 
-pub inline fn Block.remove(edit self, at: Address) -> T? {
+internal inline fn Block.remove(edit self, at: Address) -> T? {
   proved require at.row >= 0 and at.column >= 0 and @covers(at)
   claim identical(result, (old self).at(at)) and @is_changed(old self, at, none)
   claim @count == old @count - Int(result is not none)
@@ -474,7 +474,7 @@ inline fn Block.list_strip(self, id: Int, first: Int, last: Int, edit found: Lis
 }
 
 // Forgets where some empty rows used to have cells.
-pub fn Block.unmark(edit self, rows: Run) {
+internal fn Block.unmark(edit self, rows: Run) {
   proved require every at: Address { @at(at) is none or not rows.has(at.row) }
   claim identical(@columns, old @columns) and @height == old @height and @count == old @count
 
@@ -483,7 +483,7 @@ pub fn Block.unmark(edit self, rows: Run) {
 
 // Counts a line's cells from `cross` on, by identity, that are all filled or all empty, up to a
 // limit. The block has to cover them.
-pub fn Block.streak(
+internal fn Block.streak(
   self,
   axis: Axis,
   line: Int,

@@ -81,7 +81,7 @@ pub inline fn Cells.get(self, at: Address) -> read T? {
   if @block.strip(at) is some(strip) { strip.get(offset_of(at.row)) } else { @loose.get(at) }
 }
 
-pub inline fn Cells.put(edit self, at: Address, take value: T) {
+internal inline fn Cells.put(edit self, at: Address, take value: T) {
   proved require is_address(at)
   claim @count() == (old self).count() + Int((old self).at(at) is none)
   claim every other: Address {
@@ -91,7 +91,7 @@ pub inline fn Cells.put(edit self, at: Address, take value: T) {
   if @block.covers(at) or @try_to_cover(at) { @block.put(at, value) } else { @loose.put(at, value) }
 }
 
-pub inline fn Cells.remove(edit self, at: Address) -> T? {
+internal inline fn Cells.remove(edit self, at: Address) -> T? {
   proved require is_address(at)
   claim identical(result, (old self).at(at))
   claim @count() == (old self).count() - Int(result is not none)
@@ -124,7 +124,7 @@ pub spec fn Cells.is_same_as(self, other: Cells<T>) -> Bool {
 }
 
 // Empties some lines, and adds their cells to a list.
-pub fn Cells.take_lines(
+internal fn Cells.take_lines(
   edit self,
   axis: Axis,
   lines: Run,
@@ -184,7 +184,7 @@ inline fn Cells.take_cell(
   if @remove(at) is some(value) { taken.push(Taken { at, value }) }
 }
 
-pub fn Cells.put_back(edit self, take taken: List<Taken<T>>, whole: ProofOnly<Cells<T>>) {
+internal fn Cells.put_back(edit self, take taken: List<Taken<T>>, whole: ProofOnly<Cells<T>>) {
   proved require @is_rest_of(whole, taken)
   claim @is_same_as(whole)
 
@@ -278,7 +278,7 @@ pub fn Cells.has_loose_in(self, axis: Axis, line: Int) -> Bool {
 
 // Counts a line's cells from `cross` on, by identity, that are all filled or all empty, up to a
 // limit.
-pub fn Cells.streak(
+internal fn Cells.streak(
   self,
   axis: Axis,
   line: Int,

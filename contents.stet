@@ -22,7 +22,7 @@ pub type Contents<T: Owned> {
 // Some deleted lines, with all that it takes to put them back.
 pub data Lines<T: Owned> { runs: List<Placed> = [], cells: List<Taken<T>> = [] }
 
-pub fn Contents.new(rows: Int, columns: Int) -> Contents<T> {
+internal fn Contents.new(rows: Int, columns: Int) -> Contents<T> {
   proved require rows >= 0 and columns >= 0
 
   Contents { rows: Order(rows), columns: Order(columns), cells: Cells.new(), tracker: Tracker() }
@@ -47,20 +47,20 @@ pub spec fn Contents.has_lines_of(self, at: Address) -> Bool {
   @rows.ids().has(at.row) and @columns.ids().has(at.column)
 }
 
-pub inline fn Contents.put(edit self, at: Address, take value: T) {
+internal inline fn Contents.put(edit self, at: Address, take value: T) {
   proved require @has_lines_of(at)
 
   @cells.put(at, value)
 }
 
-pub inline fn Contents.remove(edit self, at: Address) -> T? {
+internal inline fn Contents.remove(edit self, at: Address) -> T? {
   proved require @has_lines_of(at)
 
   @cells.remove(at)
 }
 
 // Sets or clears a cell, and returns the value that it had.
-pub fn Contents.exchange(edit self, position: Position, take value: T?) -> T? {
+internal fn Contents.exchange(edit self, position: Position, take value: T?) -> T? {
   proved require @address(position.row, position.column) is not none
   claim @is_changed(old self, position, old value) and (old self).is_changed(self, position, result)
   claim @differs_only_in_cells(old self)
@@ -71,7 +71,7 @@ pub fn Contents.exchange(edit self, position: Position, take value: T?) -> T? {
   previous
 }
 
-pub fn Contents.track(edit self, rect: Rect) -> RectId {
+internal fn Contents.track(edit self, rect: Rect) -> RectId {
   proved require @can_track(rect)
 
   @tracker.add(rect)
@@ -97,7 +97,7 @@ pub spec fn Contents.has_untracked(self, earlier: Contents<T>, id: RectId, rect:
     }
 }
 
-pub fn Contents.put_back_rect(edit self, id: RectId, rect: Rect) {
+internal fn Contents.put_back_rect(edit self, id: RectId, rect: Rect) {
   proved require @can_track(rect) and @tracker.has_issued(id)
   claim @differs_only_in_rects(old self) and @has_issued_just(old self)
   claim every other: RectId {
@@ -107,7 +107,7 @@ pub fn Contents.put_back_rect(edit self, id: RectId, rect: Rect) {
   @tracker.put_back(id, rect)
 }
 
-pub inline fn Contents.rearrange(edit self, axis: Axis, action: Action) -> Report {
+internal inline fn Contents.rearrange(edit self, axis: Axis, action: Action) -> Report {
   proved require @allows(axis, action)
   claim @has_made(old self, axis, action, result)
   claim every at: Address {
@@ -127,7 +127,7 @@ pub inline fn Contents.rearrange(edit self, axis: Axis, action: Action) -> Repor
 }
 
 // The same as `rearrange`, but a deletion's lines are kept.
-pub fn Contents.rearrange_keeping(
+internal fn Contents.rearrange_keeping(
   edit self,
   axis: Axis,
   action: Action,
@@ -186,7 +186,7 @@ fn take_runs<T: Owned>(
 }
 
 // Inserts some lines that were deleted. The rectangles follow as they would for new ones.
-pub fn Contents.put_back_lines(
+internal fn Contents.put_back_lines(
   edit self,
   axis: Axis,
   span: Span,

@@ -3,7 +3,7 @@
 import ./action { Action, Span }
 
 // Returns the lines that a span covers after an action, or none if they were all deleted.
-pub fn follow(span: Span, action: Action) -> Span? {
+internal fn follow(span: Span, action: Action) -> Span? {
   proved require can_follow(span, action)
   claim match result {
     none => is_wiped_out(span, action)

@@ -38,7 +38,7 @@ pub spec fn are_distinct<T: Exact>(items: [T]) -> Bool {
 // Toward the higher numbers, or the lower.
 pub type Heading = forward | backward
 
-pub fn Heading.step(self, start: Int, distance: Int) -> Int {
+internal fn Heading.step(self, start: Int, distance: Int) -> Int {
   proved require Int.min_value() <= @reach(start, distance) <= Int.max_value()
 
   match self {

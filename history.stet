@@ -33,7 +33,7 @@ pub data Duplicate<T: Owned> { value: T }
 
 fn duplicate<T: Owned + Copy>(value: T) -> Duplicate<T> { Duplicate { value } }
 
-pub fn History.new<T: Owned + Copy>(limit: Int) -> History<T> {
+internal fn History.new<T: Owned + Copy>(limit: Int) -> History<T> {
   proved require limit > 0
   claim result.limit == limit and result.undo_count == 0 and result.redo_count() == 0
   claim result.grouping is :none_open
@@ -51,7 +51,12 @@ pub fn history_for_proofs() -> History<Int> { History.new(1) }
 pub fn History.redo_count(self) -> Int { @ends.size - @undo_count }
 
 // Sets a cell, or clears a filled one.
-pub fn History.change_cell(edit self, edit contents: Contents<T>, at: Position, take value: T?) {
+internal fn History.change_cell(
+  edit self,
+  edit contents: Contents<T>,
+  at: Position,
+  take value: T?,
+) {
   proved require @is_at(contents) and contents.address(at.row, at.column) is not none
   claim terminates
   claim contents.is_changed(old contents, at, old value)
@@ -63,7 +68,7 @@ pub fn History.change_cell(edit self, edit contents: Contents<T>, at: Position, 
   @record(patch, contents, before)
 }
 
-pub fn History.rearrange(
+internal fn History.rearrange(
   edit self,
   edit contents: Contents<T>,
   axis: Axis,
@@ -80,7 +85,7 @@ pub fn History.rearrange(
   report
 }
 
-pub fn History.untrack(edit self, edit contents: Contents<T>, id: RectId) -> Rect? {
+internal fn History.untrack(edit self, edit contents: Contents<T>, id: RectId) -> Rect? {
   proved require @is_at(contents)
   claim @is_at(contents) and contents.has_untracked(old contents, id, result)
   claim @has_steps_of(old self) and @grouping == old @grouping
@@ -174,7 +179,7 @@ fn truncate(edit ends: Deque<Size>, size: Size) {
   }
 }
 
-pub fn History.undo(edit self, edit contents: Contents<T>) -> Replay? {
+internal fn History.undo(edit self, edit contents: Contents<T>) -> Replay? {
   proved require @is_at(contents) and @grouping is :none_open
   claim @has_replayed(old self, :undo, contents, old contents, result)
 
@@ -184,7 +189,7 @@ pub fn History.undo(edit self, edit contents: Contents<T>) -> Replay? {
   @journal.go_to(start, edit contents)
 }
 
-pub fn History.redo(edit self, edit contents: Contents<T>) -> Replay? {
+internal fn History.redo(edit self, edit contents: Contents<T>) -> Replay? {
   proved require @is_at(contents) and @grouping is :none_open
   claim @has_replayed(old self, :redo, contents, old contents, result)
 

@@ -43,7 +43,7 @@ pub fn Index.first_from(self, line: Int, cross: Int) -> (Int, Int)? {
 }
 
 // Counts a line's cells from `cross` on, by identity, until one is empty or it reaches the limit.
-pub fn Index.filled_streak(self, line: Int, cross: Int, heading: Heading, limit: Int) -> Int {
+internal fn Index.filled_streak(self, line: Int, cross: Int, heading: Heading, limit: Int) -> Int {
   proved require cross >= 0 and limit >= 0 and heading.reach(cross, limit) <= Int.max_value()
   claim @is_streak(line, cross, heading, limit, true, result)
 
@@ -71,7 +71,7 @@ pub fn Index.filled_streak(self, line: Int, cross: Int, heading: Heading, limit:
 }
 
 // Counts a line's cells from `cross` on, by identity, until one is filled or it reaches the limit.
-pub fn Index.empty_streak(self, line: Int, cross: Int, heading: Heading, limit: Int) -> Int {
+internal fn Index.empty_streak(self, line: Int, cross: Int, heading: Heading, limit: Int) -> Int {
   proved require cross >= 0 and limit >= 0 and heading.reach(cross, limit) <= Int.max_value()
   claim @is_streak(line, cross, heading, limit, false, result)
 

@@ -77,7 +77,7 @@ pub fn Journal.new() -> Journal<T> {
 }
 
 // Adds the patch of the edit that has just been made, in place of those that could be redone.
-pub fn Journal.push(
+internal fn Journal.push(
   edit self,
   take patch: Patch<T>,
   contents: Contents<T>,
@@ -118,7 +118,7 @@ fn Journal.drop_undone(edit self, contents: ProofOnly<Contents<T>>) {
 }
 
 // Drops the oldest patches, up to a number.
-pub fn Journal.drop_before(edit self, number: Size, contents: ProofOnly<Contents<T>>) {
+internal fn Journal.drop_before(edit self, number: Size, contents: ProofOnly<Contents<T>>) {
   proved require @is_at(contents) and @first <= number <= @cursor
   claim @is_at(contents)
     and @is_part_of(old self)
@@ -161,7 +161,7 @@ fn Journal.trim(edit self) {
 }
 
 // Undoes or redoes edits, until the cursor is at a number.
-pub fn Journal.go_to(edit self, number: Size, edit contents: Contents<T>) -> Replay {
+internal fn Journal.go_to(edit self, number: Size, edit contents: Contents<T>) -> Replay {
   proved require @is_at(contents) and @first <= number <= @end()
   claim @cursor == number and @has_gone(old self, contents, old contents)
   claim is_report_of(result.report, old contents.tracker, contents.tracker)
@@ -245,7 +245,7 @@ fn Journal.pass(
 }
 
 // Untracks a rectangle, and makes sure that no patch brings it back.
-pub fn Journal.untrack(edit self, edit contents: Contents<T>, id: RectId) -> Rect? {
+internal fn Journal.untrack(edit self, edit contents: Contents<T>, id: RectId) -> Rect? {
   proved require @is_at(contents)
   claim @is_at(contents) and contents.has_untracked(old contents, id, result)
   claim @first == old @first and @cursor == old @cursor and @end() == (old self).end()

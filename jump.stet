@@ -17,7 +17,7 @@ fn Lane.is_filled(self, position: Int) -> Bool {
 }
 
 // Returns the number of cells that a jump from `start` travels.
-pub fn Lane.jump_length(self, start: Int, heading: Heading) -> Int {
+internal fn Lane.jump_length(self, start: Int, heading: Heading) -> Int {
   proved require @line >= 0 and 0 <= start < @crossing.count()
   claim @is_jump(start, heading, result)
 

@@ -14,7 +14,7 @@ import ./order { Order, runs_leave_no_gap }
 import ./tree { Placed }
 
 // Returns the filled cells of a rectangle, in reading order.
-pub fn filled_positions<T: Owned>(
+internal fn filled_positions<T: Owned>(
   cells: Cells<T>,
   rows: Order,
   columns: Order,

@@ -25,7 +25,7 @@ spec fn Marks.word(self, page: Int, row: Int) -> u64 {
 
 pub fn Marks.new() -> Marks { Marks {} }
 
-pub inline fn Marks.add(edit self, at: Address) {
+internal inline fn Marks.add(edit self, at: Address) {
   proved require 0 <= at.row < Int.max_value() and at.column >= 0
   claim @has(at) and every other: Address {
     if (old self).has(other) { @has(other) }
@@ -48,7 +48,7 @@ fn Marks.set_bit(edit self, at: Address) {
 }
 
 // Takes the marks off the rows from `first` up to `end`.
-pub fn Marks.remove_rows(edit self, first: Int, end: Int) {
+internal fn Marks.remove_rows(edit self, first: Int, end: Int) {
   proved require first >= 0
   claim every at: Address {
     if (old self).has(at) { @has(at) or first <= at.row < end }
@@ -65,7 +65,7 @@ pub fn Marks.remove_rows(edit self, first: Int, end: Int) {
 }
 
 // Returns a bit for each of a page's panels that's marked in some row from `first` to `last`.
-pub fn Marks.panels(self, page: Int, first: Int, last: Int) -> u64 {
+internal fn Marks.panels(self, page: Int, first: Int, last: Int) -> u64 {
   proved require 0 <= first <= last < Int.max_value()
   claim every at: Address {
     if @has(at) and first <= at.row <= last and at.column >= 0 and at.column / page_width == page {

@@ -206,7 +206,7 @@ pub fn Order.apply(edit self, action: Action, limits: Limits = Limits {}) {
 
 // Puts back some lines that were deleted, given what `runs` returned for them. This uses up no
 // identities.
-pub fn Order.put_back(edit self, runs: [Placed], lines: Span, whole: ProofOnly<Order>) {
+internal fn Order.put_back(edit self, runs: [Placed], lines: Span, whole: ProofOnly<Order>) {
   proved require lines.is_within(whole.count()) and whole.is_made_of(lines, runs)
   proved require Action.insert(lines).takes(@ids(), whole.ids()) and whole.issued <= @issued
   claim @ids() == whole.ids() and @issued == old @issued

@@ -25,7 +25,11 @@ pub type Rearrangement<T: Owned> {
 pub type Lost = Map<RectId, Int>
 
 // Sets or clears a cell, and returns the patch that reverses that.
-pub fn change_cell<T: Owned>(edit contents: Contents<T>, at: Position, take value: T?) -> Patch<T> {
+internal fn change_cell<T: Owned>(
+  edit contents: Contents<T>,
+  at: Position,
+  take value: T?,
+) -> Patch<T> {
   proved require contents.address(at.row, at.column) is not none
   claim contents.is_changed(old contents, at, old value)
   claim contents.differs_only_in_cells(old contents)
@@ -35,7 +39,7 @@ pub fn change_cell<T: Owned>(edit contents: Contents<T>, at: Position, take valu
 }
 
 // Makes an insertion, a deletion or a move, and returns the patch that reverses it too.
-pub fn change_lines<T: Owned>(
+internal fn change_lines<T: Owned>(
   edit contents: Contents<T>,
   axis: Axis,
   action: Action,
@@ -68,7 +72,7 @@ fn reshaped_in(report: Report) -> Map<RectId, Rect> {
 }
 
 // Returns the edit that it made. The rectangles that come back are removed from `lost`.
-pub fn Patch.carry_out(
+internal fn Patch.carry_out(
   edit self,
   edit contents: Contents<T>,
   edit lost: Lost,

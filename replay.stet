@@ -64,7 +64,11 @@ spec fn describes(entry: StepChange?, earlier: Rect?, now: Rect?) -> Bool {
   }
 }
 
-pub fn report_since(earlier: Earlier, tracker: Tracker, start: ProofOnly<Tracker>) -> StepReport {
+internal fn report_since(
+  earlier: Earlier,
+  tracker: Tracker,
+  start: ProofOnly<Tracker>,
+) -> StepReport {
   proved require recalls(earlier, tracker, start)
   claim is_report_of(result, start, tracker)
 

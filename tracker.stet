@@ -102,7 +102,7 @@ pub fn Tracker.get(self, id: RectId) -> Rect? {
   @rect(try @slot(id))
 }
 
-pub fn Tracker.add(edit self, rect: Rect) -> RectId {
+internal fn Tracker.add(edit self, rect: Rect) -> RectId {
   proved require @is_measured() and has_rows(rect)
   claim not (old self).has_issued(result) and (old self).get(result) is none
   claim every id: RectId {
@@ -117,7 +117,7 @@ pub fn Tracker.add(edit self, rect: Rect) -> RectId {
   id
 }
 
-pub fn Tracker.remove(edit self, id: RectId) -> Rect? {
+internal fn Tracker.remove(edit self, id: RectId) -> Rect? {
   proved require @is_measured()
   claim result == (old self).get(id) and @is_bounded_like(old self)
   claim every other: RectId {
@@ -134,7 +134,7 @@ pub fn Tracker.remove(edit self, id: RectId) -> Rect? {
 }
 
 // Gives a rectangle some bounds, even if it has been forgotten.
-pub fn Tracker.put_back(edit self, id: RectId, rect: Rect) {
+internal fn Tracker.put_back(edit self, id: RectId, rect: Rect) {
   proved require @is_measured() and has_rows(rect) and @has_issued(id)
   claim @has_added(old self, id, rect)
   claim every other: RectId { @has_issued(other) == (old self).has_issued(other) }
@@ -153,7 +153,7 @@ pub fn Tracker.put_back(edit self, id: RectId, rect: Rect) {
 
 // Updates every rectangle for an action, and forgets those that are lost. The sheet had `rows`
 // rows.
-pub fn Tracker.apply(edit self, axis: Axis, action: Action, rows: ProofOnly<Int>) -> Report {
+internal fn Tracker.apply(edit self, axis: Axis, action: Action, rows: ProofOnly<Int>) -> Report {
   proved require @is_measured() and @ends_by(rows) and can_edit(rows, axis, action)
   proved require every id: RectId {
     if @get(id) is some(rect) { can_follow(span_of(rect, axis), action) }

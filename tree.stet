@@ -159,7 +159,7 @@ pub fn Tree.new(count: Int) -> Tree {
   if count == 0 { :listed([]) } else { :run(Run { first: 0, end: count }) }
 }
 
-pub fn Tree.count(self) -> Int {
+internal fn Tree.count(self) -> Int {
   proved require @is_sound()
   claim result == @ids().size
 
@@ -186,7 +186,7 @@ pub spec fn Leaf.is_at(self, all: [Int], start: Int) -> Bool {
 }
 
 // Returns the leaf that holds a position, and how far into the leaf that is.
-pub inline fn Tree.find(self, position: Int) -> (Leaf, Int) {
+internal inline fn Tree.find(self, position: Int) -> (Leaf, Int) {
   proved require @is_sound() and 0 <= position < @ids().size
   claim 0 <= result.1 < result.0.ids().size and result.0.is_at(@ids(), position - result.1)
 
@@ -234,7 +234,7 @@ fn Branch.search(self, position: Int) -> Int {
 }
 
 // Makes an edit that involves at least one line.
-pub fn Tree.apply(edit self, change: Edit, limits: Limits) {
+internal fn Tree.apply(edit self, change: Edit, limits: Limits) {
   proved require @is_valid() and change.fits(@ids().size)
   claim @is_valid() and @ids() == change.applied_to((old self).ids())
 

@@ -8,6 +8,9 @@ import local/sheet { Rect, Sheet }
 
 unique type Voucher { cents: Int }
 type Formula = number(F64) | sum(List<Formula>)
+data Rule { apply: fn(Int) -> Int }
+
+fn divide(n: Int, divisor: Int) -> Int { n / divisor }
 
 fn print_sheet<T: Owned>(grid: Sheet<T>, show: fn(T) -> Text) {
   whole = Rect { top: 0, left: 0, height: grid.count(:rows), width: grid.count(:columns) }
@@ -60,6 +63,8 @@ fn main() {
   with_history<Int>(1, 2, n => "{n}")
   with_history<Text>("1", "2", text => text)
   with_history<Formula>(:number(0.5), :sum([]), it => if it is :number(_) { "1" } else { "2" })
+  with_history<(Text, F32)>(("1", 0.5), ("2", 0.5), pair => pair.0)
+  with_history(Rule { apply: divide(_, 8) }, Rule { apply: divide(_, 4) }, it => "{it.apply(8)}")
 }
 END
 
