@@ -1,13 +1,7 @@
 # Notes
 
 ## Open questions
-- **May a deletion's step grow with how shuffled its lines were?** The ticket says that a step's
-  memory depends on its edits, and not on the sheet's size. Undo mustn't use up the allowance of
-  lines, so deleted lines come back under their own identities, and the step keeps 24 bytes for each
-  stretch of them that earlier edits had cut apart. That's never more than one for each deleted
-  line.
-- **Does a redo count as making the edit again?** It's taken to. So if a rectangle is tracked after
-  an undo, and the redo then shrinks or loses it, the next undo puts it back.
+There are none.
 
 ## Rules that always hold
 A *line* is a row or a column.
@@ -31,7 +25,13 @@ A *line* is a row or a column.
    second rectangle.
 10. Undo and redo neither use, return nor are refused by the lifetime allowance of lines.
 11. A step's memory depends on its edits, the values that it removed, and the rectangles that it
-    resized or lost. It doesn't depend on the sheet's size, or on rectangles that only shifted.
+    resized or lost. It doesn't depend on the sheet's size, or on rectangles that only shifted. A
+    deletion's also depends on how its lines had been cut apart (see Limits).
+12. A program that adds the package can be released, whichever calls it makes and whatever its
+    values are, with no edit, trust, option or claim. Its release answers as its ordinary build
+    does.
+13. No index or position goes out of range, and no arithmetic overflows, apart from the counts that
+    README.md lists as checked as it runs.
 
 ## Other rules
 - An edit with a count of 0, or a move to where the lines already are, is allowed and reports
@@ -43,6 +43,8 @@ A *line* is a row or a column.
 - A jump from the sheet's edge, heading outward, stays where it is.
 - Lines that a move takes away from a rectangle leave it, and it stays with the rest. So if three of
   its four rows are moved away and then back, it's left with one. An undo does restore it.
+- A redo counts as making the edit again. So if a rectangle is tracked after an undo, and the redo
+  then shrinks or loses it, the next undo puts it back.
 - A history with a limit of 0 keeps nothing, so starting one turns history off.
 - A group can be opened on a sheet that has no history, and the same calls are then refused.
 - A negative limit is refused as that, even while a group is open.
@@ -57,6 +59,9 @@ A *line* is a row or a column.
   oldest is about 20 times slower to list after 70,000 rows, and stays so.
 - For the same reason, a sheet made with 2^63 - 1 rows refuses every insertion, even after a
   deletion. A sheet that's meant to be endless can be made with 2^62.
+- A deletion's step keeps 24 bytes for each stretch of its lines that earlier edits had cut apart,
+  which is never more than one for each deleted line. The lines have to come back under their own
+  identities, for rule 10.
 - Under rule 7, deleting a line also pays, once, for where it used to have cells. A row's delete
   always looks at the first 64 columns, and at one word for each 4,096 others, and deleting many
   lines at once takes a little time for each. A column's delete pays for every 256 rows down to its
