@@ -24,6 +24,11 @@ Add the package with `stet add PATH/TO/THIS/FOLDER local/sheet`, and then:
 
 That prints `3 tasks` and `ship`. demo/main.stet is a longer example.
 
+## Releasing your program
+Run `stet release` in your program's folder, which writes it to out/main. That needs no option,
+trust or claim, whichever calls you make and whatever your values are. The release doesn't repeat
+the package's proofs, so they [cover less](#in-a-program-that-imports-it) in your program than here.
+
 ## Calls
 A *line* is a row or a column, and an `axis` is `:rows` or `:columns`. Positions start at 0.
 
@@ -157,6 +162,19 @@ of 1,000 steps adds under 1 MB, and an undo or a redo takes about 0.1 ms.
 The proofs are checked for sheets of Int, and assume the claims of Stet's own library. They cover
 the calls that return, and say nothing of time or memory.
 
+### In a program that imports it
+All of that is proved in this project. **Your release proves none of it again,** so for values other
+than Int, it's the same code, but nothing has been proved about your type.
+- About 200 indexes, sums and other checks stay in your program, and would panic if one failed.
+  `stet add` calls them unproved guards. They're the ones that are proved here from the claims, and
+  those in the next section.
+- `stet prove deps` repeats this project's proofs on your copy of the package, again for Int.
+- To have a rule proved for your own values, claim it on a function of yours that calls the sheet.
+  Your release then proves the claims that yours rests on. That takes longer, and may not succeed
+  for every type, such as one that holds a function.
+- Your program can say `must only panic explicitly`. It can't be released with `must not panic` or
+  `must terminate` over its calls of the sheet, since those ask more than the package gives.
+
 ## What's checked as it runs
 These would panic. None should be within a program's reach.
 - A few counts don't overflow, such as those of the filled cells and of the ids given out.
@@ -172,6 +190,9 @@ These would panic. None should be within a program's reach.
 - A `Replay` lists the right edits, and rectangles that are newer than a step follow its edits.
 - A step keeps no rectangle that only shifted, and a dropped one leaves nothing behind.
 - A sheet of values that can't be copied still builds and works.
+- A program that imports the package can be released, and answers as its ordinary build does. The
+  test/release_*.sh scripts add it to new tools, which run the examples above, and every call on six
+  kinds of value. They fail if the release of those calls has to prove any of the package's claims.
 - Listing new rows or columns is as quick on a full sheet as on one that has no other cells.
   test/listing.sh times that on six shapes of sheet, and fails if it takes fifty times as long.
   Other times, and memory, are only measured.
@@ -181,4 +202,4 @@ These would panic. None should be within a program's reach.
 
 The tests also compare the sheet, its trees, its cells, its reports and its history with plain
 versions on random edits. test/answers.sh and test/undo.sh check the benchmarks' answers at full
-size.
+size. test/overflow.sh plants overflows in a copy of the package, and checks that its proofs fail.
