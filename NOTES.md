@@ -1,7 +1,11 @@
 # Notes
 
 ## Open questions
-There are none.
+- Should an undo or a redo leave alone a rectangle that has been given new bounds since? The ticket
+  says that it follows the sheet as if it had been tracked there, but doesn't lift rule 8, so rule 8
+  wins. After an edit, a drag and an undo, the selection is back where it was before the edit, and a
+  redo returns it to where it was dragged. The step has to keep the earlier bounds for that, which
+  adds to rule 11.
 
 ## Rules that always hold
 A *line* is a row or a column.
@@ -9,7 +13,7 @@ A *line* is a row or a column.
 1. A cell's value stays with its row and column through every insertion, deletion and move.
 2. New lines are empty, and setting or clearing one cell changes no other.
 3. A tracked rectangle follows its lines, and grows only when lines land strictly inside it, by an
-   insertion or a move, or when an undo or a redo puts it back.
+   insertion or a move, when an undo or a redo puts it back, or when the caller gives it new bounds.
 4. A rectangle is reported lost exactly when all its rows or all its columns are deleted. Only an
    undo or a redo brings it back, under its own id.
 5. An edit reports every rectangle that moved, changed size or vanished, and no other. So do undo
@@ -25,13 +29,18 @@ A *line* is a row or a column.
    second rectangle.
 10. Undo and redo neither use, return nor are refused by the lifetime allowance of lines.
 11. A step's memory depends on its edits, the values that it removed, and the rectangles that it
-    resized or lost. It doesn't depend on the sheet's size, or on rectangles that only shifted. A
+    resized or lost, or has to put back because they were given new bounds. It doesn't depend on the
+    sheet's size, on rectangles that only shifted, or on how often one was given new bounds. A
     deletion's also depends on how its lines had been cut apart (see Limits).
 12. A program that adds the package can be released, whichever calls it makes and whatever its
     values are, with no edit, trust, option or claim. Its release answers as its ordinary build
     does.
 13. No index or position goes out of range, and no arithmetic overflows, apart from the counts that
     README.md lists as checked as it runs.
+14. After `set_bounds` succeeds on a tracked rectangle, its id names exactly the new bounds. The
+    call changes no cell, no other rectangle and neither of the sheet's sizes, and makes no step.
+15. `set_bounds` refuses just the bounds that `track` does, for the same reason, whatever the id.
+    Otherwise it changes nothing if the rectangle is lost or untracked.
 
 ## Other rules
 - An edit with a count of 0, or a move to where the lines already are, is allowed and reports
@@ -49,12 +58,18 @@ A *line* is a row or a column.
 - A group can be opened on a sheet that has no history, and the same calls are then refused.
 - A negative limit is refused as that, even while a group is open.
 - A group's edits are taken back one at a time. So a rectangle that was tracked partway through the
-  group is put back for the later edits, and follows the opposites of the earlier ones.
+  group is put back for the later edits, and follows the opposites of the earlier ones. That's so
+  even if it has been given new bounds since.
+- A rectangle that wasn't tracked just before an edit follows that edit's undo from its new bounds.
+  So one that an undo brought back, and that's then given bounds elsewhere, survives the redo.
+- Bounds that are given in a group before its first edit are from before its step, so undoing the
+  group doesn't take them back.
 - A copy of a sheet has its own copy of the history, and of any open groups.
 
 ## Limits
-- Each sheet counts its ids from 0, so `untrack` with another sheet's id silently forgets an
-  unrelated rectangle. Going back to a saved copy of a sheet gives out the later ids again.
+- Each sheet counts its ids from 0, so `untrack` or `set_bounds` with another sheet's id silently
+  forgets or moves an unrelated rectangle. Going back to a saved copy of a sheet gives out the later
+  ids again.
 - New lines never get the identities of deleted ones. So a log of 1,000 full rows that drops its
   oldest is about 20 times slower to list after 70,000 rows, and stays so.
 - For the same reason, a sheet made with 2^63 - 1 rows refuses every insertion, even after a
