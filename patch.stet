@@ -6,12 +6,18 @@ part proofs/patch
 import ./action { Action, opposite_takes_them_back, takes_them_one_way }
 import ./contents { Contents, Lines }
 import ./follow { can_follow, follow, follows_one_way, opposite_shifts_it_back }
-import ./grid { Address, Axis, Position, Rect, span_of }
+import ./grid { Address, Axis, Position, Rect, span_of, with_span }
 import ./replay { Earlier, Edit, edit_of, recalls }
 import ./tracker { RectId, Report, Tracker, rect_followed }
 
-// A cell's patch has the value to give it. The Box keeps those small, since a paste makes many.
-pub type Patch<T: Owned> = cell(Position, T?) | lines(Box<Rearrangement<T>>)
+// A cell's patch has the value to give it. The Boxes keep those small, since a paste makes many.
+pub type Patch<T: Owned> =
+  | cell(Position, T?)
+  | cell_and_rects(Box<CellAndRects<T>>)
+  | lines(Box<Rearrangement<T>>)
+
+// A cell's patch, once it also has to put back some rectangles that were given new bounds.
+pub type CellAndRects<T: Owned> { at: Position, value: T?, rects: Map<RectId, Rect> }
 
 pub type Rearrangement<T: Owned> {
   axis: Axis,
@@ -71,6 +77,28 @@ fn reshaped_in(report: Report) -> Map<RectId, Rect> {
   rects
 }
 
+// Makes the patch do to a rectangle what it would with these bounds, whatever bounds it's given
+// later. Returns false, and keeps nothing, if that's to lose it.
+internal fn Patch.pin(edit self, id: RectId, bounds: Rect) -> Bool {
+  match edit self {
+    :cell(at, value) => {
+      rects = Map.of_pairs([(id, bounds)])
+      self = :cell_and_rects(Box.of(CellAndRects { at, value: value.take(), rects }))
+    }
+    :cell_and_rects(both) => _ = both.rects.position_or_insert(id, bounds)
+    :lines(rearrangement) => return rearrangement.pin(id, bounds)
+  }
+
+  true
+}
+
+fn Rearrangement.pin(edit self, id: RectId, bounds: Rect) -> Bool {
+  if @rects.has(id) { return true }
+  span = follow(span_of(bounds, @axis), @action) else return false
+  @rects[id] = with_span(bounds, @axis, span)
+  true
+}
+
 // Returns the edit that it made. The rectangles that come back are removed from `lost`.
 internal fn Patch.carry_out(
   edit self,
@@ -91,12 +119,38 @@ internal fn Patch.carry_out(
       value = contents.exchange(at, value.take())
       :cell(at)
     }
+    :cell_and_rects(both) => {
+      both.carry_out(edit contents, edit lost, edit earlier, setting)
+      :cell(both.at)
+    }
     :lines(rearrangement) => {
       done = edit_of(rearrangement.axis, rearrangement.action)
       rearrangement.carry_out(edit contents, edit lost, edit earlier, setting)
       done
     }
   }
+}
+
+fn CellAndRects.carry_out(
+  edit self,
+  edit contents: Contents<T>,
+  edit lost: Lost,
+  edit earlier: Earlier,
+  setting: ProofOnly<Setting<T>>,
+) {
+  @value = contents.exchange(@at, @value.take())
+  var kept = Map<RectId, Rect>()
+  put_back_rects(
+    edit contents,
+    @rects,
+    Report(),
+    edit kept,
+    edit lost,
+    edit earlier,
+    proof_only(old contents.tracker),
+    proof_only(setting.start),
+  )
+  @rects = kept
 }
 
 fn Rearrangement.carry_out(
@@ -235,6 +289,7 @@ pub spec fn Patch.leads(self, from: Contents<T>, to: Contents<T>) -> Bool {
     :cell(at, value) => to.is_changed(from, at, value)
       and from.has_issued_all_of(to)
       and every id: RectId { to.tracker.get(id) == from.tracker.get(id) }
+    :cell_and_rects(both) => both.leads(from, to)
     :lines(rearrangement) => rearrangement.leads(from, to)
   }
 }

@@ -40,3 +40,34 @@ test "a patch keeps the rectangles that were resized or lost, and not those that
       (shifted, :moved(rows(3, 2), rows(5, 2))),
     ])
 }
+
+test "a patch takes a pinned rectangle back and forth, wherever it has been put since" {
+  var contents = Contents<Text>.new(10, 1), lost = Lost(), earlier = Earlier()
+  id = contents.track(rows(5, 2))
+  var patch = if each(true, false) {
+    change_cell(edit contents, Position { row: 1, column: 0 }, "tea")
+  } else {
+    change_lines(edit contents, :rows, :insert(Span { start: 0, count: 1 })).1
+  }
+
+  // The last of these is in the inserted row, which the patch deletes.
+  for bounds in [rows(7, 3), rows(0, 1)] {
+    expect patch.pin(id, contents.tracker.get(id) else panic("it's tracked"))
+    contents.put_back_rect(id, bounds)
+  }
+
+  setting = any_setting(contents)
+  for bounds in [rows(5, 2), rows(0, 1), rows(5, 2)] {
+    _ = patch.carry_out(edit contents, edit lost, edit earlier, setting)
+    expect contents.tracker.get(id) == bounds
+  }
+
+  expect contents.cells.count() == 0 and contents.rows.count() == 10
+}
+
+test "a patch doesn't pin a rectangle that it would lose" {
+  var contents = Contents<Text>.new(10, 1)
+  var patch = change_lines(edit contents, :rows, :insert(Span { start: 0, count: 1 })).1
+  expect not patch.pin(contents.track(rows(0, 1)), rows(0, 1))
+  expect patch is :lines(kept) and kept.rects.is_empty()
+}

@@ -8,6 +8,12 @@ spec fn Rearrangement.leads(self, from: Contents<T>, to: Contents<T>) -> Bool {
     and are_kept(@rects, from.tracker, @axis, @action, to.tracker)
 }
 
+spec fn CellAndRects.leads(self, from: Contents<T>, to: Contents<T>) -> Bool {
+  to.is_changed(from, @at, @value) and from.has_issued_all_of(to) and every id: RectId {
+    to.tracker.get(id) == (@rects.get(id) else from.tracker.get(id))
+  }
+}
+
 spec fn lines_lead<T: Owned>(
   lines: Lines<T>,
   axis: Axis,
