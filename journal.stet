@@ -5,6 +5,7 @@
 
 import ./contents { Contents }
 import ./grid { Rect }
+import ./newcomers { Newcomers }
 import ./patch { Lost, Patch, Setting, are_gone, revives }
 import ./replay { Earlier, Edit, Replay, is_report_of, recalls, report_since }
 import ./tracker { RectId, Tracker }
@@ -22,6 +23,10 @@ pub type Journal<T: Owned> {
   // A patch only brings back the lost rectangles that are here. So untracking needn't search the
   // patches, and leaves nothing behind.
   lost: Lost = Lost(),
+  // The top of the patches before the cursor is at the level `cursor`, and that of the others is at
+  // `-cursor`.
+  newer_than_done: Newcomers = Newcomers.new(),
+  newer_than_undone: Newcomers = Newcomers.new(),
   pub readonly untracked: ProofOnly<SpecSet<RectId>> = proof_only(SpecSet<RectId>()),
 }
   claim @first <= @cursor <= @first + @entries.size
@@ -114,6 +119,7 @@ fn Journal.drop_undone(edit self, contents: ProofOnly<Contents<T>>) {
 
     dropped = @entries.pop_back() else never
     release(edit @lost, dropped.patch, @first + @entries.size)
+    @newer_than_undone.drop(-(@first + @entries.size))
   }
 }
 
@@ -137,6 +143,7 @@ internal fn Journal.drop_before(edit self, number: Size, contents: ProofOnly<Con
     prove every i in 0..@entries.size { identical(@entries[i], entries[i + 1]) }
     release(edit @lost, dropped.patch, @first)
     @first += 1
+    @newer_than_done.drop(@first)
   }
 
   @trim()
@@ -156,6 +163,8 @@ fn Journal.trim(edit self) {
   @room = max(@room, @entries.size)
   if @entries.size < @room / 4 {
     @entries.shrink_to_fit()
+    @newer_than_done.shrink_to_fit()
+    @newer_than_undone.shrink_to_fit()
     @room = @entries.size
   }
 }
@@ -240,8 +249,49 @@ fn Journal.pass(
   entry.from = proof_only(contents)
   entry.to = before
   hold(edit @lost, entry.patch, number, contents, before)
-  if number < @cursor { @cursor -= 1 } else { @cursor += 1 }
+  if number < @cursor {
+    @newer_than_done.descend(@cursor, @first)
+    @cursor -= 1
+  } else {
+    @newer_than_undone.descend(-@cursor, -(@first + @entries.size))
+    @cursor += 1
+  }
+
   made
+}
+
+// Tracks a rectangle, and notes that it's newer than all the patches.
+internal fn Journal.track(edit self, edit contents: Contents<T>, rect: Rect) -> RectId {
+  proved require @is_at(contents) and contents.can_track(rect)
+
+  id = contents.track(rect)
+  if @cursor > @first { @newer_than_done.add_from(@cursor, id.serial) }
+  if @cursor < @first + @entries.size { @newer_than_undone.add_from(-@cursor, id.serial) }
+  id
+}
+
+// Gives a tracked rectangle new bounds. The two patches beside the cursor are the only ones that
+// can meet those, so they pin it.
+internal fn Journal.set_bounds(edit self, edit contents: Contents<T>, id: RectId, rect: Rect) {
+  proved require @is_at(contents) and contents.can_track(rect)
+  proved require contents.tracker.get(id) is not none
+
+  bounds = contents.tracker.get(id) else never
+  contents.put_back_rect(id, rect)
+  done = @cursor - @first
+  if done > 0 {
+    @entries[done - 1].pin(id, bounds, edit @newer_than_done, @cursor)
+  }
+
+  if done < @entries.size {
+    @entries[done].pin(id, bounds, edit @newer_than_undone, -@cursor)
+  }
+}
+
+// A patch that would lose the rectangle is the one that brought it back, so it's newer than that.
+fn Entry.pin(edit self, id: RectId, bounds: Rect, edit newcomers: Newcomers, top: Int) {
+  if newcomers.has(top, id) { return }
+  if not @patch.pin(id, bounds) { newcomers.add_returned(top, id) }
 }
 
 // Untracks a rectangle, and makes sure that no patch brings it back.

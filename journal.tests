@@ -43,3 +43,33 @@ test "the room of dropped patches is given back" {
   journal.drop_before(98, proof_only(contents))
   expect journal.entries.size == 2 and journal.room == 2
 }
+
+fn row(top: Int) -> Rect { Rect { top, left: 0, height: 1, width: 1 } }
+
+test "new bounds are taken back by the patches on both sides, unless the rectangle is newer" {
+  var journal = Journal<Int>.new(), contents = Contents<Int>.new(5, 1)
+  older = journal.track(edit contents, row(0))
+  for _ in 0..2 { set_corner(edit journal, edit contents) }
+  _ = journal.go_to(1, edit contents)
+  newer = journal.track(edit contents, row(0))
+  for id in [older, newer] { journal.set_bounds(edit contents, id, row(3)) }
+  _ = journal.go_to(each(0, 2), edit contents)
+  expect contents.tracker.get(older) == row(0) and contents.tracker.get(newer) == row(3)
+  _ = journal.go_to(1, edit contents)
+  expect contents.tracker.get(older) == row(3) and contents.tracker.get(newer) == row(3)
+}
+
+test "what's newer than a patch is forgotten along with it" {
+  var journal = Journal<Int>.new(), contents = Contents<Int>.new(5, 1)
+  id = journal.track(edit contents, row(0))
+  set_corner(edit journal, edit contents)
+  delete_top_row(edit journal, edit contents)
+  _ = journal.go_to(1, edit contents)
+  _ = journal.track(edit contents, row(0))
+  journal.set_bounds(edit contents, id, row(3))
+  expect journal.newer_than_undone.has(-1, id)
+
+  set_corner(edit journal, edit contents)
+  journal.drop_before(1, proof_only(contents))
+  expect journal.newer_than_done == Newcomers.new() and journal.newer_than_undone == Newcomers.new()
+}

@@ -19,7 +19,7 @@ import ./follow { can_follow, follow, has_followed, is_wiped_out }
 import ./grid { Axis, Rect, span_of, with_span }
 
 // Names a tracked rectangle, on the sheet that it came from. No id is given out twice.
-pub type RectId { serial: Int }
+pub type RectId { internal serial: Int }
 
 pub RectId is Equal
 
