@@ -85,6 +85,19 @@ internal fn History.rearrange(
   report
 }
 
+internal fn History.track(edit self, edit contents: Contents<T>, rect: Rect) -> RectId {
+  proved require @is_at(contents) and contents.can_track(rect)
+
+  @journal.track(edit contents, rect)
+}
+
+internal fn History.set_bounds(edit self, edit contents: Contents<T>, id: RectId, rect: Rect) {
+  proved require @is_at(contents) and contents.can_track(rect)
+  proved require contents.tracker.get(id) is not none
+
+  @journal.set_bounds(edit contents, id, rect)
+}
+
 internal fn History.untrack(edit self, edit contents: Contents<T>, id: RectId) -> Rect? {
   proved require @is_at(contents)
   claim @is_at(contents) and contents.has_untracked(old contents, id, result)
@@ -247,6 +260,14 @@ pub spec fn History.has_steps_of(self, earlier: History<T>) -> Bool {
     and @redo_count() == earlier.redo_count()
     and @has_shifted(earlier, :undo, 0)
     and @has_shifted(earlier, :redo, 0)
+}
+
+// It differs from an earlier history only in how it would get back to its saved copies.
+pub spec fn History.is_like(self, earlier: History<T>) -> Bool {
+  @has_steps_of(earlier)
+    and @grouping == earlier.grouping
+    and identical(@untracked(), earlier.untracked())
+    and every id: RectId { @holds(id) == earlier.holds(id) }
 }
 
 // An edit saves the contents from before it, unless its group already has. That empties the redo

@@ -293,11 +293,48 @@ pub fn Sheet.track(edit self, rect: Rect) -> RectId fails Refusal {
 
   claim if succeeds { @differs_only_in(old self, result) }
   claim if succeeds { not (old self).has_issued(result) and @has_issued(result) }
-  claim @has_history_of(old self)
+  claim @has_same_history_as(old self)
 
-  @check_rect(rect)
-  if rect.height == 0 or rect.width == 0 { fail :empty_rectangle }
+  @check_bounds(rect)
+  if edit @history is some(history) { return history.track(edit @contents, rect) }
   @contents.track(rect)
+}
+
+// Gives a tracked rectangle new bounds, and returns those that it had. If it's lost or untracked,
+// this returns none and changes nothing. It makes no step, but an undo or a redo still puts back a
+// rectangle that was tracked at the moment that it goes back to.
+pub fn Sheet.set_bounds(edit self, id: RectId, rect: Rect) -> ignorable Rect? fails Refusal {
+  claim terminates
+  claim succeeds
+    == (0 <= rect.top < rect.top + rect.height <= (old self).count(:rows)
+      and 0 <= rect.left < rect.left + rect.width <= (old self).count(:columns))
+  claim (fails :negative_count) == (rect.height < 0 or rect.width < 0)
+  claim if fails :empty_rectangle { rect.height == 0 or rect.width == 0 }
+  claim if fails :outside_sheet {
+    min(rect.top, rect.left) < 0
+      or rect.top + rect.height > @count(:rows)
+      or rect.left + rect.width > @count(:columns)
+  }
+
+  claim never fails :too_many_lines
+  claim if succeeds { result == (old self).tracked(id) }
+  claim if succeeds and (old self).tracked(id) is not none {
+    @tracked(id) == rect
+  } else {
+    identical(self, old self)
+  }
+
+  claim @differs_only_in(old self, id) and @has_same_history_as(old self)
+
+  @check_bounds(rect)
+  before = try @tracked(id)
+  if edit @history is some(history) {
+    history.set_bounds(edit @contents, id, rect)
+  } else {
+    @contents.put_back_rect(id, rect)
+  }
+
+  before
 }
 
 // Returns where a rectangle is now, or none if it has been lost or untracked.
@@ -416,6 +453,11 @@ pub fn Sheet.redo(edit self) -> Replay? fails HistoryRefusal {
 fn Sheet.check_rect(self, rect: Rect) fails Refusal {
   if rect.height < 0 or rect.width < 0 { fail :negative_count }
   if not @encloses(rect) { fail :outside_sheet }
+}
+
+fn Sheet.check_bounds(self, rect: Rect) fails Refusal {
+  @check_rect(rect)
+  if rect.height == 0 or rect.width == 0 { fail :empty_rectangle }
 }
 
 fn Sheet.encloses(self, rect: Rect) -> Bool {
@@ -604,6 +646,12 @@ spec fn Sheet.has_history_of(self, before: Sheet<T>) -> Bool {
 spec fn Sheet.has_steps_of(self, before: Sheet<T>) -> Bool {
   earlier = before.history else return @history is none
   @history is some(history) and history.has_steps_of(earlier)
+}
+
+// Any history has the same steps, is as far into any group, and can bring back the same rectangles.
+spec fn Sheet.has_same_history_as(self, before: Sheet<T>) -> Bool {
+  earlier = before.history else return @has_history_of(before)
+  @history is some(history) and history.is_like(earlier) and @open_groups == before.open_groups
 }
 
 // Any history has saved the earlier contents, as History.has_recorded describes.

@@ -27,7 +27,8 @@ fn print_sheet<T: Owned>(grid: Sheet<T>, show: fn(T) -> Text) {
 fn exercise<T: Owned>(edit grid: Sheet<T>, take a: T, take b: T, show: fn(T) -> Text) {
   grid.set(0, 0, a)
   grid.set(1, 0, b)
-  id = grid.track(Rect { top: 0, left: 0, height: 2, width: 1 })
+  id = grid.track(Rect { top: 4, left: 4, height: 1, width: 1 })
+  grid.set_bounds(id, Rect { top: 0, left: 0, height: 2, width: 1 })
 
   grid.open_group()
   _ = grid.insert(:rows, 1, count: 2)
