@@ -221,7 +221,7 @@ fn Model.replay(
   Replay { edits, report }
 }
 
-type Step = fill | clear | track | untrack | insert | delete | move
+type Step = fill | clear | track | set_bounds | untrack | insert | delete | move
 
 fn take_step(
   edit real: Sheet<Int>,
@@ -251,6 +251,10 @@ fn take_step(
       expect not history.ids.has(id)
       history.ids.push(id)
       model.track(id, rect)
+    }
+    :set_bounds => if rect.height > 0 and rect.width > 0 and rng.choice(history.ids) is some(id) {
+      expect real.set_bounds(id, rect) == model.rect(id)
+      if model.tracked.has(id) { model.track(id, rect) }
     }
     :untrack => if model.tracked.size > 3 {
       id = model.tracked.key_at(rng.below(model.tracked.size))
@@ -374,5 +378,30 @@ test "a sheet with a history agrees with a model that saves copies" (seed: u64) 
     expect (real.undo_count(), real.redo_count()) == (history.done.size, history.undone.size)
     for id in history.ids { expect real.tracked(id) == model.rect(id) }
     expect_same_cells(real, model, pick_rect(edit rng, model))
+  }
+}
+
+// A few rectangles are often lost, brought back and given new bounds, between long runs of undos
+// and redos.
+test "new bounds agree with the model, whichever steps a rectangle is newer than" (seed: u64) {
+  var real = Sheet<Int>.new(4, 4), model = Model(4), rng = random.new(seed)
+  var history = History { limit: 2 + rng.below(12) }
+  real.start_history(history.limit)
+  for _ in 0..300 {
+    if rng.below(2) == 0 {
+      use_history(edit real, edit model, edit history, edit rng)
+    } else {
+      step: Step = match rng.below(8) {
+        0 => Step.all[rng.below(Step.all.size)]
+        1 => if model.tracked.size < 3 { :track } else { :delete }
+        2 => if min(real.count(:rows), real.count(:columns)) < 4 { :insert } else { :delete }
+        else => :set_bounds
+      }
+
+      take_step(edit real, edit model, edit history, edit rng, step)
+    }
+
+    expect (real.undo_count(), real.redo_count()) == (history.done.size, history.undone.size)
+    for id in history.ids { expect real.tracked(id) == model.rect(id) }
   }
 }
