@@ -73,3 +73,17 @@ test "what's newer than a patch is forgotten along with it" {
   journal.drop_before(1, proof_only(contents))
   expect journal.newer_than_done == Newcomers.new() and journal.newer_than_undone == Newcomers.new()
 }
+
+test "many new bounds leave a journal as the first did" {
+  var journal = Journal<Int>.new(), contents = Contents<Int>.new(5, 1)
+  id = journal.track(edit contents, row(each(0, 1)))
+  set_corner(edit journal, edit contents)
+  delete_top_row(edit journal, edit contents)
+  _ = journal.go_to(1, edit contents)
+  journal.set_bounds(edit contents, id, row(3))
+  first = copy journal
+  for call in 0..100 { journal.set_bounds(edit contents, id, row(call % 5)) }
+  expect journal.entries.map(entry => entry.patch) == first.entries.map(entry => entry.patch)
+  expect journal.newer_than_done == first.newer_than_done
+  expect journal.newer_than_undone == first.newer_than_undone
+}
