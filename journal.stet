@@ -309,7 +309,9 @@ internal fn Journal.untrack(edit self, edit contents: Contents<T>, id: RectId) -
   @untracked =
     proof_only(if contents.tracker.has_issued(id) { @untracked.with_key(id) } else { @untracked })
   @lost.swap_remove(id)
-  contents.untrack(id)
+  rect = try contents.untrack(id)
+  @newer_than_done.forget(id)
+  rect
 }
 
 // Notes the lost rectangles that a new patch would bring back.

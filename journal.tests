@@ -87,3 +87,19 @@ test "many new bounds leave a journal as the first did" {
   expect journal.newer_than_done == first.newer_than_done
   expect journal.newer_than_undone == first.newer_than_undone
 }
+
+test "replacing a rectangle after each edit leaves nothing behind" {
+  var journal = Journal<Int>.new(), contents = Contents<Int>.new(5, 1)
+  var id = journal.track(edit contents, row(0))
+  for _ in 0..10 {
+    set_corner(edit journal, edit contents)
+    for top in 0..3 {
+      _ = journal.untrack(edit contents, id)
+      id = journal.track(edit contents, row(top))
+    }
+  }
+
+  var just_the_last = Newcomers.new()
+  just_the_last.add_from(10, id.serial)
+  expect journal.newer_than_done == just_the_last
+}
