@@ -73,8 +73,16 @@ internal fn Contents.exchange(edit self, position: Position, take value: T?) -> 
 
 internal fn Contents.track(edit self, rect: Rect) -> RectId {
   proved require @can_track(rect)
+  claim @has_tracked(old self, result, rect)
 
   @tracker.add(rect)
+}
+
+pub spec fn Contents.has_tracked(self, earlier: Contents<T>, id: RectId, rect: Rect) -> Bool {
+  @differs_only_in_rects(earlier) and not earlier.tracker.has_issued(id) and every other: RectId {
+    @tracker.has_issued(other) == (earlier.tracker.has_issued(other) or other == id)
+      and @tracker.get(other) == if other == id { some(rect) } else { earlier.tracker.get(other) }
+  }
 }
 
 pub spec fn Contents.can_track(self, rect: Rect) -> Bool {
@@ -99,12 +107,15 @@ pub spec fn Contents.has_untracked(self, earlier: Contents<T>, id: RectId, rect:
 
 internal fn Contents.put_back_rect(edit self, id: RectId, rect: Rect) {
   proved require @can_track(rect) and @tracker.has_issued(id)
-  claim @differs_only_in_rects(old self) and @has_issued_just(old self)
-  claim every other: RectId {
-    @tracker.get(other) == if other == id { some(rect) } else { (old @tracker).get(other) }
-  }
+  claim @has_put_back(old self, id, rect)
 
   @tracker.put_back(id, rect)
+}
+
+pub spec fn Contents.has_put_back(self, earlier: Contents<T>, id: RectId, rect: Rect) -> Bool {
+  @differs_only_in_rects(earlier) and @has_issued_just(earlier) and every other: RectId {
+    @tracker.get(other) == if other == id { some(rect) } else { earlier.tracker.get(other) }
+  }
 }
 
 internal inline fn Contents.rearrange(edit self, axis: Axis, action: Action) -> Report {

@@ -87,6 +87,7 @@ internal fn History.rearrange(
 
 internal fn History.track(edit self, edit contents: Contents<T>, rect: Rect) -> RectId {
   proved require @is_at(contents) and contents.can_track(rect)
+  claim @is_at(contents) and contents.has_tracked(old contents, result, rect) and @is_like(old self)
 
   @journal.track(edit contents, rect)
 }
@@ -94,6 +95,7 @@ internal fn History.track(edit self, edit contents: Contents<T>, rect: Rect) -> 
 internal fn History.set_bounds(edit self, edit contents: Contents<T>, id: RectId, rect: Rect) {
   proved require @is_at(contents) and contents.can_track(rect)
   proved require contents.tracker.get(id) is not none
+  claim @is_at(contents) and contents.has_put_back(old contents, id, rect) and @is_like(old self)
 
   @journal.set_bounds(edit contents, id, rect)
 }

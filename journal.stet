@@ -3,17 +3,28 @@
 // The patches are numbered from 0 on, and keep their numbers when older ones are dropped. Those
 // before the cursor would undo their edits, and the others would redo them.
 
+part proofs/journal
+
 import ./contents { Contents }
 import ./grid { Rect }
 import ./newcomers { Newcomers }
-import ./patch { Lost, Patch, Setting, are_gone, revives }
+import ./patch {
+  Lost, Patch, Setting, are_gone, leading_restores, restores_from_any_bounds, restores_from_later,
+  revives,
+}
 import ./replay { Earlier, Edit, Replay, is_report_of, recalls, report_since }
 import ./tracker { RectId, Tracker }
 
-// A patch, with the contents that it was made on and those that it restores. Only proofs have those
-// copies, so they take no memory.
-type Entry<T: Owned> { patch: Patch<T>, from: ProofOnly<Contents<T>>, to: ProofOnly<Contents<T>> }
-  claim @patch.leads(@from, @to)
+// A patch, with the contents that it was made on, or last pinned a rectangle on, and those that it
+// restores. Only proofs have those copies, so they take no memory.
+type Entry<T: Owned> {
+  patch: Patch<T>,
+  from: ProofOnly<Contents<T>>,
+  to: ProofOnly<Contents<T>>,
+  // Some untracked rectangles, which it needn't restore.
+  skipped: ProofOnly<SpecSet<RectId>>,
+}
+  claim @patch.restores(@from, @to, @skipped)
 
 pub type Journal<T: Owned> {
   entries: Deque<Entry<T>> = Deque(),
@@ -38,6 +49,18 @@ pub type Journal<T: Owned> {
     if i > @cursor - @first { leads_on(@entries[i - 1], @entries[i], @untracked) }
   }
   claim every i in 0..@entries.size { is_held(@entries[i], @first + i, @lost, @untracked) }
+  claim @newer_than_done.is_between(@first, @cursor)
+  claim @newer_than_undone.is_between(-(@first + @entries.size), -@cursor)
+  claim every i in 0..@entries.size { lacks_the_newer(@entries[i], @newer_than_done, @first + i) }
+  claim every i in 0..@entries.size {
+    lacks_the_newer(@entries[i], @newer_than_undone, -(@first + i) - 1)
+  }
+
+spec fn lacks_the_newer<T: Owned>(entry: Entry<T>, newcomers: Newcomers, level: Int) -> Bool {
+  every id: RectId {
+    if newcomers.is_newer(id, level) { entry.to.tracker.get(id) is none }
+  }
+}
 
 spec fn leads_on<T: Owned>(entry: Entry<T>, next: Entry<T>, untracked: SpecSet<RectId>) -> Bool {
   entry.to.continues(next.from, untracked)
@@ -51,7 +74,9 @@ spec fn is_held<T: Owned>(
   untracked: SpecSet<RectId>,
 ) -> Bool {
   every id: RectId {
-    if revives(entry.from, entry.to, id) { lost.get(id) == number or untracked.has(id) }
+    untracked.has(id)
+      or (not entry.skipped.has(id)
+        and (lost.get(id) == number or not revives(entry.from, entry.to, id)))
   }
 }
 
@@ -104,7 +129,8 @@ internal fn Journal.push(
 
   @drop_undone(before)
   hold(edit @lost, patch, @cursor, contents, before)
-  @entries.push_back(Entry { patch, from: proof_only(contents), to: before })
+  proof leading_restores(patch, contents, before, @untracked)
+  @entries.push_back(Entry { patch, from: proof_only(contents), to: before, skipped: @untracked })
   @cursor += 1
   @trim()
 }
@@ -245,9 +271,13 @@ fn Journal.pass(
   edit entry = @entries[number - @first]
   setting: ProofOnly<Setting<T>> =
     proof_only(Setting { from: entry.from, to: entry.to, start, untracked: @untracked })
+  proof restores_from_later(
+    entry.patch, entry.from, entry.to, entry.skipped, entry.from, @untracked,
+  )
   made = entry.patch.carry_out(edit contents, edit @lost, edit earlier, setting)
   entry.from = proof_only(contents)
   entry.to = before
+  proof leading_restores(entry.patch, contents, before, entry.skipped)
   hold(edit @lost, entry.patch, number, contents, before)
   if number < @cursor {
     @newer_than_done.descend(@cursor, @first)
@@ -263,6 +293,17 @@ fn Journal.pass(
 // Tracks a rectangle, and notes that it's newer than all the patches.
 internal fn Journal.track(edit self, edit contents: Contents<T>, rect: Rect) -> RectId {
   proved require @is_at(contents) and contents.can_track(rect)
+  claim @is_at(contents) and contents.has_tracked(old contents, result, rect) and @is_like(old self)
+
+  proof {
+    prove every i in 0..@entries.size {
+      every id: RectId {
+        contents.tracker.has_issued(id) or @entries[i].to.tracker.get(id) is none
+      }
+    } by {
+      none_has_an_unissued_id(self, contents, i)
+    }
+  }
 
   id = contents.track(rect)
   if @cursor > @first { @newer_than_done.add_from(@cursor, id.serial) }
@@ -275,23 +316,93 @@ internal fn Journal.track(edit self, edit contents: Contents<T>, rect: Rect) -> 
 internal fn Journal.set_bounds(edit self, edit contents: Contents<T>, id: RectId, rect: Rect) {
   proved require @is_at(contents) and contents.can_track(rect)
   proved require contents.tracker.get(id) is not none
+  claim @is_at(contents) and contents.has_put_back(old contents, id, rect) and @is_like(old self)
 
   bounds = contents.tracker.get(id) else never
+  before: ProofOnly<Contents<T>> = proof_only(contents)
   contents.put_back_rect(id, rect)
   done = @cursor - @first
-  if done > 0 {
-    @entries[done - 1].pin(id, bounds, edit @newer_than_done, @cursor)
-  }
-
-  if done < @entries.size {
-    @entries[done].pin(id, bounds, edit @newer_than_undone, -@cursor)
-  }
+  if done > 0 { @pin(done - 1, id, bounds, before, contents) }
+  if done < @entries.size { @pin(done, id, bounds, before, contents) }
 }
 
-// A patch that would lose the rectangle is the one that brought it back, so it's newer than that.
-fn Entry.pin(edit self, id: RectId, bounds: Rect, edit newcomers: Newcomers, top: Int) {
-  if newcomers.has(top, id) { return }
-  if not @patch.pin(id, bounds) { newcomers.add_returned(top, id) }
+// Has one of the two patches that are beside the cursor pin a rectangle, which had these bounds.
+fn Journal.pin(
+  edit self,
+  index: Int,
+  id: RectId,
+  bounds: Rect,
+  before: ProofOnly<Contents<T>>,
+  contents: Contents<T>,
+) {
+  proved require 0 <= index < @entries.size and @cursor - 1 <= @first + index <= @cursor
+  proved require before.continues(@entries[index].from, @untracked)
+  proved require before.tracker.get(id) == bounds and are_gone(@lost, @untracked, before.tracker)
+  proved require contents.tracker.get(id) is some(rect) and contents.has_put_back(before, id, rect)
+  claim @is_like(old self) and identical(@lost, old @lost)
+  claim every i in 0..@entries.size {
+    identical(@entries[i].from, if i == index { contents } else { (old @entries)[i].from })
+  }
+
+  is_done = @first + index < @cursor
+  top = if is_done { @cursor } else { -@cursor }
+  edit newcomers = if is_done { @newer_than_done } else { @newer_than_undone }
+  if @entries[index].pin(id, bounds, newcomers.has(top, id), before, contents, @untracked) {
+    return
+  }
+
+  // A patch that would lose the rectangle is the one that brought it back, so it's newer than that.
+  prove every i in 0..(old @entries).size {
+    if (@first + i < @cursor) == is_done { (old @entries)[i].to.tracker.get(id) is none }
+  } by {
+    those_beyond_lack_it(old self, id, index, i)
+  }
+
+  newcomers.add_returned(top, id)
+}
+
+// Returns false if the patch would lose the rectangle. One that's newer than it is left to follow.
+fn Entry.pin(
+  edit self,
+  id: RectId,
+  bounds: Rect,
+  is_newer: Bool,
+  before: ProofOnly<Contents<T>>,
+  contents: Contents<T>,
+  untracked: ProofOnly<SpecSet<RectId>>,
+) -> Bool {
+  proved require before.continues(@from, untracked)
+  proved require every other: RectId { untracked.has(other) or not @skipped.has(other) }
+  proved require before.tracker.get(id) == bounds and not untracked.has(id)
+  proved require contents.tracker.get(id) is some(rect) and contents.has_put_back(before, id, rect)
+  proved require not is_newer or @to.tracker.get(id) is none
+  claim identical(@from, contents) and identical(@to, old @to) and identical(@skipped, untracked)
+  claim result or @to.tracker.get(id) is none
+
+  setting: ProofOnly<Setting<T>> =
+    proof_only(Setting { from: before, to: @to, start: before.tracker, untracked })
+  proof restores_from_later(@patch, @from, @to, @skipped, before, untracked)
+  is_settled = is_newer or @patch.pin(id, bounds, setting)
+  proof restores_from_any_bounds(
+    @patch,
+    before,
+    @to,
+    untracked,
+    id,
+    contents.tracker.get(id) else bounds,
+    contents,
+  )
+  @from = proof_only(contents)
+  @skipped = untracked
+  is_settled
+}
+
+// It has the same patches' targets, and would bring back the same rectangles.
+pub spec fn Journal.is_like(self, earlier: Journal<T>) -> Bool {
+  (@first, @cursor, @end()) == (earlier.first, earlier.cursor, earlier.end())
+    and identical(@untracked, earlier.untracked)
+    and (every id: RectId { @holds(id) == earlier.holds(id) })
+    and every number: Int { identical(@target(number), earlier.target(number)) }
 }
 
 // Untracks a rectangle, and makes sure that no patch brings it back.

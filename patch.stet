@@ -79,21 +79,32 @@ fn reshaped_in(report: Report) -> Map<RectId, Rect> {
 
 // Makes the patch do to a rectangle what it would with these bounds, whatever bounds it's given
 // later. Returns false, and keeps nothing, if that's to lose it.
-internal fn Patch.pin(edit self, id: RectId, bounds: Rect) -> Bool {
+internal fn Patch.pin(edit self, id: RectId, bounds: Rect, setting: ProofOnly<Setting<T>>) -> Bool {
+  proved require @restores(setting.from, setting.to, setting.untracked)
+  proved require setting.from.tracker.get(id) == bounds and not setting.untracked.has(id)
+  claim @restores(setting.from, setting.to, setting.untracked)
+  claim if result { @pins(id) } else { setting.to.tracker.get(id) is none }
+
   match edit self {
     :cell(at, value) => {
       rects = Map.of_pairs([(id, bounds)])
       self = :cell_and_rects(Box.of(CellAndRects { at, value: value.take(), rects }))
     }
     :cell_and_rects(both) => _ = both.rects.position_or_insert(id, bounds)
-    :lines(rearrangement) => return rearrangement.pin(id, bounds)
+    :lines(rearrangement) => return rearrangement.pin(id, bounds, setting)
   }
 
   true
 }
 
-fn Rearrangement.pin(edit self, id: RectId, bounds: Rect) -> Bool {
+fn Rearrangement.pin(edit self, id: RectId, bounds: Rect, setting: ProofOnly<Setting<T>>) -> Bool {
+  proved require @restores(setting.from, setting.to, setting.untracked)
+  proved require setting.from.tracker.get(id) == bounds and not setting.untracked.has(id)
+  claim @restores(setting.from, setting.to, setting.untracked)
+  claim if result { @rects.has(id) } else { setting.to.tracker.get(id) is none }
+
   if @rects.has(id) { return true }
+  proof following_gives_what_it_restores(self, id, bounds, setting)
   span = follow(span_of(bounds, @axis), @action) else return false
   @rects[id] = with_span(bounds, @axis, span)
   true
@@ -107,7 +118,8 @@ internal fn Patch.carry_out(
   edit earlier: Earlier,
   setting: ProofOnly<Setting<T>>,
 ) -> Edit {
-  proved require @leads(setting.from, setting.to) and setting.is_before(contents, lost, earlier)
+  proved require @restores(setting.from, setting.to, setting.untracked)
+  proved require setting.is_before(contents, lost, earlier)
   claim @leads(contents, old contents) and contents.has_issued_just(old contents)
   claim setting.is_after(contents, lost, old lost, earlier)
   claim every id: RectId {
@@ -138,6 +150,12 @@ fn CellAndRects.carry_out(
   edit earlier: Earlier,
   setting: ProofOnly<Setting<T>>,
 ) {
+  proved require @restores(setting.from, setting.to, setting.untracked)
+  proved require setting.is_before(contents, lost, earlier)
+  claim @leads(contents, old contents) and contents.has_issued_just(old contents)
+  claim setting.is_after(contents, lost, old lost, earlier)
+  claim every id: RectId { not revives(old contents, contents, id) }
+
   @value = contents.exchange(@at, @value.take())
   var kept = Map<RectId, Rect>()
   put_back_rects(
@@ -160,7 +178,8 @@ fn Rearrangement.carry_out(
   edit earlier: Earlier,
   setting: ProofOnly<Setting<T>>,
 ) {
-  proved require @leads(setting.from, setting.to) and setting.is_before(contents, lost, earlier)
+  proved require @restores(setting.from, setting.to, setting.untracked)
+  proved require setting.is_before(contents, lost, earlier)
   claim @leads(contents, old contents) and contents.has_issued_just(old contents)
   claim setting.is_after(contents, lost, old lost, earlier)
   claim every id: RectId {
@@ -291,6 +310,30 @@ pub spec fn Patch.leads(self, from: Contents<T>, to: Contents<T>) -> Bool {
       and every id: RectId { to.tracker.get(id) == from.tracker.get(id) }
     :cell_and_rects(both) => both.leads(from, to)
     :lines(rearrangement) => rearrangement.leads(from, to)
+  }
+}
+
+// The same, apart from the untracked rectangles. It may also have pinned some that `to` lacks.
+pub spec fn Patch.restores(
+  self,
+  from: Contents<T>,
+  to: Contents<T>,
+  untracked: SpecSet<RectId>,
+) -> Bool {
+  match self {
+    :cell(at, value) => to.is_changed(from, at, value)
+      and from.has_issued_all_of(to)
+      and from.has_rects_of(to, untracked)
+    :cell_and_rects(both) => both.restores(from, to, untracked)
+    :lines(rearrangement) => rearrangement.restores(from, to, untracked)
+  }
+}
+
+pub spec fn Patch.pins(self, id: RectId) -> Bool {
+  match self {
+    :cell(_, _) => false
+    :cell_and_rects(both) => both.rects.has(id)
+    :lines(rearrangement) => rearrangement.rects.has(id)
   }
 }
 

@@ -52,7 +52,7 @@ test "a patch takes a pinned rectangle back and forth, wherever it has been put 
 
   // The last of these is in the inserted row, which the patch deletes.
   for bounds in [rows(7, 3), rows(0, 1)] {
-    expect patch.pin(id, contents.tracker.get(id) else panic("it's tracked"))
+    expect patch.pin(id, contents.tracker.get(id) else panic("it's tracked"), any_setting(contents))
     contents.put_back_rect(id, bounds)
   }
 
@@ -68,6 +68,7 @@ test "a patch takes a pinned rectangle back and forth, wherever it has been put 
 test "a patch doesn't pin a rectangle that it would lose" {
   var contents = Contents<Text>.new(10, 1)
   var patch = change_lines(edit contents, :rows, :insert(Span { start: 0, count: 1 })).1
-  expect not patch.pin(contents.track(rows(0, 1)), rows(0, 1))
+  id = contents.track(rows(0, 1))
+  expect not patch.pin(id, rows(0, 1), any_setting(contents))
   expect patch is :lines(kept) and kept.rects.is_empty()
 }

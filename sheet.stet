@@ -280,12 +280,7 @@ pub fn Sheet.track(edit self, rect: Rect) -> RectId fails Refusal {
   claim if fails { identical(self, old self) }
   claim (fails :negative_count) == (rect.height < 0 or rect.width < 0)
   claim if fails :empty_rectangle { rect.height == 0 or rect.width == 0 }
-  claim if fails :outside_sheet {
-    min(rect.top, rect.left) < 0
-      or rect.top + rect.height > @count(:rows)
-      or rect.left + rect.width > @count(:columns)
-  }
-
+  claim (fails :outside_sheet) == (min(rect.height, rect.width) >= 0 and @is_exceeded_by(rect))
   claim never fails :too_many_lines
   claim if succeeds {
     (old self).tracked(result) is none and @tracked(result) == rect
@@ -310,12 +305,7 @@ pub fn Sheet.set_bounds(edit self, id: RectId, rect: Rect) -> ignorable Rect? fa
       and 0 <= rect.left < rect.left + rect.width <= (old self).count(:columns))
   claim (fails :negative_count) == (rect.height < 0 or rect.width < 0)
   claim if fails :empty_rectangle { rect.height == 0 or rect.width == 0 }
-  claim if fails :outside_sheet {
-    min(rect.top, rect.left) < 0
-      or rect.top + rect.height > @count(:rows)
-      or rect.left + rect.width > @count(:columns)
-  }
-
+  claim (fails :outside_sheet) == (min(rect.height, rect.width) >= 0 and @is_exceeded_by(rect))
   claim never fails :too_many_lines
   claim if succeeds { result == (old self).tracked(id) }
   claim if succeeds and (old self).tracked(id) is not none {
@@ -501,6 +491,12 @@ proof fn cells_follow_their_lines<T: Owned>(
 }
 
 spec fn Sheet.has_issued(self, id: RectId) -> Bool { @contents.tracker.has_issued(id) }
+
+spec fn Sheet.is_exceeded_by(self, rect: Rect) -> Bool {
+  min(rect.top, rect.left) < 0
+    or rect.top + rect.height > @count(:rows)
+    or rect.left + rect.width > @count(:columns)
+}
 
 spec fn Sheet.differs_only_at(self, before: Sheet<T>, row: Int, column: Int) -> Bool {
   @contents.differs_only_in_cells(before.contents) and every r: Int, c: Int {

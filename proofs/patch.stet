@@ -11,6 +11,67 @@ spec fn Rearrangement.leads(self, from: Contents<T>, to: Contents<T>) -> Bool {
 spec fn CellAndRects.leads(self, from: Contents<T>, to: Contents<T>) -> Bool {
   to.is_changed(from, @at, @value) and from.has_issued_all_of(to) and every id: RectId {
     to.tracker.get(id) == (@rects.get(id) else from.tracker.get(id))
+      and (from.tracker.get(id) is not none or not @rects.has(id))
+  }
+}
+
+spec fn CellAndRects.restores(
+  self,
+  from: Contents<T>,
+  to: Contents<T>,
+  untracked: SpecSet<RectId>,
+) -> Bool {
+  to.is_changed(from, @at, @value) and from.has_issued_all_of(to) and every id: RectId {
+    if @rects.get(id) is some(rect) {
+      can_put_back(id, rect, from, to, untracked)
+        and (from.tracker.get(id) is not none or untracked.has(id))
+    } else {
+      to.tracker.get(id) is none or untracked.has(id) or to.tracker.get(id) == from.tracker.get(id)
+    }
+  }
+}
+
+spec fn Rearrangement.restores(
+  self,
+  from: Contents<T>,
+  to: Contents<T>,
+  untracked: SpecSet<RectId>,
+) -> Bool {
+  lines_lead(@lines, @axis, @action, from, to)
+    and from.has_issued_all_of(to)
+    and (every id: RectId {
+      if @rects.get(id) is some(rect) { can_put_back(id, rect, from, to, untracked) }
+    })
+    and others_shift(@rects, from.tracker, @axis, @action, to.tracker, untracked)
+}
+
+// These are the bounds that `to` has. If it has none, any will do, as long as they revive nothing.
+spec fn can_put_back<T: Owned>(
+  id: RectId,
+  rect: Rect,
+  from: Contents<T>,
+  to: Contents<T>,
+  untracked: SpecSet<RectId>,
+) -> Bool {
+  to.can_track(rect) and from.tracker.has_issued(id) and match to.tracker.get(id) {
+    some(wanted) => rect == wanted
+    none => from.tracker.get(id) is not none or untracked.has(id)
+  }
+}
+
+spec fn others_shift(
+  rects: Map<RectId, Rect>,
+  from: Tracker,
+  axis: Axis,
+  action: Action,
+  to: Tracker,
+  untracked: SpecSet<RectId>,
+) -> Bool {
+  every id: RectId {
+    rects.has(id)
+      or untracked.has(id)
+      or to.get(id) is none
+      or shifts(from.get(id), axis, action, to.get(id))
   }
 }
 
@@ -163,7 +224,9 @@ proof fn others_shift_into_place<T: Owned>(
   setting: Setting<T>,
 ) {
   require before.has_rects_of(setting.from, setting.untracked)
-  require are_kept(rects, setting.from.tracker, axis, action, setting.to.tracker)
+  require others_shift(
+    rects, setting.from.tracker, axis, action, setting.to.tracker, setting.untracked,
+  )
   require after.tracker.followed(before.tracker, axis, action)
   claim every id: RectId {
     wanted = setting.to.tracker.get(id)
@@ -183,4 +246,66 @@ proof fn shifts_one_way(before: Rect, axis: Axis, action: Action, wanted: Rect?,
   if now is some(after) {
     follows_one_way(span_of(before, axis), action, span_of(after, axis))
   }
+}
+
+// A patch works just as well on later contents that have all that it was made on.
+pub proof fn restores_from_later<T: Owned>(
+  patch: Patch<T>,
+  from: Contents<T>,
+  to: Contents<T>,
+  skipped: SpecSet<RectId>,
+  later: Contents<T>,
+  untracked: SpecSet<RectId>,
+) {
+  require patch.restores(from, to, skipped) and later.continues(from, untracked)
+  require every id: RectId { untracked.has(id) or not skipped.has(id) }
+  claim patch.restores(later, to, untracked)
+}
+
+pub proof fn leading_restores<T: Owned>(
+  patch: Patch<T>,
+  from: Contents<T>,
+  to: Contents<T>,
+  untracked: SpecSet<RectId>,
+) {
+  require patch.leads(from, to)
+  claim patch.restores(from, to, untracked)
+}
+
+// The bounds of a rectangle that a patch has pinned, or needn't restore, don't matter to it.
+pub proof fn restores_from_any_bounds<T: Owned>(
+  patch: Patch<T>,
+  from: Contents<T>,
+  to: Contents<T>,
+  untracked: SpecSet<RectId>,
+  id: RectId,
+  rect: Rect,
+  changed: Contents<T>,
+) {
+  require patch.restores(from, to, untracked) and (patch.pins(id) or to.tracker.get(id) is none)
+  require changed.has_put_back(from, id, rect)
+  claim patch.restores(changed, to, untracked)
+}
+
+// Where a rectangle goes under a patch's action, if the patch doesn't keep it.
+proof fn following_gives_what_it_restores<T: Owned>(
+  rearrangement: Rearrangement<T>,
+  id: RectId,
+  bounds: Rect,
+  setting: Setting<T>,
+) {
+  spec (axis, action) = (rearrangement.axis, rearrangement.action)
+
+  require rearrangement.restores(setting.from, setting.to, setting.untracked)
+  require setting.from.tracker.get(id) == bounds and not setting.untracked.has(id)
+  require not rearrangement.rects.has(id)
+
+  claim can_follow(span_of(bounds, axis), action)
+  claim if follow(span_of(bounds, axis), action) is some(span) {
+    can_put_back(id, with_span(bounds, axis, span), setting.from, setting.to, setting.untracked)
+  } else {
+    setting.to.tracker.get(id) is none
+  }
+
+  cases axis
 }
