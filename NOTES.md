@@ -77,6 +77,9 @@ A *line* is a row or a column.
 - A deletion's step keeps 24 bytes for each stretch of its lines that earlier edits had cut apart,
   which is never more than one for each deleted line. The lines have to come back under their own
   identities, for rule 10.
+- A step can also take 16 bytes for each of its edits after which rectangles were tracked, even in a
+  program that never calls `set_bounds`. That's how it later tells which are newer than it, for rule
+  8. Untracking a rectangle and then tracking its replacement, after each edit, takes none.
 - Under rule 7, deleting a line also pays, once, for where it used to have cells. A row's delete
   always looks at the first 64 columns, and at one word for each 4,096 others, and deleting many
   lines at once takes a little time for each. A column's delete pays for every 256 rows down to its

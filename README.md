@@ -45,14 +45,16 @@ A *line* is a row or a column, and an `axis` is `:rows` or `:columns`. Positions
 | `delete(axis, at, count = 1)` | Deletes lines and their cells. |
 | `move(axis, at, to, count = 1)` | Moves lines, so that the first of them ends up at `to`. |
 | `track(rect)`, `tracked(id)`, `untrack(id)` | Register a rectangle, find where it is now, and forget it. An id is only for the sheet that gave it, and on another it may name an unrelated rectangle. |
+| `set_bounds(id, rect)` | Gives a tracked rectangle new bounds, anywhere in the sheet, under the same id. Returns those that it had, or none if it's lost or untracked, and then changes nothing. |
 | `start_history(limit)` | Starts an empty history that keeps up to `limit` steps. It needs values that can be copied. |
 | `undo()`, `redo()` | Take back the latest step, or the latest undo. They return a `Replay`, or none if there's no such step. |
 | `undo_count()`, `redo_count()` | Say how many steps can be undone and redone. |
 | `open_group()`, `close_group()` | Make one step of the edits between them. |
 
 Other than `get`, `clear` and `contains`, a call that reaches outside the sheet or has a negative
-count fails with a `Refusal`. So does tracking a rectangle that has no cells, and adding more than
-2^63 - 1 lines to an axis over the sheet's life, counting those that have been deleted.
+count fails with a `Refusal`. So does giving `track` or `set_bounds` a rectangle that has no cells,
+whatever the id, and adding more than 2^63 - 1 lines to an axis over the sheet's life, counting
+those that have been deleted.
 
 A negative limit fails with a `HistoryRefusal`. So do `undo`, `redo` and `start_history` while a
 group is open, and `close_group` when none is.
@@ -69,6 +71,9 @@ group is open, and `close_group` when none is.
   just those. Otherwise the moved lines leave it, unless they land strictly inside the rest of it,
   in which case they all join it. So moving lines back doesn't always restore a rectangle.
 
+To move a selection, or have a list take in a row at its end, call `set_bounds`. It makes no report,
+and the rectangle follows these rules from its new bounds.
+
 ## Undo and redo
     plan.start_history(100)
     _ = plan.delete(:rows, 0, count: 3)
@@ -78,9 +83,9 @@ group is open, and `close_group` when none is.
 
 Each set, clear, insertion, deletion or move is an *edit*, and makes one step. A new edit drops the
 steps that could be redone, and the oldest one if it's beyond the limit. These aren't edits: a
-refused call, clearing an empty cell, a count of 0, a move to the same place, tracking and
-untracking. A group's edits make one step, which counts from the first of them. Only the outermost
-of nested groups counts.
+refused call, clearing an empty cell, a count of 0, a move to the same place, tracking, untracking
+and `set_bounds`. A group's edits make one step, which counts from the first of them. Only the
+outermost of nested groups counts.
 
 A `Replay` has what a caller needs to redraw, and to keep row heights in line.
 - **`edits`** lists the edits that were just carried out, in order: `:cell(position)`,
@@ -93,6 +98,9 @@ Taking back an edit gives each rectangle that was tracked just before it the bou
 then, under its own id. One that was tracked since follows the opposite edit by the rules above, and
 may be lost. Redo does the same for the undo. Untracking is final, even for a rectangle that's lost
 at the time. Undo and redo don't count toward the 2^63 - 1 lines, and give none back.
+
+That holds even after `set_bounds`. So after an edit and a drag, an undo puts the selection back
+where it was before the edit, and a redo returns it to where it was dragged. Both report that.
 
 ## Speed
 bench/session.stet fills 200,000 rows with four million numbers, tracks 5,000 rectangles and makes
@@ -129,7 +137,11 @@ of 1,000 steps adds under 1 MB, and an undo or a redo takes about 0.1 ms.
   rows are shuffled, and 0.6 µs if it's kept by itself.
 - **A step** keeps no copy of the sheet. With values of 8 bytes, it takes about 40 bytes for each
   set or clear, and 200 for each other edit. To that add 24 for each deleted cell and each deleted
-  run, and about 50 for each rectangle that was resized or lost.
+  run, and about 50 for each rectangle that was resized or lost. Tracking rectangles after an edit
+  can add 16 in all.
+- **`set_bounds`** takes about 15 ns, or 30 ns with a history, where untracking and tracking take 40.
+  The steps to undo and redo next each keep the rectangle's bounds once, however often it's called.
+  That's about 50 bytes, and 100 more for the first rectangle after a set or a clear.
 
 ## What's proved
 - A new sheet is empty, and has the size that was asked for.
@@ -142,9 +154,14 @@ of 1,000 steps adds under 1 MB, and an undo or a redo takes about 0.1 ms.
 - A report has each rectangle whose bounds changed, with the right kind and bounds, and no other.
 - `track` and `untrack` change no other rectangle. No id is given twice, and one that was untracked
   never names a rectangle again. Only an undo or a redo brings back one that was lost.
+- After `set_bounds` succeeds on a tracked rectangle, its id names exactly the new bounds, and the
+  call returns the old ones. It changes no cell, no other rectangle and neither of the sheet's
+  sizes, and changes nothing at all for a rectangle that's lost or untracked. It refuses just the
+  bounds that `track` does, for the same reason.
 - After an undo, the sheet's size, every cell, and every rectangle that was tracked before the step
   and hasn't been untracked are exactly as they were before it. After a redo, the same holds of the
-  moment before the undo. What happens to the newer rectangles is only tested.
+  moment before the undo. That includes those that were given new bounds since. What happens to the
+  newer rectangles is only tested.
 - Undo and redo report each rectangle that changed, vanished or came back, with the right kind and
   bounds, and no other. They neither use nor return any of the 2^63 - 1 lines.
 - Edits, groups and the limit make and drop steps as described above, and a call that isn't an edit
@@ -187,7 +204,11 @@ These would panic. None should be within a program's reach.
 - An edit is as quick on a full sheet as on an empty one, apart from freeing cells.
   test/rearrange.sh times each edit on five shapes of sheet, alone and with an undo and a redo, and
   fails if one takes ten times as long plus a few microseconds for each call.
-- A `Replay` lists the right edits, and rectangles that are newer than a step follow its edits.
+- A `Replay` lists the right edits, and rectangles that are newer than a step follow its edits,
+  from their new bounds if they've been given any.
+- `set_bounds` is about as quick as untracking and tracking. test/bounds.sh times a million calls,
+  and fails if they take three times as long. Repeating it on one rectangle adds nothing to a
+  history.
 - A step keeps no rectangle that only shifted, and a dropped one leaves nothing behind.
 - A sheet of values that can't be copied still builds and works.
 - A program that imports the package can be released, and answers as its ordinary build does. The
