@@ -139,9 +139,9 @@ of 1,000 steps adds under 1 MB, and an undo or a redo takes about 0.1 ms.
   set or clear, and 200 for each other edit. To that add 24 for each deleted cell and each deleted
   run, and about 50 for each rectangle that was resized or lost. Tracking rectangles after an edit
   can add 16 in all.
-- **`set_bounds`** takes about 15 ns, or 30 ns with a history, where untracking and tracking take 40.
-  The steps to undo and redo next each keep the rectangle's bounds once, however often it's called.
-  That's about 50 bytes, and 100 more for the first rectangle after a set or a clear.
+- **`set_bounds`** takes about 15 ns, or 30 ns with a history, where untracking and tracking take
+  about 40 ns. The steps to undo and redo next each keep the rectangle's bounds once, however often
+  it's called. That's about 50 bytes, and 100 more for the first rectangle after a set or a clear.
 
 ## What's proved
 - A new sheet is empty, and has the size that was asked for.
