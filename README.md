@@ -146,22 +146,26 @@ of 1,000 steps adds under 1 MB, and an undo or a redo takes about 0.1 ms.
 ## What's proved
 - A new sheet is empty, and has the size that was asked for.
 - A cell's value stays with its row and column through every insertion, deletion and move, and new
-  lines are empty. Inserting or moving leaves the stored cells exactly as they were, and deleting
-  leaves none of its lines' cells stored.
+  lines are empty. Inserting or moving rewrites no cell. Deleting leaves none of its lines' cells in
+  the sheet, but a history keeps their values for undo. That they're freed when their step is
+  dropped is only tested.
 - `get` returns what was set, and setting or clearing one cell changes no other.
-- Every tracked rectangle follows the three rules above, and stays inside the sheet. It's lost
-  exactly when all its rows or all its columns are deleted.
-- A report has each rectangle whose bounds changed, with the right kind and bounds, and no other.
-- `track` and `untrack` change no other rectangle. No id is given twice, and one that was untracked
-  never names a rectangle again. Only an undo or a redo brings back one that was lost.
+- A tracked rectangle is always inside the sheet. It follows each `insert`, `delete` and `move` by
+  the [three rules](#tracked-rectangles) above. A `delete` loses it exactly when it takes all its
+  rows or all its columns.
+- `insert`, `delete` and `move` report each rectangle that changed, with the right kind and bounds,
+  and no other.
+- `track` and `untrack` change no other rectangle. Only an undo or a redo brings back a lost one.
+- A sheet gives no id twice, and an id that was untracked never names a rectangle again. This
+  doesn't hold between sheets, or if you go back to a saved copy, which gives the later ids again.
 - After `set_bounds` succeeds on a tracked rectangle, its id names exactly the new bounds, and the
   call returns the old ones. It changes no cell, no other rectangle and neither of the sheet's
   sizes, and changes nothing at all for a rectangle that's lost or untracked. It refuses just the
   bounds that `track` does, for the same reason.
-- After an undo, the sheet's size, every cell, and every rectangle that was tracked before the step
-  and hasn't been untracked are exactly as they were before it. After a redo, the same holds of the
-  moment before the undo. That includes those that were given new bounds since. What happens to the
-  newer rectangles is only tested.
+- An undo goes back to the moment before its step, and a redo to the moment before its undo. The
+  sheet's size and every cell are exactly as they were then. So is every rectangle that was tracked
+  then and hasn't been untracked, even if it has been given new bounds. Where the other rectangles
+  end up is only tested.
 - Undo and redo report each rectangle that changed, vanished or came back, with the right kind and
   bounds, and no other. They neither use nor return any of the 2^63 - 1 lines.
 - Edits, groups and the limit make and drop steps as described above, and a call that isn't an edit
@@ -172,7 +176,8 @@ of 1,000 steps adds under 1 MB, and an undo or a redo takes about 0.1 ms.
 - A call is refused only for the reasons above, and then changes nothing, including the history. Its
   `Refusal` or `HistoryRefusal` names a reason that's true of it.
 - `contains` is true just for the positions inside the sheet, and `get` returns none for the others.
-- All the leaves of an axis's tree are equally deep, and no branch has an empty child.
+- In the tree that holds an axis's lines, all the leaves are equally deep, and no branch has an
+  empty child. That the tree stays shallow, and so quick, is only tested.
 - No index or position goes out of range, and no arithmetic overflows, apart from the counts below.
 - Every call ends.
 
