@@ -56,3 +56,50 @@ These are as the notes say, but could hurt a user.
 - An importer's release, with `must only panic explicitly` and its own claim about `set_bounds`.
 - The limits that the owner has already settled on a rolling log, on 2^63 - 1 rows and on moving
   lines back. They're as NOTES.md says.
+
+## 2027-01-07, a second look: cells, axes and importers
+I found no wrong answer, lost cell or panic. There's one more bug of memory, which needs no history
+and no rectangle. The two above are still open, as the code hasn't changed.
+
+### Bug
+**3. Inserting rows from the top down can take 4 KB for each, even if they're empty.**
+- Input: make a `Sheet<Int>` of 2^62 rows, as NOTES.md advises for an endless one, and 20 columns.
+  Set (i, 0) to i for each i below 200,000. Delete every tenth row, which is row 10i for i from
+  19,999 down to 0. Then put a blank row after each that's left, by `insert(:rows, 2i + 1)` for i
+  from 0 to 179,999.
+- Right: about the 21 MB that it peaks at when the same rows are inserted from the bottom up, which
+  leaves the same cells in the same places. README.md says that an axis's lists "take 4 bytes a line
+  where the cuts are close together", and no limit in NOTES.md covers this.
+- Seen: 749 MB, in a build and in a release. The sheet took 3 MB before the insertions. With a
+  million rows it's 3.7 GB against 104 MB. One blank row after every ten takes 78 MB against 5 MB.
+- It also happens if the rows were reversed by moves in place of the deletions, and on a sheet of
+  2^32 rows. On one of just 200,000, it happens if each insertion is of 129 rows: 748 MB against 21.
+
+### For the owner to decide
+- **Ordinary work reaches the cells that are kept one by one.** README.md names that gap, but calls
+  it "several times slower", and only gives cases of rows.
+  - Fill 200,000 rows and 20 columns of a sheet of Excel's size, 1,048,576 by 16,384. Then insert 20
+    columns and fill those. That takes 1.2 s and the peak is 314 MB. If the sheet was made with 26
+    columns, it's 0.08 s and 65 MB.
+  - Reload a table of 40,000 by 20, by deleting its rows, inserting new ones and filling them. The
+    first load takes 24 ms, reload 10 takes 59 ms, reload 30 takes 235 ms and reload 59 takes 430
+    ms. So it slows down from the start, and not only after "about 64 times over".
+  - On a sheet of 2^62 rows, shuffle 200,000 full ones. Filling one cell of an inserted row then
+    takes a jump down that column from 0.8 to 8 ms.
+- **An importer that says `must only panic explicitly` can't release `grid.count(:rows) - 1`,** the
+  plain way to name the last row. The release says that it may overflow, even for a sheet of Int.
+- **Inserting a column takes about 34 ns for each rectangle that changes,** against 10 ns for a row,
+  with 5,000 rectangles. README.md gives about 7 ns for both.
+
+### What I tried
+- Sheets of Text against a model of my own, in a release: 1,440 runs of 60 groups, undos and redos.
+  They compared every cell, `filled_in`, `jump` and each `Replay`'s edits, on six shapes from 5,000
+  by 3 to 3 by 4,300, also inside axes of about 2^32 and 2^62. All agreed, as did 11 of those runs
+  as JavaScript and as Wasm.
+- Releasing other kinds of importer: a web page, a server, a package, and libraries for C,
+  JavaScript and Wasm. Also a sheet that tasks share, and one whose values hold ids and sheets. All
+  passed, and so did `stet prove deps`.
+- Times and memory at 100,000 and 400,000, on ordinary and vast axes: far-apart cells, deleting and
+  restoring a shuffled sheet, shuffled columns, listing line by line, and a rectangle for each row.
+  With that many rectangles, appending rows one at a time is quadratic (9 s for 400,000), which is
+  within what README.md says.
