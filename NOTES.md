@@ -41,6 +41,8 @@ A *line* is a row or a column.
     call changes no cell, no other rectangle and neither of the sheet's sizes, and makes no step.
 15. `set_bounds` refuses just the bounds that `track` does, for the same reason, whatever the id.
     Otherwise it changes nothing if the rectangle is lost or untracked.
+16. Rearranging takes a few hundred bytes an edit at most, on average and apart from history, in any
+    order.
 
 ## Other rules
 - An edit with a count of 0, or a move to where the lines already are, is allowed and reports

@@ -6,7 +6,7 @@ import ./grid { Heading, are_distinct }
 import ./tree { Leaf, Limits, Placed, Run, Tree }
 
 // `issued` counts the identities that have been given out, and so is also the next one.
-pub type Order { tree: Tree, count: Int, pub readonly issued: Int }
+pub type Order { tree: Tree, count: Int, pub readonly issued: Int, edits: Size = 0 }
   claim @tree.is_valid() and @count == @tree.ids().size and @count <= @issued
   claim every id in @tree.ids() { 0 <= id < @issued }
   claim are_distinct(@tree.ids())
@@ -187,19 +187,24 @@ pub fn Order.apply(edit self, action: Action, limits: Limits = Limits {}) {
   }
 
   if action.span().count == 0 { return }
+  @edits += 1
+  affordable = limits.afforded_by(@edits, @count)
   match action {
     :insert(span) => {
-      @tree.apply(:insert(span.start, Run { first: @issued, end: @issued + span.count }), limits)
+      @tree.apply(
+        :insert(span.start, Run { first: @issued, end: @issued + span.count }),
+        affordable,
+      )
       @count += span.count
       @issued += span.count
     }
     :delete(span) => {
-      @tree.apply(:delete(span.start, span.start + span.count), limits)
+      @tree.apply(:delete(span.start, span.start + span.count), affordable)
       @count -= span.count
     }
     :move(span, to) => if to != span.start {
       (low, middle, high) = swapped_by_move(span, to)
-      @tree.apply(:swap(low, middle, high), limits)
+      @tree.apply(:swap(low, middle, high), affordable)
     }
   }
 }
@@ -211,6 +216,7 @@ internal fn Order.put_back(edit self, runs: [Placed], lines: Span, whole: ProofO
   proved require Action.insert(lines).takes(@ids(), whole.ids()) and whole.issued <= @issued
   claim @ids() == whole.ids() and @issued == old @issued
 
+  limits = Limits {}.afforded_by(@edits, @count + lines.count)
   spec later = whole.ids()[lines.start + lines.count..]
   for done, placed in runs {
     invariant @tree.ids()
@@ -219,7 +225,7 @@ internal fn Order.put_back(edit self, runs: [Placed], lines: Span, whole: ProofO
     proof runs_leave_no_gap(whole, lines, runs, done)
     prove whole.ids()[..placed.end()]
       == whole.ids()[..placed.start] + range_list(placed.run.first, placed.run.end)
-    @tree.apply(:insert(placed.start, placed.run), Limits {})
+    @tree.apply(:insert(placed.start, placed.run), limits)
   }
 
   proof runs_leave_no_gap(whole, lines, runs, runs.size)

@@ -32,6 +32,12 @@ pub fn Placed.position_of(self, id: Int) -> Int {
 pub data Limits { children: Int = 256, listed: Int = 2048, short_run: Int = 128 }
   where children > 0 and listed > 0
 
+// Lists are quicker than runs, but take 4 bytes a line, and one move can cut off three runs. So
+// only the shorter ones are listed, until the edits so far would pay for listing the whole axis.
+pub fn Limits.afforded_by(self, edits: Size, lines: Int) -> Limits {
+  if lines / 128 <= edits { self } else { Limits { ..self, short_run: min(@short_run, 48) } }
+}
+
 // Only the root can be empty. A run whose identities don't fit a u32 is never listed.
 pub type Tree = run(Run) | listed(List<u32>) | branch(Box<Branch>)
 
@@ -284,7 +290,11 @@ fn Tree.try_to_apply(edit self, change: Edit, limits: Limits) -> Bool {
       if @count() == 0 or not Tree.run(lines).is_listable(limits) { return false }
       @as_list().replace_range(at, at, listed(lines))
     }
-    :delete(low, high) => @as_list().remove_range(low, high)
+    :delete(low, high) => {
+      edit ids = @as_list()
+      ids.remove_range(low, high)
+      if high - low > ids.size { ids.shrink_to_fit() }
+    }
     :swap(low, middle, high) => @as_list()[low..high].rotate_left(middle - low)
   }
 
@@ -441,7 +451,11 @@ fn Tree.split_off(edit self, at: Int) -> Tree {
       run.end = rest.first
       :run(rest)
     }
-    :listed(ids) => :listed(ids.split_off(at))
+    :listed(ids) => {
+      rest = ids.split_off(at)
+      ids.shrink_to_fit()  // Or each piece that's cut from a list's front would keep all its room.
+      :listed(rest)
+    }
     :branch(branch) => {
       index = branch.cut(at)
       proof cut_at(branch.children, index)
@@ -472,9 +486,7 @@ fn Tree.split_in_half(edit self) -> Tree {
   }
 
   at = if self is :branch(branch) { branch.starts[branch.children.size / 2] } else { @count() / 2 }
-  rest = @split_off(at)
-  if edit self is :listed(ids) { ids.shrink_to_fit() }
-  rest
+  @split_off(at)
 }
 
 // Drops empty children, merges the neighbors that can be merged, and counts them all again.
