@@ -3,10 +3,10 @@
 // A run does one job, since a process has only one peak. It panics if an answer is wrong, and
 // otherwise prints a name and a number for each thing that it measured.
 
-import sheet { Sheet }
+import sheet { Position, Rect, Sheet }
 import unix { Process }
 
-type Job = double_space | space_widely
+type Job = double_space | space_widely | new_columns | far_apart
 
 fn check(is_right: Bool) {
   if not is_right { panic("an answer is wrong") }
@@ -15,6 +15,12 @@ fn check(is_right: Bool) {
 fn print_peak() {
   :ok(_, _, bytes) = Process.resource_usage() else panic("a process can measure itself")
   Console.print("peak {bytes / 1024}")
+}
+
+fn print_time<E>(name: Str, work: fn() fails E) fails E {
+  start = Clock.monotonic()
+  work()
+  Console.print("{name} {(Clock.monotonic() - start).micros()}")
 }
 
 // Puts empty rows after each of a table's, from the top down. It's easier from the bottom up.
@@ -34,6 +40,42 @@ fn space_out(rows: Int, count: Int, is_easier: Bool) {
   print_peak()
 }
 
+fn fill(edit grid: Sheet<Int>, left: Int) {
+  for row in 0..200_000 {
+    for column in left..left + 20 { grid.set(row, column, row + column) }
+  }
+}
+
+// Fills columns that were inserted into a sheet of Excel's size. It's easier to fill the old ones.
+fn fill_new_columns(is_easier: Bool) {
+  var grid = Sheet<Int>.new(1_048_576, 16_384)
+  fill(edit grid, 0)
+  if not is_easier { _ = grid.insert(:columns, 20, count: 20) }
+  print_time("fill", () => fill(edit grid, 20))
+  print_time("total", () => {
+    filled = grid.filled_in(Rect { top: 0, left: 25, height: grid.count(:rows), width: 1 })
+    check(filled.sum(at => grid.get(at.row, at.column) else 0) == 20_004_900_000)
+  })
+
+  check(grid.filled_count() == 8_000_000)
+  check(grid.jump(0, 0, :right) == Position { row: 0, column: 39 })
+  check(grid.jump(0, 25, :down) == Position { row: 199_999, column: 25 })
+  _ = grid.delete(:columns, 25)
+  check(grid.filled_count() == 7_800_000 and grid.get(7, 25) == 33)
+  print_peak()
+}
+
+// Fills just the last row. It's easier if that's too far down for any strip to reach.
+fn fill_far_apart(is_easier: Bool) {
+  row = if is_easier { 1 << 62 } else { 1_048_575 }
+  var grid = Sheet<Int>.new(row + 1, 16_384)
+  _ = grid.insert(:columns, 20, count: 20)
+  for column in 0..16_404 { grid.set(row, column, column) }
+  check(grid.jump(0, 25, :down) == Position { row, column: 25 })
+  check(grid.jump(row, 25, :right) == Position { row, column: 16_403 })
+  print_peak()
+}
+
 fn main() {
   args = Env.args()
   job = Job.all.first_where(job => args[0] == job.name) else panic("there's no such job")
@@ -41,5 +83,7 @@ fn main() {
   match job {
     :double_space => space_out(1 << 62, 1, is_easier)
     :space_widely => space_out(200_000, 129, is_easier)
+    :new_columns => fill_new_columns(is_easier)
+    :far_apart => fill_far_apart(is_easier)
   }
 }

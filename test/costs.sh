@@ -35,4 +35,6 @@ near() {
 
 near peak double_space
 near peak space_widely
+for name in fill total peak; do near $name new_columns; done
+near peak far_apart
 exit $status
