@@ -31,8 +31,7 @@ pub spec fn Column.holds(self, row: Int) -> Bool { @at(row) is not none }
 // The block covers the rows whose identities are below `height`, in each of its columns.
 pub type Block<T: Owned> {
   pub readonly columns: List<Column<T>> = [],
-  pub readonly height: Int where 0 <= it <= most_bands * strip_height and it % strip_height == 0 =
-    0,
+  pub readonly height: Height = 0,
   pub readonly count: Size = 0,
   marks: Marks = Marks.new(),
 }
@@ -42,6 +41,9 @@ pub type Block<T: Owned> {
 
 // No list could be long enough for this many strips.
 pub const most_bands = 1 << 48
+
+// A number of rows that's a whole number of strips.
+pub type Height = Int where 0 <= it <= most_bands * strip_height and it % strip_height == 0
 
 // A cell's value. Every claim about a block is in terms of this.
 pub spec fn Block.at(self, at: Address) -> T? {
@@ -115,7 +117,7 @@ pub fn Column.streak_in(self, rows: [u32], heading: Heading, is_filled: Bool) ->
   }
 }
 
-fn Column.streak(self, row: Int, heading: Heading, limit: Int, is_filled: Bool) -> Int {
+internal fn Column.streak(self, row: Int, heading: Heading, limit: Int, is_filled: Bool) -> Int {
   proved require 0 <= row < most_bands * strip_height and limit >= 0
   proved require -1 <= heading.reach(row, limit) <= most_bands * strip_height
   claim 0 <= result <= limit
