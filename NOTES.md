@@ -43,6 +43,8 @@ A *line* is a row or a column.
     Otherwise it changes nothing if the rectangle is lost or untracked.
 16. Rearranging takes a few hundred bytes an edit at most, on average and apart from history, in any
     order.
+17. A well-filled column is about as quick and as small as the sheet's first ones, whether or not it
+    was inserted. Cells that are far apart take about 100 bytes each.
 
 ## Other rules
 - An edit with a count of 0, or a move to where the lines already are, is allowed and reports

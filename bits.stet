@@ -78,3 +78,8 @@ pub spec fn is_rest_of(rest: u64, mask: u64, done: Int) -> Bool {
 pub proof fn full_mask_has_every_bit() {
   claim every k in 0..64 { has_bit(u64.max_value(), k) }
 }
+
+// Spreads out numbers that follow a pattern, such as consecutive ones.
+pub inline fn scrambled(number: Int) -> u32 {
+  u32((u64.wrap(number) *% 0x9E37_79B9_7F4A_7C15) >> 32)
+}

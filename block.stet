@@ -1,5 +1,5 @@
-// The cells whose row and column both have a low identity, stored as a list of strips for each
-// column. It takes no search to find one, but empty places take some memory too.
+// Cells that are stored as a list of strips for each column. It takes no search to find one, but
+// empty places take some memory too. Here a column's number is its slot (see layout.stet).
 
 part proofs/block
 
@@ -12,7 +12,7 @@ import ./tree { Run }
 
 // The list only reaches as far as the lowest cell that the column has ever had.
 pub type Column<T: Owned> {
-  strips: List<Strip<T>> = [],
+  pub readonly strips: List<Strip<T>> = [],
   room: Size = 0,  // The list's capacity, which grows in smaller steps than it would by itself.
   pub readonly count: Size = 0,
 }
@@ -117,6 +117,7 @@ pub fn Column.streak_in(self, rows: [u32], heading: Heading, is_filled: Bool) ->
   }
 }
 
+// Counts the cells from a row on that are all filled or all empty, up to a limit.
 internal fn Column.streak(self, row: Int, heading: Heading, limit: Int, is_filled: Bool) -> Int {
   proved require 0 <= row < most_bands * strip_height and limit >= 0
   proved require -1 <= heading.reach(row, limit) <= most_bands * strip_height
@@ -475,40 +476,15 @@ inline fn Block.list_strip(self, id: Int, first: Int, last: Int, edit found: Lis
   }
 }
 
+// Whether the marks have room for a column's cells down to a band.
+pub fn Block.has_marks_for(self, column: Int, band: Int) -> Bool {
+  column < panel_width or band_of(@marks.rows_in(column / page_width) - 1) >= band
+}
+
 // Forgets where some empty rows used to have cells.
 internal fn Block.unmark(edit self, rows: Run) {
   proved require every at: Address { @at(at) is none or not rows.has(at.row) }
   claim identical(@columns, old @columns) and @height == old @height and @count == old @count
 
   @marks.remove_rows(rows.first, rows.end)
-}
-
-// Counts a line's cells from `cross` on, by identity, that are all filled or all empty, up to a
-// limit. The block has to cover them.
-internal fn Block.streak(
-  self,
-  axis: Axis,
-  line: Int,
-  cross: Int,
-  heading: Heading,
-  limit: Int,
-  is_filled: Bool,
-) -> Int {
-  proved require 0 <= line < @size(axis) and 0 <= cross < @size(axis.other()) and limit >= 0
-  proved require -1 <= heading.reach(cross, limit) <= @size(axis.other())
-  claim 0 <= result <= limit
-  claim result == limit or @holds(axis, line, heading.reach(cross, result)) != is_filled
-  claim every other: Int {
-    if heading.passes(cross, result, other) { @holds(axis, line, other) == is_filled }
-  }
-
-  if axis is :columns {
-    return @columns[line].streak(cross, heading, limit, is_filled)
-  }
-
-  for length in 0..limit {
-    if @columns[heading.step(cross, length)].has(line) != is_filled { return length }
-  }
-
-  limit
 }

@@ -1,22 +1,26 @@
 // The filled cells, stored under the identities of their rows and columns. Nothing here knows about
 // positions, which is why a rearrangement has nothing to rewrite.
 //
-// A cell is in the block if the block covers its address, and is loose otherwise. The block grows
-// whenever the sheet would have four cells for each of its strips, so its memory is in proportion
-// to what has been filled, and it soon takes in all of a sheet that's not very sparse. It always
-// starts at identity 0, so the lines that have been deleted count as empty ones.
+// A cell is packed in a strip if the layout covers its address, and is loose otherwise. The corner
+// grows whenever the sheet would have four cells for each of its strips, so its memory is in
+// proportion to what has been filled, and it soon takes in all of a sheet that's not very sparse.
+// It always starts at identity 0, so the lines that have been deleted count as empty ones. Outside
+// it, a column gets strips by itself once its own cells would pay for them.
 
-import ./block { Block, band_of, most_bands, offset_of, lists_its_cells }
+import ./bits { scrambled }
+import ./block { Height, band_of, most_bands, offset_of }
 import ./grid { Address, Axis, Heading, are_distinct }
 import ./loose { Loose }
+import ./packed { Packed, lists_the_packed_cells }
+import ./strip { strip_height }
 import ./tree { Run }
 
 // A few strips are allowed from the start, so that a small sheet has no loose cells.
 const free_strips = 16
 
-pub type Cells<T: Owned> { pub readonly block: Block<T>, pub readonly loose: Loose<T> }
+pub type Cells<T: Owned> { pub readonly packed: Packed<T>, pub readonly loose: Loose<T> }
   claim every at: Address {
-    @loose.get(at) is none or (is_address(at) and not @block.covers(at))
+    @loose.get(at) is none or (is_address(at) and not @packed.layout.covers(at))
   }
 
 // A cell that has been taken out, so that it can be put back.
@@ -27,11 +31,11 @@ spec fn is_address(at: Address) -> Bool {
 }
 
 // A cell's value, wherever it's kept.
-pub spec fn Cells.at(self, at: Address) -> T? { value_in(@block, @loose, at) }
+pub spec fn Cells.at(self, at: Address) -> T? { value_in(@packed, @loose, at) }
 
 // Whether there's a cell where a line of the axis meets a line of the other one.
 pub spec fn Cells.holds(self, axis: Axis, line: Int, cross: Int) -> Bool {
-  @block.holds(axis, line, cross) or @loose.index(axis).holds(line, cross)
+  @packed.holds(axis, line, cross) or @loose.index(axis).holds(line, cross)
 }
 
 // A list of all the filled cells' addresses, with none twice, is as long as `count` says.
@@ -40,9 +44,8 @@ pub proof fn count_is_right<T: Owned>(cells: Cells<T>, filled: [Address]) {
     and every at: Address { filled.has(at) == (cells.at(at) is not none) }
   claim filled.size == cells.count()
 
-  spec in_block = cells.block.addresses(cells.block.columns.size)
-  spec stored = in_block + cells.loose.addresses()
-  lists_its_cells(cells.block, cells.block.columns.size)
+  spec stored = cells.packed.addresses() + cells.loose.addresses()
+  lists_the_packed_cells(cells.packed)
 
   // Both lists have the same addresses, and neither has one twice.
   prove every at: Address { stored.has(at) == filled.has(at) }
@@ -59,26 +62,26 @@ pub proof fn holds_the_filled_cells<T: Owned>(cells: Cells<T>, axis: Axis, line:
 pub proof fn keeps_a_cell_in_one_place<T: Owned>(cells: Cells<T>) {
   claim every row: Int, column: Int {
     not cells.loose.index(:rows).has(row, column)
-      or (cells.loose.count() > 0 and not cells.block.holds(:rows, row, column))
+      or (cells.loose.count() > 0 and not cells.packed.holds(:rows, row, column))
   }
 }
 
-spec fn value_in<T: Owned>(block: Block<T>, loose: Loose<T>, at: Address) -> T? {
-  if block.at(at) is none { loose.get(at) } else { block.at(at) }
+spec fn value_in<T: Owned>(packed: Packed<T>, loose: Loose<T>, at: Address) -> T? {
+  if packed.at(at) is none { loose.get(at) } else { packed.at(at) }
 }
 
 pub fn Cells.new() -> Cells<T> {
   claim result.count() == 0 and every at: Address { result.at(at) is none }
 
-  Cells { block: Block.new(), loose: Loose.new() }
+  Cells { packed: Packed.new(), loose: Loose.new() }
 }
 
-pub fn Cells.count(self) -> Int { @block.count + @loose.count() }
+pub fn Cells.count(self) -> Int { @packed.count() + @loose.count() }
 
 pub inline fn Cells.get(self, at: Address) -> read T? {
   claim identical(result, @at(at))
 
-  if @block.strip(at) is some(strip) { strip.get(offset_of(at.row)) } else { @loose.get(at) }
+  if @packed.strip(at) is some(strip) { strip.get(offset_of(at.row)) } else { @loose.get(at) }
 }
 
 internal inline fn Cells.put(edit self, at: Address, take value: T) {
@@ -88,7 +91,8 @@ internal inline fn Cells.put(edit self, at: Address, take value: T) {
     identical(@at(other), if other == at { some(old value) } else { (old self).at(other) })
   }
 
-  if @block.covers(at) or @try_to_cover(at) { @block.put(at, value) } else { @loose.put(at, value) }
+  inner = @packed.layout.find(at) else @try_to_cover(at) else return @loose.put(at, value)
+  @packed.put(proof_only(at), inner, value)
 }
 
 internal inline fn Cells.remove(edit self, at: Address) -> T? {
@@ -99,7 +103,8 @@ internal inline fn Cells.remove(edit self, at: Address) -> T? {
     identical(@at(other), if other == at { none } else { (old self).at(other) })
   }
 
-  if @block.covers(at) { @block.remove(at) } else { @loose.remove(at) }
+  inner = @packed.layout.find(at) else return @loose.remove(at)
+  @packed.remove(proof_only(at), inner)
 }
 
 // Frees the cells of some lines.
@@ -108,7 +113,7 @@ pub fn Cells.remove_lines(edit self, axis: Axis, lines: Run) {
     identical(@at(at), if lines.has(at.line(axis)) { none } else { (old self).at(at) })
   }
 
-  @block.remove_lines(axis, lines)
+  @packed.remove_lines(axis, lines)
   if @loose.count() > 0 { @loose.remove_run(axis, lines) }
 }
 
@@ -138,22 +143,22 @@ internal fn Cells.take_lines(
   }
 
   // The last value is the quickest to remove from a strip.
-  filled = @block.filled_on(axis, lines)
+  filled = @packed.filled_on(axis, lines)
   for index, next in reverse filled {
     invariant @is_rest_of(whole, taken) and @has_only_lost(old self, axis, lines)
     invariant every done in index..filled.size { @at(filled[done]) is none }
-    invariant every at: Address { @block.at(at) is none or (old @block).at(at) is not none }
+    invariant every at: Address { @packed.at(at) is none or (old @packed).at(at) is not none }
 
     @take_cell(next, edit taken, whole)
   }
 
-  prove every at: Address { @block.at(at) is none or not lines.has(at.line(axis)) }
-  if axis is :rows { @block.unmark(lines) }
+  prove every at: Address { @packed.at(at) is none or not lines.has(at.line(axis)) }
+  if axis is :rows { @packed.unmark(lines) }
 
   while @loose.index(axis).first_from(lines.first, Int.min_value()) is some((line, cross))
       and line < lines.end {
     invariant @is_rest_of(whole, taken) and @has_only_lost(old self, axis, lines)
-    invariant every at: Address { @block.at(at) is none or not lines.has(at.line(axis)) }
+    invariant every at: Address { @packed.at(at) is none or not lines.has(at.line(axis)) }
     decreases @count()
 
     @take_cell(Address.on(axis, line, cross), edit taken, whole)
@@ -178,7 +183,7 @@ inline fn Cells.take_cell(
   claim @count() == (old self).count() - Int((old self).at(at) is not none)
   claim every other: Address {
     identical(@at(other), if other == at { none } else { (old self).at(other) })
-      and (@block.at(other) is none or (old @block).at(other) is not none)
+      and (@packed.at(other) is none or (old @packed).at(other) is not none)
   }
 
   if @remove(at) is some(value) { taken.push(Taken { at, value }) }
@@ -196,47 +201,85 @@ internal fn Cells.put_back(edit self, take taken: List<Taken<T>>, whole: ProofOn
   }
 }
 
-// Grows the block to cover an address, unless it would then be too sparse.
-fn Cells.try_to_cover(edit self, at: Address) -> Bool {
-  proved require is_address(at)
-  claim if result { @block.covers(at) } else { identical(self, old self) }
-  claim @count() == (old self).count()
-  claim every other: Address { identical(@at(other), (old self).at(other)) }
-
-  (height, width) = (@block.size(:rows), @block.size(:columns))
-  bands = max(band_of(height), band_of(at.row) + 1)
-  new_width = max(width, at.column + 1)
-  if bands > most_bands or i128(bands) * new_width > @count() / 4 + free_strips { return false }
-
-  @block.grow(bands, new_width)
-  gather(edit @block, edit @loose, :rows, height)
-  gather(edit @block, edit @loose, :columns, width)
-  true
-}
-
-// Moves the loose cells that the block now covers into it, from the lines that it has just gained.
-fn gather<T: Owned>(edit block: Block<T>, edit loose: Loose<T>, axis: Axis, first_line: Int) {
-  proved require are_apart(block, loose)
-  claim is_regrouped(block, loose, old block, old loose)
-  claim every at: Address {
-    if loose.get(at) is not none and block.covers(at) { at.line(axis) < first_line }
+// Covers an address and returns its place in the block, unless that would then be too sparse.
+fn Cells.try_to_cover(edit self, at: Address) -> Address? {
+  proved require is_address(at) and not @packed.layout.covers(at)
+  claim if result is some(inner) {
+    @packed.layout.leads(at, inner)
+  } else {
+    identical(self, old self)
   }
 
+  claim @count() == (old self).count() and @is_same_as(old self)
+
+  (height, width) = (@packed.layout.height, @packed.layout.width)
+  bands = max(band_of(height), band_of(at.row) + 1)
+  new_width = max(width, at.column + 1)
+  if bands > most_bands { return none }
+  if i128(bands) * new_width <= @count() / 4 + free_strips {
+    @packed.grow_corner(bands * strip_height, new_width)
+    gather(edit @packed, edit @loose, :rows, height)
+    gather(edit @packed, edit @loose, :columns, width)
+  } else {
+    @packed.deepen(at.column, try @height_paid_for(at))
+    gather_column(edit @packed, edit @loose, at.column)
+  }
+
+  @packed.layout.find(at)
+}
+
+// Returns a height for an address's column that covers it, if the column's cells would pay for
+// that.
+fn Cells.height_paid_for(self, at: Address) -> Height? {
+  proved require is_address(at) and band_of(at.row) < most_bands
+  claim if result is some(height) { height > at.row }
+
+  bands = band_of(at.row) + 1
+  price = @packed.price(at.column, bands)
+
+  // A column tends to be as full in one band as in the one before.
+  if (@packed.strip(Address { ..at, row: at.row - strip_height })?.count() else 0) >= price {
+    return bands * strip_height
+  }
+
+  // Counting takes a search, so it's only done a few times while a column gets that many cells.
+  if Int(scrambled(at.row)) % (price / 8 + 8) != 0 { return none }
+
+  // The lowest cell comes first, in case the column is being filled from the bottom up.
+  index = @loose.index(:columns)
+  for most in [max(band_of(try index.last_in(at.column)) + 1, bands), bands] {
+    if most <= most_bands
+        and index.count_before(at.column, most * strip_height) >= @packed.price(at.column, most) {
+      return most * strip_height
+    }
+  }
+
+  none
+}
+
+// Moves the loose cells that are now in the corner into strips, from the lines that it just gained.
+fn gather<T: Owned>(edit packed: Packed<T>, edit loose: Loose<T>, axis: Axis, first_line: Int) {
+  proved require are_apart(packed, loose)
+  claim is_regrouped(packed, loose, old packed, old loose)
+  claim every at: Address {
+    if loose.get(at) is not none and packed.layout.is_in_corner(at) { at.line(axis) < first_line }
+  }
+
+  end = if axis is :rows { packed.layout.height } else { packed.layout.width }
   var next = (first_line, 0)
-  while next.0 < block.size(axis)
-      and loose.index(axis).first_from(next.0, next.1) is some((line, cross)) {
-    invariant is_regrouped(block, loose, old block, old loose)
+  while next.0 < end and loose.index(axis).first_from(next.0, next.1) is some((line, cross)) {
+    invariant is_regrouped(packed, loose, old packed, old loose)
     invariant next.1 >= 0 and every at: Address {
-      if loose.get(at) is not none and block.covers(at) {
+      if loose.get(at) is not none and packed.layout.is_in_corner(at) {
         at.line(axis) < first_line or (at.line(axis), at.line(axis.other())) >= next
       }
     }
 
-    decreases (loose.count(), block.size(axis) - min(next.0, block.size(axis)))
+    decreases (loose.count(), end - min(next.0, end))
 
     at = Address.on(axis, line, cross)
-    if block.covers(at) {
-      block.put(at, loose.remove(at) else never)
+    if packed.layout.find(at) is some(inner) {
+      packed.put(proof_only(at), inner, loose.remove(at) else never)
       next = (line, cross + 1)
     } else {
       next = (line + 1, 0)
@@ -244,24 +287,42 @@ fn gather<T: Owned>(edit block: Block<T>, edit loose: Loose<T>, axis: Axis, firs
   }
 }
 
-spec fn are_apart<T: Owned>(block: Block<T>, loose: Loose<T>) -> Bool {
-  every at: Address {
-    loose.get(at) is none or (is_address(at) and block.at(at) is none)
+// Moves a column's loose cells into strips, as far down as it's now covered.
+fn gather_column<T: Owned>(edit packed: Packed<T>, edit loose: Loose<T>, column: Int) {
+  proved require are_apart(packed, loose)
+  claim is_regrouped(packed, loose, old packed, old loose)
+  claim every at: Address {
+    if loose.get(at) is not none and packed.layout.covers(at) { at.column != column }
+  }
+
+  while loose.index(:columns).first_from(column, 0) is some((line, row)) and line == column {
+    invariant is_regrouped(packed, loose, old packed, old loose)
+    decreases loose.count()
+
+    at = Address { row, column }
+    inner = packed.layout.find(at) else return
+    packed.put(proof_only(at), inner, loose.remove(at) else never)
   }
 }
 
-// Some loose cells have gone into the block, and nothing else has changed.
+spec fn are_apart<T: Owned>(packed: Packed<T>, loose: Loose<T>) -> Bool {
+  every at: Address {
+    loose.get(at) is none or (is_address(at) and packed.at(at) is none)
+  }
+}
+
+// Some loose cells have gone into strips, and nothing else has changed.
 spec fn is_regrouped<T: Owned>(
-  block: Block<T>,
+  packed: Packed<T>,
   loose: Loose<T>,
-  was_block: Block<T>,
+  was_packed: Packed<T>,
   was_loose: Loose<T>,
 ) -> Bool {
-  are_apart(block, loose)
-    and block.has_size_of(was_block)
-    and block.count + loose.count() == was_block.count + was_loose.count()
+  are_apart(packed, loose)
+    and identical(packed.layout, was_packed.layout)
+    and packed.count() + loose.count() == was_packed.count() + was_loose.count()
     and every at: Address {
-      identical(value_in(block, loose, at), value_in(was_block, was_loose, at))
+      identical(value_in(packed, loose, at), value_in(was_packed, was_loose, at))
         and (loose.get(at) is none or was_loose.get(at) is not none)
     }
 }
@@ -295,13 +356,8 @@ internal fn Cells.streak(
     if heading.passes(cross, result, other) { @holds(axis, line, other) == is_filled }
   }
 
-  covered = if line < @block.size(axis) { @block.size(axis.other()) } else { 0 }
+  // There's a pass for each stretch that's covered, or that isn't.
   var length = 0
-  prove every other: Int {
-    not (other < covered and @loose.index(axis).has(line, other))
-  }
-
-  // There's a pass for each side of the block's edge.
   while length < limit {
     invariant 0 <= length <= limit
     invariant every other: Int {
@@ -311,29 +367,56 @@ internal fn Cells.streak(
     decreases limit - length
 
     at = heading.step(cross, length)
-    to_edge = match heading {
-      :forward => if at < covered { covered - at } else { limit }
-      :backward => if at < covered { limit } else { at - covered + 1 }
-    }
-
-    most = min(to_edge, limit - length)
-    found = if at < covered {
-      @block.streak(axis, line, at, heading, most, is_filled)
-    } else if is_filled {
-      @loose.index(axis).filled_streak(line, at, heading, most)
+    (found, is_over) = if @packed.layout.find(Address.on(axis, line, at)) is none {
+      @loose_streak(axis, line, at, heading, limit - length, is_filled)
     } else {
-      @loose.index(axis).empty_streak(line, at, heading, most)
-    }
-
-    prove every other: Int {
-      if heading.passes(at, found, other) { @holds(axis, line, other) == is_filled }
-    } by {
-      prove heading.reach(at, heading.distance(at, other)) == other
+      covered = @packed.streak(axis, line, at, heading, limit - length, is_filled)
+      (covered, covered == 0)
     }
 
     length += found
-    if found < most { break }
+    if is_over { break }
   }
 
   length
+}
+
+// The same from an uncovered cell, but it may stop short. Also says whether the streak is over.
+inline fn Cells.loose_streak(
+  self,
+  axis: Axis,
+  line: Int,
+  cross: Int,
+  heading: Heading,
+  limit: Int,
+  is_filled: Bool,
+) -> (Int, Bool) {
+  proved require line >= 0 and 0 <= cross < Int.max_value() and limit > 0
+  proved require -1 <= heading.reach(cross, limit) <= Int.max_value()
+  proved require not @packed.layout.covers(Address.on(axis, line, cross))
+  claim 0 <= result.0 <= limit
+  claim if result.1 {
+    @holds(axis, line, heading.reach(cross, result.0)) != is_filled
+  } else {
+    result.0 > 0
+  }
+
+  claim every other: Int {
+    if heading.passes(cross, result.0, other) { @holds(axis, line, other) == is_filled }
+  }
+
+  most = @packed.gap(axis, line, cross, heading, limit)
+  found = if is_filled {
+    @loose.index(axis).filled_streak(line, cross, heading, most)
+  } else {
+    @loose.index(axis).empty_streak(line, cross, heading, most)
+  }
+
+  prove every other: Int {
+    if heading.passes(cross, found, other) { @holds(axis, line, other) == is_filled }
+  } by {
+    prove heading.reach(cross, heading.distance(cross, other)) == other
+  }
+
+  (found, found < most)
 }

@@ -87,14 +87,26 @@ test "a full sheet ends up in the block, whichever way it's filled" {
     }
   }
 
-  expect cells.block.count == 12_000 and cells.loose.count() == 0
+  expect cells.packed.count() == 12_000 and cells.loose.count() == 0
 }
 
 test "a cell that's far from the others stays loose" {
   var cells = Cells<Int>.new()
   cells.put(Address { row: 0, column: 0 }, 1)
   cells.put(each(Address { row: 1_000_000, column: 0 }, Address { row: 0, column: 1000 }), 2)
-  expect cells.block.count == 1 and cells.loose.count() == 1
+  expect cells.packed.count() == 1 and cells.loose.count() == 1
+}
+
+test "a column far from the corner is packed once it's full enough, apart from its stray cells" {
+  (column, is_upward) = (each(16_384, Int.max_value() - 1), each(true, false))
+  var cells = Cells<Int>.new()
+  for n in 0..3000 {
+    cells.put(Address { row: if is_upward { 2999 - n } else { n }, column }, n)
+  }
+
+  cells.put(Address { row: 10_000, column }, 0)
+  cells.put(Address { row: 0, column: column - 1000 }, 0)
+  expect cells.packed.count() == 3000 and cells.loose.count() == 2
 }
 
 test "deleting a row of a wide block frees its cells in every panel and page" {

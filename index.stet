@@ -42,6 +42,17 @@ pub fn Index.first_from(self, line: Int, cross: Int) -> (Int, Int)? {
   (try @keys.iter().at_least((line, cross)).first()).key
 }
 
+// Returns the last line that crosses this one at a filled cell.
+pub fn Index.last_in(self, line: Int) -> Int? {
+  (its_line, cross) = (try @walk(line, Int.max_value(), :backward).first()).key
+  if its_line == line { cross } else { none }
+}
+
+// Counts a line's cells before `end`.
+pub fn Index.count_before(self, line: Int, end: Int) -> Int {
+  @keys.iter().at_least((line, 0)).less_than((line, end)).count()
+}
+
 // Counts a line's cells from `cross` on, by identity, until one is empty or it reaches the limit.
 internal fn Index.filled_streak(self, line: Int, cross: Int, heading: Heading, limit: Int) -> Int {
   proved require cross >= 0 and limit >= 0 and heading.reach(cross, limit) <= Int.max_value()

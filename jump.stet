@@ -43,16 +43,17 @@ fn Lane.streak(self, start: Int, heading: Heading, limit: Int, is_filled: Bool) 
   proved require not is_filled or @holds(start)
   claim @is_streak(start, heading, limit, is_filled, result)
 
-  block = @cells.block
-  is_all_in_block = not @cells.has_loose_in(@axis, @line)
-  column: read Column<T>? = if is_all_in_block and @axis is :columns {
-    block.columns.get(@line)
+  packed = @cells.packed
+  is_all_packed = not @cells.has_loose_in(@axis, @line)
+  column: read Column<T>? = if is_all_packed and @axis is :columns {
+    packed.column(@line)
   } else {
     none
   }
 
   proof if column is some(whole) { empty_column_has_no_cells(whole) }
-  if is_all_in_block and (@line >= block.size(@axis) or column?.count == 0) { return limit }
+  is_empty = if @axis is :rows { @line >= packed.block.height } else { (column?.count else 0) == 0 }
+  if is_all_packed and is_empty { return limit }
 
   var length = 0
   while length < limit {

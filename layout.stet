@@ -9,9 +9,7 @@
 import sorted { SortedMap }
 import ./block { Height }
 import ./grid { Address, Heading }
-
-// The height is 0 unless the column is tall.
-data Place { slot: Size, height: Height = 0 }
+import ./places { Place, Places }
 
 pub type Layout {
   // The corner's size.
@@ -20,14 +18,14 @@ pub type Layout {
   pub readonly slot_count: Size = 0,
   // The identities below this are their own slots. On most sheets, that's all of the corner's.
   direct: Size = 0,
-  places: Map<Int, Place> = Map(),  // For the other columns, and for the tall ones.
-  ids: Map<Int, Int> = Map(),       // For the slots from `direct` on, apart from the free ones.
+  places: Places = Places.new(),  // For the other columns, and for the tall ones.
+  ids: Map<Int, Int> = Map(),     // For the slots from `direct` on, apart from the free ones.
   free: Set<Size> = Set(),
   tall: SortedMap<Int, ()> = SortedMap.new(),
 }
   claim @direct <= @width and @direct <= @slot_count and @tall.is_valid()
   claim every id: Int {
-    if @places.get(id) is some(place) {
+    if @places.at(id) is some(place) {
       0 <= id < Int.max_value()
         and place.slot < @slot_count
         and (if id < @direct { place.slot == id } else { @ids.get(place.slot) == id })
@@ -39,7 +37,7 @@ pub type Layout {
   }
   claim every slot: Int {
     if @ids.get(slot) is some(id) {
-      slot >= @direct and id >= @direct and @places.get(id) is some(place) and place.slot == slot
+      slot >= @direct and id >= @direct and @places.at(id) is some(place) and place.slot == slot
     }
   }
   claim every slot: Size {
@@ -170,7 +168,7 @@ internal fn Layout.grow_corner(edit self, height: Height, width: Size) {
   }
 }
 
-spec fn Layout.own_height(self, id: Int) -> Int { @places.get(id)?.height else 0 }
+spec fn Layout.own_height(self, id: Int) -> Int { @places.at(id)?.height else 0 }
 
 fn Layout.widen(edit self) {
   claim @width == old @width + 1 and @height == old @height and @keeps_slots_of(old self)
@@ -181,8 +179,8 @@ fn Layout.widen(edit self) {
   if id == @direct and id == @slot_count {
     @direct += 1
     @slot_count += 1
-  } else if not @places.has(id) {
-    @places[id] = Place { slot: take_slot(id, edit @ids, edit @free, edit @slot_count) }
+  } else if @places.get(id) is none {
+    @places.put(id, Place { slot: take_slot(id, edit @ids, edit @free, edit @slot_count) })
   }
 }
 
@@ -195,7 +193,7 @@ internal fn Layout.deepen(edit self, id: Int, height: Height) {
   }
 
   slot = @slot(id) else take_slot(id, edit @ids, edit @free, edit @slot_count)
-  @places[id] = Place { slot, height }
+  @places.put(id, Place { slot, height })
   _ = @tall.put(id, ())
 }
 
@@ -223,7 +221,8 @@ pub fn Layout.release(edit self, id: Int) {
   }
 
   if id < @width { return }
-  place = @places.swap_remove(id) else return
+  place = @places.get(id) else return
+  @places.remove(id)
   @ids.swap_remove(place.slot)
   @free.add(place.slot)
   _ = @tall.remove(id)

@@ -18,7 +18,7 @@ test "the slot of a deleted column is used again" {
     layout.release(id - 1)
   }
 
-  expect layout.slot_count == 2 and layout.places.size == 1
+  expect layout.slot_count == 2 and layout.ids.size == 1
 }
 
 test "a layout covers just what it was told to, and gives each column its own slot" (seed: u64) {

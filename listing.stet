@@ -5,12 +5,14 @@ part proofs/listing
 import masks { first_set_bit }
 import ./action { Span }
 import ./bits { bits_from, is_rest_of, union, without_first_bit }
-import ./block { Block, Column, empty_column_has_no_cells }
+import ./block { Column, empty_column_has_no_cells }
 import ./cells { Cells, keeps_a_cell_in_one_place }
 import ./grid { Heading, Position, Rect, are_distinct, span_of, transposed }
 import ./index { Index }
 import ./loose { Loose }
 import ./order { Order, runs_leave_no_gap }
+import ./packed { Packed }
+import ./strip { strip_height }
 import ./tree { Placed }
 
 // Returns the filled cells of a rectangle, in reading order.
@@ -28,13 +30,14 @@ internal fn filled_positions<T: Owned>(
   }
 
   column_runs = columns.runs(span_of(rect, :columns))
-  var positions = list_block(cells.block, rows, columns, rect, column_runs)
+  var (positions, is_sorted) = list_by_depth(cells.packed, rows, columns, rect, column_runs)
   if cells.loose.count() > 0 {
     in_order = positions.size
     positions.append(list_loose(cells.loose, rows, columns, rect, column_runs))
-    if positions.size > in_order { sort(edit positions) }
+    if positions.size > in_order { is_sorted = false }
   }
 
+  if not is_sorted { sort(edit positions) }
   positions
 }
 
@@ -64,9 +67,59 @@ const most_prefetched = 4096
 
 data Source<T: Owned> { column: read Column<T>, position: Int }
 
-// Lists the cells that are in the block, in reading order.
-fn list_block<T: Owned>(
-  block: Block<T>,
+// The columns whose strips have more than `low` rows, and at most `high`.
+data Depths { low: Int, high: Int }
+
+inline fn Depths.has<T: Owned>(self, column: Column<T>) -> Bool {
+  @low < column.strips.size * strip_height <= @high
+}
+
+// Lists the packed cells, and says whether they're in reading order. A listing goes down all its
+// columns together, so if some are far deeper than most, it takes those of like depth in turn.
+fn list_by_depth<T: Owned>(
+  packed: Packed<T>,
+  rows: Order,
+  columns: Order,
+  rect: Rect,
+  column_runs: [Placed],
+) -> (List<Position>, Bool) {
+  spec every_depth = Depths { low: 0, high: packed.block.height }
+
+  proved require is_on(rect, rows, columns)
+    and columns.is_made_of(span_of(rect, :columns), column_runs)
+  claim lists_packed(result.0, packed, every_depth, rows, columns, rect)
+  claim if result.1 { is_in_reading_order(result.0) }
+
+  deepest = packed.block.height
+  var done = if packed.is_even() { deepest } else { min(strip_height, deepest) }
+  var positions =
+    list_packed(packed, Depths { low: 0, high: done }, rows, columns, rect, column_runs)
+  var is_sorted = true
+  while done < deepest {
+    invariant (0 < done or deepest == 0)
+      and done <= deepest
+      and (is_in_reading_order(positions) or not is_sorted)
+    invariant lists_packed(positions, packed, Depths { low: 0, high: done }, rows, columns, rect)
+    decreases deepest - done
+
+    depths = Depths { low: done, high: min(4 * done, deepest) }
+    more = list_packed(packed, depths, rows, columns, rect, column_runs)
+    done = depths.high
+    if positions.is_empty() {
+      positions = more
+    } else if not more.is_empty() {
+      positions.append(more)
+      is_sorted = false
+    }
+  }
+
+  (positions, is_sorted)
+}
+
+// Lists the packed cells in the columns of some depths, in reading order.
+fn list_packed<T: Owned>(
+  packed: Packed<T>,
+  depths: Depths,
   rows: Order,
   columns: Order,
   rect: Rect,
@@ -74,19 +127,17 @@ fn list_block<T: Owned>(
 ) -> List<Position> {
   proved require is_on(rect, rows, columns)
     and columns.is_made_of(span_of(rect, :columns), column_runs)
-  claim is_in_reading_order(result)
-  claim every at: Position {
-    result.has(at)
-      == (is_in(rect, at) and block.holds(:rows, rows.ids()[at.row], columns.ids()[at.column]))
-  }
+  proved require 0 <= depths.high <= packed.block.height
+  claim is_in_reading_order(result) and lists_packed(result, packed, depths, rows, columns, rect)
 
-  if not rows.has_id_below(span_of(rect, :rows), block.height) { return [] }
-  sources = sources_in(block, columns, span_of(rect, :columns), column_runs)
+  height = depths.high
+  if not rows.has_id_below(span_of(rect, :rows), height) { return [] }
+  sources = sources_in(packed, depths, columns, span_of(rect, :columns), column_runs)
   if sources.is_empty() { return [] }
-  (most, in_columns) = estimates(sources, rect.height, block.count)
+  (most, in_columns) = estimates(sources, rect.height, packed.count())
 
   // Testing every cell of a row is quickest, unless there are several columns and they're sparse.
-  is_sparse = sources.size > 1 and in_columns / sources.size < block.height / 16
+  is_sparse = sources.size > 1 and in_columns / sources.size < height / 16
   var found = Found.new(most, sources.size), hits = List<Source<T>>(), top = rect.top
   end = rect.top + rect.height
   while top < end {
@@ -94,12 +145,12 @@ fn list_block<T: Owned>(
 
     if not is_sparse and rows.leaf(top) is (:listed(all), offset) {
       ids = all[offset..offset + min(all.size - offset, end - top)]
-      if most <= most_prefetched { prefetch(sources, ids, block.height) }
+      if most <= most_prefetched { prefetch(sources, ids, height) }
 
       found.add_listed(
         sources,
         ids,
-        block.height,
+        height,
         top,
         proof_only(Rows { ids: rows.ids(), top: rect.top }),
       )
@@ -107,7 +158,7 @@ fn list_block<T: Owned>(
     } else {
       (first, length) = rows.run_toward(top, :forward)
       count = min(length, end - top)
-      covered = max(min(count, block.height - first), 0)
+      covered = max(min(count, height - first), 0)
       prove every row in top..top + count { rows.ids()[row] == first + (row - top) } by {
         prove rows.ids()[Heading.forward.reach(top, row - top)] == first + (row - top)
       }
@@ -136,43 +187,59 @@ fn list_block<T: Owned>(
   positions
 }
 
-// Returns those of some columns that have any cells in the block, from left to right.
+// Returns those of some columns that have any packed cells and one of the depths, from left to
+// right.
 inline fn sources_in<T: Owned>(
-  block: Block<T>,
+  packed: Packed<T>,
+  depths: Depths,
   _columns: Order,
   _lines: Span,
   runs: [Placed],
 ) -> List<Source<T>> {
-  from block
+  from packed
   proved require _lines.is_within(_columns.count()) and _columns.is_made_of(_lines, runs)
-  claim are_sources(result, block, _columns.ids(), _lines.start, _lines.start + _lines.count)
+  claim are_sources(
+    result,
+    packed,
+    depths,
+    _columns.ids(),
+    _lines.start,
+    _lines.start + _lines.count,
+  )
 
   var sources = List<Source<T>>()
   for done, placed in runs {
     invariant are_sources(
       sources,
-      block,
+      packed,
+      depths,
       _columns.ids(),
       _lines.start,
       if done == 0 { _lines.start } else { runs[done - 1].end() },
     )
 
     proof runs_leave_no_gap(_columns, _lines, runs, done)
-    end = max(min(placed.run.end, block.columns.size), placed.run.first)
-    for id in placed.run.first..end {
-      invariant are_sources(
-        sources,
-        block,
-        _columns.ids(),
-        _lines.start,
-        placed.start + (id - placed.run.first),
-      )
+    var id = packed.layout.next_with_slot(placed.run.first, placed.run.end)
+    while id < placed.run.end {
+      invariant placed.run.first <= id <= placed.run.end
+        and are_sources(
+          sources,
+          packed,
+          depths,
+          _columns.ids(),
+          _lines.start,
+          placed.start + (id - placed.run.first),
+        )
+      decreases placed.run.end - id
 
-      column = block.columns[id]
-      proof empty_column_has_no_cells(column)
-      if column.count > 0 {
-        sources.push(Source { column, position: placed.position_of(id) })
+      if packed.column(id) is some(column) {
+        proof empty_column_has_no_cells(column)
+        if column.count > 0 and depths.has(column) {
+          sources.push(Source { column, position: placed.position_of(id) })
+        }
       }
+
+      id = packed.layout.next_with_slot(id + 1, placed.run.end)
     }
   }
 
@@ -239,7 +306,7 @@ inline fn Found.add_row<T: Owned>(edit self, sources: [Source<T>], id: Int, row:
 }
 
 // Adds rows with any identities, the first of which has the position `top`. Those whose identities
-// are `height` or more are outside the block.
+// are `height` or more are below all the sources' strips.
 simd fn Found.add_listed<T: Owned>(
   edit self,
   sources: [Source<T>],

@@ -1,7 +1,7 @@
 // Records roughly where each row of the block has had cells, so that deleting a row needn't visit
 // every column.
 //
-// A *panel* is 64 columns with consecutive identities, and a *page* is 64 panels. A row's marks are
+// A *panel* is 64 columns with consecutive slots, and a *page* is 64 panels. A row's marks are
 // only taken off if a history may delete it again. The first panel always counts as marked, so a
 // narrow sheet spends no time or memory here.
 
@@ -24,6 +24,9 @@ spec fn Marks.word(self, page: Int, row: Int) -> u64 {
 }
 
 pub fn Marks.new() -> Marks { Marks {} }
+
+// How many rows a page has room for.
+pub fn Marks.rows_in(self, page: Int) -> Size { @pages.get(page)?.size else 0 }
 
 internal inline fn Marks.add(edit self, at: Address) {
   proved require 0 <= at.row < Int.max_value() and at.column >= 0

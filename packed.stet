@@ -1,10 +1,10 @@
 // The cells that are kept in strips, under the identities of their rows and columns. The block only
 // knows a column by its slot, so this translates between the two.
 
-import ./block { Block, Column, Height, band_of, lists_its_cells, offset_of }
+import ./block { Block, Column, Height, band_of, lists_its_cells, most_bands, offset_of }
 import ./grid { Address, Axis, Heading, are_distinct }
 import ./layout { Layout, slot_leads_back }
-import ./strip { Strip, strip_height }
+import ./strip { Strip }
 import ./tree { Run }
 
 pub type Packed<T: Owned> { pub readonly block: Block<T>, pub readonly layout: Layout }
@@ -60,6 +60,12 @@ pub fn Packed.new() -> Packed<T> {
 
 pub fn Packed.count(self) -> Size { @block.count }
 
+// Whether it's cheap to treat all its columns as being as deep as the deepest.
+pub fn Packed.is_even(self) -> Bool {
+  not @layout.has_tall_columns()
+    or i128(band_of(@block.height)) * @layout.slot_count <= @count() / 4
+}
+
 pub inline fn Packed.column(self, id: Int) -> read Column<T>? {
   claim every row: Int {
     @holds(:columns, id, row) == (result is some(column) and column.holds(row))
@@ -72,10 +78,11 @@ pub inline fn Packed.column(self, id: Int) -> read Column<T>? {
 pub inline fn Packed.strip(self, at: Address) -> read Strip<T>? {
   claim match result {
     none => @at(at) is none
-    some(strip) => identical(strip.at(offset_of(at.row)), @at(at))
+    some(strip) => @layout.covers(at) and identical(strip.at(offset_of(at.row)), @at(at))
   }
 
-  @block.strip(Address { ..at, column: try @layout.slot(at.column) })
+  if at.row < 0 or at.column < 0 { return none }
+  @block.strip(try @layout.find(at))
 }
 
 pub spec fn Packed.is_changed(self, earlier: Packed<T>, at: Address, value: T?) -> Bool {
@@ -125,6 +132,18 @@ internal fn Packed.deepen(edit self, id: Int, height: Height) {
 
   @layout.deepen(id, height)
   @block.grow(band_of(max(height, @block.height)), @layout.slot_count)
+}
+
+// Returns how many cells it takes to pay for giving a column this many strips. Fewer would take
+// less memory if they stayed loose.
+internal fn Packed.price(self, id: Int, bands: Int) -> Size {
+  proved require 0 < bands <= most_bands
+
+  strips = max(bands - (@column(id)?.strips.size else 0), 0)
+
+  // A band's marks take as much as 32 strips, but are shared with the other columns of their page.
+  slot = @layout.slot(id) else @layout.next_slot()
+  16 + strips * if @block.has_marks_for(slot, bands - 1) { 4 } else { 32 }
 }
 
 // Frees the cells that it has in some lines.
@@ -237,6 +256,30 @@ internal fn Packed.streak(
   }
 
   limit
+}
+
+// Counts some of a line's addresses from an uncovered one on, none of which is covered.
+internal fn Packed.gap(
+  self,
+  axis: Axis,
+  line: Int,
+  cross: Int,
+  heading: Heading,
+  limit: Int,
+) -> Int {
+  proved require line >= 0 and 0 <= cross < Int.max_value() and limit > 0
+  proved require not @layout.covers(Address.on(axis, line, cross))
+  claim 0 < result <= limit
+  claim every other: Int {
+    if heading.passes(cross, result, other) { not @layout.covers(Address.on(axis, line, other)) }
+  }
+
+  match axis {
+    :columns if heading is :backward => min(limit, cross - @layout.height_of(line) + 1)
+    :rows if line < @block.height =>
+      @layout.gap_in_row(Address { row: line, column: cross }, heading, limit)
+    else => limit
+  }
 }
 
 pub spec fn Packed.matches(self, axis: Axis, line: Int, cross: Int, is_filled: Bool) -> Bool {

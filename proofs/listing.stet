@@ -23,10 +23,34 @@ spec fn is_hit<T: Owned>(sources: [Source<T>], id: Int, position: Int) -> Bool {
   }
 }
 
-// The sources have just the block's cells in the columns from `left` up to `end`.
+spec fn has_cell<T: Owned>(packed: Packed<T>, depths: Depths, row: Int, id: Int) -> Bool {
+  0 <= id <= Int.max_value()
+    and packed.column(id) is some(column)
+    and depths.has(column)
+    and column.holds(row)
+}
+
+// These are the rectangle's packed cells in the columns of some depths, each once.
+spec fn lists_packed<T: Owned>(
+  positions: [Position],
+  packed: Packed<T>,
+  depths: Depths,
+  rows: Order,
+  columns: Order,
+  rect: Rect,
+) -> Bool {
+  is_on(rect, rows, columns) and are_distinct(positions) and every at: Position {
+    positions.has(at)
+      == (is_in(rect, at)
+        and has_cell(packed, depths, rows.ids()[at.row], columns.ids()[at.column]))
+  }
+}
+
+// The sources have just the packed cells of those depths, in the columns from `left` up to `end`.
 spec fn are_sources<T: Owned>(
   sources: [Source<T>],
-  block: Block<T>,
+  packed: Packed<T>,
+  depths: Depths,
   ids: [Int],
   left: Int,
   end: Int,
@@ -36,7 +60,7 @@ spec fn are_sources<T: Owned>(
     and (every source in sources { source.position < end })
     and every id: Int, position: Int {
       is_hit(sources, id, position)
-        == (left <= position < end and block.holds(:rows, id, ids[position]))
+        == (left <= position < end and has_cell(packed, depths, id, ids[position]))
     }
 }
 

@@ -95,8 +95,22 @@ fn rearrange(edit grid: Sheet<Int>, edit plain: Model, edit rng: random.Rng) {
   }
 }
 
-// A sheet that's filled slowly has both loose cells and a block. Using up identities first gives
-// the new rows ones that are too far out for the block, or too large for a list.
+// Using up identities first gives new lines ones that are too far out for the corner, or too large
+// for a list. Half of the columns are then replaced by new ones, unless none were used up.
+fn spend_identities(edit grid: Sheet<Int>, spent: u8) {
+  counts = [0, 0, 5000, 1 << 32]
+  for (axis, count) in [(Axis.rows, counts[spent % 4]), (Axis.columns, counts[spent / 4 % 4])] {
+    size = grid.count(axis)
+    _ = grid.insert(axis, size, count)
+    _ = grid.delete(axis, size, count)
+    if axis is :columns and count > 0 {
+      _ = grid.delete(axis, size / 4, size / 2)
+      _ = grid.insert(axis, size / 4, size / 2)
+    }
+  }
+}
+
+// A sheet that's filled slowly has loose cells, a corner and tall columns.
 test "listing and jumping agree with a plain version on a tall sheet" (seed: u64, spent: u8) {
   var grid = Sheet<Int>.new(600, 16), rng = random.new(seed)
   var plain = Model {
@@ -104,9 +118,7 @@ test "listing and jumping agree with a plain version on a tall sheet" (seed: u64
     names_used: 600,
   }
 
-  count = [0, 0, 5000, 1 << 32][spent % 4]
-  _ = grid.insert(:rows, 600, count)
-  _ = grid.delete(:rows, 600, count)
+  spend_identities(edit grid, spent)
 
   most_filled = [3, 40, 150][seed % 3]
   for step in 0..30 {
@@ -153,9 +165,7 @@ test "undo and redo go through the same states on a tall sheet that's cut up" (
     names_used: 1000,
   }
 
-  count = [0, 0, 5000, 1 << 32][spent % 4]
-  _ = grid.insert(:rows, 1000, count)
-  _ = grid.delete(:rows, 1000, count)
+  spend_identities(edit grid, spent)
   grid.start_history(20)
 
   var states = [everything(grid)].list()
@@ -178,4 +188,22 @@ test "undo and redo go through the same states on a tall sheet that's cut up" (
 
     for state in states[1..] { expect grid.redo() is not none and everything(grid) == state }
   }
+}
+
+test "columns of very different depths are listed together, and jumped across" {
+  depths = [3000, 40, 0, 300, 1, 1100, 40, 20_000]
+  var grid = Sheet<Int>.new(20_000, each(8, 1 << 62))
+  _ = grid.insert(:columns, 2, count: 6)
+  for column, depth in depths {
+    for row in 0..depth { grid.set(row, column, 1) }
+  }
+
+  if each(true, false) { _ = grid.move(:rows, 0, to: 19_000, count: 1000) }
+  whole = Rect { top: 0, left: 0, height: 20_000, width: 8 }
+  all = List.filled_by(8 * 20_000, n => Position { row: n / 8, column: n % 8 })
+  expect grid.filled_in(whole) == all.filter(at => grid.get(at.row, at.column) is not none)
+  expect grid.filled_count() == depths.sum()
+
+  top = if grid.get(0, 1) is none { 19_000 } else { 0 }
+  expect [0, 39, 299, 999].map(row => grid.jump(top + row, 7, :left).column) == [3, 5, 5, 5]
 }
