@@ -63,6 +63,10 @@ pub proof fn keeps_a_cell_in_one_place<T: Owned>(cells: Cells<T>) {
   claim every row: Int, column: Int {
     not cells.loose.index(:rows).has(row, column)
       or (cells.loose.count() > 0 and not cells.packed.holds(:rows, row, column))
+  } by {
+    if cells.loose.index(:rows).has(row, column) {
+      holds_the_filled_cells(cells, :rows, row, column)
+    }
   }
 }
 

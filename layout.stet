@@ -63,8 +63,9 @@ pub inline fn Layout.id(self, slot: Int) -> Int? {
   if slot < @direct { slot } else { try @ids.get(slot) }
 }
 
-pub proof fn slot_leads_back(layout: Layout, slot: Int) {
-  claim if layout.id(slot) is some(id) { layout.slot(id) == slot and id < Int.max_value() }
+// The address of a place in the block.
+pub spec fn Layout.outer(self, inner: Address) -> Address {
+  Address { ..inner, column: @id(inner.column) else -1 }
 }
 
 pub inline fn Layout.is_in_corner(self, at: Address) -> Bool {
@@ -148,7 +149,8 @@ pub fn Layout.next_slot(self) -> Size {
 // Each column that had a slot still has it, and no slot has gone.
 pub spec fn Layout.keeps_slots_of(self, earlier: Layout) -> Bool {
   @slot_count >= earlier.slot_count
-    and every id: Int { earlier.slot(id) is none or @slot(id) == earlier.slot(id) }
+    and (every id: Int { earlier.slot(id) is none or @slot(id) == earlier.slot(id) })
+    and every slot: Int { earlier.id(slot) is none or @id(slot) == earlier.id(slot) }
 }
 
 internal fn Layout.grow_corner(edit self, height: Height, width: Size) {

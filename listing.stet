@@ -32,6 +32,7 @@ internal fn filled_positions<T: Owned>(
   column_runs = columns.runs(span_of(rect, :columns))
   var (positions, is_sorted) = list_by_depth(cells.packed, rows, columns, rect, column_runs)
   if cells.loose.count() > 0 {
+    proof keeps_a_cell_in_one_place(cells)
     in_order = positions.size
     positions.append(list_loose(cells.loose, rows, columns, rect, column_runs))
     if positions.size > in_order { is_sorted = false }
@@ -83,12 +84,13 @@ fn list_by_depth<T: Owned>(
   rect: Rect,
   column_runs: [Placed],
 ) -> (List<Position>, Bool) {
-  spec every_depth = Depths { low: 0, high: packed.block.height }
-
   proved require is_on(rect, rows, columns)
     and columns.is_made_of(span_of(rect, :columns), column_runs)
-  claim lists_packed(result.0, packed, every_depth, rows, columns, rect)
-  claim if result.1 { is_in_reading_order(result.0) }
+  claim are_distinct(result.0) and (is_in_reading_order(result.0) or not result.1)
+  claim every at: Position {
+    result.0.has(at)
+      == (is_in(rect, at) and packed.holds(:rows, rows.ids()[at.row], columns.ids()[at.column]))
+  }
 
   deepest = packed.block.height
   var done = if packed.is_even() { deepest } else { min(strip_height, deepest) }

@@ -3,7 +3,7 @@
 
 import ./block { Block, Column, Height, band_of, lists_its_cells, most_bands, offset_of }
 import ./grid { Address, Axis, Heading, are_distinct }
-import ./layout { Layout, slot_leads_back }
+import ./layout { Layout }
 import ./strip { Strip }
 import ./tree { Run }
 
@@ -11,8 +11,7 @@ pub type Packed<T: Owned> { pub readonly block: Block<T>, pub readonly layout: L
   claim @block.columns.size == @layout.slot_count and @layout.height <= @block.height
   claim every id: Int { @layout.height_of(id) <= @block.height }
   claim every inner: Address {
-    @block.at(inner) is none
-      or (@layout.id(inner.column) is some(id) and inner.row < @layout.height_of(id))
+    @block.at(inner) is none or @layout.leads(@layout.outer(inner), inner)
   }
 
 // A cell's value. Every claim about these cells is in terms of this.
@@ -36,7 +35,7 @@ pub spec fn Packed.holds(self, axis: Axis, line: Int, cross: Int) -> Bool {
 
 // Each filled cell's address, once.
 pub spec fn Packed.addresses(self) -> [Address] {
-  @block.addresses(@block.columns.size).map(inner => @outer(inner))
+  @block.addresses(@block.columns.size).map(inner => @layout.outer(inner))
 }
 
 pub proof fn lists_the_packed_cells<T: Owned>(packed: Packed<T>) {
@@ -46,10 +45,10 @@ pub proof fn lists_the_packed_cells<T: Owned>(packed: Packed<T>) {
   claim every at: Address { listed.has(at) == (packed.at(at) is not none) }
 
   lists_its_cells(packed.block, packed.block.columns.size)
-}
-
-spec fn Packed.outer(self, inner: Address) -> Address {
-  Address { ..inner, column: @layout.id(inner.column) else -1 }
+  spec inner = packed.block.addresses(packed.block.columns.size)
+  prove every i in 0..inner.size {
+    inner.has(inner[i]) and packed.layout.leads(listed[i], inner[i])
+  }
 }
 
 pub fn Packed.new() -> Packed<T> {
@@ -213,7 +212,9 @@ fn Packed.filled_in_block(self, axis: Axis, lines: Run) -> List<Address> {
   }
 
   var found = @block.filled_on(axis, lines)
+  spec inner = found
   for edit at in found { at.column = @layout.id(at.column) else never }
+  prove every i in 0..found.size { inner.has(inner[i]) and @layout.leads(found[i], inner[i]) }
   found
 }
 
@@ -221,6 +222,10 @@ fn Packed.filled_in_block(self, axis: Axis, lines: Run) -> List<Address> {
 internal fn Packed.unmark(edit self, rows: Run) {
   proved require every at: Address { @at(at) is none or not rows.has(at.row) }
   claim @has_cells_of(old self) and identical(@layout, old @layout)
+
+  prove every inner: Address {
+    identical(@at(@layout.outer(inner)), @block.at(inner)) or @block.at(inner) is none
+  }
 
   @block.unmark(rows)
 }
@@ -272,6 +277,12 @@ internal fn Packed.gap(
   claim 0 < result <= limit
   claim every other: Int {
     if heading.passes(cross, result, other) { not @layout.covers(Address.on(axis, line, other)) }
+  }
+
+  claim every other: Int {
+    if heading.passes(cross, result, other) { not @holds(axis, line, other) }
+  } by {
+    prove @holds(axis, line, other) == (@at(Address.on(axis, line, other)) is not none)
   }
 
   match axis {
