@@ -3,18 +3,20 @@
 // A run does one job, since a process has only one peak. It panics if an answer is wrong, and
 // otherwise prints a name and a number for each thing that it measured.
 
-import sheet { Position, Rect, Sheet }
+import sheet { Position, Rect, Sheet, StepChange }
 import unix { Process }
 
-type Job = double_space | space_widely | new_columns | far_apart
+type Job = double_space | space_widely | new_columns | far_apart | paste | append
+
+fn rows_from(top: Int, height: Int) -> Rect { Rect { top, left: 0, height, width: 1 } }
 
 fn check(is_right: Bool) {
   if not is_right { panic("an answer is wrong") }
 }
 
-fn print_peak() {
+fn print_peak(name: Str = "peak") {
   :ok(_, _, bytes) = Process.resource_usage() else panic("a process can measure itself")
-  Console.print("peak {bytes / 1024}")
+  Console.print("{name} {bytes / 1024}")
 }
 
 fn print_time<E>(name: Str, work: fn() fails E) fails E {
@@ -76,6 +78,48 @@ fn fill_far_apart(is_easier: Bool) {
   print_peak()
 }
 
+// Has a list take in each row of a paste. It's easier to give it only the last bounds.
+fn paste(is_easier: Bool) {
+  var grid = Sheet<Int>.new(2_000_000, 20)
+  (first, last) = (rows_from(0, 1), rows_from(0, 1_000_000))
+  list = grid.track(first)
+  grid.start_history(100)
+  grid.open_group()
+  for i in 0..1_000_000 {
+    grid.set(i, 0, i)
+    if not is_easier or i == 999_999 { grid.set_bounds(list, rows_from(0, i + 1)) }
+  }
+
+  grid.close_group()
+  check(grid.undo_count() == 1)
+  print_peak()
+  check(grid.undo()?.report == Map.of_pairs([(list, StepChange.resized(last, first))]))
+  check(grid.filled_count() == 0)
+  check(grid.redo()?.report == Map.of_pairs([(list, StepChange.resized(first, last))]))
+  check(grid.filled_count() == 1_000_000)
+  print_peak("redone_peak")
+}
+
+// The same for a group of insertions.
+fn append(is_easier: Bool) {
+  var grid = Sheet<Int>.new(10, 3)
+  list = grid.track(rows_from(2, 4))
+  grid.start_history(100)
+  grid.open_group()
+  for i in 0..200_000 {
+    _ = grid.insert(:rows, 6 + i)
+    if not is_easier or i == 199_999 { grid.set_bounds(list, rows_from(2, 5 + i)) }
+  }
+
+  grid.close_group()
+  print_peak()
+  _ = grid.undo()
+  check(grid.count(:rows) == 10 and grid.tracked(list) == rows_from(2, 4))
+  _ = grid.redo()
+  check(grid.count(:rows) == 200_010 and grid.tracked(list) == rows_from(2, 200_004))
+  print_peak("redone_peak")
+}
+
 fn main() {
   args = Env.args()
   job = Job.all.first_where(job => args[0] == job.name) else panic("there's no such job")
@@ -85,5 +129,7 @@ fn main() {
     :space_widely => space_out(200_000, 129, is_easier)
     :new_columns => fill_new_columns(is_easier)
     :far_apart => fill_far_apart(is_easier)
+    :paste => paste(is_easier)
+    :append => append(is_easier)
   }
 }

@@ -20,7 +20,7 @@ near() {
     easier=$(least "$1" tmp/costs_easier.txt)
     harder=$(least "$1" tmp/costs_harder.txt)
     echo "$2, $1: $harder against $easier"
-    if [ "$1" = peak ]; then
+    if [ "${1%peak}" != "$1" ]; then
       share=$((easier * ${3:-50} / 100))
       if [ $((harder - easier)) -le $((share > 2048 ? share : 2048)) ]; then return; fi
       break
@@ -37,4 +37,8 @@ near peak double_space
 near peak space_widely
 for name in fill total peak; do near $name new_columns; done
 near peak far_apart
+for name in peak redone_peak; do
+  near $name paste
+  near $name append 0
+done
 exit $status
