@@ -57,3 +57,47 @@ test "cells that are far apart stay cheap, even in columns that are full elsewhe
   for n in 0..1000 { grid.set(500_000 + 300 * n, left + rng.below(100), n) }
   expect bytes_in(grid) - before <= 150 * 1000
 }
+
+fn any_rows(edit rng: random.Rng) -> Rect {
+  Rect { top: rng.below(20), left: 0, height: 1 + rng.below(20), width: 1 }
+}
+
+// The sheet keeps its size, which is 50 rows or more.
+fn make_edits(edit grid: Sheet<Int>, seed: Int) {
+  var rng = random.new(u64(seed))
+  match rng.below(3) {
+    0 => grid.set(rng.below(50), 0, seed)
+    1 => _ = grid.move(:rows, rng.below(50), to: rng.below(50))
+    else => {
+      _ = grid.insert(:rows, rng.below(50))
+      _ = grid.delete(:rows, rng.below(50))
+    }
+  }
+}
+
+test "a step keeps a rectangle once, however often and whenever it's given bounds" (seed: u64) {
+  var rng = random.new(seed), bare = Sheet<Int>.new(50, 1)
+  bare.start_history(10)
+  var grid = copy bare
+  ids = List.filled_by(3, _ => grid.track(any_rows(edit rng)))
+  for _ in 0..8 {
+    match rng.below(4) {
+      0 => _ = (grid.undo(), bare.undo())
+      1 => _ = (grid.redo(), bare.redo())
+      else => {
+        _ = (grid.open_group(), bare.open_group())
+        for _ in 0..60 {
+          edits = rng.below(1000)
+          _ = (make_edits(edit grid, edits), make_edits(edit bare, edits))
+          grid.set_bounds(ids[rng.below(3)], any_rows(edit rng))
+        }
+
+        _ = (grid.close_group(), bare.close_group())
+      }
+    }
+
+    for id in ids { grid.set_bounds(id, any_rows(edit rng)) }
+    steps = grid.undo_count() + grid.redo_count()
+    expect bytes_in(grid) - bytes_in(bare) <= 1000 + 100 * ids.size * steps
+  }
+}
