@@ -30,8 +30,9 @@ A *line* is a row or a column.
 10. Undo and redo neither use, return nor are refused by the lifetime allowance of lines.
 11. A step's memory depends on its edits, the values that it removed, and the rectangles that it
     resized or lost, or has to put back because they were given new bounds. It doesn't depend on the
-    sheet's size, on rectangles that only shifted, or on how often one was given new bounds. A
-    deletion's also depends on how its lines had been cut apart (see Limits).
+    sheet's size or on rectangles that only shifted. Giving a rectangle bounds adds to a step once
+    at most, however often it's done. A deletion's memory also depends on how its lines had been cut
+    apart (see Limits).
 12. A program that adds the package can be released, whichever calls it makes and whatever its
     values are, with no edit, trust, option or claim. Its release answers as its ordinary build
     does.
@@ -81,9 +82,9 @@ A *line* is a row or a column.
 - A deletion's step keeps 24 bytes for each stretch of its lines that earlier edits had cut apart,
   which is never more than one for each deleted line. The lines have to come back under their own
   identities, for rule 10.
-- A step can also take 16 bytes for each of its edits after which rectangles were tracked, even in a
-  program that never calls `set_bounds`. That's how it later tells which are newer than it, for rule
-  8. Untracking a rectangle and then tracking its replacement, after each edit, takes none.
+- A step can also take 16 bytes if rectangles were tracked after it, even in a program that never
+  calls `set_bounds`. That's how it later tells which are newer than it, for rule 8. Untracking a
+  rectangle and then tracking its replacement, after each edit, takes none.
 - Under rule 7, deleting a line also pays, once, for where it used to have cells. A row's delete
   always looks at the first 64 columns, and at one word for each 4,096 others, and deleting many
   lines at once takes a little time for each. A column's delete pays for every 256 rows down to its

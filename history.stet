@@ -4,26 +4,21 @@ import ./action { Action }
 import ./contents { Contents }
 import ./grid { Axis, Position, Rect }
 import ./journal { Journal }
-import ./patch { Patch, change_cell, change_lines, revives }
+import ./kept { Made }
+import ./patch { Patch, change_cell, change_lines }
 import ./replay { Replay, is_report_of }
+import ./step { revives }
 import ./tracker { RectId, Report }
 
 pub type History<T: Owned> {
   journal: Journal<T>,
   pub readonly limit: Int where it > 0,
-  // For each step, oldest first, the number that follows those of its patches.
-  ends: Deque<Size> = Deque(),
-  pub readonly undo_count: Size = 0,
   pub readonly grouping: Grouping = :none_open,
   // `clear` both returns a value and keeps it, and has to build for values that can't be copied.
   pub readonly duplicate: fn(T) -> Duplicate<T>,
 }
-  claim @undo_count <= @ends.size <= @limit
-  claim @start(@undo_count) == @journal.cursor and @start(@ends.size) == @journal.end()
-  claim every j in 0..@ends.size {
-    @journal.first < @ends[j] and every i in 0..j { @ends[i] < @ends[j] }
-  }
-  claim @grouping is not :has_step or 0 < @undo_count == @ends.size
+  claim @undo_count() + @redo_count() <= @limit
+  claim @grouping is not :has_step or (@undo_count() > 0 and @redo_count() == 0)
 
 // A group has no step until its first edit, and the others then join that one.
 pub type Grouping = none_open | empty | has_step
@@ -35,7 +30,7 @@ fn duplicate<T: Owned + Copy>(value: T) -> Duplicate<T> { Duplicate { value } }
 
 internal fn History.new<T: Owned + Copy>(limit: Int) -> History<T> {
   proved require limit > 0
-  claim result.limit == limit and result.undo_count == 0 and result.redo_count() == 0
+  claim result.limit == limit and result.undo_count() == 0 and result.redo_count() == 0
   claim result.grouping is :none_open
   claim every id: RectId { not result.untracked().has(id) and not result.holds(id) }
   claim every contents: Contents<T> { result.is_at(contents) }
@@ -48,7 +43,9 @@ internal fn History.new<T: Owned + Copy>(limit: Int) -> History<T> {
 // so without it, the claims couldn't be proved in a program that starts no history.
 pub fn history_for_proofs() -> History<Int> { History.new(1) }
 
-pub fn History.redo_count(self) -> Int { @ends.size - @undo_count }
+pub fn History.undo_count(self) -> Int { @journal.done_count() }
+
+pub fn History.redo_count(self) -> Int { @journal.undone_count() }
 
 // Sets a cell, or clears a filled one.
 internal fn History.change_cell(
@@ -65,7 +62,8 @@ internal fn History.change_cell(
 
   before: ProofOnly<Contents<T>> = proof_only(contents)
   patch = change_cell(edit contents, at, value)
-  @record(patch, contents, before)
+  made: ProofOnly<Made<T>> = proof_only(patch.made(before, contents))
+  @record(patch, Report(), made)
 }
 
 internal fn History.rearrange(
@@ -81,7 +79,8 @@ internal fn History.rearrange(
 
   before: ProofOnly<Contents<T>> = proof_only(contents)
   (report, patch) = change_lines(edit contents, axis, action)
-  @record(patch, contents, before)
+  made: ProofOnly<Made<T>> = proof_only(patch.made(before, contents))
+  @record(patch, report, made)
   report
 }
 
@@ -118,104 +117,30 @@ pub fn History.open_group(edit self) { @grouping = :empty }
 
 pub fn History.close_group(edit self) { @grouping = :none_open }
 
-fn History.record(
-  edit self,
-  take patch: Patch<T>,
-  contents: Contents<T>,
-  before: ProofOnly<Contents<T>>,
-) {
-  proved require @is_at(before) and patch.reverses_edit(before, contents)
-  claim @is_at(contents) and @has_recorded(old self, before)
+fn History.record(edit self, take patch: Patch<T>, report: Report, made: ProofOnly<Made<T>>) {
+  proved require @is_at(made.before) and patch.reverses(made, report)
+  claim @is_at(made.after) and @has_recorded(old self, made.before)
 
-  if @grouping is :has_step { return @extend_step(patch, contents, before) }
-  if @undo_count == @limit { @drop_oldest(before) }
-  @add_step(patch, contents, before)
+  if @grouping is :has_step { return @journal.extend(patch, report, made) }
+  if @undo_count() == @limit { @journal.drop_oldest(proof_only(made.before)) }
+  @journal.push(patch, report, made)
   if @grouping is :empty { @grouping = :has_step }
-}
-
-fn History.extend_step(
-  edit self,
-  take patch: Patch<T>,
-  contents: Contents<T>,
-  before: ProofOnly<Contents<T>>,
-) {
-  proved require @is_at(before) and patch.reverses_edit(before, contents)
-  proved require 0 < @undo_count == @ends.size
-  claim @is_at(contents)
-    and @has_steps_of(old self)
-    and identical(@untracked(), (old self).untracked())
-  claim @holds_only_from(old self, before)
-
-  @journal.push(patch, contents, before)
-  @ends[@undo_count - 1] = @journal.cursor
-}
-
-fn History.add_step(
-  edit self,
-  take patch: Patch<T>,
-  contents: Contents<T>,
-  before: ProofOnly<Contents<T>>,
-) {
-  proved require @is_at(before) and patch.reverses_edit(before, contents) and @undo_count < @limit
-  claim @is_at(contents) and identical(@untracked(), (old self).untracked())
-  claim @holds_only_from(old self, before)
-  claim @undo_count == old @undo_count + 1 and @redo_count() == 0
-  claim identical(@saved(:undo, 0), some(before)) and @has_shifted(old self, :undo, 1)
-
-  @journal.push(patch, contents, before)
-  truncate(edit @ends, @undo_count)
-  @ends.push_back(@journal.cursor)
-  @undo_count += 1
-  prove every step in 0..@undo_count {
-    @start(step) == (old self).start(step) and @journal.first <= @start(step) <= old @journal.cursor
-  }
-}
-
-fn History.drop_oldest(edit self, contents: ProofOnly<Contents<T>>) {
-  proved require @is_at(contents) and @undo_count > 0 and @grouping is not :has_step
-  claim @is_at(contents) and identical(@untracked(), (old self).untracked())
-  claim @holds_only_from(old self, contents)
-  claim @undo_count == old @undo_count - 1 and @has_shifted(old self, :undo, 0)
-
-  @journal.drop_before(@ends[0], contents)
-  @ends.pop_front()
-  prove every step in 0..@ends.size { @ends[step] == (old @ends)[step + 1] }
-  @undo_count -= 1
-}
-
-fn truncate(edit ends: Deque<Size>, size: Size) {
-  proved require size <= ends.size
-  claim ends.size == size and every i in 0..size { ends[i] == (old ends)[i] }
-
-  while ends.size > size {
-    decreases ends.size
-
-    ends.pop_back()
-  }
 }
 
 internal fn History.undo(edit self, edit contents: Contents<T>) -> Replay? {
   proved require @is_at(contents) and @grouping is :none_open
   claim @has_replayed(old self, :undo, contents, old contents, result)
 
-  if @undo_count == 0 { return none }
-  start = if @undo_count == 1 { @journal.first } else { @ends[@undo_count - 2] }
-  @undo_count -= 1
-  @journal.go_to(start, edit contents)
+  if @undo_count() == 0 { return none }
+  @journal.pass(@journal.cursor - 1, edit contents)
 }
 
 internal fn History.redo(edit self, edit contents: Contents<T>) -> Replay? {
   proved require @is_at(contents) and @grouping is :none_open
   claim @has_replayed(old self, :redo, contents, old contents, result)
 
-  end = try @ends.get(@undo_count)
-  @undo_count += 1
-  @journal.go_to(end, edit contents)
-}
-
-// The number of a step's first patch.
-spec fn History.start(self, step: Int) -> Int {
-  if 0 < step <= @ends.size { @ends[step - 1] } else { @journal.first }
+  if @redo_count() == 0 { return none }
+  @journal.pass(@journal.cursor, edit contents)
 }
 
 pub spec fn History.is_at(self, contents: Contents<T>) -> Bool { @journal.is_at(contents) }
@@ -237,15 +162,15 @@ pub spec fn History.untracked(self) -> SpecSet<RectId> { @journal.untracked }
 pub spec type Stack = undo | redo
 
 pub spec fn History.count(self, stack: Stack) -> Int {
-  if stack is :undo { @undo_count } else { @redo_count() }
+  if stack is :undo { @undo_count() } else { @redo_count() }
 }
 
 // The copy that's this far from the top of a stack.
 pub spec fn History.saved(self, stack: Stack, depth: Int) -> Contents<T>? {
   if not 0 <= depth < @count(stack) { return none }
   match stack {
-    :undo => @journal.target(@start(@undo_count - 1 - depth))
-    :redo => @journal.target(@start(@undo_count + 1 + depth) - 1)
+    :undo => @journal.target(@journal.cursor - 1 - depth)
+    :redo => @journal.target(@journal.cursor + depth)
   }
 }
 
@@ -258,7 +183,7 @@ spec fn History.has_shifted(self, earlier: History<T>, stack: Stack, shift: Int)
 
 pub spec fn History.has_steps_of(self, earlier: History<T>) -> Bool {
   @limit == earlier.limit
-    and @undo_count == earlier.undo_count
+    and @undo_count() == earlier.undo_count()
     and @redo_count() == earlier.redo_count()
     and @has_shifted(earlier, :undo, 0)
     and @has_shifted(earlier, :redo, 0)
@@ -283,7 +208,7 @@ pub spec fn History.has_recorded(self, earlier: History<T>, before: Contents<T>)
       @has_steps_of(earlier)
     } else {
       @limit == earlier.limit
-        and @undo_count == min(earlier.undo_count + 1, @limit)
+        and @undo_count() == min(earlier.undo_count() + 1, @limit)
         and identical(@saved(:undo, 0), some(before))
         and @has_shifted(earlier, :undo, 1)
     }

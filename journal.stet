@@ -1,47 +1,46 @@
-// A history's patches, in the order of their edits. It knows nothing of steps.
+// A history's steps, oldest first. It knows nothing of groups or of the limit.
 //
-// The patches are numbered from 0 on, and keep their numbers when older ones are dropped. Those
+// The steps are numbered from 0 on, and keep their numbers when older ones are dropped. Those
 // before the cursor would undo their edits, and the others would redo them.
 
 part proofs/journal
 
 import ./contents { Contents }
 import ./grid { Rect }
+import ./kept { Lost, Made }
 import ./newcomers { Newcomers }
-import ./patch {
-  Lost, Patch, Setting, are_gone, leading_restores, restores_from_any_bounds, restores_from_later,
-  revives,
-}
-import ./replay { Earlier, Edit, Replay, is_report_of, recalls, report_since }
-import ./tracker { RectId, Tracker }
+import ./patch { Patch }
+import ./replay { Replay, is_report_of }
+import ./step { Step, are_gone, revives }
+import ./tracker { RectId, Report }
 
-// A patch, with the contents that it was made on, or last pinned a rectangle on, and those that it
+// A step, with the contents that it was made on, or last pinned a rectangle on, and those that it
 // restores. Only proofs have those copies, so they take no memory.
 type Entry<T: Owned> {
-  patch: Patch<T>,
+  step: Step<T>,
   from: ProofOnly<Contents<T>>,
   to: ProofOnly<Contents<T>>,
   // Some untracked rectangles, which it needn't restore.
   skipped: ProofOnly<SpecSet<RectId>>,
 }
-  claim @patch.restores(@from, @to, @skipped)
+  claim @step.is_at(@from, @skipped) and identical(@step.target(), @to)
 
 pub type Journal<T: Owned> {
   entries: Deque<Entry<T>> = Deque(),
   room: Size = 0,  // The most entries that it has had since it last gave memory back.
   pub readonly first: Size = 0,
   pub readonly cursor: Size = 0,
-  // A patch only brings back the lost rectangles that are here. So untracking needn't search the
-  // patches, and leaves nothing behind.
+  // A step only brings back the lost rectangles that are here. So untracking needn't search the
+  // steps, and leaves nothing behind.
   lost: Lost = Lost(),
-  // The top of the patches before the cursor is at the level `cursor`, and that of the others is at
+  // The top of the steps before the cursor is at the level `cursor`, and that of the others is at
   // `-cursor`.
   newer_than_done: Newcomers = Newcomers.new(),
   newer_than_undone: Newcomers = Newcomers.new(),
   pub readonly untracked: ProofOnly<SpecSet<RectId>> = proof_only(SpecSet<RectId>()),
 }
   claim @first <= @cursor <= @first + @entries.size
-  // Going either way from the cursor, each patch restores what the next one was made on.
+  // Going either way from the cursor, each step restores what the next one was made on.
   claim every i in 1..@entries.size {
     if i < @cursor - @first { leads_on(@entries[i], @entries[i - 1], @untracked) }
   }
@@ -66,7 +65,7 @@ spec fn leads_on<T: Owned>(entry: Entry<T>, next: Entry<T>, untracked: SpecSet<R
   entry.to.continues(next.from, untracked)
 }
 
-// Each rectangle that the patch would bring back is noted under its number, or has been untracked.
+// Each rectangle that the step would bring back is noted under its number, or has been untracked.
 spec fn is_held<T: Owned>(
   entry: Entry<T>,
   number: Int,
@@ -80,20 +79,20 @@ spec fn is_held<T: Owned>(
   }
 }
 
-// The number after the last patch's.
+// The number after the last step's.
 pub spec fn Journal.end(self) -> Int { @first + @entries.size }
 
-// What a patch restores.
+// What a step restores.
 pub spec fn Journal.target(self, number: Int) -> Contents<T>? {
   if @first <= number < @end() { @entries[number - @first].to } else { none }
 }
 
-// Whether a patch could bring back this lost rectangle.
+// Whether a step could bring back this lost rectangle.
 pub spec fn Journal.holds(self, id: RectId) -> Bool { @lost.has(id) }
 
-// The patches on both sides of the cursor can be carried out on these contents.
+// The steps on both sides of the cursor can be carried out on these contents.
 pub spec fn Journal.is_at(self, contents: Contents<T>) -> Bool {
-  are_gone(@lost, @untracked, contents.tracker)
+  are_gone(@lost, @untracked, contents)
     and (@cursor == @first or contents.continues(@entries[@cursor - @first - 1].from, @untracked))
     and (@cursor == @end() or contents.continues(@entries[@cursor - @first].from, @untracked))
 }
@@ -106,33 +105,67 @@ pub fn Journal.new() -> Journal<T> {
   Journal {}
 }
 
-// Adds the patch of the edit that has just been made, in place of those that could be redone.
+// How many steps are before the cursor, and how many are after it.
+pub fn Journal.done_count(self) -> Size { @cursor - @first }
+
+pub fn Journal.undone_count(self) -> Size { @entries.size - (@cursor - @first) }
+
+// Adds a step for the edit that has just been made, in place of those that could be redone.
 internal fn Journal.push(
   edit self,
   take patch: Patch<T>,
-  contents: Contents<T>,
-  before: ProofOnly<Contents<T>>,
+  report: Report,
+  made: ProofOnly<Made<T>>,
 ) {
-  proved require @is_at(before) and patch.reverses_edit(before, contents)
-  claim @is_at(contents) and identical(@untracked, old @untracked)
+  proved require @is_at(made.before) and patch.reverses(made, report)
+  claim @is_at(made.after) and @holds_only_from(old self, made.before)
   claim @first == old @first and @cursor == old @cursor + 1 and @end() == @cursor
-  claim every id: RectId {
-    if @holds(id) { (old self).holds(id) or before.tracker.get(id) is not none }
-  }
-
   claim every number in @first..@cursor {
     identical(
       @target(number),
-      if number == old @cursor { some(before) } else { (old self).target(number) },
+      if number == old @cursor { some(made.before) } else { (old self).target(number) },
     )
   }
 
-  @drop_undone(before)
-  hold(edit @lost, patch, @cursor, contents, before)
-  proof leading_restores(patch, contents, before, @untracked)
-  @entries.push_back(Entry { patch, from: proof_only(contents), to: before, skipped: @untracked })
+  @drop_undone(proof_only(made.before))
+  if edit @entries.last() is some(last) { last.step.shrink_to_fit() }
+  step = Step.new(patch, report, edit @lost, @cursor, made)
+  @entries.push_back(Entry {
+    step,
+    from: proof_only(made.after),
+    to: proof_only(made.before),
+    skipped: @untracked,
+  })
+
   @cursor += 1
   @trim()
+}
+
+// Adds the edit that has just been made to the last step.
+internal fn Journal.extend(
+  edit self,
+  take patch: Patch<T>,
+  report: Report,
+  made: ProofOnly<Made<T>>,
+) {
+  proved require @is_at(made.before) and patch.reverses(made, report)
+  proved require @first < @cursor == @end()
+  claim @is_at(made.after) and @holds_only_from(old self, made.before) and @has_steps_of(old self)
+
+  edit entry = @entries[@entries.size - 1]
+  entry.step.extend(patch, report, edit @lost, @cursor - 1, made, @untracked)
+  entry.from = proof_only(made.after)
+  entry.skipped = @untracked
+
+  // The step has now seen the rectangles that were newer than it.
+  @newer_than_done.descend(@cursor, @first)
+}
+
+// It holds no rectangle that was already gone for good, and has untracked no more.
+pub spec fn Journal.holds_only_from(self, earlier: Journal<T>, before: Contents<T>) -> Bool {
+  identical(@untracked, earlier.untracked) and every id: RectId {
+    if @holds(id) { earlier.holds(id) or before.tracker.get(id) is not none }
+  }
 }
 
 fn Journal.drop_undone(edit self, contents: ProofOnly<Contents<T>>) {
@@ -144,38 +177,24 @@ fn Journal.drop_undone(edit self, contents: ProofOnly<Contents<T>>) {
     decreases @entries.size
 
     dropped = @entries.pop_back() else never
-    release(edit @lost, dropped.patch, @first + @entries.size)
+    dropped.step.release(edit @lost, @first + @entries.size)
     @newer_than_undone.drop(-(@first + @entries.size))
   }
 }
 
-// Drops the oldest patches, up to a number.
-internal fn Journal.drop_before(edit self, number: Size, contents: ProofOnly<Contents<T>>) {
-  proved require @is_at(contents) and @first <= number <= @cursor
-  claim @is_at(contents)
-    and @is_part_of(old self)
-    and @first == number
-    and @end() == (old self).end()
+internal fn Journal.drop_oldest(edit self, contents: ProofOnly<Contents<T>>) {
+  proved require @is_at(contents) and @first < @cursor
+  claim @is_at(contents) and @is_part_of(old self)
+  claim @first == old @first + 1 and @end() == (old self).end()
 
-  while @first < number {
-    invariant @is_at(contents)
-      and @is_part_of(old self)
-      and @first <= number
-      and @end() == (old self).end()
-    decreases number - @first
-
-    spec entries = @entries
-    dropped = @entries.pop_front() else never
-    prove every i in 0..@entries.size { identical(@entries[i], entries[i + 1]) }
-    release(edit @lost, dropped.patch, @first)
-    @first += 1
-    @newer_than_done.drop(@first)
-  }
-
-  @trim()
+  dropped = @entries.pop_front() else never
+  prove every i in 0..@entries.size { identical(@entries[i], (old @entries)[i + 1]) }
+  dropped.step.release(edit @lost, @first)
+  @first += 1
+  @newer_than_done.drop(@first)
 }
 
-// It differs from an earlier journal only in having dropped some patches.
+// It differs from an earlier journal only in having dropped some steps.
 pub spec fn Journal.is_part_of(self, earlier: Journal<T>) -> Bool {
   @cursor == earlier.cursor
     and (every id: RectId { earlier.holds(id) or not @holds(id) })
@@ -183,7 +202,7 @@ pub spec fn Journal.is_part_of(self, earlier: Journal<T>) -> Bool {
     and every number in @first..@end() { identical(@target(number), earlier.target(number)) }
 }
 
-// Gives back room that's mostly unused, as it is once a large step has been dropped.
+// Gives back room that's mostly unused, as it is once many steps have been dropped.
 fn Journal.trim(edit self) {
   if @lost.is_empty() { @lost.shrink_to_fit() }
   @room = max(@room, @entries.size)
@@ -195,90 +214,33 @@ fn Journal.trim(edit self) {
   }
 }
 
-// Undoes or redoes edits, until the cursor is at a number.
-internal fn Journal.go_to(edit self, number: Size, edit contents: Contents<T>) -> Replay {
-  proved require @is_at(contents) and @first <= number <= @end()
-  claim @cursor == number and @has_gone(old self, contents, old contents)
+// Carries out one of the two steps that are beside the cursor, and moves the cursor past it. That
+// step then restores the contents that there were before.
+internal fn Journal.pass(edit self, number: Size, edit contents: Contents<T>) -> Replay {
+  proved require @is_at(contents) and @first <= number < @end() and @cursor - 1 <= number <= @cursor
+  claim @cursor == if number < old @cursor { number } else { number + 1 }
+  claim @first == old @first and @end() == (old self).end()
+  claim @is_at(contents) and @holds_only_from(old self, old contents)
+  claim (old self).target(number) is some(target) and contents.continues(target, @untracked)
+  claim contents.has_issued_just(old contents)
+  claim every id: RectId {
+    (old self).holds(id) or not revives(old contents, contents, id)
+  }
+
   claim is_report_of(result.report, old contents.tracker, contents.tracker)
-
-  start: ProofOnly<Tracker> = proof_only(contents.tracker)
-  var edits = List<Edit>(), earlier = Earlier()
-  while @cursor != number {
-    invariant min(number, old @cursor) <= @cursor <= max(number, old @cursor)
-    invariant @has_gone(old self, contents, old contents)
-      and recalls(earlier, contents.tracker, start)
-    decreases (@cursor - number).abs()
-
-    edits.push(
-      @pass(
-        if number < @cursor { @cursor - 1 } else { @cursor },
-        edit contents,
-        edit earlier,
-        start,
-      )
+  claim every other in @first..@end() {
+    identical(
+      @target(other),
+      if other == number { some(old contents) } else { (old self).target(other) },
     )
   }
 
-  Replay { edits, report: report_since(earlier, contents.tracker, start) }
-}
-
-// The cursor has passed some patches, and left the others alone. The contents are what the last of
-// them restored, and the first now restores the contents that there were at the start.
-pub spec fn Journal.has_gone(
-  self,
-  earlier: Journal<T>,
-  contents: Contents<T>,
-  start: Contents<T>,
-) -> Bool {
-  (low, high) = (min(@cursor, earlier.cursor), max(@cursor, earlier.cursor))
-  (nearest, farthest) = if @cursor < earlier.cursor { (high - 1, low) } else { (low, high - 1) }
-  @is_at(contents)
-    and contents.has_issued_just(start)
-    and (every id: RectId {
-      if @holds(id) or contents.tracker.get(id) is not none {
-        earlier.holds(id) or start.tracker.get(id) is not none
-      }
-    })
-    and identical(@untracked, earlier.untracked)
-    and @first == earlier.first
-    and @end() == earlier.end()
-    and (every number in @first..@end() {
-      low <= number < high or identical(@target(number), earlier.target(number))
-    })
-    and if low == high {
-      identical(contents, start)
-    } else {
-      identical(@target(nearest), some(start))
-        and earlier.target(farthest) is some(target)
-        and contents.continues(target, @untracked)
-    }
-}
-
-// Carries out one of the two patches that are beside the cursor, and moves the cursor past it.
-fn Journal.pass(
-  edit self,
-  number: Size,
-  edit contents: Contents<T>,
-  edit earlier: Earlier,
-  start: ProofOnly<Tracker>,
-) -> Edit {
-  proved require @is_at(contents) and recalls(earlier, contents.tracker, start)
-  proved require @first <= number < @end() and @cursor - 1 <= number <= @cursor
-  claim @cursor == if number < old @cursor { number } else { number + 1 }
-  claim @has_gone(old self, contents, old contents) and recalls(earlier, contents.tracker, start)
-
   before: ProofOnly<Contents<T>> = proof_only(contents)
   edit entry = @entries[number - @first]
-  setting: ProofOnly<Setting<T>> =
-    proof_only(Setting { from: entry.from, to: entry.to, start, untracked: @untracked })
-  proof restores_from_later(
-    entry.patch, entry.from, entry.to, entry.skipped, entry.from, @untracked,
-  )
-  made = entry.patch.carry_out(edit contents, edit @lost, edit earlier, setting)
+  replay = entry.step.carry_out(edit contents, edit @lost, number, @untracked)
   entry.from = proof_only(contents)
   entry.to = before
-  proof leading_restores(entry.patch, contents, before, entry.skipped)
-  hold(edit @lost, entry.patch, number, contents, before)
+  entry.skipped = @untracked
   if number < @cursor {
     @newer_than_done.descend(@cursor, @first)
     @cursor -= 1
@@ -287,10 +249,10 @@ fn Journal.pass(
     @cursor += 1
   }
 
-  made
+  replay
 }
 
-// Tracks a rectangle, and notes that it's newer than all the patches.
+// Tracks a rectangle, and notes that it's newer than all the steps.
 internal fn Journal.track(edit self, edit contents: Contents<T>, rect: Rect) -> RectId {
   proved require @is_at(contents) and contents.can_track(rect)
   claim @is_at(contents) and contents.has_tracked(old contents, result, rect) and @is_like(old self)
@@ -311,7 +273,7 @@ internal fn Journal.track(edit self, edit contents: Contents<T>, rect: Rect) -> 
   id
 }
 
-// Gives a tracked rectangle new bounds. The two patches beside the cursor are the only ones that
+// Gives a tracked rectangle new bounds. The two steps beside the cursor are the only ones that
 // can meet those, so they pin it.
 internal fn Journal.set_bounds(edit self, edit contents: Contents<T>, id: RectId, rect: Rect) {
   proved require @is_at(contents) and contents.can_track(rect)
@@ -326,7 +288,7 @@ internal fn Journal.set_bounds(edit self, edit contents: Contents<T>, id: RectId
   if done < @entries.size { @pin(done, id, bounds, before, contents) }
 }
 
-// Has one of the two patches that are beside the cursor pin a rectangle, which had these bounds.
+// Has one of the two steps that are beside the cursor pin a rectangle, which had these bounds.
 fn Journal.pin(
   edit self,
   index: Int,
@@ -337,7 +299,7 @@ fn Journal.pin(
 ) {
   proved require 0 <= index < @entries.size and @cursor - 1 <= @first + index <= @cursor
   proved require before.continues(@entries[index].from, @untracked)
-  proved require before.tracker.get(id) == bounds and are_gone(@lost, @untracked, before.tracker)
+  proved require before.tracker.get(id) == bounds and are_gone(@lost, @untracked, before)
   proved require contents.tracker.get(id) is some(rect) and contents.has_put_back(before, id, rect)
   claim @is_like(old self) and identical(@lost, old @lost)
   claim every i in 0..@entries.size {
@@ -351,7 +313,7 @@ fn Journal.pin(
     return
   }
 
-  // A patch that would lose the rectangle is the one that brought it back, so it's newer than that.
+  // A step that would lose the rectangle is the one that brought it back, so it's newer than that.
   prove every i in 0..(old @entries).size {
     if (@first + i < @cursor) == is_done { (old @entries)[i].to.tracker.get(id) is none }
   } by {
@@ -361,7 +323,7 @@ fn Journal.pin(
   newcomers.add_returned(top, id)
 }
 
-// Returns false if the patch would lose the rectangle. One that's newer than it is left to follow.
+// Returns false if the step would lose the rectangle. One that's newer than it is left to follow.
 fn Entry.pin(
   edit self,
   id: RectId,
@@ -379,39 +341,30 @@ fn Entry.pin(
   claim identical(@from, contents) and identical(@to, old @to) and identical(@skipped, untracked)
   claim result or @to.tracker.get(id) is none
 
-  setting: ProofOnly<Setting<T>> =
-    proof_only(Setting { from: before, to: @to, start: before.tracker, untracked })
-  proof restores_from_later(@patch, @from, @to, @skipped, before, untracked)
-  is_settled = is_newer or @patch.pin(id, bounds, setting)
-  proof restores_from_any_bounds(
-    @patch,
-    before,
-    @to,
-    untracked,
-    id,
-    contents.tracker.get(id) else bounds,
-    contents,
-  )
+  is_settled = is_newer or @step.pin(id, bounds, before, untracked)
   @from = proof_only(contents)
   @skipped = untracked
   is_settled
 }
 
-// It has the same patches' targets, and would bring back the same rectangles.
-pub spec fn Journal.is_like(self, earlier: Journal<T>) -> Bool {
+pub spec fn Journal.has_steps_of(self, earlier: Journal<T>) -> Bool {
   (@first, @cursor, @end()) == (earlier.first, earlier.cursor, earlier.end())
-    and identical(@untracked, earlier.untracked)
-    and (every id: RectId { @holds(id) == earlier.holds(id) })
     and every number: Int { identical(@target(number), earlier.target(number)) }
 }
 
-// Untracks a rectangle, and makes sure that no patch brings it back.
+// It has the same steps, and would bring back the same rectangles.
+pub spec fn Journal.is_like(self, earlier: Journal<T>) -> Bool {
+  @has_steps_of(earlier)
+    and identical(@untracked, earlier.untracked)
+    and every id: RectId { @holds(id) == earlier.holds(id) }
+}
+
+// Untracks a rectangle, and makes sure that no step brings it back.
 internal fn Journal.untrack(edit self, edit contents: Contents<T>, id: RectId) -> Rect? {
   proved require @is_at(contents)
   claim @is_at(contents) and contents.has_untracked(old contents, id, result)
-  claim @first == old @first and @cursor == old @cursor and @end() == (old self).end()
+  claim @has_steps_of(old self)
   claim every other: RectId { @holds(other) == (other != id and (old self).holds(other)) }
-  claim every number: Int { identical(@target(number), (old self).target(number)) }
   claim every other: RectId {
     @untracked.has(other)
       == ((old @untracked).has(other) or (other == id and contents.tracker.has_issued(id)))
@@ -423,40 +376,4 @@ internal fn Journal.untrack(edit self, edit contents: Contents<T>, id: RectId) -
   rect = try contents.untrack(id)
   @newer_than_done.forget(id)
   rect
-}
-
-// Notes the lost rectangles that a new patch would bring back.
-fn hold<T: Owned>(
-  edit lost: Lost,
-  patch: Patch<T>,
-  number: Int,
-  contents: Contents<T>,
-  to: ProofOnly<Contents<T>>,
-) {
-  proved require patch.leads(contents, to)
-  claim every id: RectId {
-    lost.get(id) == if revives(contents, to, id) { some(number) } else { (old lost).get(id) }
-  }
-
-  :lines(rearrangement) = patch else return
-  for id, _ in rearrangement.rects {
-    invariant every other: RectId {
-      is_done = revives(contents, to, other) and not _rest.has(other)
-      lost.get(other) == if is_done { some(number) } else { (old lost).get(other) }
-    }
-
-    if contents.tracker.get(id) is none { lost[id] = number }
-  }
-}
-
-// Forgets the lost rectangles that a dropped patch would have brought back.
-fn release<T: Owned>(edit lost: Lost, patch: Patch<T>, number: Int) {
-  claim every id: RectId {
-    lost.get(id) == (old lost).get(id) or (not lost.has(id) and (old lost).get(id) == number)
-  }
-
-  :lines(rearrangement) = patch else return
-  for id, _ in rearrangement.rects {
-    if lost.get(id) == number { lost.swap_remove(id) }
-  }
 }

@@ -1,91 +1,112 @@
-import ./action { Span }
+import ./action { Action, Span }
 import ./grid { Position }
 import ./patch { change_cell, change_lines }
 
+// Only proofs read what was made, and tests aren't proved.
+fn any_made(contents: Contents<Int>) -> ProofOnly<Made<Int>> {
+  proof_only(Made { before: contents, after: contents, turn: :still })
+}
+
+fn rearrange(edit journal: Journal<Int>, edit contents: Contents<Int>, action: Action) {
+  (report, patch) = change_lines(edit contents, :rows, action)
+  journal.push(patch, report, any_made(contents))
+}
+
 fn delete_top_row(edit journal: Journal<Int>, edit contents: Contents<Int>) {
-  before: ProofOnly<Contents<Int>> = proof_only(contents)
-  (_, patch) = change_lines(edit contents, :rows, :delete(Span { start: 0, count: 1 }))
-  journal.push(patch, contents, before)
+  rearrange(edit journal, edit contents, :delete(Span { start: 0, count: 1 }))
 }
 
 fn set_corner(edit journal: Journal<Int>, edit contents: Contents<Int>) {
-  before: ProofOnly<Contents<Int>> = proof_only(contents)
-  journal.push(change_cell(edit contents, Position { row: 0, column: 0 }, 1), contents, before)
+  patch = change_cell(edit contents, Position { row: 0, column: 0 }, 1)
+  journal.push(patch, Report(), any_made(contents))
 }
 
-test "a lost rectangle is remembered just as long as the patch that lost it" {
+fn go_to(edit journal: Journal<Int>, number: Int, edit contents: Contents<Int>) {
+  while journal.cursor != number {
+    _ = journal.pass(journal.cursor - Int(number < journal.cursor), edit contents)
+  }
+}
+
+test "a lost rectangle is remembered just as long as the step that lost it" {
   var journal = Journal<Int>.new(), contents = Contents<Int>.new(5, 1)
   id = contents.track(Rect { top: 0, left: 0, height: 2, width: 1 })
   for _ in 0..2 { delete_top_row(edit journal, edit contents) }
 
-  // The first patch only resized it.
-  journal.drop_before(1, proof_only(contents))
+  // The first step only resized it.
+  journal.drop_oldest(proof_only(contents))
   expect journal.lost.keys() == [id]
-  journal.drop_before(2, proof_only(contents))
+  journal.drop_oldest(proof_only(contents))
   expect journal.lost.is_empty()
 }
 
 test "a rectangle that an undo lost is forgotten once that can't be redone" {
   var journal = Journal<Int>.new(), contents = Contents<Int>.new(5, 1)
-  before: ProofOnly<Contents<Int>> = proof_only(contents)
-  (_, patch) = change_lines(edit contents, :rows, :insert(Span { start: 0, count: 1 }))
-  journal.push(patch, contents, before)
+  rearrange(edit journal, edit contents, :insert(Span { start: 0, count: 1 }))
   id = contents.track(Rect { top: 0, left: 0, height: 1, width: 1 })
-  _ = journal.go_to(0, edit contents)
+  go_to(edit journal, 0, edit contents)
   expect journal.lost.keys() == [id]
   set_corner(edit journal, edit contents)
   expect journal.lost.is_empty() and journal.entries.size == 1
 }
 
-test "the room of dropped patches is given back" {
+test "the room of dropped steps is given back" {
   var journal = Journal<Int>.new(), contents = Contents<Int>.new(1, 1)
   for _ in 0..100 { set_corner(edit journal, edit contents) }
-  journal.drop_before(98, proof_only(contents))
+  go_to(edit journal, 1, edit contents)
+  set_corner(edit journal, edit contents)
   expect journal.entries.size == 2 and journal.room == 2
 }
 
 fn row(top: Int) -> Rect { Rect { top, left: 0, height: 1, width: 1 } }
 
-test "new bounds are taken back by the patches on both sides, unless the rectangle is newer" {
+test "new bounds are taken back by the steps on both sides, unless the rectangle is newer" {
   var journal = Journal<Int>.new(), contents = Contents<Int>.new(5, 1)
   older = journal.track(edit contents, row(0))
   for _ in 0..2 { set_corner(edit journal, edit contents) }
-  _ = journal.go_to(1, edit contents)
+  go_to(edit journal, 1, edit contents)
   newer = journal.track(edit contents, row(0))
   for id in [older, newer] { journal.set_bounds(edit contents, id, row(3)) }
-  _ = journal.go_to(each(0, 2), edit contents)
+  go_to(edit journal, each(0, 2), edit contents)
   expect contents.tracker.get(older) == row(0) and contents.tracker.get(newer) == row(3)
-  _ = journal.go_to(1, edit contents)
+  go_to(edit journal, 1, edit contents)
   expect contents.tracker.get(older) == row(3) and contents.tracker.get(newer) == row(3)
 }
 
-test "what's newer than a patch is forgotten along with it" {
+test "what's newer than a step is forgotten along with it" {
   var journal = Journal<Int>.new(), contents = Contents<Int>.new(5, 1)
   id = journal.track(edit contents, row(0))
   set_corner(edit journal, edit contents)
   delete_top_row(edit journal, edit contents)
-  _ = journal.go_to(1, edit contents)
+  go_to(edit journal, 1, edit contents)
   _ = journal.track(edit contents, row(0))
   journal.set_bounds(edit contents, id, row(3))
   expect journal.newer_than_undone.has(-1, id)
 
   set_corner(edit journal, edit contents)
-  journal.drop_before(1, proof_only(contents))
+  journal.drop_oldest(proof_only(contents))
   expect journal.newer_than_done == Newcomers.new() and journal.newer_than_undone == Newcomers.new()
+}
+
+fn kept_counts(journal: Journal<Int>) -> List<Int> {
+  journal.entries.map(entry => entry.step.kept.size())
 }
 
 test "many new bounds leave a journal as the first did" {
   var journal = Journal<Int>.new(), contents = Contents<Int>.new(5, 1)
-  id = journal.track(edit contents, row(each(0, 1)))
+  top = each(0, 1)
+  id = journal.track(edit contents, row(top))
   set_corner(edit journal, edit contents)
   delete_top_row(edit journal, edit contents)
-  _ = journal.go_to(1, edit contents)
+  go_to(edit journal, 1, edit contents)
   journal.set_bounds(edit contents, id, row(3))
   first = copy journal
   for call in 0..100 { journal.set_bounds(edit contents, id, row(call % 5)) }
-  expect journal.entries.map(entry => entry.patch) == first.entries.map(entry => entry.patch)
+  expect kept_counts(journal) == kept_counts(first)
   expect journal.newer_than_done == first.newer_than_done
   expect journal.newer_than_undone == first.newer_than_undone
+
+  _ = journal.pass(0, edit contents)
+  expect contents.tracker.get(id) == row(top)
 }
 
 test "replacing a rectangle after each edit leaves nothing behind" {

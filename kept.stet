@@ -149,8 +149,8 @@ internal fn Kept.pin(edit self, level: Size, id: RectId, bounds: Rect) {
 }
 
 // Gives back the room for more rectangles.
-pub fn Kept.shrink_to_fit(edit self) {
-  claim identical(@path, old @path) and every id: RectId { @keeps(id) == (old self).keeps(id) }
+pub inline fn Kept.shrink_to_fit(edit self) {
+  claim identical(self, old self)
 
   if edit @rects is some(rects) { rects.shrink_to_fit() }
 }

@@ -1,17 +1,17 @@
-// The rectangles that are newer than the patches on one side of a journal's cursor. A patch doesn't
+// The rectangles that are newer than the steps on one side of a journal's cursor. A step doesn't
 // put back a rectangle that wasn't tracked when it was made, so it mustn't pin one.
 //
-// The patches are seen as a stack, whose top is at the cursor. A *level* is a place between two of
+// The steps are seen as a stack, whose top is at the cursor. A *level* is a place between two of
 // them, and each has the level that's just below it.
 
 import ./tracker { RectId }
 
-// The ids from this serial number on are newer than the patches below the level.
+// The ids from this serial number on are newer than the steps below the level.
 data Arrival { level: Int, serial: Int }
 
 pub type Newcomers {
   arrivals: Deque<Arrival> = Deque(),  // Lowest first.
-  // Older ids that are newer than the patches below a level, since they were lost and came back.
+  // Older ids that are newer than the steps below a level, since they were lost and came back.
   returned: Map<Int, Set<RectId>> = Map(),
 }
   claim every j in 0..@arrivals.size {
@@ -72,7 +72,7 @@ internal inline fn Newcomers.forget(edit self, id: RectId) {
   if edit @arrivals.last() is some(last) and last.serial == id.serial { last.serial += 1 }
 }
 
-// The top patch has left the stack. What was newer than it is newer than the rest too.
+// The top step has left the stack. What was newer than it is newer than the rest too.
 internal inline fn Newcomers.descend(edit self, top: Int, bottom: Int) {
   proved require bottom < top and @is_between(bottom, top)
   claim @is_between(bottom, top - 1) and @is_part_of(old self)
@@ -95,7 +95,7 @@ fn Newcomers.lower_returned(edit self, top: Int) {
   @returned[top - 1] = ids
 }
 
-// Forgets the lowest level, once there's no patch below it.
+// Forgets the lowest level, once there's no step below it.
 pub inline fn Newcomers.drop(edit self, level: Int) {
   claim @is_part_of(old self)
   claim every top: Int {
@@ -115,7 +115,7 @@ pub fn Newcomers.shrink_to_fit(edit self) {
   @returned.shrink_to_fit()
 }
 
-// Whether the id is noted as newer than the patch that has this level.
+// Whether the id is noted as newer than the step that has this level.
 pub spec fn Newcomers.is_newer(self, id: RectId, level: Int) -> Bool {
   (any arrival in @arrivals { level < arrival.level and id.serial >= arrival.serial })
     or any above: Int {
@@ -130,7 +130,7 @@ pub spec fn Newcomers.is_part_of(self, earlier: Newcomers) -> Bool {
   }
 }
 
-// Each of its levels is just above one of the stack's patches.
+// Each of its levels is just above one of the stack's steps.
 pub spec fn Newcomers.is_between(self, bottom: Int, top: Int) -> Bool {
   (every arrival in @arrivals { bottom < arrival.level <= top }) and every level: Int {
     if @returned.has(level) { bottom < level <= top }

@@ -1,11 +1,11 @@
 fn id(serial: Int) -> RectId { RectId { serial } }
 
-// Which of the first five ids are newer than the top patch.
+// Which of the first five ids are newer than the top step.
 fn Newcomers.serials(self, top: Int) -> List<Int> {
   List.filled_by(5, serial => serial).filter(serial => @has(top, id(serial)))
 }
 
-test "a rectangle is newer than the patches that were there when it came, and no others" {
+test "a rectangle is newer than the steps that were there when it came, and no others" {
   var newcomers = Newcomers.new()
   for serial in 2..4 { newcomers.add_from(1, serial) }
   newcomers.add_returned(2, id(0))

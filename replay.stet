@@ -2,7 +2,7 @@
 
 import ./action { Action }
 import ./grid { Axis, Position, Rect }
-import ./tracker { RectId, Tracker }
+import ./tracker { RectId, Report, Tracker }
 
 // An edit that was carried out. Its positions are those that the sheet had at that moment, and mean
 // what they do in the call of the same name.
@@ -41,6 +41,22 @@ pub type Earlier = Map<RectId, Rect?>
 pub spec fn recalls(earlier: Earlier, tracker: Tracker, start: Tracker) -> Bool {
   every id: RectId {
     start.get(id) == if earlier.get(id) is some(before) { before } else { tracker.get(id) }
+  }
+}
+
+// Notes the bounds that an edit's rectangles had, unless they had changed already.
+pub inline fn note_changes(edit earlier: Earlier, report: Report) {
+  claim every id: RectId { earlier.get(id) == noted(old earlier, report, id) }
+
+  earlier.reserve(max(report.size - earlier.size, 0))
+  for id, change in report { _ = earlier.position_or_insert(id, change.before()) }
+}
+
+pub spec fn noted(earlier: Earlier, report: Report, id: RectId) -> Rect?? {
+  if not earlier.has(id) and report.get(id) is some(change) {
+    some(some(change.before()))
+  } else {
+    earlier.get(id)
   }
 }
 

@@ -374,7 +374,7 @@ pub fn Sheet.start_history<T: Owned + Copy>(edit self, limit: Int) fails History
 }
 
 // Returns the number of steps that can be undone.
-pub fn Sheet.undo_count(self) -> Int { @history?.undo_count else 0 }
+pub fn Sheet.undo_count(self) -> Int { @history?.undo_count() else 0 }
 
 // Returns the number of steps that can be redone.
 pub fn Sheet.redo_count(self) -> Int { @history?.redo_count() else 0 }

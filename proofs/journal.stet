@@ -1,8 +1,8 @@
-// Why a rectangle that's newer than one patch is newer than those beyond it.
+// Why a rectangle that's newer than one step is newer than those beyond it.
 
 part of journal
 
-// If a patch beside the cursor lacks a rectangle that's neither lost nor untracked, so do the rest
+// If a step beside the cursor lacks a rectangle that's neither lost nor untracked, so do the rest
 // on its side.
 proof fn those_beyond_lack_it<T: Owned>(journal: Journal<T>, id: RectId, nearest: Int, i: Int) {
   spec done = journal.cursor - journal.first

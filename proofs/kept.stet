@@ -19,6 +19,20 @@ pub spec fn Turn.shifts(self, from: Rect?, to: Rect?) -> Bool {
     and span_of(before, axis.other()) == span_of(after, axis.other())
 }
 
+// Each rectangle that the turn shifts to its place in `wanted` has gone there.
+pub spec fn Turn.has_shifted<T: Owned>(
+  self,
+  before: Contents<T>,
+  after: Contents<T>,
+  wanted: Contents<T>,
+) -> Bool {
+  every id: RectId {
+    if @shifts(before.tracker.get(id), wanted.tracker.get(id)) {
+      after.tracker.get(id) == wanted.tracker.get(id)
+    }
+  }
+}
+
 // An edit that has been made, and the turn that takes it back.
 pub spec data Made<T: Owned> { before: Contents<T>, after: Contents<T>, turn: Turn }
 

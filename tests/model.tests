@@ -381,6 +381,37 @@ test "a sheet with a history agrees with a model that saves copies" (seed: u64) 
   }
 }
 
+// Each step is a long group, in which a few rectangles come, go and are given new bounds.
+test "groups agree with the model, wherever in them a rectangle is disturbed" (seed: u64) {
+  var real = Sheet<Int>.new(4, 4), model = Model(4), rng = random.new(seed)
+  var history = History { limit: 2 + rng.below(4) }
+  real.start_history(history.limit)
+  for _ in 0..60 {
+    match rng.below(5) {
+      0 | 1 => expect real.undo() == model.replay(edit history.done, edit history.undone)
+      2 | 3 => expect real.redo() == model.replay(edit history.undone, edit history.done)
+      else => {
+        real.open_group()
+        history.open_groups = 1
+        for _ in 0..rng.below(12) {
+          step =
+            rng.choice([Step.track, :set_bounds, :set_bounds, :insert, :insert, :delete, :move])
+          take_step(edit real, edit model, edit history, edit rng, step else :fill)
+        }
+
+        real.close_group()
+        (history.open_groups, history.is_step_open) = (0, false)
+      }
+    }
+
+    for _ in 0..rng.below(4) {
+      take_step(edit real, edit model, edit history, edit rng, :set_bounds)
+    }
+
+    for id in history.ids { expect real.tracked(id) == model.rect(id) }
+  }
+}
+
 // A few rectangles are often lost, brought back and given new bounds, between long runs of undos
 // and redos.
 test "new bounds agree with the model, whichever steps a rectangle is newer than" (seed: u64) {
