@@ -6,7 +6,7 @@
 import sheet { Position, Rect, Sheet, StepChange }
 import unix { Process }
 
-type Job = double_space | space_widely | new_columns | far_apart | paste | append
+type Job = double_space | space_widely | new_columns | far_apart | paste | append | same_bounds
 
 fn rows_from(top: Int, height: Int) -> Rect { Rect { top, left: 0, height, width: 1 } }
 
@@ -120,6 +120,24 @@ fn append(is_easier: Bool) {
   print_peak("redone_peak")
 }
 
+// Gives every rectangle the bounds that it has, after each edit. It's easier not to.
+fn give_same_bounds(is_easier: Bool) {
+  var grid = Sheet<Int>.new(200_000, 20)
+  ids = List.filled_by(5000, n => grid.track(rows_from(40 * n, 20)))
+  grid.start_history(1000)
+  for i in 0..1000 {
+    grid.set(i, 0, i)
+    if is_easier { continue }
+    for n, id in ids { grid.set_bounds(id, rows_from(40 * n, 20)) }
+  }
+
+  (before, after) = (rows_from(0, 20), rows_from(1, 1))
+  check(grid.set_bounds(ids[0], after) == before and grid.set_bounds(ids[0], after) == after)
+  check(grid.undo()?.report == Map.of_pairs([(ids[0], StepChange.resized(after, before))]))
+  for _ in 0..999 { check(grid.undo()?.report.size == 0) }
+  print_peak()
+}
+
 fn main() {
   args = Env.args()
   job = Job.all.first_where(job => args[0] == job.name) else panic("there's no such job")
@@ -131,5 +149,6 @@ fn main() {
     :far_apart => fill_far_apart(is_easier)
     :paste => paste(is_easier)
     :append => append(is_easier)
+    :same_bounds => give_same_bounds(is_easier)
   }
 }

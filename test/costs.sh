@@ -41,4 +41,6 @@ for name in peak redone_peak; do
   near $name paste
   near $name append 0
 done
+
+near peak same_bounds
 exit $status
