@@ -314,6 +314,7 @@ pub fn Sheet.set_bounds(edit self, id: RectId, rect: Rect) -> ignorable Rect? fa
     identical(self, old self)
   }
 
+  claim if (old self).tracked(id) == rect { identical(self, old self) }
   claim @differs_only_in(old self, id) and @has_same_history_as(old self)
 
   @check_bounds(rect)
