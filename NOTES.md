@@ -31,8 +31,8 @@ A *line* is a row or a column.
 11. A step's memory depends on its edits, the values that it removed, and the rectangles that it
     resized or lost, or has to put back because they were given new bounds. It doesn't depend on the
     sheet's size or on rectangles that only shifted. Giving a rectangle bounds adds to a step once
-    at most, however often it's done. A deletion's memory also depends on how its lines had been cut
-    apart (see Limits).
+    at most, however often it's done, and never if they're unchanged. A deletion's memory also
+    depends on how its lines had been cut apart (see Limits).
 12. A program that adds the package can be released, whichever calls it makes and whatever its
     values are, with no edit, trust, option or claim. Its release answers as its ordinary build
     does.

@@ -319,6 +319,7 @@ pub fn Sheet.set_bounds(edit self, id: RectId, rect: Rect) -> ignorable Rect? fa
 
   @check_bounds(rect)
   before = try @tracked(id)
+  if before == rect { return before }
   if edit @history is some(history) {
     history.set_bounds(edit @contents, id, rect)
   } else {
