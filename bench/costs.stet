@@ -6,7 +6,15 @@
 import sheet { Position, Rect, Sheet, StepChange }
 import unix { Process }
 
-type Job = double_space | space_widely | new_columns | far_apart | paste | append | same_bounds
+type Job =
+  | double_space
+  | space_widely
+  | new_columns
+  | far_apart
+  | paste
+  | append
+  | same_bounds
+  | rounds
 
 fn rows_from(top: Int, height: Int) -> Rect { Rect { top, left: 0, height, width: 1 } }
 
@@ -138,6 +146,37 @@ fn give_same_bounds(is_easier: Bool) {
   print_peak()
 }
 
+// Loses a new rectangle, brings it back, gives it new bounds and untracks it.
+fn make_rounds(edit grid: Sheet<Int>, count: Int) {
+  bounds = rows_from(5, 1)
+  for _ in 0..count {
+    id = grid.track(bounds)
+    check(grid.undo()?.report == Map.of_pairs([(id, StepChange.lost(bounds))]))
+    check(grid.redo()?.report == Map.of_pairs([(id, StepChange.back(bounds))]))
+    grid.set_bounds(id, rows_from(9, 1))
+    grid.untrack(id)
+  }
+}
+
+// Times the last 25,000 of 100,000 rounds. It's easier to time the first, and to stop at 1,000.
+fn repeat_rounds(is_easier: Bool) {
+  var grid = Sheet<Int>.new(10, 3)
+  grid.start_history(100)
+  grid.set(0, 0, 1)
+  _ = grid.insert(:rows, 5)
+  if is_easier {
+    var other = copy grid
+    make_rounds(edit other, 1000)
+    print_peak()
+  } else {
+    make_rounds(edit grid, 75_000)
+  }
+
+  print_time("time", () => make_rounds(edit grid, 25_000))
+  check(grid.undo_count() == 2 and grid.redo_count() == 0)
+  if not is_easier { print_peak() }
+}
+
 fn main() {
   args = Env.args()
   job = Job.all.first_where(job => args[0] == job.name) else panic("there's no such job")
@@ -150,5 +189,6 @@ fn main() {
     :paste => paste(is_easier)
     :append => append(is_easier)
     :same_bounds => give_same_bounds(is_easier)
+    :rounds => repeat_rounds(is_easier)
   }
 }

@@ -43,4 +43,5 @@ for name in peak redone_peak; do
 done
 
 near peak same_bounds
+for name in time peak; do near $name rounds; done
 exit $status
