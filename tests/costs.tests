@@ -1,7 +1,7 @@
 // What a sheet keeps, in bytes, after drawn jobs. test/costs.sh measures a few at full size.
 
 import random
-import sheet { Rect, Sheet }
+import sheet { Rect, RectId, Sheet }
 import sim
 
 fn pick(edit rng: random.Rng, choices: [Int]) -> Int { choices[rng.below(choices.size)] }
@@ -100,4 +100,47 @@ test "a step keeps a rectangle once, however often and whenever it's given bound
     steps = grid.undo_count() + grid.redo_count()
     expect bytes_in(grid) - bytes_in(bare) <= 1000 + 100 * ids.size * steps
   }
+}
+
+// Makes the same calls each time. Then it untracks the round's rectangles, or else it deletes them
+// and pushes every step out of the history.
+fn make_round(edit grid: Sheet<Int>, seed: u64) {
+  var rng = random.new(seed), ids = List<RectId>()
+  for _ in 0..20 {
+    bounds = Rect { top: rng.below(2) * (grid.count(:rows) - 1), left: 0, height: 1, width: 1 }
+    match rng.below(4) {
+      0 => ids.push(grid.track(bounds))
+      1 => if rng.choice(ids) is some(id) { grid.set_bounds(id, bounds) }
+      2 => _ = grid.undo()
+      else => _ = grid.redo()
+    }
+  }
+
+  while grid.redo() is not none {}
+  if seed % 2 == 0 {
+    for id in ids { grid.untrack(id) }
+  } else {
+    _ = grid.delete(:rows, 0, count: grid.count(:rows))
+    for _ in 0..4 { _ = grid.insert(:rows, 0) }
+    grid.set(0, 0, 1)
+    _ = grid.insert(:rows, 0)
+  }
+}
+
+test "rectangles that are gone for good leave nothing behind, and slow nothing down" (seed: u64) {
+  var grid = Sheet<Int>.new(4, 1)
+  grid.start_history(3)
+  grid.set(0, 0, 1)
+  for _ in 0..2 { _ = grid.insert(:rows, 0) }
+
+  // The bytes that it keeps after a hundred rounds, and those that they asked for.
+  costs = List.filled_by(3, _ => {
+    asked = sim.bytes_allocated(() => {
+      for _ in 0..100 { make_round(edit grid, seed) }
+    })
+
+    (bytes_in(grid), asked)
+  })
+
+  expect costs[2].0 <= costs[1].0 + 500 and costs[2].1 <= costs[1].1 * 11 / 10
 }
