@@ -1,11 +1,7 @@
 # Notes
 
 ## Open questions
-- Should an undo or a redo leave alone a rectangle that has been given new bounds since? The ticket
-  says that it follows the sheet as if it had been tracked there, but doesn't lift rule 8, so rule 8
-  wins. After an edit, a drag and an undo, the selection is back where it was before the edit, and a
-  redo returns it to where it was dragged. The step has to keep the earlier bounds for that, which
-  adds to rule 11.
+There are none.
 
 ## Rules that always hold
 A *line* is a row or a column.
@@ -24,7 +20,7 @@ A *line* is a row or a column.
    or bring back.
 8. After an undo, the sheet's size, every cell, and every rectangle that was tracked before the step
    and hasn't been untracked are exactly as they were before it. After a redo, the same holds of the
-   moment before the undo.
+   moment before the undo. So either one puts back a rectangle that has been given new bounds since.
 9. Untracking is final, even for a rectangle that's lost at the time. A sheet never gives an id to a
    second rectangle.
 10. Undo and redo neither use, return nor are refused by the lifetime allowance of lines.
@@ -46,6 +42,8 @@ A *line* is a row or a column.
     order.
 17. A well-filled column is about as quick and as small as the sheet's first ones, whether or not it
     was inserted. Cells that are far apart take about 100 bytes each.
+18. A rectangle that's gone for good leaves nothing behind once the steps that kept it have been
+    undone, redone or dropped, and doesn't slow later undos and redos.
 
 ## Other rules
 - An edit with a count of 0, or a move to where the lines already are, is allowed and reports

@@ -177,7 +177,9 @@ fn Journal.drop_undone(edit self, contents: ProofOnly<Contents<T>>) {
     decreases @entries.size
 
     dropped = @entries.pop_back() else never
-    dropped.step.release(edit @lost, @first + @entries.size)
+    gone = dropped.step.kept.release(edit @lost, @first + @entries.size)
+    @newer_than_done.forget_all(gone)
+    @newer_than_undone.forget_all(gone)
     @newer_than_undone.drop(-(@first + @entries.size))
   }
 }
@@ -189,7 +191,9 @@ internal fn Journal.drop_oldest(edit self, contents: ProofOnly<Contents<T>>) {
 
   dropped = @entries.pop_front() else never
   prove every i in 0..@entries.size { identical(@entries[i], (old @entries)[i + 1]) }
-  dropped.step.release(edit @lost, @first)
+  gone = dropped.step.kept.release(edit @lost, @first)
+  @newer_than_done.forget_all(gone)
+  @newer_than_undone.forget_all(gone)
   @first += 1
   @newer_than_done.drop(@first)
 }
@@ -372,8 +376,11 @@ internal fn Journal.untrack(edit self, edit contents: Contents<T>, id: RectId) -
 
   @untracked =
     proof_only(if contents.tracker.has_issued(id) { @untracked.with_key(id) } else { @untracked })
-  @lost.swap_remove(id)
-  rect = try contents.untrack(id)
-  @newer_than_done.forget(id)
+  rect = contents.untrack(id)
+  if @lost.swap_remove(id) is not none or rect is not none {
+    @newer_than_done.forget(id)
+    @newer_than_undone.forget(id)
+  }
+
   rect
 }

@@ -249,13 +249,20 @@ internal inline fn Kept.put_back(
   left
 }
 
-// Forgets the lost rectangles that the step with this number would have brought back.
-pub fn Kept.release(self, edit lost: Lost, number: Int) {
+// Forgets the lost rectangles that the step with this number would have brought back, and returns
+// them.
+pub inline fn Kept.release(self, edit lost: Lost, number: Int) -> List<RectId> {
   claim every id: RectId {
     lost.get(id) == (old lost).get(id) or (not lost.has(id) and (old lost).get(id) == number)
   }
 
-  for id, _ in @rects else return {
-    if lost.get(id) == number { lost.swap_remove(id) }
+  var released = List<RectId>()
+  for id, _ in @rects else return released {
+    if lost.get(id) == number {
+      lost.swap_remove(id)
+      released.push(id)
+    }
   }
+
+  released
 }

@@ -1,22 +1,20 @@
 // The rectangles that are newer than the steps on one side of a journal's cursor. A step doesn't
 // put back a rectangle that wasn't tracked when it was made, so it mustn't pin one.
 //
-// The steps are seen as a stack, whose top is at the cursor. A *level* is a place between two of
-// them, and each has the level that's just below it.
+// The steps are seen as a stack, whose top is at the cursor, and `top` is the level of that.
 
+import ./arrivals { Arrivals }
 import ./tracker { RectId }
 
-// The ids from this serial number on are newer than the steps below the level.
-data Arrival { level: Int, serial: Int }
-
 pub type Newcomers {
-  arrivals: Deque<Arrival> = Deque(),  // Lowest first.
-  // Older ids that are newer than the steps below a level, since they were lost and came back.
-  returned: Map<Int, Set<RectId>> = Map(),
+  tracked: Arrivals = Arrivals.new(),  // By the serial numbers of their ids.
+  // An older rectangle is newer than some steps too, if it was lost and came back. It then gets a
+  // ticket, so that no level has a set of ids to carry along or to search.
+  returned: Arrivals = Arrivals.new(),
+  tickets: Map<RectId, Int> = Map(),
+  next_ticket: Size = 0,
 }
-  claim every j in 0..@arrivals.size {
-    every i in 0..j { @arrivals[i].level < @arrivals[j].level }
-  }
+  claim every _, ticket in @tickets { ticket < @next_ticket }
 
 pub fn Newcomers.new() -> Newcomers {
   claim every bottom: Int, top: Int { result.is_between(bottom, top) }
@@ -24,17 +22,15 @@ pub fn Newcomers.new() -> Newcomers {
   Newcomers {}
 }
 
-// Here and below, `top` is the level of the top of the stack.
 pub fn Newcomers.has(self, top: Int, id: RectId) -> Bool {
   claim if result { @is_newer(id, top - 1) }
 
-  (@arrivals.last() is some(last) and last.level == top and id.serial >= last.serial)
-    or (@returned.get(top) is some(ids) and ids.has(id))
+  @tracked.has(top, id.serial) or (@tickets.get(id) is some(ticket) and @returned.has(top, ticket))
 }
 
-// Adds the ids from a serial number on. If the level has some already, they begin before these.
+// Adds the ids from a serial number on.
 internal inline fn Newcomers.add_from(edit self, top: Int, serial: Int) {
-  proved require every arrival in @arrivals { arrival.level <= top }
+  proved require any bottom: Int { @is_between(bottom, top) }
   claim @is_between_like(old self, top)
   claim every id: RectId, level: Int {
     if @is_newer(id, level) {
@@ -42,14 +38,11 @@ internal inline fn Newcomers.add_from(edit self, top: Int, serial: Int) {
     }
   }
 
-  if edit @arrivals.last() is some(last) and (last.level == top or last.serial == serial) {
-    last.level = top
-  } else {
-    @arrivals.push_back(Arrival { level: top, serial })
-  }
+  @tracked.add_from(top, serial)
 }
 
-pub fn Newcomers.add_returned(edit self, top: Int, id: RectId) {
+internal fn Newcomers.add_returned(edit self, top: Int, id: RectId) {
+  proved require any bottom: Int { @is_between(bottom, top) }
   claim @is_between_like(old self, top)
   claim every other: RectId, level: Int {
     if @is_newer(other, level) {
@@ -57,19 +50,27 @@ pub fn Newcomers.add_returned(edit self, top: Int, id: RectId) {
     }
   }
 
-  @returned.get_or_insert(top, Set()).add(id)
+  @tickets[id] = @next_ticket
+  @returned.add_from(top, @next_ticket)
+  @next_ticket += 1
 }
 
-// Passes over an untracked id if it's the first of the latest arrival. Once it has passed them all,
-// the next arrival takes that one's place, so replacing a rectangle after each edit takes no room.
-internal inline fn Newcomers.forget(edit self, id: RectId) {
-  proved require id.serial < Int.max_value()
-  claim @is_part_of(old self)
-  claim every bottom: Int, top: Int {
-    if (old self).is_between(bottom, top) { @is_between(bottom, top) }
-  }
+// Forgets a rectangle that's gone for good.
+pub inline fn Newcomers.forget(edit self, id: RectId) {
+  claim @is_within(old self)
 
-  if edit @arrivals.last() is some(last) and last.serial == id.serial { last.serial += 1 }
+  if id.serial < Int.max_value() { @tracked.forget(id.serial) }
+  if not @tickets.is_empty() { @tickets.swap_remove(id) }
+}
+
+pub inline fn Newcomers.forget_all(edit self, ids: [RectId]) {
+  claim @is_within(old self)
+
+  for id in ids {
+    invariant @is_within(old self)
+
+    @forget(id)
+  }
 }
 
 // The top step has left the stack. What was newer than it is newer than the rest too.
@@ -77,22 +78,9 @@ internal inline fn Newcomers.descend(edit self, top: Int, bottom: Int) {
   proved require bottom < top and @is_between(bottom, top)
   claim @is_between(bottom, top - 1) and @is_part_of(old self)
 
-  if top - 1 == bottom { return @drop(top) }
-  if @arrivals.last() is some(last) and last.level == top {
-    serial = last.serial
-    @arrivals.pop_back()
-    @add_from(top - 1, serial)
-  }
-
-  if not @returned.is_empty() { @lower_returned(top) }
-}
-
-fn Newcomers.lower_returned(edit self, top: Int) {
-  proved require top > Int.min_value()
-
-  var ids = @returned.swap_remove(top) else return
-  if @returned.get(top - 1) is some(others) { ids.add_all(others) }
-  @returned[top - 1] = ids
+  @tracked.descend(top, bottom)
+  @returned.descend(top, bottom)
+  @drop_spent_tickets()
 }
 
 // Forgets the lowest level, once there's no step below it.
@@ -102,25 +90,27 @@ pub inline fn Newcomers.drop(edit self, level: Int) {
     if (old self).is_between(level - 1, top) { @is_between(level, top) }
   }
 
-  if @arrivals.first()?.level == level {
-    @arrivals.pop_front()
-    prove every i in 0..@arrivals.size { @arrivals[i] == (old @arrivals)[i + 1] }
-  }
+  @tracked.drop(level)
+  @returned.drop(level)
+  @drop_spent_tickets()
+}
 
-  if not @returned.is_empty() { @returned.swap_remove(level) }
+inline fn Newcomers.drop_spent_tickets(edit self) {
+  claim @is_within(old self)
+
+  if @next_ticket > 0 and @returned.size() == 0 { (@tickets, @next_ticket) = (Map(), 0) }
 }
 
 pub fn Newcomers.shrink_to_fit(edit self) {
-  @arrivals.shrink_to_fit()
+  @tracked.shrink_to_fit()
   @returned.shrink_to_fit()
+  @tickets.shrink_to_fit()
 }
 
 // Whether the id is noted as newer than the step that has this level.
 pub spec fn Newcomers.is_newer(self, id: RectId, level: Int) -> Bool {
-  (any arrival in @arrivals { level < arrival.level and id.serial >= arrival.serial })
-    or any above: Int {
-      level < above and @returned.get(above) is some(ids) and ids.has(id)
-    }
+  @tracked.is_newer(id.serial, level)
+    or (@tickets.get(id) is some(ticket) and @returned.is_newer(ticket, level))
 }
 
 // It notes nothing that the earlier one didn't.
@@ -130,11 +120,16 @@ pub spec fn Newcomers.is_part_of(self, earlier: Newcomers) -> Bool {
   }
 }
 
+// Nor does it have any other levels.
+pub spec fn Newcomers.is_within(self, earlier: Newcomers) -> Bool {
+  @is_part_of(earlier) and every bottom: Int, top: Int {
+    if earlier.is_between(bottom, top) { @is_between(bottom, top) }
+  }
+}
+
 // Each of its levels is just above one of the stack's steps.
 pub spec fn Newcomers.is_between(self, bottom: Int, top: Int) -> Bool {
-  (every arrival in @arrivals { bottom < arrival.level <= top }) and every level: Int {
-    if @returned.has(level) { bottom < level <= top }
-  }
+  @tracked.is_between(bottom, top) and @returned.is_between(bottom, top)
 }
 
 pub spec fn Newcomers.is_between_like(self, earlier: Newcomers, top: Int) -> Bool {

@@ -11,7 +11,7 @@ test "a rectangle is newer than the steps that were there when it came, and no o
   newcomers.add_returned(2, id(0))
   newcomers.add_from(3, 4)
   newcomers.add_returned(3, id(1))
-  expect newcomers.arrivals.size == 2 and newcomers.serials(4) == []
+  expect newcomers.tracked.size() == 2 and newcomers.serials(4) == []
 
   newcomers.descend(4, 0)
   expect newcomers.serials(3) == [1, 4]
@@ -21,4 +21,12 @@ test "a rectangle is newer than the steps that were there when it came, and no o
   expect newcomers.serials(1) == [0, 1, 2, 3, 4]
   newcomers.descend(1, 0)
   expect newcomers == Newcomers.new()
+}
+
+test "a rectangle that's gone for good is forgotten, though its level stays" {
+  var newcomers = Newcomers.new()
+  for serial in 0..3 { newcomers.add_returned(2, id(serial)) }
+  newcomers.descend(2, 0)
+  newcomers.forget_all([id(0), id(2)])
+  expect newcomers.serials(1) == [1] and newcomers.tickets.size == 1
 }

@@ -97,9 +97,6 @@ fn hold(edit lost: Lost, number: Int, report: Report) {
   }
 }
 
-// Forgets the lost rectangles that it would have brought back.
-pub inline fn Step.release(self, edit lost: Lost, number: Int) { @kept.release(edit lost, number) }
-
 // Gives back the room for more edits and rectangles.
 pub inline fn Step.shrink_to_fit(edit self) {
   claim identical(self, old self)
