@@ -128,7 +128,7 @@ internal fn Journal.push(
   }
 
   @drop_undone(proof_only(made.before))
-  if edit @entries.last() is some(last) { last.step.shrink_to_fit() }
+  @shrink_last(proof_only(made.before))
   step = Step.new(patch, report, edit @lost, @cursor, made)
   @entries.push_back(Entry {
     step,
@@ -166,6 +166,20 @@ pub spec fn Journal.holds_only_from(self, earlier: Journal<T>, before: Contents<
   identical(@untracked, earlier.untracked) and every id: RectId {
     if @holds(id) { earlier.holds(id) or before.tracker.get(id) is not none }
   }
+}
+
+// Gives back the last step's spare room, as it's about to be covered by another.
+inline fn Journal.shrink_last(edit self, contents: ProofOnly<Contents<T>>) {
+  proved require @is_at(contents)
+  claim @is_at(contents) and @is_like(old self)
+
+  if edit @entries.last() is some(last) { last.shrink_to_fit() }
+}
+
+inline fn Entry.shrink_to_fit(edit self) {
+  claim identical((@from, @to, @skipped), (old @from, old @to, old @skipped))
+
+  @step.shrink_to_fit()
 }
 
 fn Journal.drop_undone(edit self, contents: ProofOnly<Contents<T>>) {

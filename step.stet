@@ -1,11 +1,15 @@
 // What it takes to reverse one step, which is an edit or a group of them. Carrying it out turns it
 // into the step that reverses it, so undo and redo work in the same way.
 
+part proofs/step
+
 import ./contents { Contents }
 import ./grid { Rect }
-import ./kept { Kept, Lost, Made, Path }
+import ./kept { Kept, Lost, Made, Path, following_keeps_them_in_place }
 import ./patch { Patch, leads_between_any_like }
-import ./replay { Earlier, Edit, Replay, is_report_of, note_changes, recalls, report_since }
+import ./replay {
+  Earlier, Edit, Replay, StepReport, is_report_of, note_changes, recalls, report_since,
+}
 import ./tracker { RectId, Report }
 
 pub type Step<T: Owned> { patches: Patches<T>, pub readonly kept: Kept<T> }
@@ -33,6 +37,16 @@ inline fn Patches.at(self, index: Int) -> edit Patch<T> {
   }
 }
 
+fn Patches.last(self) -> read Patch<T> {
+  proved require @list().size > 0
+  claim identical(result, @list()[@list().size - 1])
+
+  match self {
+    :one(patch) => patch
+    :many(patches) => patches[patches.size - 1]
+  }
+}
+
 inline fn Patches.push(edit self, take patch: Patch<T>) {
   claim identical(@list(), (old self).list() + [old patch])
 
@@ -41,9 +55,13 @@ inline fn Patches.push(edit self, take patch: Patch<T>) {
   self = :many([first, patch])
 }
 
-// Each of the first patches leads to its level of the path, from the one above.
-spec fn lead_down<T: Owned>(patches: [Patch<T>], path: Path<T>, count: Int) -> Bool {
-  count <= patches.size and every level in 0..count { patches[level].leads_to(path, level) }
+inline fn Patches.reverse(edit self) {
+  spec before = (old self).list()
+
+  claim @list().size == before.size
+    and every i in 0..before.size { identical(@list()[i], before[before.size - 1 - i]) }
+
+  if edit self is :many(patches) { patches.reverse() }
 }
 
 // Begins a step with the edit that gave a report. It has this number in `lost`.
@@ -99,7 +117,7 @@ fn hold(edit lost: Lost, number: Int, report: Report) {
 
 // Gives back the room for more edits and rectangles.
 pub inline fn Step.shrink_to_fit(edit self) {
-  claim identical(self, old self)
+  claim @kept.is_like(old @kept)
 
   // Shrinking a list copies it, and a long one's spare room takes no memory until it's used.
   if edit @patches is :many(patches) and patches.size < 4096 { patches.shrink_to_fit() }
@@ -122,10 +140,10 @@ internal fn Step.pin(
 
   if @kept.has(id) { return true }
   level = @patches.size()
-  if @patches.at(level - 1).loses(bounds, contents, proof_only(@kept.path.states[level - 1])) {
-    return false
-  }
-
+  from: ProofOnly<Contents<T>> = proof_only(@kept.path.states[level])
+  to: ProofOnly<Contents<T>> = proof_only(@kept.path.states[level - 1])
+  prove @patches.list()[level - 1].leads_to(@kept.path, level - 1)
+  if @patches.last().loses(bounds, from, to) { return false }
   @kept.pin(level, id, bounds)
   true
 }
@@ -149,95 +167,119 @@ internal fn Step.carry_out(
     not revives(old contents, contents, id) or (old lost).get(id) == number
   }
 
-  start: ProofOnly<Contents<T>> = proof_only(contents)
+  setting: ProofOnly<Setting<T>> = proof_only(Setting { start: contents, lost, number, untracked })
   count = @patches.size()
-  var (opposite, earlier) = @kept.begin_opposite(contents, lost, number)
-  var waiting = @kept.put_back(count, @kept.size(), edit contents, earlier, untracked)
+  var rewind = Rewind.begin(@kept, count, edit contents, lost, number, setting)
   var edits = List<Edit>()
   edits.reserve_exact(count)
   for level in reverse 0..count {
-    before: ProofOnly<Contents<T>> = proof_only(contents)
-    edit patch = @patches.at(level)
-    (done, report) = patch.carry_out(edit contents, proof_only(@kept.path.states[level]))
-    made: ProofOnly<Made<T>> = proof_only(Made { before, after: contents, turn: patch.turn() })
-    edits.push(done)
-    note_changes(edit earlier, report)
-    _ = opposite.add_edit(count - 1 - level, report, made, untracked)
-    waiting = @kept.put_back(level, waiting, edit contents, earlier, untracked)
+    invariant rewind.is_at(@kept, level, contents, setting) and identical(@kept, old @kept)
+    invariant @patches.list().size == count and lead_down(@patches.list(), @kept.path, level)
+    invariant every i in level..count {
+      @patches.list()[i].leads_to(rewind.opposite.path, count - 1 - i)
+    }
+
+    edits.push(rewind.pass(edit @patches.at(level), @kept, level, count, edit contents, setting))
   }
 
-  if edit @patches is :many(patches) { patches.reverse() }
-  opposite.shrink_to_fit()
-  @kept = opposite
-  report = report_since(earlier, contents.tracker, proof_only(start.tracker))
+  report = report_since(rewind.earlier, contents.tracker, proof_only(setting.start.tracker))
+  update_lost(edit lost, number, report)
+  @patches.reverse()
+  @kept = take rewind.opposite
+  @kept.shrink_to_fit()
+  Replay { edits, report }
+}
+
+fn update_lost(edit lost: Lost, number: Int, report: StepReport) {
+  claim every id: RectId {
+    lost.get(id) == match report.get(id) {
+      some(:lost(_)) => some(number)
+      some(:back(_)) => none
+      else => (old lost).get(id)
+    }
+  }
+
   for id, change in report {
     if change is :lost(_) { lost[id] = number }
     if change is :back(_) { lost.swap_remove(id) }
   }
-
-  Replay { edits, report }
 }
 
-// What it restores.
-pub spec fn Step.target(self) -> Contents<T> { @kept.path.states[0] }
-
-// It can be carried out on these contents.
-pub spec fn Step.is_at(self, contents: Contents<T>, untracked: SpecSet<RectId>) -> Bool {
-  @kept.is_at(contents, untracked)
+// How far a step has been taken back.
+data Rewind<T: Owned> {
+  opposite: Kept<T>,  // What the step that reverses this one will keep.
+  earlier: Earlier,
+  waiting: Size,  // How many rectangles haven't been put back yet.
 }
 
-pub spec fn Step.keeps(self, id: RectId) -> Bool { @kept.keeps(id) }
-
-// Whether a step from one to the other brings back a lost rectangle.
-pub spec fn revives<T: Owned>(from: Contents<T>, to: Contents<T>, id: RectId) -> Bool {
-  from.tracker.get(id) is none and to.tracker.get(id) is not none
-}
-
-// Each rectangle that a step would bring back is noted under its number, or has been untracked.
-pub spec fn holds<T: Owned>(
+inline fn Rewind.begin(
+  kept: Kept<T>,
+  count: Size,
+  edit contents: Contents<T>,
   lost: Lost,
   number: Int,
-  from: Contents<T>,
-  to: Contents<T>,
-  untracked: SpecSet<RectId>,
-) -> Bool {
-  every id: RectId {
-    untracked.has(id) or lost.get(id) == number or not revives(from, to, id)
-  }
+  setting: ProofOnly<Setting<T>>,
+) -> Rewind<T> {
+  proved require count == kept.path.turns.size and kept.is_at(contents, setting.untracked)
+  proved require identical(setting.start, contents)
+    and identical(setting.lost, lost)
+    and setting.number == number
+  proved require are_gone(lost, setting.untracked, contents)
+  proved require holds(lost, number, contents, kept.path.states[0], setting.untracked)
+  claim result.is_at(kept, count, contents, setting)
+
+  (opposite, earlier) = kept.begin_opposite(contents, lost, number)
+  var rewind = Rewind { opposite, earlier, waiting: kept.size() }
+  rewind.put_back(kept, count, edit contents, setting)
+  rewind
 }
 
-// The rectangles that have just been lost are noted under the number, and those that came back
-// aren't noted any more.
-pub spec fn has_held<T: Owned>(
-  lost: Lost,
-  earlier: Lost,
-  number: Int,
-  before: Contents<T>,
-  after: Contents<T>,
-) -> Bool {
-  every id: RectId {
-    lost.get(id)
-      == if revives(after, before, id) {
-        some(number)
-      } else if revives(before, after, id) {
-        none
-      } else {
-        earlier.get(id)
-      }
+// Carries out the patch that leads to a level, and returns the edit that it made.
+inline fn Rewind.pass(
+  edit self,
+  edit patch: Patch<T>,
+  kept: Kept<T>,
+  level: Size,
+  count: Size,
+  edit contents: Contents<T>,
+  setting: ProofOnly<Setting<T>>,
+) -> Edit {
+  proved require count == kept.path.turns.size and patch.leads_to(kept.path, level)
+  proved require @is_at(kept, level + 1, contents, setting)
+  claim @is_at(kept, level, contents, setting) and patch.leads_to(@opposite.path, count - 1 - level)
+  claim @opposite.path.starts_with(old @opposite.path)
+
+  before: ProofOnly<Contents<T>> = proof_only(contents)
+  to: ProofOnly<Contents<T>> = proof_only(kept.path.states[level])
+  proof leads_between_any_like(patch, kept.path.states[level + 1], to, contents, to)
+  (done, report) = patch.carry_out(edit contents, to)
+  proof {
+    following_keeps_them_in_place(kept, level, before, contents, setting.untracked)
+    leads_between_any_like(
+      patch,
+      contents,
+      before,
+      contents,
+      @opposite.path.states[count - 1 - level],
+    )
   }
+
+  made: ProofOnly<Made<T>> = proof_only(patch.made(before, contents))
+  note_changes(edit @earlier, report)
+  _ = @opposite.add_edit(count - 1 - level, report, made, proof_only(setting.untracked))
+  @put_back(kept, level, edit contents, setting)
+  done
 }
 
-// The lost and the untracked rectangles were tracked once and aren't now, and none is both.
-pub spec fn are_gone<T: Owned>(
-  lost: Lost,
-  untracked: SpecSet<RectId>,
-  contents: Contents<T>,
-) -> Bool {
-  every id: RectId {
-    if lost.has(id) or untracked.has(id) {
-      contents.tracker.has_issued(id)
-        and contents.tracker.get(id) is none
-        and lost.has(id) != untracked.has(id)
-    }
-  }
+inline fn Rewind.put_back(
+  edit self,
+  kept: Kept<T>,
+  level: Size,
+  edit contents: Contents<T>,
+  setting: ProofOnly<Setting<T>>,
+) {
+  proved require @has_come_to(kept, level, level + 1, contents, setting)
+  claim @is_at(kept, level, contents, setting) and identical(@opposite, old @opposite)
+
+  @waiting = kept.put_back(level, @waiting, edit contents, @earlier, proof_only(setting.untracked))
 }

@@ -57,6 +57,13 @@ pub spec fn Path.extends(self, earlier: Path<T>, made: Made<T>) -> Bool {
   @turns == earlier.turns + [made.turn] and identical(@states, earlier.states + [made.after])
 }
 
+pub spec fn Path.starts_with(self, earlier: Path<T>) -> Bool {
+  earlier.turns.size <= @turns.size
+    and earlier.states.size <= @states.size
+    and (every i in 0..earlier.turns.size { @turns[i] == earlier.turns[i] })
+    and every i in 0..earlier.states.size { identical(@states[i], earlier.states[i]) }
+}
+
 spec fn Path.rect(self, id: RectId, level: Int) -> Rect? {
   if 0 <= level < @states.size { @states[level].tracker.get(id) } else { none }
 }
@@ -84,6 +91,10 @@ spec fn all_of(rects: Box<Map<RectId, Keep>>?) -> Map<RectId, Keep> {
 spec fn Kept.all(self) -> Map<RectId, Keep> { all_of(@rects) }
 
 pub spec fn Kept.keeps(self, id: RectId) -> Bool { @all().has(id) }
+
+pub spec fn Kept.is_like(self, earlier: Kept<T>) -> Bool {
+  identical(@path, earlier.path) and every id: RectId { @keeps(id) == earlier.keeps(id) }
+}
 
 spec fn is_by_level(rects: Map<RectId, Keep>) -> Bool {
   every j in 0..rects.size {
@@ -140,6 +151,20 @@ pub spec fn Kept.is_in_place(
   every id: RectId {
     if @follows_to(id, lowest) { @has_in_place(id, contents, level, untracked) }
   }
+}
+
+// Those that are in place at the level above this one get here by following its turn.
+pub proof fn following_keeps_them_in_place<T: Owned>(
+  kept: Kept<T>,
+  level: Int,
+  before: Contents<T>,
+  after: Contents<T>,
+  untracked: SpecSet<RectId>,
+) {
+  require 0 <= level < kept.path.turns.size
+  require kept.is_in_place(before, level + 1, level + 1, untracked)
+  require kept.path.turns[level].has_shifted(before, after, kept.path.states[level])
+  claim kept.is_in_place(after, level, level + 1, untracked)
 }
 
 // This many rectangles are kept below the level.
