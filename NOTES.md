@@ -20,7 +20,7 @@ A *line* is a row or a column.
    or bring back.
 8. After an undo, the sheet's size, every cell, and every rectangle that was tracked before the step
    and hasn't been untracked are exactly as they were before it. After a redo, the same holds of the
-   moment before the undo. So either one puts back a rectangle that has been given new bounds since.
+   moment before the undo. So each puts back a rectangle that has been given new bounds since.
 9. Untracking is final, even for a rectangle that's lost at the time. A sheet never gives an id to a
    second rectangle.
 10. Undo and redo neither use, return nor are refused by the lifetime allowance of lines.
@@ -83,6 +83,8 @@ A *line* is a row or a column.
 - A step can also take 16 bytes if rectangles were tracked after it, even in a program that never
   calls `set_bounds`. That's how it later tells which are newer than it, for rule 8. Untracking a
   rectangle and then tracking its replacement, after each edit, takes none.
+- Under rule 17, a column's length includes all the rows above its cells. So a small patch of cells
+  far down an otherwise empty column is still kept one by one, unless the sheet is well filled.
 - Under rule 7, deleting a line also pays, once, for where it used to have cells. A row's delete
   always looks at the first 64 columns, and at one word for each 4,096 others, and deleting many
   lines at once takes a little time for each. A column's delete pays for every 256 rows down to its

@@ -108,14 +108,19 @@ bench/session.stet fills 200,000 rows with four million numbers, tracks 5,000 re
 Over half of the time goes on making and reading reports, which have about 100 million entries.
 
 - **Each axis** is a wide, counted tree. Its leaves are *runs*, which are stretches of lines that no
-  edit has cut, or lists that take 4 bytes a line where the cuts are close together.
-- **Cells** are packed in strips of 256 rows, for as much of the sheet as averages four cells to a
-  strip. The cells of a sparser sheet are kept one by one, which is several times slower, and takes
-  about 100 bytes for each. Deleted lines count toward the sheet's size here, and new ones count as
-  being at its far end. So new cells are also kept one by one once a full sheet's rows have been
-  replaced about 64 times over, or if they're in rows inserted into a vast and mostly empty one.
+  edit has cut, or lists that take 4 bytes a line where the cuts are close together. An edit adds
+  about 100 bytes on average, and at most 600, in any order.
+- **Cells** are packed in strips of 256 rows, for as much of the sheet's top left corner as averages
+  four cells to a strip. Any other column, including one that was inserted, gets strips once it has
+  16 cells and four more for each strip. That's 32 for each if it also needs new marks. Setting a
+  cell there takes a few ns longer than in the corner.
+- **Cells that are far apart** are kept one by one, which is 10 to 20 times slower, and takes about
+  100 bytes for each. Deleted rows count toward a column's length here, and new ones count as being
+  at its far end. So new cells are also kept one by one once a full sheet's rows have been replaced
+  about 64 times over, or if they're in rows inserted into a vast and mostly empty one.
 - **Each row** has a mark for every 64 columns in which it has had cells, so deleting it skips the
-  others. Those take 8 bytes a row for each 4,096 columns, and nothing for the first 64.
+  others. Those take 8 bytes a row for each 4,096 columns that are in the corner or have strips, and
+  nothing for the first 64.
 - **A large report** is copied from a ready-made one and corrected. Those take up to about 230 bytes
   for each rectangle, and are only made once edits keep changing a hundred or more.
 
@@ -136,12 +141,13 @@ of 1,000 steps adds under 1 MB, and an undo or a redo takes about 0.1 ms.
   them changes. A cell that it removes or brings back takes about 25 ns in a strip, 150 ns if its
   rows are shuffled, and 0.6 µs if it's kept by itself.
 - **A step** keeps no copy of the sheet. With values of 8 bytes, it takes about 40 bytes for each
-  set or clear, and 200 for each other edit. To that add 24 for each deleted cell and each deleted
-  run, and about 50 for each rectangle that was resized or lost. Tracking rectangles after an edit
+  set or clear, and 130 for each other edit. To that add 24 for each deleted cell and each deleted
+  run. It keeps a rectangle once if it was resized, lost or given new bounds, however often that
+  happened, which takes about 90 bytes, and 60 more for the first. Tracking rectangles after a step
   can add 16 in all.
 - **`set_bounds`** takes about 15 ns, or 30 ns with a history, where untracking and tracking take
-  about 40 ns. The steps to undo and redo next each keep the rectangle's bounds once, however often
-  it's called. That's about 50 bytes, and 100 more for the first rectangle after a set or a clear.
+  about 40 ns. Only the steps to undo and redo next keep the earlier bounds, and neither does if the
+  new ones are the same.
 
 ## What's proved
 - A new sheet is empty, and has the size that was asked for.
@@ -160,8 +166,8 @@ of 1,000 steps adds under 1 MB, and an undo or a redo takes about 0.1 ms.
   doesn't hold between sheets, or if you go back to a saved copy, which gives the later ids again.
 - After `set_bounds` succeeds on a tracked rectangle, its id names exactly the new bounds, and the
   call returns the old ones. It changes no cell, no other rectangle and neither of the sheet's
-  sizes, and changes nothing at all for a rectangle that's lost or untracked. It refuses just the
-  bounds that `track` does, for the same reason.
+  sizes. It changes nothing at all, not even the history, for a rectangle that's lost, untracked or
+  has those bounds already. It refuses just the bounds that `track` does, for the same reason.
 - An undo goes back to the moment before its step, and a redo to the moment before its undo. The
   sheet's size and every cell are exactly as they were then. So is every rectangle that was tracked
   then and hasn't been untracked, even if it has been given new bounds. Where the other rectangles
@@ -187,7 +193,7 @@ the calls that return, and say nothing of time or memory.
 ### In a program that imports it
 All of that is proved in this project. **Your release proves none of it again,** so for values other
 than Int, it's the same code, but nothing has been proved about your type.
-- About 200 indexes, sums and other checks stay in your program, and would panic if one failed.
+- About 230 indexes, sums and other checks stay in your program, and would panic if one failed.
   `stet add` calls them unproved guards. They're the ones that are proved here from the claims, and
   those in the next section.
 - `stet prove deps` repeats this project's proofs on your copy of the package, again for Int.
@@ -212,16 +218,21 @@ These would panic. None should be within a program's reach.
 - A `Replay` lists the right edits, and rectangles that are newer than a step follow its edits,
   from their new bounds if they've been given any.
 - `set_bounds` is about as quick as untracking and tracking. test/bounds.sh times a million calls,
-  and fails if they take three times as long. Repeating it on one rectangle adds nothing to a
-  history.
-- A step keeps no rectangle that only shifted, and a dropped one leaves nothing behind.
+  and fails if they take three times as long.
+- A step keeps a rectangle once at most, and none that only shifted. A dropped step leaves nothing
+  behind, and rectangles that are gone for good don't slow undo and redo.
+- Rearranging takes at most 600 bytes an edit, on average. test/sweeps.sh measures that for 200
+  drawn series of edits.
+- Well-filled columns are about as quick and as small wherever they came from, and cells that are
+  far apart stay cheap. test/costs.sh runs jobs of these last three kinds at full size, and
+  fails if one takes twice the time, or half as much memory again, as an easier version of it.
 - A sheet of values that can't be copied still builds and works.
 - A program that imports the package can be released, and answers as its ordinary build does. The
   test/release_*.sh scripts add it to new tools, which run the examples above, and every call on six
   kinds of value. They fail if the release of those calls has to prove any of the package's claims.
 - Listing new rows or columns is as quick on a full sheet as on one that has no other cells.
   test/listing.sh times that on six shapes of sheet, and fails if it takes fifty times as long.
-  Other times, and memory, are only measured.
+  Other times and sizes are only measured.
 - A tree stays shallow, and its branches and lists stay within their sizes.
 - A new sheet that's well filled ends up in strips, large reports come to use templates, and the
   slots of forgotten rectangles are freed. These only affect time and memory.
