@@ -162,8 +162,6 @@ internal fn Layout.grow_corner(edit self, height: Height, width: Size) {
 
   @height = height
   while @width < width {
-    invariant @width <= width and @height == height and @keeps_slots_of(old self)
-    invariant every id: Int { @own_height(id) == (old self).own_height(id) }
     decreases width - @width
 
     @widen()

@@ -66,11 +66,7 @@ pub inline fn Newcomers.forget(edit self, id: RectId) {
 pub inline fn Newcomers.forget_all(edit self, ids: [RectId]) {
   claim @is_within(old self)
 
-  for id in ids {
-    invariant @is_within(old self)
-
-    @forget(id)
-  }
+  for id in ids { @forget(id) }
 }
 
 // The top step has left the stack. What was newer than it is newer than the rest too.

@@ -101,7 +101,6 @@ fn Rearrangement.carry_out(
 
   report = rearrange(edit contents, @axis, @action, edit @lines, to)
   proof {
-    opposite_rearranges_it_back(old contents, @axis, @action, contents)
     opposite_shifts_them_back(old contents, @axis, @action, contents, report)
     followers_shift_into_place(old contents, @axis, @action, contents, to)
   }

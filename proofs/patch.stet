@@ -19,16 +19,6 @@ spec fn lines_lead<T: Owned>(
     and if action is :insert(span) { lines.complete(from, to, axis, span) } else { true }
 }
 
-proof fn opposite_rearranges_it_back<T: Owned>(
-  before: Contents<T>,
-  axis: Axis,
-  action: Action,
-  after: Contents<T>,
-) {
-  require after.is_rearranged(before, axis, action)
-  claim before.is_rearranged(after, axis, action.opposite())
-}
-
 proof fn rearranges_one_way<T: Owned>(
   before: Contents<T>,
   axis: Axis,
