@@ -44,6 +44,8 @@ A *line* is a row or a column.
     was inserted. Cells that are far apart take about 100 bytes each.
 18. A rectangle that's gone for good leaves nothing behind once the steps that kept it have been
     undone, redone or dropped, and doesn't slow later undos and redos.
+19. Apart from history, the memory that cells take depends on the most that the sheet has held at
+    once, and never on how many have come and gone.
 
 ## Other rules
 - An edit with a count of 0, or a move to where the lines already are, is allowed and reports
