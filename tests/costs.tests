@@ -58,6 +58,62 @@ test "cells that are far apart stay cheap, even in columns that are full elsewhe
   expect bytes_in(grid) - before <= 150 * 1000
 }
 
+type Exit = cleared | cleared_but_one | rows_deleted | columns_deleted
+
+// A patch of cells that's removed in each round, and set again in new rows, new columns or both.
+// It has a cell in every `stride` rows.
+data Churn { rows: Int, columns: Int, stride: Int, exit: Exit, down: Int, right: Int }
+
+fn Churn.draw(edit rng: random.Rng) -> Churn {
+  (rows, columns) = (pick(edit rng, [256, 700]), 1 + rng.below(2))
+  (down, right) = [(rows, 0), (rows, 0), (0, columns), (1, columns)][rng.below(4)]
+  Churn {
+    rows,
+    columns,
+    stride: pick(edit rng, [5, 10]),
+    exit: Exit.all[rng.below(4)],
+    down,
+    right,
+  }
+}
+
+fn Churn.fill(self, edit grid: Sheet<Int>, top: Int, left: Int) {
+  for n in 0..@rows / @stride * @columns {
+    grid.set(top + n / @columns * @stride, left + n % @columns, n)
+  }
+}
+
+fn Churn.remove(self, edit grid: Sheet<Int>, top: Int, left: Int) {
+  match @exit {
+    :rows_deleted => _ = (grid.delete(:rows, top, @rows), grid.insert(:rows, top, @rows))
+    :columns_deleted =>
+      _ = (grid.delete(:columns, left, @columns), grid.insert(:columns, left, @columns))
+    :cleared | :cleared_but_one => {
+      var filled = grid.filled_in(Rect { top, left, height: @rows, width: @columns })
+      if @exit is :cleared_but_one { _ = filled.pop() }
+      for at in filled { grid.clear(at.row, at.column) }
+    }
+  }
+}
+
+// The bare sheet has the same lines, and never has a cell. A wide heading brings in the marks.
+test "cells take memory for the most that were held at once, however many have gone" (seed: u64) {
+  var rng = random.new(seed), grid = Sheet<Int>.new(1 << 62, pick(edit rng, [4000, 1 << 62]))
+  grid.start_history(pick(edit rng, [0, 0, 3]))
+  var bare = copy grid, most = 0
+  fill(edit grid, edit rng, Rect { top: 0, left: 0, height: pick(edit rng, [0, 1, 4]), width: 70 })
+  var top = pick(edit rng, [0, 5, 300]), left = pick(edit rng, [0, 69, 1000])
+  churn = Churn.draw(edit rng)
+  for _ in 0..1000 {
+    churn.fill(edit grid, top, left)
+    most = max(most, grid.filled_count())
+    _ = (churn.remove(edit grid, top, left), churn.remove(edit bare, top, left))
+    (top, left) = (top + churn.down, left + churn.right)
+  }
+
+  expect bytes_in(grid) - bytes_in(bare) <= 12_000 + 150 * most
+}
+
 fn any_rows(edit rng: random.Rng) -> Rect {
   Rect { top: rng.below(20), left: 0, height: 1 + rng.below(20), width: 1 }
 }
