@@ -10,7 +10,7 @@ import ./marks { Marks, page_width, panel_width }
 import ./strip { Offset, Strip, counts_its_cells, strip_height }
 import ./tree { Run }
 
-// The list only reaches as far as the lowest cell that the column has ever had.
+// The list only reaches as far as the lowest cell that the column has had since it was trimmed.
 pub type Column<T: Owned> {
   pub readonly strips: List<Strip<T>> = [],
   room: Size = 0,  // The list's capacity, which grows in smaller steps than it would by itself.
@@ -487,4 +487,46 @@ internal fn Block.unmark(edit self, rows: Run) {
   claim identical(@columns, old @columns) and @height == old @height and @count == old @count
 
   @marks.remove_rows(rows.first, rows.end)
+}
+
+// Frees the strips that are below each column's lowest cell, and the marks that only those needed.
+pub fn Block.trim(edit self) {
+  claim @has_cells_of(old self)
+
+  for id in 0..@columns.size {
+    invariant @has_cells_of(old self)
+
+    @columns[id].trim()
+  }
+
+  for page in 0..(@columns.size + page_width - 1) / page_width { @trim_marks(page) }
+}
+
+spec fn Block.has_cells_of(self, other: Block<T>) -> Bool {
+  @has_size_of(other)
+    and @count == other.count
+    and every at: Address { identical(@at(at), other.at(at)) }
+}
+
+fn Column.trim(edit self) {
+  claim @count == old @count and @strips.size <= old @strips.size
+  claim every row: Int { identical(@at(row), (old self).at(row)) }
+
+  bands = (@strips.find_last_where(strip => strip.count() > 0) else -1) + 1
+  if bands == @strips.size { return }
+  @strips.truncate(bands)
+  @strips.shrink_to_fit()
+  @room = bands
+}
+
+fn Block.trim_marks(edit self, page: Size) {
+  proved require page * page_width < @columns.size
+  claim identical(@columns, old @columns) and @height == old @height and @count == old @count
+
+  var bands = 0
+  for id in max(page * page_width, panel_width)..min((page + 1) * page_width, @columns.size) {
+    bands = max(bands, @columns[id].strips.size)
+  }
+
+  @marks.truncate(page, bands * strip_height)
 }

@@ -74,8 +74,11 @@ pub inline fn Layout.is_in_corner(self, at: Address) -> Bool {
 
 // How many of a column's rows are covered.
 pub fn Layout.height_of(self, id: Int) -> Height {
-  max(if id < @width { @height } else { 0 }, @places.get(id)?.height else 0)
+  max(if id < @width { @height } else { 0 }, @own_height(id))
 }
+
+// The same, leaving out the corner.
+pub fn Layout.own_height(self, id: Int) -> Height { @places.get(id)?.height else 0 }
 
 pub spec fn Layout.covers(self, at: Address) -> Bool {
   at.column >= 0 and 0 <= at.row < @height_of(at.column)
@@ -168,8 +171,6 @@ internal fn Layout.grow_corner(edit self, height: Height, width: Size) {
   }
 }
 
-spec fn Layout.own_height(self, id: Int) -> Int { @places.at(id)?.height else 0 }
-
 fn Layout.widen(edit self) {
   claim @width == old @width + 1 and @height == old @height and @keeps_slots_of(old self)
   claim every id: Int { @own_height(id) == (old self).own_height(id) }
@@ -197,6 +198,29 @@ internal fn Layout.deepen(edit self, id: Int, height: Height) {
   _ = @tall.put(id, ())
 }
 
+// Whether a covered address would no longer be, if a column were shortened to a height.
+pub fn Layout.would_uncover(self, id: Int, height: Height, at: Address) -> Bool {
+  at.column == id and at.row >= height and not @is_in_corner(at)
+}
+
+// Covers less of a tall column. If that leaves none of it covered, its slot is freed.
+internal fn Layout.shorten(edit self, id: Int, height: Height) {
+  proved require height < @own_height(id)
+  claim @height == old @height and @width == old @width and @slot_count == old @slot_count
+  claim every other: Int {
+    @own_height(other) == if other == id { height } else { (old self).own_height(other) }
+  }
+
+  claim every other: Int {
+    @slot(other)
+      == if other == id and height == 0 and id >= @width { none } else { (old self).slot(other) }
+  }
+
+  if height == 0 and id >= @width { return @release(id) }
+  @places.put(id, Place { slot: @slot(id) else never, height })
+  if height == 0 { _ = @tall.remove(id) }
+}
+
 inline fn take_slot(
   id: Int,
   edit ids: Map<Int, Int>,
@@ -209,7 +233,7 @@ inline fn take_slot(
   slot
 }
 
-// Frees a deleted column's slot, unless it's in the corner.
+// Frees an empty column's slot, unless it's in the corner.
 pub fn Layout.release(edit self, id: Int) {
   claim @height == old @height and @width == old @width and @slot_count == old @slot_count
   claim @height_of(id) <= (old self).height_of(id)

@@ -25,7 +25,7 @@ test "a layout covers just what it was told to, and gives each column its own sl
   var rng = random.new(seed), layout = Layout.new(), heights = List.filled(20, 0)
   for _ in 0..30 {
     id = rng.below(heights.size)
-    match rng.below(8) {
+    match rng.below(9) {
       0 => {
         layout.grow_corner(layout.height + 256 * rng.below(2), min(layout.width + rng.below(4), 20))
         for edit height in heights[..layout.width] { height = max(height, layout.height) }
@@ -33,6 +33,11 @@ test "a layout covers just what it was told to, and gives each column its own sl
       1..=3 => {
         layout.release(id)
         if id >= layout.width { heights[id] = 0 }
+      }
+      4 if layout.own_height(id) > 0 => {
+        height = 256 * rng.below(layout.own_height(id) / 256)
+        layout.shorten(id, height)
+        heights[id] = max(height, if id < layout.width { layout.height } else { 0 })
       }
       else => {
         heights[id] += 256

@@ -2,8 +2,8 @@
 // every column.
 //
 // A *panel* is 64 columns with consecutive slots, and a *page* is 64 panels. A row's marks are
-// only taken off if a history may delete it again. The first panel always counts as marked, so a
-// narrow sheet spends no time or memory here.
+// only taken off if a history may delete it again, or if it's below all of the page's strips. The
+// first panel always counts as marked, so a narrow sheet spends no time or memory here.
 
 import ./bits { union, with_bit }
 import ./grid { Address }
@@ -65,6 +65,19 @@ internal fn Marks.remove_rows(edit self, first: Int, end: Int) {
     edit rows = @pages[page]
     for row in first..min(end, rows.size) { rows[row] = 0 }
   }
+}
+
+// Frees a page's marks for the rows from `height` on.
+internal fn Marks.truncate(edit self, page: Size, height: Size) {
+  claim every at: Address {
+    if (old self).has(at) {
+      @has(at) or (at.column / page_width == page and at.row >= height)
+    }
+  }
+
+  if page >= @pages.size or @pages[page].size <= height { return }
+  @pages[page].truncate(height)
+  @pages[page].shrink_to_fit()
 }
 
 // Returns a bit for each of a page's panels that's marked in some row from `first` to `last`.

@@ -18,3 +18,15 @@ test "taking the marks off some rows leaves those of the others" {
   marks.remove_rows(1, 3)
   expect marks.panels(1, 0, 3) == 0b1001
 }
+
+test "truncating a page leaves its earlier rows, and the other pages" {
+  var marks = Marks.new()
+  for row in 0..4 {
+    for page in 1..3 {
+      marks.add(Address { row, column: page * page_width + row * panel_width })
+    }
+  }
+
+  marks.truncate(1, 2)
+  expect marks.rows_in(1) == 2 and marks.panels(1, 0, 3) == 0b11 and marks.panels(2, 0, 3) == 0b1111
+}

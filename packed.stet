@@ -133,6 +133,26 @@ internal fn Packed.deepen(edit self, id: Int, height: Height) {
   @block.grow(band_of(max(height, @block.height)), @layout.slot_count)
 }
 
+// Uncovers a tall column from a height on, apart from the corner. It has no cells there.
+internal fn Packed.shorten(edit self, id: Int, height: Height) {
+  proved require height < @layout.own_height(id)
+  proved require every at: Address { @at(at) is none or not @layout.would_uncover(id, height, at) }
+  claim @has_cells_of(old self)
+  claim every at: Address {
+    @layout.covers(at)
+      == ((old @layout).covers(at) and not (old @layout).would_uncover(id, height, at))
+  }
+
+  @layout.shorten(id, height)
+}
+
+// Frees the strips that are below each column's lowest cell.
+pub fn Packed.trim(edit self) {
+  claim @has_cells_of(old self) and identical(@layout, old @layout)
+
+  @block.trim()
+}
+
 // Returns how many cells it takes to pay for giving a column this many strips. Fewer would take
 // less memory if they stayed loose.
 internal fn Packed.price(self, id: Int, bands: Int) -> Size {

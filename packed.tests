@@ -48,3 +48,26 @@ test "a streak ends where the cover does" {
   expect packed.streak(:columns, far, 3, :forward, 999, false) == 297
   expect packed.streak(:columns, far + 1, 3, :forward, 999, false) == 253
 }
+
+test "shortening a column to nothing frees its slot, unless it's in the corner" {
+  var packed = sample()
+  packed.deepen(1, 512)
+  packed.remove_lines(:rows, Run { first: 0, end: 3 })
+  for column in [1, far + 1] { packed.shorten(column, 0) }
+  expect packed.layout.height_of(1) == 256 and packed.column(far + 1) is none
+  expect packed.layout.next_slot() == 2 and packed.count() == 1
+}
+
+test "trimming frees the strips and marks that are below the lowest cells" {
+  var packed = Packed<Int>.new()
+  packed.grow_corner(1024, 70)
+  for (row, column) in [(600, 0), (1000, 0), (300, 68), (1000, 69)] {
+    fill(edit packed, row, column)
+  }
+
+  packed.remove_lines(:rows, Run { first: 1000, end: 1001 })
+  packed.trim()
+  expect [0, 68, 69].map(id => packed.column(id)?.strips.size) == [3, 2, 0]
+  expect packed.block.has_marks_for(69, 1) and not packed.block.has_marks_for(69, 2)
+  expect packed.filled_on(:rows, Run { first: 0, end: 1024 }).map(at => at.row) == [300, 600]
+}
