@@ -42,6 +42,12 @@ pub type Block<T: Owned> {
 // No list could be long enough for this many strips.
 pub const most_bands = 1 << 48
 
+// How many cells it takes to pay for a strip. Fewer would take less memory if they stayed loose.
+pub const strip_price = 4
+
+// A band's marks take as much as 32 strips, but are shared with the other columns of their page.
+pub const marked_strip_price = 32
+
 // A number of rows that's a whole number of strips.
 pub type Height = Int where 0 <= it <= most_bands * strip_height and it % strip_height == 0
 
@@ -487,6 +493,32 @@ internal fn Block.unmark(edit self, rows: Run) {
   claim identical(@columns, old @columns) and @height == old @height and @count == old @count
 
   @marks.remove_rows(rows.first, rows.end)
+}
+
+// Returns how far down each column's cells would pay for its strips, and its page's for its marks.
+pub fn Block.heights_paid_for(self) -> List<Height> {
+  var heights = List<Height>()
+  for page in @columns.chunks(page_width) {
+    marked = page.sum(column => column.count) / marked_strip_price
+    for column in page {
+      heights.push(
+        column.height_paid_for(if heights.size < panel_width { most_bands } else { marked })
+      )
+    }
+  }
+
+  heights
+}
+
+fn Column.height_paid_for(self, most: Int) -> Height {
+  var cells = 0, height: Height = 0
+  for band in 0..min(@strips.size, most) {
+    count = @strips[band].count()
+    cells += count
+    if count > 0 and cells >= (band + 1) * strip_price { height = (band + 1) * strip_height }
+  }
+
+  height
 }
 
 // Frees the strips that are below each column's lowest cell, and the marks that only those needed.

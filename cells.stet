@@ -6,19 +6,29 @@
 // proportion to what has been filled, and it soon takes in all of a sheet that's not very sparse.
 // It always starts at identity 0, so the lines that have been deleted count as empty ones. Outside
 // it, a column gets strips by itself once its own cells would pay for them.
+//
+// Cells that paid may since have gone. So whenever the columns have spent more than the sheet has
+// ever held at once, each is cut back to what its cells still pay for. That can't be done as cells
+// go, or a table would lose its strips each time that it's emptied to be filled again.
 
 import ./bits { scrambled }
-import ./block { Height, band_of, most_bands, offset_of }
+import ./block { Height, band_of, most_bands, offset_of, strip_price }
 import ./grid { Address, Axis, Heading, are_distinct }
 import ./loose { Loose }
-import ./packed { Packed, lists_the_packed_cells }
+import ./packed { Packed, lists_the_packed_cells, slot_price }
 import ./strip { strip_height }
 import ./tree { Run }
 
 // A few strips are allowed from the start, so that a small sheet has no loose cells.
 const free_strips = 16
 
-pub type Cells<T: Owned> { pub readonly packed: Packed<T>, pub readonly loose: Loose<T> }
+pub type Cells<T: Owned> {
+  pub readonly packed: Packed<T>,
+  pub readonly loose: Loose<T>,
+  most_held: Int = 0,  // As of the last removal.
+  // The price of the strips and slots that columns have got since they were cut back.
+  spent: Int = 0,
+}
   claim every at: Address {
     @loose.get(at) is none or (is_address(at) and not @packed.layout.covers(at))
   }
@@ -82,6 +92,9 @@ pub fn Cells.new() -> Cells<T> {
 
 pub fn Cells.count(self) -> Int { @packed.count() + @loose.count() }
 
+// The most cells that it has held at once.
+inline fn Cells.most(self) -> Int { max(@most_held, @count()) }
+
 pub inline fn Cells.get(self, at: Address) -> read T? {
   claim identical(result, @at(at))
 
@@ -107,6 +120,7 @@ internal inline fn Cells.remove(edit self, at: Address) -> T? {
     identical(@at(other), if other == at { none } else { (old self).at(other) })
   }
 
+  @most_held = @most()
   inner = @packed.layout.find(at) else return @loose.remove(at)
   @packed.remove(proof_only(at), inner)
 }
@@ -117,6 +131,7 @@ pub fn Cells.remove_lines(edit self, axis: Axis, lines: Run) {
     identical(@at(at), if lines.has(at.line(axis)) { none } else { (old self).at(at) })
   }
 
+  @most_held = @most()
   @packed.remove_lines(axis, lines)
   if @loose.count() > 0 { @loose.remove_run(axis, lines) }
 }
@@ -211,21 +226,26 @@ fn Cells.try_to_cover(edit self, at: Address) -> Address? {
   claim if result is some(inner) {
     @packed.layout.leads(at, inner)
   } else {
-    identical(self, old self)
+    not @packed.layout.covers(at)
   }
 
   claim @count() == (old self).count() and @is_same_as(old self)
+
+  if @spent > @most() { @cut_back() }
 
   (height, width) = (@packed.layout.height, @packed.layout.width)
   bands = max(band_of(height), band_of(at.row) + 1)
   new_width = max(width, at.column + 1)
   if bands > most_bands { return none }
-  if i128(bands) * new_width <= @count() / 4 + free_strips {
+  if i128(bands) * new_width <= @count() / strip_price + free_strips {
     @packed.grow_corner(bands * strip_height, new_width)
     gather(edit @packed, edit @loose, :rows, height)
     gather(edit @packed, edit @loose, :columns, width)
   } else {
-    @packed.deepen(at.column, try @height_paid_for(at))
+    deeper = try @height_paid_for(at)
+    @spent += @packed.price(at.column, band_of(deeper))
+    if @packed.column(at.column) is not none { @spent -= slot_price }
+    @packed.deepen(at.column, deeper)
     gather_column(edit @packed, edit @loose, at.column)
   }
 
@@ -306,6 +326,42 @@ fn gather_column<T: Owned>(edit packed: Packed<T>, edit loose: Loose<T>, column:
     at = Address { row, column }
     inner = packed.layout.find(at) else return
     packed.put(proof_only(at), inner, loose.remove(at) else never)
+  }
+}
+
+// Shortens each tall column to the height that its cells still pay for.
+fn Cells.cut_back(edit self) {
+  claim @count() == (old self).count() and @is_same_as(old self) and @spent == 0
+  claim every at: Address {
+    (old @packed).layout.covers(at) or not @packed.layout.covers(at)
+  }
+
+  for slot, height in @packed.block.heights_paid_for() {
+    if @packed.layout.id(slot) is some(column) and height < @packed.layout.own_height(column) {
+      scatter_column(edit @packed, edit @loose, column, height)
+      @packed.shorten(column, height)
+    }
+  }
+
+  @packed.trim()
+  @spent = 0
+}
+
+// Makes loose the cells that a column would no longer cover, if it were shortened to a height.
+fn scatter_column<T: Owned>(
+  edit packed: Packed<T>,
+  edit loose: Loose<T>,
+  column: Int,
+  height: Height,
+) {
+  // The last value is the quickest to remove from a strip.
+  filled = packed.filled_on(:columns, Run { first: column, end: column + 1 })
+  for at in reverse filled {
+    if packed.layout.would_uncover(column, height, at)
+        and packed.layout.find(at) is some(inner)
+        and packed.remove(proof_only(at), inner) is some(value) {
+      loose.put(at, value)
+    }
   }
 }
 

@@ -62,6 +62,7 @@ test "cells agree with a plain Map, as the block grows and takes in the loose on
         expect cells.remove(at) == plain.swap_remove(at)
         expect cells.remove(filled) == plain.swap_remove(filled)
       }
+      5 => cells.cut_back()
       // Now and then a stretch of a column is filled, from the bottom up.
       else => {
         count = if step > 60 and rng.below(10) == 0 { rng.below(300) } else { 0 }
@@ -107,6 +108,54 @@ test "a column far from the corner is packed once it's full enough, apart from i
   cells.put(Address { row: 10_000, column }, 0)
   cells.put(Address { row: 0, column: column - 1000 }, 0)
   expect cells.packed.count() == 3000 and cells.loose.count() == 2
+}
+
+// Keeps the last 100 rows of a column filled, until it has gone through many more.
+fn roll(edit cells: Cells<Int>, column: Int, rows: Int) {
+  for row in 1000..1000 + rows {
+    cells.put(Address { row, column }, row)
+    if row >= 1100 { _ = cells.remove(Address { row: row - 100, column }) }
+  }
+}
+
+test "well-filled columns stay packed, and new ones still get packed, while others are cut back" {
+  var cells = Cells<Int>.new()
+  for row in 0..1000 { cells.put(Address { row, column: 5000 }, row) }
+  roll(edit cells, each(0, 5000, 6000), 300_000)
+  expect cells.packed.count() == 1000 and cells.loose.count() == 100
+  for row in 0..1000 { cells.put(Address { row, column: 7000 }, row) }
+  expect cells.packed.count() == 2000 and cells.packed.column(6000) is none
+}
+
+test "a column is cut back once its page's cells no longer pay for their marks" {
+  var cells = Cells<Int>.new()
+  for column in 1000..1065 {
+    for row in 0..if column == 1064 { 2560 } else { 50 } { cells.put(Address { row, column }, row) }
+  }
+
+  cells.remove_lines(:columns, Run { first: 1000, end: 1064 })
+  for row in 0..2560 {
+    if row % 32 != 0 { _ = cells.remove(Address { row, column: 1064 }) }
+  }
+
+  cells.cut_back()
+  expect cells.packed.count() == 16 and cells.loose.count() == 64
+  expect not cells.packed.block.has_marks_for(64, 2)
+}
+
+test "a table stays packed for its first 50 refreshes, wherever it is and however it's filled" {
+  (left, width, is_upward) = (each(0, 5000), each(2, 70), each(true, false))
+  var cells = Cells<Int>.new()
+  for round in 0..=50 {
+    rows = Run { first: 1024 * round, end: 1024 * (round + 1) }
+    for n in 0..1024 {
+      row = if is_upward { rows.end - 1 - n } else { rows.first + n }
+      for column in left..left + width { cells.put(Address { row, column }, n) }
+    }
+
+    expect cells.loose.count() == 0
+    cells.remove_lines(:rows, rows)
+  }
 }
 
 test "deleting a row of a wide block frees its cells in every panel and page" {
