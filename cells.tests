@@ -91,6 +91,17 @@ test "a full sheet ends up in the block, whichever way it's filled" {
   expect cells.packed.count() == 12_000 and cells.loose.count() == 0
 }
 
+test "deleting lines frees all their loose cells, however many there are" {
+  (axis, count) = (each(Axis.all), each(1, 63, 64, 65, 200))
+  var cells = Cells<Int>.new()
+  for line in 9000..9003 {
+    for n in 1..=count { cells.put(Address.on(axis, line, 9000 * n), n) }
+  }
+
+  cells.remove_lines(axis, Run { first: 9001, end: 9002 })
+  expect cells.loose.count() == 2 * count and not cells.has_loose_in(axis, 9001)
+}
+
 test "a cell that's far from the others stays loose" {
   var cells = Cells<Int>.new()
   cells.put(Address { row: 0, column: 0 }, 1)

@@ -4,6 +4,7 @@
 
 import sorted { Iter, SortedMap }
 import ./grid { Heading }
+import ./tree { Run }
 
 pub type Index { keys: SortedMap<(Int, Int), ()> }
   claim @keys.is_valid()
@@ -40,6 +41,28 @@ pub fn Index.first_from(self, line: Int, cross: Int) -> (Int, Int)? {
   }
 
   (try @keys.iter().at_least((line, cross)).first()).key
+}
+
+// Returns the first filled cells of some lines, up to a limit.
+pub fn Index.first_in(self, lines: Run, most: Size) -> List<(Int, Int)> {
+  claim every cell in result { lines.has(cell.0) and @has(cell.0, cell.1) }
+  claim result.size >= most or every line: Int, cross: Int {
+    if lines.has(line) and @has(line, cross) { result.has((line, cross)) }
+  }
+
+  walk = @walk(lines.first, Int.min_value(), :forward)
+  spec all = walk.remaining()
+
+  var found = List<(Int, Int)>()
+  for entry in walk {
+    invariant found.size <= all.size and _rest.is_valid() and _rest.remaining() == all[found.size..]
+    invariant every i in 0..found.size { found[i] == all[i].key and found[i].0 < lines.end }
+
+    if found.size == most or entry.key.0 >= lines.end { break }
+    found.push(entry.key)
+  }
+
+  found
 }
 
 // Returns the last line that crosses this one at a filled cell.

@@ -48,6 +48,9 @@ pub fn Loose.remove(edit self, at: Address) -> T? {
   value
 }
 
+// Finding this many cells takes one search of an index, where each would take its own.
+const batch = 64
+
 // Frees the cells of some lines, without visiting the lines that are empty.
 pub fn Loose.remove_run(edit self, axis: Axis, lines: Run) {
   claim every at: Address {
@@ -58,15 +61,38 @@ pub fn Loose.remove_run(edit self, axis: Axis, lines: Run) {
     }
   }
 
-  while @index(axis).first_from(lines.first, Int.min_value()) is some((line, cross))
-      and line < lines.end {
+  loop {
     invariant every at: Address {
       identical(@get(at), (old self).get(at)) or (lines.has(at.line(axis)) and @get(at) is none)
     }
 
     decreases @count()
 
-    _ = @remove(Address.on(axis, line, cross))
+    found = @index(axis).first_in(lines, batch)
+    @remove_all(axis, found)
+    if found.size < batch { return }
+  }
+}
+
+inline fn Loose.remove_all(edit self, axis: Axis, cells: [(Int, Int)]) {
+  proved require every cell in cells { @index(axis).has(cell.0, cell.1) }
+  claim every at: Address {
+    is_removed = cells.has((at.line(axis), at.line(axis.other())))
+    identical(@get(at), if is_removed { none } else { (old self).get(at) })
+  }
+
+  claim cells.is_empty() or @count() < (old self).count()
+
+  for done, cell in cells {
+    invariant every at: Address {
+      is_removed = cells[..done].has((at.line(axis), at.line(axis.other())))
+      identical(@get(at), if is_removed { none } else { (old self).get(at) })
+    }
+
+    invariant @count() <= (old self).count()
+    invariant done == 0 or @count() < (old self).count()
+
+    _ = @remove(Address.on(axis, cell.0, cell.1))
   }
 }
 
