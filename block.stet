@@ -498,21 +498,35 @@ internal fn Block.unmark(edit self, rows: Run) {
 // Returns how far down each column's cells would pay for its strips, and its page's for its marks.
 pub fn Block.heights_paid_for(self) -> List<Height> {
   var heights = List<Height>()
-  for page in @columns.chunks(page_width) {
-    marked = page.sum(column => column.count) / marked_strip_price
-    for column in page {
-      heights.push(
-        column.height_paid_for(if heights.size < panel_width { most_bands } else { marked })
-      )
+  for left in 0..@columns.size by page_width {
+    right = min(left + page_width, @columns.size)
+    marked = @count_in(left, right) / marked_strip_price
+    for id in left..right {
+      heights.push(@columns[id].height_paid_for(if id < panel_width { most_bands } else { marked }))
     }
   }
 
   heights
 }
 
+fn Block.count_in(self, left: Int, right: Int) -> Size {
+  proved require 0 <= left <= right <= @columns.size
+
+  var count: Size = 0
+  for id in left..right {
+    invariant count <= @columns[..id].sum(column => column.count)
+
+    count += @columns[id].count
+  }
+
+  count
+}
+
 fn Column.height_paid_for(self, most: Int) -> Height {
   var cells = 0, height: Height = 0
   for band in 0..min(@strips.size, most) {
+    invariant cells == @strips[..band].sum(strip => strip.count())
+
     count = @strips[band].count()
     cells += count
     if count > 0 and cells >= (band + 1) * strip_price { height = (band + 1) * strip_height }
@@ -555,8 +569,12 @@ fn Block.trim_marks(edit self, page: Size) {
   proved require page * page_width < @columns.size
   claim identical(@columns, old @columns) and @height == old @height and @count == old @count
 
+  (left, right) = (max(page * page_width, panel_width), min((page + 1) * page_width, @columns.size))
   var bands = 0
-  for id in max(page * page_width, panel_width)..min((page + 1) * page_width, @columns.size) {
+  for id in left..right {
+    invariant 0 <= bands <= most_bands
+      and every done in left..id { @columns[done].strips.size <= bands }
+
     bands = max(bands, @columns[id].strips.size)
   }
 

@@ -25,8 +25,9 @@ const free_strips = 16
 pub type Cells<T: Owned> {
   pub readonly packed: Packed<T>,
   pub readonly loose: Loose<T>,
-  most_held: Int = 0,  // As of the last removal.
-  // The price of the strips and slots that columns have got since they were cut back.
+  // The most cells that it had held at once, as of the last removal.
+  most_held: Int where 0 <= it <= 1 << 57 = 0,
+  // The price of the strips and slots that columns have got since they were last cut back.
   spent: Int = 0,
 }
   claim every at: Address {
@@ -243,8 +244,8 @@ fn Cells.try_to_cover(edit self, at: Address) -> Address? {
     gather(edit @packed, edit @loose, :columns, width)
   } else {
     deeper = try @height_paid_for(at)
-    @spent += @packed.price(at.column, band_of(deeper))
-    if @packed.column(at.column) is not none { @spent -= slot_price }
+    price = @packed.price(at.column, band_of(deeper))
+    @spent += if @packed.column(at.column) is none { price } else { price - slot_price }
     @packed.deepen(at.column, deeper)
     gather_column(edit @packed, edit @loose, at.column)
   }
@@ -337,6 +338,11 @@ fn Cells.cut_back(edit self) {
   }
 
   for slot, height in @packed.block.heights_paid_for() {
+    invariant @count() == (old self).count() and @is_same_as(old self)
+    invariant every at: Address {
+      (old @packed).layout.covers(at) or not @packed.layout.covers(at)
+    }
+
     if @packed.layout.id(slot) is some(column) and height < @packed.layout.own_height(column) {
       scatter_column(edit @packed, edit @loose, column, height)
       @packed.shorten(column, height)
@@ -354,9 +360,21 @@ fn scatter_column<T: Owned>(
   column: Int,
   height: Height,
 ) {
+  proved require 0 <= column < Int.max_value() and are_apart(packed, loose)
+  claim is_scattered(packed, loose, old packed, old loose, column, height)
+  claim every at: Address {
+    packed.at(at) is none or not packed.layout.would_uncover(column, height, at)
+  }
+
   // The last value is the quickest to remove from a strip.
   filled = packed.filled_on(:columns, Run { first: column, end: column + 1 })
-  for at in reverse filled {
+  for index, at in reverse filled {
+    invariant is_scattered(packed, loose, old packed, old loose, column, height)
+    invariant every done in index..filled.size {
+      packed.at(filled[done]) is none
+        or not packed.layout.would_uncover(column, height, filled[done])
+    }
+
     if packed.layout.would_uncover(column, height, at)
         and packed.layout.find(at) is some(inner)
         and packed.remove(proof_only(at), inner) is some(value) {
@@ -384,6 +402,25 @@ spec fn is_regrouped<T: Owned>(
     and every at: Address {
       identical(value_in(packed, loose, at), value_in(was_packed, was_loose, at))
         and (loose.get(at) is none or was_loose.get(at) is not none)
+    }
+}
+
+// Some cells that a shortened column wouldn't cover have become loose, and nothing else has
+// changed.
+spec fn is_scattered<T: Owned>(
+  packed: Packed<T>,
+  loose: Loose<T>,
+  was_packed: Packed<T>,
+  was_loose: Loose<T>,
+  column: Int,
+  height: Height,
+) -> Bool {
+  are_apart(packed, loose)
+    and is_regrouped(was_packed, was_loose, packed, loose)
+    and every at: Address {
+      loose.get(at) is none
+        or was_loose.get(at) is not none
+        or packed.layout.would_uncover(column, height, at)
     }
 }
 

@@ -71,7 +71,7 @@ internal fn Marks.remove_rows(edit self, first: Int, end: Int) {
 internal fn Marks.truncate(edit self, page: Size, height: Size) {
   claim every at: Address {
     if (old self).has(at) {
-      @has(at) or (at.column / page_width == page and at.row >= height)
+      @has(at) or (at.column >= panel_width and at.column / page_width == page and at.row >= height)
     }
   }
 

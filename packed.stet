@@ -149,6 +149,10 @@ internal fn Packed.shorten(edit self, id: Int, height: Height) {
       == ((old @layout).covers(at) and not (old @layout).would_uncover(id, height, at))
   }
 
+  prove every inner: Address {
+    identical(@at(@layout.outer(inner)), @block.at(inner)) or @block.at(inner) is none
+  }
+
   @layout.shorten(id, height)
 }
 
@@ -159,7 +163,7 @@ pub fn Packed.trim(edit self) {
   @block.trim()
 }
 
-// Returns how many cells it takes to pay for giving a column this many strips, and a slot.
+// Returns how many cells it takes to pay for a column's slot and for giving it this many strips.
 internal fn Packed.price(self, id: Int, bands: Int) -> Size {
   proved require 0 < bands <= most_bands
 
