@@ -75,10 +75,15 @@ A *line* is a row or a column.
 - Each sheet counts its ids from 0, so `untrack` or `set_bounds` with another sheet's id silently
   forgets or moves an unrelated rectangle. Going back to a saved copy of a sheet gives out the later
   ids again.
-- New lines never get the identities of deleted ones. So a log of 1,000 full rows that drops its
-  oldest is about 20 times slower to list after 70,000 rows, and stays so.
-- For the same reason, a sheet made with 2^63 - 1 rows refuses every insertion, even after a
-  deletion. A sheet that's meant to be endless can be made with 2^62.
+- Under rule 19, cells that keep moving on to new rows end up kept one by one, and stay so. That's
+  once a full sheet's rows have been replaced 60 to 130 times over, and sooner on a sparser one. A
+  refreshed table of 40,000 by 20 then takes about 0.45 s a round, up from 0.02, and levels off near
+  62 MB. A log of 1,000 full rows takes about 7 µs a row, up from 1.5, and is about 20 times slower
+  to list. Copying the cells to a new sheet makes them quick again.
+- Under rule 19, removed cells can leave empty strips and marks behind. They're freed all at once by
+  a later set, undo or redo that needs more room, which can take as long as one of the slow rounds.
+- New lines never get the identities of deleted ones. So a sheet made with 2^63 - 1 rows refuses
+  every insertion, even after a deletion. A sheet that's meant to be endless can be made with 2^62.
 - A deletion's step keeps 24 bytes for each stretch of its lines that earlier edits had cut apart,
   which is never more than one for each deleted line. The lines have to come back under their own
   identities, for rule 10.

@@ -117,7 +117,13 @@ Over half of the time goes on making and reading reports, which have about 100 m
 - **Cells that are far apart** are kept one by one, which is 10 to 20 times slower, and takes about
   100 bytes for each. Deleted rows count toward a column's length here, and new ones count as being
   at its far end. So new cells are also kept one by one once a full sheet's rows have been replaced
-  about 64 times over, or if they're in rows inserted into a vast and mostly empty one.
+  60 to 130 times over, or if they're in rows inserted into a vast and mostly empty one.
+- **Cells that come and go** take memory for the most that the sheet has held at once, however long
+  it runs. Outside the corner, columns can add about 16 bytes of strips, or 64 of marks, for each of
+  those cells. Then one call cuts each column back to what its cells still pay for, and keeps any
+  below that one by one. So a table of 40,000 by 20 whose rows keep being replaced takes 0.02 s a
+  round and up to 27 MB for 90 rounds, and from about the 100th takes 0.45 s and stays at 62 MB. A
+  log of 1,000 by 20 goes from 1.5 to 7 µs a row after 130,000, and stays under 4 MB.
 - **Each row** has a mark for every 64 columns in which it has had cells, so deleting it skips the
   others. Those take 8 bytes a row for each 4,096 columns that are in the corner or have strips, and
   nothing for the first 64.
@@ -226,6 +232,9 @@ These would panic. None should be within a program's reach.
 - Well-filled columns are about as quick and as small wherever they came from, and cells that are
   far apart stay cheap. test/costs.sh runs jobs of these last three kinds at full size, and
   fails if one takes twice the time, or half as much memory again, as an easier version of it.
+- The cells' memory levels off, however many come and go. test/churn.sh runs six such jobs, and
+  fails if one peaks at half as much again, and 2 MB more, than with a tenth as many rounds.
+  slow/churn.sh, which takes ten minutes and is run by hand, does so for a full table and log.
 - A sheet of values that can't be copied still builds and works.
 - A program that imports the package can be released, and answers as its ordinary build does. The
   test/release_*.sh scripts add it to new tools, which run the examples above, and every call on six
