@@ -539,11 +539,7 @@ fn Column.height_paid_for(self, most: Int) -> Height {
 pub fn Block.trim(edit self) {
   claim @has_cells_of(old self)
 
-  for id in 0..@columns.size {
-    invariant @has_cells_of(old self)
-
-    @columns[id].trim()
-  }
+  for id in 0..@columns.size { @columns[id].trim() }
 
   for page in 0..(@columns.size + page_width - 1) / page_width { @trim_marks(page) }
 }

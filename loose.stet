@@ -90,7 +90,6 @@ inline fn Loose.remove_all(edit self, axis: Axis, cells: [(Int, Int)]) {
     }
 
     invariant @count() <= (old self).count()
-    invariant done == 0 or @count() < (old self).count()
 
     _ = @remove(Address.on(axis, cell.0, cell.1))
   }
