@@ -119,11 +119,11 @@ Over half of the time goes on making and reading reports, which have about 100 m
   at its far end. So new cells are also kept one by one once a full sheet's rows have been replaced
   60 to 130 times over, or if they're in rows inserted into a vast and mostly empty one.
 - **Cells that come and go** take memory for the most that the sheet has held at once, however long
-  it runs. Outside the corner, columns can add about 16 bytes of strips, or 64 of marks, for each of
-  those cells. Then one call cuts each column back to what its cells still pay for, and keeps any
-  below that one by one. So a table of 40,000 by 20 whose rows keep being replaced takes 0.02 s a
-  round and up to 27 MB for 90 rounds, and from about the 100th takes 0.45 s and stays at 62 MB. A
-  log of 1,000 by 20 goes from 1.5 to 7 µs a row after 130,000, and stays under 4 MB.
+  it runs. Whenever the columns have added 16 bytes of strips, or 64 of marks, for each of those
+  cells, one call cuts them all back to what their cells still pay for, and keeps any below that one
+  by one. So a table of 40,000 by 20 whose rows keep being replaced takes 0.02 s a round and up to
+  27 MB for 90 rounds, and from about the 100th takes 0.45 s and stays at 62 MB. A log of 1,000 by
+  20 goes from 1.5 to 7 µs a row after 130,000, and stays under 4 MB.
 - **Each row** has a mark for every 64 columns in which it has had cells, so deleting it skips the
   others. Those take 8 bytes a row for each 4,096 columns that are in the corner or have strips, and
   nothing for the first 64.
@@ -199,7 +199,7 @@ the calls that return, and say nothing of time or memory.
 ### In a program that imports it
 All of that is proved in this project. **Your release proves none of it again,** so for values other
 than Int, it's the same code, but nothing has been proved about your type.
-- About 230 indexes, sums and other checks stay in your program, and would panic if one failed.
+- About 240 indexes, sums and other checks stay in your program, and would panic if one failed.
   `stet add` calls them unproved guards. They're the ones that are proved here from the claims, and
   those in the next section.
 - `stet prove deps` repeats this project's proofs on your copy of the package, again for Int.

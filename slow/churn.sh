@@ -1,6 +1,6 @@
 #!/bin/sh
-# The same as test/churn.sh, for a full table and a full log. Run it from the project's top. It takes
-# about ten minutes.
+# The same as test/churn.sh, for a full table and a full log. Run it from the project's top. It
+# takes about ten minutes.
 set -e
 . test/support/steady.sh
 
