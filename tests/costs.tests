@@ -50,6 +50,15 @@ test "full columns take little more than their values, wherever they came from" 
   expect bytes_in(grid) <= 30 * grid.filled_count()
 }
 
+test "the empty columns before some full ones take no memory" {
+  var grid = Sheet<Int>.new(1_048_576, 16_384)
+  for column in reverse 2427..2433 {
+    for row in 0..2000 { grid.set(row, column, row) }
+  }
+
+  expect bytes_in(grid) <= 15 * grid.filled_count()
+}
+
 test "cells that are far apart stay cheap, even in columns that are full elsewhere" (seed: u64) {
   var rng = random.new(seed), (grid, left) = any_columns(edit rng, 100)
   fill(edit grid, edit rng, Rect { top: 0, left, height: pick(edit rng, [0, 30, 3000]), width: 2 })
