@@ -238,7 +238,10 @@ fn Cells.try_to_cover(edit self, at: Address) -> Address? {
   bands = max(band_of(height), band_of(at.row) + 1)
   new_width = max(width, at.column + 1)
   if bands > most_bands { return none }
-  if i128(bands) * new_width <= @count() / strip_price + free_strips {
+
+  // A place takes about as much memory as a loose cell, even if its column is empty.
+  if i128(bands) * new_width <= @count() / strip_price + free_strips
+      and @packed.layout.places_for(new_width) <= @loose.count() + free_strips {
     @packed.grow_corner(bands * strip_height, new_width)
     gather(edit @packed, edit @loose, :rows, height)
     gather(edit @packed, edit @loose, :columns, width)

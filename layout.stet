@@ -156,6 +156,12 @@ pub spec fn Layout.keeps_slots_of(self, earlier: Layout) -> Bool {
     and every slot: Int { earlier.id(slot) is none or @id(slot) == earlier.id(slot) }
 }
 
+// At most how many columns would need a place, if the corner were widened. Those that can be their
+// own slots need none.
+pub fn Layout.places_for(self, width: Int) -> Int {
+  if @direct == @slot_count or width <= @width { 0 } else { width - @width }
+}
+
 internal fn Layout.grow_corner(edit self, height: Height, width: Size) {
   proved require height >= @height and width >= @width
   claim @height == height and @width == width and @keeps_slots_of(old self)
