@@ -102,6 +102,9 @@ at the time. Undo and redo don't count toward the 2^63 - 1 lines, and give none 
 That holds even after `set_bounds`. So after an edit and a drag, an undo puts the selection back
 where it was before the edit, and a redo returns it to where it was dragged. Both report that.
 
+For an undo to take back bounds that are given in a group, give them after its first edit. Any that
+are given before that are from before the group's step, so they stay.
+
 ## Speed
 bench/session.stet fills 200,000 rows with four million numbers, tracks 5,000 rectangles and makes
 200,000 user actions. That takes about 1.2 s and peaks at 48 MB, of which the numbers are 32 MB.
@@ -154,6 +157,35 @@ of 1,000 steps adds under 1 MB, and an undo or a redo takes about 0.1 ms.
 - **`set_bounds`** takes about 15 ns, or 30 ns with a history, where untracking and tracking take
   about 40 ns. Only the steps to undo and redo next keep the earlier bounds, and neither does if the
   new ones are the same.
+
+## Limits
+- **An id is only for the sheet that gave it.** With another sheet's id, `untrack` or `set_bounds`
+  silently forgets or moves an unrelated rectangle. Going back to a saved copy of a sheet gives out
+  the later ids again, so drop those when you do.
+- **An axis can be given 2^63 - 1 lines in its life,** counting the deleted ones. So a sheet that's
+  made with that many rows refuses every insertion, even after a deletion. If a sheet is meant to be
+  endless, make it with 2^62.
+- **A table whose rows keep being replaced gets about twenty times slower,** and stays so. Deleting,
+  inserting and filling 40,000 rows of 20 takes 0.02 s a round and up to 27 MB at first. From about
+  the 100th round it takes 0.45 s and 62 MB. The change comes once a full sheet's rows have been
+  replaced 60 to 130 times over, and sooner on a sparser one. To avoid it, set and clear the cells
+  of the rows that you have. To make the table quick again, copy its cells to a new sheet.
+- **A rolling log slows down in the same way.** One of 1,000 rows of 20 goes from 1.5 to 7 µs a row
+  after 130,000 rows, and is then about twenty times slower to list. It stays under 4 MB, and
+  copying it to a new sheet makes it quick again.
+- **Where cells keep coming and going, a call will pause now and then.** A set, an undo or a redo
+  that needs more room frees all that the old cells left behind. That can take as long as one of the
+  table's slow rounds.
+- **Cells that are far apart are 10 to 20 times slower,** and take about 100 bytes each. A column
+  needs about one cell in 64 rows to avoid that, or up to one in 8 on a sheet that has cells in more
+  than 64 columns. That counts all the rows above its cells, even deleted ones, and inserted rows
+  count as being below the sheet's last. So a small patch far down an empty column is slow unless
+  the sheet is well filled, and so are rows inserted into a vast and mostly empty sheet. Where you
+  can, fill a sheet from the top, and make it no taller than you need.
+- **Deleting a line also pays, once, for where it used to have cells.** A column takes time for the
+  rows down to its lowest cell, which is 0.1 ms at four million, and so does bringing that cell
+  back. A row takes a little for every 4,096 columns that have cells. Deleting many lines at once
+  takes a little time for each.
 
 ## What's proved
 - A new sheet is empty, and has the size that was asked for.

@@ -1,4 +1,5 @@
-// Times a long editing session in a large planning grid, which is the load in TICKET.md.
+// Times a long editing session in a large planning grid: 200,000 user actions on four million cells
+// and 5,000 rectangles.
 //
 // Standard output has a checksum of every answer, so that two builds can be compared. The times go
 // to the log. With the argument `top`, the user only ever types in the first few screens, so the

@@ -1,5 +1,6 @@
 #!/bin/sh
-# Checks that a sheet's memory levels off while its cells come and go (rule 19 in NOTES.md).
+# Checks that a sheet's memory levels off while its cells come and go.
+# That rule is "Cost of cells" in NOTES.md.
 set -e
 . test/support/steady.sh
 

@@ -1,5 +1,6 @@
 #!/bin/sh
-# Checks that rearranging takes a few hundred bytes an edit, in any order (rule 16 in NOTES.md).
+# Checks that rearranging takes a few hundred bytes an edit, in any order.
+# That rule is "Memory to rearrange" in NOTES.md.
 set -e
 stet build bench/sweeps.stet -o tmp/sweeps
 status=0
