@@ -1,11 +1,7 @@
 import ./action { Action, Span }
 import ./grid { Position }
+import ./helpers { any_made, rows }
 import ./patch { change_cell, change_lines }
-
-// Only proofs read what was made, and tests aren't proved.
-fn any_made(contents: Contents<Int>) -> ProofOnly<Made<Int>> {
-  proof_only(Made { before: contents, after: contents, turn: :still })
-}
 
 fn rearrange(edit journal: Journal<Int>, edit contents: Contents<Int>, action: Action) {
   (report, patch) = change_lines(edit contents, :rows, action)
@@ -57,29 +53,27 @@ test "the room of dropped steps is given back" {
   expect journal.entries.size == 2 and journal.room == 2
 }
 
-fn row(top: Int) -> Rect { Rect { top, left: 0, height: 1, width: 1 } }
-
 test "new bounds are taken back by the steps on both sides, unless the rectangle is newer" {
   var journal = Journal<Int>.new(), contents = Contents<Int>.new(5, 1)
-  older = journal.track(edit contents, row(0))
+  older = journal.track(edit contents, rows(0, 1))
   for _ in 0..2 { set_corner(edit journal, edit contents) }
   go_to(edit journal, 1, edit contents)
-  newer = journal.track(edit contents, row(0))
-  for id in [older, newer] { journal.set_bounds(edit contents, id, row(3)) }
+  newer = journal.track(edit contents, rows(0, 1))
+  for id in [older, newer] { journal.set_bounds(edit contents, id, rows(3, 1)) }
   go_to(edit journal, each(0, 2), edit contents)
-  expect contents.tracker.get(older) == row(0) and contents.tracker.get(newer) == row(3)
+  expect contents.tracker.get(older) == rows(0, 1) and contents.tracker.get(newer) == rows(3, 1)
   go_to(edit journal, 1, edit contents)
-  expect contents.tracker.get(older) == row(3) and contents.tracker.get(newer) == row(3)
+  expect contents.tracker.get(older) == rows(3, 1) and contents.tracker.get(newer) == rows(3, 1)
 }
 
 test "what's newer than a step is forgotten along with it" {
   var journal = Journal<Int>.new(), contents = Contents<Int>.new(5, 1)
-  id = journal.track(edit contents, row(0))
+  id = journal.track(edit contents, rows(0, 1))
   set_corner(edit journal, edit contents)
   delete_top_row(edit journal, edit contents)
   go_to(edit journal, 1, edit contents)
-  _ = journal.track(edit contents, row(0))
-  journal.set_bounds(edit contents, id, row(3))
+  _ = journal.track(edit contents, rows(0, 1))
+  journal.set_bounds(edit contents, id, rows(3, 1))
   expect journal.newer_than_undone.has(-1, id)
 
   set_corner(edit journal, edit contents)
@@ -94,29 +88,29 @@ fn kept_counts(journal: Journal<Int>) -> List<Int> {
 test "many new bounds leave a journal as the first did" {
   var journal = Journal<Int>.new(), contents = Contents<Int>.new(5, 1)
   top = each(0, 1)
-  id = journal.track(edit contents, row(top))
+  id = journal.track(edit contents, rows(top, 1))
   set_corner(edit journal, edit contents)
   delete_top_row(edit journal, edit contents)
   go_to(edit journal, 1, edit contents)
-  journal.set_bounds(edit contents, id, row(3))
+  journal.set_bounds(edit contents, id, rows(3, 1))
   first = copy journal
-  for call in 0..100 { journal.set_bounds(edit contents, id, row(call % 5)) }
+  for call in 0..100 { journal.set_bounds(edit contents, id, rows(call % 5, 1)) }
   expect kept_counts(journal) == kept_counts(first)
   expect journal.newer_than_done == first.newer_than_done
   expect journal.newer_than_undone == first.newer_than_undone
 
   _ = journal.pass(0, edit contents)
-  expect contents.tracker.get(id) == row(top)
+  expect contents.tracker.get(id) == rows(top, 1)
 }
 
 test "replacing a rectangle after each edit leaves nothing behind" {
   var journal = Journal<Int>.new(), contents = Contents<Int>.new(5, 1)
-  var id = journal.track(edit contents, row(0))
+  var id = journal.track(edit contents, rows(0, 1))
   for _ in 0..10 {
     set_corner(edit journal, edit contents)
     for top in 0..3 {
       _ = journal.untrack(edit contents, id)
-      id = journal.track(edit contents, row(top))
+      id = journal.track(edit contents, rows(top, 1))
     }
   }
 

@@ -1,14 +1,9 @@
 import ./action { Span }
+import ./helpers { any_made, none_untracked, rows }
 
-fn rows(top: Int, height: Int) -> Rect { Rect { top, left: 0, height, width: 1 } }
-
-fn none_untracked() -> ProofOnly<SpecSet<RectId>> { proof_only(SpecSet<RectId>()) }
-
-// Only proofs read what was made, and tests aren't proved.
 fn delete_row(edit kept: Kept<Int>, level: Size, edit contents: Contents<Int>, start: Int) -> Bool {
   report = contents.rearrange(:rows, :delete(Span { start, count: 1 }))
-  made: ProofOnly<Made<Int>> = proof_only(Made { before: contents, after: contents, turn: :still })
-  kept.add_edit(level, report, made, none_untracked())
+  kept.add_edit(level, report, any_made(contents), none_untracked())
 }
 
 fn listed(kept: Kept<Int>) -> List<Keep> { kept.rects?.values() else [] }

@@ -1,3 +1,5 @@
+import ./helpers { rect }
+
 test "a cell holds what was last set, until it's cleared" {
   var sheet = Sheet<Text>.new(3, 2)
   sheet.set(2, 1, "tea")
@@ -102,8 +104,6 @@ test "deleting a trillion rows only visits the filled ones" {
   _ = sheet.delete(:rows, 0, count: trillion)
   expect sheet.get(0, 0) == 2 and sheet.filled_count() == 1
 }
-
-fn rect(top: Int, left: Int, height: Int, width: Int) -> Rect { Rect { top, left, height, width } }
 
 test "an edit reports what moved, changed size or vanished, and nothing else" {
   var sheet = Sheet<Int>.new(10, 10)

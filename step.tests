@@ -1,16 +1,8 @@
 import ./action { Action, Span }
 import ./grid { Position }
+import ./helpers { any_made, none_untracked, rows }
 import ./patch { change_cell, change_lines }
 import ./replay { StepChange }
-
-fn rows(top: Int, height: Int) -> Rect { Rect { top, left: 0, height, width: 1 } }
-
-// Only proofs read what was made, or which are untracked, and tests aren't proved.
-fn any_made(contents: Contents<Text>) -> ProofOnly<Made<Text>> {
-  proof_only(Made { before: contents, after: contents, turn: :still })
-}
-
-fn none_untracked() -> ProofOnly<SpecSet<RectId>> { proof_only(SpecSet<RectId>()) }
 
 fn rearrange(edit contents: Contents<Text>, edit lost: Lost, action: Action) -> Step<Text> {
   (report, patch) = change_lines(edit contents, :rows, action)

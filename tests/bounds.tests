@@ -1,17 +1,8 @@
 // Giving a rectangle new bounds, through the calls that a user has.
 
 import sheet { Change, Rect, RectId, Sheet, StepChange }
-
-fn rect(top: Int, left: Int, height: Int, width: Int) -> Rect { Rect { top, left, height, width } }
-
-fn sample() -> (Sheet<Text>, RectId, RectId, RectId) {
-  var grid = Sheet<Text>.new(10, 3)
-  for i, letter in ["a", "b", "c", "d"] { grid.set(2 + i, 0, letter) }
-  a = grid.track(rect(2, 0, 4, 1))
-  b = grid.track(rect(3, 0, 1, 1))
-  c = grid.track(rect(7, 0, 2, 1))
-  (grid, a, b, c)
-}
+import ../helpers { rect }
+import ./samples { sample }
 
 test "a list takes in a row that was added at its end, and then stretches around the next" {
   var (grid, a, b, c) = sample()

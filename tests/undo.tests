@@ -1,22 +1,8 @@
 // Undo and redo, through the calls that a user has.
 
 import sheet { Axis, Change, Edit, Position, Rect, RectId, Replay, Sheet, StepChange }
-
-fn rect(top: Int, left: Int, height: Int, width: Int) -> Rect { Rect { top, left, height, width } }
-
-// A sheet with three rectangles, whose history has just been started.
-fn sample() -> (Sheet<Text>, RectId, RectId, RectId) {
-  var grid = Sheet<Text>.new(10, 3)
-  for i, letter in ["a", "b", "c", "d"] { grid.set(2 + i, 0, letter) }
-  a = grid.track(rect(2, 0, 4, 1))
-  b = grid.track(rect(3, 0, 1, 1))
-  c = grid.track(rect(7, 0, 2, 1))
-  grid.start_history(100)
-  expect steps(grid) == (0, 0)
-  (grid, a, b, c)
-}
-
-fn steps(grid: Sheet<Text>) -> (Int, Int) { (grid.undo_count(), grid.redo_count()) }
+import ../helpers { rect }
+import ./samples { sample_with_history, steps }
 
 fn has_first_cells(grid: Sheet<Text>) -> Bool {
   (grid.count(:rows), grid.count(:columns), grid.filled_count()) == (10, 3, 4)
@@ -28,7 +14,7 @@ fn replay(take edits: List<Edit>, take changes: List<(RectId, StepChange)>) -> R
 }
 
 test "undoing a deletion brings back its cells and the rectangle that it lost" {
-  var (grid, a, b, c) = sample()
+  var (grid, a, b, c) = sample_with_history()
   expect grid.delete(:rows, 2, count: 2) == Map.of_pairs([
     (a, Change.resized(rect(2, 0, 4, 1), rect(2, 0, 2, 1))),
     (b, :lost(rect(3, 0, 1, 1))),
@@ -59,7 +45,7 @@ test "undoing a deletion brings back its cells and the rectangle that it lost" {
 }
 
 test "undoing a move restores a rectangle that moving back wouldn't" {
-  var (grid, a, b, c) = sample()
+  var (grid, a, b, c) = sample_with_history()
   _ = grid.move(:rows, 2, to: 7, count: 3)
   expect grid.undo() == replay(
     [:move(:rows, 7, 2, 3)],
@@ -74,7 +60,7 @@ test "undoing a move restores a rectangle that moving back wouldn't" {
 }
 
 test "rectangles that were tracked since an edit follow its opposite, and redo puts them back" {
-  var (grid, a, b, c) = sample()
+  var (grid, a, b, c) = sample_with_history()
   _ = grid.insert(:rows, 3, count: 2)
   d = grid.track(rect(3, 0, 2, 1))
   e = grid.track(rect(4, 0, 3, 1))
@@ -102,7 +88,7 @@ test "rectangles that were tracked since an edit follow its opposite, and redo p
 }
 
 test "a rectangle that's tracked after an undo, and lost by the redo, comes back with the next undo" {
-  var (grid, _, _, _) = sample()
+  var (grid, _, _, _) = sample_with_history()
   _ = grid.delete(:rows, 0)
   _ = grid.undo()
   late = grid.track(rect(0, 0, 1, 3))
@@ -111,7 +97,7 @@ test "a rectangle that's tracked after an undo, and lost by the redo, comes back
 }
 
 test "untracking is final, even for a rectangle that's lost at the time" {
-  var (grid, a, b, c) = sample()
+  var (grid, a, b, c) = sample_with_history()
   _ = grid.delete(:rows, 2, count: 2)
   expect grid.untrack(b) is none and grid.untrack(c) == rect(5, 0, 2, 1)
   expect grid.undo()?.report.keys() == [a]
@@ -120,7 +106,7 @@ test "untracking is final, even for a rectangle that's lost at the time" {
 }
 
 test "the oldest step is dropped beyond the limit, and only an edit drops those to redo" {
-  var (grid, _, _, _) = sample()
+  var (grid, _, _, _) = sample_with_history()
   grid.start_history(2)
   for value in ["p", "q", "r"] { grid.set(0, 0, value) }
   for _ in 0..2 {
@@ -141,14 +127,14 @@ test "the oldest step is dropped beyond the limit, and only an edit drops those 
 }
 
 test "a cleared value is both returned and brought back" {
-  var (grid, _, _, _) = sample()
+  var (grid, _, _, _) = sample_with_history()
   expect grid.clear(3, 0) == "b" and grid.get(3, 0) is none
   expect grid.undo() is not none and has_first_cells(grid)
   expect grid.redo() is not none and grid.get(3, 0) is none
 }
 
 test "starting again empties the history, unless it's refused" {
-  var (grid, _, b, _) = sample()
+  var (grid, _, b, _) = sample_with_history()
   _ = grid.delete(:rows, 3)
   grid.set(0, 0, "p")
   _ = grid.undo()
@@ -185,7 +171,7 @@ test "undo and redo neither use nor return any of the allowance" {
 }
 
 test "a group's edits make one step, with one report" {
-  var (grid, a, b, c) = sample()
+  var (grid, a, b, c) = sample_with_history()
   grid.open_group()
   _ = grid.insert(:columns, 0)
   grid.set(0, 0, "x")
@@ -220,7 +206,7 @@ test "a group's edits make one step, with one report" {
 }
 
 test "a group's step counts from its first edit" {
-  var (grid, _, _, _) = sample()
+  var (grid, _, _, _) = sample_with_history()
   grid.start_history(2)
   for value in ["p", "q"] { grid.set(0, 0, value) }
   _ = grid.undo()
@@ -236,7 +222,7 @@ test "a group's step counts from its first edit" {
 }
 
 test "a rectangle that ends a step where it began isn't reported" {
-  var (grid, _, _, _) = sample()
+  var (grid, _, _, _) = sample_with_history()
   grid.open_group()
   _ = grid.insert(:rows, 0)
   brief = grid.track(rect(0, 0, 1, 1))
