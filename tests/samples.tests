@@ -1,6 +1,6 @@
 // The small sheet that many of these tests start from.
 
-import sheet { RectId, Sheet }
+import sheet { Edit, RectId, Replay, Sheet, StepChange }
 import ../helpers { rect }
 
 // Has 10 rows and 3 columns, "a" to "d" in rows 2 to 5 of column 0, and three rectangles.
@@ -22,3 +22,12 @@ pub fn sample_with_history() -> (Sheet<Text>, RectId, RectId, RectId) {
 }
 
 pub fn steps(grid: Sheet<Text>) -> (Int, Int) { (grid.undo_count(), grid.redo_count()) }
+
+pub fn has_first_cells(grid: Sheet<Text>) -> Bool {
+  (grid.count(:rows), grid.count(:columns), grid.filled_count()) == (10, 3, 4)
+    and List.filled_by(4, i => grid.get(2 + i, 0) else "").join("") == "abcd"
+}
+
+pub fn replay(take edits: List<Edit>, take changes: List<(RectId, StepChange)>) -> Replay {
+  Replay { edits, report: Map.of_pairs(changes) }
+}

@@ -2,16 +2,7 @@
 
 import sheet { Axis, Change, Edit, Position, Rect, RectId, Replay, Sheet, StepChange }
 import ../helpers { rect }
-import ./samples { sample_with_history, steps }
-
-fn has_first_cells(grid: Sheet<Text>) -> Bool {
-  (grid.count(:rows), grid.count(:columns), grid.filled_count()) == (10, 3, 4)
-    and List.filled_by(4, i => grid.get(2 + i, 0) else "").join("") == "abcd"
-}
-
-fn replay(take edits: List<Edit>, take changes: List<(RectId, StepChange)>) -> Replay {
-  Replay { edits, report: Map.of_pairs(changes) }
-}
+import ./samples { has_first_cells, replay, sample_with_history, steps }
 
 test "undoing a deletion brings back its cells and the rectangle that it lost" {
   var (grid, a, b, c) = sample_with_history()
