@@ -2,11 +2,10 @@
 // next report is wrong, or if that's much slower than untracking it and tracking another.
 
 import sheet { Rect, RectId, Report, Sheet }
+import ./measure { micros_each, quickest, time_of }
 
 const calls = 1_000_000
 const dragged = 2500
-
-// Other work on the machine only ever adds time, so the quickest round is the one that counts.
 const rounds = 3
 
 fn bounds_at(call: Int) -> Rect { Rect { top: call % 1000, left: 0, height: 1, width: 1 } }
@@ -25,16 +24,12 @@ fn sample(limit: Int) -> (Sheet<Int>, List<RectId>) {
   (grid, ids)
 }
 
-// Returns the nanoseconds that a call takes.
-fn time<E>(work: fn(Int) fails E) -> F64 fails E {
-  var best = F64.infinity()
-  for _ in 0..rounds {
-    start = Clock.monotonic()
+fn nanos_per_call<E>(work: fn(Int) fails E) -> F64 fails E {
+  best = quickest(rounds, () => time_of(() => {
     for call in 0..calls { work(call) }
-    best = min(best, (Clock.monotonic() - start).float_seconds() * 1e9 / F64(calls))
-  }
+  }))
 
-  best
+  1000.0 * micros_each(best, calls)
 }
 
 fn has_right_report(edit grid: Sheet<Int>, ids: [RectId]) -> Bool {
@@ -57,8 +52,8 @@ fn main() -> u8 {
   for limit in [0, 100] {
     var (grid, ids) = sample(limit)
     var other = copy grid, id = ids[dragged]
-    setting = time(call => { grid.set_bounds(ids[dragged], bounds_at(call)) })
-    replacing = time(call => {
+    setting = nanos_per_call(call => { grid.set_bounds(ids[dragged], bounds_at(call)) })
+    replacing = nanos_per_call(call => {
       other.untrack(id)
       id = other.track(bounds_at(call))
     })

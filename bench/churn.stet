@@ -4,7 +4,7 @@
 // in microseconds and its peak in KB.
 
 import sheet { Rect, Sheet }
-import unix { Process }
+import ./measure { peak_bytes, time_of }
 
 type Job = full_table | sparse_table | full_log | sparse_log | undone_log | wide_log | down | across
 
@@ -88,12 +88,8 @@ fn summary(grid: Sheet<Int>, top: Int, height: Int) -> Text {
   "{grid.filled_count()} cells total {total}"
 }
 
-fn main() {
-  args = Env.args()
-  job = Job.all.first_where(job => args[0] == job.name) else panic("there's no such job")
-  rounds = args[1].to_int() else panic("give it a number of rounds")
-  start = Clock.monotonic()
-  Console.print(match job {
+fn Job.run(self, rounds: Int) -> Text {
+  match self {
     :full_table => refresh_table(40_000, true, rounds)
     :sparse_table => refresh_table(4000, false, rounds)
     :full_log => roll_log(20, true, rounds)
@@ -102,9 +98,16 @@ fn main() {
     :wide_log => roll_log(100, false, rounds)
     :down => slide_down(rounds)
     :across => slide_across(rounds)
-  })
+  }
+}
 
-  Console.print("time {(Clock.monotonic() - start).micros()}")
-  :ok(_, _, bytes) = Process.resource_usage() else panic("a process can measure itself")
-  Console.print("peak {bytes / 1024}")
+fn main() {
+  args = Env.args()
+  job = Job.all.first_where(job => args[0] == job.name) else panic("there's no such job")
+  rounds = args[1].to_int() else panic("give it a number of rounds")
+  var answers = ""
+  time = time_of(() => { answers = job.run(rounds) })
+  Console.print(answers)
+  Console.print("time {time.micros()}")
+  Console.print("peak {peak_bytes() / 1024}")
 }

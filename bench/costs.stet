@@ -4,7 +4,7 @@
 // otherwise prints a name and a number for each thing that it measured.
 
 import sheet { Position, Rect, Sheet, StepChange }
-import unix { Process }
+import ./measure { peak_bytes, time_of }
 
 type Job =
   | double_space
@@ -22,15 +22,10 @@ fn check(is_right: Bool) {
   if not is_right { panic("an answer is wrong") }
 }
 
-fn print_peak(name: Str = "peak") {
-  :ok(_, _, bytes) = Process.resource_usage() else panic("a process can measure itself")
-  Console.print("{name} {bytes / 1024}")
-}
+fn print_peak(name: Str = "peak") { Console.print("{name} {peak_bytes() / 1024}") }
 
 fn print_time<E>(name: Str, work: fn() fails E) fails E {
-  start = Clock.monotonic()
-  work()
-  Console.print("{name} {(Clock.monotonic() - start).micros()}")
+  Console.print("{name} {time_of(work).micros()}")
 }
 
 // Puts empty rows after each of a table's, from the top down. It's easier from the bottom up.

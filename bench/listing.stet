@@ -2,10 +2,9 @@
 // exits with 1 if some listing is much slower.
 
 import sheet { Axis, Rect, Sheet }
+import ./measure { micros_each, quickest, time_of }
 
 const size = 1_000_000
-
-// Other work on the machine only ever adds time, so the quickest round is the one that counts.
 const rounds = 8
 
 // The sheet's other cells are `count` patches of `height` by `width`, each `down` and `across` from
@@ -45,7 +44,7 @@ table Lines  | insertions: Int | count: Int | start: Int {
 // Returns the microseconds that it takes to list some new lines, which have a cell at their far
 // end. The first few cells of each line may be left out.
 fn time(original: Sheet<Int>, axis: Axis, lines: Lines, left_out: Int) -> F64 {
-  var grid = copy original, best = F64.infinity()
+  var grid = copy original
   for _ in 0..lines.insertions { _ = grid.insert(axis, 1, lines.count) }
   (count, length) = (1 + lines.insertions * lines.count - lines.start, size - left_out)
   rect = match axis {
@@ -54,13 +53,11 @@ fn time(original: Sheet<Int>, axis: Axis, lines: Lines, left_out: Int) -> F64 {
   }
 
   grid.set(rect.top + rect.height - 1, rect.left + rect.width - 1, 1)
-  for _ in 0..rounds {
-    start = Clock.monotonic()
+  best = quickest(rounds, () => time_of(() => {
     if grid.filled_in(rect).size != 1 { panic("the new lines have one cell") }
-    best = min(best, (Clock.monotonic() - start).float_seconds() * 1e6)
-  }
+  }))
 
-  best
+  micros_each(best, calls: 1)
 }
 
 // Prints both times, and returns whether the full sheet is quick enough.

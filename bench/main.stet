@@ -3,16 +3,19 @@
 
 import random
 import sheet { Rect, Sheet }
+import ./measure { micros_each, time_of }
 
 const rows = 200_000
 const columns = 10
 
 // Prints the mean time of a call. The total of the results keeps the work from being optimized out.
 fn time<E>(label: Str, calls: Int, call: fn(Int) -> Int fails E) fails E {
-  start = Clock.monotonic()
   var total = 0
-  for n in 0..calls { total += call(n) }
-  micros = F64((Clock.monotonic() - start).micros()) / F64(calls)
+  spent = time_of(() => {
+    for n in 0..calls { total += call(n) }
+  })
+
+  micros = micros_each(spent, calls)
   Console.print("{label.pad_end(40)}{micros.to_fixed(2).pad_start(12)} us   ({total})")
 }
 

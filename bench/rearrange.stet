@@ -2,8 +2,8 @@
 // that undoing and redoing it is too. It exits with 1 if some edit is much slower.
 
 import sheet { Axis, Sheet }
+import ./measure { micros_each, quickest, time_of }
 
-// Other work on the machine only ever adds time, so the quickest round is the one that counts.
 const rounds = 12
 const edits_in_a_round = 20
 
@@ -38,28 +38,27 @@ fn fill_ends(edit grid: Sheet<Int>, axis: Axis, line: Int) {
 // Returns the microseconds that an edit takes, on the lines from `at` on. With a history, that
 // includes an undo and a redo.
 fn time(original: Sheet<Int>, axis: Axis, at: Int, change: Edit, has_history: Bool) -> F64 {
-  var grid = copy original, best = F64.infinity()
+  var grid = copy original
   if has_history { grid.start_history(edits_in_a_round) }
-  for _ in 0..rounds {
+  best = quickest(rounds, () => {
     if original.filled_count() > 0 and change is :delete_two_cells {
       for line in at..at + edits_in_a_round { fill_ends(edit grid, axis, line) }
     }
 
-    start = Clock.monotonic()
-    for _ in 0..edits_in_a_round {
-      _ = match change {
-        :insert => grid.insert(axis, 1)
-        :move => grid.move(axis, 1, to: 200)
-        :delete_empty | :delete_two_cells => grid.delete(axis, at)
+    time_of(() => {
+      for _ in 0..edits_in_a_round {
+        _ = match change {
+          :insert => grid.insert(axis, 1)
+          :move => grid.move(axis, 1, to: 200)
+          :delete_empty | :delete_two_cells => grid.delete(axis, at)
+        }
+
+        if has_history { _ = (grid.undo(), grid.redo()) }
       }
+    })
+  })
 
-      if has_history { _ = (grid.undo(), grid.redo()) }
-    }
-
-    best = min(best, (Clock.monotonic() - start).float_seconds() * 1e6 / F64(edits_in_a_round))
-  }
-
-  best
+  micros_each(best, edits_in_a_round)
 }
 
 fn main() -> u8 {

@@ -7,6 +7,7 @@
 
 import random
 import sheet { Axis, Direction, Rect, Report, Sheet }
+import ./measure { time_of }
 
 const first_rows = 200_000
 const first_columns = 60
@@ -132,24 +133,21 @@ fn Session.act(edit self, activity: Activity) {
 }
 
 fn main() {
-  start = Clock.monotonic()
   var session = Session {
     grid: Sheet.new(first_rows, first_columns),
     rng: random.new(1),
     types_at_top: Env.args().any(arg => arg == "top"),
   }
 
-  session.fill()
-  var now = Clock.monotonic(), spent = List.filled(Activity.all.size, 0s)
-  Log.line("fill: {(now - start).ms()} ms")
+  filling = time_of(() => session.fill())
+  Log.line("fill: {filling.ms()} ms")
+  var spent = List.filled(Activity.all.size, 0s)
   for _ in 0..actions {
     activity = session.pick_activity()
-    session.act(activity)
-    earlier = replace(edit now, Clock.monotonic())
-    spent[Int(activity)] += now - earlier
+    spent[Int(activity)] += time_of(() => session.act(activity))
   }
 
   for activity in Activity.all { Log.line("{activity}: {spent[Int(activity)].ms()} ms") }
-  Log.line("in all: {(now - start).ms()} ms")
+  Log.line("in all: {(filling + spent.sum()).ms()} ms")
   Console.print("{session.grid.filled_count()} cells, checksum {session.checksum}")
 }

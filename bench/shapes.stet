@@ -3,6 +3,7 @@
 
 import random
 import sheet { Axis, Direction, Position, Rect, RectId, Report, Sheet }
+import ./measure { time_of }
 
 const calls = 20_000
 
@@ -86,11 +87,7 @@ fn Trial.list_all(edit self) -> List<Position> {
   })
 }
 
-fn milliseconds(work: fn() fails sheet.Refusal) -> Int {
-  start = Clock.monotonic()
-  work()
-  (Clock.monotonic() - start).ms()
-}
+fn milliseconds(work: fn() fails sheet.Refusal) -> Int { time_of(work).ms() }
 
 fn time_shape(shape: Shape) {
   var trial = Trial { shape, grid: Sheet.new(shape.rows, shape.columns), rng: random.new(1) }

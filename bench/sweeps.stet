@@ -3,7 +3,7 @@
 
 import random
 import sheet { Sheet }
-import unix { Process }
+import ./measure { peak_bytes }
 
 const edits_in_a_sweep = 10_000
 const most_bytes_an_edit = 600
@@ -51,20 +51,15 @@ fn Sweep.make(self, edit grid: Sheet<Int>, edit rng: random.Rng) {
   }
 }
 
-fn peak() -> Int {
-  :ok(_, _, bytes) = Process.resource_usage() else panic("a process can measure itself")
-  bytes
-}
-
 fn main() -> u8 {
   seed = Env.args()[0].to_u64() else panic("give it a seed")
   var rng = random.new(seed)
   var grid = Sheet<Int>.new(if seed % 2 == 0 { 1 << 30 } else { 1 << 62 }, 1)
-  start = peak()
+  start = peak_bytes()
   for done in 1..=3 {
     sweep = Sweep.draw(edit rng)
     sweep.make(edit grid, edit rng)
-    bytes = (peak() - start - allowance) / (done * edits_in_a_sweep)
+    bytes = (peak_bytes() - start - allowance) / (done * edits_in_a_sweep)
     if bytes > most_bytes_an_edit {
       Console.print("seed {seed}: {bytes} bytes an edit, after sweep {done}, {sweep}")
       return 1

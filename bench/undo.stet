@@ -6,6 +6,7 @@
 
 import random
 import sheet { Rect, RectId, Sheet }
+import ./measure { time_of }
 
 const rows = 200_000
 const columns = 20
@@ -40,10 +41,8 @@ fn make_edits(edit grid: Sheet<Int>, edit rng: random.Rng, count: Int) {
   }
 }
 
-fn time<E>(label: Str, work: fn() fails E) fails E {
-  start = Clock.monotonic()
-  work()
-  Console.print("{label}: {(Clock.monotonic() - start).ms()} ms")
+fn print_time<E>(label: Str, work: fn() fails E) fails E {
+  Console.print("{label}: {time_of(work).ms()} ms")
 }
 
 fn main() -> u8 {
@@ -55,19 +54,19 @@ fn main() -> u8 {
 
   has_history = not Env.args().any(arg => arg == "off")
   if has_history { grid.start_history(steps) }
-  time("19,000 edits", () => make_edits(edit grid, edit rng, edits - steps))
+  print_time("19,000 edits", () => make_edits(edit grid, edit rng, edits - steps))
   earlier = checksum(grid, ids)
   make_edits(edit grid, edit rng, steps)
   latest = checksum(grid, ids)
   if not has_history { return 0 }
 
-  time("1,000 undos", () => {
+  print_time("1,000 undos", () => {
     for _ in 0..steps { _ = grid.undo() }
   })
 
   is_undone =
     checksum(grid, ids) == earlier and (grid.undo_count(), grid.redo_count()) == (0, steps)
-  time("1,000 redos", () => {
+  print_time("1,000 redos", () => {
     for _ in 0..steps { _ = grid.redo() }
   })
 
