@@ -76,6 +76,28 @@ test "a moved column takes its cells and rectangles along, and an undo brings th
   expect filled(grid) == [(2, 0), (2, 2), (3, 0), (4, 0), (5, 0)]
 }
 
+test "a rectangle that's tracked partway through a group follows the undo of the earlier edits" {
+  var (grid, a, b, c) = sample_with_history()
+  grid.open_group()
+  _ = grid.insert(:rows, 0, count: 2)
+  e = grid.track(rect(5, 1, 2, 1))
+  _ = grid.delete(:rows, 5)
+  grid.set_bounds(e, rect(0, 2, 1, 1))
+  grid.close_group()
+  expect grid.undo() == replay(
+    [:insert(:rows, 5, 1), :delete(:rows, 0, 2)],
+    [
+      (a, :resized(rect(4, 0, 3, 1), rect(2, 0, 4, 1))),
+      (b, :back(rect(3, 0, 1, 1))),
+      (c, :moved(rect(8, 0, 2, 1), rect(7, 0, 2, 1))),
+      (e, :resized(rect(0, 2, 1, 1), rect(3, 1, 2, 1))),
+    ],
+  )
+
+  _ = grid.redo()
+  expect grid.tracked(e) == rect(0, 2, 1, 1) and grid.tracked(b) is none
+}
+
 test "a jump outward from an edge stays where it is" {
   var (grid, _, _, _) = sample_with_history()
   grid.set(0, 2, "x")
