@@ -56,10 +56,8 @@ pub spec fn Block.at(self, at: Address) -> T? {
   if 0 <= at.column < @columns.size { @columns[at.column].at(at.row) } else { none }
 }
 
-// Whether there's a cell where a line of the axis meets a line of the other one.
-pub spec fn Block.holds(self, axis: Axis, line: Int, cross: Int) -> Bool {
-  (row, column) = if axis is :rows { (line, cross) } else { (cross, line) }
-  0 <= column < @columns.size and @columns[column].holds(row)
+pub spec fn Block.holds(self, row: Int, slot: Int) -> Bool {
+  0 <= slot < @columns.size and @columns[slot].holds(row)
 }
 
 // It has the same cells as an earlier block, apart from one.
@@ -177,7 +175,7 @@ pub fn Block.new() -> Block<T> {
   Block {}
 }
 
-// How many identities it covers on an axis.
+// How many rows it covers, or how many slots it has.
 pub fn Block.size(self, axis: Axis) -> Int {
   if axis is :rows { @height } else { @columns.size }
 }
@@ -280,7 +278,7 @@ pub fn Block.remove_lines(edit self, axis: Axis, lines: Run) {
   end = min(lines.end, @size(axis))
   if lines.first >= end { return }
   match axis {
-    :columns => for id in lines.first..end { @remove_column(id) }
+    :columns => for slot in lines.first..end { @remove_column(slot) }
     :rows => {
       var first = lines.first
       while first < end {
@@ -315,11 +313,11 @@ spec fn is_in_one_band(first: Int, last: Int) -> Bool {
   0 <= first <= last < Int.max_value() and first / strip_height == last / strip_height
 }
 
-inline fn Block.remove_column(edit self, id: Int) {
-  proved require 0 <= id < @columns.size
-  claim @has_lost(old self, :columns, id, id + 1)
+inline fn Block.remove_column(edit self, slot: Int) {
+  proved require 0 <= slot < @columns.size
+  claim @has_lost(old self, :columns, slot, slot + 1)
 
-  removed = replace(edit @columns[id], Column {})
+  removed = replace(edit @columns[slot], Column {})
   @count -= removed.count
 }
 
@@ -358,9 +356,9 @@ fn Block.remove_rows_in_panel(edit self, left: Size, first: Int, last: Int) {
   }
 
   end = min(left + panel_width, @columns.size)
-  for id in left..end { @columns[id].prefetch(first) }
-  for id in left..end {
-    removed = @columns[id].remove_rows(first, last)
+  for slot in left..end { @columns[slot].prefetch(first) }
+  for slot in left..end {
+    removed = @columns[slot].remove_rows(first, last)
     @count -= removed
   }
 }
@@ -387,7 +385,7 @@ pub fn Block.filled_on(self, axis: Axis, lines: Run) -> List<Address> {
   var found = List<Address>()
   end = min(lines.end, @size(axis))
   match axis {
-    :columns => for id in lines.first..end { @list_column(id, edit found) }
+    :columns => for slot in lines.first..end { @list_column(slot, edit found) }
     :rows => {
       var first = lines.first
       while first < end {
@@ -428,14 +426,14 @@ spec fn Block.are_added(
   }
 }
 
-fn Block.list_column(self, id: Int, edit found: List<Address>) {
-  proved require 0 <= id < @columns.size
-  claim @are_added(found, old found, 0, Int.max_value(), id, id + 1)
+fn Block.list_column(self, slot: Int, edit found: List<Address>) {
+  proved require 0 <= slot < @columns.size
+  claim @are_added(found, old found, 0, Int.max_value(), slot, slot + 1)
 
-  for band in 0..@columns[id].strips.size {
-    invariant @are_added(found, old found, 0, band * strip_height - 1, id, id + 1)
+  for band in 0..@columns[slot].strips.size {
+    invariant @are_added(found, old found, 0, band * strip_height - 1, slot, slot + 1)
 
-    @list_strip(id, band * strip_height, (band + 1) * strip_height - 1, edit found)
+    @list_strip(slot, band * strip_height, (band + 1) * strip_height - 1, edit found)
   }
 }
 
@@ -466,25 +464,25 @@ fn Block.list_panel(self, left: Size, first: Int, last: Int, edit found: List<Ad
   proved require is_in_one_band(first, last)
   claim @are_added(found, old found, first, last, left, left + panel_width)
 
-  for id in left..min(left + panel_width, @columns.size) {
-    @list_strip(id, first, last, edit found)
+  for slot in left..min(left + panel_width, @columns.size) {
+    @list_strip(slot, first, last, edit found)
   }
 }
 
-inline fn Block.list_strip(self, id: Int, first: Int, last: Int, edit found: List<Address>) {
-  proved require 0 <= id < @columns.size and is_in_one_band(first, last)
-  claim @are_added(found, old found, first, last, id, id + 1)
+inline fn Block.list_strip(self, slot: Int, first: Int, last: Int, edit found: List<Address>) {
+  proved require 0 <= slot < @columns.size and is_in_one_band(first, last)
+  claim @are_added(found, old found, first, last, slot, slot + 1)
 
-  strip = @columns[id].strips.get(band_of(first)) else return
+  strip = @columns[slot].strips.get(band_of(first)) else return
   if strip.count() == 0 { return }
   for row in first..last + 1 {
-    if strip.get(offset_of(row)) is not none { found.push(Address { row, column: id }) }
+    if strip.get(offset_of(row)) is not none { found.push(Address { row, column: slot }) }
   }
 }
 
 // Whether the marks have room for a column's cells down to a band.
-pub fn Block.has_marks_for(self, column: Int, band: Int) -> Bool {
-  column < panel_width or band_of(@marks.rows_in(column / page_width) - 1) >= band
+pub fn Block.has_marks_for(self, slot: Int, band: Int) -> Bool {
+  slot < panel_width or band_of(@marks.rows_in(slot / page_width) - 1) >= band
 }
 
 // Forgets where some empty rows used to have cells.
@@ -501,8 +499,10 @@ pub fn Block.heights_paid_for(self) -> List<Height> {
   for left in 0..@columns.size by page_width {
     right = min(left + page_width, @columns.size)
     marked = @count_in(left, right) / marked_strip_price
-    for id in left..right {
-      heights.push(@columns[id].height_paid_for(if id < panel_width { most_bands } else { marked }))
+    for slot in left..right {
+      heights.push(
+        @columns[slot].height_paid_for(if slot < panel_width { most_bands } else { marked })
+      )
     }
   }
 
@@ -513,10 +513,10 @@ fn Block.count_in(self, left: Int, right: Int) -> Size {
   proved require 0 <= left <= right <= @columns.size
 
   var count: Size = 0
-  for id in left..right {
-    invariant count <= @columns[..id].sum(column => column.count)
+  for slot in left..right {
+    invariant count <= @columns[..slot].sum(column => column.count)
 
-    count += @columns[id].count
+    count += @columns[slot].count
   }
 
   count
@@ -539,7 +539,7 @@ fn Column.height_paid_for(self, most: Int) -> Height {
 pub fn Block.trim(edit self) {
   claim @has_cells_of(old self)
 
-  for id in 0..@columns.size { @columns[id].trim() }
+  for slot in 0..@columns.size { @columns[slot].trim() }
 
   for page in 0..(@columns.size + page_width - 1) / page_width { @trim_marks(page) }
 }
@@ -567,11 +567,11 @@ fn Block.trim_marks(edit self, page: Size) {
 
   (left, right) = (max(page * page_width, panel_width), min((page + 1) * page_width, @columns.size))
   var bands = 0
-  for id in left..right {
+  for slot in left..right {
     invariant 0 <= bands <= most_bands
-      and every done in left..id { @columns[done].strips.size <= bands }
+      and every done in left..slot { @columns[done].strips.size <= bands }
 
-    bands = max(bands, @columns[id].strips.size)
+    bands = max(bands, @columns[slot].strips.size)
   }
 
   @marks.truncate(page, bands * strip_height)

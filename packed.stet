@@ -34,9 +34,7 @@ pub spec fn Packed.at(self, at: Address) -> T? {
 // Whether there's a cell where a line of the axis meets a line of the other one.
 pub spec fn Packed.holds(self, axis: Axis, line: Int, cross: Int) -> Bool {
   (row, column) = if axis is :rows { (line, cross) } else { (cross, line) }
-  0 <= column <= Int.max_value()
-    and @layout.slot(column) is some(slot)
-    and @block.holds(:rows, row, slot)
+  0 <= column <= Int.max_value() and @layout.slot(column) is some(slot) and @block.holds(row, slot)
 }
 
 // Each filled cell's address, once.

@@ -806,15 +806,15 @@ fn Tracker.tidy(edit self) {
   proved require @is_measured()
   claim @is_equivalent_to(old self)
 
-  var kept = @live_rects()
-  kept.sort_by_int(one => -(one.rect.top + one.rect.height))
-  prove (old self).is_listed_by(kept)
+  var live = @live_rects()
+  live.sort_by_int(one => -(one.rect.top + one.rect.height))
+  prove (old self).is_listed_by(live)
   self = Tracker { issued: @issued }
-  @extents.reserve(kept.size)
-  for done, one in kept {
+  @extents.reserve(live.size)
+  for done, one in live {
     invariant @is_bounded_like(old self) and @issued == old @issued
-    invariant every i in 0..done { @extents.has(kept[i].id) }
-    invariant every i in done..kept.size { not @extents.has(kept[i].id) }
+    invariant every i in 0..done { @extents.has(live[i].id) }
+    invariant every i in done..live.size { not @extents.has(live[i].id) }
     invariant every id: RectId {
       @rect_of(id) == if @extents.has(id) { (old self).rect_of(id) } else { none }
     }
@@ -824,31 +824,31 @@ fn Tracker.tidy(edit self) {
   }
 }
 
-data Kept { id: RectId, rect: Rect }
+data LiveRect { id: RectId, rect: Rect }
   where rect.top >= 0 and rect.height > 0 and rect.top + rect.height <= Int.max_value()
 
-inline fn Tracker.live_rects(self) -> List<Kept> {
+inline fn Tracker.live_rects(self) -> List<LiveRect> {
   proved require @is_measured()
   claim @is_listed_by(result)
 
-  var kept = List<Kept>()
-  kept.reserve(@tops.size - @forgotten)
+  var live = List<LiveRect>()
+  live.reserve(@tops.size - @forgotten)
   for slot in 0..@tops.size {
-    invariant every one in kept {
+    invariant every one in live {
       @rect_of(one.id) == one.rect and @extents.position(one.id) is some(at) and at < slot
     }
 
-    invariant have_distinct_ids(kept)
+    invariant have_distinct_ids(live)
     invariant every earlier in 0..slot {
-      @rect_in(earlier) is none or any one in kept { one.id == @extents.key_at(earlier) }
+      @rect_in(earlier) is none or any one in live { one.id == @extents.key_at(earlier) }
     }
 
     if @is_live(slot) {
-      kept.push(Kept { id: @extents.key_at(slot), rect: @rect(slot) })
+      live.push(LiveRect { id: @extents.key_at(slot), rect: @rect(slot) })
     }
   }
 
-  kept
+  live
 }
 
 fn Tracker.make_templates(edit self) {

@@ -112,14 +112,15 @@ spec fn start_of(trees: [Tree], index: Int) -> Int {
   if 0 <= index <= trees.size { joined(trees[..index]).size } else { 0 }
 }
 
-// A swap makes the lines from low to middle change places with those from middle to high.
-pub type Edit =
+// A change to a tree's list of identities. A swap makes the lines from low to middle change places
+// with those from middle to high.
+pub type Splice =
   | insert(at: Int, lines: Run)
   | delete(low: Int, high: Int)
   | swap(low: Int, middle: Int, high: Int)
 
-// Whether the edit involves at least one line, and can be made to this many.
-pub spec fn Edit.fits(self, count: Int) -> Bool {
+// Whether the splice involves at least one line, and can be made to this many.
+pub spec fn Splice.fits(self, count: Int) -> Bool {
   match self {
     :insert(at, lines) => 0 <= at <= count and count + lines.end - lines.first <= Int.max_value()
     :delete(low, high) => 0 <= low < high <= count
@@ -127,8 +128,8 @@ pub spec fn Edit.fits(self, count: Int) -> Bool {
   }
 }
 
-// What the edit does to a plain list.
-pub spec fn Edit.applied_to(self, ids: [Int]) -> [Int] {
+// What the splice does to a plain list.
+pub spec fn Splice.applied_to(self, ids: [Int]) -> [Int] {
   if not @fits(ids.size) { return ids }
   match self {
     :insert(at, lines) => ids[..at] + range_list(lines.first, lines.end) + ids[at..]
@@ -137,14 +138,14 @@ pub spec fn Edit.applied_to(self, ids: [Int]) -> [Int] {
   }
 }
 
-fn Edit.bounds(self) -> (Int, Int) {
+fn Splice.bounds(self) -> (Int, Int) {
   match self {
     :insert(at, _) => (at, at)
     :delete(low, high) | :swap(low, _, high) => (low, high)
   }
 }
 
-fn Edit.counted_from(self, start: Int) -> Edit {
+fn Splice.counted_from(self, start: Int) -> Splice {
   proved require start >= 0 and match self {
     :insert(at, _) => at >= 0
     :delete(low, high) => low >= 0 and high >= 0
@@ -240,7 +241,7 @@ fn Branch.search(self, position: Int) -> Int {
 }
 
 // Makes an edit that involves at least one line.
-internal fn Tree.apply(edit self, change: Edit, limits: Limits) {
+internal fn Tree.apply(edit self, change: Splice, limits: Limits) {
   proved require @is_valid() and change.fits(@ids().size)
   claim @is_valid() and @ids() == change.applied_to((old self).ids())
 
@@ -268,7 +269,7 @@ internal fn Tree.apply(edit self, change: Edit, limits: Limits) {
 
 // Returns false, and leaves the lines as they were, if this is a leaf that would have to be cut.
 // Otherwise it may end up empty or overfull, which is for its parent to mend.
-fn Tree.try_to_apply(edit self, change: Edit, limits: Limits) -> Bool {
+fn Tree.try_to_apply(edit self, change: Splice, limits: Limits) -> Bool {
   proved require @is_valid() and change.fits(@ids().size)
   claim @is_sound() and @height() == (old self).height()
   claim result or self is not :branch(_)
@@ -321,7 +322,7 @@ fn Branch.above(take tree: Tree) -> Branch {
   Branch.of([tree], height)
 }
 
-fn Branch.apply(edit self, change: Edit, limits: Limits) {
+fn Branch.apply(edit self, change: Splice, limits: Limits) {
   proved require @is_sound() and change.fits(joined(@children).size) and joined(@children).size > 0
   claim @is_sound() and @height == old @height
   claim joined(@children) == change.applied_to(joined(old @children))
@@ -375,7 +376,7 @@ inline fn add_to_all(edit starts: [Int], growth: Int) {
 }
 
 // Makes an edit by cutting children where it begins and ends, and rearranging whole ones.
-fn Branch.rearrange(edit self, change: Edit, limits: Limits) {
+fn Branch.rearrange(edit self, change: Splice, limits: Limits) {
   proved require @is_counted() and @is_level() and change.fits(joined(@children).size)
   proved require change is not :insert(_, _) or @height.levels == 1
   claim @is_sound() and @height == old @height

@@ -22,26 +22,26 @@ pub spec fn Block.addresses(self, end: Int) -> [Address] {
   @addresses(end - 1) + last.addresses(end - 1, last.strips.size * strip_height)
 }
 
-proof fn lists_a_band<T: Owned>(column: Column<T>, id: Int, band: Int, end: Int) {
-  require 0 <= id <= Int.max_value()
+proof fn lists_a_band<T: Owned>(column: Column<T>, slot: Int, band: Int, end: Int) {
+  require 0 <= slot <= Int.max_value()
     and 0 <= band < column.strips.size <= most_bands
     and 0 <= end <= strip_height
   decreases end
-  claim column.addresses(id, band * strip_height + end).size
-    == column.addresses(id, band * strip_height).size + column.strips[band].filled_before(end)
+  claim column.addresses(slot, band * strip_height + end).size
+    == column.addresses(slot, band * strip_height).size + column.strips[band].filled_before(end)
 
-  if end > 0 { lists_a_band(column, id, band, end - 1) }
+  if end > 0 { lists_a_band(column, slot, band, end - 1) }
 }
 
-proof fn lists_a_column<T: Owned>(column: Column<T>, id: Int, bands: Int) {
-  require 0 <= id <= Int.max_value() and 0 <= bands <= column.strips.size <= most_bands
+proof fn lists_a_column<T: Owned>(column: Column<T>, slot: Int, bands: Int) {
+  require 0 <= slot <= Int.max_value() and 0 <= bands <= column.strips.size <= most_bands
   decreases bands
-  claim column.addresses(id, bands * strip_height).size
+  claim column.addresses(slot, bands * strip_height).size
     == column.strips[..bands].sum(strip => strip.count())
 
   if bands > 0 {
-    lists_a_column(column, id, bands - 1)
-    lists_a_band(column, id, bands - 1, strip_height)
+    lists_a_column(column, slot, bands - 1)
+    lists_a_band(column, slot, bands - 1, strip_height)
     counts_its_cells(column.strips[bands - 1], strip_height)
   }
 }

@@ -64,17 +64,17 @@ spec fn Tracker.has_added(self, earlier: Tracker, id: RectId, rect: Rect) -> Boo
     }
 }
 
-spec fn Tracker.is_listed_by(self, kept: [Kept]) -> Bool {
-  have_distinct_ids(kept)
-    and (every one in kept { @rect_of(one.id) == one.rect })
+spec fn Tracker.is_listed_by(self, live: [LiveRect]) -> Bool {
+  have_distinct_ids(live)
+    and (every one in live { @rect_of(one.id) == one.rect })
     and every id: RectId {
-      @rect_of(id) is none or any one in kept { one.id == id }
+      @rect_of(id) is none or any one in live { one.id == id }
     }
 }
 
-spec fn have_distinct_ids(kept: [Kept]) -> Bool {
-  every j in 0..kept.size {
-    every i in 0..j { kept[i].id != kept[j].id }
+spec fn have_distinct_ids(live: [LiveRect]) -> Bool {
+  every j in 0..live.size {
+    every i in 0..j { live[i].id != live[j].id }
   }
 }
 

@@ -93,7 +93,7 @@ proof fn swap_children(before: [Tree], first: Int, second: Int, end: Int, after:
 }
 
 // An edit that falls within some of the lines leaves those around them alone.
-proof fn edit_the_middle(change: Edit, left: [Int], middle: [Int], right: [Int], inner: Edit) {
+proof fn edit_the_middle(change: Splice, left: [Int], middle: [Int], right: [Int], inner: Splice) {
   require change.fits(left.size + middle.size + right.size) and inner.fits(middle.size)
   require match (change, inner) {
     (:insert(at, lines), :insert(a, same)) => at == left.size + a and lines == same
