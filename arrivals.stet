@@ -1,14 +1,15 @@
 // Says which of some rising serial numbers came after the steps of a stack.
 //
-// A *level* is a place between two of the steps, and each has the level that's just below it. Here
-// `top` is always the level of the top of the stack.
+// A *boundary* is a place between two of the steps, or at either end, and they're numbered upward.
+// A step is known by the boundary that's just below it. Here `top` is always the one above them
+// all.
 
-// The serial numbers from this one on are newer than the steps below the level.
-data Arrival { level: Int, serial: Int }
+// The serial numbers from this one on are newer than the steps below the boundary.
+data Arrival { boundary: Int, serial: Int }
 
 pub type Arrivals { list: Deque<Arrival> = Deque() }  // Lowest first.
   claim every j in 0..@list.size {
-    every i in 0..j { @list[i].level < @list[j].level }
+    every i in 0..j { @list[i].boundary < @list[j].boundary }
   }
 
 pub fn Arrivals.new() -> Arrivals {
@@ -21,23 +22,23 @@ pub fn Arrivals.new() -> Arrivals {
 pub fn Arrivals.has(self, top: Int, serial: Int) -> Bool {
   claim if result { @is_newer(serial, top - 1) }
 
-  @list.last() is some(last) and last.level == top and serial >= last.serial
+  @list.last() is some(last) and last.boundary == top and serial >= last.serial
 }
 
-// Adds the serial numbers from one on. If the level has some already, they begin before these.
+// Adds the serial numbers from one on. If the boundary has some already, they begin before these.
 internal inline fn Arrivals.add_from(edit self, top: Int, serial: Int) {
-  proved require every arrival in @list { arrival.level <= top }
-  claim @is_between_like(old self, top)
-  claim every other: Int, level: Int {
-    if @is_newer(other, level) {
-      (old self).is_newer(other, level) or (level < top and other >= serial)
+  proved require every arrival in @list { arrival.boundary <= top }
+  claim @has_only_added_at(old self, top)
+  claim every other: Int, boundary: Int {
+    if @is_newer(other, boundary) {
+      (old self).is_newer(other, boundary) or (boundary < top and other >= serial)
     }
   }
 
-  if edit @list.last() is some(last) and (last.level == top or last.serial == serial) {
-    last.level = top
+  if edit @list.last() is some(last) and (last.boundary == top or last.serial == serial) {
+    last.boundary = top
   } else {
-    @list.push_back(Arrival { level: top, serial })
+    @list.push_back(Arrival { boundary: top, serial })
   }
 }
 
@@ -45,7 +46,7 @@ internal inline fn Arrivals.add_from(edit self, top: Int, serial: Int) {
 // the next arrival takes that one's place, so replacing a rectangle after each edit takes no room.
 internal inline fn Arrivals.forget(edit self, serial: Int) {
   proved require serial < Int.max_value()
-  claim @is_part_of(old self)
+  claim @notes_no_more_than(old self)
   claim every bottom: Int, top: Int {
     if (old self).is_between(bottom, top) { @is_between(bottom, top) }
   }
@@ -56,24 +57,24 @@ internal inline fn Arrivals.forget(edit self, serial: Int) {
 // The top step has left the stack. What was newer than it is newer than the rest too.
 internal inline fn Arrivals.descend(edit self, top: Int, bottom: Int) {
   proved require bottom < top and @is_between(bottom, top)
-  claim @is_between(bottom, top - 1) and @is_part_of(old self)
+  claim @is_between(bottom, top - 1) and @notes_no_more_than(old self)
 
   if top - 1 == bottom { return @drop(top) }
-  if @list.last() is some(last) and last.level == top {
+  if @list.last() is some(last) and last.boundary == top {
     serial = last.serial
     @list.pop_back()
     @add_from(top - 1, serial)
   }
 }
 
-// Forgets the lowest level, once there's no step below it.
-pub inline fn Arrivals.drop(edit self, level: Int) {
-  claim @is_part_of(old self)
+// Forgets the lowest boundary, once there's no step below it.
+pub inline fn Arrivals.drop(edit self, boundary: Int) {
+  claim @notes_no_more_than(old self)
   claim every top: Int {
-    if (old self).is_between(level - 1, top) { @is_between(level, top) }
+    if (old self).is_between(boundary - 1, top) { @is_between(boundary, top) }
   }
 
-  if @list.first()?.level == level {
+  if @list.first()?.boundary == boundary {
     @list.pop_front()
     prove every i in 0..@list.size { @list[i] == (old @list)[i + 1] }
   }
@@ -83,24 +84,24 @@ pub fn Arrivals.shrink_to_fit(edit self) { @list.shrink_to_fit() }
 
 pub fn Arrivals.size(self) -> Size { @list.size }
 
-// Whether the serial number is noted as newer than the step that has this level.
-pub spec fn Arrivals.is_newer(self, serial: Int, level: Int) -> Bool {
-  any arrival in @list { level < arrival.level and serial >= arrival.serial }
+// Whether the serial number is noted as newer than the step that has this boundary.
+pub spec fn Arrivals.is_newer(self, serial: Int, boundary: Int) -> Bool {
+  any arrival in @list { boundary < arrival.boundary and serial >= arrival.serial }
 }
 
 // It notes nothing that the earlier one didn't.
-pub spec fn Arrivals.is_part_of(self, earlier: Arrivals) -> Bool {
-  every serial: Int, level: Int {
-    if @is_newer(serial, level) { earlier.is_newer(serial, level) }
+pub spec fn Arrivals.notes_no_more_than(self, earlier: Arrivals) -> Bool {
+  every serial: Int, boundary: Int {
+    if @is_newer(serial, boundary) { earlier.is_newer(serial, boundary) }
   }
 }
 
-// Each of its levels is just above one of the stack's steps.
+// Each of its boundaries is just above one of the stack's steps.
 pub spec fn Arrivals.is_between(self, bottom: Int, top: Int) -> Bool {
-  every arrival in @list { bottom < arrival.level <= top }
+  every arrival in @list { bottom < arrival.boundary <= top }
 }
 
-pub spec fn Arrivals.is_between_like(self, earlier: Arrivals, top: Int) -> Bool {
+pub spec fn Arrivals.has_only_added_at(self, earlier: Arrivals, top: Int) -> Bool {
   every bottom: Int {
     if bottom < top and earlier.is_between(bottom, top) { @is_between(bottom, top) }
   }

@@ -86,7 +86,9 @@ internal fn History.rearrange(
 
 internal fn History.track(edit self, edit contents: Contents<T>, rect: Rect) -> RectId {
   proved require @is_at(contents) and contents.can_track(rect)
-  claim @is_at(contents) and contents.has_tracked(old contents, result, rect) and @is_like(old self)
+  claim @is_at(contents)
+    and contents.has_tracked(old contents, result, rect)
+    and @has_same_steps_groups_and_lost_as(old self)
 
   @journal.track(edit contents, rect)
 }
@@ -94,7 +96,9 @@ internal fn History.track(edit self, edit contents: Contents<T>, rect: Rect) -> 
 internal fn History.set_bounds(edit self, edit contents: Contents<T>, id: RectId, rect: Rect) {
   proved require @is_at(contents) and contents.can_track(rect)
   proved require contents.tracker.get(id) is not none
-  claim @is_at(contents) and contents.has_put_back(old contents, id, rect) and @is_like(old self)
+  claim @is_at(contents)
+    and contents.has_put_back(old contents, id, rect)
+    and @has_same_steps_groups_and_lost_as(old self)
 
   @journal.set_bounds(edit contents, id, rect)
 }
@@ -102,7 +106,7 @@ internal fn History.set_bounds(edit self, edit contents: Contents<T>, id: RectId
 internal fn History.untrack(edit self, edit contents: Contents<T>, id: RectId) -> Rect? {
   proved require @is_at(contents)
   claim @is_at(contents) and contents.has_untracked(old contents, id, result)
-  claim @has_steps_of(old self) and @grouping == old @grouping
+  claim @has_same_steps_as(old self) and @grouping == old @grouping
   claim every other: RectId { @holds(other) == (other != id and (old self).holds(other)) }
   claim every other: RectId {
     @untracked().has(other)
@@ -148,13 +152,6 @@ pub spec fn History.is_at(self, contents: Contents<T>) -> Bool { @journal.is_at(
 // Whether an undo or a redo could bring back this lost rectangle.
 pub spec fn History.holds(self, id: RectId) -> Bool { @journal.holds(id) }
 
-// It holds no rectangle that was already gone for good.
-spec fn History.holds_only_from(self, earlier: History<T>, before: Contents<T>) -> Bool {
-  every id: RectId {
-    if @holds(id) { earlier.holds(id) or before.tracker.get(id) is not none }
-  }
-}
-
 // The rectangles that have been untracked since the history was started.
 pub spec fn History.untracked(self) -> SpecSet<RectId> { @journal.untracked }
 
@@ -181,7 +178,7 @@ spec fn History.has_shifted(self, earlier: History<T>, stack: Stack, shift: Int)
   }
 }
 
-pub spec fn History.has_steps_of(self, earlier: History<T>) -> Bool {
+pub spec fn History.has_same_steps_as(self, earlier: History<T>) -> Bool {
   @limit == earlier.limit
     and @undo_count() == earlier.undo_count()
     and @redo_count() == earlier.redo_count()
@@ -190,8 +187,8 @@ pub spec fn History.has_steps_of(self, earlier: History<T>) -> Bool {
 }
 
 // It differs from an earlier history only in how it would get back to its saved copies.
-pub spec fn History.is_like(self, earlier: History<T>) -> Bool {
-  @has_steps_of(earlier)
+pub spec fn History.has_same_steps_groups_and_lost_as(self, earlier: History<T>) -> Bool {
+  @has_same_steps_as(earlier)
     and @grouping == earlier.grouping
     and identical(@untracked(), earlier.untracked())
     and every id: RectId { @holds(id) == earlier.holds(id) }
@@ -203,9 +200,9 @@ pub spec fn History.has_recorded(self, earlier: History<T>, before: Contents<T>)
   identical(@untracked(), earlier.untracked())
     and @grouping == (if earlier.grouping is :none_open { Grouping.none_open } else { :has_step })
     and @redo_count() == 0
-    and @holds_only_from(earlier, before)
+    and @journal.holds_only_from(earlier.journal, before)
     and if earlier.grouping is :has_step {
-      @has_steps_of(earlier)
+      @has_same_steps_as(earlier)
     } else {
       @limit == earlier.limit
         and @undo_count() == min(earlier.undo_count() + 1, @limit)
@@ -235,7 +232,7 @@ pub spec fn History.has_replayed(
     and contents.continues(saved, @untracked())
     and contents.has_issued_just(before)
     and @is_at(contents)
-    and @holds_only_from(earlier, before)
+    and @journal.holds_only_from(earlier.journal, before)
     and (every id: RectId { earlier.holds(id) or not revives(before, contents, id) })
     and identical(@untracked(), earlier.untracked())
     and (@limit, @grouping) == (earlier.limit, earlier.grouping)

@@ -33,8 +33,8 @@ pub type Journal<T: Owned> {
   // A step only brings back the lost rectangles that are here. So untracking needn't search the
   // steps, and leaves nothing behind.
   lost: Lost = Lost(),
-  // The top of the steps before the cursor is at the level `cursor`, and that of the others is at
-  // `-cursor`.
+  // The top of the steps before the cursor is at the boundary `cursor`, and that of the others is
+  // at `-cursor`.
   newer_than_done: Newcomers = Newcomers.new(),
   newer_than_undone: Newcomers = Newcomers.new(),
   pub readonly untracked: ProofOnly<SpecSet<RectId>> = proof_only(SpecSet<RectId>()),
@@ -55,9 +55,9 @@ pub type Journal<T: Owned> {
     lacks_the_newer(@entries[i], @newer_than_undone, -(@first + i) - 1)
   }
 
-spec fn lacks_the_newer<T: Owned>(entry: Entry<T>, newcomers: Newcomers, level: Int) -> Bool {
+spec fn lacks_the_newer<T: Owned>(entry: Entry<T>, newcomers: Newcomers, boundary: Int) -> Bool {
   every id: RectId {
-    if newcomers.is_newer(id, level) { entry.to.tracker.get(id) is none }
+    if newcomers.is_newer(id, boundary) { entry.to.tracker.get(id) is none }
   }
 }
 
@@ -119,6 +119,7 @@ internal fn Journal.push(
 ) {
   proved require @is_at(made.before) and patch.reverses(made, report)
   claim @is_at(made.after) and @holds_only_from(old self, made.before)
+  claim identical(@untracked, old @untracked)
   claim @first == old @first and @cursor == old @cursor + 1 and @end() == @cursor
   claim every number in @first..@cursor {
     identical(
@@ -150,7 +151,10 @@ internal fn Journal.extend(
 ) {
   proved require @is_at(made.before) and patch.reverses(made, report)
   proved require @first < @cursor == @end()
-  claim @is_at(made.after) and @holds_only_from(old self, made.before) and @has_steps_of(old self)
+  claim @is_at(made.after)
+    and @holds_only_from(old self, made.before)
+    and @has_same_steps_as(old self)
+  claim identical(@untracked, old @untracked)
 
   edit entry = @entries[@entries.size - 1]
   entry.step.extend(patch, report, edit @lost, @cursor - 1, made, @untracked)
@@ -161,9 +165,9 @@ internal fn Journal.extend(
   @newer_than_done.descend(@cursor, @first)
 }
 
-// It holds no rectangle that was already gone for good, and has untracked no more.
+// It holds no rectangle that was already gone for good.
 pub spec fn Journal.holds_only_from(self, earlier: Journal<T>, before: Contents<T>) -> Bool {
-  identical(@untracked, earlier.untracked) and every id: RectId {
+  every id: RectId {
     if @holds(id) { earlier.holds(id) or before.tracker.get(id) is not none }
   }
 }
@@ -171,7 +175,7 @@ pub spec fn Journal.holds_only_from(self, earlier: Journal<T>, before: Contents<
 // Gives back the last step's spare room, as it's about to be covered by another.
 inline fn Journal.shrink_last(edit self, contents: ProofOnly<Contents<T>>) {
   proved require @is_at(contents)
-  claim @is_at(contents) and @is_like(old self)
+  claim @is_at(contents) and @has_same_steps_and_lost_as(old self)
 
   if edit @entries.last() is some(last) { last.shrink_to_fit() }
 }
@@ -184,10 +188,13 @@ inline fn Entry.shrink_to_fit(edit self) {
 
 fn Journal.drop_undone(edit self, contents: ProofOnly<Contents<T>>) {
   proved require @is_at(contents)
-  claim @is_at(contents) and @is_part_of(old self) and @first == old @first and @end() == @cursor
+  claim @is_at(contents)
+    and @has_only_dropped_steps_of(old self)
+    and @first == old @first
+    and @end() == @cursor
 
   while @entries.size > @cursor - @first {
-    invariant @is_at(contents) and @is_part_of(old self) and @first == old @first
+    invariant @is_at(contents) and @has_only_dropped_steps_of(old self) and @first == old @first
     decreases @entries.size
 
     dropped = @entries.pop_back() else never
@@ -200,7 +207,7 @@ fn Journal.drop_undone(edit self, contents: ProofOnly<Contents<T>>) {
 
 internal fn Journal.drop_oldest(edit self, contents: ProofOnly<Contents<T>>) {
   proved require @is_at(contents) and @first < @cursor
-  claim @is_at(contents) and @is_part_of(old self)
+  claim @is_at(contents) and @has_only_dropped_steps_of(old self)
   claim @first == old @first + 1 and @end() == (old self).end()
 
   dropped = @entries.pop_front() else never
@@ -213,7 +220,7 @@ internal fn Journal.drop_oldest(edit self, contents: ProofOnly<Contents<T>>) {
 }
 
 // It differs from an earlier journal only in having dropped some steps.
-pub spec fn Journal.is_part_of(self, earlier: Journal<T>) -> Bool {
+pub spec fn Journal.has_only_dropped_steps_of(self, earlier: Journal<T>) -> Bool {
   @cursor == earlier.cursor
     and (every id: RectId { earlier.holds(id) or not @holds(id) })
     and identical(@untracked, earlier.untracked)
@@ -239,6 +246,7 @@ internal fn Journal.pass(edit self, number: Size, edit contents: Contents<T>) ->
   claim @cursor == if number < old @cursor { number } else { number + 1 }
   claim @first == old @first and @end() == (old self).end()
   claim @is_at(contents) and @holds_only_from(old self, old contents)
+  claim identical(@untracked, old @untracked)
   claim (old self).target(number) is some(target) and contents.continues(target, @untracked)
   claim contents.has_issued_just(old contents)
   claim every id: RectId {
@@ -273,7 +281,9 @@ internal fn Journal.pass(edit self, number: Size, edit contents: Contents<T>) ->
 // Tracks a rectangle, and notes that it's newer than all the steps.
 internal fn Journal.track(edit self, edit contents: Contents<T>, rect: Rect) -> RectId {
   proved require @is_at(contents) and contents.can_track(rect)
-  claim @is_at(contents) and contents.has_tracked(old contents, result, rect) and @is_like(old self)
+  claim @is_at(contents)
+    and contents.has_tracked(old contents, result, rect)
+    and @has_same_steps_and_lost_as(old self)
 
   proof {
     prove every i in 0..@entries.size {
@@ -296,7 +306,9 @@ internal fn Journal.track(edit self, edit contents: Contents<T>, rect: Rect) -> 
 internal fn Journal.set_bounds(edit self, edit contents: Contents<T>, id: RectId, rect: Rect) {
   proved require @is_at(contents) and contents.can_track(rect)
   proved require contents.tracker.get(id) is not none
-  claim @is_at(contents) and contents.has_put_back(old contents, id, rect) and @is_like(old self)
+  claim @is_at(contents)
+    and contents.has_put_back(old contents, id, rect)
+    and @has_same_steps_and_lost_as(old self)
 
   bounds = contents.tracker.get(id) else never
   before: ProofOnly<Contents<T>> = proof_only(contents)
@@ -319,7 +331,7 @@ fn Journal.pin(
   proved require before.continues(@entries[index].from, @untracked)
   proved require before.tracker.get(id) == bounds and are_gone(@lost, @untracked, before)
   proved require contents.tracker.get(id) is some(rect) and contents.has_put_back(before, id, rect)
-  claim @is_like(old self) and identical(@lost, old @lost)
+  claim @has_same_steps_and_lost_as(old self) and identical(@lost, old @lost)
   claim every i in 0..@entries.size {
     identical(@entries[i].from, if i == index { contents } else { (old @entries)[i].from })
   }
@@ -365,14 +377,14 @@ fn Entry.pin(
   is_settled
 }
 
-pub spec fn Journal.has_steps_of(self, earlier: Journal<T>) -> Bool {
+pub spec fn Journal.has_same_steps_as(self, earlier: Journal<T>) -> Bool {
   (@first, @cursor, @end()) == (earlier.first, earlier.cursor, earlier.end())
     and every number: Int { identical(@target(number), earlier.target(number)) }
 }
 
 // It has the same steps, and would bring back the same rectangles.
-pub spec fn Journal.is_like(self, earlier: Journal<T>) -> Bool {
-  @has_steps_of(earlier)
+pub spec fn Journal.has_same_steps_and_lost_as(self, earlier: Journal<T>) -> Bool {
+  @has_same_steps_as(earlier)
     and identical(@untracked, earlier.untracked)
     and every id: RectId { @holds(id) == earlier.holds(id) }
 }
@@ -381,7 +393,7 @@ pub spec fn Journal.is_like(self, earlier: Journal<T>) -> Bool {
 internal fn Journal.untrack(edit self, edit contents: Contents<T>, id: RectId) -> Rect? {
   proved require @is_at(contents)
   claim @is_at(contents) and contents.has_untracked(old contents, id, result)
-  claim @has_steps_of(old self)
+  claim @has_same_steps_as(old self)
   claim every other: RectId { @holds(other) == (other != id and (old self).holds(other)) }
   claim every other: RectId {
     @untracked.has(other)

@@ -150,7 +150,7 @@ internal fn Kept.pin(edit self, level: Size, id: RectId, bounds: Rect) {
 
 // Gives back the room for more rectangles.
 pub inline fn Kept.shrink_to_fit(edit self) {
-  claim @is_like(old self)
+  claim @has_same_path_and_ids_as(old self)
 
   if edit @rects is some(rects) { rects.shrink_to_fit() }
 }

@@ -23,7 +23,7 @@ test "a rectangle is newer than the steps that were there when it came, and no o
   expect newcomers == Newcomers.new()
 }
 
-test "a rectangle that's gone for good is forgotten, though its level stays" {
+test "a rectangle that's gone for good is forgotten, though its boundary stays" {
   var newcomers = Newcomers.new()
   for serial in 0..3 { newcomers.add_returned(2, id(serial)) }
   newcomers.descend(2, 0)

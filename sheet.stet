@@ -152,7 +152,7 @@ pub fn Sheet.clear(edit self, row: Int, column: Int) -> ignorable T? {
   claim terminates
   claim identical(result, (old self).get(row, column)) and @get(row, column) is none
   claim @differs_only_at(old self, row, column)
-  claim if result is none { @has_history_of(old self) } else { @has_recorded(old self) }
+  claim if result is none { @has_untouched_history(old self) } else { @has_recorded(old self) }
 
   if edit @history is some(history) and @contents.get(row, column) is some(value) {
     cleared = history.duplicate(value)
@@ -288,7 +288,7 @@ pub fn Sheet.track(edit self, rect: Rect) -> RectId fails Refusal {
 
   claim if succeeds { @differs_only_in(old self, result) }
   claim if succeeds { not (old self).has_issued(result) and @has_issued(result) }
-  claim @has_same_history_as(old self)
+  claim @has_same_steps_groups_and_lost_as(old self)
 
   @check_bounds(rect)
   if edit @history is some(history) { return history.track(edit @contents, rect) }
@@ -315,7 +315,7 @@ pub fn Sheet.set_bounds(edit self, id: RectId, rect: Rect) -> ignorable Rect? fa
   }
 
   claim if (old self).tracked(id) == rect { identical(self, old self) }
-  claim @differs_only_in(old self, id) and @has_same_history_as(old self)
+  claim @differs_only_in(old self, id) and @has_same_steps_groups_and_lost_as(old self)
 
   @check_bounds(rect)
   before = try @tracked(id)
@@ -338,7 +338,7 @@ pub fn Sheet.untrack(edit self, id: RectId) -> ignorable Rect? {
   claim terminates
   claim result == (old self).tracked(id) and @tracked(id) is none and @is_gone(id)
   claim @differs_only_in(old self, id)
-    and @has_steps_of(old self)
+    and @has_same_steps_as(old self)
     and @open_groups == old @open_groups
   claim every other: RectId {
     @is_untracked(other)
@@ -385,7 +385,7 @@ pub fn Sheet.redo_count(self) -> Int { @history?.redo_count() else 0 }
 pub fn Sheet.open_group(edit self) {
   claim terminates
   claim @open_groups == old @open_groups + 1
-  claim identical(@contents, old @contents) and @has_steps_of(old self)
+  claim identical(@contents, old @contents) and @has_same_steps_as(old self)
   claim @has_group_step() == (old self).has_group_step()
 
   if @open_groups == 0 and edit @history is some(history) { history.open_group() }
@@ -400,7 +400,7 @@ pub fn Sheet.close_group(edit self) fails HistoryRefusal {
     succeeds and @open_groups == old @open_groups - 1
   }
 
-  claim identical(@contents, old @contents) and @has_steps_of(old self)
+  claim identical(@contents, old @contents) and @has_same_steps_as(old self)
   claim @has_group_step() == (@open_groups > 0 and (old self).has_group_step())
 
   if @open_groups == 0 { fail :no_open_group }
@@ -637,24 +637,28 @@ spec fn Sheet.has_group_step(self) -> Bool {
   @history is some(history) and history.grouping is :has_step
 }
 
-spec fn Sheet.has_history_of(self, before: Sheet<T>) -> Bool {
+// Nothing at all has changed in any history or group.
+spec fn Sheet.has_untouched_history(self, before: Sheet<T>) -> Bool {
   identical(@history, before.history) and @open_groups == before.open_groups
 }
 
-spec fn Sheet.has_steps_of(self, before: Sheet<T>) -> Bool {
+// Any history can go back to the same moments. Its groups and lost rectangles may differ.
+spec fn Sheet.has_same_steps_as(self, before: Sheet<T>) -> Bool {
   earlier = before.history else return @history is none
-  @history is some(history) and history.has_steps_of(earlier)
+  @history is some(history) and history.has_same_steps_as(earlier)
 }
 
 // Any history has the same steps, is as far into any group, and can bring back the same rectangles.
-spec fn Sheet.has_same_history_as(self, before: Sheet<T>) -> Bool {
-  earlier = before.history else return @has_history_of(before)
-  @history is some(history) and history.is_like(earlier) and @open_groups == before.open_groups
+spec fn Sheet.has_same_steps_groups_and_lost_as(self, before: Sheet<T>) -> Bool {
+  earlier = before.history else return @has_untouched_history(before)
+  @history is some(history)
+    and history.has_same_steps_groups_and_lost_as(earlier)
+    and @open_groups == before.open_groups
 }
 
 // Any history has saved the earlier contents, as History.has_recorded describes.
 spec fn Sheet.has_recorded(self, before: Sheet<T>) -> Bool {
-  earlier = before.history else return @has_history_of(before)
+  earlier = before.history else return @has_untouched_history(before)
   @history is some(history)
     and history.has_recorded(earlier, before.contents)
     and @open_groups == before.open_groups

@@ -117,7 +117,7 @@ fn hold(edit lost: Lost, number: Int, report: Report) {
 
 // Gives back the room for more edits and rectangles.
 pub inline fn Step.shrink_to_fit(edit self) {
-  claim @kept.is_like(old @kept)
+  claim @kept.has_same_path_and_ids_as(old @kept)
 
   // Shrinking a list copies it, and a long one's spare room takes no memory until it's used.
   if edit @patches is :many(patches) and patches.size < 4096 { patches.shrink_to_fit() }

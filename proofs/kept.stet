@@ -92,7 +92,7 @@ spec fn Kept.all(self) -> Map<RectId, Keep> { all_of(@rects) }
 
 pub spec fn Kept.keeps(self, id: RectId) -> Bool { @all().has(id) }
 
-pub spec fn Kept.is_like(self, earlier: Kept<T>) -> Bool {
+pub spec fn Kept.has_same_path_and_ids_as(self, earlier: Kept<T>) -> Bool {
   identical(@path, earlier.path) and every id: RectId { @keeps(id) == earlier.keeps(id) }
 }
 
