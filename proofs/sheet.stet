@@ -1,0 +1,41 @@
+// Lemmas that carry what's known of the cells' identities over to their positions.
+
+part of sheet
+
+proof fn cells_follow_their_lines<T: Owned>(
+  before: Sheet<T>,
+  axis: Axis,
+  action: Action,
+  report: Report,
+  after: Sheet<T>,
+) {
+  require after.contents.has_made(before.contents, axis, action, report)
+  claim after.cells_followed(before, axis, action)
+
+  cases axis
+}
+
+proof fn listing_has_every_cell<T: Owned>(sheet: Sheet<T>, positions: [Position]) {
+  require sheet.is_listing(
+    Rect { top: 0, left: 0, height: sheet.count(:rows), width: sheet.count(:columns) },
+    positions,
+  )
+  claim positions.size == sheet.contents.cells.count()
+
+  prove every at in positions {
+    sheet.contents.address(at.row, at.column) is some(found)
+      and sheet.contents.cells.at(found) is not none
+  }
+
+  spec addresses = positions.map(at => sheet.contents.address(at.row, at.column)
+    else Address { row: 0, column: 0 })
+
+  prove every at: Address { sheet.contents.cells.at(at) is none or addresses.has(at) } by {
+    if sheet.contents.rows.ids().find(at.row) is some(row)
+        and sheet.contents.columns.ids().find(at.column) is some(column) {
+      prove sheet.contents.address(row, column) == at and positions.has(Position { row, column })
+    }
+  }
+
+  count_is_right(sheet.contents.cells, addresses)
+}
