@@ -94,3 +94,16 @@ pub fn with_span(rect: Rect, axis: Axis, span: Span) -> Rect {
 pub fn transposed(rect: Rect) -> Rect {
   Rect { top: rect.left, left: rect.top, height: rect.width, width: rect.height }
 }
+
+pub spec fn is_in(rect: Rect, at: Position) -> Bool {
+  rect.top <= at.row < rect.top + rect.height and rect.left <= at.column < rect.left + rect.width
+}
+
+// From the top down and then from left to right, with no position twice.
+pub spec fn is_in_reading_order(positions: [Position]) -> Bool {
+  every j in 0..positions.size {
+    every i in 0..j {
+      (positions[i].row, positions[i].column) < (positions[j].row, positions[j].column)
+    }
+  }
+}

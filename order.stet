@@ -2,7 +2,7 @@
 // line ever gets. A deleted line can be put back, under the identity that it had.
 
 import ./action { Action, Span, swapped_by_move }
-import ./grid { Heading, are_distinct }
+import ./grid { Heading, Rect, are_distinct }
 import ./tree { Leaf, Limits, Placed, Run, Tree }
 
 // `issued` counts the identities that have been given out, and so is also the next one.
@@ -231,4 +231,10 @@ internal fn Order.put_back(edit self, runs: [Placed], lines: Span, whole: ProofO
   proof runs_leave_no_gap(whole, lines, runs, runs.size)
   prove @tree.ids() == whole.ids()
   @count += lines.count
+}
+
+// Whether the rectangle is inside a sheet that has these lines.
+pub spec fn is_on(rect: Rect, rows: Order, columns: Order) -> Bool {
+  0 <= rect.top <= rect.top + rect.height <= rows.count()
+    and 0 <= rect.left <= rect.left + rect.width <= columns.count()
 }

@@ -10,10 +10,10 @@ part sheet_rules, proofs/sheet
 import ./action { Action, Span }
 import ./cells { count_is_right }
 import ./contents { Contents }
-import ./grid { Address, heading_of, span_of }
+import ./grid { Address, heading_of, is_in, is_in_reading_order, span_of }
 import ./history { History, Stack }
 import ./jump { Lane }
-import ./listing { filled_positions, is_in, is_in_reading_order }
+import ./listing { filled_positions }
 import ./replay { is_report_of }
 import ./tracker
 

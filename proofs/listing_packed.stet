@@ -1,14 +1,9 @@
-// What's true of a listing that's partly made, and some lemmas.
+// What's true of a listing of packed cells that's partly made, and some lemmas.
 
-part of listing
+part of listing_packed
 
 // The identities of all the sheet's rows, and the position of the rectangle's first.
 spec data Rows { ids: List<Int>, top: Int }
-
-spec fn is_on(rect: Rect, rows: Order, columns: Order) -> Bool {
-  0 <= rect.top <= rect.top + rect.height <= rows.count()
-    and 0 <= rect.left <= rect.left + rect.width <= columns.count()
-}
 
 spec fn are_in_order<T: Owned>(sources: [Source<T>]) -> Bool {
   every j in 0..sources.size {
@@ -108,60 +103,6 @@ spec fn is_listing<T: Owned>(
 ) -> Bool {
   0 <= top <= end <= ids.size and is_in_reading_order(positions) and every at: Position {
     positions.has(at) == (top <= at.row < end and is_hit(sources, ids[at.row], at.column))
-  }
-}
-
-spec fn is_loose(by_row: Index, rows: Order, columns: Order, rect: Rect, at: Position) -> Bool {
-  is_on(rect, rows, columns)
-    and is_in(rect, at)
-    and by_row.holds(rows.ids()[at.row], columns.ids()[at.column])
-}
-
-// These are the rectangle's loose cells in the rows before `end`, each once.
-spec fn lists_loose(
-  positions: [Position],
-  by_row: Index,
-  rows: Order,
-  columns: Order,
-  rect: Rect,
-  end: Int,
-) -> Bool {
-  are_distinct(positions) and every at: Position {
-    positions.has(at) == (at.row < end and is_loose(by_row, rows, columns, rect, at))
-  }
-}
-
-spec fn is_run_in(placed: Placed, order: Order, lines: Span) -> Bool {
-  lines.start <= placed.start
-    and placed.end() <= lines.start + lines.count
-    and order.has_run(placed)
-}
-
-spec fn are_apart(a: Placed, b: Placed) -> Bool {
-  a.run.end <= b.run.first or b.run.end <= a.run.first
-}
-
-// The runs make up the lines, and are in the order of their identities.
-spec fn are_by_identity(runs: [Placed], order: Order, lines: Span) -> Bool {
-  (every placed in runs { is_run_in(placed, order, lines) })
-    and (every j in 0..runs.size {
-      every i in 0..j { runs[i].run.end <= runs[j].run.first }
-    })
-    and every position in lines.start..lines.start + lines.count {
-      any placed in runs { placed.has_position(position) }
-    }
-}
-
-proof fn runs_are_apart(order: Order, lines: Span, runs: [Placed]) {
-  require order.is_made_of(lines, runs)
-  claim every j in 0..runs.size {
-    every i in 0..j { are_apart(runs[i], runs[j]) }
-  } by {
-    spec id = max(runs[i].run.first, runs[j].run.first)
-    if not are_apart(runs[i], runs[j]) {
-      prove order.ids()[runs[i].start + id - runs[i].run.first] == id
-      prove order.ids()[runs[j].start + id - runs[j].run.first] == id
-    }
   }
 }
 
