@@ -3,11 +3,11 @@
 
 part proofs/block
 
-import masks { first_set_bit }
-import ./bits { is_rest_of, streak_down, streak_up, without_first_bit }
+import ./bits { streak_down, streak_up }
 import ./grid { Address, Axis, Heading, are_distinct }
-import ./marks { Marks, page_width, panel_width }
+import ./marks { Marks, page_width, pages_for, panel_width }
 import ./strip { Offset, Strip, counts_its_cells, strip_height }
+import ./tiles { Tile, Tiles, is_in_one_band }
 import ./tree { Run }
 
 // The list only reaches as far as the lowest cell that the column has had since it was trimmed.
@@ -175,11 +175,6 @@ pub fn Block.new() -> Block<T> {
   Block {}
 }
 
-// How many rows it covers, or how many slots it has.
-pub fn Block.size(self, axis: Axis) -> Int {
-  if axis is :rows { @height } else { @columns.size }
-}
-
 pub inline fn Block.covers(self, at: Address) -> Bool {
   at.row < @height and at.column < @columns.size
 }
@@ -275,20 +270,9 @@ inline fn Column.remove(edit self, row: Int) -> T? {
 pub fn Block.remove_lines(edit self, axis: Axis, lines: Run) {
   claim @has_lost(old self, axis, lines.first, lines.end)
 
-  end = min(lines.end, @size(axis))
-  if lines.first >= end { return }
   match axis {
-    :columns => for slot in lines.first..end { @remove_column(slot) }
-    :rows => {
-      var first = lines.first
-      while first < end {
-        decreases end - first
-
-        last = min(first / strip_height * strip_height + strip_height, end) - 1
-        @remove_rows_in_band(first, last)
-        first = last + 1
-      }
-    }
+    :columns => for slot in lines.first..min(lines.end, @columns.size) { @remove_column(slot) }
+    :rows => @remove_rows(lines)
   }
 }
 
@@ -299,20 +283,6 @@ spec fn Block.has_lost(self, earlier: Block<T>, axis: Axis, first: Int, end: Int
   }
 }
 
-// The same for some rows, but only in the columns before `right`.
-spec fn Block.is_cleared_to(self, earlier: Block<T>, first: Int, last: Int, right: Int) -> Bool {
-  @has_size_of(earlier) and identical(@marks, earlier.marks) and every at: Address {
-    identical(
-      @at(at),
-      if first <= at.row <= last and at.column < right { none } else { earlier.at(at) },
-    )
-  }
-}
-
-spec fn is_in_one_band(first: Int, last: Int) -> Bool {
-  0 <= first <= last < Int.max_value() and first / strip_height == last / strip_height
-}
-
 inline fn Block.remove_column(edit self, slot: Int) {
   proved require 0 <= slot < @columns.size
   claim @has_lost(old self, :columns, slot, slot + 1)
@@ -321,40 +291,40 @@ inline fn Block.remove_column(edit self, slot: Int) {
   @count -= removed.count
 }
 
-// Visits only the panels in which these rows have had cells.
-fn Block.remove_rows_in_band(edit self, first: Int, last: Int) {
-  proved require is_in_one_band(first, last)
-  claim @has_lost(old self, :rows, first, last + 1)
+// Begins a walk over the places where some rows may have cells.
+inline fn Block.tiles(self, rows: Run) -> Tiles {
+  claim every at: Address { @at(at) is none or result.is_ahead(at) == rows.has(at.row) }
 
-  for page in 0..(@columns.size + page_width - 1) / page_width {
-    invariant @is_cleared_to(old self, first, last, page * page_width)
+  Tiles.new(rows.first, min(rows.end, @height), @columns.size)
+}
 
-    marked = @marks.panels(page, first, last)
-    var panels = marked
-    spec var done = 0
-    while panels != 0 {
-      invariant is_rest_of(panels, marked, done)
-      invariant @is_cleared_to(old self, first, last, page * page_width + done * panel_width)
-      decreases panels
+inline fn Block.remove_rows(edit self, rows: Run) {
+  claim @has_lost(old self, :rows, rows.first, rows.end)
 
-      panel = first_set_bit(panels)
-      left = page * page_width + panel * panel_width
-      prove @is_cleared_to(old self, first, last, left)
-      @remove_rows_in_panel(left, first, last)
-      panels = without_first_bit(panels)
-      spec done = panel + 1
+  var tiles = @tiles(rows)
+  while tiles.next(@marks) is some(tile) {
+    invariant @has_size_of(old self) and every at: Address {
+      if @at(at) is none {
+        rows.has(at.row) or (old self).at(at) is none
+      } else {
+        identical(@at(at), (old self).at(at)) and tiles.is_ahead(at) == rows.has(at.row)
+      }
     }
+
+    decreases tiles.to_go()
+
+    @remove_tile(tile)
   }
 }
 
-fn Block.remove_rows_in_panel(edit self, left: Size, first: Int, last: Int) {
-  proved require is_in_one_band(first, last)
+fn Block.remove_tile(edit self, tile: Tile) {
+  proved require tile.is_valid()
   claim @has_size_of(old self) and identical(@marks, old @marks)
   claim every at: Address {
-    is_removed = first <= at.row <= last and left <= at.column < left + panel_width
-    identical(@at(at), if is_removed { none } else { (old self).at(at) })
+    identical(@at(at), if tile.has(at) { none } else { (old self).at(at) })
   }
 
+  Tile { first, last, left } = tile
   end = min(left + panel_width, @columns.size)
   for slot in left..end { @columns[slot].prefetch(first) }
   for slot in left..end {
@@ -383,18 +353,24 @@ pub fn Block.filled_on(self, axis: Axis, lines: Run) -> List<Address> {
   claim @is_listed(result, axis, lines.first, lines.end)
 
   var found = List<Address>()
-  end = min(lines.end, @size(axis))
   match axis {
-    :columns => for slot in lines.first..end { @list_column(slot, edit found) }
+    :columns => for slot in lines.first..min(lines.end, @columns.size) {
+      @list_column(slot, edit found)
+    }
     :rows => {
-      var first = lines.first
-      while first < end {
-        invariant lines.first <= first <= lines.end and @is_listed(found, :rows, lines.first, first)
-        decreases end - first
+      var tiles = @tiles(lines)
+      while tiles.next(@marks) is some(tile) {
+        invariant every at: Address {
+          if @at(at) is none {
+            not found.has(at)
+          } else {
+            lines.has(at.row) == (found.has(at) or tiles.is_ahead(at))
+          }
+        }
 
-        last = min(first / strip_height * strip_height + strip_height, end) - 1
-        @list_rows(first, last, edit found)
-        first = last + 1
+        decreases tiles.to_go()
+
+        @list_tile(tile, edit found)
       }
     }
   }
@@ -437,33 +413,11 @@ fn Block.list_column(self, slot: Int, edit found: List<Address>) {
   }
 }
 
-fn Block.list_rows(self, first: Int, last: Int, edit found: List<Address>) {
-  proved require is_in_one_band(first, last)
-  claim @are_added(found, old found, first, last, 0, @columns.size)
+fn Block.list_tile(self, tile: Tile, edit found: List<Address>) {
+  proved require tile.is_valid()
+  claim @are_added(found, old found, tile.first, tile.last, tile.left, tile.left + panel_width)
 
-  for page in 0..(@columns.size + page_width - 1) / page_width {
-    marked = @marks.panels(page, first, last)
-    var panels = marked
-    spec var done = 0
-    while panels != 0 {
-      invariant is_rest_of(panels, marked, done)
-      invariant @are_added(found, old found, first, last, 0, page * page_width + done * panel_width)
-      decreases panels
-
-      panel = first_set_bit(panels)
-      left = page * page_width + panel * panel_width
-      prove @are_added(found, old found, first, last, 0, left)
-      @list_panel(left, first, last, edit found)
-      panels = without_first_bit(panels)
-      spec done = panel + 1
-    }
-  }
-}
-
-fn Block.list_panel(self, left: Size, first: Int, last: Int, edit found: List<Address>) {
-  proved require is_in_one_band(first, last)
-  claim @are_added(found, old found, first, last, left, left + panel_width)
-
+  Tile { first, last, left } = tile
   for slot in left..min(left + panel_width, @columns.size) {
     @list_strip(slot, first, last, edit found)
   }
@@ -541,7 +495,7 @@ pub fn Block.trim(edit self) {
 
   for slot in 0..@columns.size { @columns[slot].trim() }
 
-  for page in 0..(@columns.size + page_width - 1) / page_width { @trim_marks(page) }
+  for page in 0..pages_for(@columns.size) { @trim_marks(page) }
 }
 
 spec fn Block.has_cells_of(self, other: Block<T>) -> Bool {

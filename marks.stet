@@ -11,6 +11,9 @@ import ./grid { Address }
 pub const panel_width = 64
 pub const page_width = 64 * panel_width
 
+// How many pages it takes to have this many slots.
+pub inline fn pages_for(width: Size) -> Size { (width + page_width - 1) / page_width }
+
 // Each page has a word for each row, with a bit for each panel.
 pub type Marks { pages: List<List<u64>> = [] }
 
