@@ -42,12 +42,6 @@ pub type Block<T: Owned> {
 // No list could be long enough for this many strips.
 pub const most_bands = 1 << 48
 
-// How many cells it takes to pay for a strip. Fewer would take less memory if they stayed loose.
-pub const strip_price = 4
-
-// A band's marks take as much as 32 strips, but are shared with the other columns of their page.
-pub const marked_strip_price = 32
-
 // A number of rows that's a whole number of strips.
 pub type Height = Int where 0 <= it <= most_bands * strip_height and it % strip_height == 0
 
@@ -447,23 +441,8 @@ internal fn Block.unmark(edit self, rows: Run) {
   @marks.remove_rows(rows.first, rows.end)
 }
 
-// Returns how far down each column's cells would pay for its strips, and its page's for its marks.
-pub fn Block.heights_paid_for(self) -> List<Height> {
-  var heights = List<Height>()
-  for left in 0..@columns.size by page_width {
-    right = min(left + page_width, @columns.size)
-    marked = @count_in(left, right) / marked_strip_price
-    for slot in left..right {
-      heights.push(
-        @columns[slot].height_paid_for(if slot < panel_width { most_bands } else { marked })
-      )
-    }
-  }
-
-  heights
-}
-
-fn Block.count_in(self, left: Int, right: Int) -> Size {
+// Counts the cells in the slots from `left` up to `right`.
+internal fn Block.count_in(self, left: Int, right: Int) -> Size {
   proved require 0 <= left <= right <= @columns.size
 
   var count: Size = 0
@@ -474,19 +453,6 @@ fn Block.count_in(self, left: Int, right: Int) -> Size {
   }
 
   count
-}
-
-fn Column.height_paid_for(self, most: Int) -> Height {
-  var cells = 0, height: Height = 0
-  for band in 0..min(@strips.size, most) {
-    invariant cells == @strips[..band].sum(strip => strip.count())
-
-    count = @strips[band].count()
-    cells += count
-    if count > 0 and cells >= (band + 1) * strip_price { height = (band + 1) * strip_height }
-  }
-
-  height
 }
 
 // Frees the strips that are below each column's lowest cell, and the marks that only those needed.

@@ -1,45 +1,27 @@
 // The filled cells, stored under the identities of their rows and columns. Nothing here knows about
 // positions, which is why a rearrangement has nothing to rewrite.
 //
-// A cell is packed in a strip if the layout covers its address, and is loose otherwise. The corner
-// grows whenever the sheet would have four cells for each of its strips, so its memory is in
-// proportion to what has been filled, and it soon takes in all of a sheet that's not very sparse.
-// It always starts at identity 0, so the lines that have been deleted count as empty ones. Outside
-// it, a column gets strips by itself once its own cells would pay for them.
-//
-// Cells that paid may since have gone. So whenever the columns have spent more than the sheet has
-// ever held at once, each is cut back to what its cells still pay for. That can't be done as cells
-// go, or a table would lose its strips each time that it's emptied to be filled again.
+// A cell is packed in a strip if the layout covers its address, and is loose otherwise. What gets
+// covered is decided in budget.stet.
 
-import ./bits { scrambled }
-import ./block { Height, band_of, most_bands, offset_of, strip_price }
+import ./block { Height, offset_of }
+import ./budget { Budget, growth_for, heights_to_keep }
 import ./grid { Address, Axis, Heading, are_distinct }
 import ./loose { Loose }
-import ./packed { Packed, lists_the_packed_cells, slot_price }
-import ./strip { strip_height }
+import ./packed { Packed, lists_the_packed_cells }
 import ./tree { Run }
-
-// A few strips are allowed from the start, so that a small sheet has no loose cells.
-const free_strips = 16
 
 pub type Cells<T: Owned> {
   pub readonly packed: Packed<T>,
   pub readonly loose: Loose<T>,
-  // The most cells that it had held at once, as of the last removal.
-  most_held: Int where 0 <= it <= 1 << 57 = 0,
-  // The price of the strips and slots that columns have got since they were last cut back.
-  spent: Int = 0,
+  budget: Budget = Budget.new(),
 }
   claim every at: Address {
-    @loose.get(at) is none or (is_address(at) and not @packed.layout.covers(at))
+    @loose.get(at) is none or (at.is_valid() and not @packed.layout.covers(at))
   }
 
 // A cell that has been taken out, so that it can be put back.
 pub data Taken<T: Owned> { at: Address, value: T }
-
-spec fn is_address(at: Address) -> Bool {
-  0 <= at.row < Int.max_value() and 0 <= at.column < Int.max_value()
-}
 
 // A cell's value, wherever it's kept.
 pub spec fn Cells.at(self, at: Address) -> T? { value_in(@packed, @loose, at) }
@@ -93,9 +75,6 @@ pub fn Cells.new() -> Cells<T> {
 
 pub fn Cells.count(self) -> Int { @packed.count() + @loose.count() }
 
-// The most cells that it has held at once.
-inline fn Cells.most(self) -> Int { max(@most_held, @count()) }
-
 pub inline fn Cells.get(self, at: Address) -> read T? {
   claim identical(result, @at(at))
 
@@ -103,7 +82,7 @@ pub inline fn Cells.get(self, at: Address) -> read T? {
 }
 
 internal inline fn Cells.put(edit self, at: Address, take value: T) {
-  proved require is_address(at)
+  proved require at.is_valid()
   claim @count() == (old self).count() + Int((old self).at(at) is none)
   claim every other: Address {
     identical(@at(other), if other == at { some(old value) } else { (old self).at(other) })
@@ -114,14 +93,14 @@ internal inline fn Cells.put(edit self, at: Address, take value: T) {
 }
 
 internal inline fn Cells.remove(edit self, at: Address) -> T? {
-  proved require is_address(at)
+  proved require at.is_valid()
   claim identical(result, (old self).at(at))
   claim @count() == (old self).count() - Int(result is not none)
   claim every other: Address {
     identical(@at(other), if other == at { none } else { (old self).at(other) })
   }
 
-  @most_held = @most()
+  @budget.note_held(@count())
   inner = @packed.layout.find(at) else return @loose.remove(at)
   @packed.remove(proof_only(at), inner)
 }
@@ -132,7 +111,7 @@ pub fn Cells.remove_lines(edit self, axis: Axis, lines: Run) {
     identical(@at(at), if lines.has(at.line(axis)) { none } else { (old self).at(at) })
   }
 
-  @most_held = @most()
+  @budget.note_held(@count())
   @packed.remove_lines(axis, lines)
   if @loose.count() > 0 { @loose.remove_run(axis, lines) }
 }
@@ -198,7 +177,7 @@ inline fn Cells.take_cell(
   edit taken: List<Taken<T>>,
   whole: ProofOnly<Cells<T>>,
 ) {
-  proved require is_address(at) and @is_rest_of(whole, taken)
+  proved require at.is_valid() and @is_rest_of(whole, taken)
   claim @is_rest_of(whole, taken)
   claim @count() == (old self).count() - Int((old self).at(at) is not none)
   claim every other: Address {
@@ -223,7 +202,7 @@ internal fn Cells.put_back(edit self, take taken: List<Taken<T>>, whole: ProofOn
 
 // Covers an address and returns its place in the block, unless that would then be too sparse.
 fn Cells.try_to_cover(edit self, at: Address) -> Address? {
-  proved require is_address(at) and not @packed.layout.covers(at)
+  proved require at.is_valid() and not @packed.layout.covers(at)
   claim if result is some(inner) {
     @packed.layout.leads(at, inner)
   } else {
@@ -232,57 +211,22 @@ fn Cells.try_to_cover(edit self, at: Address) -> Address? {
 
   claim @count() == (old self).count() and @is_same_as(old self)
 
-  if @spent > @most() { @cut_back() }
-
-  (height, width) = (@packed.layout.height, @packed.layout.width)
-  bands = max(band_of(height), band_of(at.row) + 1)
-  new_width = max(width, at.column + 1)
-  if bands > most_bands { return none }
-
-  // A place takes about as much memory as a loose cell, even if its column is empty.
-  if i128(bands) * new_width <= @count() / strip_price + free_strips
-      and @packed.layout.places_for(new_width) <= @loose.count() + free_strips {
-    @packed.grow_corner(bands * strip_height, new_width)
-    gather(edit @packed, edit @loose, :rows, height)
-    gather(edit @packed, edit @loose, :columns, width)
-  } else {
-    deeper = try @height_paid_for(at)
-    price = @packed.price(at.column, band_of(deeper))
-    @spent += if @packed.column(at.column) is none { price } else { price - slot_price }
-    @packed.deepen(at.column, deeper)
-    gather_column(edit @packed, edit @loose, at.column)
-  }
-
-  @packed.layout.find(at)
-}
-
-// Returns a height for an address's column that covers it, if the column's cells would pay for
-// that.
-fn Cells.height_paid_for(self, at: Address) -> Height? {
-  proved require is_address(at) and band_of(at.row) < most_bands
-  claim if result is some(height) { height > at.row }
-
-  bands = band_of(at.row) + 1
-  price = @packed.price(at.column, bands)
-
-  // A column tends to be as full in one band as in the one before.
-  if (@packed.strip(Address { ..at, row: at.row - strip_height })?.count() else 0) >= price {
-    return bands * strip_height
-  }
-
-  // Counting takes a search, so it's only done a few times while a column gets that many cells.
-  if Int(scrambled(at.row)) % (price / 8 + 8) != 0 { return none }
-
-  // The lowest cell comes first, in case the column is being filled from the bottom up.
-  index = @loose.index(:columns)
-  for most in [max(band_of(try index.last_in(at.column)) + 1, bands), bands] {
-    if most <= most_bands
-        and index.count_before(at.column, most * strip_height) >= @packed.price(at.column, most) {
-      return most * strip_height
+  if @budget.is_overspent(@count()) { @cut_back() }
+  match try growth_for(@packed, @loose, at) {
+    :corner(height, width) => {
+      (old_height, old_width) = (@packed.layout.height, @packed.layout.width)
+      @packed.grow_corner(height, width)
+      gather(edit @packed, edit @loose, :rows, old_height)
+      gather(edit @packed, edit @loose, :columns, old_width)
+    }
+    :column(height) => {
+      @budget.charge(@packed, at.column, height)
+      @packed.deepen(at.column, height)
+      gather_column(edit @packed, edit @loose, at.column)
     }
   }
 
-  none
+  @packed.layout.find(at)
 }
 
 // Moves the loose cells that are now in the corner into strips, from the lines that it just gained.
@@ -335,12 +279,12 @@ fn gather_column<T: Owned>(edit packed: Packed<T>, edit loose: Loose<T>, column:
 
 // Shortens each tall column to the height that its cells still pay for.
 fn Cells.cut_back(edit self) {
-  claim @count() == (old self).count() and @is_same_as(old self) and @spent == 0
+  claim @count() == (old self).count() and @is_same_as(old self) and @budget.is_settled()
   claim every at: Address {
     (old @packed).layout.covers(at) or not @packed.layout.covers(at)
   }
 
-  for slot, height in @packed.block.heights_paid_for() {
+  for slot, height in heights_to_keep(@packed.block) {
     invariant @count() == (old self).count() and @is_same_as(old self)
     invariant every at: Address {
       (old @packed).layout.covers(at) or not @packed.layout.covers(at)
@@ -353,7 +297,7 @@ fn Cells.cut_back(edit self) {
   }
 
   @packed.trim()
-  @spent = 0
+  @budget.settle()
 }
 
 // Makes loose the cells that a column would no longer cover, if it were shortened to a height.
@@ -388,7 +332,7 @@ fn scatter_column<T: Owned>(
 
 spec fn are_apart<T: Owned>(packed: Packed<T>, loose: Loose<T>) -> Bool {
   every at: Address {
-    loose.get(at) is none or (is_address(at) and packed.at(at) is none)
+    loose.get(at) is none or (at.is_valid() and packed.at(at) is none)
   }
 }
 

@@ -14,6 +14,11 @@ pub data Position { row: Int, column: Int }
 // The identities of a cell's row and column.
 pub data Address { row: Int, column: Int }
 
+// Whether some row and some column could have these identities.
+pub spec fn Address.is_valid(self) -> Bool {
+  0 <= @row < Int.max_value() and 0 <= @column < Int.max_value()
+}
+
 // The address of the cell where a line of the axis meets a line of the other one.
 pub fn Address.on(axis: Axis, line: Int, cross: Int) -> Address {
   match axis {

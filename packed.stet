@@ -1,17 +1,11 @@
 // The cells that are kept in strips, under the identities of their rows and columns. The block only
 // knows a column by its slot, so this translates between the two.
 
-import ./block {
-  Block, Column, Height, band_of, lists_its_cells, marked_strip_price, most_bands, offset_of,
-  strip_price,
-}
+import ./block { Block, Column, Height, band_of, lists_its_cells, offset_of }
 import ./grid { Address, Axis, Heading, are_distinct }
 import ./layout { Layout }
 import ./strip { Strip }
 import ./tree { Run }
-
-// How many cells it takes to pay for a column's slot.
-pub const slot_price = 16
 
 pub type Packed<T: Owned> { pub readonly block: Block<T>, pub readonly layout: Layout }
   claim @block.columns.size == @layout.slot_count and @layout.height <= @block.height
@@ -159,16 +153,6 @@ pub fn Packed.trim(edit self) {
   claim @has_cells_of(old self) and identical(@layout, old @layout)
 
   @block.trim()
-}
-
-// Returns how many cells it takes to pay for a column's slot and for giving it this many strips.
-internal fn Packed.price(self, id: Int, bands: Int) -> Size {
-  proved require 0 < bands <= most_bands
-
-  strips = max(bands - (@column(id)?.strips.size else 0), 0)
-  slot = @layout.slot(id) else @layout.next_slot()
-  slot_price
-    + strips * if @block.has_marks_for(slot, bands - 1) { strip_price } else { marked_strip_price }
 }
 
 // Frees the cells that it has in some lines.
