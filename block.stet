@@ -261,12 +261,12 @@ inline fn Column.remove(edit self, row: Int) -> T? {
 }
 
 // Frees the cells that it has in some lines.
-pub fn Block.remove_lines(edit self, axis: Axis, lines: Run) {
+pub inline fn Block.remove_lines(edit self, axis: Axis, lines: Run) {
   claim @has_lost(old self, axis, lines.first, lines.end)
 
   match axis {
     :columns => for slot in lines.first..min(lines.end, @columns.size) { @remove_column(slot) }
-    :rows => @remove_rows(lines)
+    :rows => if lines.first < @height { @remove_rows(lines) }
   }
 }
 
@@ -292,7 +292,7 @@ inline fn Block.tiles(self, rows: Run) -> Tiles {
   Tiles.new(rows.first, min(rows.end, @height), @columns.size)
 }
 
-inline fn Block.remove_rows(edit self, rows: Run) {
+fn Block.remove_rows(edit self, rows: Run) {
   claim @has_lost(old self, :rows, rows.first, rows.end)
 
   var tiles = @tiles(rows)
@@ -312,7 +312,6 @@ inline fn Block.remove_rows(edit self, rows: Run) {
 }
 
 fn Block.remove_tile(edit self, tile: Tile) {
-  proved require tile.is_valid()
   claim @has_size_of(old self) and identical(@marks, old @marks)
   claim every at: Address {
     identical(@at(at), if tile.has(at) { none } else { (old self).at(at) })
@@ -408,7 +407,6 @@ fn Block.list_column(self, slot: Int, edit found: List<Address>) {
 }
 
 fn Block.list_tile(self, tile: Tile, edit found: List<Address>) {
-  proved require tile.is_valid()
   claim @are_added(found, old found, tile.first, tile.last, tile.left, tile.left + panel_width)
 
   Tile { first, last, left } = tile

@@ -7,15 +7,12 @@ import ./grid { Address }
 import ./marks { Marks, page_width, pages_for, panel_width }
 import ./strip { strip_height }
 
-// The rows from `first` to `last`, in the panel whose first slot is `left`.
-pub data Tile { first: Int, last: Int, left: Int }
+// The rows from `first` to `last`, which share a band, in the panel whose first slot is `left`.
+pub data Tile { first: Int, last: Int, left: Size }
+  where 0 <= first <= last < Int.max_value() and first / strip_height == last / strip_height
 
 pub spec fn Tile.has(self, at: Address) -> Bool {
   @first <= at.row <= @last and @left <= at.column < @left + panel_width
-}
-
-pub spec fn Tile.is_valid(self) -> Bool {
-  is_in_one_band(@first, @last) and 0 <= @left <= Int.max_value() - panel_width
 }
 
 pub spec fn is_in_one_band(first: Int, last: Int) -> Bool {
@@ -32,7 +29,7 @@ pub type Tiles {
   page: Size,
   panels: u64 = 0,
 }
-  claim @end <= Int.max_value() - strip_height and @pages * page_width <= Int.max_value()
+  claim @end <= Int.max_value() - strip_height and @pages * page_width <= Size.largest()
   claim -1 <= @last < Int.max_value()
   claim if @page < @pages { is_in_one_band(@first, @last) } else { @panels == 0 }
 
@@ -50,7 +47,7 @@ internal inline fn Tiles.new(first: Int, end: Int, width: Size) -> Tiles {
 
 // Returns the next marked tile, or none if the walk is over.
 pub inline fn Tiles.next(edit self, marks: Marks) -> Tile? {
-  claim if result is some(tile) { tile.is_valid() and @to_go() < (old self).to_go() }
+  claim if result is not none { @to_go() < (old self).to_go() }
   claim every at: Address {
     if marks.has(at) {
       (old self).is_ahead(at) == (result is some(tile) and (tile.has(at) or @is_ahead(at)))
