@@ -7,7 +7,8 @@ part proofs/journal
 
 import ./contents { Contents }
 import ./grid { Rect }
-import ./kept { Lost, Made }
+import ./kept { Made }
+import ./lost_rects { Lost }
 import ./newcomers { Newcomers }
 import ./patch { Patch }
 import ./replay { Replay, is_report_of }

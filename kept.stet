@@ -12,6 +12,7 @@ import ./action { Action }
 import ./contents { Contents }
 import ./follow { can_follow, follow }
 import ./grid { Axis, Rect, span_of }
+import ./lost_rects { Lost }
 import ./replay { Earlier, recalls }
 import ./tracker { RectId, Report }
 
@@ -39,9 +40,6 @@ pub type Kept<T: Owned> {
   claim every id: RectId, level: Int {
     if 0 <= level < @path.turns.size and @follows_to(id, level + 1) { @path.shifts_to(id, level) }
   }
-
-// The lost rectangles that can still come back, each with the number of the step that has it.
-pub type Lost = Map<RectId, Int>
 
 // Begins a step that has no edits yet.
 pub fn Kept.new(start: ProofOnly<Contents<T>>) -> Kept<T> {

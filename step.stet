@@ -5,11 +5,10 @@ part proofs/step
 
 import ./contents { Contents }
 import ./grid { Rect }
-import ./kept { Kept, Lost, Made, Path, following_keeps_them_in_place }
+import ./kept { Kept, Made, Path, following_keeps_them_in_place }
+import ./lost_rects { Lost, update_lost }
 import ./patch { Patch, leads_between_any_like }
-import ./replay {
-  Earlier, Edit, Replay, StepReport, is_report_of, note_changes, recalls, report_since,
-}
+import ./replay { Earlier, Edit, Replay, is_report_of, note_changes, recalls, report_since }
 import ./tracker { RectId, Report }
 
 pub type Step<T: Owned> { patches: Patches<T>, pub readonly kept: Kept<T> }
@@ -78,7 +77,7 @@ internal inline fn Step.new(
 
   var kept = Kept<T>.new(proof_only(made.before))
   if kept.add_edit(0, report, made, proof_only(SpecSet<RectId>())) {
-    hold(edit lost, number, report)
+    update_lost(edit lost, number, report)
   }
 
   Step { patches: :one(patch), kept }
@@ -101,18 +100,8 @@ internal inline fn Step.extend(
 
   level = @patches.size()
   proof leads_between_any_like(patch, made.after, made.before, made.after, @kept.path.states[level])
-  if @kept.add_edit(level, report, made, untracked) { hold(edit lost, number, report) }
+  if @kept.add_edit(level, report, made, untracked) { update_lost(edit lost, number, report) }
   @patches.push(patch)
-}
-
-fn hold(edit lost: Lost, number: Int, report: Report) {
-  claim every id: RectId {
-    lost.get(id) == if report.get(id) is some(:lost(_)) { some(number) } else { (old lost).get(id) }
-  }
-
-  for id, change in report {
-    if change is :lost(_) { lost[id] = number }
-  }
 }
 
 // Gives back the room for more edits and rectangles.
@@ -188,21 +177,6 @@ internal fn Step.carry_out(
   @kept = take rewind.opposite
   @kept.shrink_to_fit()
   Replay { edits, report }
-}
-
-fn update_lost(edit lost: Lost, number: Int, report: StepReport) {
-  claim every id: RectId {
-    lost.get(id) == match report.get(id) {
-      some(:lost(_)) => some(number)
-      some(:back(_)) => none
-      else => (old lost).get(id)
-    }
-  }
-
-  for id, change in report {
-    if change is :lost(_) { lost[id] = number }
-    if change is :back(_) { lost.swap_remove(id) }
-  }
 }
 
 // How far a step has been taken back.
