@@ -297,8 +297,8 @@ internal fn Journal.track(edit self, edit contents: Contents<T>, rect: Rect) -> 
   }
 
   id = contents.track(rect)
-  if @cursor > @first { @newer_than_done.add_from(@cursor, id.serial) }
-  if @cursor < @first + @entries.size { @newer_than_undone.add_from(-@cursor, id.serial) }
+  if @cursor > @first { @newer_than_done.add_tracked(@cursor, id.serial) }
+  if @cursor < @first + @entries.size { @newer_than_undone.add_tracked(-@cursor, id.serial) }
   id
 }
 

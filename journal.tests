@@ -115,6 +115,6 @@ test "replacing a rectangle after each edit leaves nothing behind" {
   }
 
   var just_the_last = Newcomers.new()
-  just_the_last.add_from(10, id.serial)
+  just_the_last.add_tracked(10, id.serial)
   expect journal.newer_than_done == just_the_last
 }

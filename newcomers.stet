@@ -6,15 +6,18 @@
 import ./arrivals { Arrivals }
 import ./tracker { RectId }
 
+// A rectangle is newer than a step if it was tracked after it, or was lost and has returned since.
+// Both kinds are kept as Arrivals, so that no step has a set of ids to carry along or to search.
+//
+// Arrivals need numbers that rise with time. New ids do, but old ones return in any order. So the
+// returns are numbered as they're noted, and an id is looked up by the number of its latest one.
 pub type Newcomers {
-  tracked: Arrivals = Arrivals.new(),  // By the serial numbers of their ids.
-  // An older rectangle is newer than some steps too, if it was lost and came back. It then gets a
-  // ticket, so that no boundary has a set of ids to carry along or to search.
-  returned: Arrivals = Arrivals.new(),
-  tickets: Map<RectId, Int> = Map(),
-  next_ticket: Size = 0,
+  tracked: Arrivals = Arrivals.new(),   // By the serial numbers of their ids.
+  returned: Arrivals = Arrivals.new(),  // By the numbers of their returns.
+  latest_return: Map<RectId, Int> = Map(),
+  return_count: Size = 0,
 }
-  claim every _, ticket in @tickets { ticket < @next_ticket }
+  claim every _, number in @latest_return { number < @return_count }
 
 pub fn Newcomers.new() -> Newcomers {
   claim every bottom: Int, top: Int { result.is_between(bottom, top) }
@@ -22,14 +25,16 @@ pub fn Newcomers.new() -> Newcomers {
   Newcomers {}
 }
 
+// Whether a rectangle is newer than the top step.
 pub fn Newcomers.has(self, top: Int, id: RectId) -> Bool {
   claim if result { @is_newer(id, top - 1) }
 
-  @tracked.has(top, id.serial) or (@tickets.get(id) is some(ticket) and @returned.has(top, ticket))
+  @tracked.has(top, id.serial)
+    or (@latest_return.get(id) is some(number) and @returned.has(top, number))
 }
 
-// Adds the ids from a serial number on.
-internal inline fn Newcomers.add_from(edit self, top: Int, serial: Int) {
+// Notes that the ids from a serial number on are newer than all the steps.
+internal inline fn Newcomers.add_tracked(edit self, top: Int, serial: Int) {
   proved require any bottom: Int { @is_between(bottom, top) }
   claim @has_only_added_at(old self, top)
   claim every id: RectId, boundary: Int {
@@ -41,6 +46,7 @@ internal inline fn Newcomers.add_from(edit self, top: Int, serial: Int) {
   @tracked.add_from(top, serial)
 }
 
+// Notes that a rectangle that came back is newer than all the steps.
 internal fn Newcomers.add_returned(edit self, top: Int, id: RectId) {
   proved require any bottom: Int { @is_between(bottom, top) }
   claim @has_only_added_at(old self, top)
@@ -50,9 +56,9 @@ internal fn Newcomers.add_returned(edit self, top: Int, id: RectId) {
     }
   }
 
-  @tickets[id] = @next_ticket
-  @returned.add_from(top, @next_ticket)
-  @next_ticket += 1
+  @latest_return[id] = @return_count
+  @returned.add_from(top, @return_count)
+  @return_count += 1
 }
 
 // Forgets a rectangle that's gone for good.
@@ -60,7 +66,7 @@ pub inline fn Newcomers.forget(edit self, id: RectId) {
   claim @has_only_forgotten_ids_of(old self)
 
   if id.serial < Int.max_value() { @tracked.forget(id.serial) }
-  if not @tickets.is_empty() { @tickets.swap_remove(id) }
+  if not @latest_return.is_empty() { @latest_return.swap_remove(id) }
 }
 
 pub inline fn Newcomers.forget_all(edit self, ids: [RectId]) {
@@ -76,7 +82,7 @@ internal inline fn Newcomers.descend(edit self, top: Int, bottom: Int) {
 
   @tracked.descend(top, bottom)
   @returned.descend(top, bottom)
-  @drop_spent_tickets()
+  @clear_unused_returns()
 }
 
 // Forgets the lowest boundary, once there's no step below it.
@@ -88,25 +94,26 @@ pub inline fn Newcomers.drop(edit self, boundary: Int) {
 
   @tracked.drop(boundary)
   @returned.drop(boundary)
-  @drop_spent_tickets()
+  @clear_unused_returns()
 }
 
-inline fn Newcomers.drop_spent_tickets(edit self) {
+// Frees the numbers and starts them again from 0, once no return is newer than any step.
+inline fn Newcomers.clear_unused_returns(edit self) {
   claim @has_only_forgotten_ids_of(old self)
 
-  if @next_ticket > 0 and @returned.size() == 0 { (@tickets, @next_ticket) = (Map(), 0) }
+  if @return_count > 0 and @returned.size() == 0 { (@latest_return, @return_count) = (Map(), 0) }
 }
 
 pub fn Newcomers.shrink_to_fit(edit self) {
   @tracked.shrink_to_fit()
   @returned.shrink_to_fit()
-  @tickets.shrink_to_fit()
+  @latest_return.shrink_to_fit()
 }
 
 // Whether the id is noted as newer than the step that has this boundary.
 pub spec fn Newcomers.is_newer(self, id: RectId, boundary: Int) -> Bool {
   @tracked.is_newer(id.serial, boundary)
-    or (@tickets.get(id) is some(ticket) and @returned.is_newer(ticket, boundary))
+    or (@latest_return.get(id) is some(number) and @returned.is_newer(number, boundary))
 }
 
 // It notes nothing that the earlier one didn't.

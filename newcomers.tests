@@ -7,9 +7,9 @@ fn Newcomers.serials(self, top: Int) -> List<Int> {
 
 test "a rectangle is newer than the steps that were there when it came, and no others" {
   var newcomers = Newcomers.new()
-  for serial in 2..4 { newcomers.add_from(1, serial) }
+  for serial in 2..4 { newcomers.add_tracked(1, serial) }
   newcomers.add_returned(2, id(0))
-  newcomers.add_from(3, 4)
+  newcomers.add_tracked(3, 4)
   newcomers.add_returned(3, id(1))
   expect newcomers.tracked.size() == 2 and newcomers.serials(4) == []
 
@@ -28,5 +28,5 @@ test "a rectangle that's gone for good is forgotten, though its boundary stays" 
   for serial in 0..3 { newcomers.add_returned(2, id(serial)) }
   newcomers.descend(2, 0)
   newcomers.forget_all([id(0), id(2)])
-  expect newcomers.serials(1) == [1] and newcomers.tickets.size == 1
+  expect newcomers.serials(1) == [1] and newcomers.latest_return.size == 1
 }
