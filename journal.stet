@@ -340,42 +340,24 @@ fn Journal.pin(
   is_done = @first + index < @cursor
   top = if is_done { @cursor } else { -@cursor }
   edit newcomers = if is_done { @newer_than_done } else { @newer_than_undone }
-  if @entries[index].pin(id, bounds, newcomers.has(top, id), before, contents, @untracked) {
-    return
+  edit entry = @entries[index]
+  if not newcomers.has(top, id) and not entry.step.kept.has(id) {
+    if entry.step.would_lose(id, bounds, before, @untracked) {
+      // It's the step that brought the rectangle back, so that's newer than this whole side.
+      prove every i in 0..(old @entries).size {
+        if (@first + i < @cursor) == is_done { (old @entries)[i].to.tracker.get(id) is none }
+      } by {
+        those_beyond_lack_it(old self, id, index, i)
+      }
+
+      newcomers.add_returned(top, id)
+    } else {
+      entry.step.pin(id, bounds, before, @untracked)
+    }
   }
 
-  // A step that would lose the rectangle is the one that brought it back, so it's newer than that.
-  prove every i in 0..(old @entries).size {
-    if (@first + i < @cursor) == is_done { (old @entries)[i].to.tracker.get(id) is none }
-  } by {
-    those_beyond_lack_it(old self, id, index, i)
-  }
-
-  newcomers.add_returned(top, id)
-}
-
-// Returns false if the step would lose the rectangle. One that's newer than it is left to follow.
-fn Entry.pin(
-  edit self,
-  id: RectId,
-  bounds: Rect,
-  is_newer: Bool,
-  before: ProofOnly<Contents<T>>,
-  contents: Contents<T>,
-  untracked: ProofOnly<SpecSet<RectId>>,
-) -> Bool {
-  proved require before.continues(@from, untracked)
-  proved require every other: RectId { untracked.has(other) or not @skipped.has(other) }
-  proved require before.tracker.get(id) == bounds and not untracked.has(id)
-  proved require contents.tracker.get(id) is some(rect) and contents.has_put_back(before, id, rect)
-  proved require not is_newer or @to.tracker.get(id) is none
-  claim identical(@from, contents) and identical(@to, old @to) and identical(@skipped, untracked)
-  claim result or @to.tracker.get(id) is none
-
-  is_settled = is_newer or @step.pin(id, bounds, before, untracked)
-  @from = proof_only(contents)
-  @skipped = untracked
-  is_settled
+  entry.from = proof_only(contents)
+  entry.skipped = @untracked
 }
 
 pub spec fn Journal.has_same_steps_as(self, earlier: Journal<T>) -> Bool {

@@ -85,6 +85,16 @@ fn kept_counts(journal: Journal<Int>) -> List<Int> {
   journal.entries.map(entry => entry.step.kept.size())
 }
 
+test "a step doesn't pin a rectangle that it would lose" {
+  var journal = Journal<Int>.new(), contents = Contents<Int>.new(5, 1)
+  id = journal.track(edit contents, rows(0, 1))
+  set_corner(edit journal, edit contents)
+  delete_top_row(edit journal, edit contents)
+  go_to(edit journal, 1, edit contents)
+  journal.set_bounds(edit contents, id, rows(3, 1))
+  expect kept_counts(journal) == [1, 0]
+}
+
 test "many new bounds leave a journal as the first did" {
   var journal = Journal<Int>.new(), contents = Contents<Int>.new(5, 1)
   top = each(0, 1)

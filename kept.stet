@@ -138,7 +138,7 @@ fn add_reshaped(edit rects: Box<Map<RectId, Keep>>?, level: Size, report: Report
 }
 
 // Keeps the bounds that a rectangle has after the step's last edit, so that it can be given others.
-internal fn Kept.pin(edit self, level: Size, id: RectId, bounds: Rect) {
+internal fn Kept.add_at_end(edit self, level: Size, id: RectId, bounds: Rect) {
   proved require level == @path.turns.size and (@keeps(id) or @path.allows(id, :at(level, bounds)))
   claim identical(@path, old @path)
   claim every other: RectId { @keeps(other) == (other == id or (old self).keeps(other)) }

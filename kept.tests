@@ -21,14 +21,14 @@ test "a rectangle is kept when it's first resized, lost or pinned, and never aga
   expect not delete_row(edit kept, 1, edit contents, 1)
   expect delete_row(edit kept, 2, edit contents, 1)
   expect not kept.has(ids[2])
-  for top in [5, 6] { kept.pin(3, ids[2], rows(top, 1)) }
+  for top in [5, 6] { kept.add_at_end(3, ids[2], rows(top, 1)) }
   expect listed(kept) == [:lost(rows(0, 1)), :at(1, rows(1, 2)), :at(3, rows(5, 1))]
 }
 
 test "the opposite step keeps the same rectangles, unless they're untracked or newer than it" {
   var (contents, ids, kept) = sample()
   for level, start in [0, 1, 1] { _ = delete_row(edit kept, level, edit contents, start) }
-  kept.pin(3, ids[2], rows(5, 1))
+  kept.add_at_end(3, ids[2], rows(5, 1))
   contents.put_back_rect(ids[2], rows(0, 3))
   lost = Map.of_pairs([(ids[0], 7), (ids[1], 7)])
   expect listed(kept.begin_opposite(contents, lost, 7).0) == [:gone, :at(0, rows(0, 3))]

@@ -113,28 +113,40 @@ pub inline fn Step.shrink_to_fit(edit self) {
   @kept.shrink_to_fit()
 }
 
+// Whether the first thing that it does would lose a rectangle that has these bounds, and that it
+// doesn't keep.
+internal inline fn Step.would_lose(
+  self,
+  _id: RectId,
+  bounds: Rect,
+  contents: ProofOnly<Contents<T>>,
+  untracked: ProofOnly<SpecSet<RectId>>,
+) -> Bool {
+  proved require @is_at(contents, untracked) and not @keeps(_id)
+  proved require contents.tracker.get(_id) == bounds and not untracked.has(_id)
+  claim if result { @target().tracker.get(_id) is none }
+
+  level = @patches.size()
+  from: ProofOnly<Contents<T>> = proof_only(@kept.path.states[level])
+  to: ProofOnly<Contents<T>> = proof_only(@kept.path.states[level - 1])
+  prove @patches.list()[level - 1].leads_to(@kept.path, level - 1)
+  @patches.last().loses(bounds, from, to)
+}
+
 // Makes the step do to a rectangle what it would with these bounds, whatever bounds it's given
-// later. Returns false, and keeps nothing, if that's to lose it at once.
-internal fn Step.pin(
+// later.
+internal inline fn Step.pin(
   edit self,
   id: RectId,
   bounds: Rect,
   contents: ProofOnly<Contents<T>>,
   untracked: ProofOnly<SpecSet<RectId>>,
-) -> Bool {
+) {
   proved require @is_at(contents, untracked)
   proved require contents.tracker.get(id) == bounds and not untracked.has(id)
-  claim identical(@target(), (old self).target()) and @is_at(contents, untracked)
-  claim if result { @keeps(id) } else { @target().tracker.get(id) is none }
+  claim identical(@target(), (old self).target()) and @is_at(contents, untracked) and @keeps(id)
 
-  if @kept.has(id) { return true }
-  level = @patches.size()
-  from: ProofOnly<Contents<T>> = proof_only(@kept.path.states[level])
-  to: ProofOnly<Contents<T>> = proof_only(@kept.path.states[level - 1])
-  prove @patches.list()[level - 1].leads_to(@kept.path, level - 1)
-  if @patches.last().loses(bounds, from, to) { return false }
-  @kept.pin(level, id, bounds)
-  true
+  @kept.add_at_end(@patches.size(), id, bounds)
 }
 
 // Takes back its edits, last first. It has this number in `lost`, which it brings up to date.

@@ -11,7 +11,9 @@ fn rearrange(edit contents: Contents<Text>, edit lost: Lost, action: Action) -> 
 
 fn give_bounds(edit step: Step<Text>, edit contents: Contents<Text>, id: RectId, rect: Rect) {
   bounds = contents.tracker.get(id) else panic("it's tracked")
-  expect step.pin(id, bounds, proof_only(contents), none_untracked())
+  expect step.kept.has(id)
+    or not step.would_lose(id, bounds, proof_only(contents), none_untracked())
+  step.pin(id, bounds, proof_only(contents), none_untracked())
   contents.put_back_rect(id, rect)
 }
 
@@ -53,12 +55,11 @@ test "a step takes a pinned rectangle back and forth, wherever it has been put s
   expect contents.cells.count() == 0 and contents.rows.count() == 10
 }
 
-test "a step doesn't pin a rectangle that it would lose" {
+test "a step would lose a rectangle that's in the row that it deletes" {
   var contents = Contents<Text>.new(10, 1), lost = Lost()
-  var step = rearrange(edit contents, edit lost, :insert(Span { start: 0, count: 1 }))
+  step = rearrange(edit contents, edit lost, :insert(Span { start: 0, count: 1 }))
   id = contents.track(rows(0, 1))
-  expect not step.pin(id, rows(0, 1), proof_only(contents), none_untracked())
-  expect step.kept.size() == 0
+  expect step.would_lose(id, rows(0, 1), proof_only(contents), none_untracked())
 }
 
 test "a rectangle that a later edit lost is lost again by the redo, whatever its bounds are" {
