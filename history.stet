@@ -43,9 +43,9 @@ internal fn History.new<T: Owned + Copy>(limit: Int) -> History<T> {
 // so without it, the claims couldn't be proved in a program that starts no history.
 pub fn history_for_proofs() -> History<Int> { History.new(1) }
 
-pub fn History.undo_count(self) -> Int { @journal.done_count() }
+pub fn History.undo_count(self) -> Int { @journal.count(:done) }
 
-pub fn History.redo_count(self) -> Int { @journal.undone_count() }
+pub fn History.redo_count(self) -> Int { @journal.count(:undone) }
 
 // Sets a cell, or clears a filled one.
 internal fn History.change_cell(
@@ -126,7 +126,7 @@ fn History.record(edit self, take patch: Patch<T>, report: Report, made: ProofOn
   claim @is_at(made.after) and @has_recorded(old self, made.before)
 
   if @grouping is :has_step { return @journal.extend(patch, report, made) }
-  if @undo_count() == @limit { @journal.drop_oldest(proof_only(made.before)) }
+  if @undo_count() == @limit { @journal.drop_farthest(:done, proof_only(made.before)) }
   @journal.push(patch, report, made)
   if @grouping is :empty { @grouping = :has_step }
 }
@@ -136,7 +136,7 @@ internal fn History.undo(edit self, edit contents: Contents<T>) -> Replay? {
   claim @has_replayed(old self, :undo, contents, old contents, result)
 
   if @undo_count() == 0 { return none }
-  @journal.pass(@journal.cursor - 1, edit contents)
+  @journal.pass(:done, edit contents)
 }
 
 internal fn History.redo(edit self, edit contents: Contents<T>) -> Replay? {
@@ -144,7 +144,7 @@ internal fn History.redo(edit self, edit contents: Contents<T>) -> Replay? {
   claim @has_replayed(old self, :redo, contents, old contents, result)
 
   if @redo_count() == 0 { return none }
-  @journal.pass(@journal.cursor, edit contents)
+  @journal.pass(:undone, edit contents)
 }
 
 pub spec fn History.is_at(self, contents: Contents<T>) -> Bool { @journal.is_at(contents) }

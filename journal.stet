@@ -1,7 +1,8 @@
 // A history's steps, oldest first. It knows nothing of groups or of the limit.
 //
 // The steps are numbered from 0 on, and keep their numbers when older ones are dropped. Those
-// before the cursor would undo their edits, and the others would redo them.
+// before the cursor are *done*, and would undo their edits. The others are *undone*, and would redo
+// them.
 
 part proofs/journal
 
@@ -12,6 +13,7 @@ import ./lost_rects { Lost }
 import ./newcomers { Newcomers }
 import ./patch { Patch }
 import ./replay { Replay, is_report_of }
+import ./side { Side }
 import ./step { Step, are_gone, revives }
 import ./tracker { RectId, Report }
 
@@ -34,10 +36,7 @@ pub type Journal<T: Owned> {
   // A step only brings back the lost rectangles that are here. So untracking needn't search the
   // steps, and leaves nothing behind.
   lost: Lost = Lost(),
-  // The top of the steps before the cursor is at the boundary `cursor`, and that of the others is
-  // at `-cursor`.
-  newer_than_done: Newcomers = Newcomers.new(),
-  newer_than_undone: Newcomers = Newcomers.new(),
+  newcomers: [Newcomers; 2] = [Newcomers.new(), Newcomers.new()],  // One for each Side.
   pub readonly untracked: ProofOnly<SpecSet<RectId>> = proof_only(SpecSet<RectId>()),
 }
   claim @first <= @cursor <= @first + @entries.size
@@ -49,11 +48,11 @@ pub type Journal<T: Owned> {
     if i > @cursor - @first { leads_on(@entries[i - 1], @entries[i], @untracked) }
   }
   claim every i in 0..@entries.size { is_held(@entries[i], @first + i, @lost, @untracked) }
-  claim @newer_than_done.is_between(@first, @cursor)
-  claim @newer_than_undone.is_between(-(@first + @entries.size), -@cursor)
-  claim every i in 0..@entries.size { lacks_the_newer(@entries[i], @newer_than_done, @first + i) }
-  claim every i in 0..@entries.size {
-    lacks_the_newer(@entries[i], @newer_than_undone, -(@first + i) - 1)
+  claim every side: Side { @newcomers[Int(side)].is_between(@bottom(side), @top(side)) }
+  claim every side: Side {
+    every i in 0..@entries.size {
+      lacks_the_newer(@entries[i], @newcomers[Int(side)], side.boundary_below(@first + i))
+    }
   }
 
 spec fn lacks_the_newer<T: Owned>(entry: Entry<T>, newcomers: Newcomers, boundary: Int) -> Bool {
@@ -106,10 +105,22 @@ pub fn Journal.new() -> Journal<T> {
   Journal {}
 }
 
-// How many steps are before the cursor, and how many are after it.
-pub fn Journal.done_count(self) -> Size { @cursor - @first }
+// How many steps a side has.
+pub inline fn Journal.count(self, side: Side) -> Size {
+  if side is :done { @cursor - @first } else { @entries.size - (@cursor - @first) }
+}
 
-pub fn Journal.undone_count(self) -> Size { @entries.size - (@cursor - @first) }
+// The number of a side's step that's beside the cursor, if it has any.
+pub inline fn Journal.nearest(self, side: Side) -> Int {
+  if side is :done { @cursor - 1 } else { @cursor }
+}
+
+// The boundaries above and below all of a side's steps.
+inline fn Journal.top(self, side: Side) -> Int { side.boundary_at(@cursor) }
+
+inline fn Journal.bottom(self, side: Side) -> Int {
+  side.boundary_at(if side is :done { @first } else { @first + @entries.size })
+}
 
 // Adds a step for the edit that has just been made, in place of those that could be redone.
 internal fn Journal.push(
@@ -157,13 +168,14 @@ internal fn Journal.extend(
     and @has_same_steps_as(old self)
   claim identical(@untracked, old @untracked)
 
+  // The step is about to see the rectangles that were newer than it.
+  (top, bottom) = (@top(:done), @bottom(:done))
+  @newcomers[Int(Side.done)].descend(top, bottom)
+
   edit entry = @entries[@entries.size - 1]
   entry.step.extend(patch, report, edit @lost, @cursor - 1, made, @untracked)
   entry.from = proof_only(made.after)
   entry.skipped = @untracked
-
-  // The step has now seen the rectangles that were newer than it.
-  @newer_than_done.descend(@cursor, @first)
 }
 
 // It holds no rectangle that was already gone for good.
@@ -198,26 +210,29 @@ fn Journal.drop_undone(edit self, contents: ProofOnly<Contents<T>>) {
     invariant @is_at(contents) and @has_only_dropped_steps_of(old self) and @first == old @first
     decreases @entries.size
 
-    dropped = @entries.pop_back() else never
-    gone = dropped.step.kept.release(edit @lost, @first + @entries.size)
-    @newer_than_done.forget_all(gone)
-    @newer_than_undone.forget_all(gone)
-    @newer_than_undone.drop(-(@first + @entries.size))
+    @drop_farthest(:undone, contents)
   }
 }
 
-internal fn Journal.drop_oldest(edit self, contents: ProofOnly<Contents<T>>) {
-  proved require @is_at(contents) and @first < @cursor
+// Drops a side's step that's farthest from the cursor.
+internal inline fn Journal.drop_farthest(edit self, side: Side, contents: ProofOnly<Contents<T>>) {
+  proved require @is_at(contents) and @count(side) > 0
   claim @is_at(contents) and @has_only_dropped_steps_of(old self)
-  claim @first == old @first + 1 and @end() == (old self).end()
+  claim @first == old @first + Int(side is :done)
+  claim @end() == (old self).end() - Int(side is :undone)
 
-  dropped = @entries.pop_front() else never
-  prove every i in 0..@entries.size { identical(@entries[i], (old @entries)[i + 1]) }
-  gone = dropped.step.kept.release(edit @lost, @first)
-  @newer_than_done.forget_all(gone)
-  @newer_than_undone.forget_all(gone)
-  @first += 1
-  @newer_than_done.drop(@first)
+  new_bottom = @bottom(side) + 1
+  number = if side is :done { @first } else { @first + @entries.size - 1 }
+  dropped = (if side is :done { @entries.pop_front() } else { @entries.pop_back() }) else never
+  prove every i in 0..@entries.size {
+    identical(@entries[i], (old @entries)[i + Int(side is :done)])
+  }
+
+  if side is :done { @first += 1 }
+
+  gone = dropped.step.kept.release(edit @lost, number)
+  for edit newcomers in @newcomers { newcomers.forget_all(gone) }
+  @newcomers[Int(side)].drop(new_bottom)
 }
 
 // It differs from an earlier journal only in having dropped some steps.
@@ -234,21 +249,22 @@ fn Journal.trim(edit self) {
   @room = max(@room, @entries.size)
   if @entries.size < @room / 4 {
     @entries.shrink_to_fit()
-    @newer_than_done.shrink_to_fit()
-    @newer_than_undone.shrink_to_fit()
+    for edit newcomers in @newcomers { newcomers.shrink_to_fit() }
     @room = @entries.size
   }
 }
 
-// Carries out one of the two steps that are beside the cursor, and moves the cursor past it. That
-// step then restores the contents that there were before.
-internal fn Journal.pass(edit self, number: Size, edit contents: Contents<T>) -> Replay {
-  proved require @is_at(contents) and @first <= number < @end() and @cursor - 1 <= number <= @cursor
-  claim @cursor == if number < old @cursor { number } else { number + 1 }
+// Carries out a side's nearest step, and moves the cursor past it. That step then restores the
+// contents that there were before.
+internal inline fn Journal.pass(edit self, side: Side, edit contents: Contents<T>) -> Replay {
+  spec passed = (old self).nearest(side)
+
+  proved require @is_at(contents) and @count(side) > 0
+  claim @cursor == old @cursor + if side is :done { -1 } else { 1 }
   claim @first == old @first and @end() == (old self).end()
   claim @is_at(contents) and @holds_only_from(old self, old contents)
   claim identical(@untracked, old @untracked)
-  claim (old self).target(number) is some(target) and contents.continues(target, @untracked)
+  claim (old self).target(passed) is some(target) and contents.continues(target, @untracked)
   claim contents.has_issued_just(old contents)
   claim every id: RectId {
     (old self).holds(id) or not revives(old contents, contents, id)
@@ -258,24 +274,19 @@ internal fn Journal.pass(edit self, number: Size, edit contents: Contents<T>) ->
   claim every other in @first..@end() {
     identical(
       @target(other),
-      if other == number { some(old contents) } else { (old self).target(other) },
+      if other == passed { some(old contents) } else { (old self).target(other) },
     )
   }
 
   before: ProofOnly<Contents<T>> = proof_only(contents)
+  (number, top, bottom) = (@nearest(side), @top(side), @bottom(side))
   edit entry = @entries[number - @first]
   replay = entry.step.carry_out(edit contents, edit @lost, number, @untracked)
   entry.from = proof_only(contents)
   entry.to = before
   entry.skipped = @untracked
-  if number < @cursor {
-    @newer_than_done.descend(@cursor, @first)
-    @cursor -= 1
-  } else {
-    @newer_than_undone.descend(-@cursor, -(@first + @entries.size))
-    @cursor += 1
-  }
-
+  @newcomers[Int(side)].descend(top, bottom)
+  if side is :done { @cursor -= 1 } else { @cursor += 1 }
   replay
 }
 
@@ -297,9 +308,21 @@ internal fn Journal.track(edit self, edit contents: Contents<T>, rect: Rect) -> 
   }
 
   id = contents.track(rect)
-  if @cursor > @first { @newer_than_done.add_tracked(@cursor, id.serial) }
-  if @cursor < @first + @entries.size { @newer_than_undone.add_tracked(-@cursor, id.serial) }
+  @note_tracked(:done, id)
+  @note_tracked(:undone, id)
   id
+}
+
+// Notes that this id, and all those after it, are newer than a side's steps.
+inline fn Journal.note_tracked(edit self, side: Side, id: RectId) {
+  proved require every i in 0..@entries.size {
+    every other: RectId {
+      other.serial < id.serial or @entries[i].to.tracker.get(other) is none
+    }
+  }
+
+  top = @top(side)
+  if top > @bottom(side) { @newcomers[Int(side)].add_tracked(top, id.serial) }
 }
 
 // Gives a tracked rectangle new bounds. The two steps beside the cursor are the only ones that
@@ -314,22 +337,24 @@ internal fn Journal.set_bounds(edit self, edit contents: Contents<T>, id: RectId
   bounds = contents.tracker.get(id) else never
   before: ProofOnly<Contents<T>> = proof_only(contents)
   contents.put_back_rect(id, rect)
-  done = @cursor - @first
-  if done > 0 { @pin(done - 1, id, bounds, before, contents) }
-  if done < @entries.size { @pin(done, id, bounds, before, contents) }
+  if @count(:done) > 0 { @pin(:done, id, bounds, before, contents) }
+  if @count(:undone) > 0 { @pin(:undone, id, bounds, before, contents) }
 }
 
-// Has one of the two steps that are beside the cursor pin a rectangle, which had these bounds.
+// Has a side's nearest step pin a rectangle, which had these bounds. One that's newer than the step
+// is left to follow it.
 fn Journal.pin(
   edit self,
-  index: Int,
+  side: Side,
   id: RectId,
   bounds: Rect,
   before: ProofOnly<Contents<T>>,
   contents: Contents<T>,
 ) {
-  proved require 0 <= index < @entries.size and @cursor - 1 <= @first + index <= @cursor
-  proved require before.continues(@entries[index].from, @untracked)
+  spec index = (old self).nearest(side) - old @first
+
+  proved require @count(side) > 0
+  proved require before.continues(@entries[@nearest(side) - @first].from, @untracked)
   proved require before.tracker.get(id) == bounds and are_gone(@lost, @untracked, before)
   proved require contents.tracker.get(id) is some(rect) and contents.has_put_back(before, id, rect)
   claim @has_same_steps_and_lost_as(old self) and identical(@lost, old @lost)
@@ -337,15 +362,16 @@ fn Journal.pin(
     identical(@entries[i].from, if i == index { contents } else { (old @entries)[i].from })
   }
 
-  is_done = @first + index < @cursor
-  top = if is_done { @cursor } else { -@cursor }
-  edit newcomers = if is_done { @newer_than_done } else { @newer_than_undone }
-  edit entry = @entries[index]
+  (number, top) = (@nearest(side), @top(side))
+  edit newcomers = @newcomers[Int(side)]
+  edit entry = @entries[number - @first]
   if not newcomers.has(top, id) and not entry.step.kept.has(id) {
     if entry.step.would_lose(id, bounds, before, @untracked) {
       // It's the step that brought the rectangle back, so that's newer than this whole side.
       prove every i in 0..(old @entries).size {
-        if (@first + i < @cursor) == is_done { (old @entries)[i].to.tracker.get(id) is none }
+        if (@first + i < @cursor) == (side is :done) {
+          (old @entries)[i].to.tracker.get(id) is none
+        }
       } by {
         those_beyond_lack_it(old self, id, index, i)
       }
@@ -356,8 +382,27 @@ fn Journal.pin(
     }
   }
 
-  entry.from = proof_only(contents)
-  entry.skipped = @untracked
+  entry.rebase(id, before, contents, @untracked)
+}
+
+// Tells the proofs that the step now starts from these contents, in which a rectangle has new
+// bounds. It does nothing as the program runs.
+inline fn Entry.rebase(
+  edit self,
+  _id: RectId,
+  before: ProofOnly<Contents<T>>,
+  contents: Contents<T>,
+  untracked: ProofOnly<SpecSet<RectId>>,
+) {
+  proved require before.continues(@from, untracked)
+  proved require every other: RectId { untracked.has(other) or not @skipped.has(other) }
+  proved require contents.tracker.get(_id) is some(rect)
+    and contents.has_put_back(before, _id, rect)
+  proved require @step.keeps(_id) or @to.tracker.get(_id) is none
+  claim identical(@from, contents) and identical(@to, old @to) and identical(@skipped, untracked)
+
+  @from = proof_only(contents)
+  @skipped = untracked
 }
 
 pub spec fn Journal.has_same_steps_as(self, earlier: Journal<T>) -> Bool {
@@ -387,8 +432,7 @@ internal fn Journal.untrack(edit self, edit contents: Contents<T>, id: RectId) -
     proof_only(if contents.tracker.has_issued(id) { @untracked.with_key(id) } else { @untracked })
   rect = contents.untrack(id)
   if @lost.swap_remove(id) is not none or rect is not none {
-    @newer_than_done.forget(id)
-    @newer_than_undone.forget(id)
+    for edit newcomers in @newcomers { newcomers.forget(id) }
   }
 
   rect

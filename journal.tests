@@ -19,7 +19,7 @@ fn set_corner(edit journal: Journal<Int>, edit contents: Contents<Int>) {
 
 fn go_to(edit journal: Journal<Int>, number: Int, edit contents: Contents<Int>) {
   while journal.cursor != number {
-    _ = journal.pass(journal.cursor - Int(number < journal.cursor), edit contents)
+    _ = journal.pass(if number < journal.cursor { :done } else { :undone }, edit contents)
   }
 }
 
@@ -29,9 +29,9 @@ test "a lost rectangle is remembered just as long as the step that lost it" {
   for _ in 0..2 { delete_top_row(edit journal, edit contents) }
 
   // The first step only resized it.
-  journal.drop_oldest(proof_only(contents))
+  journal.drop_farthest(:done, proof_only(contents))
   expect journal.lost.keys() == [id]
-  journal.drop_oldest(proof_only(contents))
+  journal.drop_farthest(:done, proof_only(contents))
   expect journal.lost.is_empty()
 }
 
@@ -74,11 +74,11 @@ test "what's newer than a step is forgotten along with it" {
   go_to(edit journal, 1, edit contents)
   _ = journal.track(edit contents, rows(0, 1))
   journal.set_bounds(edit contents, id, rows(3, 1))
-  expect journal.newer_than_undone.has(-1, id)
+  expect journal.newcomers[Int(Side.undone)].has(journal.top(:undone), id)
 
   set_corner(edit journal, edit contents)
-  journal.drop_oldest(proof_only(contents))
-  expect journal.newer_than_done == Newcomers.new() and journal.newer_than_undone == Newcomers.new()
+  journal.drop_farthest(:done, proof_only(contents))
+  expect journal.newcomers == [Newcomers.new(), Newcomers.new()]
 }
 
 fn kept_counts(journal: Journal<Int>) -> List<Int> {
@@ -106,10 +106,9 @@ test "many new bounds leave a journal as the first did" {
   first = copy journal
   for call in 0..100 { journal.set_bounds(edit contents, id, rows(call % 5, 1)) }
   expect kept_counts(journal) == kept_counts(first)
-  expect journal.newer_than_done == first.newer_than_done
-  expect journal.newer_than_undone == first.newer_than_undone
+  expect journal.newcomers == first.newcomers
 
-  _ = journal.pass(0, edit contents)
+  _ = journal.pass(:done, edit contents)
   expect contents.tracker.get(id) == rows(top, 1)
 }
 
@@ -126,5 +125,5 @@ test "replacing a rectangle after each edit leaves nothing behind" {
 
   var just_the_last = Newcomers.new()
   just_the_last.add_tracked(10, id.serial)
-  expect journal.newer_than_done == just_the_last
+  expect journal.newcomers[Int(Side.done)] == just_the_last
 }

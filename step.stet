@@ -144,7 +144,9 @@ internal inline fn Step.pin(
 ) {
   proved require @is_at(contents, untracked)
   proved require contents.tracker.get(id) == bounds and not untracked.has(id)
-  claim identical(@target(), (old self).target()) and @is_at(contents, untracked) and @keeps(id)
+  claim identical(@target(), (old self).target()) and @is_at(contents, untracked)
+  claim identical(@kept.path, old @kept.path)
+  claim every other: RectId { @keeps(other) == (other == id or (old self).keeps(other)) }
 
   @kept.add_at_end(@patches.size(), id, bounds)
 }
