@@ -110,6 +110,8 @@ pub inline fn Journal.count(self, side: Side) -> Size {
   if side is :done { @cursor - @first } else { @entries.size - (@cursor - @first) }
 }
 
+pub inline fn Journal.has_steps(self, side: Side) -> Bool { @bottom(side) < @top(side) }
+
 // The number of a side's step that's beside the cursor, if it has any.
 pub inline fn Journal.nearest(self, side: Side) -> Int {
   if side is :done { @cursor - 1 } else { @cursor }
@@ -168,14 +170,14 @@ internal fn Journal.extend(
     and @has_same_steps_as(old self)
   claim identical(@untracked, old @untracked)
 
-  // The step is about to see the rectangles that were newer than it.
   (top, bottom) = (@top(:done), @bottom(:done))
-  @newcomers[Int(Side.done)].descend(top, bottom)
-
   edit entry = @entries[@entries.size - 1]
   entry.step.extend(patch, report, edit @lost, @cursor - 1, made, @untracked)
   entry.from = proof_only(made.after)
   entry.skipped = @untracked
+
+  // The step has now seen the rectangles that were newer than it.
+  @newcomers[Int(Side.done)].descend(top, bottom)
 }
 
 // It holds no rectangle that was already gone for good.
@@ -216,7 +218,7 @@ fn Journal.drop_undone(edit self, contents: ProofOnly<Contents<T>>) {
 
 // Drops a side's step that's farthest from the cursor.
 internal inline fn Journal.drop_farthest(edit self, side: Side, contents: ProofOnly<Contents<T>>) {
-  proved require @is_at(contents) and @count(side) > 0
+  proved require @is_at(contents) and @has_steps(side)
   claim @is_at(contents) and @has_only_dropped_steps_of(old self)
   claim @first == old @first + Int(side is :done)
   claim @end() == (old self).end() - Int(side is :undone)
@@ -259,7 +261,7 @@ fn Journal.trim(edit self) {
 internal inline fn Journal.pass(edit self, side: Side, edit contents: Contents<T>) -> Replay {
   spec passed = (old self).nearest(side)
 
-  proved require @is_at(contents) and @count(side) > 0
+  proved require @is_at(contents) and @has_steps(side)
   claim @cursor == old @cursor + if side is :done { -1 } else { 1 }
   claim @first == old @first and @end() == (old self).end()
   claim @is_at(contents) and @holds_only_from(old self, old contents)
@@ -322,7 +324,7 @@ inline fn Journal.note_tracked(edit self, side: Side, id: RectId) {
   }
 
   top = @top(side)
-  if top > @bottom(side) { @newcomers[Int(side)].add_tracked(top, id.serial) }
+  if @has_steps(side) { @newcomers[Int(side)].add_tracked(top, id.serial) }
 }
 
 // Gives a tracked rectangle new bounds. The two steps beside the cursor are the only ones that
@@ -337,8 +339,8 @@ internal fn Journal.set_bounds(edit self, edit contents: Contents<T>, id: RectId
   bounds = contents.tracker.get(id) else never
   before: ProofOnly<Contents<T>> = proof_only(contents)
   contents.put_back_rect(id, rect)
-  if @count(:done) > 0 { @pin(:done, id, bounds, before, contents) }
-  if @count(:undone) > 0 { @pin(:undone, id, bounds, before, contents) }
+  if @has_steps(:done) { @pin(:done, id, bounds, before, contents) }
+  if @has_steps(:undone) { @pin(:undone, id, bounds, before, contents) }
 }
 
 // Has a side's nearest step pin a rectangle, which had these bounds. One that's newer than the step
@@ -353,7 +355,7 @@ fn Journal.pin(
 ) {
   spec index = (old self).nearest(side) - old @first
 
-  proved require @count(side) > 0
+  proved require @has_steps(side)
   proved require before.continues(@entries[@nearest(side) - @first].from, @untracked)
   proved require before.tracker.get(id) == bounds and are_gone(@lost, @untracked, before)
   proved require contents.tracker.get(id) is some(rect) and contents.has_put_back(before, id, rect)
