@@ -201,11 +201,15 @@ pub fn Sheet.jump(self, row: Int, column: Int, direction: Direction) -> Position
         crossing: @contents.rows,
       }
 
-      Position { row: heading.step(row, lane.jump_length(row, heading)), column }
+      length = lane.jump_length(row, heading)
+      proof lane_jumps_by_the_rule(self, Position { row, column }, direction, lane, length)
+      Position { row: heading.step(row, length), column }
     }
     :left | :right => {
       lane = Lane { axis: :rows, line: at.row, cells: @contents.cells, crossing: @contents.columns }
-      Position { row, column: heading.step(column, lane.jump_length(column, heading)) }
+      length = lane.jump_length(column, heading)
+      proof lane_jumps_by_the_rule(self, Position { row, column }, direction, lane, length)
+      Position { row, column: heading.step(column, length) }
     }
   }
 }

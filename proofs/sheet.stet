@@ -39,3 +39,36 @@ proof fn listing_has_every_cell<T: Owned>(sheet: Sheet<T>, positions: [Position]
 
   count_is_right(sheet.contents.cells, addresses)
 }
+
+// A jump along a cell's row or column ends where the sheet's rule says.
+proof fn lane_jumps_by_the_rule<T: Owned>(
+  sheet: Sheet<T>,
+  start: Position,
+  direction: Direction,
+  lane: Lane<T>,
+  length: Int,
+) {
+  spec heading = heading_of(direction)
+  spec first = if lane.axis is :columns { start.row } else { start.column }
+
+  require (lane.axis is :columns) == (direction is :up | :down)
+  require sheet.contents.address(start.row, start.column)?.line(lane.axis) == lane.line
+  require identical(lane.cells, sheet.contents.cells)
+  require identical(lane.crossing, sheet.contents.order(lane.axis.other()))
+  require lane.is_jump(first, heading, length)
+
+  claim every end: Position {
+    if (end.row, end.column) == ahead(start, direction, length) {
+      sheet.is_jump(start, direction, end)
+    }
+  } by {
+    cases direction
+  }
+
+  // The lane and the sheet agree on which cells are filled.
+  prove every i: Int {
+    sheet.is_filled(start, direction, i) == lane.holds(heading.reach(first, i))
+  } by {
+    cases direction
+  }
+}
