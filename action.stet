@@ -168,9 +168,8 @@ pub proof fn takes_them_one_way(action: Action, before: [Int], a: [Int], b: [Int
   require action is not :insert(_) and action.takes(before, a) and action.takes(before, b)
   claim a == b
 
-  // Going back, each position of either list leads to the same line of `before`.
+  // Each position of `a` came from some line of `before`, which has that position in `b` too.
   opposite_takes_them_back(action, before, a)
-  opposite_takes_them_back(action, before, b)
 }
 
 spec fn after_inserting(at: Int, count: Int, position: Int) -> Int {

@@ -209,7 +209,6 @@ fn Journal.drop_undone(edit self, contents: ProofOnly<Contents<T>>) {
     and @end() == @cursor
 
   while @entries.size > @cursor - @first {
-    invariant @is_at(contents) and @has_only_dropped_steps_of(old self) and @first == old @first
     decreases @entries.size
 
     @drop_farthest(:undone, contents)

@@ -228,8 +228,6 @@ internal fn Order.put_back(edit self, runs: [Placed], lines: Span, whole: ProofO
     @tree.apply(:insert(placed.start, placed.run), limits)
   }
 
-  proof runs_leave_no_gap(whole, lines, runs, runs.size)
-  prove @tree.ids() == whole.ids()
   @count += lines.count
 }
 

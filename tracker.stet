@@ -138,9 +138,6 @@ internal fn Tracker.put_back(edit self, id: RectId, rect: Rect) {
 
   @groups[slot / group_size].include(slot % group_size, span_of(rect, :rows))
   @store(slot, rect)
-  prove every other: RectId { @extents.position(other) == (old @extents).position(other) } by {
-    same_keys_have_same_slots(@extents, old @extents, other)
-  }
 }
 
 fn Tracker.is_live(self, slot: Int) -> Bool {

@@ -85,16 +85,6 @@ inline fn Tracker.changes_in(self, index: Int, axis: Axis, action: Action) -> u6
 
   group = @groups[index]
   if axis is :rows and action.shift_of(group.rows) is some(distance) {
-    prove every k in 0..group_size {
-      if distance == 0 and @rect_in(index * group_size + k) is some(rect) {
-        is_outcome(rect, axis, action, rect, none)
-      }
-    } by {
-      if @rect_in(index * group_size + k) is some(rect) {
-        shifting_follows_the_rules(rect, axis, action, group.rows, 0)
-      }
-    }
-
     return if distance != 0 { group.live } else { 0 }
   }
 
@@ -190,16 +180,6 @@ inline fn Tracker.update_group(
   claim @is_measured() and @groups[index].ends_by(rows_after(rows, axis, action))
 
   if axis is :rows and action.shift_of(@groups[index].rows) is some(distance) {
-    prove every slot in 0..@tops.size {
-      if slot / group_size == index and @rect_in(slot) is some(rect) {
-        is_shifted(rect, action, distance)
-      }
-    } by {
-      if @rect_in(slot) is some(rect) {
-        shifting_follows_the_rules(rect, axis, action, @groups[index].rows, distance)
-      }
-    }
-
     @shift_group(index, distance, edit report, copied, proof_only(action))
     spec moved = self
     proof shifted_rows_stay_on_the_sheet(action, @groups[index].rows, distance, rows)
@@ -222,9 +202,7 @@ inline fn Tracker.update_group(
     }
 
     if axis is :rows {
-      spec followed = self
       @groups[index].rows = @measure(index, proof_only(rows + action.growth()))
-      prove every slot in 0..@tops.size { @view(report, slot) == followed.view(report, slot) }
     }
   }
 
@@ -265,7 +243,6 @@ fn Tracker.shift_group(
     slot / group_size != index or @rect_in(slot) == shifted((old self).rect_in(slot), distance)
   }
 
-  proof masks_describe_the_slots(self, index)
   first = index * group_size
   changed = @groups[index].changed
   if changed == u64.max_value() and first + group_size <= copied {

@@ -341,14 +341,6 @@ fn Branch.apply(edit self, change: Splice, limits: Limits) {
   proof replace_child(before, index, @children)
   if not is_applied { return @rearrange(change, limits) }
 
-  proof edit_the_middle(
-    change,
-    joined(before[..index]),
-    before[index].ids(),
-    joined(before[index + 1..]),
-    inner,
-  )
-  prove joined(@children) == change.applied_to(joined(before))
   if @children[index].is_overfull(limits) {
     spec whole = @children
     rest = @children[index].split_in_half()
@@ -391,7 +383,6 @@ fn Branch.rearrange(edit self, change: Splice, limits: Limits) {
     :delete(low, high) => {
       (first, end) = (@cut(low), @cut(high))
       proof {
-        starts_are_in_order(@children)
         cut_at(@children, first)
         cut_at(@children, end)
       }
@@ -481,8 +472,6 @@ fn Tree.split_in_half(edit self) -> Tree {
   claim @ids() + result.ids() == (old self).ids() and @ids().size > 0 and result.ids().size > 0
 
   proof if self is :branch(branch) {
-    starts_are_in_order(branch.children)
-    child_is_at_its_start(branch.children, 0)
     child_is_at_its_start(branch.children, branch.children.size / 2)
   }
 

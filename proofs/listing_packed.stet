@@ -117,12 +117,7 @@ proof fn hits_are_in_order<T: Owned>(sources: [Source<T>], id: Int, row: Int) {
     hits.has(at) == (at.row == row and is_hit(sources, id, at.column))
   }
 
-  if sources.size > 0 {
-    hits_are_in_order(sources[..sources.size - 1], id, row)
-    prove every at in hits_in_row(sources[..sources.size - 1], id, row) {
-      at.row == row and at.column < sources[sources.size - 1].position
-    }
-  }
+  if sources.size > 0 { hits_are_in_order(sources[..sources.size - 1], id, row) }
 }
 
 proof fn one_more_row<T: Owned>(
@@ -141,5 +136,4 @@ proof fn one_more_row<T: Owned>(
   claim is_listing(listed + hits_in_row(hits, id, row), sources, rows.ids, rows.top, row + 1)
 
   hits_are_in_order(hits, id, row)
-  prove every at in hits_in_row(hits, id, row) { at.row == row }
 }

@@ -6,8 +6,6 @@ proof fn starts_span_the_lines(trees: [Tree]) {
   claim start_of(trees, 0) == 0 and start_of(trees, trees.size) == joined(trees).size
 }
 
-proof fn joined_parts(a: [Tree], b: [Tree]) { claim joined(a + b) == joined(a) + joined(b) }
-
 proof fn cut_at(trees: [Tree], index: Int) {
   require 0 <= index <= trees.size
   claim 0 <= start_of(trees, index) <= joined(trees).size
@@ -25,8 +23,6 @@ proof fn child_is_at_its_start(trees: [Tree], index: Int) {
   claim start == joined(trees[..index]).size
   claim start_of(trees, index + 1) == start + own.size <= joined(trees).size
   claim every i in 0..own.size { joined(trees)[start + i] == own[i] }
-
-  joined_parts(trees[..index + 1], trees[index + 1..])
 }
 
 proof fn starts_are_in_order(trees: [Tree]) {
@@ -48,8 +44,6 @@ proof fn replace_child(before: [Tree], index: Int, after: [Tree]) {
   claim every i in 0..=index { start_of(after, i) == start_of(before, i) }
 
   claim every i in index + 1..=before.size { start_of(after, i) == start_of(before, i) + growth }
-
-  child_is_at_its_start(after, index)
 }
 
 // One child has become two.
@@ -62,18 +56,6 @@ proof fn split_child(before: [Tree], index: Int, after: [Tree]) {
 
   claim start_of(after, index + 1) == start_of(before, index) + after[index].ids().size
   claim every i in index + 2..=after.size { start_of(after, i) == start_of(before, i - 1) }
-
-  split_keeps_the_lines(before, index, after)
-}
-
-proof fn split_keeps_the_lines(before: [Tree], index: Int, after: [Tree]) {
-  require 0 <= index < before.size and after.size == before.size + 1
-  require after[..index] == before[..index] and after[index + 2..] == before[index + 1..]
-  require after[index].ids() + after[index + 1].ids() == before[index].ids()
-  claim joined(after) == joined(before)
-
-  child_is_at_its_start(before, index)
-  child_is_at_its_start(after[..index + 1], index)
 }
 
 proof fn swap_children(before: [Tree], first: Int, second: Int, end: Int, after: [Tree]) {
@@ -90,18 +72,4 @@ proof fn swap_children(before: [Tree], first: Int, second: Int, end: Int, after:
 
   cut_at(before, first)
   cut_at(before, end)
-}
-
-// An edit that falls within some of the lines leaves those around them alone.
-proof fn edit_the_middle(change: Splice, left: [Int], middle: [Int], right: [Int], inner: Splice) {
-  require change.fits(left.size + middle.size + right.size) and inner.fits(middle.size)
-  require match (change, inner) {
-    (:insert(at, lines), :insert(a, same)) => at == left.size + a and lines == same
-    (:delete(low, high), :delete(a, b)) => low == left.size + a and high == left.size + b
-    (:swap(low, mid, high), :swap(a, b, c)) =>
-      low == left.size + a and mid == left.size + b and high == left.size + c
-    else => false
-  }
-
-  claim change.applied_to(left + middle + right) == left + inner.applied_to(middle) + right
 }
