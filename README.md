@@ -1,10 +1,13 @@
 # sheet
-A sparse two-dimensional sheet for planning grids and spreadsheet-like tools. Rows and columns have
-hidden identities, and cells are stored under those, so inserting, deleting or moving lines rewrites
-no cell. Rectangles that you track follow along, and each edit reports what it did to them.
-A sheet can also keep a history, for undo and redo.
+This Stet package is a sparse two-dimensional sheet, for building planning grids and
+spreadsheet-like tools. You can insert, delete or move rows and columns anywhere, and no cell has to
+be rewritten, so that stays quick however full the sheet is. You can also have it track rectangles,
+such as a selection or a named range. They stretch or shrink to follow their rows and columns, and
+each edit reports what it did to them. A sheet can keep a history too, for undo and redo.
 
-Add the package with `stet add PATH/TO/THIS/FOLDER local/sheet`, and then:
+## Using it
+In your program's folder, run `stet add PATH/TO/THIS/FOLDER local/sheet`. Then put this in
+src/main.stet, and run it with `stet run`.
 
     import local/sheet { Rect, Sheet }
 
@@ -24,8 +27,7 @@ Add the package with `stet add PATH/TO/THIS/FOLDER local/sheet`, and then:
 
 That prints `3 tasks` and `ship`. demo/main.stet is a longer example.
 
-## Releasing your program
-Run `stet release` in your program's folder, which writes it to out/main. That needs no option,
+To ship your program, run `stet release`, which writes it to out/main. That needs no option,
 trust or claim, whichever calls you make and whatever your values are. The release doesn't repeat
 the package's proofs, so they [cover less](#in-a-program-that-imports-it) in your program than here.
 
@@ -37,14 +39,14 @@ A *line* is a row or a column, and an `axis` is `:rows` or `:columns`. Positions
 | `Sheet<T>.new(rows, columns)` | Makes an empty sheet, in the same time and memory at any size. |
 | `count(axis)`, `filled_count()`, `contains(row, column)` | Say how large and how full it is. |
 | `get(row, column)` | Returns a cell's value, or none if it's empty or outside the sheet. |
-| `set(row, column, value)` | Fills a cell. |
+| `set(row, column, value)` | Fills a cell. It never makes the sheet larger, which only `insert` does. |
 | `clear(row, column)` | Empties a cell, and returns the value that it had, if any. |
 | `filled_in(rect)` | Lists the positions of a rectangle's filled cells, in reading order. |
 | `jump(row, column, direction)` | Goes `:up`, `:down`, `:left` or `:right`, as Ctrl and an arrow key do: to the end of the filled block, or else to the next filled cell, or else to the sheet's edge. |
 | `insert(axis, at, count = 1)` | Inserts empty lines, the first of which is at `at`. |
 | `delete(axis, at, count = 1)` | Deletes lines and their cells. |
 | `move(axis, at, to, count = 1)` | Moves lines, so that the first of them ends up at `to`. |
-| `track(rect)`, `tracked(id)`, `untrack(id)` | Register a rectangle, find where it is now, and forget it. An id is only for the sheet that gave it, and on another it may name an unrelated rectangle. |
+| `track(rect)`, `tracked(id)`, `untrack(id)` | Register a rectangle, find where it is now, and forget it. |
 | `set_bounds(id, rect)` | Gives a tracked rectangle new bounds, anywhere in the sheet, under the same id. Returns those that it had, or none if it's lost or untracked, and then changes nothing. |
 | `start_history(limit)` | Starts an empty history that keeps up to `limit` steps. It needs values that can be copied. |
 | `undo()`, `redo()` | Take back the latest step, or the latest undo. They return a `Replay`, or none if there's no such step. |
@@ -75,6 +77,9 @@ To move a selection, or have a list take in a row at its end, call `set_bounds`.
 and the rectangle follows these rules from its new bounds.
 
 ## Undo and redo
+A sheet has no history until you start one. If you add these lines to the end of `main` above, it
+also prints `3 tasks are back`.
+
     plan.start_history(100)
     _ = plan.delete(:rows, 0, count: 3)
     if plan.undo() is some(replay) and replay.report.get(tasks) is some(:back(rect)) {
@@ -105,58 +110,45 @@ where it was before the edit, and a redo returns it to where it was dragged. Bot
 For an undo to take back bounds that are given in a group, give them after its first edit. Any that
 are given before that are from before the group's step, so they stay.
 
-## Speed
-bench/session.stet fills 200,000 rows with four million numbers, tracks 5,000 rectangles and makes
-200,000 user actions. That takes about 1.2 s and peaks at 48 MB, of which the numbers are 32 MB.
-Over half of the time goes on making and reading reports, which have about 100 million entries.
+## Speed and memory
+These figures were measured on one machine, on sheets of Int, by the programs in bench/. For a sense
+of scale, filling 200,000 rows with four million numbers, tracking 5,000 rectangles and then making
+200,000 user actions takes about 1.2 s in all. It peaks at 48 MB, of which the numbers are 32 MB.
+Over half of that time goes on making and reading the reports.
 
-- **Each axis** is a wide, counted tree. Its leaves are *runs*, which are stretches of lines that no
-  edit has cut, or lists that take 4 bytes a line where the cuts are close together. An edit adds
-  about 100 bytes on average, and at most 600, in any order.
-- **Cells** are packed in strips of 256 rows, for as much of the sheet's top left corner as averages
-  four cells to a strip. Any other column, including one that was inserted, gets strips once it has
-  16 cells and four more for each strip. That's 32 for each if it also needs new marks. Setting a
-  cell there takes a few ns longer than in the corner.
-- **Cells that are far apart** are kept one by one, which is 10 to 20 times slower, and takes about
-  100 bytes for each. Deleted rows count toward a column's length here, and new ones count as being
-  at its far end. So new cells are also kept one by one once a full sheet's rows have been replaced
-  60 to 130 times over, or if they're in rows inserted into a vast and mostly empty one.
-- **Cells that come and go** take memory for the most that the sheet has held at once, however long
-  it runs. Whenever the columns have added 16 bytes of strips, or 64 of marks, for each of those
-  cells, one call cuts them all back to what their cells still pay for, and keeps any below that one
-  by one. So a table of 40,000 by 20 whose rows keep being replaced takes 0.02 s a round and up to
-  27 MB for 90 rounds, and from about the 100th takes 0.45 s and stays at 62 MB. A log of 1,000 by
-  20 goes from 1.5 to 7 µs a row after 130,000, and stays under 4 MB.
-- **Each row** has a mark for every 64 columns in which it has had cells, so deleting it skips the
-  others. Those take 8 bytes a row for each 4,096 columns that are in the corner or have strips, and
-  nothing for the first 64.
-- **A large report** is copied from a ready-made one and corrected. Those take up to about 230 bytes
-  for each rectangle, and are only made once edits keep changing a hundred or more.
+A sheet gets a little slower as you rearrange it. This table is for 200,000 rows of ten cells, and
+its last column is the worst case.
 
-These times are from bench/main.stet, on 200,000 rows with two million cells, at random places.
-bench/shapes.stet times sheets that are tiny, wide, sparse or vast.
+| Job | Never rearranged | Every row shuffled |
+|-|-|-|
+| Reading a cell | 0.04 µs | 0.07 µs |
+| Listing a screenful of 500 cells | 0.7 µs | 4 µs |
+| Jumping down a full column | 20 µs | 0.2 ms |
+| Inserting or moving a row | | 0.1 to 2 µs |
+| Deleting a row and its cells | | 1 µs |
 
-| Call | Its time depends on | Never rearranged | Every row shuffled |
-|-|-|-|-|
-| `get` | The logarithm of the cuts | 0.04 µs | 0.07 µs |
-| `insert`, `move` | The same, plus about 7 ns for each rectangle that changes, and up to twice that for each of the others | | 0.1 to 2 µs |
-| `delete` | The same, plus the strips and cells that its lines have had | | 1 µs for 10 cells |
-| `jump` | The lines that it passes. It takes a long run of rows 64 at a time, and a gap between sparse cells a run at a time | 20 µs for a full column | 0.2 ms |
-| `filled_in` | The rectangle's area where it's in strips. Elsewhere its runs and filled cells, and those of its rows or of its columns that have a cell anywhere, whichever are fewer | 0.7 µs for 500 cells | 4 µs |
-
-bench/undo.stet makes 20,000 edits to a sheet of four million cells and 5,000 rectangles. A history
-of 1,000 steps adds under 1 MB, and an undo or a redo takes about 0.1 ms.
+- **Cells** take little more memory than their values in a well-filled column, whether or not it was
+  inserted. If cells come and go, the memory depends on the most that the sheet has held at once,
+  however long it runs.
+- **Rearranging** takes about 100 bytes an edit, and at most 600 on average in the worst order.
+- **Jumping and listing** take longer for more lines or a larger area, but they pass quickly over
+  the empty parts of a sparse sheet.
+- **Tracked rectangles** add to every insertion, deletion and move. A row edit takes about 7 ns for
+  each rectangle that it shifts, and up to twice that for each of the others. Once edits keep
+  changing a hundred or more, each rectangle takes up to 230 bytes more.
+- **`set_bounds`** takes about 15 ns, or 30 ns with a history. Untracking a rectangle and tracking
+  another takes about 40 ns.
 - **An undo or a redo** takes what its edits would, plus about 50 ns for each rectangle that each of
-  them changes. A cell that it removes or brings back takes about 25 ns in a strip, 150 ns if its
-  rows are shuffled, and 0.6 µs if it's kept by itself.
-- **A step** keeps no copy of the sheet. With values of 8 bytes, it takes about 40 bytes for each
-  set or clear, and 130 for each other edit. To that add 24 for each deleted cell and each deleted
-  run. It keeps a rectangle once if it was resized, lost or given new bounds, however often that
-  happened, which takes about 90 bytes, and 60 more for the first. Tracking rectangles after a step
-  can add 16 in all.
-- **`set_bounds`** takes about 15 ns, or 30 ns with a history, where untracking and tracking take
-  about 40 ns. Only the steps to undo and redo next keep the earlier bounds, and neither does if the
-  new ones are the same.
+  them changes. That's about 0.1 ms with 5,000 rectangles. A cell that it removes or brings back
+  takes about 25 ns, or 150 ns if the rows are shuffled, or 0.6 µs if it's far from other cells.
+- **A history** keeps no copy of the sheet, so 1,000 steps on four million cells add under 1 MB.
+  - A step takes about 40 bytes for each set or clear, and 130 for each other edit.
+  - A deletion takes 24 more for each of its cells, and for each stretch of its lines that earlier
+    edits had cut apart.
+  - A step takes about 90 bytes for each rectangle that was resized, lost or given new bounds,
+    however often that happened, and 60 more for the first. One that only shifted takes none.
+  - Tracking rectangles after a step can add 16 bytes to it in all. Untracking one and tracking its
+    replacement after each edit adds none.
 
 ## Limits
 - **An id is only for the sheet that gave it.** With another sheet's id, `untrack` or `set_bounds`
@@ -182,6 +174,14 @@ of 1,000 steps adds under 1 MB, and an undo or a redo takes about 0.1 ms.
   count as being below the sheet's last. So a small patch far down an empty column is slow unless
   the sheet is well filled, and so are rows inserted into a vast and mostly empty sheet. Where you
   can, fill a sheet from the top, and make it no taller than you need.
+- **Inserting a column costs about four times what a row does, for each rectangle that it shifts.**
+  With 5,000 rectangles, that's 0.1 ms against 0.03. Insert neighboring columns with one call, and
+  untrack the rectangles that you no longer need.
+- **Reading and jumping are slower among a thousand inserted columns.** On a sheet that was made
+  with 16,384 columns, reading a cell there takes two to three times as long as in its first ones.
+  A jump across them takes four times as long, or over ten times if they were inserted one by one
+  in scattered places. Where you can, fill the sheet's own columns from the left, and make it no
+  wider than you need.
 - **Deleting a line also pays, once, for where it used to have cells.** A column takes time for the
   rows down to its lowest cell, which is 0.1 ms at four million, and so does bringing that cell
   back. A row takes a little for every 4,096 columns that have cells. Deleting many lines at once
@@ -231,7 +231,7 @@ the calls that return, and say nothing of time or memory.
 ### In a program that imports it
 All of that is proved in this project. **Your release proves none of it again,** so for values other
 than Int, it's the same code, but nothing has been proved about your type.
-- About 240 indexes, sums and other checks stay in your program, and would panic if one failed.
+- About 245 indexes, sums and other checks stay in your program, and would panic if one failed.
   `stet add` calls them unproved guards. They're the ones that are proved here from the claims, and
   those in the next section.
 - `stet prove deps` repeats this project's proofs on your copy of the package, again for Int.
@@ -244,10 +244,10 @@ than Int, it's the same code, but nothing has been proved about your type.
 ## What's checked as it runs
 These would panic. None should be within a program's reach.
 - A few counts don't overflow, such as those of the filled cells and of the ids given out.
-- Recursion in a tree doesn't use up the stack.
+- The tree that holds an axis's lines isn't so deep that it uses up the stack.
 - `filled_in` has made enough room for the cells of a single column.
-- Only a leaf of a tree is turned into a list.
-- The slot of a rectangle that comes back had been counted as forgotten.
+- Only a leaf of that tree is turned into a list.
+- A rectangle that comes back had been counted as forgotten.
 
 ## What's only tested
 - An edit is as quick on a full sheet as on an empty one, apart from freeing cells.
@@ -275,8 +275,8 @@ These would panic. None should be within a program's reach.
   test/listing.sh times that on six shapes of sheet, and fails if it takes fifty times as long.
   Other times and sizes are only measured.
 - A tree stays shallow, and its branches and lists stay within their sizes.
-- A new sheet that's well filled ends up in strips, large reports come to use templates, and the
-  slots of forgotten rectangles are freed. These only affect time and memory.
+- A new sheet that's well filled ends up stored compactly, repeated large reports get a quicker way
+  to be made, and forgotten rectangles are freed. These only affect time and memory.
 
 The tests also compare the sheet, its trees, its cells, its reports and its history with plain
 versions on random edits. test/answers.sh and test/undo.sh check the benchmarks' answers at full
