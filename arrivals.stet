@@ -28,7 +28,7 @@ pub fn Arrivals.has(self, top: Int, serial: Int) -> Bool {
 // Adds the serial numbers from one on. If the boundary has some already, they begin before these.
 internal inline fn Arrivals.add_from(edit self, top: Int, serial: Int) {
   proved require every arrival in @list { arrival.boundary <= top }
-  claim @has_only_added_at(old self, top)
+  claim @still_fits_under(old self, top)
   claim every other: Int, boundary: Int {
     if @is_newer(other, boundary) {
       (old self).is_newer(other, boundary) or (boundary < top and other >= serial)
@@ -101,7 +101,8 @@ pub spec fn Arrivals.is_between(self, bottom: Int, top: Int) -> Bool {
   every arrival in @list { bottom < arrival.boundary <= top }
 }
 
-pub spec fn Arrivals.has_only_added_at(self, earlier: Arrivals, top: Int) -> Bool {
+// It fits each stack that has this top, if the earlier one did.
+pub spec fn Arrivals.still_fits_under(self, earlier: Arrivals, top: Int) -> Bool {
   every bottom: Int {
     if bottom < top and earlier.is_between(bottom, top) { @is_between(bottom, top) }
   }

@@ -36,7 +36,7 @@ pub fn Newcomers.has(self, top: Int, id: RectId) -> Bool {
 // Notes that the ids from a serial number on are newer than all the steps.
 internal inline fn Newcomers.add_tracked(edit self, top: Int, serial: Int) {
   proved require any bottom: Int { @is_between(bottom, top) }
-  claim @has_only_added_at(old self, top)
+  claim @still_fits_under(old self, top)
   claim every id: RectId, boundary: Int {
     if @is_newer(id, boundary) {
       (old self).is_newer(id, boundary) or (boundary < top and id.serial >= serial)
@@ -49,7 +49,7 @@ internal inline fn Newcomers.add_tracked(edit self, top: Int, serial: Int) {
 // Notes that a rectangle that came back is newer than all the steps.
 internal fn Newcomers.add_returned(edit self, top: Int, id: RectId) {
   proved require any bottom: Int { @is_between(bottom, top) }
-  claim @has_only_added_at(old self, top)
+  claim @still_fits_under(old self, top)
   claim every other: RectId, boundary: Int {
     if @is_newer(other, boundary) {
       (old self).is_newer(other, boundary) or (boundary < top and other == id)
@@ -123,7 +123,7 @@ pub spec fn Newcomers.notes_no_more_than(self, earlier: Newcomers) -> Bool {
   }
 }
 
-// It notes nothing that the earlier one didn't, and still fits any stack that that one did.
+// It notes no more than the earlier one, and still fits the same stacks.
 pub spec fn Newcomers.has_only_forgotten_ids_of(self, earlier: Newcomers) -> Bool {
   @notes_no_more_than(earlier) and every bottom: Int, top: Int {
     if earlier.is_between(bottom, top) { @is_between(bottom, top) }
@@ -135,7 +135,8 @@ pub spec fn Newcomers.is_between(self, bottom: Int, top: Int) -> Bool {
   @tracked.is_between(bottom, top) and @returned.is_between(bottom, top)
 }
 
-pub spec fn Newcomers.has_only_added_at(self, earlier: Newcomers, top: Int) -> Bool {
+// It fits each stack that has this top, if the earlier one did.
+pub spec fn Newcomers.still_fits_under(self, earlier: Newcomers, top: Int) -> Bool {
   every bottom: Int {
     if bottom < top and earlier.is_between(bottom, top) { @is_between(bottom, top) }
   }
