@@ -471,10 +471,6 @@ fn Tree.split_in_half(edit self) -> Tree {
   claim @is_sound() and result.is_sound() and result.height() == @height() == (old self).height()
   claim @ids() + result.ids() == (old self).ids() and @ids().size > 0 and result.ids().size > 0
 
-  proof if self is :branch(branch) {
-    child_is_at_its_start(branch.children, branch.children.size / 2)
-  }
-
   at = if self is :branch(branch) { branch.starts[branch.children.size / 2] } else { @count() / 2 }
   @split_off(at)
 }
